@@ -1,0 +1,59 @@
+// What each end wants of a channel, and the terms that follow from the two wishes.
+
+// Which ways an end wants a channel to run, from its own point of view.
+pub table Direction | sends: Bool | receives: Bool {
+  both_ways         | true        | true
+  send_only         | true        | false
+  receive_only      | false       | true
+  paused            | false       | false
+}
+
+// What one end wants of a channel. Its favorite format comes first. Formats are compared exactly.
+pub data Channel { direction: Direction, formats: List<Text> }
+
+// One end's channels, by name. A name means the same channel at both ends.
+pub type Channels = Map<Text, Channel>
+
+// The format in which one end sends an agreed channel, and the one in which it receives it. Each is
+// none if the channel doesn't run that way.
+pub data Terms { sends: Text?, receives: Text? }
+
+// The same terms, as the other end sees them.
+pub fn Terms.mirrored(self) -> Terms { Terms { sends: @receives, receives: @sends } }
+
+// Returns the receiver's favorite among the formats that the sender accepts. It doesn't matter who
+// made the offer, so renegotiating one channel never flips the format of another.
+fn choose_format(sender: Channel, receiver: Channel) -> Text? {
+  claim (result is not none) == receiver.formats.any(format => sender.formats.has(format))
+  claim if result is some(format) { sender.formats.has(format) and receiver.formats.has(format) }
+
+  receiver.formats.first_where(format => sender.formats.has(format))
+}
+
+// Returns our terms for a channel that both ends list, or none if they share no format.
+pub fn agree(ours: Channel, theirs: Channel) -> Terms? {
+  claim (result is not none) == ours.formats.any(format => theirs.formats.has(format))
+
+  // A channel runs each way exactly if one end wants to send and the other to receive.
+  claim if result is some(terms) {
+    (terms.sends is not none) == (ours.direction.sends and theirs.direction.receives)
+      and (terms.receives is not none) == (ours.direction.receives and theirs.direction.sends)
+  }
+
+  claim if result?.sends is some(format) { ours.formats.has(format) and theirs.formats.has(format) }
+  claim if result?.receives is some(format) {
+    ours.formats.has(format) and theirs.formats.has(format)
+  }
+
+  outgoing = try choose_format(ours, theirs)
+  incoming = try choose_format(theirs, ours)
+  Terms {
+    sends: if ours.direction.sends and theirs.direction.receives { outgoing } else { none },
+    receives: if ours.direction.receives and theirs.direction.sends { incoming } else { none },
+  }
+}
+
+// Each end works out its own terms, and they can't differ.
+pub proof fn terms_mirror(ours: Channel, theirs: Channel) {
+  claim agree(ours, theirs) == agree(theirs, ours).map(terms => terms.mirrored())
+}
