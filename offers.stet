@@ -1,10 +1,145 @@
 // Renegotiates the channels of a live session by offer and answer.
+//
+// Each end keeps a Session, which does no input or output of its own. Edit its desired list, pass
+// the peer's messages to `receive`, and after either one send whatever `next_message` returns.
 
 pub module
 
+must only panic explicitly
+
 import ./channels
+import ./messages { Agreement }
 
 pub type Direction = channels.Direction
 pub type Channel = channels.Channel
 pub type Channels = channels.Channels
 pub type Terms = channels.Terms
+pub type Role = messages.Role
+pub type Kind = messages.Kind
+pub type Message = messages.Message
+
+// What became of a message from the peer.
+pub type Outcome =
+  | accepted
+  | stale  // It's a repeat, or its round is over.
+
+// Why a message can't have come from the other end of this session.
+pub type Refusal = same_role | out_of_step
+
+Refusal is Shown {
+  fn text(self) -> Text {
+    match self {
+      :same_role =>
+        "the message is from this end's own role, but one end must be polite and one not"
+      :out_of_step => "the message is from a round that this session hasn't reached"
+    }
+  }
+}
+
+pub data NoSuchChannel { name: Text }
+
+NoSuchChannel is Shown {
+  fn text(self) -> Text { "there's no channel named {@name} in the desired list" }
+}
+
+// One end of a session.
+pub type Session {
+  pub readonly role: Role,
+  pub readonly desired: Channels = Map(),
+  // Whether the desired list has been edited since it was last offered.
+  needs_offer: Bool = false,
+  // Our offer for the next round, until it's answered.
+  our_offer: Channels? = none,
+  // The peer's offer, until we answer it.
+  their_offer: Message? = none,
+  agreement: Agreement = Agreement {},
+}
+
+pub fn Session.new(role: Role) -> Session { Session { role } }
+
+// Adds a channel to the desired list, or replaces the one with that name.
+pub fn Session.want(edit self, name: Str, channel: Channel) {
+  if @desired.get(name) == channel { return }
+  @desired[name] = channel
+  @needs_offer = true
+}
+
+// Changes which ways a desired channel runs. Use it to pause one, and to resume it.
+pub fn Session.set_direction(edit self, name: Str, direction: Direction) fails NoSuchChannel {
+  channel = @desired.get(name) else fail NoSuchChannel { name }
+  @want(name, Channel { ..channel, direction })
+}
+
+// Takes a channel off the desired list, if it's there.
+pub fn Session.remove(edit self, name: Str) {
+  if @desired.swap_remove(name) is not none { @needs_offer = true }
+}
+
+// Takes in a message from the peer. One that's refused changes nothing.
+pub fn Session.receive(edit self, message: Message) -> ignorable Outcome fails Refusal {
+  if message.from == @role { fail :same_role }
+  if message.round <= @agreement.round { return :stale }
+  match message.kind {
+    :offer => @receive_offer(message)
+    :answer => @receive_answer(message)
+  }
+}
+
+fn Session.receive_offer(edit self, offer: Message) -> Outcome fails Refusal {
+  if @their_offer?.round == offer.round { return :stale }
+  if offer.round != @next_round() or @our_offer is not none { fail :out_of_step }
+  @their_offer = offer
+  :accepted
+}
+
+fn Session.receive_answer(edit self, answer: Message) -> Outcome fails Refusal {
+  if answer.round != @next_round() { fail :out_of_step }
+  offer = @our_offer.take() else fail :out_of_step
+  @agreement = Agreement { round: @next_round(), offerer: @role, offer, answer: answer.channels }
+  :accepted
+}
+
+// Returns the next message to send to the peer. Call it until it returns none.
+//
+// An answer is worked out here and not in `receive`, so it takes in any edits made between the two.
+pub fn Session.next_message(edit self) -> Message? {
+  if @our_offer is not none { return none }
+  if @their_offer.take() is some(offer) { return @make_answer(offer.channels) }
+  if @needs_offer { @make_offer() } else { none }
+}
+
+fn Session.make_offer(edit self) -> Message {
+  @our_offer = @desired
+  @needs_offer = false
+  Message { kind: :offer, from: @role, round: @next_round(), channels: @desired }
+}
+
+fn Session.make_answer(edit self, take offer: Channels) -> Message {
+  answer = @desired.filter((name, _) => offer.has(name))
+  @agreement = Agreement { round: @next_round(), offerer: @role.other(), offer, answer }
+  Message { kind: :answer, from: @role, round: @agreement.round, channels: answer }
+}
+
+// The peer can't skip rounds, so it can't run this up either.
+fn Session.next_round(self) -> Int {
+  @agreement.round.checked_add(1) else panic("a session has fewer than 2^63 rounds")
+}
+
+// Whether some edit to the desired list has yet to be offered and answered.
+pub fn Session.has_pending_changes(self) -> Bool { @needs_offer or @our_offer is not none }
+
+// Whether this end has nothing to send, and isn't waiting for an answer.
+pub fn Session.is_idle(self) -> Bool { not @has_pending_changes() and @their_offer is none }
+
+// Returns the agreed terms of one channel, or none if it isn't agreed.
+pub fn Session.terms(self, name: Str) -> Terms? { @agreement.terms_for(@role, name) }
+
+// Returns every agreed channel, including those that are paused.
+pub fn Session.agreed(self) -> Map<Text, Terms> {
+  var agreed = Map<Text, Terms>()
+  for name, _ in @agreement.offer {
+    if @terms(name) is some(terms) { agreed[name] = terms }
+  }
+
+  agreed
+}

@@ -1,0 +1,33 @@
+// What the two ends tell each other, and the agreement that an offer and its answer make.
+import ./channels { Channels, Terms, agree }
+
+// One end of a session must be polite and the other impolite. When offers cross, the polite end
+// gives way.
+pub type Role = polite | impolite
+
+pub fn Role.other(self) -> Role {
+  if self == :polite { :impolite } else { :polite }
+}
+
+pub type Kind = offer | answer
+
+// An offer holds its sender's whole desired list. An answer holds what its sender wants of the
+// channels that were offered. Rounds count from 1, and an answer has its offer's round, as does an
+// offer that crosses it.
+pub data Message { kind: Kind, from: Role, round: Int, channels: Channels }
+
+// The latest offer that was answered. Both ends keep the same record, and read their terms from it.
+pub data Agreement {
+  round: Int = 0,
+  offerer: Role = :impolite,
+  offer: Channels = Map(),
+  answer: Channels = Map(),
+}
+
+pub fn Agreement.said_by(self, role: Role) -> read Channels {
+  if role == @offerer { @offer } else { @answer }
+}
+
+pub fn Agreement.terms_for(self, role: Role, name: Str) -> Terms? {
+  agree(try @said_by(role).get(name), try @said_by(role.other()).get(name))
+}

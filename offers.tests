@@ -1,0 +1,123 @@
+const audio = Channel { direction: :both_ways, formats: ["opus"] }
+const video = Channel { direction: :both_ways, formats: ["vp8"] }
+const audio_on = Terms { sends: "opus", receives: "opus" }
+const video_on = Terms { sends: "vp8", receives: "vp8" }
+const silent = Terms { sends: none, receives: none }
+
+fn Session.must_send(edit self) -> Message { @next_message() else panic("nothing to send") }
+
+// Passes messages both ways, none of them crossing, until neither end has any left.
+fn settle(edit ann: Session, edit bob: Session) {
+  while not (ann.is_idle() and bob.is_idle()) {
+    while ann.next_message() is some(message) { bob.receive(message) }
+    while bob.next_message() is some(message) {
+      ann.receive(message)
+      if message.kind == :offer { bob.receive(ann.must_send()) }
+    }
+  }
+}
+
+// A polite end and an impolite one, which have agreed on audio.
+fn in_a_call() -> (Session, Session) {
+  var ann = Session.new(:polite), bob = Session.new(:impolite)
+  ann.want("audio", audio)
+  bob.want("audio", audio)
+  settle(edit ann, edit bob)
+  (ann, bob)
+}
+
+test "a new session is idle, with nothing to send" {
+  var ann = Session.new(each(Role.all))
+  expect ann.is_idle() and ann.next_message() is none and ann.agreed().is_empty()
+}
+
+test "a channel is agreed once it has been offered and answered" {
+  var (ann, bob) = in_a_call()
+  ann.want("video", video)
+  bob.receive(ann.must_send())
+  expect ann.has_pending_changes() and ann.terms("video") is none
+
+  bob.want("video", video)
+  ann.receive(bob.must_send())
+  expect ann.is_idle()
+  expect ann.agreed() == Map.of_pairs([("audio", audio_on), ("video", video_on)])
+  expect bob.agreed() == ann.agreed()
+}
+
+test "a channel that only one end lists isn't agreed" {
+  var (ann, bob) = in_a_call()
+  ann.want("video", video)
+  settle(edit ann, edit bob)
+  expect ann.agreed().keys() == ["audio"] and bob.agreed().keys() == ["audio"]
+}
+
+test "a channel can be paused, resumed and removed" {
+  var (ann, bob) = in_a_call()
+  ann.set_direction("audio", :paused)
+  settle(edit ann, edit bob)
+  expect ann.terms("audio") == silent and bob.terms("audio") == silent
+
+  ann.set_direction("audio", :send_only)
+  settle(edit ann, edit bob)
+  expect bob.terms("audio") == Terms { sends: none, receives: "opus" }
+
+  bob.remove("audio")
+  settle(edit ann, edit bob)
+  expect ann.agreed().is_empty() and bob.agreed().is_empty()
+  expect bob.set_direction("audio", :paused) fails NoSuchChannel { name: "audio" }
+}
+
+test "an edit that changes nothing makes no offer" {
+  var (ann, _) = in_a_call()
+  ann.want("audio", audio)
+  ann.set_direction("audio", :both_ways)
+  ann.remove("video")
+  expect ann.is_idle()
+}
+
+test "edits made while an offer is out go in the next one" {
+  var (ann, bob) = in_a_call()
+  ann.set_direction("audio", :paused)
+  bob.receive(ann.must_send())
+  ann.set_direction("audio", :both_ways)
+  expect ann.next_message() is none
+
+  ann.receive(bob.must_send())
+  expect ann.terms("audio") == silent and ann.has_pending_changes()
+  settle(edit ann, edit bob)
+  expect ann.terms("audio") == audio_on
+}
+
+test "an answer can't add a channel or a direction that wasn't offered" {
+  var ann = Session.new(:polite)
+  ann.want("audio", Channel { ..audio, direction: :receive_only })
+  _ = ann.must_send()
+  greedy: Channels = Map.of_pairs([("audio", audio), ("video", video)])
+  ann.receive(Message { kind: :answer, from: :impolite, round: 1, channels: greedy })
+  expect ann.agreed() == Map.of_pairs([("audio", Terms { sends: none, receives: "opus" })])
+}
+
+test "a repeated message changes nothing" {
+  var (ann, bob) = in_a_call()
+  ann.remove("audio")
+  offer = ann.must_send()
+  expect bob.receive(offer) == :accepted and bob.receive(offer) == :stale
+  answer = bob.must_send()
+  expect ann.receive(answer) == :accepted
+  expect bob.receive(offer) == :stale and ann.receive(answer) == :stale
+  expect ann.is_idle() and bob.is_idle()
+}
+
+test "two ends with the same role find out at the first message" {
+  role = each(Role.all)
+  var ann = Session.new(role), bob = Session.new(role)
+  ann.want("audio", audio)
+  expect bob.receive(ann.must_send()) fails :same_role
+}
+
+test "a message from a round that can't have begun is refused" {
+  var ann = Session.new(:polite)
+  (kind, round) = each((Kind.answer, 1), (Kind.offer, 2), (Kind.offer, Int.max_value()))
+  expect ann.receive(Message { kind, from: :impolite, round, channels: Map() }) fails :out_of_step
+  expect ann == Session.new(:polite)
+}
