@@ -21,7 +21,9 @@ pub type Message = messages.Message
 // What became of a message from the peer.
 pub type Outcome =
   | accepted
-  | stale  // It's a repeat, or its round is over.
+  | rolled_back  // It's an offer that crossed ours, and we gave way. We'll answer, and offer again.
+  | overruled    // It's an offer that crossed ours, and the peer will give way.
+  | stale        // It's a repeat, or its round is over.
 
 // Why a message can't have come from the other end of this session.
 pub type Refusal = same_role | out_of_step
@@ -77,6 +79,21 @@ pub fn Session.remove(edit self, name: Str) {
 
 // Takes in a message from the peer. One that's refused changes nothing.
 pub fn Session.receive(edit self, message: Message) -> ignorable Outcome fails Refusal {
+  claim identical(@desired, old @desired)
+  claim if fails or result == :stale or result == :overruled { identical(self, old self) }
+
+  // Only the polite end rolls back. It keeps the agreement, and its changes are still to be
+  // offered.
+  claim if succeeds and result == :rolled_back {
+    @role == :polite
+      and identical(@agreement, old @agreement)
+      and @needs_offer
+      and @our_offer is none
+  }
+
+  // Nothing but the answer to an offer ends the wait for its changes.
+  claim if message.kind == :offer and (old self).has_pending_changes() { @has_pending_changes() }
+
   if message.from == @role { fail :same_role }
   if message.round <= @agreement.round { return :stale }
   match message.kind {
@@ -87,9 +104,17 @@ pub fn Session.receive(edit self, message: Message) -> ignorable Outcome fails R
 
 fn Session.receive_offer(edit self, offer: Message) -> Outcome fails Refusal {
   if @their_offer?.round == offer.round { return :stale }
-  if offer.round != @next_round() or @our_offer is not none { fail :out_of_step }
+  if offer.round != @next_round() { fail :out_of_step }
+
+  has_crossed = @our_offer is not none
+  if has_crossed and @role == :impolite { return :overruled }
   @their_offer = offer
-  :accepted
+  if not has_crossed { return :accepted }
+
+  // An offer doesn't touch the agreement until it's answered, so there's nothing else to undo.
+  @our_offer = none
+  @needs_offer = true
+  :rolled_back
 }
 
 fn Session.receive_answer(edit self, answer: Message) -> Outcome fails Refusal {

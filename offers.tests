@@ -6,15 +6,23 @@ const silent = Terms { sends: none, receives: none }
 
 fn Session.must_send(edit self) -> Message { @next_message() else panic("nothing to send") }
 
-// Passes messages both ways, none of them crossing, until neither end has any left.
+fn Session.outgoing(edit self) -> List<Message> {
+  var outgoing = List<Message>()
+  while @next_message() is some(message) { outgoing.push(message) }
+  outgoing
+}
+
+// Has both ends speak at once, so that any offers cross, until neither has more to say.
 fn settle(edit ann: Session, edit bob: Session) {
-  while not (ann.is_idle() and bob.is_idle()) {
-    while ann.next_message() is some(message) { bob.receive(message) }
-    while bob.next_message() is some(message) {
-      ann.receive(message)
-      if message.kind == :offer { bob.receive(ann.must_send()) }
-    }
+  loop {
+    from_ann = ann.outgoing()
+    from_bob = bob.outgoing()
+    if from_ann.is_empty() and from_bob.is_empty() { break }
+    for message in from_ann { bob.receive(message) }
+    for message in from_bob { ann.receive(message) }
   }
+
+  expect ann.is_idle() and bob.is_idle()
 }
 
 // A polite end and an impolite one, which have agreed on audio.
@@ -120,4 +128,55 @@ test "a message from a round that can't have begun is refused" {
   (kind, round) = each((Kind.answer, 1), (Kind.offer, 2), (Kind.offer, Int.max_value()))
   expect ann.receive(Message { kind, from: :impolite, round, channels: Map() }) fails :out_of_step
   expect ann == Session.new(:polite)
+}
+
+test "when offers cross, the polite end rolls back, answers and offers again" {
+  var (ann, bob) = in_a_call()
+  before = ann.agreed()
+  ann.want("video", video)
+  bob.set_direction("audio", :receive_only)
+  from_ann = ann.must_send()
+  from_bob = bob.must_send()
+
+  expect bob.receive(from_ann) == :overruled and bob.next_message() is none
+  expect ann.receive(from_bob) == :rolled_back
+  expect ann.agreed() == before and ann.has_pending_changes() and ann.desired.has("video")
+
+  [answer, offer] = ann.outgoing() else panic("not two messages")
+  expect answer.kind == :answer and answer.channels.keys() == ["audio"]
+  expect offer.kind == :offer and offer.channels == ann.desired
+  expect bob.receive(answer) == :accepted and bob.receive(offer) == :accepted
+
+  bob.want("video", video)
+  settle(edit ann, edit bob)
+  expect ann.terms("audio") == Terms { sends: "opus", receives: none }
+  expect ann.terms("video") == video_on and bob.terms("video") == video_on
+}
+
+test "crossing changes to one channel both take effect" {
+  var (ann, bob) = in_a_call()
+  ann.want("audio", Channel { direction: :both_ways, formats: ["pcmu"] })
+  bob.want("audio", Channel { direction: :send_only, formats: ["opus", "pcmu"] })
+  settle(edit ann, edit bob)
+  expect ann.terms("audio") == Terms { sends: none, receives: "pcmu" }
+  expect bob.terms("audio") == Terms { sends: "pcmu", receives: none }
+}
+
+test "a removal wins over a change that crosses it, whichever end is polite" {
+  var (ann, bob) = in_a_call()
+  if each(true, false) { swap(edit ann, edit bob) }
+  ann.remove("audio")
+  bob.set_direction("audio", :send_only)
+  settle(edit ann, edit bob)
+  expect ann.agreed().is_empty() and bob.agreed().is_empty()
+}
+
+test "a rolled-back offer that arrives after its round is stale" {
+  var (ann, bob) = in_a_call()
+  ann.remove("audio")
+  bob.want("video", video)
+  late = ann.must_send()
+  ann.receive(bob.must_send())
+  bob.receive(ann.must_send())
+  expect bob.receive(late) == :stale
 }
