@@ -21,6 +21,14 @@ pub data Terms { sends: Text?, receives: Text? }
 // The same terms, as the other end sees them.
 pub fn Terms.mirrored(self) -> Terms { Terms { sends: @receives, receives: @sends } }
 
+// The same terms, less any way of running that the direction rules out.
+pub fn Terms.limited_to(self, direction: Direction) -> Terms {
+  Terms {
+    sends: if direction.sends { @sends } else { none },
+    receives: if direction.receives { @receives } else { none },
+  }
+}
+
 // Returns the receiver's favorite among the formats that the sender accepts. It doesn't matter who
 // made the offer, so renegotiating one channel never flips the format of another.
 fn choose_format(sender: Channel, receiver: Channel) -> Text? {

@@ -1,12 +1,14 @@
 // Renegotiates the channels of a live session by offer and answer.
 //
 // Each end keeps a Session, which does no input or output of its own. Edit its desired list, pass
-// the peer's messages to `receive`, and after either one send whatever `next_message` returns.
+// the peer's messages to `receive`, and after either one, send whatever `next_message` returns and
+// then do what `take_changes` says.
 
 pub module
 
 must only panic explicitly
 
+import ./changes
 import ./channels
 import ./messages { Agreement }
 
@@ -14,6 +16,7 @@ pub type Direction = channels.Direction
 pub type Channel = channels.Channel
 pub type Channels = channels.Channels
 pub type Terms = channels.Terms
+pub type Change = changes.Change
 pub type Role = messages.Role
 pub type Kind = messages.Kind
 pub type Message = messages.Message
@@ -55,6 +58,8 @@ pub type Session {
   // The peer's offer, until we answer it.
   their_offer: Message? = none,
   agreement: Agreement = Agreement {},
+  // The channels that the application has been told to run.
+  pub readonly running: Map<Text, Terms> = Map(),
 }
 
 pub fn Session.new(role: Role) -> Session { Session { role } }
@@ -161,10 +166,47 @@ pub fn Session.terms(self, name: Str) -> Terms? { @agreement.terms_for(@role, na
 
 // Returns every agreed channel, including those that are paused.
 pub fn Session.agreed(self) -> Map<Text, Terms> {
+  claim every name: Text { result.get(name) == @terms(name) }
+
   var agreed = Map<Text, Terms>()
   for name, _ in @agreement.offer {
     if @terms(name) is some(terms) { agreed[name] = terms }
   }
 
   agreed
+}
+
+// Returns the channels to stop, change and start since the last call, in that order.
+pub fn Session.take_changes(edit self) -> List<Change> {
+  claim identical(self, Session { ..old self, running: @running })
+  claim changes.are_the_differences(result, old @running, @running)
+
+  // Nothing runs that isn't agreed, or that the user has paused or removed.
+  claim every name, terms in @running { @may_run(name, terms) }
+
+  claim every name: Text { @running.get(name) == @terms_to_run(name) }
+
+  var next = Map<Text, Terms>()
+  for name, _ in @agreement.offer {
+    if @terms_to_run(name) is some(terms) { next[name] = terms }
+  }
+
+  changes.between(replace(edit @running, next), @running)
+}
+
+// Starting takes the peer's consent, but stopping doesn't. So a pause or a removal takes effect at
+// once, and a microphone doesn't stay open while an answer is slow. What our offer gives up stays
+// off even if it's wanted again, since the peer may have answered and shut it down already.
+fn Session.terms_to_run(self, name: Str) -> Terms? {
+  terms = (try @terms(name)).limited_to((try @desired.get(name)).direction)
+  offer = @our_offer else return terms
+  terms.limited_to((try offer.get(name)).direction)
+}
+
+spec fn Session.may_run(self, name: Text, terms: Terms) -> Bool {
+  @terms(name) is some(agreed)
+    and @desired.get(name) is some(wanted)
+    and (terms.sends is none or (terms.sends == agreed.sends and wanted.direction.sends))
+    and (terms.receives is none
+      or (terms.receives == agreed.receives and wanted.direction.receives))
 }

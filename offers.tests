@@ -31,6 +31,8 @@ fn in_a_call() -> (Session, Session) {
   ann.want("audio", audio)
   bob.want("audio", audio)
   settle(edit ann, edit bob)
+  expect ann.take_changes() == [:start("audio", audio_on)]
+  expect bob.take_changes() == [:start("audio", audio_on)]
   (ann, bob)
 }
 
@@ -179,4 +181,61 @@ test "a rolled-back offer that arrives after its round is stale" {
   ann.receive(bob.must_send())
   bob.receive(ann.must_send())
   expect bob.receive(late) == :stale
+}
+
+test "changes are reported once, with stops first and starts last" {
+  var (ann, bob) = in_a_call()
+  ann.want("camera", video)
+  bob.want("camera", video)
+  settle(edit ann, edit bob)
+  expect bob.take_changes() == [:start("camera", video_on)]
+
+  bob.want("screen", video)
+  ann.want("screen", video)
+  ann.set_direction("audio", :paused)
+  ann.remove("camera")
+  settle(edit ann, edit bob)
+  expect bob.take_changes()
+    == [:stop("camera"), :change("audio", silent), :start("screen", video_on)]
+  expect bob.take_changes() == [] and bob.running == bob.agreed()
+}
+
+test "a pause or a removal is reported without waiting for the peer" {
+  var (ann, _) = in_a_call()
+  ann.set_direction("audio", :paused)
+  expect ann.take_changes() == [:change("audio", silent)]
+  ann.remove("audio")
+  expect ann.take_changes() == [:stop("audio")]
+  expect ann.terms("audio") == audio_on
+}
+
+test "a late answer doesn't start a channel that was removed meanwhile" {
+  var (ann, bob) = in_a_call()
+  ann.want("video", video)
+  bob.receive(ann.must_send())
+  bob.want("video", video)
+  ann.remove("video")
+  ann.receive(bob.must_send())
+  expect ann.terms("video") == video_on and ann.take_changes() == []
+}
+
+test "a channel whose removal was offered doesn't start again until the peer agrees" {
+  var (ann, bob) = in_a_call()
+  ann.remove("audio")
+  bob.receive(ann.must_send())
+  expect ann.take_changes() == [:stop("audio")]
+  ann.want("audio", audio)
+  expect ann.take_changes() == []
+  settle(edit ann, edit bob)
+  expect ann.take_changes() == [:start("audio", audio_on)]
+}
+
+test "a channel keeps running while its format is renegotiated" {
+  var (ann, bob) = in_a_call()
+  bob.want("audio", Channel { ..audio, formats: ["opus", "pcmu"] })
+  settle(edit ann, edit bob)
+  ann.want("audio", Channel { ..audio, formats: ["pcmu"] })
+  expect ann.take_changes() == []
+  settle(edit ann, edit bob)
+  expect ann.take_changes() == [:change("audio", Terms { sends: "pcmu", receives: "pcmu" })]
 }
