@@ -11,18 +11,21 @@ pub fn Role.other(self) -> Role {
 
 pub type Kind = offer | answer
 
+pub type Round = Int where it >= 1
+
 // An offer holds its sender's whole desired list. An answer holds what its sender wants of the
 // channels that were offered. Rounds count from 1, and an answer has its offer's round, as does an
 // offer that crosses it.
-pub data Message { kind: Kind, from: Role, round: Int, channels: Channels }
+pub data Message { kind: Kind, from: Role, round: Round, channels: Channels }
 
 // The latest offer that was answered. Both ends keep the same record, and read their terms from it.
+// Its round is 0 until the first answer.
 pub data Agreement {
   round: Int = 0,
   offerer: Role = :impolite,
   offer: Channels = Map(),
   answer: Channels = Map(),
-}
+} where round >= 0
 
 pub fn Agreement.said_by(self, role: Role) -> read Channels {
   if role == @offerer { @offer } else { @answer }

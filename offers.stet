@@ -12,6 +12,8 @@ import ./changes
 import ./channels
 import ./messages { Agreement }
 
+pub type Round = messages.Round
+
 pub type Direction = channels.Direction
 pub type Channel = channels.Channel
 pub type Channels = channels.Channels
@@ -82,7 +84,8 @@ pub fn Session.remove(edit self, name: Str) {
   if @desired.swap_remove(name) is not none { @needs_offer = true }
 }
 
-// Takes in a message from the peer. One that's refused changes nothing.
+// Takes in a message from the peer. They may come in any order, and more than once. One that's
+// refused changes nothing.
 pub fn Session.receive(edit self, message: Message) -> ignorable Outcome fails Refusal {
   claim identical(@desired, old @desired)
   claim if fails or result == :stale or result == :overruled { identical(self, old self) }
@@ -109,9 +112,12 @@ pub fn Session.receive(edit self, message: Message) -> ignorable Outcome fails R
 
 fn Session.receive_offer(edit self, offer: Message) -> Outcome fails Refusal {
   if @their_offer?.round == offer.round { return :stale }
-  if offer.round != @next_round() { fail :out_of_step }
 
-  has_crossed = @our_offer is not none
+  // The peer's next offer can overtake its answer to ours, and then waits here for that answer.
+  is_early = @our_offer is not none and offer.round - 1 == @next_round()
+  if offer.round != @next_round() and not is_early { fail :out_of_step }
+
+  has_crossed = @our_offer is not none and not is_early
   if has_crossed and @role == :impolite { return :overruled }
   @their_offer = offer
   if not has_crossed { return :accepted }
@@ -150,8 +156,28 @@ fn Session.make_answer(edit self, take offer: Channels) -> Message {
   Message { kind: :answer, from: @role, round: @agreement.round, channels: answer }
 }
 
+// Returns the messages that the peer may still be waiting for. Send them again if any may have been
+// lost, as after a reconnection. It does no harm if they weren't.
+pub fn Session.messages_to_resend(self) -> List<Message> {
+  var again = List<Message>()
+  if @agreement.round > 0 and @agreement.offerer != @role {
+    again.push(Message {
+      kind: :answer,
+      from: @role,
+      round: @agreement.round,
+      channels: @agreement.answer,
+    })
+  }
+
+  if @our_offer is some(offer) {
+    again.push(Message { kind: :offer, from: @role, round: @next_round(), channels: offer })
+  }
+
+  again
+}
+
 // The peer can't skip rounds, so it can't run this up either.
-fn Session.next_round(self) -> Int {
+fn Session.next_round(self) -> Round {
   @agreement.round.checked_add(1) else panic("a session has fewer than 2^63 rounds")
 }
 

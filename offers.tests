@@ -239,3 +239,35 @@ test "a channel keeps running while its format is renegotiated" {
   settle(edit ann, edit bob)
   expect ann.take_changes() == [:change("audio", Terms { sends: "pcmu", receives: "pcmu" })]
 }
+
+test "an offer that overtakes an answer waits for it" {
+  var (ann, bob) = in_a_call()
+  if each(true, false) { swap(edit ann, edit bob) }
+  ann.want("video", video)
+  bob.receive(ann.must_send())
+  answer = bob.must_send()
+  bob.want("video", video)
+
+  expect ann.receive(bob.must_send()) == :accepted and ann.next_message() is none
+  expect ann.receive(answer) == :accepted
+  settle(edit ann, edit bob)
+  expect ann.terms("video") == video_on and bob.terms("video") == video_on
+}
+
+test "what's resent is what was sent, whatever has been edited since" {
+  var (ann, bob) = in_a_call()
+  bob.want("video", video)
+  ann.want("video", video)
+  ann.receive(bob.must_send())
+  lost = ann.outgoing()
+  ann.remove("video")
+  expect lost.size == 2 and ann.messages_to_resend() == lost
+
+  for message in ann.messages_to_resend() { bob.receive(message) }
+  settle(edit ann, edit bob)
+  expect ann.agreed().keys() == ["audio"] and bob.agreed().keys() == ["audio"]
+}
+
+test "a new session has nothing to resend" {
+  expect Session.new(each(Role.all)).messages_to_resend() == []
+}

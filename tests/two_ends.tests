@@ -1,0 +1,169 @@
+// Runs two ends through generated edits and a network that delays, repeats, reorders and loses
+// their messages, and compares what they do with a model that's written from the spec's words.
+import offers { Change, Channel, Channels, Direction, Message, Role, Session, Terms }
+import random
+
+// There are few of each, so that the two ends often touch the same one.
+type Name = audio | video
+type Format = old | new | odd
+
+type Action =
+  | want(Name, Direction, List<Format>)
+  | remove(Name)
+  | send
+  | resend
+  | report
+  | deliver(u8)  // The number picks a message that's on its way to this end.
+  | deliver_a_copy(u8)
+  | lose(u8)
+
+type End {
+  session: Session,
+  // The model's own copy of the desired list.
+  wishes: Channels = Map(),
+  // What an application that follows the reports would be running.
+  devices: Map<Text, Terms> = Map(),
+  inbox: List<Message> = [],
+  // Each name and format that this end has said it would receive, while it wished to.
+  consents: Set<(Text, Text)> = Set(),
+}
+
+fn sends(channel: Channel) -> Bool { channel.direction is :both_ways | :send_only }
+fn receives(channel: Channel) -> Bool { channel.direction is :both_ways | :receive_only }
+
+// The agreement that two desired lists should end in, as the first end sees it.
+fn expected_agreement(ours: Channels, theirs: Channels) -> Map<Text, Terms> {
+  var expected = Map<Text, Terms>()
+  for name, mine in ours {
+    other = theirs.get(name) else continue
+    my_order = mine.formats.filter(format => other.formats.has(format))
+    their_order = other.formats.filter(format => mine.formats.has(format))
+    if my_order.is_empty() { continue }
+
+    var terms = Terms { sends: none, receives: none }
+    if sends(mine) and receives(other) { terms.sends = their_order[0] }
+    if receives(mine) and sends(other) { terms.receives = my_order[0] }
+    expected[name] = terms
+  }
+
+  expected
+}
+
+fn End.act(edit self, edit peer: End, action: Action) {
+  match action {
+    :want(name, direction, formats) => {
+      channel = Channel { direction, formats: formats.map(format => "{format.name}") }
+      @session.want(name.name, channel)
+      @wishes[name.name] = channel
+    }
+    :remove(name) => {
+      @session.remove(name.name)
+      @wishes.swap_remove(name.name)
+    }
+    :send => if @session.next_message() is some(message) {
+      @note_consents(message)
+      peer.inbox.push(message)
+    }
+    :resend => peer.inbox.append(@session.messages_to_resend())
+    :report => @follow_reports(peer)
+    :deliver(pick) => if @position(pick) is some(at) { @receive(@inbox.remove(at)) }
+    :deliver_a_copy(pick) => if @position(pick) is some(at) { @receive(@inbox[at]) }
+    :lose(pick) => if @position(pick) is some(at) { _ = @inbox.remove(at) }
+  }
+}
+
+fn End.position(self, pick: u8) -> Int? {
+  if @inbox.is_empty() { none } else { Int(pick) % @inbox.size }
+}
+
+fn End.note_consents(edit self, message: Message) {
+  for name, channel in message.channels {
+    expect @wishes.get(name) == channel
+    if not receives(channel) { continue }
+    for format in channel.formats { @consents.add((name, format)) }
+  }
+}
+
+fn End.receive(edit self, message: Message) {
+  before = @session.agreed()
+  if @session.receive(message) == :rolled_back {
+    expect @session.role == :polite and @session.has_pending_changes()
+    expect @session.agreed() == before
+  }
+}
+
+fn End.follow_reports(edit self, peer: End) {
+  for change in @session.take_changes() {
+    match change {
+      :start(name, terms) => expect @devices.put(name, terms) is none
+      :change(name, terms) => expect @devices.put(name, terms) is some(earlier) and earlier != terms
+      :stop(name) => expect @devices.swap_remove(name) is not none
+    }
+  }
+
+  for name, terms in @devices {
+    expect @wishes.has(name)
+    if terms.receives is not none { expect receives(@wishes[name]) }
+    if terms.sends is some(format) {
+      expect sends(@wishes[name]) and peer.consents.has((name, format))
+    }
+  }
+}
+
+// Sends all that this end has to say, and has the peer take in all that's on its way.
+fn End.speak(edit self, edit peer: End) {
+  for _ in 0..2 { @act(edit peer, :send) }
+  while not peer.inbox.is_empty() { peer.act(edit self, :deliver(0)) }
+}
+
+fn expect_settled(edit ann: End, edit bob: End) {
+  expect ann.session.is_idle() and bob.session.is_idle()
+  expect ann.session.agreed() == expected_agreement(ann.wishes, bob.wishes)
+  expect bob.session.agreed() == expected_agreement(bob.wishes, ann.wishes)
+
+  ann.follow_reports(bob)
+  bob.follow_reports(ann)
+  expect ann.devices == ann.session.agreed() and bob.devices == bob.session.agreed()
+}
+
+fn play(steps: [(Role, Action)]) {
+  var ann = End { session: Session.new(:polite) }, bob = End { session: Session.new(:impolite) }
+  for (role, action) in steps {
+    if role == :polite { ann.act(edit bob, action) } else { bob.act(edit ann, action) }
+    if ann.session.is_idle() and bob.session.is_idle() { expect_settled(edit ann, edit bob) }
+  }
+
+  // The edits stop, and the network recovers.
+  ann.act(edit bob, :resend)
+  bob.act(edit ann, :resend)
+  for _ in 0..4 {
+    ann.speak(edit bob)
+    bob.speak(edit ann)
+  }
+
+  expect_settled(edit ann, edit bob)
+}
+
+test "two ends settle on what their lists allow" (steps: List<(Role, Action)>) { play(steps) }
+
+// Generated lists are short, so these runs are what reach the later rounds.
+test "and they do after a long, busy session" (seed: u32) {
+  var rng = random.new(seed)
+  play(List.filled_by(200, _ => (Role.all[rng.below(2)], random_action(edit rng))))
+}
+
+fn random_action(edit rng: random.Rng) -> Action {
+  name = Name.all[rng.below(2)]
+  pick = u8(rng.below(256))
+  match rng.below(16) {
+    0..=1 =>
+      :want(name, Direction.all[rng.below(4)], List.filled_by(2, _ => Format.all[rng.below(3)]))
+    2 => :remove(name)
+    3 => :resend
+    4 => :lose(pick)
+    5 => :deliver_a_copy(pick)
+    6..=7 => :report
+    8..=11 => :send
+    else => :deliver(pick)
+  }
+}
