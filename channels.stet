@@ -8,6 +8,14 @@ pub table Direction | sends: Bool | receives: Bool {
   paused            | false       | false
 }
 
+// The direction that fits this one at the other end.
+pub table mirrored(direction: Direction) -> Direction {
+  :both_ways    => :both_ways
+  :send_only    => :receive_only
+  :receive_only => :send_only
+  :paused       => :paused
+}
+
 // What one end wants of a channel. Its favorite format comes first. Formats are compared exactly.
 pub data Channel { direction: Direction, formats: List<Text> }
 

@@ -13,9 +13,8 @@ pub type Kind = offer | answer
 
 pub type Round = Int where it >= 1
 
-// An offer holds its sender's whole desired list. An answer holds what its sender wants of the
-// channels that were offered. Rounds count from 1, and an answer has its offer's round, as does an
-// offer that crosses it.
+// Offers and answers both hold their sender's whole desired list. Rounds count from 1, and an
+// answer has its offer's round, as does an offer that crosses it.
 pub data Message { kind: Kind, from: Role, round: Round, channels: Channels }
 
 // The latest offer that was answered. Both ends keep the same record, and read their terms from it.

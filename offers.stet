@@ -60,6 +60,8 @@ pub type Session {
   // The peer's offer, until we answer it.
   their_offer: Message? = none,
   agreement: Agreement = Agreement {},
+  // The names that the user removed and the peer may still list, which aren't invitations.
+  declined: Set<Text> = Set(),
   // The channels that the application has been told to run.
   pub readonly running: Map<Text, Terms> = Map(),
 }
@@ -70,6 +72,7 @@ pub fn Session.new(role: Role) -> Session { Session { role } }
 pub fn Session.want(edit self, name: Str, channel: Channel) {
   if @desired.get(name) == channel { return }
   @desired[name] = channel
+  @declined.swap_remove(name)
   @needs_offer = true
 }
 
@@ -79,9 +82,37 @@ pub fn Session.set_direction(edit self, name: Str, direction: Direction) fails N
   @want(name, Channel { ..channel, direction })
 }
 
-// Takes a channel off the desired list, if it's there.
+// Takes a channel off the desired list, or declines an invitation to it.
 pub fn Session.remove(edit self, name: Str) {
-  if @desired.swap_remove(name) is not none { @needs_offer = true }
+  was_desired = @desired.swap_remove(name) is not none
+  if was_desired { @needs_offer = true }
+  if was_desired or @peer_list().has(name) { @declined.add(name) }
+}
+
+// Returns the channels that the peer wants and we don't list, with their directions turned to our
+// point of view. To accept one, `want` it, and to decline it, `remove` it.
+//
+// A channel that we removed is left out until the peer has dropped it too, so accepting every
+// invitation doesn't undo a removal.
+pub fn Session.invitations(self) -> Channels {
+  var invitations: Channels = Map()
+  for name, channel in @peer_list() {
+    if @desired.has(name) or @declined.has(name) { continue }
+    invitations[name] = Channel { ..channel, direction: channels.mirrored(channel.direction) }
+  }
+
+  invitations
+}
+
+// The latest that we've heard of the peer's desired list.
+fn Session.peer_list(self) -> read Channels {
+  if @their_offer is some(offer) { offer.channels } else { @agreement.said_by(@role.other()) }
+}
+
+// Forgets the declined names that are no longer in play: the peer doesn't list them, and can't be
+// about to accept them, since they weren't in the list of ours that it had seen.
+fn forget_declined(edit declined: Set<Text>, theirs: Channels, seen_of_ours: Channels) {
+  declined.retain(name => theirs.has(name) or seen_of_ours.has(name))
 }
 
 // Takes in a message from the peer. They may come in any order, and more than once. One that's
@@ -131,6 +162,9 @@ fn Session.receive_offer(edit self, offer: Message) -> Outcome fails Refusal {
 fn Session.receive_answer(edit self, answer: Message) -> Outcome fails Refusal {
   if answer.round != @next_round() { fail :out_of_step }
   offer = @our_offer.take() else fail :out_of_step
+
+  // An offer that overtook this answer has later news of the peer's list.
+  if @their_offer is none { forget_declined(edit @declined, answer.channels, offer) }
   @agreement = Agreement { round: @next_round(), offerer: @role, offer, answer: answer.channels }
   :accepted
 }
@@ -151,9 +185,12 @@ fn Session.make_offer(edit self) -> Message {
 }
 
 fn Session.make_answer(edit self, take offer: Channels) -> Message {
-  answer = @desired.filter((name, _) => offer.has(name))
-  @agreement = Agreement { round: @next_round(), offerer: @role.other(), offer, answer }
-  Message { kind: :answer, from: @role, round: @agreement.round, channels: answer }
+  forget_declined(edit @declined, offer, @agreement.said_by(@role))
+
+  // This leaves `needs_offer` alone. Nothing confirms an answer, so an edit is pending until the
+  // peer has answered an offer that holds it.
+  @agreement = Agreement { round: @next_round(), offerer: @role.other(), offer, answer: @desired }
+  Message { kind: :answer, from: @role, round: @agreement.round, channels: @desired }
 }
 
 // Returns the messages that the peer may still be waiting for. Send them again if any may have been

@@ -145,7 +145,7 @@ test "when offers cross, the polite end rolls back, answers and offers again" {
   expect ann.agreed() == before and ann.has_pending_changes() and ann.desired.has("video")
 
   [answer, offer] = ann.outgoing() else panic("not two messages")
-  expect answer.kind == :answer and answer.channels.keys() == ["audio"]
+  expect answer.kind == :answer and answer.channels == ann.desired
   expect offer.kind == :offer and offer.channels == ann.desired
   expect bob.receive(answer) == :accepted and bob.receive(offer) == :accepted
 
@@ -270,4 +270,71 @@ test "what's resent is what was sent, whatever has been edited since" {
 
 test "a new session has nothing to resend" {
   expect Session.new(each(Role.all)).messages_to_resend() == []
+}
+
+test "a channel that the peer adds is an invitation until it's accepted" {
+  var (ann, bob) = in_a_call()
+  ann.want("screen", Channel { ..video, direction: :send_only })
+  bob.receive(ann.must_send())
+  invitation = Channel { ..video, direction: :receive_only }
+  expect bob.invitations() == Map.of_pairs([("screen", invitation)])
+
+  bob.want("screen", invitation)
+  ann.receive(bob.must_send())
+  expect bob.invitations().is_empty() and ann.invitations().is_empty()
+  expect ann.take_changes() == [:start("screen", Terms { sends: "vp8", receives: none })]
+}
+
+test "an invitation ends when it's withdrawn or declined" {
+  var (ann, bob) = in_a_call()
+  ann.want("video", video)
+  settle(edit ann, edit bob)
+  if each(true, false) { ann.remove("video") } else { bob.remove("video") }
+  ann.set_direction("audio", :paused)
+  settle(edit ann, edit bob)
+  expect bob.invitations().is_empty()
+}
+
+test "a removed channel isn't an invitation until the peer drops it and adds it again" {
+  var (ann, bob) = in_a_call()
+  ann.remove("audio")
+  bob.want("video", video)
+  settle(edit ann, edit bob)
+  expect ann.invitations().keys() == ["video"]
+
+  bob.remove("audio")
+  settle(edit ann, edit bob)
+  bob.want("audio", audio)
+  settle(edit ann, edit bob)
+  expect ann.invitations().has("audio")
+}
+
+test "an acceptance that crosses a removal doesn't invite the remover back" {
+  var (ann, bob) = in_a_call()
+  if each(true, false) { swap(edit ann, edit bob) }
+  ann.want("video", video)
+  settle(edit ann, edit bob)
+  if each(true, false) {
+    // An unrelated offer, made before Bob accepts, is on its way as well.
+    bob.set_direction("audio", :paused)
+    ann.receive(bob.must_send())
+  }
+
+  ann.remove("video")
+  bob.want("video", video)
+  settle(edit ann, edit bob)
+  expect ann.invitations().is_empty() and ann.terms("video") is none
+}
+
+test "a name that we gave up is free for the peer to propose later" {
+  var (ann, bob) = in_a_call()
+  ann.want("video", video)
+  settle(edit ann, edit bob)
+  ann.remove("video")
+  settle(edit ann, edit bob)
+  expect ann.declined.is_empty()
+
+  bob.want("video", video)
+  settle(edit ann, edit bob)
+  expect ann.invitations().keys() == ["video"]
 }

@@ -21,6 +21,7 @@ type End {
   session: Session,
   // The model's own copy of the desired list.
   wishes: Channels = Map(),
+  ever_removed: Set<Text> = Set(),
   // What an application that follows the reports would be running.
   devices: Map<Text, Terms> = Map(),
   inbox: List<Message> = [],
@@ -59,6 +60,7 @@ fn End.act(edit self, edit peer: End, action: Action) {
     :remove(name) => {
       @session.remove(name.name)
       @wishes.swap_remove(name.name)
+      @ever_removed.add(name.name)
     }
     :send => if @session.next_message() is some(message) {
       @note_consents(message)
@@ -116,10 +118,20 @@ fn End.speak(edit self, edit peer: End) {
   while not peer.inbox.is_empty() { peer.act(edit self, :deliver(0)) }
 }
 
+fn End.expect_invitations_from(self, peer: End) {
+  invited = @session.invitations()
+  expect invited.all((name, _) => peer.wishes.has(name) and not @wishes.has(name))
+  expect peer.wishes.all(
+    (name, _) => invited.has(name) or @wishes.has(name) or @ever_removed.has(name)
+  )
+}
+
 fn expect_settled(edit ann: End, edit bob: End) {
   expect ann.session.is_idle() and bob.session.is_idle()
   expect ann.session.agreed() == expected_agreement(ann.wishes, bob.wishes)
   expect bob.session.agreed() == expected_agreement(bob.wishes, ann.wishes)
+  ann.expect_invitations_from(bob)
+  bob.expect_invitations_from(ann)
 
   ann.follow_reports(bob)
   bob.follow_reports(ann)
