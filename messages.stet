@@ -1,4 +1,5 @@
 // What the two ends tell each other, and the agreement that an offer and its answer make.
+import json { Json }
 import ./channels { Channels, Terms, agree }
 
 // One end of a session must be polite and the other impolite. When offers cross, the polite end
@@ -16,6 +17,8 @@ pub type Round = Int where it >= 1
 // Offers and answers both hold their sender's whole desired list. Rounds count from 1, and an
 // answer has its offer's round, as does an offer that crosses it.
 pub data Message { kind: Kind, from: Role, round: Round, channels: Channels }
+
+pub Message is Json
 
 // The latest offer that was answered. Both ends keep the same record, and read their terms from it.
 // Its round is 0 until the first answer.
