@@ -54,12 +54,12 @@ pub type Session {
   pub readonly role: Role,
   pub readonly desired: Channels = Map(),
   // Whether the desired list has been edited since it was last offered.
-  needs_offer: Bool = false,
+  internal readonly needs_offer: Bool = false,
   // Our offer for the next round, until it's answered.
-  our_offer: Channels? = none,
+  internal readonly our_offer: Channels? = none,
   // The peer's offer, until we answer it.
-  their_offer: Message? = none,
-  agreement: Agreement = Agreement {},
+  internal readonly their_offer: Message? = none,
+  internal readonly agreement: Agreement = Agreement {},
   // The names that the user removed and the peer may still list, which aren't invitations.
   declined: Set<Text> = Set(),
   // The channels that the application has been told to run.
@@ -70,6 +70,11 @@ pub fn Session.new(role: Role) -> Session { Session { role } }
 
 // Adds a channel to the desired list, or replaces the one with that name.
 pub fn Session.want(edit self, name: Str, channel: Channel) {
+  claim @desired.get(name) == channel
+  claim every other: Text {
+    other == name or @desired.get(other) == (old @desired).get(other)
+  }
+
   if @desired.get(name) == channel { return }
   @desired[name] = channel
   @declined.swap_remove(name)
@@ -84,6 +89,11 @@ pub fn Session.set_direction(edit self, name: Str, direction: Direction) fails N
 
 // Takes a channel off the desired list, or declines an invitation to it.
 pub fn Session.remove(edit self, name: Str) {
+  claim not @desired.has(name)
+  claim every other: Text {
+    other == name or @desired.get(other) == (old @desired).get(other)
+  }
+
   was_desired = @desired.swap_remove(name) is not none
   if was_desired { @needs_offer = true }
   if was_desired or @peer_list().has(name) { @declined.add(name) }
@@ -173,6 +183,10 @@ fn Session.receive_answer(edit self, answer: Message) -> Outcome fails Refusal {
 //
 // An answer is worked out here and not in `receive`, so it takes in any edits made between the two.
 pub fn Session.next_message(edit self) -> Message? {
+  // The peer is only told what the user wants now.
+  claim identical(@desired, old @desired)
+  claim if result is some(message) { identical(message.channels, @desired) }
+
   if @our_offer is not none { return none }
   if @their_offer.take() is some(offer) { return @make_answer(offer.channels) }
   if @needs_offer { @make_offer() } else { none }

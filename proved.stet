@@ -1,0 +1,169 @@
+// The rules about both ends of a session, proved for every history. This file is only here for its
+// proofs, and the package's users can't import it.
+import ./channels { agree, terms_mirror }
+import ./offers { Channel, Direction, Message, Refusal, Role, Session }
+
+// All that one end can do. The network may deliver any message that was ever sent, at any time and
+// any number of times, or never, which covers delay, reordering, repeats and loss.
+pub type Action =
+  | want(Text, Channel)
+  | set_direction(Text, Direction)
+  | remove(Text)
+  | send
+  | resend
+  | receive(Int)  // The message's position among all that were sent.
+  | take_changes
+
+pub data Call { polite: Session, impolite: Session, sent: List<Message> }
+
+pub fn play(history: [(Role, Action)]) -> Call {
+  // Neither end ever refuses a message from the other.
+  claim succeeds
+
+  claim if succeeds and result.polite.is_idle() and result.impolite.is_idle() {
+    every name: Text { mirror_each_other(result.polite, result.impolite, name) }
+  }
+
+  claim if succeeds and result.polite.is_idle() and result.impolite.is_idle() {
+    every name: Text {
+      reflects_both_lists(result.polite, result.impolite, name)
+        and reflects_both_lists(result.impolite, result.polite, name)
+    }
+  }
+
+  claim succeeds and every name: Text {
+    sends_by_consent(result.polite, name, result.sent)
+      and sends_by_consent(result.impolite, name, result.sent)
+  }
+
+  var polite = Session.new(:polite), impolite = Session.new(:impolite), sent = List<Message>()
+  for (role, action) in history {
+    invariant polite.role == :polite and impolite.role == :impolite
+    invariant in_step(polite, impolite, sent) and in_step(impolite, polite, sent)
+
+    match role {
+      :polite => act(edit polite, impolite, edit sent, action)
+      :impolite => act(edit impolite, polite, edit sent, action)
+    }
+  }
+
+  Call { polite, impolite, sent }
+}
+
+spec fn mirror_each_other(us: Session, them: Session, name: Text) -> Bool {
+  match (us.terms(name), them.terms(name)) {
+    (some(ours), some(theirs)) => ours.sends == theirs.receives and ours.receives == theirs.sends
+    (none, none) => true
+    else => false
+  }
+}
+
+// Whether our terms follow from the two desired lists as they are now, so that no edit was lost.
+spec fn reflects_both_lists(us: Session, them: Session, name: Text) -> Bool {
+  match (us.desired.get(name), them.desired.get(name)) {
+    (some(ours), some(theirs)) => us.terms(name) == agree(ours, theirs)
+    else => us.terms(name) is none
+  }
+}
+
+// If we send, the peer said that it would receive that format, in its half of the latest round that
+// we completed. An offer that was rolled back is no such half.
+spec fn sends_by_consent(us: Session, name: Text, sent: [Message]) -> Bool {
+  format = us.terms(name)?.sends else return true
+  any message in sent {
+    is_peers_half(message, us)
+      and message.channels.get(name) is some(channel)
+      and channel.direction is :both_ways | :receive_only
+      and channel.formats.has(format)
+  }
+}
+
+spec fn is_peers_half(message: Message, us: Session) -> Bool {
+  message.from != us.role
+    and message.round == us.agreement.round
+    and (message.kind == :answer) == (us.agreement.offerer == us.role)
+}
+
+fn act(edit us: Session, them: Session, edit sent: List<Message>, action: Action) {
+  proved require us.role != them.role and in_step(us, them, sent) and in_step(them, us, sent)
+  claim succeeds and us.role == old us.role
+  claim in_step(us, them, sent) and in_step(them, us, sent)
+
+  match action {
+    :want(name, channel) => us.want(name, channel)
+    :set_direction(name, direction) => us.set_direction(name, direction) catch _ {}
+    :remove(name) => us.remove(name)
+    :send => if us.next_message() is some(message) { sent.push(message) }
+    :resend => sent.append(us.messages_to_resend())
+    :receive(at) => if sent.get(at) is some(message) and message.from == them.role {
+      us.receive(message)
+    }
+    :take_changes => _ = us.take_changes()
+  }
+}
+
+// What every action preserves, from one end's point of view.
+spec fn in_step(us: Session, them: Session, sent: [Message]) -> Bool {
+  rounds_fit(us, them)
+    and edits_are_tracked(us)
+    and (every message in sent { message.from != us.role or is_harmless(message, us, them) })
+    and has_heard(us, sent)
+}
+
+spec fn rounds_fit(us: Session, them: Session) -> Bool {
+  lead = us.agreement.round - them.agreement.round
+
+  // We can only be ahead by answering their offer, which they then still hold.
+  lead <= 1
+    and (lead != 0 or identical(us.agreement, them.agreement))
+    and (lead != 1
+      or (us.agreement.offerer == them.role
+        and identical(them.our_offer, some(us.agreement.offer))))
+    // An offer that we hold is their current one, and it doesn't cross ours.
+    and if us.their_offer is some(offer) {
+      is_current_offer(offer, them) and lead <= 0 and (lead < 0 or us.our_offer is none)
+    } else {
+      true
+    }
+}
+
+spec fn is_current_offer(offer: Message, sender: Session) -> Bool {
+  offer.kind == :offer
+    and offer.from == sender.role
+    and offer.round == sender.agreement.round + 1
+    and identical(sender.our_offer, some(offer.channels))
+}
+
+// Unless an offer is due, the last list that we sent is the desired one.
+spec fn edits_are_tracked(us: Session) -> Bool {
+  us.needs_offer or match us.our_offer {
+    some(offer) => identical(offer, us.desired)
+    none => identical(us.agreement.said_by(us.role), us.desired)
+  }
+}
+
+// A message is either still true of its sender, or will be ignored.
+spec fn is_harmless(message: Message, sender: Session, receiver: Session) -> Bool {
+  if message.round <= receiver.agreement.round { return true }
+  match message.kind {
+    :answer => message.round == sender.agreement.round
+      and identical(message.channels, sender.agreement.answer)
+    :offer => is_current_offer(message, sender)
+      or (receiver.role == :impolite
+        and receiver.our_offer is not none
+        and message.round == receiver.agreement.round + 1)
+  }
+}
+
+// All that we know of the peer came in a message that it sent.
+spec fn has_heard(us: Session, sent: [Message]) -> Bool {
+  theirs = us.agreement.said_by(us.role.other())
+  (theirs.is_empty() or any message in sent {
+    is_peers_half(message, us) and identical(message.channels, theirs)
+  })
+    and if us.their_offer is some(offer) {
+      any message in sent { identical(message, offer) }
+    } else {
+      true
+    }
+}
