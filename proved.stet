@@ -36,6 +36,8 @@ pub fn play(history: [(Role, Action)]) -> Call {
       and sends_by_consent(result.impolite, name, result.sent)
   }
 
+  claim succeeds and are_a_pair(result.polite, result.impolite)
+
   var polite = Session.new(:polite), impolite = Session.new(:impolite), sent = List<Message>()
   for (role, action) in history {
     invariant polite.role == :polite and impolite.role == :impolite
@@ -48,6 +50,40 @@ pub fn play(history: [(Role, Action)]) -> Call {
   }
 
   Call { polite, impolite, sent }
+}
+
+// After any history, once the edits stop and the messages get through, both ends become idle.
+pub fn play_and_recover(history: [(Role, Action)]) -> Call {
+  claim terminates
+  claim succeeds and result.polite.is_idle() and result.impolite.is_idle()
+
+  var call = play(history)
+  while not (call.polite.is_idle() and call.impolite.is_idle()) {
+    invariant are_a_pair(call.polite, call.impolite)
+    decreases work_left(call.polite, call.impolite)
+
+    speak(edit call.polite, edit call.impolite)
+    speak(edit call.impolite, edit call.polite)
+  }
+
+  call
+}
+
+// Delivers what may have been lost, and then what's new, which is at most an answer and an offer.
+fn speak(edit us: Session, edit them: Session) {
+  proved require are_a_pair(us, them)
+  claim succeeds and are_a_pair(us, them)
+  claim if has_a_move(old us, old them) {
+    work_left(us, them) < work_left(old us, old them)
+  } else {
+    identical(us, old us) and identical(them, old them)
+  }
+
+  again = us.messages_to_resend()
+  if again.get(0) is some(message) { them.receive(message) }
+  if again.get(1) is some(message) { them.receive(message) }
+  if us.next_message() is some(message) { them.receive(message) }
+  if us.next_message() is some(message) { them.receive(message) }
 }
 
 spec fn mirror_each_other(us: Session, them: Session, name: Text) -> Bool {
@@ -166,4 +202,31 @@ spec fn has_heard(us: Session, sent: [Message]) -> Bool {
     } else {
       true
     }
+}
+
+spec fn are_a_pair(us: Session, them: Session) -> Bool {
+  us.role != them.role and rounds_fit(us, them) and rounds_fit(them, us)
+}
+
+// Whether we have something to say that the peer will act on.
+spec fn has_a_move(us: Session, them: Session) -> Bool {
+  if us.agreement.round > them.agreement.round { return true }
+  if us.our_offer is none { return us.needs_offer or us.their_offer is not none }
+  us.agreement.round == them.agreement.round
+    and them.their_offer is none
+    and (us.role == :impolite or them.our_offer is none)
+}
+
+// The impolite end counts double, so that the step that causes a rollback outweighs it.
+spec fn work_left(us: Session, them: Session) -> Int {
+  impolite_steps = if us.role == :impolite { steps_left(us, them) } else { steps_left(them, us) }
+  steps_left(us, them) + steps_left(them, us) + impolite_steps
+}
+
+// An offer takes four steps: it's made, received and answered, and the answer is received.
+spec fn steps_left(us: Session, them: Session) -> Int {
+  for_next = if us.needs_offer { 4 } else { 0 }
+  if us.our_offer is none { return for_next }
+  if them.agreement.round > us.agreement.round { return for_next + 1 }
+  for_next + if them.their_offer is none { 3 } else { 2 }
 }
