@@ -83,6 +83,15 @@ pub fn Session.want(edit self, name: Str, channel: Channel) {
 
 // Changes which ways a desired channel runs. Use it to pause one, and to resume it.
 pub fn Session.set_direction(edit self, name: Str, direction: Direction) fails NoSuchChannel {
+  claim match (old @desired).get(name) {
+    some(channel) => succeeds and @desired.get(name) == Channel { ..channel, direction }
+    none => fails and identical(self, old self)
+  }
+
+  claim every other: Text {
+    other == name or @desired.get(other) == (old @desired).get(other)
+  }
+
   channel = @desired.get(name) else fail NoSuchChannel { name }
   @want(name, Channel { ..channel, direction })
 }
@@ -274,7 +283,7 @@ pub fn Session.take_changes(edit self) -> List<Change> {
 // Starting takes the peer's consent, but stopping doesn't. So a pause or a removal takes effect at
 // once, and a microphone doesn't stay open while an answer is slow. What our offer gives up stays
 // off even if it's wanted again, since the peer may have answered and shut it down already.
-fn Session.terms_to_run(self, name: Str) -> Terms? {
+internal fn Session.terms_to_run(self, name: Str) -> Terms? {
   terms = (try @terms(name)).limited_to((try @desired.get(name)).direction)
   offer = @our_offer else return terms
   terms.limited_to((try offer.get(name)).direction)

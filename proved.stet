@@ -36,6 +36,11 @@ pub fn play(history: [(Role, Action)]) -> Call {
       and sends_by_consent(result.impolite, name, result.sent)
   }
 
+  // Once an end is idle, its reports hold nothing back from what's agreed.
+  claim succeeds and every name: Text {
+    runs_in_full(result.polite, name) and runs_in_full(result.impolite, name)
+  }
+
   claim succeeds and are_a_pair(result.polite, result.impolite)
 
   var polite = Session.new(:polite), impolite = Session.new(:impolite), sent = List<Message>()
@@ -100,6 +105,10 @@ spec fn reflects_both_lists(us: Session, them: Session, name: Text) -> Bool {
     (some(ours), some(theirs)) => us.terms(name) == agree(ours, theirs)
     else => us.terms(name) is none
   }
+}
+
+spec fn runs_in_full(us: Session, name: Text) -> Bool {
+  not us.is_idle() or us.terms_to_run(name) == us.terms(name)
 }
 
 // If we send, the peer said that it would receive that format, in its half of the latest round that
