@@ -262,6 +262,11 @@ pub fn Session.agreed(self) -> Map<Text, Terms> {
   agreed
 }
 
+// Returns the names that both ends listed in the latest round, but with no format in common.
+pub fn Session.mismatches(self) -> List<Text> {
+  @agreement.offer.keys().filter(name => @agreement.answer.has(name) and @terms(name) is none)
+}
+
 // Returns the channels to stop, change and start since the last call, in that order.
 pub fn Session.take_changes(edit self) -> List<Change> {
   claim identical(self, Session { ..old self, running: @running })

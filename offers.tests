@@ -338,3 +338,12 @@ test "a name that we gave up is free for the peer to propose later" {
   settle(edit ann, edit bob)
   expect ann.invitations().keys() == ["video"]
 }
+
+test "a channel that loses its last shared format stops, and both ends can see why" {
+  var (ann, bob) = in_a_call()
+  ann.want("audio", Channel { ..audio, formats: ["pcmu"] })
+  ann.want("video", video)
+  settle(edit ann, edit bob)
+  expect ann.take_changes() == [:stop("audio")] and bob.take_changes() == [:stop("audio")]
+  expect ann.mismatches() == ["audio"] and bob.mismatches() == ["audio"]
+}
