@@ -2,6 +2,7 @@
 
 ## Open questions about the spec
 - **Does a channel that one side adds exist before the other side wants it?** Taken as no. Each end has its own desired list, and a channel is agreed when both list its name and share a format. The other end is invited, and accepts by listing it too. So nothing starts without consent, and neither end ever edits the other's list.
+- **Must a pause or a removal wait for the peer?** Taken as no. It's reported at once, so a microphone doesn't stay open while an answer is slow. The agreement itself changes only by offer and answer.
 - **What may the transport do?** The spec doesn't say. Messages may be late, repeated, reordered or lost, but they aren't altered, and neither end restarts in the middle of a session.
 
 ## Rules that must always hold
@@ -11,3 +12,13 @@
 4. Nobody's change is lost: once both are idle, the agreement is just what the two desired lists allow, however the offers crossed.
 5. Once the edits stop and the messages get through, both sides become idle.
 6. If I do what the reports say, I run the agreed channels, and never one that I've paused or removed.
+
+## Other rules
+- An answer holds its sender's current list, so edits can take effect through an answer, even the one that follows a rollback. They're still offered, and count as pending until that offer is answered.
+- One offer is out at a time. Edits made meanwhile go together in the next, and an edit that changes nothing makes none.
+- A paused channel stays agreed. It's reported as a change to terms that run neither way, and not as a stop.
+- A running channel keeps its format until a new one is agreed, even if that format has been taken off the desired list.
+- What an unanswered offer pauses or removes stays off until that round ends, even if it's wanted again.
+- Removing a channel doesn't take it off the peer's desired list, so it starts again if the remover lists it again. It isn't an invitation to the remover until the peer has been heard to drop it.
+- Names and formats are compared exactly, byte for byte. A channel with no formats is never agreed.
+- The end that answers starts its channels first, so what it sends may reach the other end just before the answer does.
