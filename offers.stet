@@ -12,8 +12,6 @@ import ./changes
 import ./channels
 import ./messages { Agreement }
 
-pub type Round = messages.Round
-
 pub type Direction = channels.Direction
 pub type Channel = channels.Channel
 pub type Channels = channels.Channels
@@ -21,6 +19,7 @@ pub type Terms = channels.Terms
 pub type Change = changes.Change
 pub type Role = messages.Role
 pub type Kind = messages.Kind
+pub type Round = messages.Round
 pub type Message = messages.Message
 
 // What became of a message from the peer.
@@ -297,7 +296,8 @@ internal fn Session.terms_to_run(self, name: Str) -> Terms? {
 spec fn Session.may_run(self, name: Text, terms: Terms) -> Bool {
   @terms(name) is some(agreed)
     and @desired.get(name) is some(wanted)
-    and (terms.sends is none or (terms.sends == agreed.sends and wanted.direction.sends))
+    and (terms.sends is none
+      or (terms.sends == agreed.sends and wanted.direction is :both_ways | :send_only))
     and (terms.receives is none
-      or (terms.receives == agreed.receives and wanted.direction.receives))
+      or (terms.receives == agreed.receives and wanted.direction is :both_ways | :receive_only))
 }
