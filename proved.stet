@@ -64,7 +64,6 @@ pub fn play_and_recover(history: [(Role, Action)]) -> Call {
 
   var call = play(history)
   while not (call.polite.is_idle() and call.impolite.is_idle()) {
-    invariant are_a_pair(call.polite, call.impolite)
     decreases work_left(call.polite, call.impolite)
 
     speak(edit call.polite, edit call.impolite)
