@@ -18,7 +18,7 @@
 - One offer is out at a time. Edits made meanwhile go together in the next, and an edit that changes nothing makes none.
 - A paused channel stays agreed. It's reported as a change to terms that run neither way, and not as a stop.
 - A running channel keeps its format until a new one is agreed, even if that format has been taken off the desired list.
-- What an unanswered offer pauses or removes stays off until that round ends, even if it's wanted again.
+- What an unanswered offer pauses or removes stays off until that round ends, even if it's wanted again. A rollback ends the wait too, since the peer never acts on that offer.
 - Removing a channel doesn't take it off the peer's desired list, so it starts again if the remover lists it again. It isn't an invitation to the remover until the peer has been heard to drop it.
 - Names and formats are compared exactly, byte for byte. A channel with no formats is never agreed.
 - The end that answers starts its channels first, so what it sends may reach the other end just before the answer does.

@@ -19,6 +19,13 @@ pub table mirrored(direction: Direction) -> Direction {
 // What one end wants of a channel. Its favorite format comes first. Formats are compared exactly.
 pub data Channel { direction: Direction, formats: List<Text> }
 
+// These are for claims. They don't read Direction's table, so a slip there can't change them too.
+pub spec fn wants_to_send(channel: Channel) -> Bool { channel.direction is :both_ways | :send_only }
+
+pub spec fn wants_to_receive(channel: Channel) -> Bool {
+  channel.direction is :both_ways | :receive_only
+}
+
 // One end's channels, by name. A name means the same channel at both ends.
 pub type Channels = Map<Text, Channel>
 
@@ -52,8 +59,8 @@ pub fn agree(ours: Channel, theirs: Channel) -> Terms? {
 
   // A channel runs each way exactly if one end wants to send and the other to receive.
   claim if result is some(terms) {
-    (terms.sends is not none) == (ours.direction.sends and theirs.direction.receives)
-      and (terms.receives is not none) == (ours.direction.receives and theirs.direction.sends)
+    (terms.sends is not none) == (wants_to_send(ours) and wants_to_receive(theirs))
+      and (terms.receives is not none) == (wants_to_receive(ours) and wants_to_send(theirs))
   }
 
   claim if result?.sends is some(format) { ours.formats.has(format) and theirs.formats.has(format) }

@@ -9,7 +9,7 @@ pub module
 must only panic explicitly
 
 import ./changes
-import ./channels
+import ./channels { wants_to_receive, wants_to_send }
 import ./messages { Agreement }
 
 pub type Direction = channels.Direction
@@ -64,6 +64,8 @@ pub type Session {
   // The channels that the application has been told to run.
   pub readonly running: Map<Text, Terms> = Map(),
 }
+  // Nothing starts or stops without being reported.
+  claim every pub method except [take_changes] { identical(@running, old @running) }
 
 pub fn Session.new(role: Role) -> Session { Session { role } }
 
@@ -274,6 +276,9 @@ pub fn Session.take_changes(edit self) -> List<Change> {
   // Nothing runs that isn't agreed, or that the user has paused or removed.
   claim every name, terms in @running { @may_run(name, terms) }
 
+  // And all the rest runs, whatever is being negotiated.
+  claim every name: Text { @running.get(name) == @agreed_and_not_given_up(name) }
+
   claim every name: Text { @running.get(name) == @terms_to_run(name) }
 
   var next = Map<Text, Terms>()
@@ -300,4 +305,17 @@ spec fn Session.may_run(self, name: Text, terms: Terms) -> Bool {
       or (terms.sends == agreed.sends and wanted.direction is :both_ways | :send_only))
     and (terms.receives is none
       or (terms.receives == agreed.receives and wanted.direction is :both_ways | :receive_only))
+}
+
+// The agreed terms, less whatever our desired list or our unanswered offer does without.
+spec fn Session.agreed_and_not_given_up(self, name: Text) -> Terms? {
+  agreed = try @terms(name)
+  wanted = try @desired.get(name)
+  offered = if @our_offer is some(offer) { try offer.get(name) } else { wanted }
+  may_send = wants_to_send(wanted) and wants_to_send(offered)
+  may_receive = wants_to_receive(wanted) and wants_to_receive(offered)
+  Terms {
+    sends: if may_send { agreed.sends } else { none },
+    receives: if may_receive { agreed.receives } else { none },
+  }
 }

@@ -230,12 +230,74 @@ test "a channel whose removal was offered doesn't start again until the peer agr
   expect ann.take_changes() == [:start("audio", audio_on)]
 }
 
+test "a direction that an offer gives up stays off until the offer is answered" {
+  var (ann, bob) = in_a_call()
+  if each(true, false) { swap(edit ann, edit bob) }
+  (direction, left_on) = each(
+    (Direction.paused, silent),
+    (Direction.send_only, Terms { sends: "opus", receives: none }),
+    (Direction.receive_only, Terms { sends: none, receives: "opus" }),
+  )
+
+  ann.set_direction("audio", direction)
+  bob.receive(ann.must_send())
+  expect ann.take_changes() == [:change("audio", left_on)]
+  ann.set_direction("audio", :both_ways)
+  expect ann.take_changes() == []
+  settle(edit ann, edit bob)
+  expect ann.take_changes() == [:change("audio", audio_on)]
+}
+
+test "a pause that was rolled back stays in force only if it's still wanted" {
+  var (ann, bob) = in_a_call()
+  ann.set_direction("audio", :paused)
+  _ = ann.must_send()
+  expect ann.take_changes() == [:change("audio", silent)]
+  bob.want("video", video)
+  expect ann.receive(bob.must_send()) == :rolled_back and ann.take_changes() == []
+
+  // Bob will never act on that offer, so there's nothing to wait for.
+  ann.set_direction("audio", :both_ways)
+  expect ann.take_changes() == [:change("audio", audio_on)]
+}
+
+test "an untouched channel keeps running at every step while offers cross" {
+  var (ann, bob) = in_a_call()
+  ann.want("camera", video)
+  bob.want("screen", video)
+  from_ann = ann.must_send()
+  from_bob = bob.must_send()
+  expect ann.take_changes() == [] and bob.take_changes() == []
+
+  expect bob.receive(from_ann) == :overruled and bob.take_changes() == []
+  expect ann.receive(from_bob) == :rolled_back and ann.take_changes() == []
+  for _ in 0..2 {
+    bob.receive(ann.must_send())
+    expect ann.take_changes() == [] and bob.take_changes() == []
+  }
+
+  ann.receive(bob.must_send())
+  expect ann.is_idle() and ann.take_changes() == []
+  expect bob.is_idle() and bob.take_changes() == []
+}
+
+test "the peer's removal stops a channel when we answer it, and no sooner" {
+  var (ann, bob) = in_a_call()
+  ann.remove("audio")
+  bob.receive(ann.must_send())
+  expect bob.take_changes() == []
+  _ = bob.must_send()
+  expect bob.take_changes() == [:stop("audio")]
+}
+
 test "a channel keeps running while its format is renegotiated" {
   var (ann, bob) = in_a_call()
   bob.want("audio", Channel { ..audio, formats: ["opus", "pcmu"] })
   settle(edit ann, edit bob)
   ann.want("audio", Channel { ..audio, formats: ["pcmu"] })
   expect ann.take_changes() == []
+  bob.receive(ann.must_send())
+  expect ann.take_changes() == [] and bob.take_changes() == []
   settle(edit ann, edit bob)
   expect ann.take_changes() == [:change("audio", Terms { sends: "pcmu", receives: "pcmu" })]
 }
