@@ -42,11 +42,11 @@ pub fn play(history: [(Role, Action)]) -> Call {
   }
 
   claim succeeds and are_a_pair(result.polite, result.impolite)
+  claim succeeds and are_in_step(result.polite, result.impolite, result.sent)
 
   var polite = Session.new(:polite), impolite = Session.new(:impolite), sent = List<Message>()
   for (role, action) in history {
-    invariant polite.role == :polite and impolite.role == :impolite
-    invariant in_step(polite, impolite, sent) and in_step(impolite, polite, sent)
+    invariant are_in_step(polite, impolite, sent)
 
     match role {
       :polite => act(edit polite, impolite, edit sent, action)
@@ -71,6 +71,47 @@ pub fn play_and_recover(history: [(Role, Action)]) -> Call {
   }
 
   call
+}
+
+// Once both ends are idle, a channel that neither edits runs on just as it was agreed, whatever
+// else is offered, crossed or rolled back. That holds after any `later` steps, and so after each.
+pub fn is_undisturbed(name: Text, earlier: [(Role, Action)], later: [(Role, Action)]) -> Bool {
+  claim succeeds and result
+
+  start = play(earlier)
+  if not (start.polite.is_idle() and start.impolite.is_idle()) { return true }
+
+  var polite = copy start.polite, impolite = copy start.impolite, sent = copy start.sent
+  _ = polite.take_changes()
+  _ = impolite.take_changes()
+  for (role, action) in later {
+    invariant are_in_step(polite, impolite, sent)
+    invariant is_at_rest(name, polite, start.polite) and is_at_rest(name, impolite, start.impolite)
+
+    if edits(action, name) { continue }
+    match role {
+      :polite => act(edit polite, impolite, edit sent, action)
+      :impolite => act(edit impolite, polite, edit sent, action)
+    }
+  }
+
+  polite.running.get(name) == start.polite.terms(name)
+    and impolite.running.get(name) == start.impolite.terms(name)
+}
+
+fn edits(action: Action, name: Text) -> Bool {
+  action is :want(edited, _) | :set_direction(edited, _) | :remove(edited) and edited == name
+}
+
+// Whether every list that we hold says of this channel what it did at the start, and it still runs.
+spec fn is_at_rest(name: Text, us: Session, start: Session) -> Bool {
+  ours = start.desired.get(name)
+  theirs = start.agreement.said_by(us.role.other()).get(name)
+  identical(us.desired.get(name), ours)
+    and identical(us.agreement.said_by(us.role).get(name), ours)
+    and identical(us.agreement.said_by(us.role.other()).get(name), theirs)
+    and (if us.our_offer is some(offer) { identical(offer.get(name), ours) } else { true })
+    and us.running.get(name) == start.terms(name)
 }
 
 // Delivers what may have been lost, and then what's new, which is at most an answer and an offer.
@@ -144,6 +185,13 @@ fn act(edit us: Session, them: Session, edit sent: List<Message>, action: Action
     }
     :take_changes => _ = us.take_changes()
   }
+}
+
+spec fn are_in_step(polite: Session, impolite: Session, sent: [Message]) -> Bool {
+  polite.role == :polite
+    and impolite.role == :impolite
+    and in_step(polite, impolite, sent)
+    and in_step(impolite, polite, sent)
 }
 
 // What every action preserves, from one end's point of view.
