@@ -60,7 +60,7 @@ pub type Session {
   internal readonly their_offer: Message? = none,
   internal readonly agreement: Agreement = Agreement {},
   // The names that the user removed and the peer may still list, which aren't invitations.
-  declined: Set<Text> = Set(),
+  internal readonly declined: Set<Text> = Set(),
   // The channels that the application has been told to run.
   pub readonly running: Map<Text, Terms> = Map(),
 }
@@ -115,6 +115,16 @@ pub fn Session.remove(edit self, name: Str) {
 // A channel that we removed is left out until the peer has dropped it too, so accepting every
 // invitation doesn't undo a removal.
 pub fn Session.invitations(self) -> Channels {
+  claim every name: Text { result.has(name) == @is_invited_to(name) }
+
+  // Accepting one as it stands turns on all that the peer asked for, and nothing else.
+  claim every name, invitation in result {
+    @last_heard().get(name) is some(theirs)
+      and wants_to_send(invitation) == wants_to_receive(theirs)
+      and wants_to_receive(invitation) == wants_to_send(theirs)
+      and invitation.formats == theirs.formats
+  }
+
   var invitations: Channels = Map()
   for name, channel in @peer_list() {
     if @desired.has(name) or @declined.has(name) { continue }
@@ -317,5 +327,18 @@ spec fn Session.agreed_and_not_given_up(self, name: Text) -> Terms? {
   Terms {
     sends: if may_send { agreed.sends } else { none },
     receives: if may_receive { agreed.receives } else { none },
+  }
+}
+
+internal spec fn Session.is_invited_to(self, name: Text) -> Bool {
+  @last_heard().has(name) and not @desired.has(name) and not @declined.has(name)
+}
+
+// The peer's list in an offer that we haven't answered, or else in the latest round. It's kept
+// apart from `peer_list`, so that a slip there can't change the claims too.
+internal spec fn Session.last_heard(self) -> Channels {
+  match @their_offer {
+    some(offer) => offer.channels
+    none => if @agreement.offerer == @role { @agreement.answer } else { @agreement.offer }
   }
 }

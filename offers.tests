@@ -347,6 +347,30 @@ test "a channel that the peer adds is an invitation until it's accepted" {
   expect ann.take_changes() == [:start("screen", Terms { sends: "vp8", receives: none })]
 }
 
+test "accepting an invitation turns on only what the peer asked for" {
+  var (ann, bob) = in_a_call()
+  (asked, invited, bobs_terms) = each(
+    (Direction.both_ways, Direction.both_ways, Terms { sends: "av1", receives: "av1" }),
+    (Direction.send_only, Direction.receive_only, Terms { sends: none, receives: "av1" }),
+    (Direction.receive_only, Direction.send_only, Terms { sends: "av1", receives: none }),
+    (Direction.paused, Direction.paused, silent),
+  )
+
+  ann.want("video", Channel { direction: asked, formats: ["av1", "vp8"] })
+  settle(edit ann, edit bob)
+  invitation = bob.invitations()["video"]
+  expect invitation == Channel { direction: invited, formats: ["av1", "vp8"] }
+
+  bob.want("video", invitation)
+  settle(edit ann, edit bob)
+  expect bob.take_changes() == [:start("video", bobs_terms)]
+
+  // Ann can't widen it by herself afterward.
+  ann.set_direction("video", :both_ways)
+  settle(edit ann, edit bob)
+  expect bob.take_changes() == []
+}
+
 test "an invitation ends when it's withdrawn or declined" {
   var (ann, bob) = in_a_call()
   ann.want("video", video)
