@@ -66,6 +66,13 @@ pub type Session {
 }
   // Nothing starts or stops without being reported.
   claim every pub method except [take_changes] { identical(@running, old @running) }
+  claim every name in @declined { not @desired.has(name) }
+  // Only the user hides an invitation.
+  claim every pub method except [remove] { (old @declined).has_all(@declined) }
+  // Nothing but `want` brings one back while the peer's latest list still has it.
+  claim every pub method except [want] {
+    every name in old @declined { @declined.has(name) or not @last_heard().has(name) }
+  }
 
 pub fn Session.new(role: Role) -> Session { Session { role } }
 
@@ -75,6 +82,9 @@ pub fn Session.want(edit self, name: Str, channel: Channel) {
   claim every other: Text {
     other == name or @desired.get(other) == (old @desired).get(other)
   }
+
+  claim every other in old @declined { other == name or @declined.has(other) }
+  claim if (old @desired).get(name) == channel { identical(self, old self) } else { @needs_offer }
 
   if @desired.get(name) == channel { return }
   @desired[name] = channel
@@ -103,6 +113,16 @@ pub fn Session.remove(edit self, name: Str) {
   claim every other: Text {
     other == name or @desired.get(other) == (old @desired).get(other)
   }
+
+  // A name that neither end lists isn't declined, as that would hide a later invitation.
+  claim every other: Text {
+    @declined.has(other)
+      == ((old @declined).has(other)
+        or (other == name and ((old @desired).has(name) or @last_heard().has(name))))
+  }
+
+  // Declining changes nothing that the peer needs to hear.
+  claim @needs_offer == (old @needs_offer or (old @desired).has(name))
 
   was_desired = @desired.swap_remove(name) is not none
   if was_desired { @needs_offer = true }

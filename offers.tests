@@ -381,6 +381,43 @@ test "an invitation ends when it's withdrawn or declined" {
   expect bob.invitations().is_empty()
 }
 
+test "removing a name that neither end lists doesn't hide a later invitation" {
+  var (ann, bob) = in_a_call()
+  ann.remove("video")
+  bob.want("video", video)
+  settle(edit ann, edit bob)
+  expect ann.invitations().keys() == ["video"]
+}
+
+test "an invitation can be declined before its offer is answered, and that makes no offer" {
+  var (ann, bob) = in_a_call()
+  ann.want("video", video)
+  bob.receive(ann.must_send())
+  bob.remove("video")
+  expect bob.invitations().is_empty() and not bob.has_pending_changes()
+
+  bob.want("screen", video)
+  settle(edit ann, edit bob)
+  expect bob.invitations().is_empty()
+}
+
+test "an overtaken answer doesn't bring back an invitation that was declined" {
+  var (ann, bob) = in_a_call()
+  if each(true, false) { swap(edit ann, edit bob) }
+  ann.set_direction("audio", :paused)
+  bob.receive(ann.must_send())
+  answer = bob.must_send()
+  bob.want("video", video)
+  ann.receive(bob.must_send())
+  expect ann.invitations().keys() == ["video"]
+
+  ann.remove("video")
+  ann.receive(answer)
+  expect ann.invitations().is_empty()
+  settle(edit ann, edit bob)
+  expect ann.invitations().is_empty()
+}
+
 test "a removed channel isn't an invitation until the peer drops it and adds it again" {
   var (ann, bob) = in_a_call()
   ann.remove("audio")
@@ -410,6 +447,18 @@ test "an acceptance that crosses a removal doesn't invite the remover back" {
   bob.want("video", video)
   settle(edit ann, edit bob)
   expect ann.invitations().is_empty() and ann.terms("video") is none
+}
+
+test "an acceptance that follows the peer's answer doesn't invite the remover back either" {
+  var (ann, bob) = in_a_call()
+  if each(true, false) { swap(edit ann, edit bob) }
+  ann.want("video", video)
+  bob.receive(ann.must_send())
+  ann.remove("video")
+  ann.receive(bob.must_send())
+  bob.want("video", bob.invitations()["video"])
+  settle(edit ann, edit bob)
+  expect ann.invitations().is_empty()
 }
 
 test "a name that we gave up is free for the peer to propose later" {
