@@ -41,12 +41,18 @@ pub fn play(history: [(Role, Action)]) -> Call {
     runs_in_full(result.polite, name) and runs_in_full(result.impolite, name)
   }
 
+  claim if succeeds and result.polite.is_idle() and result.impolite.is_idle() {
+    knows_peers_list(result.polite, result.impolite)
+      and knows_peers_list(result.impolite, result.polite)
+  }
+
   claim succeeds and are_a_pair(result.polite, result.impolite)
   claim succeeds and are_in_step(result.polite, result.impolite, result.sent)
 
   var polite = Session.new(:polite), impolite = Session.new(:impolite), sent = List<Message>()
   for (role, action) in history {
     invariant are_in_step(polite, impolite, sent)
+    invariant declines_are_in_play(polite) and declines_are_in_play(impolite)
 
     match role {
       :polite => act(edit polite, impolite, edit sent, action)
@@ -86,12 +92,11 @@ pub fn is_undisturbed(name: Text, earlier: [(Role, Action)], later: [(Role, Acti
   _ = impolite.take_changes()
   for (role, action) in later {
     invariant are_in_step(polite, impolite, sent)
-    invariant is_at_rest(name, polite, start.polite) and is_at_rest(name, impolite, start.impolite)
+    invariant is_at_rest(name, polite, start) and is_at_rest(name, impolite, start)
 
-    if edits(action, name) { continue }
     match role {
-      :polite => act(edit polite, impolite, edit sent, action)
-      :impolite => act(edit impolite, polite, edit sent, action)
+      :polite => act_around(name, edit polite, impolite, edit sent, action, start)
+      :impolite => act_around(name, edit impolite, polite, edit sent, action, start)
     }
   }
 
@@ -99,19 +104,90 @@ pub fn is_undisturbed(name: Text, earlier: [(Role, Action)], later: [(Role, Acti
     and impolite.running.get(name) == start.impolite.terms(name)
 }
 
-fn edits(action: Action, name: Text) -> Bool {
-  action is :want(edited, _) | :set_direction(edited, _) | :remove(edited) and edited == name
+// Takes the action, unless it edits the named channel.
+fn act_around(
+  name: Text,
+  edit us: Session,
+  them: Session,
+  edit sent: List<Message>,
+  action: Action,
+  start: Call,
+) {
+  proved require us.role != them.role and in_step(us, them, sent) and in_step(them, us, sent)
+  proved require is_at_rest(name, us, start) and is_at_rest(name, them, start)
+  claim succeeds and us.role == old us.role
+  claim in_step(us, them, sent) and in_step(them, us, sent)
+  claim is_at_rest(name, us, start)
+
+  if action is :want(edited, _) | :set_direction(edited, _) | :remove(edited) and edited == name {
+    return
+  }
+
+  act(edit us, them, edit sent, action)
 }
 
 // Whether every list that we hold says of this channel what it did at the start, and it still runs.
-spec fn is_at_rest(name: Text, us: Session, start: Session) -> Bool {
-  ours = start.desired.get(name)
-  theirs = start.agreement.said_by(us.role.other()).get(name)
-  identical(us.desired.get(name), ours)
-    and identical(us.agreement.said_by(us.role).get(name), ours)
-    and identical(us.agreement.said_by(us.role.other()).get(name), theirs)
+spec fn is_at_rest(name: Text, us: Session, start: Call) -> Bool {
+  agreed = start.polite.agreement
+  ours = agreed.said_by(us.role).get(name)
+  identical(us.agreement.said_by(:polite).get(name), agreed.said_by(:polite).get(name))
+    and identical(us.agreement.said_by(:impolite).get(name), agreed.said_by(:impolite).get(name))
+    and identical(us.desired.get(name), ours)
     and (if us.our_offer is some(offer) { identical(offer.get(name), ours) } else { true })
-    and us.running.get(name) == start.terms(name)
+    and us.running.get(name) == agreed.terms_for(us.role, name)
+}
+
+// If the guest only lists a channel by accepting an invitation, the host is never invited to it. So
+// two ends that accept every invitation can't undo a removal, however the messages cross.
+pub fn is_never_invited_back(name: Text, host_role: Role, history: [(Role, Action)]) -> Bool {
+  claim succeeds and result
+
+  var host = Session.new(host_role), guest = Session.new(host_role.other()), sent = List<Message>()
+  for (role, action) in history {
+    invariant host.role != guest.role and in_step(host, guest, sent) and in_step(guest, host, sent)
+    invariant lists_only_by_invitation(name, guest, host)
+    invariant host.desired.has(name) or host.declined.has(name) or is_gone(name, host, guest)
+
+    if role == host_role {
+      act(edit host, guest, edit sent, action)
+    } else if not proposes(action, name, guest) {
+      act(edit guest, host, edit sent, action)
+    }
+  }
+
+  not host.invitations().has(name)
+}
+
+fn proposes(action: Action, name: Text, us: Session) -> Bool {
+  action is :want(wanted, _)
+    and wanted == name
+    and not (us.desired.has(name) or us.invitations().has(name))
+}
+
+// While the host has yet to take in the guest's last message, the guest can only have added the
+// name since if the host's list had it.
+spec fn lists_only_by_invitation(name: Text, guest: Session, host: Session) -> Bool {
+  if guest.agreement.said_by(host.role).has(name) { return true }
+  lead = guest.agreement.round - host.agreement.round
+  if lead > 0 and not guest.agreement.answer.has(name) { return not wants(guest, name) }
+  if lead >= 0 and guest.our_offer is some(offer) {
+    offer.has(name) or not guest.desired.has(name)
+  } else {
+    true
+  }
+}
+
+// Whether no list that could still lead to an invitation has the name.
+spec fn is_gone(name: Text, host: Session, guest: Session) -> Bool {
+  not wants(host, name)
+    and not wants(guest, name)
+    and not (host.agreement.offer.has(name) or host.agreement.answer.has(name))
+    and not guest.agreement.said_by(host.role).has(name)
+    and (guest.agreement.round <= host.agreement.round or not guest.agreement.answer.has(name))
+}
+
+spec fn wants(us: Session, name: Text) -> Bool {
+  us.desired.has(name) or (us.our_offer is some(offer) and offer.has(name))
 }
 
 // Delivers what may have been lost, and then what's new, which is at most an answer and an offer.
@@ -151,6 +227,17 @@ spec fn runs_in_full(us: Session, name: Text) -> Bool {
   not us.is_idle() or us.terms_to_run(name) == us.terms(name)
 }
 
+// Whether invitations come from the peer's list as it is now, and no old refusal is left to hide a
+// name that the peer adds later.
+spec fn knows_peers_list(us: Session, them: Session) -> Bool {
+  identical(us.last_heard(), them.desired) and every name in us.declined { them.desired.has(name) }
+}
+
+// A declined name that the peer doesn't list is only kept while a round is still to come.
+spec fn declines_are_in_play(us: Session) -> Bool {
+  not us.is_idle() or every name in us.declined { us.last_heard().has(name) }
+}
+
 // If we send, the peer said that it would receive that format, in its half of the latest round that
 // we completed. An offer that was rolled back is no such half.
 spec fn sends_by_consent(us: Session, name: Text, sent: [Message]) -> Bool {
@@ -173,6 +260,7 @@ fn act(edit us: Session, them: Session, edit sent: List<Message>, action: Action
   proved require us.role != them.role and in_step(us, them, sent) and in_step(them, us, sent)
   claim succeeds and us.role == old us.role
   claim in_step(us, them, sent) and in_step(them, us, sent)
+  claim if declines_are_in_play(old us) { declines_are_in_play(us) }
 
   match action {
     :want(name, channel) => us.want(name, channel)
