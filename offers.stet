@@ -295,6 +295,13 @@ pub fn Session.agreed(self) -> Map<Text, Terms> {
 
 // Returns the names that both ends listed in the latest round, but with no format in common.
 pub fn Session.mismatches(self) -> List<Text> {
+  claim every name: Text {
+    result.has(name)
+      == (@agreement.offer.get(name) is some(offered)
+        and @agreement.answer.get(name) is some(answered)
+        and every format in offered.formats { not answered.formats.has(format) })
+  }
+
   @agreement.offer.keys().filter(name => @agreement.answer.has(name) and @terms(name) is none)
 }
 

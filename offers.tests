@@ -482,3 +482,22 @@ test "a channel that loses its last shared format stops, and both ends can see w
   expect ann.take_changes() == [:stop("audio")] and bob.take_changes() == [:stop("audio")]
   expect ann.mismatches() == ["audio"] and bob.mismatches() == ["audio"]
 }
+
+test "a channel with a shared format isn't a mismatch, even if it doesn't run" {
+  var (ann, bob) = in_a_call()
+  ann.set_direction("audio", each(Direction.all))
+  bob.set_direction("audio", each(Direction.all))
+  settle(edit ann, edit bob)
+  expect ann.mismatches() == [] and bob.mismatches() == []
+}
+
+test "a channel with no formats is a mismatch until a round says otherwise" {
+  var (ann, bob) = in_a_call()
+  ann.want("audio", Channel { ..audio, formats: [] })
+  expect ann.mismatches() == []
+  settle(edit ann, edit bob)
+  ann.remove("audio")
+  expect ann.mismatches() == ["audio"]
+  settle(edit ann, edit bob)
+  expect ann.mismatches() == [] and bob.mismatches() == []
+}
