@@ -7,12 +7,17 @@ pub type Change = start(Text, Terms) | change(Text, Terms) | stop(Text)
 // Lists the stops first and the starts last, so that a device is let go before it's needed again.
 pub fn between(before: Map<Text, Terms>, after: Map<Text, Terms>) -> List<Change> {
   claim are_the_differences(result, before, after)
+  claim are_in_order(result)
+  claim name_each_once(result)
 
   var stops = List<Change>(), updates = List<Change>(), starts = List<Change>()
   for name, _ in before {
     invariant every done, _ in before {
       _rest.has(done) or after.has(done) or stops.has(:stop(done))
     }
+
+    invariant name_each_once(stops)
+    invariant every change in stops { change is :stop(done) and not _rest.has(done) }
 
     if not after.has(name) { stops.push(:stop(name)) }
   }
@@ -27,6 +32,10 @@ pub fn between(before: Map<Text, Terms>, after: Map<Text, Terms>) -> List<Change
           starts.has(:start(done, now))
         }
     }
+
+    invariant name_each_once(updates) and name_each_once(starts)
+    invariant every change in updates { change is :change(done, _) and not _rest.has(done) }
+    invariant every change in starts { change is :start(done, _) and not _rest.has(done) }
 
     match before.get(name) {
       none => starts.push(:start(name, terms))
@@ -52,6 +61,33 @@ pub spec fn are_the_differences(
     and every name, terms in after {
       not before.has(name) or before.get(name) == terms or changes.has(:change(name, terms))
     }
+}
+
+// Whether no stop follows a change or a start, and no change follows a start.
+pub spec fn are_in_order(changes: [Change]) -> Bool {
+  every later in 0..changes.size {
+    every earlier in 0..later { rank(changes[earlier]) <= rank(changes[later]) }
+  }
+}
+
+spec fn rank(change: Change) -> Int {
+  match change {
+    :stop(_) => 0
+    :change(_, _) => 1
+    :start(_, _) => 2
+  }
+}
+
+pub spec fn name_each_once(changes: [Change]) -> Bool {
+  every later in 0..changes.size {
+    every earlier in 0..later { name_in(changes[earlier]) != name_in(changes[later]) }
+  }
+}
+
+spec fn name_in(change: Change) -> Text {
+  match change {
+    :start(name, _) | :change(name, _) | :stop(name) => name
+  }
 }
 
 spec fn is_called_for(change: Change, before: Map<Text, Terms>, after: Map<Text, Terms>) -> Bool {

@@ -68,11 +68,23 @@ pub fn agree(ours: Channel, theirs: Channel) -> Terms? {
     ours.formats.has(format) and theirs.formats.has(format)
   }
 
+  // Each way runs in its receiver's favorite of the shared formats.
+  claim if result?.sends is some(format) { is_favorite(format, ours, theirs) }
+  claim if result?.receives is some(format) { is_favorite(format, theirs, ours) }
+
   outgoing = try choose_format(ours, theirs)
   incoming = try choose_format(theirs, ours)
   Terms {
     sends: if ours.direction.sends and theirs.direction.receives { outgoing } else { none },
     receives: if ours.direction.receives and theirs.direction.sends { incoming } else { none },
+  }
+}
+
+// Whether the receiver lists the format, and the sender accepts none that comes before it.
+spec fn is_favorite(format: Text, sender: Channel, receiver: Channel) -> Bool {
+  any at in 0..receiver.formats.size {
+    receiver.formats[at] == format
+      and every earlier in 0..at { not sender.formats.has(receiver.formats[earlier]) }
   }
 }
 

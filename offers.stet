@@ -309,6 +309,7 @@ pub fn Session.mismatches(self) -> List<Text> {
 pub fn Session.take_changes(edit self) -> List<Change> {
   claim identical(self, Session { ..old self, running: @running })
   claim changes.are_the_differences(result, old @running, @running)
+  claim changes.are_in_order(result) and changes.name_each_once(result)
 
   // Nothing runs that isn't agreed, or that the user has paused or removed.
   claim every name, terms in @running { @may_run(name, terms) }
