@@ -171,6 +171,24 @@ pub fn Session.receive(edit self, message: Message) -> ignorable Outcome fails R
   claim identical(@desired, old @desired)
   claim if fails or result == :stale or result == :overruled { identical(self, old self) }
 
+  claim if message.from == @role {
+    fails :same_role
+  } else if (old self).outcome_for(message) is some(outcome) {
+    succeeds and result == outcome
+  } else {
+    fails :out_of_step
+  }
+
+  // An offer is only held for our answer. An answer makes an agreement with just what we offered.
+  claim if succeeds and result == :accepted {
+    match message.kind {
+      :offer => identical(self, Session { ..old self, their_offer: message })
+      :answer => identical(some(@agreement.offer), old @our_offer)
+        and identical(@agreement.answer, message.channels)
+        and @needs_offer == old @needs_offer
+    }
+  }
+
   // Only the polite end rolls back. It keeps the agreement, and its changes are still to be
   // offered.
   claim if succeeds and result == :rolled_back {
@@ -227,6 +245,17 @@ pub fn Session.next_message(edit self) -> Message? {
   claim identical(@desired, old @desired)
   claim if result is some(message) { identical(message.channels, @desired) }
 
+  // We keep just what we told it, to resend and to read our terms from.
+  claim if result is some(message) {
+    match message.kind {
+      :offer => identical(@our_offer, some(message.channels))
+      :answer => identical(@agreement.answer, message.channels)
+    }
+  }
+
+  // We only keep quiet while we're idle, or waiting for an answer.
+  claim (result is none) == ((old self).is_idle() or old @our_offer is not none)
+
   if @our_offer is not none { return none }
   if @their_offer.take() is some(offer) { return @make_answer(offer.channels) }
   if @needs_offer { @make_offer() } else { none }
@@ -250,6 +279,17 @@ fn Session.make_answer(edit self, take offer: Channels) -> Message {
 // Returns the messages that the peer may still be waiting for. Send them again if any may have been
 // lost, as after a reconnection. It does no harm if they weren't.
 pub fn Session.messages_to_resend(self) -> List<Message> {
+  // Each is our half of a round that's already under way, so later edits don't get into it.
+  claim every message in result {
+    message.from == @role and match message.kind {
+      :offer =>
+        message.round == @agreement.round + 1 and identical(some(message.channels), @our_offer)
+      :answer => message.round == @agreement.round
+        and @agreement.offerer != @role
+        and identical(message.channels, @agreement.answer)
+    }
+  }
+
   var again = List<Message>()
   if @agreement.round > 0 and @agreement.offerer != @role {
     again.push(Message {
@@ -334,6 +374,18 @@ internal fn Session.terms_to_run(self, name: Str) -> Terms? {
   terms = (try @terms(name)).limited_to((try @desired.get(name)).direction)
   offer = @our_offer else return terms
   terms.limited_to((try offer.get(name)).direction)
+}
+
+// What becomes of a message from the other role, or none if its round can't have begun.
+spec fn Session.outcome_for(self, message: Message) -> Outcome? {
+  ahead = message.round - @agreement.round
+  is_repeat = message.kind == :offer and @their_offer?.round == message.round
+  if ahead <= 0 or is_repeat { return :stale }
+  match (message.kind, ahead, @our_offer) {
+    (:answer, 1, some(_)) | (:offer, 1, none) | (:offer, 2, some(_)) => :accepted
+    (:offer, 1, some(_)) => if @role == :polite { :rolled_back } else { :overruled }
+    else => none
+  }
 }
 
 spec fn Session.may_run(self, name: Text, terms: Terms) -> Bool {

@@ -132,6 +132,35 @@ test "a message from a round that can't have begun is refused" {
   expect ann == Session.new(:polite)
 }
 
+test "while our offer is out, only its answer and the offer after that are in step" {
+  var (ann, bob) = in_a_call()
+  ann.want("video", video)
+  round = ann.must_send().round
+  before = copy ann
+  (kind, ahead) = each((Kind.answer, 1), (Kind.answer, 2), (Kind.offer, 2))
+  message = Message { kind, from: bob.role, round: round + ahead, channels: Map() }
+  expect ann.receive(message) fails :out_of_step
+  expect ann == before
+}
+
+test "an end's own messages are refused if they come back to it, however old they are" {
+  var (ann, bob) = in_a_call()
+  ann.want("video", video)
+  offer = ann.must_send()
+  bob.receive(offer)
+  answer = bob.must_send()
+  ann.receive(answer)
+  expect ann.receive(offer) fails :same_role
+  expect bob.receive(answer) fails :same_role
+}
+
+test "each failure says what went wrong" {
+  expect "{Refusal.same_role}".contains("one end must be polite and one not")
+  expect "{Refusal.out_of_step}".contains("a round that this session hasn't reached")
+  missing = NoSuchChannel { name: "video" }
+  expect "{missing}" == "there's no channel named video in the desired list"
+}
+
 test "when offers cross, the polite end rolls back, answers and offers again" {
   var (ann, bob) = in_a_call()
   before = ann.agreed()
