@@ -1,5 +1,6 @@
 // Runs two ends through generated edits and a network that delays, repeats, reorders and loses
 // their messages, and compares what they do with a model that's written from the spec's words.
+import json
 import offers { Change, Channel, Channels, Direction, Message, Role, Session, Terms }
 import random
 
@@ -21,10 +22,21 @@ type End {
   session: Session,
   // The model's own copy of the desired list.
   wishes: Channels = Map(),
-  ever_removed: Set<Text> = Set(),
+  // The lists that the messages held: our offer that's out, the peer's latest, and the two halves
+  // of the last round that we completed.
+  offered: Channels? = none,
+  heard: Channels = Map(),
+  our_half: Channels = Map(),
+  their_half: Channels = Map(),
+  holds_an_offer: Bool = false,
+  // A removed name must stay hidden until the peer is heard to drop it. It may stay hidden until
+  // both ends are idle without it.
+  must_hide: Set<Text> = Set(),
+  may_hide: Set<Text> = Set(),
   // What an application that follows the reports would be running.
   devices: Map<Text, Terms> = Map(),
   inbox: List<Message> = [],
+  sent: List<Message> = [],
   // Each name and format that this end has said it would receive, while it wished to.
   consents: Set<(Text, Text)> = Set(),
 }
@@ -50,35 +62,77 @@ fn expected_agreement(ours: Channels, theirs: Channels) -> Map<Text, Terms> {
   expected
 }
 
+fn expected_mismatches(ours: Channels, theirs: Channels) -> List<Text> {
+  agreed = expected_agreement(ours, theirs)
+  ours.keys().filter(name => theirs.has(name) and not agreed.has(name)).sorted()
+}
+
+// What's agreed, less what our wishes or our unanswered offer do without.
+fn End.expected_devices(self) -> Map<Text, Terms> {
+  var expected = Map<Text, Terms>()
+  for name, agreed in expected_agreement(@our_half, @their_half) {
+    wish = @wishes.get(name) else continue
+    offer = (@offered else @wishes).get(name) else continue
+    var terms = copy agreed
+    if not (sends(wish) and sends(offer)) { terms.sends = none }
+    if not (receives(wish) and receives(offer)) { terms.receives = none }
+    expected[name] = terms
+  }
+
+  expected
+}
+
 fn End.act(edit self, edit peer: End, action: Action) {
   match action {
     :want(name, direction, formats) => {
       channel = Channel { direction, formats: formats.map(format => "{format.name}") }
       @session.want(name.name, channel)
       @wishes[name.name] = channel
+      @must_hide.swap_remove(name.name)
+      @may_hide.swap_remove(name.name)
     }
     :remove(name) => {
       @session.remove(name.name)
-      @wishes.swap_remove(name.name)
-      @ever_removed.add(name.name)
+      was_wished = @wishes.swap_remove(name.name) is not none
+      if was_wished or @heard.has(name.name) {
+        @must_hide.add(name.name)
+        @may_hide.add(name.name)
+      }
     }
     :send => if @session.next_message() is some(message) {
-      @note_consents(message)
+      @note_sent(message)
+      peer.inbox.push(json.decode<Message>(json.encode(message)))
+    }
+    :resend => for message in @session.messages_to_resend() {
+      expect @sent.has(message)
       peer.inbox.push(message)
     }
-    :resend => peer.inbox.append(@session.messages_to_resend())
     :report => @follow_reports(peer)
     :deliver(pick) => if @position(pick) is some(at) { @receive(@inbox.remove(at)) }
     :deliver_a_copy(pick) => if @position(pick) is some(at) { @receive(@inbox[at]) }
     :lose(pick) => if @position(pick) is some(at) { _ = @inbox.remove(at) }
   }
+
+  expect @session.agreed() == expected_agreement(@our_half, @their_half)
+  expect @session.mismatches().sorted() == expected_mismatches(@our_half, @their_half)
+  @expect_invitations()
 }
 
 fn End.position(self, pick: u8) -> Int? {
   if @inbox.is_empty() { none } else { Int(pick) % @inbox.size }
 }
 
-fn End.note_consents(edit self, message: Message) {
+fn End.note_sent(edit self, message: Message) {
+  @sent.push(message)
+  match message.kind {
+    :offer => @offered = message.channels
+    :answer => {
+      @our_half = message.channels
+      @their_half = @heard
+      @holds_an_offer = false
+    }
+  }
+
   for name, channel in message.channels {
     expect @wishes.get(name) == channel
     if not receives(channel) { continue }
@@ -88,9 +142,24 @@ fn End.note_consents(edit self, message: Message) {
 
 fn End.receive(edit self, message: Message) {
   before = @session.agreed()
-  if @session.receive(message) == :rolled_back {
+  outcome = @session.receive(message)
+  if outcome is :stale | :overruled { return }
+  if outcome == :rolled_back {
     expect @session.role == :polite and @session.has_pending_changes()
     expect @session.agreed() == before
+    @offered = none
+  }
+
+  match message.kind {
+    :offer => {
+      @heard = message.channels
+      @holds_an_offer = true
+    }
+    :answer => {
+      @our_half = @offered.take() else panic("an answer to no offer was accepted")
+      @their_half = message.channels
+      if not @holds_an_offer { @heard = message.channels }
+    }
   }
 }
 
@@ -103,6 +172,7 @@ fn End.follow_reports(edit self, peer: End) {
     }
   }
 
+  expect @devices == @expected_devices()
   for name, terms in @devices {
     expect @wishes.has(name)
     if terms.receives is not none { expect receives(@wishes[name]) }
@@ -118,12 +188,22 @@ fn End.speak(edit self, edit peer: End) {
   while not peer.inbox.is_empty() { peer.act(edit self, :deliver(0)) }
 }
 
-fn End.expect_invitations_from(self, peer: End) {
+fn End.expect_invitations(edit self) {
+  @must_hide = @must_hide.intersection(Set.of(@heard.keys()))
   invited = @session.invitations()
-  expect invited.all((name, _) => peer.wishes.has(name) and not @wishes.has(name))
-  expect peer.wishes.all(
-    (name, _) => invited.has(name) or @wishes.has(name) or @ever_removed.has(name)
-  )
+  expect @heard.all((name, _) => invited.has(name) or @wishes.has(name) or @may_hide.has(name))
+  for name, invitation in invited {
+    expect @heard.has(name) and not @wishes.has(name) and not @must_hide.has(name)
+    theirs = @heard[name]
+    expect sends(invitation) == receives(theirs) and receives(invitation) == sends(theirs)
+    expect invitation.formats == theirs.formats
+  }
+}
+
+fn End.expect_invitations_from(edit self, peer: End) {
+  expect @heard == peer.wishes
+  @may_hide.retain(name => peer.wishes.has(name))
+  @expect_invitations()
 }
 
 fn expect_settled(edit ann: End, edit bob: End) {
