@@ -1,3 +1,5 @@
+import ./channels { Channel, Direction }
+
 const on_the_wire = `{"kind":"offer","from":"polite","round":1,"channels":{"audio":{"direction":"both_ways","formats":["opus"]}}}`
 
 test "a message has a fixed form in JSON" {
@@ -19,4 +21,25 @@ test "a damaged message isn't read" {
   )
 
   expect json.try_decode<Message>(on_the_wire.replace(good, bad)) is none
+}
+
+// The two ends may run different releases, so renaming a case mustn't change what's sent.
+test "each kind, role and direction has a fixed word in JSON" {
+  (kind, kind_word) = each((Kind.offer, "offer"), (Kind.answer, "answer"))
+  (from, role_word) = each((Role.polite, "polite"), (Role.impolite, "impolite"))
+  (direction, direction_word) = each(
+    (Direction.both_ways, "both_ways"),
+    (Direction.send_only, "send_only"),
+    (Direction.receive_only, "receive_only"),
+    (Direction.paused, "paused"),
+  )
+
+  channels: Channels = Map.of_pairs([("audio", Channel { direction, formats: ["opus"] })])
+  text = on_the_wire
+    .replace("offer", kind_word)
+    .replace("polite", role_word)
+    .replace("both_ways", direction_word)
+
+  expect json.encode(Message { kind, from, round: 1, channels }) == text
+  expect json.decode<Message>(text) == Message { kind, from, round: 1, channels }
 }

@@ -530,3 +530,29 @@ test "a channel with no formats is a mismatch until a round says otherwise" {
   settle(edit ann, edit bob)
   expect ann.mismatches() == [] and bob.mismatches() == []
 }
+
+test "names that only look alike are different channels" {
+  var (ann, bob) = in_a_call()
+  (anns, bobs) = each(("video", "Video"), ("", " "), ("caf\u{e9}", "cafe\u{301}"))
+  ann.want(anns, video)
+  bob.want(bobs, video)
+  settle(edit ann, edit bob)
+  expect ann.agreed().keys() == ["audio"]
+  expect ann.invitations().keys() == [bobs] and bob.invitations().keys() == [anns]
+}
+
+// Work that grew with the square of the list would run past the test's time limit.
+test "a very long list is offered, accepted and removed" {
+  var (ann, bob) = in_a_call()
+  names = List.filled_by(50_000, i => "video {i}")
+  for name in names { ann.want(name, video) }
+  settle(edit ann, edit bob)
+  for name, invitation in bob.invitations() { bob.want(name, invitation) }
+  settle(edit ann, edit bob)
+  expect ann.take_changes().count(change => change is :start(_, _)) == names.size
+
+  for name in names { ann.remove(name) }
+  settle(edit ann, edit bob)
+  expect ann.take_changes().count(change => change is :stop(_)) == names.size
+  expect ann.invitations().is_empty() and bob.agreed().keys() == ["audio"]
+}
