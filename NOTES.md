@@ -4,6 +4,7 @@
 - **Does a channel that one side adds exist before the other side wants it?** Taken as no. Each end has its own desired list, and a channel is agreed when both list its name and share a format. The other end is invited, and accepts by listing it too. So nothing starts without consent, and neither end ever edits the other's list.
 - **Must a pause or a removal wait for the peer?** Taken as no. It's reported at once, so a microphone doesn't stay open while an answer is slow. The agreement itself changes only by offer and answer.
 - **What may the transport do?** The spec doesn't say. Messages may be late, repeated, reordered or lost, but they aren't altered, and neither end restarts in the middle of a session.
+- **Is a declined channel an invitation again if the peer drops it and quickly adds it back?** Taken as not always. It stays hidden if the drop was never sent, was overtaken by the next offer, or crossed our own removal of the channel. Hiding is the safer mistake, since an application that accepts every invitation would otherwise undo a removal, and `want` still starts the channel. Once both ends are idle without it, it's always a new invitation.
 
 ## Rules that must always hold
 1. When both sides are idle with nothing in flight, their agreed channels mirror each other exactly.
@@ -12,6 +13,8 @@
 4. Nobody's change is lost: once both are idle, the agreement is just what the two desired lists allow, however the offers crossed.
 5. Once the edits stop and the messages get through, both sides become idle.
 6. If I do what the reports say, I run the agreed channels, and never one that I've paused or removed.
+7. A channel that neither end edits keeps running, whatever else is being negotiated.
+8. Accepting an invitation turns on only what the peer asked for, and accepting every invitation never undoes a removal.
 
 ## Other rules
 - An answer holds its sender's current list, so edits can take effect through an answer, even the one that follows a rollback. They're still offered, and count as pending until that offer is answered.
@@ -20,5 +23,6 @@
 - A running channel keeps its format until a new one is agreed, even if that format has been taken off the desired list.
 - What an unanswered offer pauses or removes stays off until that round ends, even if it's wanted again. A rollback ends the wait too, since the peer never acts on that offer.
 - Removing a channel doesn't take it off the peer's desired list, so it starts again if the remover lists it again. It isn't an invitation to the remover until the peer has been heard to drop it.
+- Declining an invitation sends nothing. Removing a name that neither end lists does nothing, and doesn't hide a later invitation.
 - Names and formats are compared exactly, byte for byte. A channel with no formats is never agreed.
 - The end that answers starts its channels first, so what it sends may reach the other end just before the answer does.

@@ -447,6 +447,30 @@ test "an overtaken answer doesn't bring back an invitation that was declined" {
   expect ann.invitations().is_empty()
 }
 
+test "a declined name that's dropped and added again is an invitation only if we hear it in order" {
+  var (ann, bob) = in_a_call()
+  bob.want("video", video)
+  settle(edit ann, edit bob)
+  ann.remove("video")
+  ann.set_direction("audio", :paused)
+  bob.receive(ann.must_send())
+  bob.remove("video")
+  var messages: List<Message> = [bob.must_send()]
+  bob.want("video", video)
+  messages.push(bob.must_send())
+
+  is_overtaken = each(true, false)
+  if is_overtaken { messages.reverse() }
+  for message in messages { ann.receive(message) }
+  settle(edit ann, edit bob)
+  expect ann.invitations().has("video") == not is_overtaken
+
+  // Either way, the channel starts if Ann lists it.
+  ann.want("video", video)
+  settle(edit ann, edit bob)
+  expect ann.terms("video") == video_on
+}
+
 test "a removed channel isn't an invitation until the peer drops it and adds it again" {
   var (ann, bob) = in_a_call()
   ann.remove("audio")
