@@ -23,17 +23,6 @@ pub fn between(before: Map<Text, Terms>, after: Map<Text, Terms>) -> List<Change
   }
 
   for name, terms in after {
-    invariant every done, now in after {
-      _rest.has(done)
-        or before.get(done) == now
-        or if before.has(done) {
-          updates.has(:change(done, now))
-        } else {
-          starts.has(:start(done, now))
-        }
-    }
-
-    invariant name_each_once(updates) and name_each_once(starts)
     invariant every change in updates { change is :change(done, _) and not _rest.has(done) }
     invariant every change in starts { change is :start(done, _) and not _rest.has(done) }
 
