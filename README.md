@@ -52,12 +52,28 @@ Messages may be late, repeated or out of order. There are no timers, so if one m
 These hold for two ends that use this package, after any edits, and however their messages are delayed, repeated, reordered or lost (proved.stet):
 - Whenever both are idle, their agreed channels mirror each other exactly.
 - No change is lost: whenever both are idle, the agreement is just what the two current desired lists allow.
-- An end's terms let it send only if, in the latest round that it completed, the peer said it would receive that format. A message only says what its sender wanted when it was made.
+- An end's terms let it send only if, in the latest round that it completed, the peer said it would receive that format.
+- Once both are idle, a channel that neither edits keeps running as agreed, through any later offers and rollbacks.
+- Whenever both are idle, each is invited to just the channels that only the other lists, less those that it removed or declined. A name that the other doesn't list is no longer hidden.
+- If the peer only ever lists a channel by accepting your invitation, you're never invited to it. So accepting every invitation doesn't undo your removal.
 - Neither refuses a message from the other. Once the edits stop and they take turns to resend and send, both become idle.
 
 These hold for one end, whatever it receives:
+- A channel is agreed just when both lists in the latest round have it and share a format. It runs each way that both allow, in the receiver's favorite of those formats. `mismatches` has just the names that both list with no shared format.
 - Only the polite end rolls back. That leaves its agreement and desired list as they were, and its changes pending.
-- `take_changes` reports every difference in `running` and no others. After it, nothing is running that isn't agreed, or that you've paused or removed. An idle end in a pair runs all that's agreed.
+- A message from this end's own role, or from a round that can't have begun, is refused. One that's refused, stale or overruled changes nothing.
+- A new message holds the desired list as it is then, and a resent one holds what it held the first time.
+- After `take_changes`, `running` is exactly what's agreed, less what the desired list or an unanswered offer pauses or removes. No other call changes it.
+- `take_changes` reports every difference in `running` and no others, with each name once, the stops first and the starts last.
+- An invitation has the peer's formats, and sends or receives just where the peer asked to receive or send.
+- Only `remove` declines a name, and only one that an end lists. Nothing but `want` undoes that while the peer's latest list has the name.
 - Nothing panics, short of a session's 2^63rd round.
 
-Only tested: that each change is reported just once and in the order above, that the format chosen is the receiver's favorite, invitations, mismatches and the JSON form. tests/two_ends.tests compares two ends on a bad network with a plain model.
+The proofs stop at the Session. They take it that messages arrive unaltered, that neither end restarts, and that your application does what the reports say. Becoming idle is proved for ends that take turns, with no bound on how long that takes.
+
+## What's only tested
+- The JSON form: its exact words, that a message reads back as it was written, and that a damaged one isn't read.
+- That `mismatches` names each channel once, and the wording of the failures.
+- That a list of 50,000 channels is negotiated within a test's time limit.
+
+tests/two_ends.tests also compares two ends on a bad network with a plain model, after every step. The only rules that are checked at run time are the limits on a round: a Message's is at least 1, which is checked as it's decoded or built, and a session's stays below 2^63.
