@@ -66,6 +66,12 @@ pub type Session {
 }
   // Nothing starts or stops without being reported.
   claim every pub method except [take_changes] { identical(@running, old @running) }
+  // Only a message moves the negotiation on, so an edit can't alter what was offered or agreed.
+  claim every pub method except [receive, next_message] {
+    identical(@agreement, old @agreement)
+      and identical(@our_offer, old @our_offer)
+      and identical(@their_offer, old @their_offer)
+  }
   claim every name in @declined { not @desired.has(name) }
   // Only the user hides an invitation.
   claim every pub method except [remove] { (old @declined).has_all(@declined) }
@@ -248,8 +254,10 @@ pub fn Session.next_message(edit self) -> Message? {
   // We keep just what we told it, to resend and to read our terms from.
   claim if result is some(message) {
     match message.kind {
-      :offer => identical(@our_offer, some(message.channels))
+      :offer =>
+        identical(@our_offer, some(message.channels)) and identical(@agreement, old @agreement)
       :answer => identical(@agreement.answer, message.channels)
+        and identical(@agreement.offer, (old self).last_heard())
     }
   }
 
@@ -319,7 +327,19 @@ pub fn Session.has_pending_changes(self) -> Bool { @needs_offer or @our_offer is
 pub fn Session.is_idle(self) -> Bool { not @has_pending_changes() and @their_offer is none }
 
 // Returns the agreed terms of one channel, or none if it isn't agreed.
-pub fn Session.terms(self, name: Str) -> Terms? { @agreement.terms_for(@role, name) }
+pub fn Session.terms(self, name: Str) -> Terms? {
+  // They follow from the two lists of the latest round, whatever has been edited or offered since.
+  claim match (@agreement.offer.get(name), @agreement.answer.get(name)) {
+    (some(offered), some(answered)) => if @agreement.offerer == @role {
+      result == channels.agree(offered, answered)
+    } else {
+      result == channels.agree(answered, offered)
+    }
+    else => result is none
+  }
+
+  @agreement.terms_for(@role, name)
+}
 
 // Returns every agreed channel, including those that are paused.
 pub fn Session.agreed(self) -> Map<Text, Terms> {
