@@ -331,6 +331,53 @@ test "a channel keeps running while its format is renegotiated" {
   expect ann.take_changes() == [:change("audio", Terms { sends: "pcmu", receives: "pcmu" })]
 }
 
+test "a late answer doesn't start a channel in a format that was dropped meanwhile" {
+  var (ann, bob) = in_a_call()
+  bob.want("video", Channel { ..video, formats: ["vp8", "av1"] })
+  settle(edit ann, edit bob)
+  ann.want("video", video)
+  bob.receive(ann.must_send())
+  ann.want("video", Channel { ..video, formats: ["av1"] })
+  ann.receive(bob.must_send())
+  expect ann.terms("video") == video_on and ann.take_changes() == [:start("video", silent)]
+
+  settle(edit ann, edit bob)
+  expect ann.take_changes() == [:change("video", Terms { sends: "av1", receives: "av1" })]
+}
+
+test "a channel that's brought back without its old format waits for a new one" {
+  var (ann, bob) = in_a_call()
+  bob.want("audio", Channel { ..audio, formats: ["opus", "pcmu"] })
+  settle(edit ann, edit bob)
+
+  // An unrelated offer is out, so the edits below can't be offered yet.
+  ann.want("video", video)
+  bob.receive(ann.must_send())
+  if each(true, false) { ann.remove("audio") } else { ann.set_direction("audio", :paused) }
+  _ = ann.take_changes()
+  ann.want("audio", Channel { ..audio, formats: ["pcmu"] })
+  _ = ann.take_changes()
+  expect ann.running["audio"] == silent
+
+  settle(edit ann, edit bob)
+  expect ann.take_changes() == [:change("audio", Terms { sends: "pcmu", receives: "pcmu" })]
+}
+
+test "a late answer doesn't move a channel to a format that was dropped meanwhile" {
+  var (ann, bob) = in_a_call()
+  bob.want("audio", Channel { ..audio, formats: ["opus", "pcmu"] })
+  settle(edit ann, edit bob)
+  ann.want("audio", Channel { ..audio, formats: ["pcmu"] })
+  bob.receive(ann.must_send())
+  ann.want("audio", audio)
+  ann.receive(bob.must_send())
+
+  // Bob has left the old format, and Ann doesn't accept the new one.
+  expect ann.take_changes() == [:change("audio", silent)]
+  settle(edit ann, edit bob)
+  expect ann.take_changes() == [:change("audio", audio_on)]
+}
+
 test "an offer that overtakes an answer waits for it" {
   var (ann, bob) = in_a_call()
   if each(true, false) { swap(edit ann, edit bob) }
