@@ -374,6 +374,9 @@ pub fn Session.take_changes(edit self) -> List<Change> {
   // Nothing runs that isn't agreed, or that the user has paused or removed.
   claim every name, terms in @running { @may_run(name, terms) }
 
+  // Nothing begins to send or receive in a format that the user doesn't accept now.
+  claim every name, terms in @running { (old self).begins_only_what_it_accepts(name, terms) }
+
   // And all the rest runs, whatever is being negotiated.
   claim every name: Text { @running.get(name) == @agreed_and_not_given_up(name) }
 
@@ -415,6 +418,15 @@ spec fn Session.may_run(self, name: Text, terms: Terms) -> Bool {
       or (terms.sends == agreed.sends and wanted.direction is :both_ways | :send_only))
     and (terms.receives is none
       or (terms.receives == agreed.receives and wanted.direction is :both_ways | :receive_only))
+}
+
+spec fn Session.begins_only_what_it_accepts(self, name: Text, terms: Terms) -> Bool {
+  wanted = @desired.get(name) else return false
+  before = @running.get(name)
+  (if terms.sends is some(format) and before?.sends != format { wanted.formats.has(format) })
+    and if terms.receives is some(format) and before?.receives != format {
+      wanted.formats.has(format)
+    }
 }
 
 // The agreed terms, less whatever our desired list or our unanswered offer does without.

@@ -164,6 +164,7 @@ fn End.receive(edit self, message: Message) {
 }
 
 fn End.follow_reports(edit self, peer: End) {
+  before = copy @devices
   for change in @session.take_changes() {
     match change {
       :start(name, terms) => expect @devices.put(name, terms) is none
@@ -178,6 +179,11 @@ fn End.follow_reports(edit self, peer: End) {
     if terms.receives is not none { expect receives(@wishes[name]) }
     if terms.sends is some(format) {
       expect sends(@wishes[name]) and peer.consents.has((name, format))
+    }
+
+    was = before.get(name)
+    for (format, earlier) in [(terms.sends, was?.sends), (terms.receives, was?.receives)] {
+      if format is some(begun) and format != earlier { expect @wishes[name].formats.has(begun) }
     }
   }
 }
