@@ -8,7 +8,7 @@
 
 ## Rules that must always hold
 1. When both sides are idle with nothing in flight, their agreed channels mirror each other exactly.
-2. A channel sends only if the other side agreed to receive it, and only in a format that both accept.
+2. A channel sends only if the other side agreed to receive it, and only in a format that both listed in the latest round. Nothing begins to send or receive in a format that its own user has since dropped.
 3. A rolled-back offer leaves the previous agreement intact, and its changes still pending.
 4. Nobody's change is lost: once both are idle, the agreement is just what the two desired lists allow, however the offers crossed.
 5. Once the edits stop and the messages get through, both sides become idle.
@@ -20,7 +20,7 @@
 - An answer holds its sender's current list, so edits can take effect through an answer, even the one that follows a rollback. They're still offered, and count as pending until that offer is answered.
 - One offer is out at a time. Edits made meanwhile go together in the next, and an edit that changes nothing makes none.
 - A paused channel stays agreed. It's reported as a change to terms that run neither way, and not as a stop.
-- A running channel keeps its format until a new one is agreed, even if that format has been taken off the desired list.
+- A running channel keeps its format until a new one is agreed, even if that format has been taken off the desired list. A way that would have to start, resume or switch to such a format is off until then, so a channel can be reported as started with terms that run neither way.
 - What an unanswered offer pauses or removes stays off until that round ends, even if it's wanted again. A rollback ends the wait too, since the peer never acts on that offer.
 - Removing a channel doesn't take it off the peer's desired list, so it starts again if the remover lists it again. It isn't an invitation to the remover until the peer has been heard to drop it.
 - Declining an invitation sends nothing. Removing a name that neither end lists does nothing, and doesn't hide a later invitation.

@@ -63,7 +63,7 @@ These hold for one end, whatever it receives:
 - Only the polite end rolls back. That leaves its agreement and desired list as they were, and its changes pending.
 - A message from this end's own role, or from a round that can't have begun, is refused. One that's refused, stale or overruled changes nothing.
 - A new message holds the desired list as it is then, and a resent one holds what it held the first time.
-- After `take_changes`, `running` is exactly what's agreed, less what the desired list or an unanswered offer pauses or removes. No other call changes it.
+- After `take_changes`, `running` is exactly what's agreed, less what the desired list or an unanswered offer pauses or removes, and less any way that would have to begin in a format that's no longer on the desired list. No other call changes it.
 - `take_changes` reports every difference in `running` and no others, with each name once, the stops first and the starts last.
 - An invitation has the peer's formats, and sends or receives just where the peer asked to receive or send.
 - Only `remove` declines a name, and only one that an end lists. Nothing but `want` undoes that while the peer's latest list has the name.

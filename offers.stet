@@ -378,9 +378,11 @@ pub fn Session.take_changes(edit self) -> List<Change> {
   claim every name, terms in @running { (old self).begins_only_what_it_accepts(name, terms) }
 
   // And all the rest runs, whatever is being negotiated.
-  claim every name: Text { @running.get(name) == @agreed_and_not_given_up(name) }
+  claim every name: Text {
+    @running.get(name) == (old self).agreed_and_not_given_up(name)
+  }
 
-  claim every name: Text { @running.get(name) == @terms_to_run(name) }
+  claim every name: Text { @running.get(name) == (old self).terms_to_run(name) }
 
   var next = Map<Text, Terms>()
   for name, _ in @agreement.offer {
@@ -394,9 +396,23 @@ pub fn Session.take_changes(edit self) -> List<Change> {
 // once, and a microphone doesn't stay open while an answer is slow. What our offer gives up stays
 // off even if it's wanted again, since the peer may have answered and shut it down already.
 internal fn Session.terms_to_run(self, name: Str) -> Terms? {
-  terms = (try @terms(name)).limited_to((try @desired.get(name)).direction)
+  wanted = try @desired.get(name)
+  agreed = (try @terms(name)).limited_to(wanted.direction)
+  running = @running.get(name)
+  terms = Terms {
+    sends: format_to_run(agreed.sends, running?.sends, wanted),
+    receives: format_to_run(agreed.receives, running?.receives, wanted),
+  }
+
   offer = @our_offer else return terms
   terms.limited_to((try offer.get(name)).direction)
+}
+
+// The agreement may hold a format that the user has since dropped. What already runs in it carries
+// on, so that a change of format leaves no gap, but nothing begins in it.
+fn format_to_run(agreed: Text?, running: Text?, wanted: Channel) -> Text? {
+  format = try agreed
+  if running == format or wanted.formats.has(format) { format } else { none }
 }
 
 // What becomes of a message from the other role, or none if its round can't have begun.
@@ -429,16 +445,21 @@ spec fn Session.begins_only_what_it_accepts(self, name: Text, terms: Terms) -> B
     }
 }
 
-// The agreed terms, less whatever our desired list or our unanswered offer does without.
+// The agreed terms, less whatever our desired list or our unanswered offer does without, and less
+// any way that would have to begin in a format that we've dropped.
 spec fn Session.agreed_and_not_given_up(self, name: Text) -> Terms? {
   agreed = try @terms(name)
   wanted = try @desired.get(name)
   offered = if @our_offer is some(offer) { try offer.get(name) } else { wanted }
   may_send = wants_to_send(wanted) and wants_to_send(offered)
   may_receive = wants_to_receive(wanted) and wants_to_receive(offered)
+  has_format_to_send = agreed.sends == @running.get(name)?.sends
+    or any format in wanted.formats { agreed.sends == format }
+  has_format_to_receive = agreed.receives == @running.get(name)?.receives
+    or any format in wanted.formats { agreed.receives == format }
   Terms {
-    sends: if may_send { agreed.sends } else { none },
-    receives: if may_receive { agreed.receives } else { none },
+    sends: if may_send and has_format_to_send { agreed.sends } else { none },
+    receives: if may_receive and has_format_to_receive { agreed.receives } else { none },
   }
 }
 

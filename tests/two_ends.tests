@@ -43,6 +43,7 @@ type End {
 
 fn sends(channel: Channel) -> Bool { channel.direction is :both_ways | :send_only }
 fn receives(channel: Channel) -> Bool { channel.direction is :both_ways | :receive_only }
+fn lists(channel: Channel, format: Text?) -> Bool { channel.formats.any(each => format == each) }
 
 // The agreement that two desired lists should end in, as the first end sees it.
 fn expected_agreement(ours: Channels, theirs: Channels) -> Map<Text, Terms> {
@@ -67,7 +68,8 @@ fn expected_mismatches(ours: Channels, theirs: Channels) -> List<Text> {
   ours.keys().filter(name => theirs.has(name) and not agreed.has(name)).sorted()
 }
 
-// What's agreed, less what our wishes or our unanswered offer do without.
+// What's agreed, less what our wishes or our unanswered offer do without. A format that we've
+// dropped is only used where it's in use already.
 fn End.expected_devices(self) -> Map<Text, Terms> {
   var expected = Map<Text, Terms>()
   for name, agreed in expected_agreement(@our_half, @their_half) {
@@ -76,6 +78,9 @@ fn End.expected_devices(self) -> Map<Text, Terms> {
     var terms = copy agreed
     if not (sends(wish) and sends(offer)) { terms.sends = none }
     if not (receives(wish) and receives(offer)) { terms.receives = none }
+    now = @devices.get(name)
+    if terms.sends != now?.sends and not lists(wish, terms.sends) { terms.sends = none }
+    if terms.receives != now?.receives and not lists(wish, terms.receives) { terms.receives = none }
     expected[name] = terms
   }
 
@@ -165,6 +170,7 @@ fn End.receive(edit self, message: Message) {
 
 fn End.follow_reports(edit self, peer: End) {
   before = copy @devices
+  expected = @expected_devices()
   for change in @session.take_changes() {
     match change {
       :start(name, terms) => expect @devices.put(name, terms) is none
@@ -173,7 +179,7 @@ fn End.follow_reports(edit self, peer: End) {
     }
   }
 
-  expect @devices == @expected_devices()
+  expect @devices == expected
   for name, terms in @devices {
     expect @wishes.has(name)
     if terms.receives is not none { expect receives(@wishes[name]) }
