@@ -627,3 +627,13 @@ test "a very long list is offered, accepted and removed" {
   expect ann.take_changes().count(change => change is :stop(_)) == names.size
   expect ann.invitations().is_empty() and bob.agreed().keys() == ["audio"]
 }
+
+test "a peer can't stall us with a long list of formats" {
+  var (ann, bob) = in_a_call()
+  ann.want("video", Channel { ..video, formats: List.filled_by(100_000, i => "old {i}") })
+  settle(edit ann, edit bob)
+  bob.want("video", bob.invitations()["video"])
+  ann.want("video", Channel { ..video, formats: List.filled_by(100_000, i => "new {i}") })
+  settle(edit ann, edit bob)
+  expect bob.take_changes() == [] and bob.mismatches() == ["video"]
+}
