@@ -637,3 +637,34 @@ test "a peer can't stall us with a long list of formats" {
   settle(edit ann, edit bob)
   expect bob.take_changes() == [] and bob.mismatches() == ["video"]
 }
+
+// The peer chooses how its list is large, and how little of it fits ours.
+test "no call takes time that grows with the square of a list, however it's laid out" {
+  (channel_count, format_count) = each((1, 50_000), (200, 200), (10_000, 2))
+  ours = List.filled_by(format_count, i => "ours {i}")
+  others = List.filled_by(format_count, i => "theirs {i}")
+  favorite = ours[0]
+  least = ours[format_count - 1]
+  (theirs, expected): (List<Text>, Terms?) = match each(0..4) {
+    0 => (others, none)
+    1 => (others + [least], Terms { sends: least, receives: least })
+    2 => (
+      List.filled_by(format_count, _ => "theirs") + ours,
+      Terms { sends: favorite, receives: favorite },
+    )
+    else => (ours.reversed(), Terms { sends: least, receives: favorite })
+  }
+
+  var ann = Session.new(:polite), bob = Session.new(:impolite)
+  names = List.filled_by(channel_count, i => "video {i}")
+  for name in names { bob.want(name, Channel { ..video, formats: theirs }) }
+  settle(edit ann, edit bob)
+  expect ann.invitations().size == channel_count
+
+  for name in names { ann.want(name, Channel { ..video, formats: ours }) }
+  settle(edit ann, edit bob)
+  started = if expected is none { 0 } else { channel_count }
+  expect ann.take_changes().size == started and ann.running == ann.agreed()
+  expect names.all(name => ann.terms(name) == expected)
+  expect ann.mismatches().size == channel_count - started
+}
