@@ -50,7 +50,9 @@ fn choose_format(sender: Channel, receiver: Channel) -> Text? {
   claim (result is not none) == receiver.formats.any(format => sender.formats.has(format))
   claim if result is some(format) { sender.formats.has(format) and receiver.formats.has(format) }
 
-  receiver.formats.first_where(format => sender.formats.has(format))
+  // The peer can make both lists long, so searching one for each of the other would stall us.
+  accepted = Set.of(sender.formats)
+  receiver.formats.first_where(format => accepted.has(format))
 }
 
 // Returns our terms for a channel that both ends list, or none if they share no format.
