@@ -60,7 +60,7 @@ These hold for two ends that use this package, after any edits, and however thei
 
 These hold for one end, whatever it receives:
 - A channel is agreed just when both lists in the latest round have it and share a format. It runs each way that both allow, in the receiver's favorite of those formats. `mismatches` has just the names that both list with no shared format.
-- Only the polite end rolls back. That leaves its agreement and desired list as they were, and its changes pending.
+- Only the polite end rolls back. That leaves its agreement and desired list as they were, and its changes pending until it has offered again and been answered.
 - A message from this end's own role, or from a round that can't have begun, is refused. One that's refused, stale or overruled changes nothing.
 - A new message holds the desired list as it is then, and a resent one holds what it held the first time.
 - After `take_changes`, `running` is exactly what's agreed, less what the desired list or an unanswered offer pauses or removes, and less any way that would have to begin in a format that's no longer on the desired list. No other call changes it.

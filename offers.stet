@@ -72,6 +72,11 @@ pub type Session {
       and identical(@our_offer, old @our_offer)
       and identical(@their_offer, old @their_offer)
   }
+  // Only a message from the peer ends the wait for a change. So answering after a rollback doesn't,
+  // and an offer has to follow.
+  claim every pub method except [receive] {
+    if (old self).has_pending_changes() { @has_pending_changes() }
+  }
   claim every name in @declined { not @desired.has(name) }
   // Only the user hides an invitation.
   claim every pub method except [remove] { (old @declined).has_all(@declined) }
