@@ -57,6 +57,7 @@ These hold for two ends that use this package, after any edits, and however thei
 - Whenever both are idle, each is invited to just the channels that only the other lists, less those that it removed or declined. A name that the other doesn't list is no longer hidden.
 - If the peer only ever lists a channel by accepting your invitation, you're never invited to it. So accepting every invitation doesn't undo your removal.
 - Neither refuses a message from the other. Once the edits stop and they take turns to resend and send, both become idle.
+- Only a loss needs a resend: once every message has arrived, in any order, and neither end has more to send, both are idle.
 
 These hold for one end, whatever it receives:
 - A channel is agreed just when both lists in the latest round have it and share a format. It runs each way that both allow, in the receiver's favorite of those formats. `mismatches` has just the names that both list with no shared format.

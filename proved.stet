@@ -1,7 +1,7 @@
 // The rules about both ends of a session, proved for every history. This file is only here for its
 // proofs, and the package's users can't import it.
 import ./channels { agree, terms_mirror }
-import ./offers { Channel, Direction, Message, Refusal, Role, Session }
+import ./offers { Channel, Direction, Kind, Message, Refusal, Role, Session }
 
 // All that one end can do. The network may deliver any message that was ever sent, at any time and
 // any number of times, or never, which covers delay, reordering, repeats and loss.
@@ -77,6 +77,78 @@ pub fn play_and_recover(history: [(Role, Action)]) -> Call {
   }
 
   call
+}
+
+// Only a lost message needs resending. Once each has arrived, in whatever order, and neither end
+// has more to say, both are idle.
+pub fn is_never_stuck(history: [(Role, Action)]) -> Bool {
+  claim succeeds and result
+
+  var polite = Session.new(:polite), impolite = Session.new(:impolite), sent = List<Message>()
+  var arrived = List<Message>()
+  for (role, action) in history {
+    invariant are_in_step(polite, impolite, sent)
+    invariant has_spoken(polite, sent) and has_spoken(impolite, sent)
+    invariant has_taken_in(polite, arrived) and has_taken_in(impolite, arrived)
+
+    match role {
+      :polite => act_and_note_arrival(edit polite, impolite, edit sent, edit arrived, action)
+      :impolite => act_and_note_arrival(edit impolite, polite, edit sent, edit arrived, action)
+    }
+  }
+
+  if sent.any(message => not arrived.has(message)) { return true }
+  are_idle = polite.is_idle() and impolite.is_idle()
+  are_idle or polite.next_message() is not none or impolite.next_message() is not none
+}
+
+fn act_and_note_arrival(
+  edit us: Session,
+  them: Session,
+  edit sent: List<Message>,
+  edit arrived: List<Message>,
+  action: Action,
+) {
+  proved require us.role != them.role and in_step(us, them, sent) and in_step(them, us, sent)
+  proved require has_spoken(us, sent) and has_spoken(them, sent)
+  proved require has_taken_in(us, arrived) and has_taken_in(them, arrived)
+  claim succeeds and us.role == old us.role
+  claim in_step(us, them, sent) and in_step(them, us, sent)
+  claim has_spoken(us, sent) and has_spoken(them, sent)
+  claim has_taken_in(us, arrived) and has_taken_in(them, arrived)
+
+  if action is :receive(at) and sent.get(at) is some(message) and message.from == them.role {
+    arrived.push(message)
+  }
+
+  act(edit us, them, edit sent, action)
+}
+
+// Whether we've sent our half of the latest round, if that was an answer, and any offer that's out.
+spec fn has_spoken(us: Session, sent: [Message]) -> Bool {
+  round = us.agreement.round
+  (round == 0 or us.agreement.offerer == us.role or has_sent(us.role, :answer, round, sent))
+    and (us.our_offer is none or has_sent(us.role, :offer, round + 1, sent))
+}
+
+spec fn has_sent(role: Role, kind: Kind, round: Int, sent: [Message]) -> Bool {
+  any message in sent {
+    message.from == role and message.kind == kind and message.round == round
+  }
+}
+
+// Whether nothing that has reached us is forgotten: its round is over, or it's an offer that we
+// hold, or one that ours overruled.
+spec fn has_taken_in(us: Session, arrived: [Message]) -> Bool {
+  every message in arrived {
+    message.from == us.role
+      or message.round <= us.agreement.round
+      or (message.kind == :offer and us.their_offer?.round == message.round)
+      or (message.kind == :offer
+        and us.role == :impolite
+        and us.our_offer is not none
+        and message.round == us.agreement.round + 1)
+  }
 }
 
 // Once both ends are idle, a channel that neither edits runs on just as it was agreed, whatever

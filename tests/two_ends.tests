@@ -36,6 +36,7 @@ type End {
   // What an application that follows the reports would be running.
   devices: Map<Text, Terms> = Map(),
   inbox: List<Message> = [],
+  has_lost_a_message: Bool = false,
   sent: List<Message> = [],
   // Each name and format that this end has said it would receive, while it wished to.
   consents: Set<(Text, Text)> = Set(),
@@ -115,7 +116,10 @@ fn End.act(edit self, edit peer: End, action: Action) {
     :report => @follow_reports(peer)
     :deliver(pick) => if @position(pick) is some(at) { @receive(@inbox.remove(at)) }
     :deliver_a_copy(pick) => if @position(pick) is some(at) { @receive(@inbox[at]) }
-    :lose(pick) => if @position(pick) is some(at) { _ = @inbox.remove(at) }
+    :lose(pick) => if @position(pick) is some(at) {
+      _ = @inbox.remove(at)
+      @has_lost_a_message = true
+    }
   }
 
   expect @session.agreed() == expected_agreement(@our_half, @their_half)
@@ -237,9 +241,9 @@ fn play(steps: [(Role, Action)]) {
     if ann.session.is_idle() and bob.session.is_idle() { expect_settled(edit ann, edit bob) }
   }
 
-  // The edits stop, and the network recovers.
-  ann.act(edit bob, :resend)
-  bob.act(edit ann, :resend)
+  // The edits stop, and the network recovers. Only what was lost needs resending.
+  if bob.has_lost_a_message { ann.act(edit bob, :resend) }
+  if ann.has_lost_a_message { bob.act(edit ann, :resend) }
   for _ in 0..4 {
     ann.speak(edit bob)
     bob.speak(edit ann)
@@ -254,6 +258,12 @@ test "two ends settle on what their lists allow" (steps: List<(Role, Action)>) {
 test "and they do after a long, busy session" (seed: u32) {
   var rng = random.new(seed)
   play(List.filled_by(200, _ => (Role.all[rng.below(2)], random_action(edit rng))))
+}
+
+test "and they never need to resend if nothing is lost" (seed: u32) {
+  var rng = random.new(seed)
+  steps = List.filled_by(200, _ => (Role.all[rng.below(2)], random_action(edit rng)))
+  play(steps.filter(((_, action)) => action is not :lose(_) | :resend))
 }
 
 fn random_action(edit rng: random.Rng) -> Action {
