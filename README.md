@@ -68,7 +68,7 @@ These hold for one end, whatever it receives:
 - `take_changes` reports every difference in `running` and no others, with each name once, the stops first and the starts last.
 - An invitation has the peer's formats, and sends or receives just where the peer asked to receive or send.
 - Only `remove` declines a name, and only one that an end lists. Nothing but `want` undoes that while the peer's latest list has the name.
-- Nothing panics, short of a session's 2^63rd round.
+- No call on a Session panics, short of its 2^63rd round or running out of memory.
 
 The proofs stop at the Session. They take it that messages arrive unaltered, that neither end restarts, and that your application does what the reports say. Becoming idle is proved for ends that take turns, with no bound on how long that takes.
 

@@ -85,10 +85,15 @@ pub type Session {
     every name in old @declined { @declined.has(name) or not @last_heard().has(name) }
   }
 
-pub fn Session.new(role: Role) -> Session { Session { role } }
+pub fn Session.new(role: Role) -> Session {
+  claim never panics
+
+  Session { role }
+}
 
 // Adds a channel to the desired list, or replaces the one with that name.
 pub fn Session.want(edit self, name: Str, channel: Channel) {
+  claim never panics
   claim @desired.get(name) == channel
   claim every other: Text {
     other == name or @desired.get(other) == (old @desired).get(other)
@@ -105,6 +110,7 @@ pub fn Session.want(edit self, name: Str, channel: Channel) {
 
 // Changes which ways a desired channel runs. Use it to pause one, and to resume it.
 pub fn Session.set_direction(edit self, name: Str, direction: Direction) fails NoSuchChannel {
+  claim never panics
   claim match (old @desired).get(name) {
     some(channel) => succeeds and @desired.get(name) == Channel { ..channel, direction }
     none => fails and identical(self, old self)
@@ -120,6 +126,7 @@ pub fn Session.set_direction(edit self, name: Str, direction: Direction) fails N
 
 // Takes a channel off the desired list, or declines an invitation to it.
 pub fn Session.remove(edit self, name: Str) {
+  claim never panics
   claim not @desired.has(name)
   claim every other: Text {
     other == name or @desired.get(other) == (old @desired).get(other)
@@ -146,6 +153,7 @@ pub fn Session.remove(edit self, name: Str) {
 // A channel that we removed is left out until the peer has dropped it too, so accepting every
 // invitation doesn't undo a removal.
 pub fn Session.invitations(self) -> Channels {
+  claim never panics
   claim every name: Text { result.has(name) == @is_invited_to(name) }
 
   // Accepting one as it stands turns on all that the peer asked for, and nothing else.
@@ -179,6 +187,7 @@ fn forget_declined(edit declined: Set<Text>, theirs: Channels, seen_of_ours: Cha
 // Takes in a message from the peer. They may come in any order, and more than once. One that's
 // refused changes nothing.
 pub fn Session.receive(edit self, message: Message) -> ignorable Outcome fails Refusal {
+  claim never panics except [Session.next_round]
   claim identical(@desired, old @desired)
   claim if fails or result == :stale or result == :overruled { identical(self, old self) }
 
@@ -252,6 +261,8 @@ fn Session.receive_answer(edit self, answer: Message) -> Outcome fails Refusal {
 //
 // An answer is worked out here and not in `receive`, so it takes in any edits made between the two.
 pub fn Session.next_message(edit self) -> Message? {
+  claim never panics except [Session.next_round]
+
   // The peer is only told what the user wants now.
   claim identical(@desired, old @desired)
   claim if result is some(message) { identical(message.channels, @desired) }
@@ -292,6 +303,8 @@ fn Session.make_answer(edit self, take offer: Channels) -> Message {
 // Returns the messages that the peer may still be waiting for. Send them again if any may have been
 // lost, as after a reconnection. It does no harm if they weren't.
 pub fn Session.messages_to_resend(self) -> List<Message> {
+  claim never panics except [Session.next_round]
+
   // Each is our half of a round that's already under way, so later edits don't get into it.
   claim every message in result {
     message.from == @role and match message.kind {
@@ -326,13 +339,23 @@ fn Session.next_round(self) -> Round {
 }
 
 // Whether some edit to the desired list has yet to be offered and answered.
-pub fn Session.has_pending_changes(self) -> Bool { @needs_offer or @our_offer is not none }
+pub fn Session.has_pending_changes(self) -> Bool {
+  claim never panics
+
+  @needs_offer or @our_offer is not none
+}
 
 // Whether this end has nothing to send, and isn't waiting for an answer.
-pub fn Session.is_idle(self) -> Bool { not @has_pending_changes() and @their_offer is none }
+pub fn Session.is_idle(self) -> Bool {
+  claim never panics
+
+  not @has_pending_changes() and @their_offer is none
+}
 
 // Returns the agreed terms of one channel, or none if it isn't agreed.
 pub fn Session.terms(self, name: Str) -> Terms? {
+  claim never panics
+
   // They follow from the two lists of the latest round, whatever has been edited or offered since.
   claim match (@agreement.offer.get(name), @agreement.answer.get(name)) {
     (some(offered), some(answered)) => if @agreement.offerer == @role {
@@ -348,6 +371,7 @@ pub fn Session.terms(self, name: Str) -> Terms? {
 
 // Returns every agreed channel, including those that are paused.
 pub fn Session.agreed(self) -> Map<Text, Terms> {
+  claim never panics
   claim every name: Text { result.get(name) == @terms(name) }
 
   var agreed = Map<Text, Terms>()
@@ -360,6 +384,7 @@ pub fn Session.agreed(self) -> Map<Text, Terms> {
 
 // Returns the names that both ends listed in the latest round, but with no format in common.
 pub fn Session.mismatches(self) -> List<Text> {
+  claim never panics
   claim every name: Text {
     result.has(name)
       == (@agreement.offer.get(name) is some(offered)
@@ -372,6 +397,7 @@ pub fn Session.mismatches(self) -> List<Text> {
 
 // Returns the channels to stop, change and start since the last call, in that order.
 pub fn Session.take_changes(edit self) -> List<Change> {
+  claim never panics
   claim identical(self, Session { ..old self, running: @running })
   claim changes.are_the_differences(result, old @running, @running)
   claim changes.are_in_order(result) and changes.name_each_once(result)
