@@ -14,7 +14,7 @@
 5. Once the edits stop and the messages get through, both sides become idle.
 6. If I do what the reports say, I run the agreed channels, and never one that I've paused or removed.
 7. A channel that neither end edits keeps running, whatever else is being negotiated.
-8. Accepting an invitation turns on only what the peer asked for, and accepting every invitation never undoes a removal.
+8. Accepting an invitation turns on only what the peer asked for, and accepting every invitation never undoes a removal, unless the peer has added the channel uninvited since both were last idle.
 
 ## Other rules
 - An answer holds its sender's current list, so edits can take effect through an answer, even the one that follows a rollback. They're still offered, and count as pending until that offer is answered.

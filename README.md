@@ -55,7 +55,7 @@ These hold for two ends that use this package, after any edits, and however thei
 - An end's terms let it send only if, in the latest round that it completed, the peer said it would receive that format.
 - Once both are idle, a channel that neither edits keeps running as agreed, through any later offers and rollbacks.
 - Whenever both are idle, each is invited to just the channels that only the other lists, less those that it removed or declined. A name that the other doesn't list is no longer hidden.
-- If the peer only ever lists a channel by accepting your invitation, you're never invited to it. So accepting every invitation doesn't undo your removal.
+- Once both are idle and you aren't invited to a channel, you never are, unless the peer adds it uninvited. So accepting every invitation doesn't undo your removal, whichever of you first asked for the channel.
 - Neither refuses a message from the other. Once the edits stop and they take turns to resend and send, both become idle.
 - Only a loss needs a resend: once every message has arrived, in any order, and neither end has more to send, both are idle.
 

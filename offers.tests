@@ -561,6 +561,19 @@ test "an acceptance that follows the peer's answer doesn't invite the remover ba
   expect ann.invitations().is_empty()
 }
 
+test "a proposal that we hadn't heard of is an invitation, even if we've just removed that name" {
+  var (ann, bob) = in_a_call()
+  ann.set_direction("audio", :paused)
+  bob.receive(ann.must_send())
+  answer = bob.must_send()
+  bob.want("video", video)
+  ann.want("video", video)
+  ann.remove("video")
+  ann.receive(answer)
+  settle(edit ann, edit bob)
+  expect ann.invitations().keys() == ["video"]
+}
+
 test "a name that we gave up is free for the peer to propose later" {
   var (ann, bob) = in_a_call()
   ann.want("video", video)

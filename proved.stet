@@ -209,18 +209,45 @@ spec fn is_at_rest(name: Text, us: Session, start: Call) -> Bool {
     and us.running.get(name) == agreed.terms_for(us.role, name)
 }
 
-// If the guest only lists a channel by accepting an invitation, the host is never invited to it. So
-// two ends that accept every invitation can't undo a removal, however the messages cross.
-pub fn is_never_invited_back(name: Text, host_role: Role, history: [(Role, Action)]) -> Bool {
+// Say both ends are idle, and the host isn't invited to a channel, whoever first proposed it. If
+// the guest then only adds it by accepting an invitation, the host is never invited to it. So two
+// ends that accept every invitation can't undo a removal, however the messages cross.
+pub fn is_never_invited_back(
+  name: Text,
+  host_role: Role,
+  earlier: [(Role, Action)],
+  later: [(Role, Action)],
+) -> Bool {
   claim succeeds and result
 
-  var host = Session.new(host_role), guest = Session.new(host_role.other()), sent = List<Message>()
+  start = play(earlier)
+  if not (start.polite.is_idle() and start.impolite.is_idle()) { return true }
+  match host_role {
+    :polite => stays_uninvited(name, start.polite, start.impolite, start.sent, later)
+    :impolite => stays_uninvited(name, start.impolite, start.polite, start.sent, later)
+  }
+}
+
+fn stays_uninvited(
+  name: Text,
+  take host: Session,
+  take guest: Session,
+  take sent: List<Message>,
+  history: [(Role, Action)],
+) -> Bool {
+  proved require host.role != guest.role
+    and in_step(host, guest, sent)
+    and in_step(guest, host, sent)
+  proved require host.is_idle() and guest.is_idle()
+  claim succeeds and result
+
+  if host.invitations().has(name) { return true }
   for (role, action) in history {
     invariant host.role != guest.role and in_step(host, guest, sent) and in_step(guest, host, sent)
     invariant lists_only_by_invitation(name, guest, host)
     invariant host.desired.has(name) or host.declined.has(name) or is_gone(name, host, guest)
 
-    if role == host_role {
+    if role == host.role {
       act(edit host, guest, edit sent, action)
     } else if not proposes(action, name, guest) {
       act(edit guest, host, edit sent, action)
