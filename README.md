@@ -60,10 +60,10 @@ These hold for two ends that use this package, after any edits, and however thei
 - Only a loss needs a resend: once every message has arrived, in any order, and neither end has more to send, both are idle.
 
 These hold for one end, whatever it receives:
-- A channel is agreed just when both lists in the latest round have it and share a format. It runs each way that both allow, in the receiver's favorite of those formats. `mismatches` has just the names that both list with no shared format.
+- A channel is agreed just when both lists in the latest round have it and share a format. It runs each way that both allow, in the receiver's favorite of those formats. `mismatches` has just the names that both list with no shared format, once each.
 - Only the polite end rolls back. That leaves its agreement and desired list as they were, and its changes pending until it has offered again and been answered.
 - A message from this end's own role, or from a round that can't have begun, is refused. One that's refused, stale or overruled changes nothing.
-- A new message holds the desired list as it is then, and a resent one holds what it held the first time.
+- A new message holds the desired list as it is then, and a resent one holds what it held the first time. What's resent is your unanswered offer, and your answer if it ended the latest round.
 - After `take_changes`, `running` is exactly what's agreed, less what the desired list or an unanswered offer pauses or removes, and less any way that would have to begin in a format that's no longer on the desired list. No other call changes it.
 - `take_changes` reports every difference in `running` and no others, with each name once, the stops first and the starts last.
 - An invitation has the peer's formats, and sends or receives just where the peer asked to receive or send.
@@ -74,7 +74,7 @@ The proofs stop at the Session. They take it that messages arrive unaltered, tha
 
 ## What's only tested
 - The JSON form: its exact words, that a message reads back as it was written, and that a damaged one isn't read.
-- That `mismatches` names each channel once, and the wording of the failures.
+- The wording of the failures.
 - That a list of 50,000 channels is negotiated within a test's time limit.
 
 tests/two_ends.tests also compares two ends on a bad network with a plain model, after every step. The only rules that are checked at run time are the limits on a round: a Message's is at least 1, which is checked as it's decoded or built, and a session's stays below 2^63.

@@ -316,6 +316,11 @@ pub fn Session.messages_to_resend(self) -> List<Message> {
     }
   }
 
+  // And neither is left out.
+  claim result.any(message => message.kind == :offer) == (@our_offer is not none)
+  claim result.any(message => message.kind == :answer)
+    == (@agreement.round > 0 and @agreement.offerer != @role)
+
   var again = List<Message>()
   if @agreement.round > 0 and @agreement.offerer != @role {
     again.push(Message {
@@ -391,6 +396,8 @@ pub fn Session.mismatches(self) -> List<Text> {
         and @agreement.answer.get(name) is some(answered)
         and every format in offered.formats { not answered.formats.has(format) })
   }
+
+  claim result.all_distinct(name => name)
 
   @agreement.offer.keys().filter(name => @agreement.answer.has(name) and @terms(name) is none)
 }
