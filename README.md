@@ -28,7 +28,7 @@ fn main() {
 }
 ```
 
-In a real program each end has one Session. After every edit and every `receive`, send what `next_message` returns until that's none, and then act on `take_changes`. demo/main.stet does so, with messages in JSON, invitations and crossing offers.
+In a real program each end has one Session. After every edit and every `receive`, send what `next_message` returns until that's none, and then act on `take_changes`. demo/main.stet does so, with messages in JSON, invitations and crossing offers. Each message holds the whole list and `take_changes` reads all of it, so if you have many edits, make them all first.
 
 | Call | What it does |
 |-|-|
@@ -45,6 +45,8 @@ In a real program each end has one Session. After every edit and every `receive`
 | `messages_to_resend()` | Returns what to send again if messages may have been lost, as after a reconnection. |
 
 A channel is agreed when both ends list its name and share a format. Each end receives in its own favorite of the shared formats, so the two directions may differ. Your own pause or removal is reported at once, and anything that starts waits for the agreement.
+
+A channel that the peer removes stays on your list. If you're done with it, `remove` it too. Until both ends have been idle without it, the peer may not see a new channel of that name as an invitation.
 
 Messages may be late, repeated or out of order. There are no timers, so if one may have been lost, have both ends resend, even one that's idle. A Session can't be saved: if either end restarts, both start a new one, and the old one's messages mustn't reach it.
 
@@ -75,6 +77,6 @@ The proofs stop at the Session. They take it that messages arrive unaltered, tha
 ## What's only tested
 - The JSON form: its exact words, that a message reads back as it was written, and that a damaged one isn't read.
 - The wording of the failures.
-- That a list of 50,000 channels is negotiated within a test's time limit.
+- That a list of 50,000 channels, or a channel with 100,000 formats, is negotiated within a test's time limit.
 
 tests/two_ends.tests also compares two ends on a bad network with a plain model, after every step. The only rules that are checked at run time are the limits on a round: a Message's is at least 1, which is checked as it's decoded or built, and a session's stays below 2^63.

@@ -392,6 +392,19 @@ test "an offer that overtakes an answer waits for it" {
   expect ann.terms("video") == video_on and bob.terms("video") == video_on
 }
 
+test "a pause in an offer that overtakes an answer waits for that answer too" {
+  var (ann, bob) = in_a_call()
+  ann.want("video", video)
+  bob.receive(ann.must_send())
+  answer = bob.must_send()
+  bob.set_direction("audio", :paused)
+  ann.receive(bob.must_send())
+  expect ann.outgoing() == [] and ann.take_changes() == []
+
+  ann.receive(answer)
+  expect ann.outgoing().size == 1 and ann.take_changes() == [:change("audio", silent)]
+}
+
 test "what's resent is what was sent, whatever has been edited since" {
   var (ann, bob) = in_a_call()
   bob.want("video", video)
@@ -530,6 +543,23 @@ test "a removed channel isn't an invitation until the peer drops it and adds it 
   bob.want("audio", audio)
   settle(edit ann, edit bob)
   expect ann.invitations().has("audio")
+}
+
+test "a removed name that the peer keeps isn't an invitation, even if the peer turns it around" {
+  var (ann, bob) = in_a_call()
+  sharing = Channel { ..video, direction: :send_only }
+  ann.want("screen", sharing)
+  settle(edit ann, edit bob)
+  bob.want("screen", bob.invitations()["screen"])
+  ann.remove("screen")
+  settle(edit ann, edit bob)
+
+  has_dropped_it = each(true, false)
+  if has_dropped_it { bob.remove("screen") }
+  settle(edit ann, edit bob)
+  bob.want("screen", sharing)
+  settle(edit ann, edit bob)
+  expect ann.invitations().has("screen") == has_dropped_it
 }
 
 test "an acceptance that crosses a removal doesn't invite the remover back" {
