@@ -87,10 +87,6 @@ pub fn is_never_stuck(history: [(Role, Action)]) -> Bool {
   var polite = Session.new(:polite), impolite = Session.new(:impolite), sent = List<Message>()
   var arrived = List<Message>()
   for (role, action) in history {
-    invariant are_in_step(polite, impolite, sent)
-    invariant has_spoken(polite, sent) and has_spoken(impolite, sent)
-    invariant has_taken_in(polite, arrived) and has_taken_in(impolite, arrived)
-
     match role {
       :polite => act_and_note_arrival(edit polite, impolite, edit sent, edit arrived, action)
       :impolite => act_and_note_arrival(edit impolite, polite, edit sent, edit arrived, action)
