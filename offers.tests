@@ -617,6 +617,86 @@ test "a name that we gave up is free for the peer to propose later" {
   expect ann.invitations().keys() == ["video"]
 }
 
+test "a name that we removed is an invitation when the peer asks for it in turn" {
+  var ann = Session.new(:polite), bob = Session.new(:impolite)
+  sharing = Channel { ..video, direction: :send_only }
+  ann.want("screen", sharing)
+  settle(edit ann, edit bob)
+  bob.want("screen", bob.invitations()["screen"])
+  settle(edit ann, edit bob)
+  ann.remove("screen")
+  settle(edit ann, edit bob)
+
+  if each(false, true) { bob.remove("screen") }
+  bob.want("screen", sharing)
+  settle(edit ann, edit bob)
+  watching = Channel { ..video, direction: :receive_only }
+  expect ann.invitations() == Map.of_pairs([("screen", watching)])
+
+  ann.want("screen", watching)
+  settle(edit ann, edit bob)
+  expect bob.take_changes() == [:start("screen", Terms { sends: "vp8", receives: none })]
+  expect ann.take_changes() == [:start("screen", Terms { sends: none, receives: "vp8" })]
+}
+
+// A polite end and an impolite one, with nothing agreed but this channel.
+fn running_only(name: Str, channel: Channel) -> (Session, Session) {
+  var ann = Session.new(:polite), bob = Session.new(:impolite)
+  ann.want(name, channel)
+  bob.want(name, channel)
+  settle(edit ann, edit bob)
+  expect ann.take_changes().size == 1 and bob.take_changes().size == 1
+  (ann, bob)
+}
+
+test "only the first want since the peer dropped a name is a request, even if it changes nothing" {
+  var (ann, bob) = running_only("video", video)
+  ann.remove("video")
+  settle(edit ann, edit bob)
+  bob.set_direction("video", :receive_only)
+  settle(edit ann, edit bob)
+  expect ann.invitations().is_empty()
+
+  bob.want("video", Channel { ..video, direction: :receive_only })
+  expect bob.has_pending_changes()
+  settle(edit ann, edit bob)
+  expect ann.invitations() == Map.of_pairs([("video", Channel { ..video, direction: :send_only })])
+
+  ann.remove("video")
+  bob.want("video", Channel { direction: :receive_only, formats: ["av1"] })
+  settle(edit ann, edit bob)
+  expect ann.invitations().is_empty()
+}
+
+test "a declined name is an invitation again if it's removed and wanted in one go" {
+  var ann = Session.new(:polite), bob = Session.new(:impolite)
+  ann.want("video", video)
+  settle(edit ann, edit bob)
+  bob.remove("video")
+
+  ann.remove("video")
+  ann.want("video", video)
+  offer = ann.must_send()
+  bob.receive(offer)
+  settle(edit ann, edit bob)
+  expect bob.invitations().keys() == ["video"]
+
+  bob.remove("video")
+  expect bob.receive(offer) == :stale
+  ann.want("chat", Channel { direction: :both_ways, formats: ["text"] })
+  settle(edit ann, edit bob)
+  expect bob.invitations().keys() == ["chat"]
+}
+
+test "a want that crosses our removal is only an edit" {
+  var (ann, bob) = running_only("video", video)
+  if each(false, true) { swap(edit ann, edit bob) }
+  ann.remove("video")
+  bob.want("video", Channel { ..video, formats: ["av1", "vp8"] })
+  settle(edit ann, edit bob)
+  expect ann.invitations().is_empty() and ann.agreed().is_empty() and bob.agreed().is_empty()
+}
+
 test "a channel that loses its last shared format stops, and both ends can see why" {
   var (ann, bob) = in_a_call()
   ann.want("audio", Channel { ..audio, formats: ["pcmu"] })
