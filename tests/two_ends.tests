@@ -10,6 +10,8 @@ type Format = old | new | odd
 
 type Action =
   | want(Name, Direction, List<Format>)
+  | accept_invitations
+  | set_direction(Name, Direction)
   | remove(Name)
   | send
   | resend
@@ -17,6 +19,9 @@ type Action =
   | deliver(u8)  // The number picks a message that's on its way to this end.
   | deliver_a_copy(u8)
   | lose(u8)
+
+// A message, and what only the model knows of it: the requests that stood when it was made.
+type Letter { message: Message, requests: Map<Text, Int> }
 
 type End {
   session: Session,
@@ -29,15 +34,23 @@ type End {
   our_half: Channels = Map(),
   their_half: Channels = Map(),
   holds_an_offer: Bool = false,
-  // A removed name must stay hidden until the peer is heard to drop it. It may stay hidden until
-  // both ends are idle without it.
-  must_hide: Set<Text> = Set(),
+  // For each name that we've requested and still list, which `want` made the latest request.
+  requests: Map<Text, Int> = Map(),
+  want_count: Int = 0,
+  // The names that we've heard the peer drop since we last wanted them.
+  drops: Set<Text> = Set(),
+  // The peer's requests that have arrived, and those of them that we've hidden.
+  arrived: Set<(Text, Int)> = Set(),
+  hidden: Set<(Text, Int)> = Set(),
+  // The names with a request that's neither hidden nor withdrawn.
+  asked_for: Set<Text> = Set(),
+  // Only a removed name may be hidden, and only until both ends are idle without it.
   may_hide: Set<Text> = Set(),
   // What an application that follows the reports would be running.
   devices: Map<Text, Terms> = Map(),
-  inbox: List<Message> = [],
+  inbox: List<Letter> = [],
   has_lost_a_message: Bool = false,
-  sent: List<Message> = [],
+  sent: List<Letter> = [],
   // Each name and format that this end has said it would receive, while it wished to.
   consents: Set<(Text, Text)> = Set(),
 }
@@ -90,28 +103,21 @@ fn End.expected_devices(self) -> Map<Text, Terms> {
 
 fn End.act(edit self, edit peer: End, action: Action) {
   match action {
-    :want(name, direction, formats) => {
-      channel = Channel { direction, formats: formats.map(format => "{format.name}") }
-      @session.want(name.name, channel)
-      @wishes[name.name] = channel
-      @must_hide.swap_remove(name.name)
-      @may_hide.swap_remove(name.name)
+    :want(name, direction, formats) =>
+      @want(name.name, Channel { direction, formats: formats.map(format => "{format.name}") })
+    :accept_invitations => for name, channel in @session.invitations() { @want(name, channel) }
+    :set_direction(name, direction) => if edit @wishes.get(name.name) is some(wish) {
+      @session.set_direction(name.name, direction)
+      wish.direction = direction
     }
-    :remove(name) => {
-      @session.remove(name.name)
-      was_wished = @wishes.swap_remove(name.name) is not none
-      if was_wished or @heard.has(name.name) {
-        @must_hide.add(name.name)
-        @may_hide.add(name.name)
-      }
-    }
+    :remove(name) => @remove(name.name)
     :send => if @session.next_message() is some(message) {
       @note_sent(message)
-      peer.inbox.push(json.decode<Message>(json.encode(message)))
+      carried = json.decode<Message>(json.encode(message))
+      peer.inbox.push(Letter { message: carried, requests: @requests })
     }
     :resend => for message in @session.messages_to_resend() {
-      expect @sent.has(message)
-      peer.inbox.push(message)
+      peer.inbox.push(@sent.first_where(sent => sent.message == message) else panic("never sent"))
     }
     :report => @follow_reports(peer)
     :deliver(pick) => if @position(pick) is some(at) { @receive(@inbox.remove(at)) }
@@ -127,12 +133,36 @@ fn End.act(edit self, edit peer: End, action: Action) {
   @expect_invitations()
 }
 
+fn End.want(edit self, name: Text, channel: Channel) {
+  is_request = not @heard.has(name) and (not @wishes.has(name) or @drops.has(name))
+  is_pending = is_request or @wishes.get(name) != channel or @session.has_pending_changes()
+  @session.want(name, channel)
+  expect @session.has_pending_changes() == is_pending
+
+  @wishes[name] = channel
+  @want_count += 1
+  if is_request { @requests[name] = @want_count }
+  @drops.swap_remove(name)
+  @may_hide.swap_remove(name)
+}
+
+fn End.remove(edit self, name: Text) {
+  @session.remove(name)
+  was_wished = @wishes.swap_remove(name) is not none
+  if was_wished or @heard.has(name) { @may_hide.add(name) }
+  @requests.swap_remove(name)
+  @asked_for.swap_remove(name)
+  for request in @arrived {
+    if request.0 == name { @hidden.add(request) }
+  }
+}
+
 fn End.position(self, pick: u8) -> Int? {
   if @inbox.is_empty() { none } else { Int(pick) % @inbox.size }
 }
 
 fn End.note_sent(edit self, message: Message) {
-  @sent.push(message)
+  @sent.push(Letter { message, requests: @requests })
   match message.kind {
     :offer => @offered = message.channels
     :answer => {
@@ -149,7 +179,8 @@ fn End.note_sent(edit self, message: Message) {
   }
 }
 
-fn End.receive(edit self, message: Message) {
+fn End.receive(edit self, letter: Letter) {
+  message = letter.message
   before = @session.agreed()
   outcome = @session.receive(message)
   if outcome is :stale | :overruled { return }
@@ -161,15 +192,31 @@ fn End.receive(edit self, message: Message) {
 
   match message.kind {
     :offer => {
-      @heard = message.channels
+      @hear(letter)
       @holds_an_offer = true
     }
     :answer => {
       @our_half = @offered.take() else panic("an answer to no offer was accepted")
       @their_half = message.channels
-      if not @holds_an_offer { @heard = message.channels }
+      if not @holds_an_offer { @hear(letter) }
     }
   }
+}
+
+fn End.hear(edit self, letter: Letter) {
+  for name, _ in @heard {
+    if letter.message.channels.has(name) { continue }
+    @drops.add(name)
+    @asked_for.swap_remove(name)
+  }
+
+  for name, request in letter.requests {
+    if @arrived.has((name, request)) { continue }
+    @arrived.add((name, request))
+    @asked_for.add(name)
+  }
+
+  @heard = letter.message.channels
 }
 
 fn End.follow_reports(edit self, peer: End) {
@@ -204,12 +251,11 @@ fn End.speak(edit self, edit peer: End) {
   while not peer.inbox.is_empty() { peer.act(edit self, :deliver(0)) }
 }
 
-fn End.expect_invitations(edit self) {
-  @must_hide = @must_hide.intersection(Set.of(@heard.keys()))
+fn End.expect_invitations(self) {
   invited = @session.invitations()
   expect @heard.all((name, _) => invited.has(name) or @wishes.has(name) or @may_hide.has(name))
+  expect Set.of(invited.keys()) == @asked_for.difference(Set.of(@wishes.keys()))
   for name, invitation in invited {
-    expect @heard.has(name) and not @wishes.has(name) and not @must_hide.has(name)
     theirs = @heard[name]
     expect sends(invitation) == receives(theirs) and receives(invitation) == sends(theirs)
     expect invitation.formats == theirs.formats
@@ -220,6 +266,11 @@ fn End.expect_invitations_from(edit self, peer: End) {
   expect @heard == peer.wishes
   @may_hide.retain(name => peer.wishes.has(name))
   @expect_invitations()
+
+  invited = @session.invitations()
+  for name, request in peer.requests {
+    expect invited.has(name) or @wishes.has(name) or @hidden.has((name, request))
+  }
 }
 
 fn expect_settled(edit ann: End, edit bob: End) {
@@ -269,7 +320,7 @@ test "and they never need to resend if nothing is lost" (seed: u32) {
 fn random_action(edit rng: random.Rng) -> Action {
   name = Name.all[rng.below(2)]
   pick = u8(rng.below(256))
-  match rng.below(16) {
+  match rng.below(18) {
     0..=1 =>
       :want(name, Direction.all[rng.below(4)], List.filled_by(2, _ => Format.all[rng.below(3)]))
     2 => :remove(name)
@@ -278,6 +329,8 @@ fn random_action(edit rng: random.Rng) -> Action {
     5 => :deliver_a_copy(pick)
     6..=7 => :report
     8..=11 => :send
+    12 => :accept_invitations
+    13 => :set_direction(name, Direction.all[rng.below(4)])
     else => :deliver(pick)
   }
 }
