@@ -5,8 +5,8 @@
 - **Must a pause or a removal wait for the peer?** Taken as no. It's reported at once, so a microphone doesn't stay open while an answer is slow. The agreement itself changes only by offer and answer.
 - **Must a running channel leave a format as soon as its user drops it?** Taken as no. It keeps the format until a new one is agreed, so a change of codec leaves no gap, but a peer that never answers keeps it there. To stop at once, pause it, take the changes and then want it again. The alternative is to treat a dropped format like a pause, which silences every such change for a round trip.
 - **What may the transport do?** The spec doesn't say. Messages may be late, repeated, reordered or lost, but they aren't altered, and neither end restarts in the middle of a session. A restart of one end isn't always noticed: its offer can be ignored as stale for good, or both ends can be idle with different channels. The alternative is a session id in every message, which changes their JSON.
-- **Can the peer invite us again to a name that we removed, without dropping it first?** Taken as no. Say Ann shares "screen", Bob accepts and Ann removes it. It's still on Bob's list, so if he later shares his own "screen", Ann is never invited, and neither is told why. That can't be told from Bob just editing his old entry, which mustn't undo her removal. The alternative is to number each proposal in the messages, which would settle the next question too.
-- **Is a declined channel an invitation again if the peer drops it and quickly adds it back?** Taken as not always. It stays hidden if the drop was never sent, was overtaken by the next offer, or crossed our own removal of the channel. Hiding is the safer mistake, since an application that accepts every invitation would otherwise undo a removal, and `want` still starts the channel. Once both ends are idle without it, it's always a new invitation.
+- **Does a request outlast its own removal?** Taken as no. Removing a channel withdraws a request that hasn't arrived, and if the peer lists the name by then, wanting it again is only an acceptance. An invitation that has been made stays until the peer is heard to drop the name.
+- **Is a drop heard if the only list that had the name was an overtaken answer?** Taken as no, since that answer was never the latest news. It's then as if the peer had declined, and asking again takes a `remove` and a `want`.
 
 ## Rules that must always hold
 1. When both sides are idle with nothing in flight, their agreed channels mirror each other exactly.
@@ -16,17 +16,19 @@
 5. Once the edits stop and the messages get through, both sides become idle.
 6. If I do what the reports say, I run the agreed channels, and never one that I've paused or removed.
 7. A channel that neither end edits keeps running, whatever else is being negotiated.
-8. Accepting an invitation turns on only what the peer asked for, and accepting every invitation never undoes a removal, unless the peer has added the channel uninvited since both were last idle.
+8. Accepting an invitation turns on only what the peer asked for, and accepting every invitation never undoes my removal, unless a request arrives after it.
+9. Once both ends are idle, I'm invited to every channel that the peer has requested and still lists, unless I list it, or removed or declined it after that request arrived.
 
 ## Other rules
 - An answer holds its sender's current list, so edits can take effect through an answer, even the one that follows a rollback. They're still offered, and count as pending until that offer is answered.
-- One offer is out at a time. Edits made meanwhile go together in the next, and an edit that changes nothing makes none.
+- One offer is out at a time. Edits made meanwhile go together in the next, and an edit that changes nothing makes none, unless it's a request.
 - A paused channel stays agreed. It's reported as a change to terms that run neither way, and not as a stop.
 - A way that would have to start, resume or switch to a format that its user has dropped is off until a new one is agreed, so a channel can be reported as started with terms that run neither way.
 - What an unanswered offer pauses or removes stays off until that round ends, even if it's wanted again. A rollback ends the wait too, since the peer never acts on that offer.
 - The peer's pause or removal takes effect when we answer it. If its offer overtook an answer, we keep sending until that answer arrives.
 - Pauses and resumptions are all reported as changes, in no set order. So an application that moves one device between two channels should act on the pauses first.
-- Removing a channel doesn't take it off the peer's desired list, so it starts again if the remover lists it again. It isn't an invitation to the remover until the peer has been heard to drop it.
-- Declining an invitation sends nothing. Removing a name that neither end lists does nothing, and doesn't hide a later invitation.
+- Removing a channel doesn't take it off the peer's desired list, so it starts again if the remover lists it again.
+- Declining an invitation sends nothing. Removing a name that neither end lists does nothing.
+- A request arrives with the first message holding it that's accepted or rolled back for, which may be an answer. One in an overruled offer arrives with the answer that follows. So a request made before my removal can still invite me after it.
 - Names and formats are compared exactly, byte for byte. A channel with no formats is never agreed.
 - The end that answers starts its channels first, so what it sends may reach the other end just before the answer does.

@@ -38,7 +38,7 @@ In a real program each end has one Session. After every edit and every `receive`
 | `receive(message)` | Takes in a message from the peer, and says what became of it. It fails if both ends have the same role, or the message is from a round that can't have begun. |
 | `next_message()` | Returns the next offer or answer to send. A Message works with `json.encode` and `json.decode`. |
 | `take_changes()` | Returns the channels to stop, change and start since the last call. `running` is where they lead. |
-| `invitations()` | Returns the channels that only the peer wants. `want` one to accept it. |
+| `invitations()` | Returns the channels that the peer has requested and you don't list. `want` one to accept it. |
 | `agreed()`, `terms(name)` | Return the agreed format in each direction, which is none if the channel doesn't run that way. |
 | `mismatches()` | Returns the channels that both ends list, but with no format in common. |
 | `is_idle()`, `has_pending_changes()` | Say whether this end has anything left to negotiate, and whether its own edits are still unanswered. |
@@ -46,7 +46,9 @@ In a real program each end has one Session. After every edit and every `receive`
 
 A channel is agreed when both ends list its name and share a format. Each end receives in its own favorite of the shared formats, so the two directions may differ. Your own pause or removal is reported at once, and anything that starts waits for the agreement.
 
-A channel that the peer removes stays on your list. If you're done with it, `remove` it too. Until both ends have been idle without it, the peer may not see a new channel of that name as an invitation.
+A channel that the peer removes stays on your list. If you're done with it, `remove` it too.
+
+A `want` of a name that the peer, as last heard, doesn't list is a **request** if the name isn't on your list, or if it's your first `want` of it since you heard the peer drop it. A request is offered even if the channel is just as it was, and later edits to the channel don't cancel it. It invites the peer, whatever the peer removed or declined before. No other `want` is a request, and `set_direction` never is, so to ask again after a decline, `remove` the channel and `want` it. Removing or declining hides the requests that have arrived, and no later ones.
 
 Messages may be late, repeated or out of order. There are no timers, so if one may have been lost, have both ends resend, even one that's idle. A Session can't be saved: if either end restarts, both start a new one, and the old one's messages mustn't reach it.
 
@@ -56,8 +58,7 @@ These hold for two ends that use this package, after any edits, and however thei
 - No change is lost: whenever both are idle, the agreement is just what the two current desired lists allow.
 - An end's terms let it send only if, in the latest round that it completed, the peer said it would receive that format.
 - Once both are idle, a channel that neither edits keeps running as agreed, through any later offers and rollbacks.
-- Whenever both are idle, each is invited to just the channels that only the other lists, less those that it removed or declined. A name that the other doesn't list is no longer hidden.
-- Once both are idle and you aren't invited to a channel, you never are, unless the peer adds it uninvited. So accepting every invitation doesn't undo your removal, whichever of you first asked for the channel.
+- Once both are idle and you aren't invited to a channel, you never are, unless the peer requests it. Accepting an invitation is no request.
 - Neither refuses a message from the other. Once the edits stop and they take turns to resend and send, both become idle.
 - Only a loss needs a resend: once every message has arrived, in any order, and neither end has more to send, both are idle.
 
@@ -69,8 +70,9 @@ These hold for one end, whatever it receives:
 - After `take_changes`, `running` is exactly what's agreed, less what the desired list or an unanswered offer pauses or removes, and less any way that would have to begin in a format that's no longer on the desired list. No other call changes it.
 - `take_changes` reports every difference in `running` and no others, with each name once, the stops first and the starts last.
 - An invitation has the peer's formats, and sends or receives just where the peer asked to receive or send.
-- Only `remove` declines a name, and only one that an end lists. Nothing but `want` undoes that while the peer's latest list has the name.
-- No call on a Session panics, short of its 2^63rd round or running out of memory.
+- Just the calls of `want` described above make a request, each with a new number, and it's then pending.
+- You're invited to a name that you don't list when the peer's latest list comes with a request for it that the one before didn't. That lasts until you `want` or `remove` it, or the peer's latest list doesn't have it.
+- No call on a Session panics, short of its 2^63rd round or request, or running out of memory.
 
 The proofs stop at the Session. They take it that messages arrive unaltered, that neither end restarts, and that your application does what the reports say. Becoming idle is proved for ends that take turns, with no bound on how long that takes.
 
@@ -79,4 +81,4 @@ The proofs stop at the Session. They take it that messages arrive unaltered, tha
 - The wording of the failures.
 - That a list of 50,000 channels, or a channel with 100,000 formats, is negotiated within a test's time limit.
 
-tests/two_ends.tests also compares two ends on a bad network with a plain model, after every step. The only rules that are checked at run time are the limits on a round: a Message's is at least 1, which is checked as it's decoded or built, and a session's stays below 2^63.
+tests/two_ends.tests also compares two ends on a bad network with a plain model, after every step. The only rules that are checked at run time are the limits on rounds and request numbers: a Message's are at least 1, which is checked as it's decoded or built, and a session's stay below 2^63.

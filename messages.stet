@@ -14,25 +14,38 @@ pub type Kind = offer | answer
 
 pub type Round = Int where it >= 1
 
+pub type RequestNumber = Int where it >= 1
+
+// The channels that an end is asking the other for, each with a number that no other request of its
+// session has. So a request that's heard twice can be told from a second one.
+pub type Requests = Map<Text, RequestNumber>
+
+// What an end says in one round: its whole desired list, and its unanswered requests.
+pub data Listing { channels: Channels = Map(), requests: Requests = Map() }
+
 // Offers and answers both hold their sender's whole desired list. Rounds count from 1, and an
 // answer has its offer's round, as does an offer that crosses it.
-pub data Message { kind: Kind, from: Role, round: Round, channels: Channels }
+pub data Message { kind: Kind, from: Role, round: Round, channels: Channels, requests: Requests }
 
 pub Message is Json
+
+internal fn Message.listing(self) -> Listing {
+  Listing { channels: @channels, requests: @requests }
+}
 
 // The latest offer that was answered. Both ends keep the same record, and read their terms from it.
 // Its round is 0 until the first answer.
 pub data Agreement {
   round: Int = 0,
   offerer: Role = :impolite,
-  offer: Channels = Map(),
-  answer: Channels = Map(),
+  offer: Listing = Listing {},
+  answer: Listing = Listing {},
 } where round >= 0
 
-pub fn Agreement.said_by(self, role: Role) -> read Channels {
+pub fn Agreement.said_by(self, role: Role) -> read Listing {
   if role == @offerer { @offer } else { @answer }
 }
 
 pub fn Agreement.terms_for(self, role: Role, name: Str) -> Terms? {
-  agree(try @said_by(role).get(name), try @said_by(role.other()).get(name))
+  agree(try @said_by(role).channels.get(name), try @said_by(role.other()).channels.get(name))
 }

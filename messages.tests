@@ -1,10 +1,11 @@
 import ./channels { Channel, Direction }
 
-const on_the_wire = `{"kind":"offer","from":"polite","round":1,"channels":{"audio":{"direction":"both_ways","formats":["opus"]}}}`
+const on_the_wire = `{"kind":"offer","from":"polite","round":1,"channels":{"audio":{"direction":"both_ways","formats":["opus"]}},"requests":{"audio":3}}`
 
 test "a message has a fixed form in JSON" {
   message = json.decode<Message>(on_the_wire)
   expect message.kind == :offer and message.channels["audio"].formats == ["opus"]
+  expect message.requests == Map.of_pairs([("audio", 3)])
   expect json.encode(message) == on_the_wire
 }
 
@@ -17,7 +18,9 @@ test "a damaged message isn't read" {
     (`"round":1`, `"round":0`),
     (`both_ways`, `sideways`),
     (`"channels"`, `"chanels"`),
-    (`{"audio":`, `{"audio":{"direction":"paused","formats":[]},"audio":`),
+    (`{"audio":{`, `{"audio":{"direction":"paused","formats":[]},"audio":{`),
+    (`"requests"`, `"request"`),
+    (`"audio":3`, `"audio":0`),
   )
 
   expect json.try_decode<Message>(on_the_wire.replace(good, bad)) is none
@@ -40,6 +43,7 @@ test "each kind, role and direction has a fixed word in JSON" {
     .replace("polite", role_word)
     .replace("both_ways", direction_word)
 
-  expect json.encode(Message { kind, from, round: 1, channels }) == text
-  expect json.decode<Message>(text) == Message { kind, from, round: 1, channels }
+  message = Message { kind, from, round: 1, channels, requests: Map.of_pairs([("audio", 3)]) }
+  expect json.encode(message) == text
+  expect json.decode<Message>(text) == message
 }

@@ -10,7 +10,7 @@ must only panic explicitly
 
 import ./changes
 import ./channels { wants_to_receive, wants_to_send }
-import ./messages { Agreement }
+import ./messages { Agreement, Listing, Requests }
 
 pub type Direction = channels.Direction
 pub type Channel = channels.Channel
@@ -20,6 +20,7 @@ pub type Change = changes.Change
 pub type Role = messages.Role
 pub type Kind = messages.Kind
 pub type Round = messages.Round
+pub type RequestNumber = messages.RequestNumber
 pub type Message = messages.Message
 
 // What became of a message from the peer.
@@ -52,15 +53,20 @@ NoSuchChannel is Shown {
 pub type Session {
   pub readonly role: Role,
   pub readonly desired: Channels = Map(),
+  // Our requests, until an offer that holds them is answered.
+  internal readonly requests: Requests = Map(),
+  internal readonly request_count: Int = 0,
   // Whether the desired list has been edited since it was last offered.
   internal readonly needs_offer: Bool = false,
   // Our offer for the next round, until it's answered.
-  internal readonly our_offer: Channels? = none,
+  internal readonly our_offer: Listing? = none,
   // The peer's offer, until we answer it.
   internal readonly their_offer: Message? = none,
   internal readonly agreement: Agreement = Agreement {},
-  // The names that the user removed and the peer may still list, which aren't invitations.
-  internal readonly declined: Set<Text> = Set(),
+  // The names that the peer has requested, and that the user has yet to accept or decline.
+  internal readonly invited: Set<Text> = Set(),
+  // The desired names that we've heard the peer drop since the user last wanted them.
+  internal readonly dropped: Set<Text> = Set(),
   // The channels that the application has been told to run.
   pub readonly running: Map<Text, Terms> = Map(),
 }
@@ -77,13 +83,22 @@ pub type Session {
   claim every pub method except [receive] {
     if (old self).has_pending_changes() { @has_pending_changes() }
   }
-  claim every name in @declined { not @desired.has(name) }
-  // Only the user hides an invitation.
-  claim every pub method except [remove] { (old @declined).has_all(@declined) }
-  // Nothing but `want` brings one back while the peer's latest list still has it.
-  claim every pub method except [want] {
-    every name in old @declined { @declined.has(name) or not @last_heard().has(name) }
+  // An invitation is to a name that only the peer lists, and a dropped name is one that only we do.
+  claim every name in @invited { @peer_lists(name) and not @desired.has(name) }
+  claim every name in @dropped { @desired.has(name) and not @peer_lists(name) }
+  // Only a message from the peer invites us, so no edit brings back a hidden name.
+  claim every pub method except [receive] { (old @invited).has_all(@invited) }
+  // Short of a message, only the user ends an invitation, or uses up the chance to ask again.
+  claim every pub method except [receive, want, remove] {
+    identical(@invited, old @invited) and identical(@dropped, old @dropped)
   }
+  // Only `want` makes a request, and no number is used twice.
+  claim every pub method except [want] {
+    @request_count == old @request_count
+      and every name, number in @requests { (old @requests).get(name) == number }
+  }
+  claim @request_count >= 0
+  claim every name, number in @requests { @desired.has(name) and number <= @request_count }
 
 pub fn Session.new(role: Role) -> Session {
   claim never panics
@@ -92,23 +107,55 @@ pub fn Session.new(role: Role) -> Session {
 }
 
 // Adds a channel to the desired list, or replaces the one with that name.
+//
+// If the peer doesn't list the name, and it's new to our list or this is the first `want` of it
+// since the peer dropped it, that's a request. It invites the peer, whatever it declined before.
 pub fn Session.want(edit self, name: Str, channel: Channel) {
-  claim never panics
+  claim never panics except [Session.add_request]
   claim @desired.get(name) == channel
   claim every other: Text {
-    other == name or @desired.get(other) == (old @desired).get(other)
+    other == name
+      or (@desired.get(other) == (old @desired).get(other)
+        and @requests.get(other) == (old @requests).get(other)
+        and @invited.has(other) == (old @invited).has(other))
   }
 
-  claim every other in old @declined { other == name or @declined.has(other) }
-  claim if (old @desired).get(name) == channel { identical(self, old self) } else { @needs_offer }
+  claim every other: Text {
+    @dropped.has(other) == (other != name and (old @dropped).has(other))
+  }
 
+  claim if (old self).would_request(name) {
+    @needs_offer and @request_count > old @request_count and @requests.get(name) == @request_count
+  } else if (old @desired).get(name) == channel {
+    identical(self, old self)
+  } else {
+    @needs_offer and @request_count == old @request_count and identical(@requests, old @requests)
+  }
+
+  is_request = @dropped.has(name) or not (@desired.has(name) or @peer_list().has(name))
+  @put(name, channel)
+  if is_request { @add_request(name) }
+}
+
+fn Session.put(edit self, name: Str, channel: Channel) {
   if @desired.get(name) == channel { return }
   @desired[name] = channel
-  @declined.swap_remove(name)
+  @invited.swap_remove(name)
   @needs_offer = true
 }
 
-// Changes which ways a desired channel runs. Use it to pause one, and to resume it.
+fn Session.add_request(edit self, name: Str) {
+  proved require @desired.has(name)
+
+  @request_count =
+    @request_count.checked_add(1) else panic("a session makes fewer than 2^63 requests")
+  @requests[name] = @request_count
+  @dropped.swap_remove(name)
+  @needs_offer = true
+}
+
+// Changes which ways a desired channel runs. Use it to pause one, and to resume it. It never
+// invites the peer.
 pub fn Session.set_direction(edit self, name: Str, direction: Direction) fails NoSuchChannel {
   claim never panics
   claim match (old @desired).get(name) {
@@ -121,7 +168,7 @@ pub fn Session.set_direction(edit self, name: Str, direction: Direction) fails N
   }
 
   channel = @desired.get(name) else fail NoSuchChannel { name }
-  @want(name, Channel { ..channel, direction })
+  @put(name, Channel { ..channel, direction })
 }
 
 // Takes a channel off the desired list, or declines an invitation to it.
@@ -132,29 +179,30 @@ pub fn Session.remove(edit self, name: Str) {
     other == name or @desired.get(other) == (old @desired).get(other)
   }
 
-  // A name that neither end lists isn't declined, as that would hide a later invitation.
+  // It hides the requests for this name that have arrived, and withdraws our own.
   claim every other: Text {
-    @declined.has(other)
-      == ((old @declined).has(other)
-        or (other == name and ((old @desired).has(name) or @last_heard().has(name))))
+    @invited.has(other) == (other != name and (old @invited).has(other))
+      and @dropped.has(other) == (other != name and (old @dropped).has(other))
+      and @requests.has(other) == (other != name and (old @requests).has(other))
   }
 
   // Declining changes nothing that the peer needs to hear.
   claim @needs_offer == (old @needs_offer or (old @desired).has(name))
 
-  was_desired = @desired.swap_remove(name) is not none
-  if was_desired { @needs_offer = true }
-  if was_desired or @peer_list().has(name) { @declined.add(name) }
+  if @desired.swap_remove(name) is not none { @needs_offer = true }
+  @requests.swap_remove(name)
+  @invited.swap_remove(name)
+  @dropped.swap_remove(name)
 }
 
-// Returns the channels that the peer wants and we don't list, with their directions turned to our
-// point of view. To accept one, `want` it, and to decline it, `remove` it.
+// Returns the channels that the peer has requested and we don't list, with their directions turned
+// to our point of view. To accept one, `want` it, and to decline it, `remove` it.
 //
-// A channel that we removed is left out until the peer has dropped it too, so accepting every
-// invitation doesn't undo a removal.
+// A channel that we removed or declined is left out until a new request for it arrives, so
+// accepting every invitation doesn't undo a removal.
 pub fn Session.invitations(self) -> Channels {
   claim never panics
-  claim every name: Text { result.has(name) == @is_invited_to(name) }
+  claim every name: Text { result.has(name) == @invited.has(name) }
 
   // Accepting one as it stands turns on all that the peer asked for, and nothing else.
   claim every name, invitation in result {
@@ -166,7 +214,7 @@ pub fn Session.invitations(self) -> Channels {
 
   var invitations: Channels = Map()
   for name, channel in @peer_list() {
-    if @desired.has(name) or @declined.has(name) { continue }
+    if not @invited.has(name) { continue }
     invitations[name] = Channel { ..channel, direction: channels.mirrored(channel.direction) }
   }
 
@@ -175,13 +223,49 @@ pub fn Session.invitations(self) -> Channels {
 
 // The latest that we've heard of the peer's desired list.
 fn Session.peer_list(self) -> read Channels {
-  if @their_offer is some(offer) { offer.channels } else { @agreement.said_by(@role.other()) }
+  if @their_offer is some(offer) { return offer.channels }
+  @agreement.said_by(@role.other()).channels
 }
 
-// Forgets the declined names that are no longer in play: the peer doesn't list them, and can't be
-// about to accept them, since they weren't in the list of ours that it had seen.
-fn forget_declined(edit declined: Set<Text>, theirs: Channels, seen_of_ours: Channels) {
-  declined.retain(name => theirs.has(name) or seen_of_ours.has(name))
+// The requests that came with that list.
+fn Session.peer_requests(self) -> read Requests {
+  if @their_offer is some(offer) { return offer.requests }
+  @agreement.said_by(@role.other()).requests
+}
+
+// The names that we're invited to once this message has replaced the peer's list.
+fn Session.invited_after(self, message: Message) -> Set<Text> {
+  claim every name: Text {
+    result.has(name)
+      == (message.channels.has(name)
+        and not @desired.has(name)
+        and (@invited.has(name) or @is_new_request(name, message.requests)))
+  }
+
+  var invited = @invited.filter(name => message.channels.has(name))
+  for name, number in message.requests {
+    is_new = @peer_requests().get(name) != number
+    if is_new and message.channels.has(name) and not @desired.has(name) { invited.add(name) }
+  }
+
+  invited
+}
+
+// The desired names that the peer has dropped once this message has replaced its list.
+fn Session.dropped_after(self, message: Message) -> Set<Text> {
+  claim every name: Text {
+    result.has(name)
+      == (@desired.has(name)
+        and not message.channels.has(name)
+        and (@dropped.has(name) or @last_heard().has(name)))
+  }
+
+  var dropped = @dropped.filter(name => not message.channels.has(name))
+  for name, _ in @peer_list() {
+    if not message.channels.has(name) and @desired.has(name) { dropped.add(name) }
+  }
+
+  dropped
 }
 
 // Takes in a message from the peer. They may come in any order, and more than once. One that's
@@ -202,9 +286,14 @@ pub fn Session.receive(edit self, message: Message) -> ignorable Outcome fails R
   // An offer is only held for our answer. An answer makes an agreement with just what we offered.
   claim if succeeds and result == :accepted {
     match message.kind {
-      :offer => identical(self, Session { ..old self, their_offer: message })
+      :offer => identical(self, Session {
+        ..old self,
+        their_offer: message,
+        invited: @invited,
+        dropped: @dropped,
+      })
       :answer => identical(some(@agreement.offer), old @our_offer)
-        and identical(@agreement.answer, message.channels)
+        and identical(@agreement.answer, message.listing())
         and @needs_offer == old @needs_offer
     }
   }
@@ -220,6 +309,21 @@ pub fn Session.receive(edit self, message: Message) -> ignorable Outcome fails R
 
   // Nothing but the answer to an offer ends the wait for its changes.
   claim if message.kind == :offer and (old self).has_pending_changes() { @has_pending_changes() }
+
+  // A new request invites us, and nothing else does. An invitation lasts while the peer lists it.
+  claim every name: Text {
+    @invited.has(name)
+      == (@last_heard().has(name)
+        and not @desired.has(name)
+        and ((old @invited).has(name) or (old self).is_new_request(name, @requests_heard())))
+  }
+
+  claim every name: Text {
+    @dropped.has(name)
+      == (@desired.has(name)
+        and not @last_heard().has(name)
+        and ((old @dropped).has(name) or (old self).last_heard().has(name)))
+  }
 
   if message.from == @role { fail :same_role }
   if message.round <= @agreement.round { return :stale }
@@ -238,6 +342,7 @@ fn Session.receive_offer(edit self, offer: Message) -> Outcome fails Refusal {
 
   has_crossed = @our_offer is not none and not is_early
   if has_crossed and @role == :impolite { return :overruled }
+  (@invited, @dropped) = (@invited_after(offer), @dropped_after(offer))
   @their_offer = offer
   if not has_crossed { return :accepted }
 
@@ -252,8 +357,14 @@ fn Session.receive_answer(edit self, answer: Message) -> Outcome fails Refusal {
   offer = @our_offer.take() else fail :out_of_step
 
   // An offer that overtook this answer has later news of the peer's list.
-  if @their_offer is none { forget_declined(edit @declined, answer.channels, offer) }
-  @agreement = Agreement { round: @next_round(), offerer: @role, offer, answer: answer.channels }
+  if @their_offer is none {
+    (@invited, @dropped) = (@invited_after(answer), @dropped_after(answer))
+  }
+
+  @agreement = Agreement { round: answer.round, offerer: @role, offer, answer: answer.listing() }
+
+  // The requests that we offered have arrived, so they needn't be sent again.
+  @requests.retain((name, number) => @agreement.offer.requests.get(name) != number)
   :accepted
 }
 
@@ -265,15 +376,17 @@ pub fn Session.next_message(edit self) -> Message? {
 
   // The peer is only told what the user wants now.
   claim identical(@desired, old @desired)
-  claim if result is some(message) { identical(message.channels, @desired) }
+  claim if result is some(message) {
+    identical(message.channels, @desired) and identical(message.requests, old @requests)
+  }
 
   // We keep just what we told it, to resend and to read our terms from.
   claim if result is some(message) {
     match message.kind {
       :offer =>
-        identical(@our_offer, some(message.channels)) and identical(@agreement, old @agreement)
-      :answer => identical(@agreement.answer, message.channels)
-        and identical(@agreement.offer, (old self).last_heard())
+        identical(@our_offer, some(message.listing())) and identical(@agreement, old @agreement)
+      :answer => identical(@agreement.answer, message.listing())
+        and identical(@agreement.offer.channels, (old self).last_heard())
     }
   }
 
@@ -281,24 +394,29 @@ pub fn Session.next_message(edit self) -> Message? {
   claim (result is none) == ((old self).is_idle() or old @our_offer is not none)
 
   if @our_offer is not none { return none }
-  if @their_offer.take() is some(offer) { return @make_answer(offer.channels) }
+  if @their_offer is not none { return @make_answer() }
   if @needs_offer { @make_offer() } else { none }
 }
 
 fn Session.make_offer(edit self) -> Message {
-  @our_offer = @desired
+  @our_offer = @listing()
   @needs_offer = false
-  Message { kind: :offer, from: @role, round: @next_round(), channels: @desired }
+  @message(:offer, @next_round(), @listing())
 }
 
-fn Session.make_answer(edit self, take offer: Channels) -> Message {
-  forget_declined(edit @declined, offer, @agreement.said_by(@role))
+fn Session.make_answer(edit self) -> Message? {
+  round = @next_round()
+  answer = @listing()
+  Message { channels, requests, .. } = try @their_offer.take()
+  offer = Listing { channels, requests }
 
-  // This leaves `needs_offer` alone. Nothing confirms an answer, so an edit is pending until the
-  // peer has answered an offer that holds it.
-  @agreement = Agreement { round: @next_round(), offerer: @role.other(), offer, answer: @desired }
-  Message { kind: :answer, from: @role, round: @agreement.round, channels: @desired }
+  // This leaves `needs_offer` and `requests` alone. Nothing confirms an answer, so an edit is
+  // pending until the peer has answered an offer that holds it.
+  @agreement = Agreement { round, offerer: @role.other(), offer, answer }
+  @message(:answer, round, @listing())
 }
+
+fn Session.listing(self) -> Listing { Listing { channels: @desired, requests: @requests } }
 
 // Returns the messages that the peer may still be waiting for. Send them again if any may have been
 // lost, as after a reconnection. It does no harm if they weren't.
@@ -309,10 +427,10 @@ pub fn Session.messages_to_resend(self) -> List<Message> {
   claim every message in result {
     message.from == @role and match message.kind {
       :offer =>
-        message.round == @agreement.round + 1 and identical(some(message.channels), @our_offer)
+        message.round == @agreement.round + 1 and identical(some(message.listing()), @our_offer)
       :answer => message.round == @agreement.round
         and @agreement.offerer != @role
-        and identical(message.channels, @agreement.answer)
+        and identical(message.listing(), @agreement.answer)
     }
   }
 
@@ -323,19 +441,17 @@ pub fn Session.messages_to_resend(self) -> List<Message> {
 
   var again = List<Message>()
   if @agreement.round > 0 and @agreement.offerer != @role {
-    again.push(Message {
-      kind: :answer,
-      from: @role,
-      round: @agreement.round,
-      channels: @agreement.answer,
-    })
+    again.push(@message(:answer, @agreement.round, @agreement.answer))
   }
 
-  if @our_offer is some(offer) {
-    again.push(Message { kind: :offer, from: @role, round: @next_round(), channels: offer })
-  }
+  if @our_offer is some(offer) { again.push(@message(:offer, @next_round(), offer)) }
 
   again
+}
+
+fn Session.message(self, kind: Kind, round: Round, take listing: Listing) -> Message {
+  Listing { channels, requests } = take listing
+  Message { kind, from: @role, round, channels, requests }
 }
 
 // The peer can't skip rounds, so it can't run this up either.
@@ -362,7 +478,7 @@ pub fn Session.terms(self, name: Str) -> Terms? {
   claim never panics
 
   // They follow from the two lists of the latest round, whatever has been edited or offered since.
-  claim match (@agreement.offer.get(name), @agreement.answer.get(name)) {
+  claim match (@agreement.offer.channels.get(name), @agreement.answer.channels.get(name)) {
     (some(offered), some(answered)) => if @agreement.offerer == @role {
       result == channels.agree(offered, answered)
     } else {
@@ -380,7 +496,7 @@ pub fn Session.agreed(self) -> Map<Text, Terms> {
   claim every name: Text { result.get(name) == @terms(name) }
 
   var agreed = Map<Text, Terms>()
-  for name, _ in @agreement.offer {
+  for name, _ in @agreement.offer.channels {
     if @terms(name) is some(terms) { agreed[name] = terms }
   }
 
@@ -392,14 +508,15 @@ pub fn Session.mismatches(self) -> List<Text> {
   claim never panics
   claim every name: Text {
     result.has(name)
-      == (@agreement.offer.get(name) is some(offered)
-        and @agreement.answer.get(name) is some(answered)
+      == (@agreement.offer.channels.get(name) is some(offered)
+        and @agreement.answer.channels.get(name) is some(answered)
         and every format in offered.formats { not answered.formats.has(format) })
   }
 
   claim result.all_distinct(name => name)
 
-  @agreement.offer.keys().filter(name => @agreement.answer.has(name) and @terms(name) is none)
+  @agreement.offer.channels.keys()
+    .filter(name => @agreement.answer.channels.has(name) and @terms(name) is none)
 }
 
 // Returns the channels to stop, change and start since the last call, in that order.
@@ -423,7 +540,7 @@ pub fn Session.take_changes(edit self) -> List<Change> {
   claim every name: Text { @running.get(name) == (old self).terms_to_run(name) }
 
   var next = Map<Text, Terms>()
-  for name, _ in @agreement.offer {
+  for name, _ in @agreement.offer.channels {
     if @terms_to_run(name) is some(terms) { next[name] = terms }
   }
 
@@ -443,7 +560,7 @@ internal fn Session.terms_to_run(self, name: Str) -> Terms? {
   }
 
   offer = @our_offer else return terms
-  terms.limited_to((try offer.get(name)).direction)
+  terms.limited_to((try offer.channels.get(name)).direction)
 }
 
 // The agreement may hold a format that the user has since dropped. What already runs in it carries
@@ -488,7 +605,7 @@ spec fn Session.begins_only_what_it_accepts(self, name: Text, terms: Terms) -> B
 spec fn Session.agreed_and_not_given_up(self, name: Text) -> Terms? {
   agreed = try @terms(name)
   wanted = try @desired.get(name)
-  offered = if @our_offer is some(offer) { try offer.get(name) } else { wanted }
+  offered = if @our_offer is some(offer) { try offer.channels.get(name) } else { wanted }
   may_send = wants_to_send(wanted) and wants_to_send(offered)
   may_receive = wants_to_receive(wanted) and wants_to_receive(offered)
   has_format_to_send = agreed.sends == @running.get(name)?.sends
@@ -501,8 +618,14 @@ spec fn Session.agreed_and_not_given_up(self, name: Text) -> Terms? {
   }
 }
 
-internal spec fn Session.is_invited_to(self, name: Text) -> Bool {
-  @last_heard().has(name) and not @desired.has(name) and not @declined.has(name)
+// Whether a `want` of this name would be a request.
+internal spec fn Session.would_request(self, name: Text) -> Bool {
+  not @last_heard().has(name) and (not @desired.has(name) or @dropped.has(name))
+}
+
+// Whether these hold a request for the name, and not the one that we last heard.
+spec fn Session.is_new_request(self, name: Text, requests: Requests) -> Bool {
+  requests.has(name) and requests.get(name) != @requests_heard().get(name)
 }
 
 // The peer's list in an offer that we haven't answered, or else in the latest round. It's kept
@@ -510,6 +633,30 @@ internal spec fn Session.is_invited_to(self, name: Text) -> Bool {
 internal spec fn Session.last_heard(self) -> Channels {
   match @their_offer {
     some(offer) => offer.channels
-    none => if @agreement.offerer == @role { @agreement.answer } else { @agreement.offer }
+    none => if @agreement.offerer == @role {
+      @agreement.answer.channels
+    } else {
+      @agreement.offer.channels
+    }
+  }
+}
+
+// Whether that list has the name. Session's own claims can't call `has` on a spec's result.
+spec fn Session.peer_lists(self, name: Text) -> Bool {
+  match @their_offer {
+    some(offer) => offer.channels.has(name)
+    none => @agreement.said_by(@role.other()).channels.has(name)
+  }
+}
+
+// The requests that came with that list, kept apart from `peer_requests` in the same way.
+internal spec fn Session.requests_heard(self) -> Requests {
+  match @their_offer {
+    some(offer) => offer.requests
+    none => if @agreement.offerer == @role {
+      @agreement.answer.requests
+    } else {
+      @agreement.offer.requests
+    }
   }
 }

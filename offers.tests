@@ -12,6 +12,11 @@ fn Session.outgoing(edit self) -> List<Message> {
   outgoing
 }
 
+// A message that no session made.
+fn made_up(kind: Kind, from: Role, round: Round, channels: Channels = Map()) -> Message {
+  Message { kind, from, round, channels, requests: Map() }
+}
+
 // Has both ends speak at once, so that any offers cross, until neither has more to say.
 fn settle(edit ann: Session, edit bob: Session) {
   loop {
@@ -103,7 +108,7 @@ test "an answer can't add a channel or a direction that wasn't offered" {
   ann.want("audio", Channel { ..audio, direction: :receive_only })
   _ = ann.must_send()
   greedy: Channels = Map.of_pairs([("audio", audio), ("video", video)])
-  ann.receive(Message { kind: :answer, from: :impolite, round: 1, channels: greedy })
+  ann.receive(made_up(:answer, :impolite, 1, greedy))
   expect ann.agreed() == Map.of_pairs([("audio", Terms { sends: none, receives: "opus" })])
 }
 
@@ -128,7 +133,7 @@ test "two ends with the same role find out at the first message" {
 test "a message from a round that can't have begun is refused" {
   var ann = Session.new(:polite)
   (kind, round) = each((Kind.answer, 1), (Kind.offer, 2), (Kind.offer, Int.max_value()))
-  expect ann.receive(Message { kind, from: :impolite, round, channels: Map() }) fails :out_of_step
+  expect ann.receive(made_up(kind, :impolite, round)) fails :out_of_step
   expect ann == Session.new(:polite)
 }
 
@@ -138,7 +143,7 @@ test "while our offer is out, only its answer and the offer after that are in st
   round = ann.must_send().round
   before = copy ann
   (kind, ahead) = each((Kind.answer, 1), (Kind.answer, 2), (Kind.offer, 2))
-  message = Message { kind, from: bob.role, round: round + ahead, channels: Map() }
+  message = made_up(kind, bob.role, round + ahead)
   expect ann.receive(message) fails :out_of_step
   expect ann == before
 }
@@ -507,7 +512,7 @@ test "an overtaken answer doesn't bring back an invitation that was declined" {
   expect ann.invitations().is_empty()
 }
 
-test "a declined name that's dropped and added again is an invitation only if we hear it in order" {
+test "a declined name that's dropped and added again is an invitation, in whatever order we hear it" {
   var (ann, bob) = in_a_call()
   bob.want("video", video)
   settle(edit ann, edit bob)
@@ -523,7 +528,7 @@ test "a declined name that's dropped and added again is an invitation only if we
   if is_overtaken { messages.reverse() }
   for message in messages { ann.receive(message) }
   settle(edit ann, edit bob)
-  expect ann.invitations().has("video") == not is_overtaken
+  expect ann.invitations().has("video")
 
   // Either way, the channel starts if Ann lists it.
   ann.want("video", video)
@@ -545,7 +550,7 @@ test "a removed channel isn't an invitation until the peer drops it and adds it 
   expect ann.invitations().has("audio")
 }
 
-test "a removed name that the peer keeps isn't an invitation, even if the peer turns it around" {
+test "a removed name is an invitation if the peer turns it around, whether or not it dropped it" {
   var (ann, bob) = in_a_call()
   sharing = Channel { ..video, direction: :send_only }
   ann.want("screen", sharing)
@@ -559,7 +564,7 @@ test "a removed name that the peer keeps isn't an invitation, even if the peer t
   settle(edit ann, edit bob)
   bob.want("screen", sharing)
   settle(edit ann, edit bob)
-  expect ann.invitations().has("screen") == has_dropped_it
+  expect ann.invitations().has("screen")
 }
 
 test "an acceptance that crosses a removal doesn't invite the remover back" {
@@ -610,7 +615,7 @@ test "a name that we gave up is free for the peer to propose later" {
   settle(edit ann, edit bob)
   ann.remove("video")
   settle(edit ann, edit bob)
-  expect ann.declined.is_empty()
+  expect ann.invited.is_empty() and ann.dropped.is_empty() and ann.requests.is_empty()
 
   bob.want("video", video)
   settle(edit ann, edit bob)
@@ -695,6 +700,68 @@ test "a want that crosses our removal is only an edit" {
   bob.want("video", Channel { ..video, formats: ["av1", "vp8"] })
   settle(edit ann, edit bob)
   expect ann.invitations().is_empty() and ann.agreed().is_empty() and bob.agreed().is_empty()
+}
+
+test "a request outlasts edits, a rollback and a resend" {
+  var (ann, bob) = in_a_call()
+  ann.want("video", video)
+  settle(edit ann, edit bob)
+  bob.remove("video")
+  ann.remove("video")
+  ann.want("video", video)
+  ann.set_direction("video", :paused)
+  bob.want("screen", video)
+  from_bob = bob.must_send()
+  expect bob.receive(ann.must_send()) == :overruled and bob.invitations().is_empty()
+
+  expect ann.receive(from_bob) == :rolled_back
+  ann.want("video", Channel { ..video, formats: ["av1"] })
+  _ = ann.outgoing()
+  for message in ann.messages_to_resend() { bob.receive(message) }
+  expect bob.invitations() == Map.of_pairs([("video", Channel { ..video, formats: ["av1"] })])
+}
+
+test "a request that's heard twice is only one request" {
+  var (ann, bob) = in_a_call()
+  ann.set_direction("audio", :paused)
+  bob.receive(ann.must_send())
+  bob.want("video", video)
+  var messages = bob.outgoing()
+  if each(false, true) { messages.reverse() }
+  ann.receive(messages[0])
+  expect ann.invitations().keys() == ["video"]
+
+  ann.remove("video")
+  expect ann.receive(messages[1]) == :accepted and ann.invitations().is_empty()
+  settle(edit ann, edit bob)
+  expect ann.invitations().is_empty()
+}
+
+test "a request that arrives after our removal invites us, though it was made before" {
+  var (ann, bob) = in_a_call()
+  if each(false, true) { swap(edit ann, edit bob) }
+  ann.want("video", video)
+  bob.want("video", video)
+  bob.receive(ann.must_send())
+  ann.remove("video")
+  settle(edit ann, edit bob)
+  expect ann.invitations().keys() == ["video"]
+}
+
+test "a request is no longer sent once an offer that holds it is answered" {
+  var (ann, bob) = in_a_call()
+  ann.want("video", video)
+  settle(edit ann, edit bob)
+  ann.set_direction("video", :paused)
+  offer = ann.must_send()
+  bob.receive(offer)
+  expect offer.requests.is_empty() and bob.invitations().keys() == ["video"]
+}
+
+test "a request for a name that its message doesn't list is ignored" {
+  var ann = Session.new(:polite)
+  ann.receive(Message { ..made_up(:offer, :impolite, 1), requests: Map.of_pairs([("video", 1)]) })
+  expect ann.invitations().is_empty() and ann.invited.is_empty()
 }
 
 test "a channel that loses its last shared format stops, and both ends can see why" {

@@ -52,7 +52,6 @@ pub fn play(history: [(Role, Action)]) -> Call {
   var polite = Session.new(:polite), impolite = Session.new(:impolite), sent = List<Message>()
   for (role, action) in history {
     invariant are_in_step(polite, impolite, sent)
-    invariant declines_are_in_play(polite) and declines_are_in_play(impolite)
 
     match role {
       :polite => act(edit polite, impolite, edit sent, action)
@@ -197,17 +196,23 @@ fn act_around(
 // Whether every list that we hold says of this channel what it did at the start, and it still runs.
 spec fn is_at_rest(name: Text, us: Session, start: Call) -> Bool {
   agreed = start.polite.agreement
-  ours = agreed.said_by(us.role).get(name)
-  identical(us.agreement.said_by(:polite).get(name), agreed.said_by(:polite).get(name))
-    and identical(us.agreement.said_by(:impolite).get(name), agreed.said_by(:impolite).get(name))
+  ours = agreed.said_by(us.role).channels.get(name)
+  identical(
+    us.agreement.said_by(:polite).channels.get(name),
+    agreed.said_by(:polite).channels.get(name),
+  )
+    and identical(
+      us.agreement.said_by(:impolite).channels.get(name),
+      agreed.said_by(:impolite).channels.get(name),
+    )
     and identical(us.desired.get(name), ours)
-    and (if us.our_offer is some(offer) { identical(offer.get(name), ours) } else { true })
+    and (if us.our_offer is some(offer) { identical(offer.channels.get(name), ours) } else { true })
     and us.running.get(name) == agreed.terms_for(us.role, name)
 }
 
 // Say both ends are idle, and the host isn't invited to a channel, whoever first proposed it. If
-// the guest then only adds it by accepting an invitation, the host is never invited to it. So two
-// ends that accept every invitation can't undo a removal, however the messages cross.
+// the guest then makes no request for it, the host is never invited to it. Accepting an invitation
+// is no request, so two ends that accept every one can't undo a removal, however messages cross.
 pub fn is_never_invited_back(
   name: Text,
   host_role: Role,
@@ -240,12 +245,11 @@ fn stays_uninvited(
   if host.invitations().has(name) { return true }
   for (role, action) in history {
     invariant host.role != guest.role and in_step(host, guest, sent) and in_step(guest, host, sent)
-    invariant lists_only_by_invitation(name, guest, host)
-    invariant host.desired.has(name) or host.declined.has(name) or is_gone(name, host, guest)
+    invariant not host.invited.has(name) and is_not_asking(name, guest, host)
 
     if role == host.role {
       act(edit host, guest, edit sent, action)
-    } else if not proposes(action, name, guest) {
+    } else if not is_request(action, name, guest) {
       act(edit guest, host, edit sent, action)
     }
   }
@@ -253,36 +257,25 @@ fn stays_uninvited(
   not host.invitations().has(name)
 }
 
-fn proposes(action: Action, name: Text, us: Session) -> Bool {
-  action is :want(wanted, _)
-    and wanted == name
-    and not (us.desired.has(name) or us.invitations().has(name))
-}
+fn is_request(action: Action, name: Text, us: Session) -> Bool {
+  claim result == (action is :want(wanted, _) and wanted == name and us.would_request(name))
 
-// While the host has yet to take in the guest's last message, the guest can only have added the
-// name since if the host's list had it.
-spec fn lists_only_by_invitation(name: Text, guest: Session, host: Session) -> Bool {
-  if guest.agreement.said_by(host.role).has(name) { return true }
-  lead = guest.agreement.round - host.agreement.round
-  if lead > 0 and not guest.agreement.answer.has(name) { return not wants(guest, name) }
-  if lead >= 0 and guest.our_offer is some(offer) {
-    offer.has(name) or not guest.desired.has(name)
-  } else {
-    true
+  :want(wanted, _) = action else return false
+  is_listed_by_peer = match us.their_offer {
+    some(offer) => offer.channels.has(name)
+    none => us.agreement.said_by(us.role.other()).channels.has(name)
   }
+
+  wanted == name and not is_listed_by_peer and (us.dropped.has(name) or not us.desired.has(name))
 }
 
-// Whether no list that could still lead to an invitation has the name.
-spec fn is_gone(name: Text, host: Session, guest: Session) -> Bool {
-  not wants(host, name)
-    and not wants(guest, name)
-    and not (host.agreement.offer.has(name) or host.agreement.answer.has(name))
-    and not guest.agreement.said_by(host.role).has(name)
-    and (guest.agreement.round <= host.agreement.round or not guest.agreement.answer.has(name))
-}
-
-spec fn wants(us: Session, name: Text) -> Bool {
-  us.desired.has(name) or (us.our_offer is some(offer) and offer.has(name))
+// Whether nothing that the host has yet to hear from the guest holds a request for the name.
+spec fn is_not_asking(name: Text, guest: Session, host: Session) -> Bool {
+  not guest.requests.has(name)
+    and (if guest.our_offer is some(offer) { not offer.requests.has(name) })
+    and if guest.agreement.round > host.agreement.round {
+      not guest.agreement.answer.requests.has(name)
+    }
 }
 
 // Delivers what may have been lost, and then what's new, which is at most an answer and an offer.
@@ -322,15 +315,9 @@ spec fn runs_in_full(us: Session, name: Text) -> Bool {
   not us.is_idle() or us.terms_to_run(name) == us.terms(name)
 }
 
-// Whether invitations come from the peer's list as it is now, and no old refusal is left to hide a
-// name that the peer adds later.
+// Whether invitations come from the peer's list as it is now.
 spec fn knows_peers_list(us: Session, them: Session) -> Bool {
-  identical(us.last_heard(), them.desired) and every name in us.declined { them.desired.has(name) }
-}
-
-// A declined name that the peer doesn't list is only kept while a round is still to come.
-spec fn declines_are_in_play(us: Session) -> Bool {
-  not us.is_idle() or every name in us.declined { us.last_heard().has(name) }
+  identical(us.last_heard(), them.desired)
 }
 
 // If we send, the peer said that it would receive that format, in its half of the latest round that
@@ -355,7 +342,6 @@ fn act(edit us: Session, them: Session, edit sent: List<Message>, action: Action
   proved require us.role != them.role and in_step(us, them, sent) and in_step(them, us, sent)
   claim succeeds and us.role == old us.role
   claim in_step(us, them, sent) and in_step(them, us, sent)
-  claim if declines_are_in_play(old us) { declines_are_in_play(us) }
 
   match action {
     :want(name, channel) => us.want(name, channel)
@@ -406,14 +392,14 @@ spec fn is_current_offer(offer: Message, sender: Session) -> Bool {
   offer.kind == :offer
     and offer.from == sender.role
     and offer.round == sender.agreement.round + 1
-    and identical(sender.our_offer, some(offer.channels))
+    and identical(sender.our_offer, some(offer.listing()))
 }
 
-// Unless an offer is due, the last list that we sent is the desired one.
+// Unless an offer is due, the last list that we sent is the desired one, and no request is unsent.
 spec fn edits_are_tracked(us: Session) -> Bool {
   us.needs_offer or match us.our_offer {
-    some(offer) => identical(offer, us.desired)
-    none => identical(us.agreement.said_by(us.role), us.desired)
+    some(offer) => identical(offer.channels, us.desired) and identical(offer.requests, us.requests)
+    none => identical(us.agreement.said_by(us.role).channels, us.desired) and us.requests.is_empty()
   }
 }
 
@@ -422,7 +408,7 @@ spec fn is_harmless(message: Message, sender: Session, receiver: Session) -> Boo
   if message.round <= receiver.agreement.round { return true }
   match message.kind {
     :answer => message.round == sender.agreement.round
-      and identical(message.channels, sender.agreement.answer)
+      and identical(message.listing(), sender.agreement.answer)
     :offer => is_current_offer(message, sender)
       or (receiver.role == :impolite
         and receiver.our_offer is not none
@@ -432,7 +418,7 @@ spec fn is_harmless(message: Message, sender: Session, receiver: Session) -> Boo
 
 // All that we know of the peer came in a message that it sent.
 spec fn has_heard(us: Session, sent: [Message]) -> Bool {
-  theirs = us.agreement.said_by(us.role.other())
+  theirs = us.agreement.said_by(us.role.other()).channels
   (theirs.is_empty() or any message in sent {
     is_peers_half(message, us) and identical(message.channels, theirs)
   })
