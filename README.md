@@ -58,6 +58,9 @@ These hold for two ends that use this package, after any edits, and however thei
 - No change is lost: whenever both are idle, the agreement is just what the two current desired lists allow.
 - An end's terms let it send only if, in the latest round that it completed, the peer said it would receive that format.
 - Once both are idle, a channel that neither edits keeps running as agreed, through any later offers and rollbacks.
+- Whenever both are idle, you're invited to every channel that the peer has requested and listed ever since, unless you list it, or removed or declined it after that request arrived.
+- Whenever both are idle, you're invited to just the channels that only the peer lists, less some that you removed or declined since both were last idle without it on the peer's list.
+- After you remove or decline a channel, you aren't invited to it until a request arrives that never had before. So accepting every invitation doesn't undo your removal.
 - Once both are idle and you aren't invited to a channel, you never are, unless the peer requests it. Accepting an invitation is no request.
 - Neither refuses a message from the other. Once the edits stop and they take turns to resend and send, both become idle.
 - Only a loss needs a resend: once every message has arrived, in any order, and neither end has more to send, both are idle.

@@ -1,6 +1,7 @@
 // The rules about both ends of a session, proved for every history. This file is only here for its
 // proofs, and the package's users can't import it.
-import ./channels { agree, terms_mirror }
+import ./channels { Channels, agree, terms_mirror }
+import ./messages { Requests }
 import ./offers { Channel, Direction, Kind, Message, Refusal, Role, Session }
 
 // All that one end can do. The network may deliver any message that was ever sent, at any time and
@@ -261,12 +262,9 @@ fn is_request(action: Action, name: Text, us: Session) -> Bool {
   claim result == (action is :want(wanted, _) and wanted == name and us.would_request(name))
 
   :want(wanted, _) = action else return false
-  is_listed_by_peer = match us.their_offer {
-    some(offer) => offer.channels.has(name)
-    none => us.agreement.said_by(us.role.other()).channels.has(name)
-  }
-
-  wanted == name and not is_listed_by_peer and (us.dropped.has(name) or not us.desired.has(name))
+  wanted == name
+    and not entry_heard(name, us).is_listed
+    and (us.dropped.has(name) or not us.desired.has(name))
 }
 
 // Whether nothing that the host has yet to hear from the guest holds a request for the name.
@@ -276,6 +274,191 @@ spec fn is_not_asking(name: Text, guest: Session, host: Session) -> Bool {
     and if guest.agreement.round > host.agreement.round {
       not guest.agreement.answer.requests.has(name)
     }
+}
+
+// What has happened to one name, which the guest may ask the host for. Requests go by their
+// numbers, and 0 is none.
+pub data Story {
+  latest: Int = 0,   // The guest's latest request.
+  arrived: Int = 0,  // The latest that has ever reached the host.
+  // The latest that had reached the host when it last removed or declined the name.
+  hidden: Int = 0,
+  // Whether the guest has listed the name ever since its latest request.
+  stands: Bool = false,
+  // Whether the host has removed or declined it since both were last idle, and the guest without
+  // it.
+  was_removed: Bool = false,
+}
+
+pub data Ending { host: Session, guest: Session, story: Story }
+
+// Follows one name through any history, to say just when the host is invited to it.
+pub fn follow_requests(name: Text, host_role: Role, history: [(Role, Action)]) -> Ending {
+  claim succeeds
+
+  // At no time is a removal undone by an invitation, unless a request has arrived after it.
+  claim if succeeds and result.host.invitations().has(name) {
+    result.story.arrived > result.story.hidden
+  }
+
+  // No request goes unseen. One that stands is an invitation, unless the host lists the name, or
+  // removed or declined it after that request arrived.
+  claim if succeeds and is_left_out(name, result.host, result.guest) and result.story.stands {
+    result.story.hidden == result.story.latest
+  }
+
+  // And only the host's own removal ever leaves it out of a channel that the guest lists.
+  claim if succeeds and is_left_out(name, result.host, result.guest) {
+    result.story.was_removed or not result.guest.desired.has(name)
+  }
+
+  var host = Session.new(host_role), guest = Session.new(host_role.other())
+  var sent = List<Message>(), story = Story {}
+  for (role, action) in history {
+    invariant host.role != guest.role and in_step(host, guest, sent) and in_step(guest, host, sent)
+    invariant is_true_story(story, name, host, guest)
+
+    if role == host.role {
+      act_as_host(name, edit host, guest, edit sent, action, edit story)
+    } else {
+      act_as_guest(name, edit guest, host, edit sent, action, edit story)
+    }
+
+    if host.is_idle() and guest.is_idle() and not guest.desired.has(name) {
+      story.was_removed = false
+    }
+  }
+
+  Ending { host, guest, story }
+}
+
+// Whether both ends are idle, and the host neither lists the name nor is invited to it.
+spec fn is_left_out(name: Text, host: Session, guest: Session) -> Bool {
+  host.is_idle() and guest.is_idle() and not host.desired.has(name) and not host.invited.has(name)
+}
+
+fn act_as_host(
+  name: Text,
+  edit host: Session,
+  guest: Session,
+  edit sent: List<Message>,
+  action: Action,
+  edit story: Story,
+) {
+  proved require host.role != guest.role
+    and in_step(host, guest, sent)
+    and in_step(guest, host, sent)
+  proved require is_true_story(story, name, host, guest)
+  claim succeeds and host.role == old host.role
+  claim in_step(host, guest, sent) and in_step(guest, host, sent)
+  claim is_true_story(story, name, host, guest)
+
+  if action is :remove(removed) and removed == name {
+    story.hidden = story.arrived
+    if host.desired.has(name) or host.invited.has(name) { story.was_removed = true }
+  }
+
+  act(edit host, guest, edit sent, action)
+  story.arrived = max(story.arrived, entry_heard(name, host).request)
+}
+
+fn act_as_guest(
+  name: Text,
+  edit guest: Session,
+  host: Session,
+  edit sent: List<Message>,
+  action: Action,
+  edit story: Story,
+) {
+  proved require host.role != guest.role
+    and in_step(host, guest, sent)
+    and in_step(guest, host, sent)
+  proved require is_true_story(story, name, host, guest)
+  claim succeeds and guest.role == old guest.role
+  claim in_step(host, guest, sent) and in_step(guest, host, sent)
+  claim is_true_story(story, name, host, guest)
+
+  has_asked = is_request(action, name, guest)
+  act(edit guest, host, edit sent, action)
+  if has_asked {
+    story = Story { ..story, latest: guest.request_count, stands: true }
+  }
+
+  if not guest.desired.has(name) { story.stands = false }
+}
+
+// What one list says of the name.
+data Entry { is_listed: Bool, request: Int }
+
+fn entry(name: Text, channels: Channels, requests: Requests) -> Entry {
+  Entry { is_listed: channels.has(name), request: requests.get(name) else 0 }
+}
+
+fn entry_heard(name: Text, us: Session) -> Entry {
+  if us.their_offer is some(offer) { return entry(name, offer.channels, offer.requests) }
+  said = us.agreement.said_by(us.role.other())
+  entry(name, said.channels, said.requests)
+}
+
+// The peer hears an end's lists in this order, though it may skip some: an answer that's on its
+// way, an offer that's out, and the desired list. One that isn't there counts as the one before it.
+spec fn entry_answered(name: Text, us: Session, them: Session) -> Entry {
+  if us.agreement.round <= them.agreement.round or them.their_offer is not none {
+    return entry_heard(name, them)
+  }
+
+  entry(name, us.agreement.answer.channels, us.agreement.answer.requests)
+}
+
+spec fn entry_offered(name: Text, us: Session, them: Session) -> Entry {
+  offer = us.our_offer else return entry_answered(name, us, them)
+  entry(name, offer.channels, offer.requests)
+}
+
+// What every action preserves of a story.
+spec fn is_true_story(story: Story, name: Text, host: Session, guest: Session) -> Bool {
+  heard = entry_heard(name, host)
+  answered = entry_answered(name, guest, host)
+  offered = entry_offered(name, guest, host)
+  desired = entry(name, guest.desired, guest.requests)
+  0 <= story.hidden <= story.arrived <= story.latest <= guest.request_count
+    and heard.request <= story.arrived
+    and can_follow(answered, heard, story.arrived, story)
+    and can_follow(offered, answered, max(story.arrived, answered.request), story)
+    and can_follow(
+      desired,
+      offered,
+      max(story.arrived, max(answered.request, offered.request)),
+      story,
+    )
+    and (if host.invited.has(name) { story.arrived > story.hidden })
+    and (if story.stands {
+      desired.is_listed
+        and story.latest > 0
+        and if story.arrived < story.latest {
+          desired.request == story.latest
+            and if answered.request == story.latest { offered.request == story.latest }
+        } else {
+          heard.is_listed
+            and answered.is_listed
+            and offered.is_listed
+            and (host.desired.has(name) or host.invited.has(name) or story.hidden == story.latest)
+        }
+    })
+    and if not story.was_removed and not host.desired.has(name) {
+      not entry_heard(name, guest).is_listed
+        and not entry_answered(name, host, guest).is_listed
+        and not entry_offered(name, host, guest).is_listed
+        and if desired.is_listed { story.stands and story.hidden < story.latest }
+    }
+}
+
+// Whether any request in a list is the one in the list before it, or is newer than all before.
+spec fn can_follow(later: Entry, earlier: Entry, newest: Int, story: Story) -> Bool {
+  later.request == 0
+    or (later.is_listed
+      and later.request <= story.latest
+      and (later.request == earlier.request or later.request > newest))
 }
 
 // Delivers what may have been lost, and then what's new, which is at most an answer and an offer.
