@@ -858,3 +858,25 @@ test "no call takes time that grows with the square of a list, however it's laid
   expect names.all(name => ann.terms(name) == expected)
   expect ann.mismatches().size == channel_count - started
 }
+
+test "an offer from a peer that has restarted isn't taken as stale" {
+  var (ann, _) = running_only("voice", audio)
+  var bob = Session.new(:impolite)
+  bob.want("voice", audio)
+  expect ann.receive(bob.must_send()) fails _
+}
+
+test "an answer to an offer from before our restart isn't taken for an answer to ours" {
+  var ann = Session.new(:polite), bob = Session.new(:impolite)
+  bob.want("voice", audio)
+  ann.receive(bob.must_send())
+  _ = ann.must_send()
+
+  bob = Session.new(:impolite)
+  bob.want("video", video)
+  offer = bob.must_send()
+  [answer] = ann.messages_to_resend() else panic("not one message")
+  expect bob.receive(answer) fails _
+  expect bob.has_pending_changes()
+  expect ann.receive(offer) fails _
+}
