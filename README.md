@@ -8,7 +8,7 @@ import me/offers { Channel, Session }
 
 fn main() {
   // One end must be polite and the other impolite. The polite one gives way when offers cross.
-  var ann = Session.new(:polite), bob = Session.new(:impolite)
+  var ann = Session.new(:polite, 100), bob = Session.new(:impolite, 7)
   ann.want("voice", Channel { direction: :both_ways, formats: ["opus", "pcmu"] })
   bob.want("voice", Channel { direction: :receive_only, formats: ["opus"] })
 

@@ -25,7 +25,15 @@ pub data Listing { channels: Channels = Map(), requests: Requests = Map() }
 
 // Offers and answers both hold their sender's whole desired list. Rounds count from 1, and an
 // answer has its offer's round, as does an offer that crosses it.
-pub data Message { kind: Kind, from: Role, round: Round, channels: Channels, requests: Requests }
+pub data Message {
+  kind: Kind,
+  from: Role,
+  start: Int,       // The sender's start number.
+  meant_for: Int?,  // The start of the receiver that the sender is paired with, or none for any.
+  round: Round,
+  channels: Channels,
+  requests: Requests,
+}
 
 pub Message is Json
 

@@ -1,12 +1,18 @@
 import ./channels { Channel, Direction }
 
-const on_the_wire = `{"kind":"offer","from":"polite","round":1,"channels":{"audio":{"direction":"both_ways","formats":["opus"]}},"requests":{"audio":3}}`
+const on_the_wire = `{"kind":"offer","from":"polite","start":100,"meant_for":7,"round":1,"channels":{"audio":{"direction":"both_ways","formats":["opus"]}},"requests":{"audio":3}}`
 
 test "a message has a fixed form in JSON" {
   message = json.decode<Message>(on_the_wire)
   expect message.kind == :offer and message.channels["audio"].formats == ["opus"]
   expect message.requests == Map.of_pairs([("audio", 3)])
   expect json.encode(message) == on_the_wire
+}
+
+test "a message that's for any start leaves that out, and a start number keeps every digit" {
+  message = Message { ..json.decode<Message>(on_the_wire), start: Int.max_value(), meant_for: none }
+  text = on_the_wire.replace(`100,"meant_for":7`, "9223372036854775807")
+  expect json.encode(message) == text and json.decode<Message>(text) == message
 }
 
 test "any message reads back as it was written" (message: Message) {
@@ -19,6 +25,8 @@ test "a damaged message isn't read" {
     (`both_ways`, `sideways`),
     (`"channels"`, `"chanels"`),
     (`{"audio":{`, `{"audio":{"direction":"paused","formats":[]},"audio":{`),
+    (`"start":100,`, ""),
+    (`"start":100`, `"start":1.5`),
     (`"requests"`, `"request"`),
     (`"audio":3`, `"audio":0`),
   )
@@ -43,7 +51,16 @@ test "each kind, role and direction has a fixed word in JSON" {
     .replace("polite", role_word)
     .replace("both_ways", direction_word)
 
-  message = Message { kind, from, round: 1, channels, requests: Map.of_pairs([("audio", 3)]) }
+  message = Message {
+    kind,
+    from,
+    start: 100,
+    meant_for: 7,
+    round: 1,
+    channels,
+    requests: Map.of_pairs([("audio", 3)]),
+  }
+
   expect json.encode(message) == text
   expect json.decode<Message>(text) == message
 }

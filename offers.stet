@@ -52,6 +52,9 @@ NoSuchChannel is Shown {
 // One end of a session.
 pub type Session {
   pub readonly role: Role,
+  pub readonly start: Int,
+  // The start of the peer whose message we first accepted or rolled back for.
+  internal readonly paired_with: Int? = none,
   pub readonly desired: Channels = Map(),
   // Our requests, until an offer that holds them is answered.
   internal readonly requests: Requests = Map(),
@@ -100,10 +103,12 @@ pub type Session {
   claim @request_count >= 0
   claim every name, number in @requests { @desired.has(name) and number <= @request_count }
 
-pub fn Session.new(role: Role) -> Session {
+// The start number must be larger each time that this end starts again, as a clock reading is. It
+// has nothing to do with the peer's.
+pub fn Session.new(role: Role, start: Int) -> Session {
   claim never panics
 
-  Session { role }
+  Session { role, start }
 }
 
 // Adds a channel to the desired list, or replaces the one with that name.
@@ -288,6 +293,7 @@ pub fn Session.receive(edit self, message: Message) -> ignorable Outcome fails R
     match message.kind {
       :offer => identical(self, Session {
         ..old self,
+        paired_with: message.start,
         their_offer: message,
         invited: @invited,
         dropped: @dropped,
@@ -344,6 +350,7 @@ fn Session.receive_offer(edit self, offer: Message) -> Outcome fails Refusal {
   if has_crossed and @role == :impolite { return :overruled }
   (@invited, @dropped) = (@invited_after(offer), @dropped_after(offer))
   @their_offer = offer
+  @paired_with = offer.start
   if not has_crossed { return :accepted }
 
   // An offer doesn't touch the agreement until it's answered, so there's nothing else to undo.
@@ -362,6 +369,7 @@ fn Session.receive_answer(edit self, answer: Message) -> Outcome fails Refusal {
   }
 
   @agreement = Agreement { round: answer.round, offerer: @role, offer, answer: answer.listing() }
+  @paired_with = answer.start
 
   // The requests that we offered have arrived, so they needn't be sent again.
   @requests.retain((name, number) => @agreement.offer.requests.get(name) != number)
@@ -379,6 +387,8 @@ pub fn Session.next_message(edit self) -> Message? {
   claim if result is some(message) {
     identical(message.channels, @desired) and identical(message.requests, old @requests)
   }
+
+  claim if result is some(message) { @is_addressed(message) }
 
   // We keep just what we told it, to resend and to read our terms from.
   claim if result is some(message) {
@@ -425,7 +435,7 @@ pub fn Session.messages_to_resend(self) -> List<Message> {
 
   // Each is our half of a round that's already under way, so later edits don't get into it.
   claim every message in result {
-    message.from == @role and match message.kind {
+    @is_addressed(message) and match message.kind {
       :offer =>
         message.round == @agreement.round + 1 and identical(some(message.listing()), @our_offer)
       :answer => message.round == @agreement.round
@@ -451,7 +461,7 @@ pub fn Session.messages_to_resend(self) -> List<Message> {
 
 fn Session.message(self, kind: Kind, round: Round, take listing: Listing) -> Message {
   Listing { channels, requests } = take listing
-  Message { kind, from: @role, round, channels, requests }
+  Message { kind, from: @role, start: @start, meant_for: @paired_with, round, channels, requests }
 }
 
 // The peer can't skip rounds, so it can't run this up either.
@@ -580,6 +590,11 @@ spec fn Session.outcome_for(self, message: Message) -> Outcome? {
     (:offer, 1, some(_)) => if @role == :polite { :rolled_back } else { :overruled }
     else => none
   }
+}
+
+// Whether a message says that it's from this start, and is for the one that we're paired with.
+spec fn Session.is_addressed(self, message: Message) -> Bool {
+  message.from == @role and message.start == @start and message.meant_for == @paired_with
 }
 
 spec fn Session.may_run(self, name: Text, terms: Terms) -> Bool {

@@ -12,9 +12,9 @@ fn Session.outgoing(edit self) -> List<Message> {
   outgoing
 }
 
-// A message that no session made.
-fn made_up(kind: Kind, from: Role, round: Round, channels: Channels = Map()) -> Message {
-  Message { kind, from, round, channels, requests: Map() }
+// A message that seems to be from Bob's first start, though no session made it.
+fn made_up(kind: Kind, round: Round, channels: Channels = Map()) -> Message {
+  Message { kind, from: :impolite, start: 7, meant_for: none, round, channels, requests: Map() }
 }
 
 // Has both ends speak at once, so that any offers cross, until neither has more to say.
@@ -32,7 +32,7 @@ fn settle(edit ann: Session, edit bob: Session) {
 
 // A polite end and an impolite one, which have agreed on audio.
 fn in_a_call() -> (Session, Session) {
-  var ann = Session.new(:polite), bob = Session.new(:impolite)
+  var ann = Session.new(:polite, 100), bob = Session.new(:impolite, 7)
   ann.want("audio", audio)
   bob.want("audio", audio)
   settle(edit ann, edit bob)
@@ -42,7 +42,7 @@ fn in_a_call() -> (Session, Session) {
 }
 
 test "a new session is idle, with nothing to send" {
-  var ann = Session.new(each(Role.all))
+  var ann = Session.new(each(Role.all), 1)
   expect ann.is_idle() and ann.next_message() is none and ann.agreed().is_empty()
 }
 
@@ -104,11 +104,11 @@ test "edits made while an offer is out go in the next one" {
 }
 
 test "an answer can't add a channel or a direction that wasn't offered" {
-  var ann = Session.new(:polite)
+  var ann = Session.new(:polite, 100)
   ann.want("audio", Channel { ..audio, direction: :receive_only })
   _ = ann.must_send()
   greedy: Channels = Map.of_pairs([("audio", audio), ("video", video)])
-  ann.receive(made_up(:answer, :impolite, 1, greedy))
+  ann.receive(made_up(:answer, 1, greedy))
   expect ann.agreed() == Map.of_pairs([("audio", Terms { sends: none, receives: "opus" })])
 }
 
@@ -125,25 +125,25 @@ test "a repeated message changes nothing" {
 
 test "two ends with the same role find out at the first message" {
   role = each(Role.all)
-  var ann = Session.new(role), bob = Session.new(role)
+  var ann = Session.new(role, 100), bob = Session.new(role, 7)
   ann.want("audio", audio)
   expect bob.receive(ann.must_send()) fails :same_role
 }
 
 test "a message from a round that can't have begun is refused" {
-  var ann = Session.new(:polite)
+  var ann = Session.new(:polite, 100)
   (kind, round) = each((Kind.answer, 1), (Kind.offer, 2), (Kind.offer, Int.max_value()))
-  expect ann.receive(made_up(kind, :impolite, round)) fails :out_of_step
-  expect ann == Session.new(:polite)
+  expect ann.receive(made_up(kind, round)) fails :out_of_step
+  expect ann == Session.new(:polite, 100)
 }
 
 test "while our offer is out, only its answer and the offer after that are in step" {
-  var (ann, bob) = in_a_call()
+  var (ann, _) = in_a_call()
   ann.want("video", video)
   round = ann.must_send().round
   before = copy ann
   (kind, ahead) = each((Kind.answer, 1), (Kind.answer, 2), (Kind.offer, 2))
-  message = made_up(kind, bob.role, round + ahead)
+  message = made_up(kind, round + ahead)
   expect ann.receive(message) fails :out_of_step
   expect ann == before
 }
@@ -425,7 +425,7 @@ test "what's resent is what was sent, whatever has been edited since" {
 }
 
 test "a new session has nothing to resend" {
-  expect Session.new(each(Role.all)).messages_to_resend() == []
+  expect Session.new(each(Role.all), 1).messages_to_resend() == []
 }
 
 test "a channel that the peer adds is an invitation until it's accepted" {
@@ -623,7 +623,7 @@ test "a name that we gave up is free for the peer to propose later" {
 }
 
 test "a name that we removed is an invitation when the peer asks for it in turn" {
-  var ann = Session.new(:polite), bob = Session.new(:impolite)
+  var ann = Session.new(:polite, 100), bob = Session.new(:impolite, 7)
   sharing = Channel { ..video, direction: :send_only }
   ann.want("screen", sharing)
   settle(edit ann, edit bob)
@@ -646,7 +646,7 @@ test "a name that we removed is an invitation when the peer asks for it in turn"
 
 // A polite end and an impolite one, with nothing agreed but this channel.
 fn running_only(name: Str, channel: Channel) -> (Session, Session) {
-  var ann = Session.new(:polite), bob = Session.new(:impolite)
+  var ann = Session.new(:polite, 100), bob = Session.new(:impolite, 7)
   ann.want(name, channel)
   bob.want(name, channel)
   settle(edit ann, edit bob)
@@ -674,7 +674,7 @@ test "only the first want since the peer dropped a name is a request, even if it
 }
 
 test "a declined name is an invitation again if it's removed and wanted in one go" {
-  var ann = Session.new(:polite), bob = Session.new(:impolite)
+  var ann = Session.new(:polite, 100), bob = Session.new(:impolite, 7)
   ann.want("video", video)
   settle(edit ann, edit bob)
   bob.remove("video")
@@ -759,8 +759,8 @@ test "a request is no longer sent once an offer that holds it is answered" {
 }
 
 test "a request for a name that its message doesn't list is ignored" {
-  var ann = Session.new(:polite)
-  ann.receive(Message { ..made_up(:offer, :impolite, 1), requests: Map.of_pairs([("video", 1)]) })
+  var ann = Session.new(:polite, 100)
+  ann.receive(Message { ..made_up(:offer, 1), requests: Map.of_pairs([("video", 1)]) })
   expect ann.invitations().is_empty() and ann.invited.is_empty()
 }
 
@@ -845,7 +845,7 @@ test "no call takes time that grows with the square of a list, however it's laid
     else => (ours.reversed(), Terms { sends: least, receives: favorite })
   }
 
-  var ann = Session.new(:polite), bob = Session.new(:impolite)
+  var ann = Session.new(:polite, 100), bob = Session.new(:impolite, 7)
   names = List.filled_by(channel_count, i => "video {i}")
   for name in names { bob.want(name, Channel { ..video, formats: theirs }) }
   settle(edit ann, edit bob)
@@ -859,20 +859,38 @@ test "no call takes time that grows with the square of a list, however it's laid
   expect ann.mismatches().size == channel_count - started
 }
 
+test "a message is meant for any start of the peer until its sender is paired with one" {
+  var ann = Session.new(:polite, 100), bob = Session.new(:impolite, 7)
+  ann.want("voice", audio)
+  bob.want("voice", audio)
+  from_ann = ann.must_send()
+  from_bob = bob.must_send()
+  expect from_ann.start == 100 and from_ann.meant_for is none
+
+  expect bob.receive(from_ann) == :overruled and bob.messages_to_resend() == [from_bob]
+  expect ann.receive(from_bob) == :rolled_back
+  [answer, offer] = ann.outgoing() else panic("not two messages")
+  expect answer.meant_for == 7 and offer.meant_for == 7
+
+  // Her next offer overtakes her answer, and pairs Bob while his own offer is still out.
+  expect bob.receive(offer) == :accepted
+  expect bob.messages_to_resend() == [Message { ..from_bob, meant_for: 100 }]
+}
+
 test "an offer from a peer that has restarted isn't taken as stale" {
   var (ann, _) = running_only("voice", audio)
-  var bob = Session.new(:impolite)
+  var bob = Session.new(:impolite, 8)
   bob.want("voice", audio)
   expect ann.receive(bob.must_send()) fails _
 }
 
 test "an answer to an offer from before our restart isn't taken for an answer to ours" {
-  var ann = Session.new(:polite), bob = Session.new(:impolite)
+  var ann = Session.new(:polite, 100), bob = Session.new(:impolite, 7)
   bob.want("voice", audio)
   ann.receive(bob.must_send())
   _ = ann.must_send()
 
-  bob = Session.new(:impolite)
+  bob = Session.new(:impolite, 8)
   bob.want("video", video)
   offer = bob.must_send()
   [answer] = ann.messages_to_resend() else panic("not one message")

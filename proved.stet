@@ -15,9 +15,16 @@ pub type Action =
   | receive(Int)  // The message's position among all that were sent.
   | take_changes
 
+// The two ends' start numbers, which can be anything.
+pub data Starts { polite: Int, impolite: Int }
+
+fn Starts.session(self, role: Role) -> Session {
+  Session.new(role, if role == :polite { @polite } else { @impolite })
+}
+
 pub data Call { polite: Session, impolite: Session, sent: List<Message> }
 
-pub fn play(history: [(Role, Action)]) -> Call {
+pub fn play(starts: Starts, history: [(Role, Action)]) -> Call {
   // Neither end ever refuses a message from the other.
   claim succeeds
 
@@ -50,7 +57,7 @@ pub fn play(history: [(Role, Action)]) -> Call {
   claim succeeds and are_a_pair(result.polite, result.impolite)
   claim succeeds and are_in_step(result.polite, result.impolite, result.sent)
 
-  var polite = Session.new(:polite), impolite = Session.new(:impolite), sent = List<Message>()
+  var polite = starts.session(:polite), impolite = starts.session(:impolite), sent = List<Message>()
   for (role, action) in history {
     invariant are_in_step(polite, impolite, sent)
 
@@ -64,11 +71,11 @@ pub fn play(history: [(Role, Action)]) -> Call {
 }
 
 // After any history, once the edits stop and the messages get through, both ends become idle.
-pub fn play_and_recover(history: [(Role, Action)]) -> Call {
+pub fn play_and_recover(starts: Starts, history: [(Role, Action)]) -> Call {
   claim terminates
   claim succeeds and result.polite.is_idle() and result.impolite.is_idle()
 
-  var call = play(history)
+  var call = play(starts, history)
   while not (call.polite.is_idle() and call.impolite.is_idle()) {
     decreases work_left(call.polite, call.impolite)
 
@@ -81,10 +88,10 @@ pub fn play_and_recover(history: [(Role, Action)]) -> Call {
 
 // Only a lost message needs resending. Once each has arrived, in whatever order, and neither end
 // has more to say, both are idle.
-pub fn is_never_stuck(history: [(Role, Action)]) -> Bool {
+pub fn is_never_stuck(starts: Starts, history: [(Role, Action)]) -> Bool {
   claim succeeds and result
 
-  var polite = Session.new(:polite), impolite = Session.new(:impolite), sent = List<Message>()
+  var polite = starts.session(:polite), impolite = starts.session(:impolite), sent = List<Message>()
   var arrived = List<Message>()
   for (role, action) in history {
     match role {
@@ -149,10 +156,15 @@ spec fn has_taken_in(us: Session, arrived: [Message]) -> Bool {
 
 // Once both ends are idle, a channel that neither edits runs on just as it was agreed, whatever
 // else is offered, crossed or rolled back. That holds after any `later` steps, and so after each.
-pub fn is_undisturbed(name: Text, earlier: [(Role, Action)], later: [(Role, Action)]) -> Bool {
+pub fn is_undisturbed(
+  name: Text,
+  starts: Starts,
+  earlier: [(Role, Action)],
+  later: [(Role, Action)],
+) -> Bool {
   claim succeeds and result
 
-  start = play(earlier)
+  start = play(starts, earlier)
   if not (start.polite.is_idle() and start.impolite.is_idle()) { return true }
 
   var polite = copy start.polite, impolite = copy start.impolite, sent = copy start.sent
@@ -217,12 +229,13 @@ spec fn is_at_rest(name: Text, us: Session, start: Call) -> Bool {
 pub fn is_never_invited_back(
   name: Text,
   host_role: Role,
+  starts: Starts,
   earlier: [(Role, Action)],
   later: [(Role, Action)],
 ) -> Bool {
   claim succeeds and result
 
-  start = play(earlier)
+  start = play(starts, earlier)
   if not (start.polite.is_idle() and start.impolite.is_idle()) { return true }
   match host_role {
     :polite => stays_uninvited(name, start.polite, start.impolite, start.sent, later)
@@ -293,7 +306,12 @@ pub data Story {
 pub data Ending { host: Session, guest: Session, story: Story }
 
 // Follows one name through any history, to say just when the host is invited to it.
-pub fn follow_requests(name: Text, host_role: Role, history: [(Role, Action)]) -> Ending {
+pub fn follow_requests(
+  name: Text,
+  host_role: Role,
+  starts: Starts,
+  history: [(Role, Action)],
+) -> Ending {
   claim succeeds
 
   // At no time is a removal undone by an invitation, unless a request has arrived after it.
@@ -312,7 +330,7 @@ pub fn follow_requests(name: Text, host_role: Role, history: [(Role, Action)]) -
     result.story.was_removed or not result.guest.desired.has(name)
   }
 
-  var host = Session.new(host_role), guest = Session.new(host_role.other())
+  var host = starts.session(host_role), guest = starts.session(host_role.other())
   var sent = List<Message>(), story = Story {}
   for (role, action) in history {
     invariant host.role != guest.role and in_step(host, guest, sent) and in_step(guest, host, sent)

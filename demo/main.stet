@@ -55,8 +55,8 @@ fn settle(edit ann: Person, edit bob: Person) {
 }
 
 fn main() {
-  var ann = Person { name: "Ann", session: Session.new(:polite) }
-  var bob = Person { name: "Bob", session: Session.new(:impolite) }
+  var ann = Person { name: "Ann", session: Session.new(:polite, 100) }
+  var bob = Person { name: "Bob", session: Session.new(:impolite, 7) }
 
   Console.print("Both ask for voice.")
   ann.session.want("voice", voice)

@@ -25,6 +25,7 @@ type Letter { message: Message, requests: Map<Text, Int> }
 
 type End {
   session: Session,
+  paired_with: Int? = none,
   // The model's own copy of the desired list.
   wishes: Channels = Map(),
   // The lists that the messages held: our offer that's out, the peer's latest, and the two halves
@@ -117,7 +118,11 @@ fn End.act(edit self, edit peer: End, action: Action) {
       peer.inbox.push(Letter { message: carried, requests: @requests })
     }
     :resend => for message in @session.messages_to_resend() {
-      peer.inbox.push(@sent.first_where(sent => sent.message == message) else panic("never sent"))
+      expect message.meant_for == @paired_with
+      first = @sent.first_where(
+        sent => Message { ..sent.message, meant_for: @paired_with } == message
+      ) else panic("a resent message was never sent")
+      peer.inbox.push(Letter { message, requests: first.requests })
     }
     :report => @follow_reports(peer)
     :deliver(pick) => if @position(pick) is some(at) { @receive(@inbox.remove(at)) }
@@ -162,6 +167,7 @@ fn End.position(self, pick: u8) -> Int? {
 }
 
 fn End.note_sent(edit self, message: Message) {
+  expect message.start == @session.start and message.meant_for == @paired_with
   @sent.push(Letter { message, requests: @requests })
   match message.kind {
     :offer => @offered = message.channels
@@ -184,6 +190,7 @@ fn End.receive(edit self, letter: Letter) {
   before = @session.agreed()
   outcome = @session.receive(message)
   if outcome is :stale | :overruled { return }
+  if @paired_with is none { @paired_with = message.start }
   if outcome == :rolled_back {
     expect @session.role == :polite and @session.has_pending_changes()
     expect @session.agreed() == before
@@ -286,7 +293,8 @@ fn expect_settled(edit ann: End, edit bob: End) {
 }
 
 fn play(steps: [(Role, Action)]) {
-  var ann = End { session: Session.new(:polite) }, bob = End { session: Session.new(:impolite) }
+  var ann = End { session: Session.new(:polite, 100) }
+  var bob = End { session: Session.new(:impolite, 7) }
   for (role, action) in steps {
     if role == :polite { ann.act(edit bob, action) } else { bob.act(edit ann, action) }
     if ann.session.is_idle() and bob.session.is_idle() { expect_settled(edit ann, edit bob) }
