@@ -81,6 +81,9 @@ pub type Session {
       and identical(@our_offer, old @our_offer)
       and identical(@their_offer, old @their_offer)
   }
+  // A session is one start of this end, and only a message pairs it with one of the peer.
+  claim every pub method { @role == old @role and @start == old @start }
+  claim every pub method except [receive] { @paired_with == old @paired_with }
   // Only a message from the peer ends the wait for a change. So answering after a rollback doesn't,
   // and an offer has to follow.
   claim every pub method except [receive] {
@@ -279,6 +282,17 @@ pub fn Session.receive(edit self, message: Message) -> ignorable Outcome fails R
   claim never panics except [Session.next_round]
   claim identical(@desired, old @desired)
   claim if fails or result == :stale or result == :overruled { identical(self, old self) }
+
+  // No message from or for another start changes the session, or passes without a word.
+  claim if (old self).is_between_other_starts(message) { fails and identical(self, old self) }
+
+  // The first message that we take in pairs us with its sender.
+  claim @paired_with
+    == if old @paired_with is none and succeeds and result is :accepted | :rolled_back {
+      message.start
+    } else {
+      old @paired_with
+    }
 
   claim if message.from == @role {
     fails :same_role
@@ -590,6 +604,11 @@ spec fn Session.outcome_for(self, message: Message) -> Outcome? {
     (:offer, 1, some(_)) => if @role == :polite { :rolled_back } else { :overruled }
     else => none
   }
+}
+
+internal spec fn Session.is_between_other_starts(self, message: Message) -> Bool {
+  (@paired_with is some(peer) and message.start != peer)
+    or (message.meant_for is some(start) and start != @start)
 }
 
 // Whether a message says that it's from this start, and is for the one that we're paired with.
