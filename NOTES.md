@@ -4,7 +4,7 @@
 - **Does a channel that one side adds exist before the other side wants it?** Taken as no. Each end has its own desired list, and a channel is agreed when both list its name and share a format. The other end is invited, and accepts by listing it too. So nothing starts without consent, and neither end ever edits the other's list.
 - **Must a pause or a removal wait for the peer?** Taken as no. It's reported at once, so a microphone doesn't stay open while an answer is slow. The agreement itself changes only by offer and answer.
 - **Must a running channel leave a format as soon as its user drops it?** Taken as no. It keeps the format until a new one is agreed, so a change of codec leaves no gap, but a peer that never answers keeps it there. To stop at once, pause it, take the changes and then want it again. The alternative is to treat a dropped format like a pause, which silences every such change for a round trip.
-- **What may the transport do?** The spec doesn't say. Messages may be late, repeated, reordered or lost, but they aren't altered, and neither end restarts in the middle of a session. A restart of one end isn't always noticed: its offer can be ignored as stale for good, or both ends can be idle with different channels. The alternative is a session id in every message, which changes their JSON.
+- **What may the transport do?** The spec doesn't say. Messages may be late, repeated, reordered or lost, but they aren't altered.
 - **Does a request outlast its own removal?** Taken as no. Removing a channel withdraws a request that hasn't arrived, and if the peer lists the name by then, wanting it again is only an acceptance. An invitation that has been made stays until the peer is heard to drop the name.
 - **Is a drop heard if the only list that had the name was an overtaken answer?** Taken as no, since that answer was never the latest news. It's then as if the peer had declined, and asking again takes a `remove` and a `want`.
 
@@ -18,6 +18,7 @@
 7. A channel that neither end edits keeps running, whatever else is being negotiated.
 8. Accepting an invitation turns on only what the peer asked for, and accepting every invitation never undoes my removal, unless a request arrives after it.
 9. Once both ends are idle, I'm invited to every channel that the peer has requested and still lists, unless I list it, or removed or declined it after that request arrived.
+10. Once I'm paired, no message from or for another start changes my session, and every rule above holds between two starts that are paired with each other.
 
 ## Other rules
 - An answer holds its sender's current list, so edits can take effect through an answer, even the one that follows a rollback. They're still offered, and count as pending until that offer is answered.
@@ -30,5 +31,7 @@
 - Removing a channel doesn't take it off the peer's desired list, so it starts again if the remover lists it again.
 - Declining an invitation sends nothing. Removing a name that neither end lists does nothing.
 - A request arrives with the first message holding it that's accepted or rolled back for, which may be an answer. One in an overruled offer arrives with the answer that follows. So a request made before my removal can still invite me after it.
+- A resent message is meant for the start that its sender is paired with now, even if it was for any the first time.
+- A start number can be any Int, including a negative one. A restart that reuses its number isn't noticed, and one with a smaller number is refused as `old_session`.
 - Names and formats are compared exactly, byte for byte. A channel with no formats is never agreed.
 - The end that answers starts its channels first, so what it sends may reach the other end just before the answer does.

@@ -31,13 +31,19 @@ pub type Outcome =
   | stale        // It's a repeat, or its round is over.
 
 // Why a message can't have come from the other end of this session.
-pub type Refusal = same_role | out_of_step
+pub type Refusal =
+  | same_role
+  | peer_restarted  // Stop the channels, make a new Session, list them again and pass it in there.
+  | old_session     // It's from an earlier start of the peer, or for another of ours. Drop it.
+  | out_of_step
 
 Refusal is Shown {
   fn text(self) -> Text {
     match self {
       :same_role =>
         "the message is from this end's own role, but one end must be polite and one not"
+      :peer_restarted => "the peer has restarted, so this end needs a new session"
+      :old_session => "the message belongs to an old session"
       :out_of_step => "the message is from a round that this session hasn't reached"
     }
   }
@@ -296,6 +302,10 @@ pub fn Session.receive(edit self, message: Message) -> ignorable Outcome fails R
 
   claim if message.from == @role {
     fails :same_role
+  } else if old @paired_with is some(peer) and message.start > peer {
+    fails :peer_restarted
+  } else if (old self).is_between_other_starts(message) {
+    fails :old_session
   } else if (old self).outcome_for(message) is some(outcome) {
     succeeds and result == outcome
   } else {
@@ -346,6 +356,12 @@ pub fn Session.receive(edit self, message: Message) -> ignorable Outcome fails R
   }
 
   if message.from == @role { fail :same_role }
+  if @paired_with is some(peer) and message.start != peer {
+    if message.start > peer { fail :peer_restarted }
+    fail :old_session
+  }
+
+  if message.meant_for is some(start) and start != @start { fail :old_session }
   if message.round <= @agreement.round { return :stale }
   match message.kind {
     :offer => @receive_offer(message)
@@ -594,7 +610,7 @@ fn format_to_run(agreed: Text?, running: Text?, wanted: Channel) -> Text? {
   if running == format or wanted.formats.has(format) { format } else { none }
 }
 
-// What becomes of a message from the other role, or none if its round can't have begun.
+// What becomes of a message between these two starts, or none if its round can't have begun.
 spec fn Session.outcome_for(self, message: Message) -> Outcome? {
   ahead = message.round - @agreement.round
   is_repeat = message.kind == :offer and @their_offer?.round == message.round

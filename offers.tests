@@ -162,6 +162,8 @@ test "an end's own messages are refused if they come back to it, however old the
 test "each failure says what went wrong" {
   expect "{Refusal.same_role}".contains("one end must be polite and one not")
   expect "{Refusal.out_of_step}".contains("a round that this session hasn't reached")
+  expect "{Refusal.peer_restarted}" == "the peer has restarted, so this end needs a new session"
+  expect "{Refusal.old_session}" == "the message belongs to an old session"
   missing = NoSuchChannel { name: "video" }
   expect "{missing}" == "there's no channel named video in the desired list"
 }
@@ -881,7 +883,7 @@ test "an offer from a peer that has restarted isn't taken as stale" {
   var (ann, _) = running_only("voice", audio)
   var bob = Session.new(:impolite, 8)
   bob.want("voice", audio)
-  expect ann.receive(bob.must_send()) fails _
+  expect ann.receive(bob.must_send()) fails :peer_restarted
 }
 
 test "an answer to an offer from before our restart isn't taken for an answer to ours" {
@@ -894,7 +896,76 @@ test "an answer to an offer from before our restart isn't taken for an answer to
   bob.want("video", video)
   offer = bob.must_send()
   [answer] = ann.messages_to_resend() else panic("not one message")
-  expect bob.receive(answer) fails _
+  expect bob.receive(answer) fails :old_session
   expect bob.has_pending_changes()
-  expect ann.receive(offer) fails _
+  expect ann.receive(offer) fails :peer_restarted
+}
+
+test "a channel starts again after a restart, and the old sessions' messages can't disturb it" {
+  var ann = Session.new(:polite, 100), bob = Session.new(:impolite, 7)
+  ann.want("voice", audio)
+  bob.want("voice", audio)
+  var from_100 = List<Message>(), from_7 = List<Message>()
+  while not (ann.is_idle() and bob.is_idle()) {
+    from_100.append(ann.outgoing())
+    from_7.append(bob.outgoing())
+    for message in from_100 { bob.receive(message) }
+    for message in from_7 { ann.receive(message) }
+  }
+
+  expect ann.take_changes() == [:start("voice", audio_on)]
+
+  bob = Session.new(:impolite, 8)
+  bob.want("voice", audio)
+  offer = bob.must_send()
+  before = copy ann
+  expect ann.receive(offer) fails :peer_restarted
+  expect ann == before
+
+  ann = Session.new(:polite, 101)
+  ann.want("voice", audio)
+  expect ann.receive(offer) == :accepted
+  settle(edit ann, edit bob)
+  expect ann.take_changes() == [:start("voice", audio_on)]
+  expect bob.take_changes() == [:start("voice", audio_on)]
+
+  for message in from_7 { expect ann.receive(message) fails :old_session }
+  for message in from_100 { expect bob.receive(message) fails :old_session }
+  expect ann.is_idle() and ann.take_changes() == [] and ann.running["voice"] == audio_on
+  expect bob.is_idle() and bob.take_changes() == [] and bob.running["voice"] == audio_on
+}
+
+test "a message's role is checked first, then a later start, then other starts, and its round last" {
+  var (ann, _) = in_a_call()
+  (from, start, meant_for, refusal): (Role, Int, Int?, Refusal) = each(
+    (Role.polite, 8, some(99), Refusal.same_role),
+    (Role.impolite, 8, some(99), Refusal.peer_restarted),
+    (Role.impolite, Int.max_value(), some(100), Refusal.peer_restarted),
+    (Role.impolite, Int.min_value(), some(100), Refusal.old_session),
+    (Role.impolite, 7, some(99), Refusal.old_session),
+    (Role.impolite, 7, some(101), Refusal.old_session),
+  )
+
+  before = copy ann
+  message = Message { ..made_up(each(Kind.all), each(1, 3, 50)), from, start, meant_for }
+  _ = ann.receive(message) catch e {
+    expect e == refusal and ann == before
+    return
+  }
+
+  panic("it wasn't refused")
+}
+
+test "a message that's overruled or refused doesn't pair us with its sender" {
+  var ann = Session.new(:polite, 100), bob = Session.new(:impolite, 7)
+  ann.want("voice", audio)
+  bob.want("voice", audio)
+  offer = bob.must_send()
+  from_100 = ann.must_send()
+  expect bob.receive(from_100) == :overruled
+  expect bob.receive(Message { ..from_100, round: 9 }) fails :out_of_step
+
+  ann = Session.new(:polite, 101)
+  ann.receive(offer)
+  expect bob.receive(ann.must_send()) == :accepted
 }

@@ -567,6 +567,7 @@ spec fn are_in_step(polite: Session, impolite: Session, sent: [Message]) -> Bool
 // What every action preserves, from one end's point of view.
 spec fn in_step(us: Session, them: Session, sent: [Message]) -> Bool {
   rounds_fit(us, them)
+    and has_no_other_peer(us, them)
     and edits_are_tracked(us)
     and (every message in sent { message.from != us.role or is_harmless(message, us, them) })
     and has_heard(us, sent)
@@ -589,6 +590,10 @@ spec fn rounds_fit(us: Session, them: Session) -> Bool {
     }
 }
 
+spec fn has_no_other_peer(us: Session, them: Session) -> Bool {
+  us.paired_with is none or us.paired_with == them.start
+}
+
 spec fn is_current_offer(offer: Message, sender: Session) -> Bool {
   offer.kind == :offer
     and offer.from == sender.role
@@ -606,6 +611,8 @@ spec fn edits_are_tracked(us: Session) -> Bool {
 
 // A message is either still true of its sender, or will be ignored.
 spec fn is_harmless(message: Message, sender: Session, receiver: Session) -> Bool {
+  if message.start != sender.start { return false }
+  if message.meant_for is not none and message.meant_for != receiver.start { return false }
   if message.round <= receiver.agreement.round { return true }
   match message.kind {
     :answer => message.round == sender.agreement.round
@@ -631,7 +638,11 @@ spec fn has_heard(us: Session, sent: [Message]) -> Bool {
 }
 
 spec fn are_a_pair(us: Session, them: Session) -> Bool {
-  us.role != them.role and rounds_fit(us, them) and rounds_fit(them, us)
+  us.role != them.role
+    and rounds_fit(us, them)
+    and rounds_fit(them, us)
+    and has_no_other_peer(us, them)
+    and has_no_other_peer(them, us)
 }
 
 // Whether we have something to say that the peer will act on.
