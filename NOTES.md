@@ -22,7 +22,7 @@
 
 ## Other rules
 - An answer holds its sender's current list, so edits can take effect through an answer, even the one that follows a rollback. They're still offered, and count as pending until that offer is answered.
-- One offer is out at a time. Edits made meanwhile go together in the next, and an edit that changes nothing makes none, unless it's a request.
+- One offer is out at a time. Edits made meanwhile go together in the next, and an edit that changes nothing makes none, unless it's a request. `ask_to_offer` while one is out makes another after it.
 - A paused channel stays agreed. It's reported as a change to terms that run neither way, and not as a stop.
 - A way that would have to start, resume or switch to a format that its user has dropped is off until a new one is agreed, so a channel can be reported as started with terms that run neither way.
 - What an unanswered offer pauses or removes stays off until that round ends, even if it's wanted again. A rollback ends the wait too, since the peer never acts on that offer.

@@ -35,6 +35,7 @@ In a real program each end has one Session. After every edit and every `receive`
 | `want(name, channel)` | Adds a channel to the `desired` list, or replaces it. Its direction is `:both_ways`, `:send_only`, `:receive_only` or `:paused`, and its favorite format comes first. |
 | `set_direction(name, direction)` | Pauses, resumes or turns a desired channel. |
 | `remove(name)` | Takes a channel off the list, or declines an invitation. |
+| `ask_to_offer()` | Makes an offer though nothing has changed, so that the peer notices a restart. It's pending like any edit. |
 | `receive(message)` | Takes in a message from the peer, and says what became of it. It fails if both ends have the same role, or the message is from a round that can't have begun. |
 | `next_message()` | Returns the next offer or answer to send. A Message works with `json.encode` and `json.decode`. |
 | `take_changes()` | Returns the channels to stop, change and start since the last call. `running` is where they lead. |

@@ -65,7 +65,7 @@ pub type Session {
   // Our requests, until an offer that holds them is answered.
   internal readonly requests: Requests = Map(),
   internal readonly request_count: Int = 0,
-  // Whether the desired list has been edited since it was last offered.
+  // Whether the desired list has been edited since it was last offered, or an offer was asked for.
   internal readonly needs_offer: Bool = false,
   // Our offer for the next round, until it's answered.
   internal readonly our_offer: Listing? = none,
@@ -207,6 +207,17 @@ pub fn Session.remove(edit self, name: Str) {
   @requests.swap_remove(name)
   @invited.swap_remove(name)
   @dropped.swap_remove(name)
+}
+
+// Asks to make an offer though nothing has changed. It's pending like any edit.
+//
+// The peer only notices a restart when a message from the new start arrives, so call this on a new
+// session, in case its list is empty.
+pub fn Session.ask_to_offer(edit self) {
+  claim never panics
+  claim identical(self, Session { ..old self, needs_offer: true })
+
+  @needs_offer = true
 }
 
 // Returns the channels that the peer has requested and we don't list, with their directions turned
@@ -499,7 +510,7 @@ fn Session.next_round(self) -> Round {
   @agreement.round.checked_add(1) else panic("a session has fewer than 2^63 rounds")
 }
 
-// Whether some edit to the desired list has yet to be offered and answered.
+// Whether some edit, request or call of `ask_to_offer` has yet to be offered and answered.
 pub fn Session.has_pending_changes(self) -> Bool {
   claim never panics
 

@@ -969,3 +969,30 @@ test "a message that's overruled or refused doesn't pair us with its sender" {
   ann.receive(offer)
   expect bob.receive(ann.must_send()) == :accepted
 }
+
+test "an end that restarts with an empty list is noticed if it asks to make an offer" {
+  var (ann, _) = running_only("voice", audio)
+  var bob = Session.new(:impolite, 8)
+  bob.ask_to_offer()
+  offer = bob.must_send()
+  expect ann.receive(offer) fails :peer_restarted
+
+  ann = Session.new(:polite, 101)
+  ann.want("voice", audio)
+  ann.receive(offer)
+  settle(edit ann, edit bob)
+  expect bob.invitations().keys() == ["voice"]
+}
+
+test "an offer that was asked for is pending until it's answered, even through a rollback" {
+  var (ann, bob) = in_a_call()
+  ann.ask_to_offer()
+  bob.ask_to_offer()
+  expect ann.has_pending_changes() and ann.outgoing().size == 1
+  expect ann.receive(bob.must_send()) == :rolled_back
+  for message in ann.outgoing() { bob.receive(message) }
+  expect ann.has_pending_changes() and not bob.has_pending_changes()
+
+  ann.receive(bob.must_send())
+  expect ann.is_idle() and ann.take_changes() == [] and bob.take_changes() == []
+}

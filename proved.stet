@@ -10,6 +10,7 @@ pub type Action =
   | want(Text, Channel)
   | set_direction(Text, Direction)
   | remove(Text)
+  | ask_to_offer
   | send
   | resend
   | receive(Int)  // The message's position among all that were sent.
@@ -548,6 +549,7 @@ fn act(edit us: Session, them: Session, edit sent: List<Message>, action: Action
     :want(name, channel) => us.want(name, channel)
     :set_direction(name, direction) => us.set_direction(name, direction) catch _ {}
     :remove(name) => us.remove(name)
+    :ask_to_offer => us.ask_to_offer()
     :send => if us.next_message() is some(message) { sent.push(message) }
     :resend => sent.append(us.messages_to_resend())
     :receive(at) => if sent.get(at) is some(message) and message.from == them.role {

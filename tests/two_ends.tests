@@ -13,6 +13,7 @@ type Action =
   | accept_invitations
   | set_direction(Name, Direction)
   | remove(Name)
+  | ask_to_offer
   | send
   | resend
   | report
@@ -112,6 +113,10 @@ fn End.act(edit self, edit peer: End, action: Action) {
       wish.direction = direction
     }
     :remove(name) => @remove(name.name)
+    :ask_to_offer => {
+      @session.ask_to_offer()
+      expect @session.has_pending_changes()
+    }
     :send => if @session.next_message() is some(message) {
       @note_sent(message)
       carried = json.decode<Message>(json.encode(message))
@@ -328,7 +333,7 @@ test "and they never need to resend if nothing is lost" (seed: u32) {
 fn random_action(edit rng: random.Rng) -> Action {
   name = Name.all[rng.below(2)]
   pick = u8(rng.below(256))
-  match rng.below(18) {
+  match rng.below(20) {
     0..=1 =>
       :want(name, Direction.all[rng.below(4)], List.filled_by(2, _ => Format.all[rng.below(3)]))
     2 => :remove(name)
@@ -339,6 +344,7 @@ fn random_action(edit rng: random.Rng) -> Action {
     8..=11 => :send
     12 => :accept_invitations
     13 => :set_direction(name, Direction.all[rng.below(4)])
+    14 => :ask_to_offer
     else => :deliver(pick)
   }
 }
