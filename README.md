@@ -54,7 +54,7 @@ A `want` of a name that the peer, as last heard, doesn't list is a **request** i
 Messages may be late, repeated or out of order. There are no timers, so if one may have been lost, have both ends resend, even one that's idle. A Session can't be saved: if either end restarts, both start a new one, and the old one's messages mustn't reach it.
 
 ## What's proved
-These hold for two ends that use this package, after any edits, and however their messages are delayed, repeated, reordered or lost (proved.stet):
+These hold for two ends that use this package, as long as neither is paired with some other start. They hold after any edits, however the messages are delayed, repeated, reordered or lost, and whatever arrives from or for other starts (proved.stet):
 - Whenever both are idle, their agreed channels mirror each other exactly.
 - No change is lost: whenever both are idle, the agreement is just what the two current desired lists allow.
 - An end's terms let it send only if, in the latest round that it completed, the peer said it would receive that format.
@@ -69,8 +69,9 @@ These hold for two ends that use this package, after any edits, and however thei
 These hold for one end, whatever it receives:
 - A channel is agreed just when both lists in the latest round have it and share a format. It runs each way that both allow, in the receiver's favorite of those formats. `mismatches` has just the names that both list with no shared format, once each.
 - Only the polite end rolls back. That leaves its agreement and desired list as they were, and its changes pending until it has offered again and been answered.
-- A message from this end's own role, or from a round that can't have begun, is refused. One that's refused, stale or overruled changes nothing.
-- A new message holds the desired list as it is then, and a resent one holds what it held the first time. What's resent is your unanswered offer, and your answer if it ended the latest round.
+- It's paired with the start whose message it first accepts or rolls back for, and stays so. Each message that it sends or resends is meant for that start, or for any if there's none yet.
+- A message is refused if it's from this end's own role, else if it's from a later start than the paired one, else if it's from an earlier one or for another start of this end, and else if it's from a round that can't have begun. One that's refused, stale or overruled changes nothing.
+- A new message holds the desired list as it is then, and a resent one holds the list and the requests that it held the first time. What's resent is your unanswered offer, and your answer if it ended the latest round.
 - After `take_changes`, `running` is exactly what's agreed, less what the desired list or an unanswered offer pauses or removes, and less any way that would have to begin in a format that's no longer on the desired list. No other call changes it.
 - `take_changes` reports every difference in `running` and no others, with each name once, the stops first and the starts last.
 - An invitation has the peer's formats, and sends or receives just where the peer asked to receive or send.
@@ -78,7 +79,7 @@ These hold for one end, whatever it receives:
 - You're invited to a name that you don't list when the peer's latest list comes with a request for it that the one before didn't. That lasts until you `want` or `remove` it, or the peer's latest list doesn't have it.
 - No call on a Session panics, short of its 2^63rd round or request, or running out of memory.
 
-The proofs stop at the Session. They take it that messages arrive unaltered, that neither end restarts, and that your application does what the reports say. Becoming idle is proved for ends that take turns, with no bound on how long that takes.
+The proofs stop at the Session. They take it that messages arrive unaltered, that a restart has a larger start number, and that your application does what the reports say. Becoming idle is proved for ends that take turns, with no bound on how long that takes.
 
 ## What's only tested
 - The JSON form: its exact words, that a message reads back as it was written, and that a damaged one isn't read.

@@ -38,6 +38,8 @@ pub data Message {
 pub Message is Json
 
 internal fn Message.listing(self) -> Listing {
+  claim identical(result.channels, @channels) and identical(result.requests, @requests)
+
   Listing { channels: @channels, requests: @requests }
 }
 

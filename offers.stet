@@ -633,7 +633,7 @@ spec fn Session.outcome_for(self, message: Message) -> Outcome? {
   }
 }
 
-internal spec fn Session.is_between_other_starts(self, message: Message) -> Bool {
+spec fn Session.is_between_other_starts(self, message: Message) -> Bool {
   (@paired_with is some(peer) and message.start != peer)
     or (message.meant_for is some(start) and start != @start)
 }

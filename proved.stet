@@ -13,7 +13,8 @@ pub type Action =
   | ask_to_offer
   | send
   | resend
-  | receive(Int)  // The message's position among all that were sent.
+  | receive(Int)            // The message's position among all that were sent.
+  | receive_stray(Message)  // Anything at all that's from or for another start.
   | take_changes
 
 // The two ends' start numbers, which can be anything.
@@ -555,8 +556,22 @@ fn act(edit us: Session, them: Session, edit sent: List<Message>, action: Action
     :receive(at) => if sent.get(at) is some(message) and message.from == them.role {
       us.receive(message)
     }
+    :receive_stray(message) => receive_stray(edit us, them, message)
     :take_changes => _ = us.take_changes()
   }
+}
+
+// A stray that would pair us with another start is left out. Pairing is for good, so these two
+// could then never be paired with each other.
+fn receive_stray(edit us: Session, them: Session, message: Message) {
+  claim identical(us, old us)
+
+  is_for_us = message.meant_for is none or message.meant_for == us.start
+  if message.start == them.start and is_for_us { return }
+
+  var after = copy us
+  _ = after.receive(message) catch _ {}
+  if after.paired_with is none or after.paired_with == them.start { us = after }
 }
 
 spec fn are_in_step(polite: Session, impolite: Session, sent: [Message]) -> Bool {
