@@ -996,3 +996,42 @@ test "an offer that was asked for is pending until it's answered, even through a
   ann.receive(bob.must_send())
   expect ann.is_idle() and ann.take_changes() == [] and bob.take_changes() == []
 }
+
+test "an offer that only the peer's old start took in is lost, and has to be resent" {
+  var ann = Session.new(:polite, 100), bob = Session.new(:impolite, 7)
+  bob.want("voice", audio)
+  ann.receive(bob.must_send())
+
+  ann = Session.new(:polite, 101)
+  ann.ask_to_offer()
+  expect bob.receive(ann.must_send()) == :overruled
+  expect ann.outgoing() == [] and bob.outgoing() == []
+
+  for message in bob.messages_to_resend() { ann.receive(message) }
+  settle(edit ann, edit bob)
+  expect ann.invitations().keys() == ["voice"]
+}
+
+test "a message that tells of a restart may be for our old start, and our offer then recovers" {
+  var ann = Session.new(:polite, 100), bob = Session.new(:impolite, 7)
+  ann.want("voice", audio)
+  late = ann.must_send()
+  bob.receive(late)
+  ann.receive(bob.must_send())
+
+  bob = Session.new(:impolite, 8)
+  bob.receive(late)
+  answer = bob.must_send()
+  expect ann.receive(answer) fails :peer_restarted
+  ann = Session.new(:polite, 101)
+  ann.ask_to_offer()
+  expect ann.receive(answer) fails :old_session
+
+  offer = ann.must_send()
+  expect bob.receive(offer) fails :peer_restarted
+  bob = Session.new(:impolite, 9)
+  bob.want("voice", audio)
+  bob.receive(offer)
+  settle(edit ann, edit bob)
+  expect ann.invitations().keys() == ["voice"]
+}

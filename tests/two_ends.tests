@@ -1,7 +1,8 @@
-// Runs two ends through generated edits and a network that delays, repeats, reorders and loses
-// their messages, and compares what they do with a model that's written from the spec's words.
+// Runs two ends through generated edits and restarts, and a network that delays, repeats, reorders
+// and loses their messages, and compares what they do with a model that's written from the spec's
+// words.
 import json
-import offers { Change, Channel, Channels, Direction, Message, Role, Session, Terms }
+import offers { Change, Channel, Channels, Direction, Message, Refusal, Role, Session, Terms }
 import random
 
 // There are few of each, so that the two ends often touch the same one.
@@ -20,6 +21,8 @@ type Action =
   | deliver(u8)  // The number picks a message that's on its way to this end.
   | deliver_a_copy(u8)
   | lose(u8)
+  | restart
+  | restart_empty
 
 // A message, and what only the model knows of it: the requests that stood when it was made.
 type Letter { message: Message, requests: Map<Text, Int> }
@@ -53,8 +56,8 @@ type End {
   inbox: List<Letter> = [],
   has_lost_a_message: Bool = false,
   sent: List<Letter> = [],
-  // Each name and format that this end has said it would receive, while it wished to.
-  consents: Set<(Text, Text)> = Set(),
+  // Each name and format that a start of this end has said it would receive, while it wished to.
+  consents: Set<(Int, Text, Text)> = Set(),
 }
 
 fn sends(channel: Channel) -> Bool { channel.direction is :both_ways | :send_only }
@@ -136,11 +139,21 @@ fn End.act(edit self, edit peer: End, action: Action) {
       _ = @inbox.remove(at)
       @has_lost_a_message = true
     }
+    :restart => @restart(@wishes)
+    :restart_empty => @restart(Map())
   }
 
   expect @session.agreed() == expected_agreement(@our_half, @their_half)
   expect @session.mismatches().sorted() == expected_mismatches(@our_half, @their_half)
   @expect_invitations()
+}
+
+// Begins again as README.md says to. All that the old start had taken in is lost.
+fn End.restart(edit self, take wishes: Channels) {
+  session = Session.new(@session.role, @session.start + 1)
+  self = End { session, inbox: @inbox, has_lost_a_message: true, consents: @consents }
+  for name, channel in wishes { @want(name, channel) }
+  @session.ask_to_offer()
 }
 
 fn End.want(edit self, name: Text, channel: Channel) {
@@ -186,19 +199,36 @@ fn End.note_sent(edit self, message: Message) {
   for name, channel in message.channels {
     expect @wishes.get(name) == channel
     if not receives(channel) { continue }
-    for format in channel.formats { @consents.add((name, format)) }
+    for format in channel.formats { @consents.add((message.start, name, format)) }
   }
+}
+
+fn End.expected_refusal(self, message: Message) -> Refusal? {
+  peer = @paired_with else message.start
+  addressee = message.meant_for else @session.start
+  if message.start > peer { return :peer_restarted }
+  if message.start < peer or addressee != @session.start { :old_session } else { none }
 }
 
 fn End.receive(edit self, letter: Letter) {
   message = letter.message
-  before = @session.agreed()
-  outcome = @session.receive(message)
+  before = copy @session
+  outcome = @session.receive(message) catch refusal {
+    expect @expected_refusal(message) == refusal and @session == before
+    if refusal == :peer_restarted {
+      @restart(@wishes)
+      @receive(letter)
+    }
+
+    return
+  }
+
+  expect @expected_refusal(message) is none
   if outcome is :stale | :overruled { return }
   if @paired_with is none { @paired_with = message.start }
   if outcome == :rolled_back {
     expect @session.role == :polite and @session.has_pending_changes()
-    expect @session.agreed() == before
+    expect @session.agreed() == before.agreed()
     @offered = none
   }
 
@@ -247,7 +277,8 @@ fn End.follow_reports(edit self, peer: End) {
     expect @wishes.has(name)
     if terms.receives is not none { expect receives(@wishes[name]) }
     if terms.sends is some(format) {
-      expect sends(@wishes[name]) and peer.consents.has((name, format))
+      start = @paired_with else panic("an end that isn't paired sends")
+      expect sends(@wishes[name]) and peer.consents.has((start, name, format))
     }
 
     was = before.get(name)
@@ -287,6 +318,8 @@ fn End.expect_invitations_from(edit self, peer: End) {
 
 fn expect_settled(edit ann: End, edit bob: End) {
   expect ann.session.is_idle() and bob.session.is_idle()
+  expect (ann.paired_with else bob.session.start) == bob.session.start
+  expect (bob.paired_with else ann.session.start) == ann.session.start
   expect ann.session.agreed() == expected_agreement(ann.wishes, bob.wishes)
   expect bob.session.agreed() == expected_agreement(bob.wishes, ann.wishes)
   ann.expect_invitations_from(bob)
@@ -328,6 +361,20 @@ test "and they never need to resend if nothing is lost" (seed: u32) {
   var rng = random.new(seed)
   steps = List.filled_by(200, _ => (Role.all[rng.below(2)], random_action(edit rng)))
   play(steps.filter(((_, action)) => action is not :lose(_) | :resend))
+}
+
+test "and they recover from restarts, with the old starts' messages still on their way" (
+  seed: u32,
+) {
+  var rng = random.new(seed)
+  play(List.filled_by(200, _ => {
+    role = Role.all[rng.below(2)]
+    match rng.below(60) {
+      0 => (role, Action.restart)
+      1 => (role, Action.restart_empty)
+      else => (role, random_action(edit rng))
+    }
+  }))
 }
 
 fn random_action(edit rng: random.Rng) -> Action {
