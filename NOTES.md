@@ -1,12 +1,10 @@
 # Notes
 
 ## Open questions about the spec
-- **Does a channel that one side adds exist before the other side wants it?** Taken as no. Each end has its own desired list, and a channel is agreed when both list its name and share a format. The other end is invited, and accepts by listing it too. So nothing starts without consent, and neither end ever edits the other's list.
-- **Must a pause or a removal wait for the peer?** Taken as no. It's reported at once, so a microphone doesn't stay open while an answer is slow. The agreement itself changes only by offer and answer.
-- **Must a running channel leave a format as soon as its user drops it?** Taken as no. It keeps the format until a new one is agreed, so a change of codec leaves no gap, but a peer that never answers keeps it there. To stop at once, pause it, take the changes and then want it again. The alternative is to treat a dropped format like a pause, which silences every such change for a round trip.
 - **What may the transport do?** The spec doesn't say. Messages may be late, repeated, reordered or lost, but they aren't altered.
 - **Does a request outlast its own removal?** Taken as no. Removing a channel withdraws a request that hasn't arrived, and if the peer lists the name by then, wanting it again is only an acceptance. An invitation that has been made stays until the peer is heard to drop the name.
 - **Is a drop heard if the only list that had the name was an overtaken answer?** Taken as no, since that answer was never the latest news. It's then as if the peer had declined, and asking again takes a `remove` and a `want`.
+- **Should an end that isn't paired yet notice a restart?** Taken as no, since the ticket pairs an end only when it accepts or rolls back. So if only the peer's old start took in an impolite end's first offer, that end overrules the new start's offer, and both wait until it resends.
 
 ## Rules that must always hold
 1. When both sides are idle with nothing in flight, their agreed channels mirror each other exactly.
@@ -21,6 +19,9 @@
 10. Once I'm paired, no message from or for another start changes my session, and every rule above holds between two starts that are paired with each other.
 
 ## Other rules
+- A channel needs both lists: it's agreed when both have its name and share a format. So nothing starts without consent, and neither end ever edits the other's list.
+- Your own pause or removal is reported at once, so a microphone doesn't stay open while an answer is slow. The agreement itself changes only by offer and answer.
+- A running channel keeps a dropped format until another is agreed, so a change of codec leaves no gap, but a peer that never answers keeps it there. To stop at once, pause it, take the changes and then want it again.
 - An answer holds its sender's current list, so edits can take effect through an answer, even the one that follows a rollback. They're still offered, and count as pending until that offer is answered.
 - One offer is out at a time. Edits made meanwhile go together in the next, and an edit that changes nothing makes none, unless it's a request. `ask_to_offer` while one is out makes another after it.
 - A paused channel stays agreed. It's reported as a change to terms that run neither way, and not as a stop.

@@ -8,6 +8,7 @@ import me/offers { Channel, Session }
 
 fn main() {
   // One end must be polite and the other impolite. The polite one gives way when offers cross.
+  // The number tells this start of an end from its earlier ones (see Restarts).
   var ann = Session.new(:polite, 100), bob = Session.new(:impolite, 7)
   ann.want("voice", Channel { direction: :both_ways, formats: ["opus", "pcmu"] })
   bob.want("voice", Channel { direction: :receive_only, formats: ["opus"] })
@@ -36,7 +37,7 @@ In a real program each end has one Session. After every edit and every `receive`
 | `set_direction(name, direction)` | Pauses, resumes or turns a desired channel. |
 | `remove(name)` | Takes a channel off the list, or declines an invitation. |
 | `ask_to_offer()` | Makes an offer though nothing has changed, so that the peer notices a restart. It's pending like any edit. |
-| `receive(message)` | Takes in a message from the peer, and says what became of it. It fails if both ends have the same role, or the message is from a round that can't have begun. |
+| `receive(message)` | Takes in a message from the peer, and says what became of it. It fails with `:same_role` if both ends have the same role, with `:peer_restarted` or `:old_session` (see Restarts), and with `:out_of_step` if the message is from a round that can't have begun. |
 | `next_message()` | Returns the next offer or answer to send. A Message works with `json.encode` and `json.decode`. |
 | `take_changes()` | Returns the channels to stop, change and start since the last call. `running` is where they lead. |
 | `invitations()` | Returns the channels that the peer has requested and you don't list. `want` one to accept it. |
@@ -51,7 +52,45 @@ A channel that the peer removes stays on your list. If you're done with it, `rem
 
 A `want` of a name that the peer, as last heard, doesn't list is a **request** if the name isn't on your list, or if it's your first `want` of it since you heard the peer drop it. A request is offered even if the channel is just as it was, and later edits to the channel don't cancel it. It invites the peer, whatever the peer removed or declined before. No other `want` is a request, and `set_direction` never is, so to ask again after a decline, `remove` the channel and `want` it. Removing or declining hides the requests that have arrived, and no later ones.
 
-Messages may be late, repeated or out of order. There are no timers, so if one may have been lost, have both ends resend, even one that's idle. A Session can't be saved: if either end restarts, both start a new one, and the old one's messages mustn't reach it.
+Messages may be late, repeated or out of order. There are no timers, so if one may have been lost, have both ends resend, even one that's idle.
+
+## Restarts
+A Session can't be saved, so if either end restarts, both need a new one. Make each with a **start number** that's larger than any that this end has used, as a clock reading is. The two ends' numbers are unrelated.
+
+An end is **paired** with the start of the peer whose message it first accepts or rolls back for. A message from a later start is refused as `:peer_restarted`. Then stop your channels, make a new Session, list them again and pass that message in. Failing that, a message from an earlier start, or meant for another start of yours, is refused as `:old_session`. Drop it.
+
+```stet
+import me/offers { Channels, Message, Role, Session }
+
+// Call this when your program starts, too.
+fn begin(role: Role, start: Int, desired: Channels) -> Session {
+  var session = Session.new(role, start)
+  for name, channel in desired { session.want(name, channel) }
+  session.ask_to_offer()  // The peer then hears of this start, even if the list is empty.
+  session
+}
+
+fn hear(edit session: Session, message: Message) {
+  _ = session.receive(message) catch refusal {
+    match refusal {
+      :peer_restarted => {
+        for name, _ in session.running { Console.print("{name} stops") }
+        start = max(Clock.now().micros(), session.start + 1)
+        session = begin(session.role, start, session.desired)
+
+        // If the message was meant for the start that just ended, our own offer takes its place.
+        _ = session.receive(message) catch :old_session { return }
+      }
+      :old_session => {}
+      :same_role | :out_of_step => fail refusal
+    }
+
+    return
+  }
+}
+```
+
+**A restart is noticed only when a message from the new start arrives.** Until then, the other end runs its channels as before. A restart also loses what the old start had taken in, so have both ends resend when they reconnect. Otherwise an impolite end that isn't paired yet can wait for ever for the answer to its first offer.
 
 ## What's proved
 These hold for two ends that use this package, as long as neither is paired with some other start. They hold after any edits, however the messages are delayed, repeated, reordered or lost, and whatever arrives from or for other starts (proved.stet):
@@ -84,6 +123,7 @@ The proofs stop at the Session. They take it that messages arrive unaltered, tha
 ## What's only tested
 - The JSON form: its exact words, that a message reads back as it was written, and that a damaged one isn't read.
 - The wording of the failures.
+- That the recovery above brings two ends back together after restarts.
 - That a list of 50,000 channels, or a channel with 100,000 formats, is negotiated within a test's time limit.
 
-tests/two_ends.tests also compares two ends on a bad network with a plain model, after every step. The only rules that are checked at run time are the limits on rounds and request numbers: a Message's are at least 1, which is checked as it's decoded or built, and a session's stay below 2^63.
+tests/two_ends.tests also compares two ends that restart, on a bad network, with a plain model, after every step. The only rules that are checked at run time are the limits on rounds and request numbers: a Message's are at least 1, which is checked as it's decoded or built, and a session's stay below 2^63.
