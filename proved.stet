@@ -166,24 +166,24 @@ pub fn is_undisturbed(
 ) -> Bool {
   claim succeeds and result
 
-  start = play(starts, earlier)
-  if not (start.polite.is_idle() and start.impolite.is_idle()) { return true }
+  outset = play(starts, earlier)
+  if not (outset.polite.is_idle() and outset.impolite.is_idle()) { return true }
 
-  var polite = copy start.polite, impolite = copy start.impolite, sent = copy start.sent
+  var polite = copy outset.polite, impolite = copy outset.impolite, sent = copy outset.sent
   _ = polite.take_changes()
   _ = impolite.take_changes()
   for (role, action) in later {
     invariant are_in_step(polite, impolite, sent)
-    invariant is_at_rest(name, polite, start) and is_at_rest(name, impolite, start)
+    invariant is_at_rest(name, polite, outset) and is_at_rest(name, impolite, outset)
 
     match role {
-      :polite => act_around(name, edit polite, impolite, edit sent, action, start)
-      :impolite => act_around(name, edit impolite, polite, edit sent, action, start)
+      :polite => act_around(name, edit polite, impolite, edit sent, action, outset)
+      :impolite => act_around(name, edit impolite, polite, edit sent, action, outset)
     }
   }
 
-  polite.running.get(name) == start.polite.terms(name)
-    and impolite.running.get(name) == start.impolite.terms(name)
+  polite.running.get(name) == outset.polite.terms(name)
+    and impolite.running.get(name) == outset.impolite.terms(name)
 }
 
 // Takes the action, unless it edits the named channel.
@@ -193,13 +193,13 @@ fn act_around(
   them: Session,
   edit sent: List<Message>,
   action: Action,
-  start: Call,
+  outset: Call,
 ) {
   proved require us.role != them.role and in_step(us, them, sent) and in_step(them, us, sent)
-  proved require is_at_rest(name, us, start) and is_at_rest(name, them, start)
+  proved require is_at_rest(name, us, outset) and is_at_rest(name, them, outset)
   claim succeeds and us.role == old us.role
   claim in_step(us, them, sent) and in_step(them, us, sent)
-  claim is_at_rest(name, us, start)
+  claim is_at_rest(name, us, outset)
 
   if action is :want(edited, _) | :set_direction(edited, _) | :remove(edited) and edited == name {
     return
@@ -208,9 +208,10 @@ fn act_around(
   act(edit us, them, edit sent, action)
 }
 
-// Whether every list that we hold says of this channel what it did at the start, and it still runs.
-spec fn is_at_rest(name: Text, us: Session, start: Call) -> Bool {
-  agreed = start.polite.agreement
+// Whether every list that we hold says of this channel what it did at the outset, and it still
+// runs.
+spec fn is_at_rest(name: Text, us: Session, outset: Call) -> Bool {
+  agreed = outset.polite.agreement
   ours = agreed.said_by(us.role).channels.get(name)
   identical(
     us.agreement.said_by(:polite).channels.get(name),
@@ -237,11 +238,11 @@ pub fn is_never_invited_back(
 ) -> Bool {
   claim succeeds and result
 
-  start = play(starts, earlier)
-  if not (start.polite.is_idle() and start.impolite.is_idle()) { return true }
+  outset = play(starts, earlier)
+  if not (outset.polite.is_idle() and outset.impolite.is_idle()) { return true }
   match host_role {
-    :polite => stays_uninvited(name, start.polite, start.impolite, start.sent, later)
-    :impolite => stays_uninvited(name, start.impolite, start.polite, start.sent, later)
+    :polite => stays_uninvited(name, outset.polite, outset.impolite, outset.sent, later)
+    :impolite => stays_uninvited(name, outset.impolite, outset.polite, outset.sent, later)
   }
 }
 
@@ -300,8 +301,8 @@ pub data Story {
   hidden: Int = 0,
   // Whether the guest has listed the name ever since its latest request.
   stands: Bool = false,
-  // Whether the host has removed or declined it since both were last idle, and the guest without
-  // it.
+  // Whether the host has removed or declined it since both were last idle with the guest's list
+  // lacking it.
   was_removed: Bool = false,
 }
 
