@@ -1,10 +1,7 @@
 # Notes
 
 ## Open questions about the spec
-- **What may the transport do?** The spec doesn't say. Messages may be late, repeated, reordered or lost, but they aren't altered.
-- **Does a request outlast its own removal?** Taken as no. Removing a channel withdraws a request that hasn't arrived, and if the peer lists the name by then, wanting it again is only an acceptance. An invitation that has been made stays until the peer is heard to drop the name.
-- **Is a drop heard if the only list that had the name was an overtaken answer?** Taken as no, since that answer was never the latest news. It's then as if the peer had declined, and asking again takes a `remove` and a `want`.
-- **Should an end that isn't paired yet notice a restart?** Taken as no, since the ticket pairs an end only when it accepts or rolls back. So if only the peer's old start took in an impolite end's first offer, that end overrules the new start's offer, and both wait until it resends.
+None.
 
 ## Rules that must always hold
 1. When both sides are idle with nothing in flight, their agreed channels mirror each other exactly.
@@ -17,9 +14,13 @@
 8. Accepting an invitation turns on only what the peer asked for, and accepting every invitation never undoes my removal, unless a request arrives after it.
 9. Once both ends are idle, I'm invited to every channel that the peer has requested and still lists, unless I list it, or removed or declined it after that request arrived.
 10. Once I'm paired, no message from or for another start changes my session, and every rule above holds between two starts that are paired with each other.
+11. Once I end a channel, my reports never run it again until the peer has wanted it anew: after my ending arrived, or by a request that hadn't arrived when I ended it.
+12. Once both ends are idle, the peer doesn't list a name that I ended, unless it has wanted it anew in one of those ways.
+13. The peer changes my list only by an ending, and I get exactly one notice each time that it does.
 
 ## Other rules
-- A channel needs both lists: it's agreed when both have its name and share a format. So nothing starts without consent, and neither end ever edits the other's list.
+- Messages may be late, repeated, reordered or lost, but they aren't altered.
+- A channel needs both lists: it's agreed when both have its name and share a format. So nothing starts without consent.
 - Your own pause or removal is reported at once, so a microphone doesn't stay open while an answer is slow. The agreement itself changes only by offer and answer.
 - A running channel keeps a dropped format until another is agreed, so a change of codec leaves no gap, but a peer that never answers keeps it there. To stop at once, pause it, take the changes and then want it again.
 - An answer holds its sender's current list, so edits can take effect through an answer, even the one that follows a rollback. They're still offered, and count as pending until that offer is answered.
@@ -30,8 +31,20 @@
 - The peer's pause or removal takes effect when we answer it. If its offer overtook an answer, we keep sending until that answer arrives.
 - Pauses and resumptions are all reported as changes, in no set order. So an application that moves one device between two channels should act on the pauses first.
 - Removing a channel doesn't take it off the peer's desired list, so it starts again if the remover lists it again.
-- Declining an invitation sends nothing. Removing a name that neither end lists does nothing.
+- Declining an invitation with `remove` sends nothing. Removing a name that neither end lists does nothing.
+- Removing a channel withdraws a request that hasn't arrived, and if the peer lists the name by then, wanting it again is only an acceptance. An invitation that has been made stays until the peer is heard to drop the name or end it.
+- An overtaken answer is never the latest news, so a name that only it listed isn't heard to be dropped. It's then as if the peer had declined, and asking again takes a `remove` and a `want`.
 - A request arrives with the first message holding it that's accepted or rolled back for, which may be an answer. One in an overruled offer arrives with the answer that follows. So a request made before my removal can still invite me after it.
+- Ending a name does all that removing does, and makes an ending, even if neither end lists it. That's pending until an offer that holds it is answered, and wanting or removing the name doesn't withdraw it.
+- An ending travels and arrives as a request does, so also in an answer, and in an offer that's rolled back for.
+- While my ending is pending, my reports keep that channel off, even if I want it again. The agreement itself still changes only by offer and answer.
+- While my ending is pending, and no request for the name has arrived since I made it, the peer counts as not listing the name. So wanting it again is a request, and I don't hear the peer drop it.
+- An ending that arrives removes the name as if I had, in all these rules, and wins over any edit or acceptance that crossed it. But it spares a name that I've listed ever since making a request that hadn't arrived when the peer ended it.
+- A request in the same message as an ending counts after it, so it invites me afresh.
+- An ending leaves a notice just if it takes away a listed channel or an invitation. Notices come in the order in which their endings were made.
+- Each ending acts once, however many messages hold it. If two of one name would first arrive together, only the later counts.
+- Once both ends are idle, later messages carry nothing of the endings made so far. A message with no `endings` field holds none.
+- An end that isn't paired yet doesn't notice a restart. So if only the peer's old start took in an impolite end's first offer, that end overrules the new start's offer, and both wait until it resends.
 - A resent message is meant for the start that its sender is paired with now, even if it was for any the first time.
 - A start number can be any Int, including a negative one. A restart that reuses its number isn't noticed, and one with a smaller number is refused as `old_session`.
 - Names and formats are compared exactly, byte for byte. A channel with no formats is never agreed.
