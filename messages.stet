@@ -20,8 +20,26 @@ pub type RequestNumber = Int where it >= 1
 // session has. So a request that's heard twice can be told from a second one.
 pub type Requests = Map<Text, RequestNumber>
 
-// What an end says in one round: its whole desired list, and its unanswered requests.
-pub data Listing { channels: Channels = Map(), requests: Requests = Map() }
+pub type EndingNumber = Int where it >= 1
+
+// Asks the peer to take a name off its list.
+pub data Ending {
+  number: EndingNumber,  // A session numbers its endings in the order that it makes them.
+  reason: Text,
+  // The peer's request for the name that came with its latest list, when the ending was made. So
+  // any other request that the peer still has out hadn't arrived.
+  request_heard: RequestNumber?,
+}
+
+// An end's latest ending of each name.
+pub type Endings = Map<Text, Ending>
+
+// What an end says in one round: its whole desired list, and its unanswered requests and endings.
+pub data Listing {
+  channels: Channels = Map(),
+  requests: Requests = Map(),
+  endings: Endings = Map(),
+}
 
 // Offers and answers both hold their sender's whole desired list. Rounds count from 1, and an
 // answer has its offer's round, as does an offer that crosses it.
@@ -33,14 +51,17 @@ pub data Message {
   round: Round,
   channels: Channels,
   requests: Requests,
+  endings: Endings = Map(),
 }
 
-pub Message is Json
+// A message with no endings reads and writes just as it did before there were any.
+pub Message is Json { omits_defaults = true }
 
 internal fn Message.listing(self) -> Listing {
   claim identical(result.channels, @channels) and identical(result.requests, @requests)
+  claim identical(result.endings, @endings)
 
-  Listing { channels: @channels, requests: @requests }
+  Listing { channels: @channels, requests: @requests, endings: @endings }
 }
 
 // The latest offer that was answered. Both ends keep the same record, and read their terms from it.

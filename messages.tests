@@ -15,6 +15,31 @@ test "a message that's for any start leaves that out, and a start number keeps e
   expect json.encode(message) == text and json.decode<Message>(text) == message
 }
 
+const with_endings = `{"kind":"answer","from":"polite","start":100,"round":2,"channels":{},"requests":{},"endings":{"video":{"number":2,"reason":"busy","request_heard":3},"chat":{"number":1,"reason":""}}}`
+
+test "endings have a fixed form in JSON" {
+  message = json.decode<Message>(with_endings)
+  expect message.endings["video"] == Ending { number: 2, reason: "busy", request_heard: 3 }
+  expect message.endings["chat"] == Ending { number: 1, reason: "", request_heard: none }
+  expect json.encode(message) == with_endings
+}
+
+test "a message from before there were endings holds none" {
+  expect json.decode<Message>(on_the_wire).endings.is_empty()
+}
+
+test "a damaged ending isn't read" {
+  (good, bad) = each(
+    (`"number":2`, `"number":0`),
+    (`"number":2,`, ""),
+    (`"reason":"busy",`, ""),
+    (`"request_heard":3`, `"request_heard":0`),
+    (`"chat"`, `"video"`),
+  )
+
+  expect json.try_decode<Message>(with_endings.replace(good, bad)) is none
+}
+
 test "any message reads back as it was written" (message: Message) {
   expect json.decode<Message>(json.encode(message)) == message
 }

@@ -21,6 +21,8 @@ pub type Role = messages.Role
 pub type Kind = messages.Kind
 pub type Round = messages.Round
 pub type RequestNumber = messages.RequestNumber
+pub type EndingNumber = messages.EndingNumber
+pub type Ending = messages.Ending
 pub type Message = messages.Message
 
 // What became of a message from the peer.
@@ -458,8 +460,8 @@ fn Session.make_offer(edit self) -> Message {
 fn Session.make_answer(edit self) -> Message? {
   round = @next_round()
   answer = @listing()
-  Message { channels, requests, .. } = try @their_offer.take()
-  offer = Listing { channels, requests }
+  Message { channels, requests, endings, .. } = try @their_offer.take()
+  offer = Listing { channels, requests, endings }
 
   // This leaves `needs_offer` and `requests` alone. Nothing confirms an answer, so an edit is
   // pending until the peer has answered an offer that holds it.
@@ -501,8 +503,17 @@ pub fn Session.messages_to_resend(self) -> List<Message> {
 }
 
 fn Session.message(self, kind: Kind, round: Round, take listing: Listing) -> Message {
-  Listing { channels, requests } = take listing
-  Message { kind, from: @role, start: @start, meant_for: @paired_with, round, channels, requests }
+  Listing { channels, requests, endings } = take listing
+  Message {
+    kind,
+    from: @role,
+    start: @start,
+    meant_for: @paired_with,
+    round,
+    channels,
+    requests,
+    endings,
+  }
 }
 
 // The peer can't skip rounds, so it can't run this up either.
