@@ -10,7 +10,7 @@ must only panic explicitly
 
 import ./changes
 import ./channels { wants_to_receive, wants_to_send }
-import ./messages { Agreement, Listing, Requests }
+import ./messages { Agreement, Endings, Listing, Requests }
 
 pub type Direction = channels.Direction
 pub type Channel = channels.Channel
@@ -67,6 +67,9 @@ pub type Session {
   // Our requests, until an offer that holds them is answered.
   internal readonly requests: Requests = Map(),
   internal readonly request_count: Int = 0,
+  // Our endings, until an offer that holds them is answered.
+  internal readonly endings: Endings = Map(),
+  internal readonly ending_count: Int = 0,
   // Whether the desired list has been edited since it was last offered, or an offer was asked for.
   internal readonly needs_offer: Bool = false,
   // Our offer for the next round, until it's answered.
@@ -103,7 +106,7 @@ pub type Session {
   // Only a message from the peer invites us, so no edit brings back a hidden name.
   claim every pub method except [receive] { (old @invited).has_all(@invited) }
   // Short of a message, only the user ends an invitation, or uses up the chance to ask again.
-  claim every pub method except [receive, want, remove] {
+  claim every pub method except [receive, want, remove, end] {
     identical(@invited, old @invited) and identical(@dropped, old @dropped)
   }
   // Only `want` makes a request, and no number is used twice.
@@ -113,6 +116,11 @@ pub type Session {
   }
   claim @request_count >= 0
   claim every name, number in @requests { @desired.has(name) and number <= @request_count }
+  // Only `end` makes an ending, no edit withdraws one, and no number is used twice.
+  claim every pub method except [end] { @ending_count == old @ending_count }
+  claim every pub method except [end, receive] { identical(@endings, old @endings) }
+  claim @ending_count >= 0
+  claim every _, ending in @endings { ending.number <= @ending_count }
 
 // The start number must be larger each time that this end starts again, as a clock reading is. It
 // has nothing to do with the peer's.
@@ -209,6 +217,39 @@ pub fn Session.remove(edit self, name: Str) {
   @requests.swap_remove(name)
   @invited.swap_remove(name)
   @dropped.swap_remove(name)
+}
+
+// Does all that `remove` does, and tells the peer to take the name off its list too, and why. Use
+// it to hang up, to cancel a request or to decline one. Any name can be ended, listed or not.
+pub fn Session.end(edit self, name: Str, reason: Str) {
+  claim never panics except [Session.add_ending]
+  claim not @desired.has(name) and not @requests.has(name)
+  claim not @invited.has(name) and not @dropped.has(name)
+  claim every other: Text {
+    other == name
+      or (@desired.get(other) == (old @desired).get(other)
+        and @requests.get(other) == (old @requests).get(other)
+        and @invited.has(other) == (old @invited).has(other)
+        and @dropped.has(other) == (old @dropped).has(other)
+        and @endings.get(other) == (old @endings).get(other))
+  }
+
+  claim @needs_offer and @ending_count > old @ending_count
+  claim @endings.get(name) is some(ending)
+    and ending.number == @ending_count
+    and ending.reason == reason
+    and ending.request_heard == @requests_heard().get(name)
+
+  @remove(name)
+  @add_ending(name, reason)
+}
+
+// It replaces any earlier ending of the name, since of two that arrive together the later counts.
+fn Session.add_ending(edit self, name: Str, reason: Str) {
+  @ending_count = @ending_count.checked_add(1) else panic("a session makes fewer than 2^63 endings")
+  request_heard = @peer_requests().get(name)
+  @endings[name] = Ending { number: @ending_count, reason, request_heard }
+  @needs_offer = true
 }
 
 // Asks to make an offer though nothing has changed. It's pending like any edit.
@@ -414,8 +455,9 @@ fn Session.receive_answer(edit self, answer: Message) -> Outcome fails Refusal {
   @agreement = Agreement { round: answer.round, offerer: @role, offer, answer: answer.listing() }
   @paired_with = answer.start
 
-  // The requests that we offered have arrived, so they needn't be sent again.
+  // The requests and endings that we offered have arrived, so they needn't be sent again.
   @requests.retain((name, number) => @agreement.offer.requests.get(name) != number)
+  @endings.retain((name, ending) => @agreement.offer.endings.get(name)?.number != ending.number)
   :accepted
 }
 
@@ -428,7 +470,9 @@ pub fn Session.next_message(edit self) -> Message? {
   // The peer is only told what the user wants now.
   claim identical(@desired, old @desired)
   claim if result is some(message) {
-    identical(message.channels, @desired) and identical(message.requests, old @requests)
+    identical(message.channels, @desired)
+      and identical(message.requests, old @requests)
+      and identical(message.endings, @endings)
   }
 
   claim if result is some(message) { @is_addressed(message) }
@@ -463,13 +507,15 @@ fn Session.make_answer(edit self) -> Message? {
   Message { channels, requests, endings, .. } = try @their_offer.take()
   offer = Listing { channels, requests, endings }
 
-  // This leaves `needs_offer` and `requests` alone. Nothing confirms an answer, so an edit is
-  // pending until the peer has answered an offer that holds it.
+  // This leaves `needs_offer`, `requests` and `endings` alone. Nothing confirms an answer, so an
+  // edit is pending until the peer has answered an offer that holds it.
   @agreement = Agreement { round, offerer: @role.other(), offer, answer }
   @message(:answer, round, @listing())
 }
 
-fn Session.listing(self) -> Listing { Listing { channels: @desired, requests: @requests } }
+fn Session.listing(self) -> Listing {
+  Listing { channels: @desired, requests: @requests, endings: @endings }
+}
 
 // Returns the messages that the peer may still be waiting for. Send them again if any may have been
 // lost, as after a reconnection. It does no harm if they weren't.
@@ -521,7 +567,7 @@ fn Session.next_round(self) -> Round {
   @agreement.round.checked_add(1) else panic("a session has fewer than 2^63 rounds")
 }
 
-// Whether some edit, request or call of `ask_to_offer` has yet to be offered and answered.
+// Whether some edit, request, ending or call of `ask_to_offer` has yet to be offered and answered.
 pub fn Session.has_pending_changes(self) -> Bool {
   claim never panics
 
@@ -591,6 +637,9 @@ pub fn Session.take_changes(edit self) -> List<Change> {
   // Nothing runs that isn't agreed, or that the user has paused or removed.
   claim every name, terms in @running { @may_run(name, terms) }
 
+  // Nor does anything whose ending is pending, even if it's wanted again.
+  claim every name, _ in @running { not @endings.has(name) }
+
   // Nothing begins to send or receive in a format that the user doesn't accept now.
   claim every name, terms in @running { (old self).begins_only_what_it_accepts(name, terms) }
 
@@ -613,6 +662,9 @@ pub fn Session.take_changes(edit self) -> List<Change> {
 // once, and a microphone doesn't stay open while an answer is slow. What our offer gives up stays
 // off even if it's wanted again, since the peer may have answered and shut it down already.
 internal fn Session.terms_to_run(self, name: Str) -> Terms? {
+  // Until an ending is answered, the agreement may rest on a consent that the ending takes away.
+  if @endings.has(name) { return none }
+
   wanted = try @desired.get(name)
   agreed = (try @terms(name)).limited_to(wanted.direction)
   running = @running.get(name)
@@ -672,9 +724,10 @@ spec fn Session.begins_only_what_it_accepts(self, name: Text, terms: Terms) -> B
     }
 }
 
-// The agreed terms, less whatever our desired list or our unanswered offer does without, and less
-// any way that would have to begin in a format that we've dropped.
+// The agreed terms, less whatever we're ending or our desired list or unanswered offer does
+// without, and less any way that would have to begin in a format that we've dropped.
 spec fn Session.agreed_and_not_given_up(self, name: Text) -> Terms? {
+  if @endings.get(name) is not none { return none }
   agreed = try @terms(name)
   wanted = try @desired.get(name)
   offered = if @our_offer is some(offer) { try offer.channels.get(name) } else { wanted }
