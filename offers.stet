@@ -51,6 +51,9 @@ Refusal is Shown {
   }
 }
 
+// Says that the peer ended a channel that we listed or were invited to.
+pub data Notice { name: Text, reason: Text }
+
 pub data NoSuchChannel { name: Text }
 
 NoSuchChannel is Shown {
@@ -83,9 +86,13 @@ pub type Session {
   internal readonly dropped: Set<Text> = Set(),
   // The channels that the application has been told to run.
   pub readonly running: Map<Text, Terms> = Map(),
+  // The notices that the application has yet to take.
+  internal readonly notices: List<Notice> = [],
 }
   // Nothing starts or stops without being reported.
   claim every pub method except [take_changes] { identical(@running, old @running) }
+  // Only a message leaves a notice, and none is lost before it's taken.
+  claim every pub method except [receive, take_notices] { identical(@notices, old @notices) }
   // Only a message moves the negotiation on, so an edit can't alter what was offered or agreed.
   claim every pub method except [receive, next_message] {
     identical(@agreement, old @agreement)
@@ -301,6 +308,32 @@ fn Session.peer_requests(self) -> read Requests {
   @agreement.said_by(@role.other()).requests
 }
 
+// The endings that came with that list.
+fn Session.peer_endings(self) -> read Endings {
+  if @their_offer is some(offer) { return offer.endings }
+  @agreement.said_by(@role.other()).endings
+}
+
+// Acts on the endings of a message that's about to replace the peer's list.
+fn Session.take_in(edit self, endings: Endings) {
+  var acting = endings.entry_list().filter(entry => @takes_away(entry.key, entry.value))
+  acting.sort_by_int(entry => entry.value.number)
+  for entry in acting {
+    @remove(entry.key)
+    @notices.push(Notice { name: entry.key, reason: entry.value.reason })
+  }
+}
+
+// Whether an ending from the peer takes away a listed channel or an invitation.
+fn Session.takes_away(self, name: Str, ending: Ending) -> Bool {
+  // Every message holds an ending until it's answered, so one that has arrived was in the last.
+  if @peer_endings().get(name)?.number == ending.number { return false }
+
+  // If our request hadn't arrived, any answer to it holds this ending. So it's still in `requests`.
+  is_spared = @requests.get(name) is some(request) and ending.request_heard != request
+  @invited.has(name) or (@desired.has(name) and not is_spared)
+}
+
 // The names that we're invited to once this message has replaced the peer's list.
 fn Session.invited_after(self, message: Message) -> Set<Text> {
   claim every name: Text {
@@ -340,8 +373,17 @@ fn Session.dropped_after(self, message: Message) -> Set<Text> {
 // refused changes nothing.
 pub fn Session.receive(edit self, message: Message) -> ignorable Outcome fails Refusal {
   claim never panics except [Session.next_round]
-  claim identical(@desired, old @desired)
   claim if fails or result == :stale or result == :overruled { identical(self, old self) }
+
+  // Only an ending changes our list.
+  claim every name: Text {
+    @desired.get(name)
+      == if (old self).is_ended_by(name, @endings_heard()) {
+        none
+      } else {
+        (old @desired).get(name)
+      }
+  }
 
   // No message from or for another start changes the session, or passes without a word.
   claim if (old self).is_between_other_starts(message) { fails and identical(self, old self) }
@@ -369,17 +411,21 @@ pub fn Session.receive(edit self, message: Message) -> ignorable Outcome fails R
   // An offer is only held for our answer. An answer makes an agreement with just what we offered.
   claim if succeeds and result == :accepted {
     match message.kind {
-      :offer => identical(self, Session {
-        ..old self,
-        paired_with: message.start,
-        their_offer: message,
-        invited: @invited,
-        dropped: @dropped,
-      })
+      :offer => identical(@their_offer, some(message))
+        and identical(@our_offer, old @our_offer)
+        and identical(@agreement, old @agreement)
+        and identical(@endings, old @endings)
+        and every name: Text {
+          @requests.get(name) == if @desired.has(name) { (old @requests).get(name) } else { none }
+        }
       :answer => identical(some(@agreement.offer), old @our_offer)
         and identical(@agreement.answer, message.listing())
-        and @needs_offer == old @needs_offer
     }
+  }
+
+  // Neither calls for an offer of ours, unless an ending took a channel off our list.
+  claim if succeeds and result == :accepted {
+    if identical(@desired, old @desired) { @needs_offer == old @needs_offer } else { @needs_offer }
   }
 
   // Only the polite end rolls back. It keeps the agreement, and its changes are still to be
@@ -394,12 +440,14 @@ pub fn Session.receive(edit self, message: Message) -> ignorable Outcome fails R
   // Nothing but the answer to an offer ends the wait for its changes.
   claim if message.kind == :offer and (old self).has_pending_changes() { @has_pending_changes() }
 
-  // A new request invites us, and nothing else does. An invitation lasts while the peer lists it.
+  // A new request invites us, and nothing else does. An invitation lasts while the peer lists it,
+  // and doesn't end it.
   claim every name: Text {
     @invited.has(name)
       == (@last_heard().has(name)
         and not @desired.has(name)
-        and ((old @invited).has(name) or (old self).is_new_request(name, @requests_heard())))
+        and ((old self).is_new_request(name, @requests_heard())
+          or ((old @invited).has(name) and not (old self).is_ended_by(name, @endings_heard()))))
   }
 
   claim every name: Text {
@@ -432,6 +480,7 @@ fn Session.receive_offer(edit self, offer: Message) -> Outcome fails Refusal {
 
   has_crossed = @our_offer is not none and not is_early
   if has_crossed and @role == :impolite { return :overruled }
+  @take_in(offer.endings)
   (@invited, @dropped) = (@invited_after(offer), @dropped_after(offer))
   @their_offer = offer
   @paired_with = offer.start
@@ -447,8 +496,9 @@ fn Session.receive_answer(edit self, answer: Message) -> Outcome fails Refusal {
   if answer.round != @next_round() { fail :out_of_step }
   offer = @our_offer.take() else fail :out_of_step
 
-  // An offer that overtook this answer has later news of the peer's list.
+  // An offer that overtook this answer has later news of the peer's list, and of its endings.
   if @their_offer is none {
+    @take_in(answer.endings)
     (@invited, @dropped) = (@invited_after(answer), @dropped_after(answer))
   }
 
@@ -658,6 +708,15 @@ pub fn Session.take_changes(edit self) -> List<Change> {
   changes.between(replace(edit @running, next), @running)
 }
 
+// Returns a notice for each channel or invitation that the peer has ended since the last call, in
+// the order in which it ended them.
+pub fn Session.take_notices(edit self) -> List<Notice> {
+  claim never panics
+  claim identical(result, old @notices) and identical(self, Session { ..old self, notices: [] })
+
+  replace(edit @notices, [])
+}
+
 // Starting takes the peer's consent, but stopping doesn't. So a pause or a removal takes effect at
 // once, and a microphone doesn't stay open while an answer is slow. What our offer gives up stays
 // off even if it's wanted again, since the peer may have answered and shut it down already.
@@ -753,6 +812,14 @@ spec fn Session.is_new_request(self, name: Text, requests: Requests) -> Bool {
   requests.has(name) and requests.get(name) != @requests_heard().get(name)
 }
 
+// Whether these hold an ending of the name that's not the one we last heard, and that doesn't spare
+// it for a request that the peer hadn't heard.
+spec fn Session.is_ended_by(self, name: Text, endings: Endings) -> Bool {
+  ending = endings.get(name) else return false
+  @endings_heard().get(name)?.number != ending.number
+    and (not @requests.has(name) or @requests.get(name) == ending.request_heard)
+}
+
 // The peer's list in an offer that we haven't answered, or else in the latest round. It's kept
 // apart from `peer_list`, so that a slip there can't change the claims too.
 internal spec fn Session.last_heard(self) -> Channels {
@@ -782,6 +849,18 @@ internal spec fn Session.requests_heard(self) -> Requests {
       @agreement.answer.requests
     } else {
       @agreement.offer.requests
+    }
+  }
+}
+
+// And the endings, kept apart from `peer_endings`.
+internal spec fn Session.endings_heard(self) -> Endings {
+  match @their_offer {
+    some(offer) => offer.endings
+    none => if @agreement.offerer == @role {
+      @agreement.answer.endings
+    } else {
+      @agreement.offer.endings
     }
   }
 }

@@ -1,6 +1,6 @@
 // Ending a name, to hang up, to cancel a request or to decline one.
 import json
-import offers { Change, Channel, Message, Session, Terms }
+import offers { Change, Channel, Message, Notice, Session, Terms }
 
 const vp8 = Channel { direction: :both_ways, formats: ["vp8"] }
 const on = Terms { sends: "vp8", receives: "vp8" }
@@ -14,6 +14,14 @@ fn Person.told(edit self) -> List<Change> {
   @report()
   replace(edit @reports, [])
 }
+
+fn Person.notices(edit self) -> List<(Text, Text)> {
+  @session.take_notices().map(notice => (notice.name, notice.reason))
+}
+
+fn Person.invitations(self) -> List<Text> { @session.invitations().keys() }
+
+fn Person.list(self) -> List<Text> { @session.desired.keys() }
 
 // The next message, as the peer would read it.
 fn Person.say(edit self) -> Message {
@@ -103,4 +111,162 @@ test "an ended channel stays off though it's wanted again at once, and the agree
     _ = ann.say()
     expect ann.told() == [] and ann.session.terms("video") == on
   }
+}
+
+test "a decline takes the name off the caller's list with a notice, and she can ask again" {
+  var (ann, bob) = running([])
+  ann.session.want("video", vp8)
+  settle(edit ann, edit bob)
+  bob.session.end("video", "busy")
+  settle(edit ann, edit bob)
+  expect ann.list() == []
+    and ann.session.take_notices() == [Notice { name: "video", reason: "busy" }]
+  expect ann.notices() == [] and bob.notices() == [] and bob.invitations() == []
+  expect ann.told() == [] and bob.told() == []
+
+  ann.session.want("video", vp8)
+  settle(edit ann, edit bob)
+  expect bob.invitations() == ["video"]
+}
+
+test "a decline can go in the answer to the request" {
+  var (ann, bob) = running([])
+  ann.session.want("video", vp8)
+  bob.hear([ann.say()])
+  bob.session.end("video", "busy")
+  ann.hear([bob.say()])
+  expect ann.list() == [] and ann.notices() == [("video", "busy")]
+}
+
+test "after a hang-up, nothing starts again until the peer accepts" {
+  var (ann, bob) = running(["voice", "video"])
+  ann.session.end("video", "bye")
+  expect ann.told() == [:stop("video")]
+  settle(edit ann, edit bob)
+  expect bob.told() == [:stop("video")] and bob.notices() == [("video", "bye")]
+  expect bob.list() == ["voice"]
+
+  ann.session.want("video", vp8)
+  settle(edit ann, edit bob)
+  expect bob.invitations() == ["video"] and ann.told() == [] and bob.told() == []
+
+  bob.session.want("video", vp8)
+  settle(edit ann, edit bob)
+  expect ann.told() == [:start("video", on)] and bob.told() == [:start("video", on)]
+}
+
+test "an ending spares a request that it crossed" {
+  var (ann, bob) = running([])
+  ann.session.want("video", vp8)
+  settle(edit ann, edit bob)
+  bob.session.end("video", "busy")
+  if each(false, true) { _ = bob.say() }
+  ann.session.remove("video")
+  ann.session.want("video", vp8)
+  settle(edit ann, edit bob)
+  expect ann.list() == ["video"] and ann.notices() == [] and bob.invitations() == ["video"]
+}
+
+test "it does so even in the answer to that request, or in the offer that overtakes that answer" {
+  var (ann, bob) = running([])
+  ann.session.want("video", vp8)
+  bob.session.end("video", "busy")
+  bob.hear([ann.say()])
+  answer = bob.say()
+  offer = bob.say()
+  ann.hear(each([answer, offer], [offer, answer]))
+  settle(edit ann, edit bob)
+  expect ann.list() == ["video"] and ann.notices() == [] and bob.invitations() == ["video"]
+}
+
+test "a request that was withdrawn doesn't spare an acceptance" {
+  var (ann, bob) = running([])
+  ann.session.want("video", vp8)
+  bob.session.want("video", vp8)
+  bob.hear([ann.say()])
+  ann.session.end("video", "bye")
+  bob.session.remove("video")
+  bob.session.want("video", vp8)
+  settle(edit ann, edit bob)
+  expect bob.list() == [] and bob.notices() == [("video", "bye")]
+}
+
+test "a request that's canceled leaves a notice, even if it was accepted meanwhile" {
+  var (ann, bob) = running([])
+  ann.session.want("video", vp8)
+  settle(edit ann, edit bob)
+  ann.session.end("video", "gave up")
+  if each(false, true) { bob.session.want("video", vp8) }
+  settle(edit ann, edit bob)
+  expect bob.notices() == [("video", "gave up")] and bob.list() == [] and bob.invitations() == []
+  expect ann.invitations() == [] and ann.told() == []
+}
+
+test "endings that cross leave no notice" {
+  var (ann, bob) = running(["video"])
+  ann.session.end("video", "bye")
+  bob.session.end("video", "bye")
+  settle(edit ann, edit bob)
+  expect ann.list() == [] and bob.list() == [] and ann.notices() == [] and bob.notices() == []
+}
+
+test "notices come in the order of their endings, and only the later of a name's two counts" {
+  var (ann, bob) = running(["a", "b"])
+  ann.session.end("a", "1")
+  ann.session.end("b", "2")
+  ann.session.want("a", vp8)
+  ann.session.end("a", "3")
+  ann.session.end("c", "4")
+  settle(edit ann, edit bob)
+  expect bob.notices() == [("b", "2"), ("a", "3")]
+}
+
+test "an ending in an overtaken answer doesn't act after the later one has" {
+  var (ann, bob) = running(["video"])
+  bob.session.ask_to_offer()
+  ann.hear([bob.say()])
+  ann.session.end("video", "first")
+  answer = ann.say()
+  ann.session.end("video", "second")
+  bob.hear([ann.say()])
+  bob.session.want("video", vp8)
+  bob.hear([answer])
+  settle(edit ann, edit bob)
+  expect bob.notices() == [("video", "second")] and bob.list() == ["video"]
+}
+
+test "finished screen shares don't pile up" {
+  var (ann, bob) = running(["voice"])
+  for i in 0..500 {
+    name = "screen {i}"
+    ann.session.want(name, vp8)
+    settle(edit ann, edit bob)
+    bob.session.want(name, bob.session.invitations()[name])
+    settle(edit ann, edit bob)
+    ann.session.end(name, "done {i}")
+    settle(edit ann, edit bob)
+  }
+
+  expect bob.notices() == List.filled_by(500, i => ("screen {i}", "done {i}"))
+  expect bob.list() == ["voice"]
+  resent = ann.session.messages_to_resend() + bob.session.messages_to_resend()
+  ann.session.ask_to_offer()
+  offer = ann.say()
+  bob.hear([offer])
+  for message in resent + [offer, bob.say()] {
+    text = json.encode(message)
+    expect not text.contains("screen") and not text.contains("ending")
+  }
+}
+
+// Work that grew with the square of the list would run past the test's time limit.
+test "a very long list is ended, twice over" {
+  names = List.filled_by(50_000, i => "video {i}")
+  var ann = Session.new(:polite, 100), bob = Session.new(:impolite, 7)
+  for name in names { bob.want(name, vp8) }
+  ann.receive(bob.next_message() else panic("no offer"))
+  for name in names + names.reversed() { ann.end(name, "bye") }
+  bob.receive(ann.next_message() else panic("no answer"))
+  expect bob.desired.is_empty()
+  expect bob.take_notices().map(notice => notice.name) == names.reversed()
 }
