@@ -73,6 +73,9 @@ pub type Session {
   // Our endings, until an offer that holds them is answered.
   internal readonly endings: Endings = Map(),
   internal readonly ending_count: Int = 0,
+  // The names that the peer counts as not listing, whatever we last heard: our ending is pending,
+  // and no request has arrived since.
+  internal readonly discounted: Set<Text> = Set(),
   // Whether the desired list has been edited since it was last offered, or an offer was asked for.
   internal readonly needs_offer: Bool = false,
   // Our offer for the next round, until it's answered.
@@ -125,9 +128,12 @@ pub type Session {
   claim every name, number in @requests { @desired.has(name) and number <= @request_count }
   // Only `end` makes an ending, no edit withdraws one, and no number is used twice.
   claim every pub method except [end] { @ending_count == old @ending_count }
-  claim every pub method except [end, receive] { identical(@endings, old @endings) }
+  claim every pub method except [end, receive] {
+    identical(@endings, old @endings) and identical(@discounted, old @discounted)
+  }
   claim @ending_count >= 0
   claim every _, ending in @endings { ending.number <= @ending_count }
+  claim every name in @discounted { @endings.has(name) and not @invited.has(name) }
 
 // The start number must be larger each time that this end starts again, as a clock reading is. It
 // has nothing to do with the peer's.
@@ -141,6 +147,7 @@ pub fn Session.new(role: Role, start: Int) -> Session {
 //
 // If the peer doesn't list the name, and it's new to our list or this is the first `want` of it
 // since the peer dropped it, that's a request. It invites the peer, whatever it declined before.
+// The peer counts as not listing a name whose ending is pending, until a request for it arrives.
 pub fn Session.want(edit self, name: Str, channel: Channel) {
   claim never panics except [Session.add_request]
   claim @desired.get(name) == channel
@@ -163,7 +170,7 @@ pub fn Session.want(edit self, name: Str, channel: Channel) {
     @needs_offer and @request_count == old @request_count and identical(@requests, old @requests)
   }
 
-  is_request = @dropped.has(name) or not (@desired.has(name) or @peer_list().has(name))
+  is_request = @dropped.has(name) or not (@desired.has(name) or @counts_as_listed(name))
   @put(name, channel)
   if is_request { @add_request(name) }
 }
@@ -241,6 +248,10 @@ pub fn Session.end(edit self, name: Str, reason: Str) {
         and @endings.get(other) == (old @endings).get(other))
   }
 
+  claim every other: Text {
+    @discounted.has(other) == (other == name or (old @discounted).has(other))
+  }
+
   claim @needs_offer and @ending_count > old @ending_count
   claim @endings.get(name) is some(ending)
     and ending.number == @ending_count
@@ -253,9 +264,12 @@ pub fn Session.end(edit self, name: Str, reason: Str) {
 
 // It replaces any earlier ending of the name, since of two that arrive together the later counts.
 fn Session.add_ending(edit self, name: Str, reason: Str) {
+  proved require not @invited.has(name)
+
   @ending_count = @ending_count.checked_add(1) else panic("a session makes fewer than 2^63 endings")
   request_heard = @peer_requests().get(name)
   @endings[name] = Ending { number: @ending_count, reason, request_heard }
+  @discounted.add(name)
   @needs_offer = true
 }
 
@@ -302,7 +316,11 @@ fn Session.peer_list(self) -> read Channels {
   @agreement.said_by(@role.other()).channels
 }
 
-// The requests that came with that list.
+fn Session.counts_as_listed(self, name: Str) -> Bool {
+  @peer_list().has(name) and not @discounted.has(name)
+}
+
+// The requests that came with the peer's list.
 fn Session.peer_requests(self) -> read Requests {
   if @their_offer is some(offer) { return offer.requests }
   @agreement.said_by(@role.other()).requests
@@ -358,15 +376,28 @@ fn Session.dropped_after(self, message: Message) -> Set<Text> {
     result.has(name)
       == (@desired.has(name)
         and not message.channels.has(name)
-        and (@dropped.has(name) or @last_heard().has(name)))
+        and (@dropped.has(name) or @takes_as_listed(name)))
   }
 
   var dropped = @dropped.filter(name => not message.channels.has(name))
   for name, _ in @peer_list() {
-    if not message.channels.has(name) and @desired.has(name) { dropped.add(name) }
+    if message.channels.has(name) or @discounted.has(name) { continue }
+    if @desired.has(name) { dropped.add(name) }
   }
 
   dropped
+}
+
+// The names that the peer still counts as not listing once this message has replaced its list.
+fn Session.discounted_after(self, message: Message) -> Set<Text> {
+  claim every name: Text {
+    result.has(name) == (@discounted.has(name) and not @is_new_request(name, message.requests))
+  }
+
+  @discounted.filter(name => {
+    number = message.requests.get(name) else return true
+    @peer_requests().get(name) == number
+  })
 }
 
 // Takes in a message from the peer. They may come in any order, and more than once. One that's
@@ -454,7 +485,23 @@ pub fn Session.receive(edit self, message: Message) -> ignorable Outcome fails R
     @dropped.has(name)
       == (@desired.has(name)
         and not @last_heard().has(name)
-        and ((old @dropped).has(name) or (old self).last_heard().has(name)))
+        and ((old @dropped).has(name) or (old self).takes_as_listed(name)))
+  }
+
+  // An ending is pending until an offer that holds it is answered.
+  claim every name: Text {
+    is_answered = succeeds
+      and result == :accepted
+      and message.kind == :answer
+      and @agreement.offer.endings.get(name)?.number == (old @endings).get(name)?.number
+    @endings.get(name) == if is_answered { none } else { (old @endings).get(name) }
+  }
+
+  claim every name: Text {
+    @discounted.has(name)
+      == ((old @discounted).has(name)
+        and @endings.has(name)
+        and not (old self).is_new_request(name, @requests_heard()))
   }
 
   if message.from == @role { fail :same_role }
@@ -481,7 +528,8 @@ fn Session.receive_offer(edit self, offer: Message) -> Outcome fails Refusal {
   has_crossed = @our_offer is not none and not is_early
   if has_crossed and @role == :impolite { return :overruled }
   @take_in(offer.endings)
-  (@invited, @dropped) = (@invited_after(offer), @dropped_after(offer))
+  (@invited, @dropped, @discounted) =
+    (@invited_after(offer), @dropped_after(offer), @discounted_after(offer))
   @their_offer = offer
   @paired_with = offer.start
   if not has_crossed { return :accepted }
@@ -499,7 +547,8 @@ fn Session.receive_answer(edit self, answer: Message) -> Outcome fails Refusal {
   // An offer that overtook this answer has later news of the peer's list, and of its endings.
   if @their_offer is none {
     @take_in(answer.endings)
-    (@invited, @dropped) = (@invited_after(answer), @dropped_after(answer))
+    (@invited, @dropped, @discounted) =
+      (@invited_after(answer), @dropped_after(answer), @discounted_after(answer))
   }
 
   @agreement = Agreement { round: answer.round, offerer: @role, offer, answer: answer.listing() }
@@ -508,6 +557,7 @@ fn Session.receive_answer(edit self, answer: Message) -> Outcome fails Refusal {
   // The requests and endings that we offered have arrived, so they needn't be sent again.
   @requests.retain((name, number) => @agreement.offer.requests.get(name) != number)
   @endings.retain((name, ending) => @agreement.offer.endings.get(name)?.number != ending.number)
+  @discounted.retain(name => @endings.has(name))
   :accepted
 }
 
@@ -804,7 +854,12 @@ spec fn Session.agreed_and_not_given_up(self, name: Text) -> Terms? {
 
 // Whether a `want` of this name would be a request.
 internal spec fn Session.would_request(self, name: Text) -> Bool {
-  not @last_heard().has(name) and (not @desired.has(name) or @dropped.has(name))
+  not @takes_as_listed(name) and (not @desired.has(name) or @dropped.has(name))
+}
+
+// Whether the peer listed the name when last heard, and no ending of ours makes it count as gone.
+spec fn Session.takes_as_listed(self, name: Text) -> Bool {
+  @last_heard().has(name) and not @discounted.has(name)
 }
 
 // Whether these hold a request for the name, and not the one that we last heard.

@@ -279,7 +279,7 @@ fn is_request(action: Action, name: Text, us: Session) -> Bool {
 
   :want(wanted, _) = action else return false
   wanted == name
-    and not entry_heard(name, us).is_listed
+    and (us.discounted.has(name) or not entry_heard(name, us).is_listed)
     and (us.dropped.has(name) or not us.desired.has(name))
 }
 

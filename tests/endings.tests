@@ -155,6 +155,52 @@ test "after a hang-up, nothing starts again until the peer accepts" {
   expect ann.told() == [:start("video", on)] and bob.told() == [:start("video", on)]
 }
 
+// Ann ends a running channel and wants it again, while Bob edits it.
+fn ended_and_wanted_again() -> (Person, Person) {
+  var (ann, bob) = running(["video"])
+  ann.session.end("video", "again")
+  ann.session.want("video", vp8)
+  bob.session.want("video", Channel { ..vp8, formats: ["av1", "vp8"] })
+  expect ann.say().kind == :offer and bob.say().kind == :offer
+  settle(edit ann, edit bob)
+  expect ann.told() == [:stop("video")] and bob.told() == [:stop("video")]
+  expect bob.notices() == [("video", "again")] and bob.list() == []
+  expect bob.invitations() == ["video"]
+  (ann, bob)
+}
+
+test "an ending wins over an edit that crossed it, and acts only once" {
+  var (ann, bob) = ended_and_wanted_again()
+  bob.session.want("video", bob.session.invitations()["video"])
+  settle(edit ann, edit bob)
+  expect ann.told() == [:start("video", on)] and bob.told() == [:start("video", on)]
+
+  before = (copy ann.session, copy bob.session)
+  ann.hear(bob.sent)
+  bob.hear(ann.sent)
+  expect (ann.session, bob.session) == before and ann.notices() == [] and bob.notices() == []
+}
+
+test "we don't hear the peer drop a name that we ended, so a later edit is no request" {
+  var (ann, bob) = ended_and_wanted_again()
+  bob.session.remove("video")
+  settle(edit ann, edit bob)
+  ann.session.want("video", Channel { ..vp8, formats: ["av1"] })
+  settle(edit ann, edit bob)
+  expect bob.invitations() == []
+}
+
+test "accepting a request that arrives while our ending is pending is no request" {
+  var (ann, bob) = running([])
+  ann.session.end("video", "busy")
+  bob.session.want("video", vp8)
+  ann.hear([bob.say()])
+  ann.session.want("video", ann.session.invitations()["video"])
+  bob.session.remove("video")
+  settle(edit ann, edit bob)
+  expect bob.invitations() == [] and bob.notices() == []
+}
+
 test "an ending spares a request that it crossed" {
   var (ann, bob) = running([])
   ann.session.want("video", vp8)
@@ -208,6 +254,17 @@ test "endings that cross leave no notice" {
   bob.session.end("video", "bye")
   settle(edit ann, edit bob)
   expect ann.list() == [] and bob.list() == [] and ann.notices() == [] and bob.notices() == []
+}
+
+test "a channel that both end and want again runs, with no notice" {
+  var (ann, bob) = running(["video"])
+  ann.session.end("video", "again")
+  ann.session.want("video", vp8)
+  bob.session.end("video", "again")
+  bob.session.want("video", vp8)
+  settle(edit ann, edit bob)
+  expect ann.told() == [:stop("video"), :start("video", on)] and ann.notices() == []
+  expect bob.told() == [:stop("video"), :start("video", on)] and bob.notices() == []
 }
 
 test "notices come in the order of their endings, and only the later of a name's two counts" {
