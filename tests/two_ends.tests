@@ -2,7 +2,7 @@
 // and loses their messages, and compares what they do with a model that's written from the spec's
 // words.
 import json
-import offers { Change, Channel, Channels, Direction, Message, Refusal, Role, Session, Terms }
+import offers { Channel, Channels, Direction, Message, Notice, Refusal, Role, Session, Terms }
 import random
 
 // There are few of each, so that the two ends often touch the same one.
@@ -14,6 +14,7 @@ type Action =
   | accept_invitations
   | set_direction(Name, Direction)
   | remove(Name)
+  | end(Name)
   | ask_to_offer
   | send
   | resend
@@ -24,8 +25,13 @@ type Action =
   | restart
   | restart_empty
 
-// A message, and what only the model knows of it: the requests that stood when it was made.
-type Letter { message: Message, requests: Map<Text, Int> }
+// A message, and what only the model knows of it: the requests that stood when it was made, and the
+// endings that were pending.
+type Letter { message: Message, requests: Map<Text, Int>, endings: List<Ending> }
+
+// An ending, with all the peer's requests that had arrived when it was made. No two have one
+// reason.
+type Ending { name: Text, reason: Text, arrived: Set<(Text, Int)> }
 
 type End {
   session: Session,
@@ -49,6 +55,17 @@ type End {
   hidden: Set<(Text, Int)> = Set(),
   // The names with a request that's neither hidden nor withdrawn.
   asked_for: Set<Text> = Set(),
+  // Our pending endings, in the order that we made them, and how many of those our offer holds.
+  endings: List<Ending> = [],
+  offered_endings: Int = 0,
+  ending_count: Int = 0,
+  // The names that we've ended since a request for them last arrived.
+  ended: Set<Text> = Set(),
+  // The reasons of the peer's endings that have arrived, and the notices that we've yet to take.
+  reasons_heard: Set<Text> = Set(),
+  notices: List<Notice> = [],
+  // The names that the peer has ended and we haven't wanted anew, each with its start and reason.
+  barred: Map<Text, (Int, Text)> = Map(),
   // Only a removed name may be hidden, and only until both ends are idle without it.
   may_hide: Set<Text> = Set(),
   // What an application that follows the reports would be running.
@@ -87,11 +104,20 @@ fn expected_mismatches(ours: Channels, theirs: Channels) -> List<Text> {
   ours.keys().filter(name => theirs.has(name) and not agreed.has(name)).sorted()
 }
 
-// What's agreed, less what our wishes or our unanswered offer do without. A format that we've
-// dropped is only used where it's in use already.
+fn End.is_ending(self, name: Str) -> Bool { @endings.any(ending => ending.name == name) }
+
+fn End.counts_as_listed(self, name: Str) -> Bool {
+  @heard.has(name) and not (@is_ending(name) and @ended.has(name))
+}
+
+fn End.is_barred(self, name: Str, peer: End) -> Bool { @barred.get(name)?.0 == peer.session.start }
+
+// What's agreed, less what we're ending, and what our wishes or our unanswered offer do without. A
+// format that we've dropped is only used where it's in use already.
 fn End.expected_devices(self) -> Map<Text, Terms> {
   var expected = Map<Text, Terms>()
   for name, agreed in expected_agreement(@our_half, @their_half) {
+    if @is_ending(name) { continue }
     wish = @wishes.get(name) else continue
     offer = (@offered else @wishes).get(name) else continue
     var terms = copy agreed
@@ -115,7 +141,11 @@ fn End.act(edit self, edit peer: End, action: Action) {
       @session.set_direction(name.name, direction)
       wish.direction = direction
     }
-    :remove(name) => @remove(name.name)
+    :remove(name) => {
+      @session.remove(name.name)
+      @note_removal(name.name)
+    }
+    :end(name) => @end(name.name, edit peer)
     :ask_to_offer => {
       @session.ask_to_offer()
       expect @session.has_pending_changes()
@@ -123,14 +153,14 @@ fn End.act(edit self, edit peer: End, action: Action) {
     :send => if @session.next_message() is some(message) {
       @note_sent(message)
       carried = json.decode<Message>(json.encode(message))
-      peer.inbox.push(Letter { message: carried, requests: @requests })
+      peer.inbox.push(Letter { message: carried, requests: @requests, endings: @endings })
     }
     :resend => for message in @session.messages_to_resend() {
       expect message.meant_for == @paired_with
       first = @sent.first_where(
         sent => Message { ..sent.message, meant_for: @paired_with } == message
       ) else panic("a resent message was never sent")
-      peer.inbox.push(Letter { message, requests: first.requests })
+      peer.inbox.push(Letter { ..first, message })
     }
     :report => @follow_reports(peer)
     :deliver(pick) => if @position(pick) is some(at) { @receive(@inbox.remove(at)) }
@@ -143,6 +173,7 @@ fn End.act(edit self, edit peer: End, action: Action) {
     :restart_empty => @restart(Map())
   }
 
+  expect @session.desired == @wishes
   expect @session.agreed() == expected_agreement(@our_half, @their_half)
   expect @session.mismatches().sorted() == expected_mismatches(@our_half, @their_half)
   @expect_invitations()
@@ -157,7 +188,7 @@ fn End.restart(edit self, take wishes: Channels) {
 }
 
 fn End.want(edit self, name: Text, channel: Channel) {
-  is_request = not @heard.has(name) and (not @wishes.has(name) or @drops.has(name))
+  is_request = not @counts_as_listed(name) and (not @wishes.has(name) or @drops.has(name))
   is_pending = is_request or @wishes.get(name) != channel or @session.has_pending_changes()
   @session.want(name, channel)
   expect @session.has_pending_changes() == is_pending
@@ -167,10 +198,25 @@ fn End.want(edit self, name: Text, channel: Channel) {
   if is_request { @requests[name] = @want_count }
   @drops.swap_remove(name)
   @may_hide.swap_remove(name)
+  if @barred.get(name) is some((_, reason)) and (is_request or @reasons_heard.has(reason)) {
+    @barred.swap_remove(name)
+  }
 }
 
-fn End.remove(edit self, name: Text) {
-  @session.remove(name)
+fn End.end(edit self, name: Text, edit peer: End) {
+  @ending_count += 1
+  reason = "ending {@ending_count}"
+  @session.end(name, reason)
+  expect @session.has_pending_changes()
+
+  @note_removal(name)
+  @endings.push(Ending { name, reason, arrived: @arrived })
+  @ended.add(name)
+  is_on_its_way = peer.requests.get(name) is some(request) and not @arrived.has((name, request))
+  if not is_on_its_way { peer.barred[name] = (@session.start, reason) }
+}
+
+fn End.note_removal(edit self, name: Text) {
   was_wished = @wishes.swap_remove(name) is not none
   if was_wished or @heard.has(name) { @may_hide.add(name) }
   @requests.swap_remove(name)
@@ -186,9 +232,13 @@ fn End.position(self, pick: u8) -> Int? {
 
 fn End.note_sent(edit self, message: Message) {
   expect message.start == @session.start and message.meant_for == @paired_with
-  @sent.push(Letter { message, requests: @requests })
+  expect Set.of(message.endings.keys()) == Set.of(@endings.map(ending => ending.name))
+  @sent.push(Letter { message, requests: @requests, endings: @endings })
   match message.kind {
-    :offer => @offered = message.channels
+    :offer => {
+      @offered = message.channels
+      @offered_endings = @endings.size
+    }
     :answer => {
       @our_half = message.channels
       @their_half = @heard
@@ -232,6 +282,7 @@ fn End.receive(edit self, letter: Letter) {
     @offered = none
   }
 
+  @hear_endings(letter.endings)
   match message.kind {
     :offer => {
       @hear(letter)
@@ -241,14 +292,32 @@ fn End.receive(edit self, letter: Letter) {
       @our_half = @offered.take() else panic("an answer to no offer was accepted")
       @their_half = message.channels
       if not @holds_an_offer { @hear(letter) }
+      @endings.remove_range(0, @offered_endings)
     }
+  }
+}
+
+fn End.hear_endings(edit self, endings: [Ending]) {
+  for at, ending in endings {
+    if @reasons_heard.has(ending.reason) { continue }
+    @reasons_heard.add(ending.reason)
+
+    name = ending.name
+    if endings[at + 1..].any(later => later.name == name) { continue }
+    if @requests.get(name) is some(request) and not ending.arrived.has((name, request)) { continue }
+    if @wishes.has(name) { expect @session.has_pending_changes() }
+    if @wishes.has(name) or @asked_for.has(name) {
+      @notices.push(Notice { name, reason: ending.reason })
+    }
+
+    @note_removal(name)
   }
 }
 
 fn End.hear(edit self, letter: Letter) {
   for name, _ in @heard {
     if letter.message.channels.has(name) { continue }
-    @drops.add(name)
+    if @counts_as_listed(name) { @drops.add(name) }
     @asked_for.swap_remove(name)
   }
 
@@ -256,6 +325,7 @@ fn End.hear(edit self, letter: Letter) {
     if @arrived.has((name, request)) { continue }
     @arrived.add((name, request))
     @asked_for.add(name)
+    @ended.swap_remove(name)
   }
 
   @heard = letter.message.channels
@@ -272,9 +342,10 @@ fn End.follow_reports(edit self, peer: End) {
     }
   }
 
+  expect @session.take_notices() == replace(edit @notices, [])
   expect @devices == expected
   for name, terms in @devices {
-    expect @wishes.has(name)
+    expect @wishes.has(name) and not peer.is_barred(name, self)
     if terms.receives is not none { expect receives(@wishes[name]) }
     if terms.sends is some(format) {
       start = @paired_with else panic("an end that isn't paired sends")
@@ -307,6 +378,8 @@ fn End.expect_invitations(self) {
 
 fn End.expect_invitations_from(edit self, peer: End) {
   expect @heard == peer.wishes
+  expect @wishes.all((name, _) => not @is_barred(name, peer))
+  expect @endings.is_empty() and @session.messages_to_resend().all(sent => sent.endings.is_empty())
   @may_hide.retain(name => peer.wishes.has(name))
   @expect_invitations()
 
@@ -372,6 +445,22 @@ test "and they recover from restarts, with the old starts' messages still on the
     match rng.below(60) {
       0 => (role, Action.restart)
       1 => (role, Action.restart_empty)
+      else => (role, random_action(edit rng))
+    }
+  }))
+}
+
+// Endings would take most channels away from the runs above before much else happened to them.
+test "and they do when they keep ending names and wanting them again" (seed: u32) {
+  var rng = random.new(seed)
+  has_restarts = rng.below(4) == 0
+  play(List.filled_by(200, _ => {
+    role = Role.all[rng.below(2)]
+    name = Name.all[rng.below(2)]
+    match rng.below(60) {
+      0 if has_restarts => (role, Action.restart)
+      1..=4 => (role, Action.end(name))
+      5..=10 => (role, Action.want(name, :both_ways, [:new]))
       else => (role, random_action(edit rng))
     }
   }))
