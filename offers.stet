@@ -334,12 +334,80 @@ fn Session.peer_endings(self) -> read Endings {
 
 // Acts on the endings of a message that's about to replace the peer's list.
 fn Session.take_in(edit self, endings: Endings) {
-  var acting = endings.entry_list().filter(entry => @takes_away(entry.key, entry.value))
-  acting.sort_by_int(entry => entry.value.number)
-  for entry in acting {
-    @remove(entry.key)
-    @notices.push(Notice { name: entry.key, reason: entry.value.reason })
+  claim never panics
+  claim (old self).gains_notices_for(endings, @notices)
+  claim every name: Text {
+    (old self).keeps_or_loses(name, (old self).is_ended_by(name, endings), self)
   }
+
+  claim (old self).offers_just_if_changed(self)
+  claim @needs_offer or identical(@requests, old @requests)
+  claim identical(self, Session {
+    ..old self,
+    desired: @desired,
+    requests: @requests,
+    needs_offer: @needs_offer,
+    invited: @invited,
+    dropped: @dropped,
+    notices: @notices,
+  })
+
+  notices = @notices_for(endings)
+  for at, notice in notices {
+    invariant every name: Text {
+      (old self).keeps_or_loses(name, notices[..at].any(done => done.name == name), self)
+    }
+
+    invariant (old self).offers_just_if_changed(self)
+    invariant @needs_offer or identical(@requests, old @requests)
+    invariant identical(self, Session {
+      ..old self,
+      desired: @desired,
+      requests: @requests,
+      needs_offer: @needs_offer,
+      invited: @invited,
+      dropped: @dropped,
+    })
+
+    @remove(notice.name)
+  }
+
+  @notices.append(notices)
+}
+
+fn Session.notices_for(self, endings: Endings) -> List<Notice> {
+  claim never panics
+  claim @are_notices_for(endings, result)
+
+  var acting = endings.entry_list().filter(entry => @takes_away(entry.key, entry.value))
+  prove acting.all_distinct(entry => entry.key)
+  prove every entry in acting {
+    endings.get(entry.key) == entry.value and @takes_away(entry.key, entry.value)
+  }
+
+  prove every name, ending in endings {
+    if @takes_away(name, ending) { acting.any(entry => entry.key == name) }
+  }
+
+  spec unsorted = acting
+  acting.sort_by_int(entry => entry.value.number)
+  proof permutation_distinct(acting, unsorted, entry => entry.key)
+  prove acting.all_distinct(entry => entry.key)
+  prove every entry in acting {
+    endings.get(entry.key) == entry.value and @takes_away(entry.key, entry.value)
+  }
+
+  prove every name, ending in endings {
+    if @takes_away(name, ending) { acting.any(entry => entry.key == name) }
+  }
+
+  notices = acting.map(entry => Notice { name: entry.key, reason: entry.value.reason })
+  prove notices.all_distinct(notice => notice.name)
+  prove every name, ending in endings {
+    if @takes_away(name, ending) { notices.any(notice => notice.name == name) }
+  }
+
+  notices
 }
 
 // Whether an ending from the peer takes away a listed channel or an invitation.
@@ -416,6 +484,9 @@ pub fn Session.receive(edit self, message: Message) -> ignorable Outcome fails R
       }
   }
 
+  // Each one that takes something away leaves one notice, and no other does.
+  claim (old self).gains_notices_for(@endings_heard(), @notices)
+
   // No message from or for another start changes the session, or passes without a word.
   claim if (old self).is_between_other_starts(message) { fails and identical(self, old self) }
 
@@ -455,9 +526,7 @@ pub fn Session.receive(edit self, message: Message) -> ignorable Outcome fails R
   }
 
   // Neither calls for an offer of ours, unless an ending took a channel off our list.
-  claim if succeeds and result == :accepted {
-    if identical(@desired, old @desired) { @needs_offer == old @needs_offer } else { @needs_offer }
-  }
+  claim if succeeds and result == :accepted { (old self).offers_just_if_changed(self) }
 
   // Only the polite end rolls back. It keeps the agreement, and its changes are still to be
   // offered.
@@ -873,6 +942,43 @@ spec fn Session.is_ended_by(self, name: Text, endings: Endings) -> Bool {
   ending = endings.get(name) else return false
   @endings_heard().get(name)?.number != ending.number
     and (not @requests.has(name) or @requests.get(name) == ending.request_heard)
+}
+
+spec fn Session.gains_notices_for(self, endings: Endings, after: [Notice]) -> Bool {
+  after.size >= @notices.size
+    and identical(after[..@notices.size], @notices)
+    and @are_notices_for(endings, after[@notices.size..])
+}
+
+// Whether there's one for each channel or invitation that's ended, with its reason, in the order in
+// which those endings were made, and no others.
+spec fn Session.are_notices_for(self, endings: Endings, notices: [Notice]) -> Bool {
+  (every name: Text {
+    notices.any(notice => notice.name == name)
+      == (@is_ended_by(name, endings) and (@desired.has(name) or @invited.has(name)))
+  })
+    and notices.all_distinct(notice => notice.name)
+    and (every notice in notices { endings.get(notice.name)?.reason == notice.reason })
+    and every later in 1..notices.size {
+      endings[notices[later - 1].name].number <= endings[notices[later].name].number
+    }
+}
+
+// Whether the name is afterward as if the user had removed it, or else just as it was.
+spec fn Session.keeps_or_loses(self, name: Text, is_lost: Bool, after: Session) -> Bool {
+  after.desired.get(name) == (if is_lost { none } else { @desired.get(name) })
+    and after.requests.get(name) == (if is_lost { none } else { @requests.get(name) })
+    and after.invited.has(name) == (@invited.has(name) and not is_lost)
+    and after.dropped.has(name) == (@dropped.has(name) and not is_lost)
+}
+
+// Whether an offer is due afterward just if it was already, or the desired list has changed.
+spec fn Session.offers_just_if_changed(self, after: Session) -> Bool {
+  if after.desired.size == @desired.size {
+    after.needs_offer == @needs_offer and identical(after.desired, @desired)
+  } else {
+    after.needs_offer and after.desired.size < @desired.size
+  }
 }
 
 // The peer's list in an offer that we haven't answered, or else in the latest round. It's kept

@@ -1,7 +1,7 @@
 // The rules about both ends of a session, proved for every history. This file is only here for its
 // proofs, and the package's users can't import it.
 import ./channels { Channels, agree, terms_mirror }
-import ./messages { Requests }
+import ./messages { Endings, Requests }
 import ./offers { Channel, Direction, Kind, Message, Refusal, Role, Session }
 
 // All that one end can do. The network may deliver any message that was ever sent, at any time and
@@ -10,6 +10,7 @@ pub type Action =
   | want(Text, Channel)
   | set_direction(Text, Direction)
   | remove(Text)
+  | end(Text, Text)
   | ask_to_offer
   | send
   | resend
@@ -55,6 +56,9 @@ pub fn play(starts: Starts, history: [(Role, Action)]) -> Call {
     knows_peers_list(result.polite, result.impolite)
       and knows_peers_list(result.impolite, result.polite)
   }
+
+  // Once an end is idle, neither a new message nor a resent one has an ending to hold.
+  claim succeeds and is_done_with_endings(result.polite) and is_done_with_endings(result.impolite)
 
   claim succeeds and are_a_pair(result.polite, result.impolite)
   claim succeeds and are_in_step(result.polite, result.impolite, result.sent)
@@ -201,7 +205,8 @@ fn act_around(
   claim in_step(us, them, sent) and in_step(them, us, sent)
   claim is_at_rest(name, us, outset)
 
-  if action is :want(edited, _) | :set_direction(edited, _) | :remove(edited) and edited == name {
+  if action is :want(edited, _) | :set_direction(edited, _) | :remove(edited) | :end(edited, _)
+      and edited == name {
     return
   }
 
@@ -223,7 +228,13 @@ spec fn is_at_rest(name: Text, us: Session, outset: Call) -> Bool {
     )
     and identical(us.desired.get(name), ours)
     and (if us.our_offer is some(offer) { identical(offer.channels.get(name), ours) } else { true })
+    and us.agreement.round >= agreed.round
     and us.running.get(name) == agreed.terms_for(us.role, name)
+    and not us.endings.has(name)
+    and (if us.our_offer is some(offer) { not offer.endings.has(name) })
+    and if us.agreement.round > agreed.round and us.agreement.offerer != us.role {
+      not us.agreement.answer.endings.has(name)
+    }
 }
 
 // Say both ends are idle, and the host isn't invited to a channel, whoever first proposed it. If
@@ -301,12 +312,12 @@ pub data Story {
   hidden: Int = 0,
   // Whether the guest has listed the name ever since its latest request.
   stands: Bool = false,
-  // Whether the host has removed or declined it since both were last idle with the guest's list
-  // lacking it.
+  // Whether the host has removed or declined it, or lost it to an ending, since both were last idle
+  // with the guest's list lacking it.
   was_removed: Bool = false,
 }
 
-pub data Ending { host: Session, guest: Session, story: Story }
+pub data Finale { host: Session, guest: Session, story: Story }
 
 // Follows one name through any history, to say just when the host is invited to it.
 pub fn follow_requests(
@@ -314,7 +325,7 @@ pub fn follow_requests(
   host_role: Role,
   starts: Starts,
   history: [(Role, Action)],
-) -> Ending {
+) -> Finale {
   claim succeeds
 
   // At no time is a removal undone by an invitation, unless a request has arrived after it.
@@ -328,7 +339,7 @@ pub fn follow_requests(
     result.story.hidden == result.story.latest
   }
 
-  // And only the host's own removal ever leaves it out of a channel that the guest lists.
+  // And only a removal or an ending ever leaves it out of a channel that the guest lists.
   claim if succeeds and is_left_out(name, result.host, result.guest) {
     result.story.was_removed or not result.guest.desired.has(name)
   }
@@ -350,7 +361,7 @@ pub fn follow_requests(
     }
   }
 
-  Ending { host, guest, story }
+  Finale { host, guest, story }
 }
 
 // Whether both ends are idle, and the host neither lists the name nor is invited to it.
@@ -374,12 +385,14 @@ fn act_as_host(
   claim in_step(host, guest, sent) and in_step(guest, host, sent)
   claim is_true_story(story, name, host, guest)
 
-  if action is :remove(removed) and removed == name {
+  if action is :remove(removed) | :end(removed, _) and removed == name {
     story.hidden = story.arrived
     if host.desired.has(name) or host.invited.has(name) { story.was_removed = true }
   }
 
+  was_listed = host.desired.has(name)
   act(edit host, guest, edit sent, action)
+  if was_listed and not host.desired.has(name) { story.was_removed = true }
   story.arrived = max(story.arrived, entry_heard(name, host).request)
 }
 
@@ -400,7 +413,31 @@ fn act_as_guest(
   claim is_true_story(story, name, host, guest)
 
   has_asked = is_request(action, name, guest)
+  spec before = guest
   act(edit guest, host, edit sent, action)
+  prove if action is :receive(_) {
+    identical(entry_answered(name, guest, host), entry_answered(name, before, host))
+  }
+
+  prove if action is :receive(_) {
+    identical(entry_offered(name, guest, host), entry_offered(name, before, host))
+      or identical(entry_offered(name, guest, host), entry_answered(name, before, host))
+  }
+
+  prove if action is :receive(_) {
+    guest.endings.get(name) is none or guest.endings.get(name) == before.endings.get(name)
+  }
+
+  prove if action is :receive(_) {
+    guest.requests.get(name) is none or guest.requests.get(name) == before.requests.get(name)
+  }
+
+  prove if action is :receive(_) and guest.desired.has(name) {
+    before.desired.has(name)
+      and (guest.requests.get(name) == before.requests.get(name)
+        or before.requests.get(name) == entry_heard(name, host).request)
+  }
+
   if has_asked {
     story = Story { ..story, latest: guest.request_count, stands: true }
   }
@@ -409,16 +446,23 @@ fn act_as_guest(
 }
 
 // What one list says of the name.
-data Entry { is_listed: Bool, request: Int }
+data Entry { is_listed: Bool, request: Int, ending: Int }
 
-fn entry(name: Text, channels: Channels, requests: Requests) -> Entry {
-  Entry { is_listed: channels.has(name), request: requests.get(name) else 0 }
+fn entry(name: Text, channels: Channels, requests: Requests, endings: Endings) -> Entry {
+  Entry {
+    is_listed: channels.has(name),
+    request: requests.get(name) else 0,
+    ending: endings.get(name)?.number else 0,
+  }
 }
 
 fn entry_heard(name: Text, us: Session) -> Entry {
-  if us.their_offer is some(offer) { return entry(name, offer.channels, offer.requests) }
+  if us.their_offer is some(offer) {
+    return entry(name, offer.channels, offer.requests, offer.endings)
+  }
+
   said = us.agreement.said_by(us.role.other())
-  entry(name, said.channels, said.requests)
+  entry(name, said.channels, said.requests, said.endings)
 }
 
 // The peer hears an end's lists in this order, though it may skip some: an answer that's on its
@@ -428,12 +472,13 @@ spec fn entry_answered(name: Text, us: Session, them: Session) -> Entry {
     return entry_heard(name, them)
   }
 
-  entry(name, us.agreement.answer.channels, us.agreement.answer.requests)
+  answer = us.agreement.answer
+  entry(name, answer.channels, answer.requests, answer.endings)
 }
 
 spec fn entry_offered(name: Text, us: Session, them: Session) -> Entry {
   offer = us.our_offer else return entry_answered(name, us, them)
-  entry(name, offer.channels, offer.requests)
+  entry(name, offer.channels, offer.requests, offer.endings)
 }
 
 // What every action preserves of a story.
@@ -441,7 +486,7 @@ spec fn is_true_story(story: Story, name: Text, host: Session, guest: Session) -
   heard = entry_heard(name, host)
   answered = entry_answered(name, guest, host)
   offered = entry_offered(name, guest, host)
-  desired = entry(name, guest.desired, guest.requests)
+  desired = entry(name, guest.desired, guest.requests, guest.endings)
   0 <= story.hidden <= story.arrived <= story.latest <= guest.request_count
     and heard.request <= story.arrived
     and can_follow(answered, heard, story.arrived, story)
@@ -458,11 +503,17 @@ spec fn is_true_story(story: Story, name: Text, host: Session, guest: Session) -
         and story.latest > 0
         and if story.arrived < story.latest {
           desired.request == story.latest
-            and if answered.request == story.latest { offered.request == story.latest }
+            and (if offered.request == story.latest { adds_no_ending(desired, offered) })
+            and if answered.request == story.latest {
+              offered.request == story.latest and adds_no_ending(offered, answered)
+            }
         } else {
           heard.is_listed
             and answered.is_listed
             and offered.is_listed
+            and adds_no_ending(answered, heard)
+            and adds_no_ending(offered, answered)
+            and adds_no_ending(desired, offered)
             and (host.desired.has(name) or host.invited.has(name) or story.hidden == story.latest)
         }
     })
@@ -480,6 +531,10 @@ spec fn can_follow(later: Entry, earlier: Entry, newest: Int, story: Story) -> B
     or (later.is_listed
       and later.request <= story.latest
       and (later.request == earlier.request or later.request > newest))
+}
+
+spec fn adds_no_ending(later: Entry, earlier: Entry) -> Bool {
+  later.ending == 0 or later.ending == earlier.ending
 }
 
 // Delivers what may have been lost, and then what's new, which is at most an answer and an offer.
@@ -519,6 +574,12 @@ spec fn runs_in_full(us: Session, name: Text) -> Bool {
   not us.is_idle() or us.terms_to_run(name) == us.terms(name)
 }
 
+spec fn is_done_with_endings(us: Session) -> Bool {
+  not us.is_idle()
+    or (us.endings.is_empty()
+      and (us.agreement.offerer == us.role or us.agreement.answer.endings.is_empty()))
+}
+
 // Whether invitations come from the peer's list as it is now.
 spec fn knows_peers_list(us: Session, them: Session) -> Bool {
   identical(us.last_heard(), them.desired)
@@ -551,6 +612,7 @@ fn act(edit us: Session, them: Session, edit sent: List<Message>, action: Action
     :want(name, channel) => us.want(name, channel)
     :set_direction(name, direction) => us.set_direction(name, direction) catch _ {}
     :remove(name) => us.remove(name)
+    :end(name, reason) => us.end(name, reason)
     :ask_to_offer => us.ask_to_offer()
     :send => if us.next_message() is some(message) { sent.push(message) }
     :resend => sent.append(us.messages_to_resend())
@@ -619,11 +681,17 @@ spec fn is_current_offer(offer: Message, sender: Session) -> Bool {
     and identical(sender.our_offer, some(offer.listing()))
 }
 
-// Unless an offer is due, the last list that we sent is the desired one, and no request is unsent.
+// Unless an offer is due, the last list that we sent is the desired one, and no request or ending
+// is unsent.
 spec fn edits_are_tracked(us: Session) -> Bool {
   us.needs_offer or match us.our_offer {
-    some(offer) => identical(offer.channels, us.desired) and identical(offer.requests, us.requests)
-    none => identical(us.agreement.said_by(us.role).channels, us.desired) and us.requests.is_empty()
+    some(offer) => identical(offer.channels, us.desired)
+      and identical(offer.requests, us.requests)
+      and identical(offer.endings, us.endings)
+    none => identical(us.agreement.said_by(us.role).channels, us.desired)
+      and us.requests.is_empty()
+      and us.endings.is_empty()
+      and (us.agreement.offerer == us.role or us.agreement.answer.endings.is_empty())
   }
 }
 
@@ -678,9 +746,10 @@ spec fn work_left(us: Session, them: Session) -> Int {
   steps_left(us, them) + steps_left(them, us) + impolite_steps
 }
 
-// An offer takes four steps: it's made, received and answered, and the answer is received.
+// An offer takes four steps: it's made, received and answered, and the answer is received. Each
+// desired channel may call for one more offer, if an ending takes it away.
 spec fn steps_left(us: Session, them: Session) -> Int {
-  for_next = if us.needs_offer { 4 } else { 0 }
+  for_next = 4 * us.desired.size + if us.needs_offer { 4 } else { 0 }
   if us.our_offer is none { return for_next }
   if them.agreement.round > us.agreement.round { return for_next + 1 }
   for_next + if them.their_offer is none { 3 } else { 2 }
