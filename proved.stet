@@ -446,13 +446,14 @@ fn act_as_guest(
 }
 
 // What one list says of the name.
-data Entry { is_listed: Bool, request: Int, ending: Int }
+data Entry { is_listed: Bool, request: Int, ending: Int, request_heard: Int }
 
 fn entry(name: Text, channels: Channels, requests: Requests, endings: Endings) -> Entry {
   Entry {
     is_listed: channels.has(name),
     request: requests.get(name) else 0,
     ending: endings.get(name)?.number else 0,
+    request_heard: endings.get(name)?.request_heard else 0,
   }
 }
 
@@ -535,6 +536,165 @@ spec fn can_follow(later: Entry, earlier: Entry, newest: Int, story: Story) -> B
 
 spec fn adds_no_ending(later: Entry, earlier: Entry) -> Bool {
   later.ending == 0 or later.ending == earlier.ending
+}
+
+// What has become of the host's endings of one name. They go by their numbers, and 0 is none.
+pub data Aftermath {
+  latest: Int = 0,   // The host's latest ending.
+  arrived: Int = 0,  // The latest that has ever reached the guest.
+  // Whether the host has ended the name, and the guest hasn't wanted it anew: after that ending
+  // arrived, or by a request that hadn't arrived when it was made.
+  is_barred: Bool = false,
+}
+
+pub data Sequel { host: Session, guest: Session, aftermath: Aftermath }
+
+// Follows one name that the host may end through any history, and then takes the host's reports.
+pub fn follow_endings(
+  name: Text,
+  host_role: Role,
+  starts: Starts,
+  history: [(Role, Action)],
+) -> Sequel {
+  claim succeeds
+
+  // At no time does an ended channel run on a consent from before its ending.
+  claim if succeeds and result.aftermath.is_barred { not result.host.running.has(name) }
+
+  // And it doesn't stay on the guest's list.
+  claim if succeeds and result.aftermath.is_barred and result.host.is_idle() {
+    not result.guest.desired.has(name)
+  }
+
+  var host = starts.session(host_role), guest = starts.session(host_role.other())
+  var sent = List<Message>(), story = Story {}, aftermath = Aftermath {}
+  for (role, action) in history {
+    invariant host.role != guest.role and in_step(host, guest, sent) and in_step(guest, host, sent)
+    invariant is_true_story(story, name, host, guest)
+    invariant endings_are_in_order(aftermath, name, host, guest)
+    invariant bar_holds(aftermath, story, name, host, guest)
+
+    if role == host.role {
+      act_as_ender(name, edit host, guest, edit sent, action, edit story, edit aftermath)
+    } else {
+      act_as_ended(name, edit guest, host, edit sent, action, edit story, edit aftermath)
+    }
+  }
+
+  _ = host.take_changes()
+  Sequel { host, guest, aftermath }
+}
+
+fn act_as_ender(
+  name: Text,
+  edit host: Session,
+  guest: Session,
+  edit sent: List<Message>,
+  action: Action,
+  edit story: Story,
+  edit aftermath: Aftermath,
+) {
+  proved require host.role != guest.role
+    and in_step(host, guest, sent)
+    and in_step(guest, host, sent)
+  proved require is_true_story(story, name, host, guest)
+  proved require endings_are_in_order(aftermath, name, host, guest)
+  proved require bar_holds(aftermath, story, name, host, guest)
+  claim succeeds and host.role == old host.role
+  claim in_step(host, guest, sent) and in_step(guest, host, sent)
+  claim is_true_story(story, name, host, guest)
+  claim endings_are_in_order(aftermath, name, host, guest)
+  claim bar_holds(aftermath, story, name, host, guest)
+
+  act_as_host(name, edit host, guest, edit sent, action, edit story)
+  if action is :end(ended, _) and ended == name {
+    aftermath.latest = host.ending_count
+    aftermath.is_barred = not (story.stands and story.arrived < story.latest)
+  }
+}
+
+fn act_as_ended(
+  name: Text,
+  edit guest: Session,
+  host: Session,
+  edit sent: List<Message>,
+  action: Action,
+  edit story: Story,
+  edit aftermath: Aftermath,
+) {
+  proved require host.role != guest.role
+    and in_step(host, guest, sent)
+    and in_step(guest, host, sent)
+  proved require is_true_story(story, name, host, guest)
+  proved require endings_are_in_order(aftermath, name, host, guest)
+  proved require bar_holds(aftermath, story, name, host, guest)
+  claim succeeds and guest.role == old guest.role
+  claim in_step(host, guest, sent) and in_step(guest, host, sent)
+  claim is_true_story(story, name, host, guest)
+  claim endings_are_in_order(aftermath, name, host, guest)
+  claim bar_holds(aftermath, story, name, host, guest)
+
+  is_wanted = action is :want(wanted, _) and wanted == name
+  if is_request(action, name, guest) or (is_wanted and aftermath.arrived == aftermath.latest) {
+    aftermath.is_barred = false
+  }
+
+  act_as_guest(name, edit guest, host, edit sent, action, edit story)
+  aftermath.arrived = max(aftermath.arrived, entry_heard(name, guest).ending)
+}
+
+// Whether the guest will hear the host's endings in order, and can't miss the latest.
+spec fn endings_are_in_order(
+  aftermath: Aftermath,
+  name: Text,
+  host: Session,
+  guest: Session,
+) -> Bool {
+  Aftermath { latest, arrived, .. } = aftermath
+  heard = entry_heard(name, guest)
+  answered = entry_answered(name, host, guest)
+  offered = entry_offered(name, host, guest)
+  pending = entry(name, host.desired, host.requests, host.endings)
+  0 <= heard.ending <= arrived <= latest <= host.ending_count
+    and answered.ending <= latest
+    and offered.ending <= latest
+    and (adds_no_ending(answered, heard) or answered.ending > arrived)
+    and (adds_no_ending(offered, answered) or offered.ending > max(arrived, answered.ending))
+    and (adds_no_ending(pending, offered)
+      or pending.ending > max(arrived, max(answered.ending, offered.ending)))
+    and (pending.ending == latest or (pending.ending == 0 and arrived == latest))
+    and (if answered.ending == pending.ending { answered.request_heard == pending.request_heard })
+    and if offered.ending == pending.ending { offered.request_heard == pending.request_heard }
+}
+
+// Whether a barred name is bound to leave the guest's list, and is in nothing that the guest has
+// said since it answered the ending.
+spec fn bar_holds(
+  aftermath: Aftermath,
+  story: Story,
+  name: Text,
+  host: Session,
+  guest: Session,
+) -> Bool {
+  is_answered = guest.agreement.round > host.agreement.round
+    and entry_offered(name, host, guest).ending == aftermath.latest
+  (if guest.requests.has(name) { story.stands })
+    and if aftermath.is_barred {
+      aftermath.latest > 0
+        and (if aftermath.arrived == aftermath.latest {
+          not guest.desired.has(name)
+        } else {
+          not guest.requests.has(name)
+            or guest.requests.get(name) == host.endings.get(name)?.request_heard
+        })
+        and (if is_answered or not host.endings.has(name) {
+          not guest.agreement.said_by(guest.role).channels.has(name)
+            and if guest.our_offer is some(offer) { not offer.channels.has(name) }
+        })
+        and if not host.endings.has(name) {
+          not host.agreement.said_by(guest.role).channels.has(name)
+        }
+    }
 }
 
 // Delivers what may have been lost, and then what's new, which is at most an answer and an offer.
