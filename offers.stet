@@ -517,9 +517,6 @@ pub fn Session.receive(edit self, message: Message) -> ignorable Outcome fails R
         and identical(@our_offer, old @our_offer)
         and identical(@agreement, old @agreement)
         and identical(@endings, old @endings)
-        and every name: Text {
-          @requests.get(name) == if @desired.has(name) { (old @requests).get(name) } else { none }
-        }
       :answer => identical(some(@agreement.offer), old @our_offer)
         and identical(@agreement.answer, message.listing())
     }
@@ -557,11 +554,17 @@ pub fn Session.receive(edit self, message: Message) -> ignorable Outcome fails R
         and ((old @dropped).has(name) or (old self).takes_as_listed(name)))
   }
 
-  // An ending is pending until an offer that holds it is answered.
+  // Our requests and endings are kept until an offer that holds them is answered, though a request
+  // goes with its channel.
   claim every name: Text {
-    is_answered = succeeds
-      and result == :accepted
-      and message.kind == :answer
+    is_answered = @agreement.round > old @agreement.round
+      and @agreement.offer.requests.get(name) == (old @requests).get(name)
+    @requests.get(name)
+      == if is_answered or not @desired.has(name) { none } else { (old @requests).get(name) }
+  }
+
+  claim every name: Text {
+    is_answered = @agreement.round > old @agreement.round
       and @agreement.offer.endings.get(name)?.number == (old @endings).get(name)?.number
     @endings.get(name) == if is_answered { none } else { (old @endings).get(name) }
   }

@@ -432,6 +432,10 @@ fn act_as_guest(
     guest.requests.get(name) is none or guest.requests.get(name) == before.requests.get(name)
   }
 
+  prove if guest.agreement.round > before.agreement.round and action is :receive(_) {
+    entry_heard(name, host).request == (guest.agreement.offer.requests.get(name) else 0)
+  }
+
   prove if action is :receive(_) and guest.desired.has(name) {
     before.desired.has(name)
       and (guest.requests.get(name) == before.requests.get(name)
@@ -545,6 +549,11 @@ pub data Aftermath {
   // Whether the host has ended the name, and the guest hasn't wanted it anew: after that ending
   // arrived, or by a request that hadn't arrived when it was made.
   is_barred: Bool = false,
+  // The guest's latest request that had reached the host when it made its latest ending.
+  request_heard: Int = 0,
+  // Whether a message has ever taken the name off the guest's list, though it brought no ending
+  // that was arriving for the first time, or though the guest's request should have spared it.
+  is_wronged: Bool = false,
 }
 
 pub data Sequel { host: Session, guest: Session, aftermath: Aftermath }
@@ -566,6 +575,9 @@ pub fn follow_endings(
     not result.guest.desired.has(name)
   }
 
+  // Each ending acts once, and never undoes a request that the host hadn't heard.
+  claim if succeeds { not result.aftermath.is_wronged }
+
   var host = starts.session(host_role), guest = starts.session(host_role.other())
   var sent = List<Message>(), story = Story {}, aftermath = Aftermath {}
   for (role, action) in history {
@@ -573,6 +585,7 @@ pub fn follow_endings(
     invariant is_true_story(story, name, host, guest)
     invariant endings_are_in_order(aftermath, name, host, guest)
     invariant bar_holds(aftermath, story, name, host, guest)
+    invariant sparing_holds(aftermath, story, name, host, guest)
 
     if role == host.role {
       act_as_ender(name, edit host, guest, edit sent, action, edit story, edit aftermath)
@@ -600,15 +613,18 @@ fn act_as_ender(
   proved require is_true_story(story, name, host, guest)
   proved require endings_are_in_order(aftermath, name, host, guest)
   proved require bar_holds(aftermath, story, name, host, guest)
+  proved require sparing_holds(aftermath, story, name, host, guest)
   claim succeeds and host.role == old host.role
   claim in_step(host, guest, sent) and in_step(guest, host, sent)
   claim is_true_story(story, name, host, guest)
   claim endings_are_in_order(aftermath, name, host, guest)
   claim bar_holds(aftermath, story, name, host, guest)
+  claim sparing_holds(aftermath, story, name, host, guest)
 
   act_as_host(name, edit host, guest, edit sent, action, edit story)
   if action is :end(ended, _) and ended == name {
     aftermath.latest = host.ending_count
+    aftermath.request_heard = story.arrived
     aftermath.is_barred = not (story.stands and story.arrived < story.latest)
   }
 }
@@ -628,19 +644,27 @@ fn act_as_ended(
   proved require is_true_story(story, name, host, guest)
   proved require endings_are_in_order(aftermath, name, host, guest)
   proved require bar_holds(aftermath, story, name, host, guest)
+  proved require sparing_holds(aftermath, story, name, host, guest)
   claim succeeds and guest.role == old guest.role
   claim in_step(host, guest, sent) and in_step(guest, host, sent)
   claim is_true_story(story, name, host, guest)
   claim endings_are_in_order(aftermath, name, host, guest)
   claim bar_holds(aftermath, story, name, host, guest)
+  claim sparing_holds(aftermath, story, name, host, guest)
 
   is_wanted = action is :want(wanted, _) and wanted == name
   if is_request(action, name, guest) or (is_wanted and aftermath.arrived == aftermath.latest) {
     aftermath.is_barred = false
   }
 
+  was_listed = guest.desired.has(name)
+  is_spared = story.stands and story.latest > aftermath.request_heard
   act_as_guest(name, edit guest, host, edit sent, action, edit story)
-  aftermath.arrived = max(aftermath.arrived, entry_heard(name, guest).ending)
+
+  ending = entry_heard(name, guest).ending
+  is_lost = action is :receive(_) and was_listed and not guest.desired.has(name)
+  if is_lost and (is_spared or ending <= aftermath.arrived) { aftermath.is_wronged = true }
+  aftermath.arrived = max(aftermath.arrived, ending)
 }
 
 // Whether the guest will hear the host's endings in order, and can't miss the latest.
@@ -693,6 +717,36 @@ spec fn bar_holds(
         })
         and if not host.endings.has(name) {
           not host.agreement.said_by(guest.role).channels.has(name)
+        }
+    }
+}
+
+// Whether a request that the host hadn't heard stays in the guest's `requests` for as long as an
+// ending from before it is on its way.
+spec fn sparing_holds(
+  aftermath: Aftermath,
+  story: Story,
+  name: Text,
+  host: Session,
+  guest: Session,
+) -> Bool {
+  heard = entry_heard(name, guest)
+  answered = entry_answered(name, host, guest)
+  offered = entry_offered(name, host, guest)
+  pending = entry(name, host.desired, host.requests, host.endings)
+  is_kept = guest.requests.get(name) == story.latest
+  is_answered = host.agreement.round > guest.agreement.round
+    and entry_offered(name, guest, host).request == story.latest
+  not aftermath.is_wronged
+    and 0 <= aftermath.request_heard <= story.arrived
+    and answered.request_heard <= aftermath.request_heard
+    and offered.request_heard <= aftermath.request_heard
+    and pending.request_heard <= aftermath.request_heard
+    and heard.request_heard <= aftermath.request_heard
+    and if story.stands and story.latest > aftermath.request_heard {
+      (is_kept or adds_no_ending(answered, heard))
+        and if is_answered or not is_kept {
+          adds_no_ending(offered, answered) and adds_no_ending(pending, offered)
         }
     }
 }
