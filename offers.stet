@@ -2,7 +2,7 @@
 //
 // Each end keeps a Session, which does no input or output of its own. Edit its desired list, pass
 // the peer's messages to `receive`, and after either one, send whatever `next_message` returns and
-// then do what `take_changes` says.
+// then do what `take_changes` says. `take_notices` says what the peer has ended, and why.
 
 pub module
 

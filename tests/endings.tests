@@ -316,6 +316,24 @@ test "finished screen shares don't pile up" {
   }
 }
 
+test "a restart loses an ending that hasn't arrived, and the name can be ended again" {
+  var (ann, bob) = running(["video"])
+  ann.session.end("video", "bye")
+  ann = Person { session: Session.new(ann.session.role, ann.session.start + 1) }
+  ann.session.ask_to_offer()
+  expect bob.session.receive(ann.say()) fails :peer_restarted
+  expect bob.list() == ["video"]
+
+  bob = Person { session: Session.new(bob.session.role, bob.session.start + 1) }
+  bob.session.want("video", vp8)
+  settle(edit ann, edit bob)
+  expect ann.invitations() == ["video"] and ann.told() == [] and bob.notices() == []
+
+  ann.session.end("video", "bye")
+  settle(edit ann, edit bob)
+  expect bob.list() == [] and bob.notices() == [("video", "bye")]
+}
+
 // Work that grew with the square of the list would run past the test's time limit.
 test "a very long list is ended, twice over" {
   names = List.filled_by(50_000, i => "video {i}")
