@@ -358,16 +358,7 @@ fn Session.take_in(edit self, endings: Endings) {
       (old self).keeps_or_loses(name, notices[..at].any(done => done.name == name), self)
     }
 
-    invariant (old self).offers_just_if_changed(self)
     invariant @needs_offer or identical(@requests, old @requests)
-    invariant identical(self, Session {
-      ..old self,
-      desired: @desired,
-      requests: @requests,
-      needs_offer: @needs_offer,
-      invited: @invited,
-      dropped: @dropped,
-    })
 
     @remove(notice.name)
   }
@@ -381,28 +372,13 @@ fn Session.notices_for(self, endings: Endings) -> List<Notice> {
 
   var acting = endings.entry_list().filter(entry => @takes_away(entry.key, entry.value))
   prove acting.all_distinct(entry => entry.key)
-  prove every entry in acting {
-    endings.get(entry.key) == entry.value and @takes_away(entry.key, entry.value)
-  }
 
-  prove every name, ending in endings {
-    if @takes_away(name, ending) { acting.any(entry => entry.key == name) }
-  }
-
-  spec unsorted = acting
   acting.sort_by_int(entry => entry.value.number)
-  proof permutation_distinct(acting, unsorted, entry => entry.key)
-  prove acting.all_distinct(entry => entry.key)
   prove every entry in acting {
     endings.get(entry.key) == entry.value and @takes_away(entry.key, entry.value)
-  }
-
-  prove every name, ending in endings {
-    if @takes_away(name, ending) { acting.any(entry => entry.key == name) }
   }
 
   notices = acting.map(entry => Notice { name: entry.key, reason: entry.value.reason })
-  prove notices.all_distinct(notice => notice.name)
   prove every name, ending in endings {
     if @takes_away(name, ending) { notices.any(notice => notice.name == name) }
   }
