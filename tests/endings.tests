@@ -1,56 +1,10 @@
 // Ending a name, to hang up, to cancel a request or to decline one.
 import json
-import offers { Change, Channel, Message, Notice, Session, Terms }
+import offers { Channel, Notice, Session, Terms }
+import ./people { Person, settle }
 
 const vp8 = Channel { direction: :both_ways, formats: ["vp8"] }
 const on = Terms { sends: "vp8", receives: "vp8" }
-
-// One end, with all that it has sent, and what it has been told since the test last looked.
-type Person { session: Session, sent: List<Message> = [], reports: List<Change> = [] }
-
-fn Person.report(edit self) { @reports.append(@session.take_changes()) }
-
-fn Person.told(edit self) -> List<Change> {
-  @report()
-  replace(edit @reports, [])
-}
-
-fn Person.notices(edit self) -> List<(Text, Text)> {
-  @session.take_notices().map(notice => (notice.name, notice.reason))
-}
-
-fn Person.invitations(self) -> List<Text> { @session.invitations().keys() }
-
-fn Person.list(self) -> List<Text> { @session.desired.keys() }
-
-// The next message, as the peer would read it.
-fn Person.say(edit self) -> Message {
-  message = @session.next_message() else panic("nothing to send")
-  @sent.push(message)
-  json.decode<Message>(json.encode(message))
-}
-
-// Has each end take in what the other has yet to hear, until both are idle. They speak at once, so
-// any offers cross, and they take their reports after every message.
-fn settle(edit ann: Person, edit bob: Person) {
-  for _ in 0..8 {
-    while ann.session.next_message() is some(message) { ann.sent.push(message) }
-    while bob.session.next_message() is some(message) { bob.sent.push(message) }
-    ann.hear(bob.sent.last_items(2))
-    bob.hear(ann.sent.last_items(2))
-    if ann.session.is_idle() and bob.session.is_idle() { return }
-  }
-
-  panic("they didn't settle")
-}
-
-fn Person.hear(edit self, messages: [Message]) {
-  @report()
-  for message in messages {
-    @session.receive(json.decode<Message>(json.encode(message)))
-    @report()
-  }
-}
 
 // Ann and Bob, who run these channels. A test that calls this runs twice, the second time with the
 // roles swapped.
