@@ -87,6 +87,8 @@ pub type Session {
   internal readonly invited: Set<Text> = Set(),
   // The desired names that we've heard the peer drop since the user last wanted them.
   internal readonly dropped: Set<Text> = Set(),
+  // While we're on hold, the desired list as it was when the hold began.
+  internal readonly before_hold: Channels? = none,
   // The channels that the application has been told to run.
   pub readonly running: Map<Text, Terms> = Map(),
   // The notices that the application has yet to take.
@@ -271,6 +273,31 @@ fn Session.add_ending(edit self, name: Str, reason: Str) {
   @endings[name] = Ending { number: @ending_count, reason, request_heard }
   @discounted.add(name)
   @needs_offer = true
+}
+
+// Puts this end on hold, which pauses every desired channel. It does nothing if we're on hold
+// already. Edits work as usual meanwhile, and the peer sees only an edit.
+pub fn Session.hold(edit self) {
+  if @is_on_hold() { return }
+  before = copy @desired
+  for name, channel in before { @put(name, Channel { ..channel, direction: :paused }) }
+  @before_hold = before
+}
+
+// Ends the hold, if there is one, and puts back the channels that we listed when it began, as they
+// were then. It leaves any others alone, and never invites the peer.
+pub fn Session.resume(edit self) {
+  before = @before_hold.take() else return
+  for name, channel in before {
+    if @desired.has(name) { @put(name, channel) }
+  }
+}
+
+// Whether this end is on hold. The peer's hold looks like any other pause.
+pub fn Session.is_on_hold(self) -> Bool {
+  claim never panics
+
+  @before_hold is not none
 }
 
 // Asks to make an offer though nothing has changed. It's pending like any edit.

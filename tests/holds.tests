@@ -1,0 +1,176 @@
+// Putting a call on hold, and resuming it.
+import offers { Channel, Session, Terms }
+import ./people { Person, settle }
+
+const voice = Channel { direction: :both_ways, formats: ["opus", "pcmu"] }
+const music = Channel { direction: :send_only, formats: ["pcmu"] }
+const share = Channel { direction: :send_only, formats: ["vp8"] }
+const watch = Channel { direction: :receive_only, formats: ["vp8"] }
+const video = Channel { direction: :both_ways, formats: ["vp8"] }
+
+const silent = Terms { sends: none, receives: none }
+const talking = Terms { sends: "opus", receives: "opus" }
+const sharing = Terms { sends: "vp8", receives: none }
+const watching = Terms { sends: none, receives: "vp8" }
+
+// Ann and Bob, who list nothing. A test that calls this runs twice, the second time with the roles
+// swapped.
+fn strangers() -> (Person, Person) {
+  var ann = Person { session: Session.new(:polite, 100) }
+  var bob = Person { session: Session.new(:impolite, 7) }
+  if each(false, true) { swap(edit ann, edit bob) }
+  (ann, bob)
+}
+
+// They talk, and Ann shares her screen.
+fn in_a_call() -> (Person, Person) {
+  var (ann, bob) = strangers()
+  ann.session.want("voice", voice)
+  ann.session.want("screen", share)
+  bob.session.want("voice", voice)
+  bob.session.want("screen", watch)
+  settle(edit ann, edit bob)
+  expect ann.told() == [:start("voice", talking), :start("screen", sharing)]
+  expect bob.told() == [:start("voice", talking), :start("screen", watching)]
+  (ann, bob)
+}
+
+test "a hold is reported at once, and what resumes waits for the agreement" {
+  var (ann, bob) = in_a_call()
+  bobs_list = copy bob.session.desired
+  expect not ann.session.is_on_hold()
+  ann.session.hold()
+  expect ann.session.is_on_hold() and ann.session.has_pending_changes()
+  expect ann.told() == [:change("voice", silent), :change("screen", silent)]
+
+  settle(edit ann, edit bob)
+  expect ann.told() == [] and bob.told() == [:change("voice", silent), :change("screen", silent)]
+  expect bob.session.desired == bobs_list and not bob.session.is_on_hold()
+
+  ann.session.resume()
+  expect not ann.session.is_on_hold() and ann.session.has_pending_changes() and ann.told() == []
+  settle(edit ann, edit bob)
+  expect ann.told() == [:change("voice", talking), :change("screen", sharing)]
+  expect bob.told() == [:change("voice", talking), :change("screen", watching)]
+}
+
+test "a muted microphone stays muted, and a second hold or resumption does nothing" {
+  var (ann, bob) = in_a_call()
+  ann.session.set_direction("voice", :receive_only)
+  ann.session.set_direction("screen", :paused)
+  settle(edit ann, edit bob)
+  for _ in 0..2 {
+    ann.session.hold()
+    settle(edit ann, edit bob)
+  }
+
+  ann.session.resume()
+  settle(edit ann, edit bob)
+  expect not ann.session.is_on_hold()
+  expect ann.session.desired["voice"] == Channel { ..voice, direction: :receive_only }
+  expect ann.session.desired["screen"] == Channel { ..share, direction: :paused }
+
+  ann.session.resume()
+  expect ann.session.next_message() is none
+}
+
+test "music can play during a hold, and resuming puts the direction and formats back" {
+  var (ann, bob) = in_a_call()
+  ann.session.hold()
+  ann.session.want("voice", music)
+  settle(edit ann, edit bob)
+  expect ann.session.running["voice"] == Terms { sends: "pcmu", receives: none }
+
+  before = copy ann.session
+  ann.session.hold()
+  expect ann.session == before
+
+  ann.session.resume()
+  settle(edit ann, edit bob)
+  expect ann.session.desired["voice"] == voice and ann.session.running["voice"] == talking
+}
+
+test "a channel that's new during a hold isn't paused, and resuming leaves it alone" {
+  var (ann, bob) = strangers()
+  ann.session.hold()
+  expect ann.session.is_on_hold() and ann.session.next_message() is none
+
+  texting = Terms { sends: "text", receives: "text" }
+  ann.session.want("chat", Channel { direction: :both_ways, formats: ["text"] })
+  settle(edit ann, edit bob)
+  bob.session.want("chat", bob.session.invitations()["chat"])
+  settle(edit ann, edit bob)
+  expect ann.told() == [:start("chat", texting)] and bob.told() == [:start("chat", texting)]
+
+  ann.session.resume()
+  expect ann.session.next_message() is none and ann.told() == []
+}
+
+test "when both ends hold, nothing runs until both have resumed" {
+  var (ann, bob) = in_a_call()
+  ann.session.hold()
+  bob.session.hold()
+  settle(edit ann, edit bob)
+  expect ann.told() == [:change("voice", silent), :change("screen", silent)]
+  expect bob.told() == [:change("voice", silent), :change("screen", silent)]
+
+  is_ann_first = each(true, false)
+  if is_ann_first { ann.session.resume() } else { bob.session.resume() }
+  settle(edit ann, edit bob)
+  expect ann.told() == [] and bob.told() == []
+
+  if is_ann_first { bob.session.resume() } else { ann.session.resume() }
+  settle(edit ann, edit bob)
+  expect ann.told() == [:change("voice", talking), :change("screen", sharing)]
+  expect bob.told() == [:change("voice", talking), :change("screen", watching)]
+}
+
+test "a hold doesn't invite the peer back, or use up the chance to ask again" {
+  var (ann, bob) = in_a_call()
+  bob.session.remove("screen")
+  settle(edit ann, edit bob)
+  ann.session.hold()
+  settle(edit ann, edit bob)
+  expect bob.invitations() == []
+
+  ann.session.resume()
+  settle(edit ann, edit bob)
+  expect bob.invitations() == []
+
+  ann.session.want("screen", share)
+  settle(edit ann, edit bob)
+  expect bob.invitations() == ["screen"]
+}
+
+test "a hold doesn't cancel a request" {
+  var (ann, bob) = in_a_call()
+  ann.session.want("video", video)
+  ann.session.hold()
+  settle(edit ann, edit bob)
+  expect bob.session.invitations()["video"] == Channel { ..video, direction: :paused }
+
+  ann.session.resume()
+  settle(edit ann, edit bob)
+  expect bob.session.invitations()["video"] == video
+}
+
+test "a hold or a resumption that leaves the list as it was makes no offer" {
+  var (ann, bob) = in_a_call()
+  for name in ann.list() { ann.session.set_direction(name, :paused) }
+  settle(edit ann, edit bob)
+  ann.session.hold()
+  expect ann.session.is_on_hold() and ann.session.is_idle()
+  ann.session.resume()
+  expect not ann.session.is_on_hold() and ann.session.is_idle()
+}
+
+test "a second hold keeps nothing from the first" {
+  var (ann, _) = in_a_call()
+  ann.session.hold()
+  ann.session.resume()
+  ann.session.want("voice", music)
+  ann.session.remove("screen")
+  ann.session.hold()
+  ann.session.resume()
+  expect ann.list() == ["voice"] and ann.session.desired["voice"] == music
+}
