@@ -89,6 +89,8 @@ pub type Session {
   internal readonly dropped: Set<Text> = Set(),
   // While we're on hold, the desired list as it was when the hold began.
   internal readonly before_hold: Channels? = none,
+  // The names in that list that the peer has ended, and that the user hasn't wanted since.
+  internal readonly ended_on_hold: Set<Text> = Set(),
   // The channels that the application has been told to run.
   pub readonly running: Map<Text, Terms> = Map(),
   // The notices that the application has yet to take.
@@ -174,6 +176,7 @@ pub fn Session.want(edit self, name: Str, channel: Channel) {
 
   is_request = @dropped.has(name) or not (@desired.has(name) or @counts_as_listed(name))
   @put(name, channel)
+  @ended_on_hold.swap_remove(name)
   if is_request { @add_request(name) }
 }
 
@@ -286,10 +289,13 @@ pub fn Session.hold(edit self) {
 
 // Ends the hold, if there is one, and puts back the channels that we listed when it began, as they
 // were then. It leaves any others alone, and never invites the peer.
+//
+// A channel that the peer has ended meanwhile stays off the list, unless we've wanted it since.
 pub fn Session.resume(edit self) {
   before = @before_hold.take() else return
+  ended = replace(edit @ended_on_hold, Set())
   for name, channel in before {
-    if @desired.has(name) { @put(name, channel) }
+    if not ended.has(name) { @put(name, channel) }
   }
 }
 
@@ -379,6 +385,7 @@ fn Session.take_in(edit self, endings: Endings) {
     notices: @notices,
   })
 
+  @ended_on_hold.add_all(@held_and_ended_by(endings))
   notices = @notices_for(endings)
   for at, notice in notices {
     invariant every name: Text {
@@ -391,6 +398,17 @@ fn Session.take_in(edit self, endings: Endings) {
   }
 
   @notices.append(notices)
+}
+
+// It doesn't matter whether we still list the name, since resuming would list it again.
+fn Session.held_and_ended_by(self, endings: Endings) -> Set<Text> {
+  var ended = Set<Text>()
+  before = @before_hold else return ended
+  for name, ending in endings {
+    if before.has(name) and @acts_on(name, ending) { ended.add(name) }
+  }
+
+  ended
 }
 
 fn Session.notices_for(self, endings: Endings) -> List<Notice> {
@@ -415,12 +433,17 @@ fn Session.notices_for(self, endings: Endings) -> List<Notice> {
 
 // Whether an ending from the peer takes away a listed channel or an invitation.
 fn Session.takes_away(self, name: Str, ending: Ending) -> Bool {
+  @acts_on(name, ending) and (@invited.has(name) or @desired.has(name))
+}
+
+// Whether an ending from the peer is arriving for the first time, and doesn't spare the name.
+fn Session.acts_on(self, name: Str, ending: Ending) -> Bool {
   // Every message holds an ending until it's answered, so one that has arrived was in the last.
   if @peer_endings().get(name)?.number == ending.number { return false }
 
   // If our request hadn't arrived, any answer to it holds this ending. So it's still in `requests`.
   is_spared = @requests.get(name) is some(request) and ending.request_heard != request
-  @invited.has(name) or (@desired.has(name) and not is_spared)
+  not is_spared
 }
 
 // The names that we're invited to once this message has replaced the peer's list.

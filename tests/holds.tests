@@ -174,3 +174,124 @@ test "a second hold keeps nothing from the first" {
   ann.session.resume()
   expect ann.list() == ["voice"] and ann.session.desired["voice"] == music
 }
+
+test "resuming puts back a channel that we removed during the hold" {
+  var (ann, bob) = in_a_call()
+  ann.session.hold()
+  ann.session.remove("voice")
+  settle(edit ann, edit bob)
+  expect ann.told() == [:stop("voice"), :change("screen", silent)]
+
+  ann.session.resume()
+  expect ann.session.desired["voice"] == voice and ann.told() == []
+  settle(edit ann, edit bob)
+  expect ann.told() == [:change("screen", sharing), :start("voice", talking)]
+}
+
+test "putting a channel back ends our invitation to it" {
+  var (ann, bob) = in_a_call()
+  ann.session.hold()
+  ann.session.remove("voice")
+  settle(edit ann, edit bob)
+  bob.session.want("voice", voice)
+  settle(edit ann, edit bob)
+  expect ann.invitations() == ["voice"]
+
+  ann.session.resume()
+  expect ann.invitations() == [] and ann.session.desired["voice"] == voice
+}
+
+test "putting a channel back doesn't bring back an invitation that the peer declined" {
+  var (ann, bob) = strangers()
+  ann.session.want("video", video)
+  settle(edit ann, edit bob)
+  bob.session.remove("video")
+  ann.session.hold()
+  ann.session.remove("video")
+  if each(false, true) { settle(edit ann, edit bob) }
+  ann.session.resume()
+  settle(edit ann, edit bob)
+  expect ann.list() == ["video"] and bob.invitations() == []
+}
+
+test "a channel that we ended during the hold is listed again, but it stays ended" {
+  var (ann, bob) = in_a_call()
+  ann.session.hold()
+  ann.session.end("voice", "bye")
+  if each(false, true) { settle(edit ann, edit bob) }
+  ann.session.resume()
+  settle(edit ann, edit bob)
+  expect ann.session.desired["voice"] == voice and ann.session.running.keys() == ["screen"]
+  expect bob.list() == ["screen"] and bob.invitations() == []
+  expect bob.notices() == [("voice", "bye")]
+}
+
+test "resuming doesn't put back a channel that the peer ended during the hold" {
+  var (ann, bob) = in_a_call()
+  ann.session.hold()
+  settle(edit ann, edit bob)
+  _ = bob.told()
+  bob.session.end("voice", "bye")
+  if each(false, true) { settle(edit ann, edit bob) }  // Or else the ending crosses the resumption.
+  ann.session.resume()
+  settle(edit ann, edit bob)
+  expect ann.list() == ["screen"] and ann.notices() == [("voice", "bye")]
+
+  // So he can't turn her microphone on without asking.
+  bob.session.want("voice", voice)
+  settle(edit ann, edit bob)
+  expect ann.invitations() == ["voice"]
+  expect bob.told() == [:stop("voice"), :change("screen", watching)]
+}
+
+test "nor does it if we had already removed or ended that channel, or are invited to it again" {
+  var (ann, bob) = in_a_call()
+  ann.session.hold()
+  if each(false, true) { ann.session.remove("voice") } else { ann.session.end("voice", "bye") }
+  settle(edit ann, edit bob)
+  bob.session.end("voice", "bye")
+  is_invited = each(false, true)
+  if is_invited { bob.session.want("voice", voice) }
+  settle(edit ann, edit bob)
+  ann.session.resume()
+  settle(edit ann, edit bob)
+  expect ann.list() == ["screen"] and ann.notices() == []
+  expect ann.session.invitations().has("voice") == is_invited
+}
+
+test "it does if we've wanted the channel since that ending" {
+  var (ann, bob) = in_a_call()
+  ann.session.hold()
+  bob.session.end("voice", "bye")
+  settle(edit ann, edit bob)
+  ann.session.want("voice", music)
+  ann.hear(bob.sent)
+  ann.session.resume()
+  expect ann.session.desired["voice"] == voice
+}
+
+test "and it does if the ending spared the channel" {
+  var (ann, bob) = strangers()
+  ann.session.want("video", video)
+  ann.session.hold()
+  bob.session.end("video", "busy")
+  settle(edit ann, edit bob)
+  ann.session.resume()
+  settle(edit ann, edit bob)
+  expect bob.session.invitations()["video"] == video and ann.notices() == []
+}
+
+// Work that grew with the square of the list would run past the test's time limit.
+test "a very long list is held, half ended and resumed" {
+  names = List.filled_by(50_000, i => "video {i}")
+  var ann = Session.new(:polite, 100), bob = Session.new(:impolite, 7)
+  for name in names { ann.want(name, video) }
+  ann.hold()
+  expect ann.desired.all((_, channel) => channel.direction == :paused)
+
+  bob.receive(ann.next_message() else panic("no offer"))
+  for name in names[..25_000] { bob.end(name, "bye") }
+  ann.receive(bob.next_message() else panic("no answer"))
+  ann.resume()
+  expect ann.desired == Map.of(names[25_000..], name => (name, video))
+}
