@@ -87,6 +87,9 @@ pub type Session {
   internal readonly invited: Set<Text> = Set(),
   // The desired names that we've heard the peer drop since the user last wanted them.
   internal readonly dropped: Set<Text> = Set(),
+  // The desired names that resuming put back on the list, and that we haven't requested since.
+  // They count as new to it, so that resuming doesn't use up the chance to ask for them.
+  internal readonly relisted: Set<Text> = Set(),
   // While we're on hold, the desired list as it was when the hold began.
   internal readonly before_hold: Channels? = none,
   // The names in that list that the peer has ended, and that the user hasn't wanted since.
@@ -152,6 +155,7 @@ pub fn Session.new(role: Role, start: Int) -> Session {
 // If the peer doesn't list the name, and it's new to our list or this is the first `want` of it
 // since the peer dropped it, that's a request. It invites the peer, whatever it declined before.
 // The peer counts as not listing a name whose ending is pending, until a request for it arrives.
+// A name that `resume` put back on our list is still new to it.
 pub fn Session.want(edit self, name: Str, channel: Channel) {
   claim never panics except [Session.add_request]
   claim @desired.get(name) == channel
@@ -174,7 +178,8 @@ pub fn Session.want(edit self, name: Str, channel: Channel) {
     @needs_offer and @request_count == old @request_count and identical(@requests, old @requests)
   }
 
-  is_request = @dropped.has(name) or not (@desired.has(name) or @counts_as_listed(name))
+  is_new = not @desired.has(name) or @relisted.has(name)
+  is_request = @dropped.has(name) or (is_new and not @counts_as_listed(name))
   @put(name, channel)
   @ended_on_hold.swap_remove(name)
   if is_request { @add_request(name) }
@@ -194,6 +199,7 @@ fn Session.add_request(edit self, name: Str) {
     @request_count.checked_add(1) else panic("a session makes fewer than 2^63 requests")
   @requests[name] = @request_count
   @dropped.swap_remove(name)
+  @relisted.swap_remove(name)
   @needs_offer = true
 }
 
@@ -236,6 +242,7 @@ pub fn Session.remove(edit self, name: Str) {
   @requests.swap_remove(name)
   @invited.swap_remove(name)
   @dropped.swap_remove(name)
+  @relisted.swap_remove(name)
 }
 
 // Does all that `remove` does, and tells the peer to take the name off its list too, and why. Use
@@ -295,7 +302,9 @@ pub fn Session.resume(edit self) {
   before = @before_hold.take() else return
   ended = replace(edit @ended_on_hold, Set())
   for name, channel in before {
-    if not ended.has(name) { @put(name, channel) }
+    if ended.has(name) { continue }
+    if not @desired.has(name) { @relisted.add(name) }
+    @put(name, channel)
   }
 }
 
@@ -952,7 +961,8 @@ spec fn Session.agreed_and_not_given_up(self, name: Text) -> Terms? {
 
 // Whether a `want` of this name would be a request.
 internal spec fn Session.would_request(self, name: Text) -> Bool {
-  not @takes_as_listed(name) and (not @desired.has(name) or @dropped.has(name))
+  not @takes_as_listed(name)
+    and (not @desired.has(name) or @relisted.has(name) or @dropped.has(name))
 }
 
 // Whether the peer listed the name when last heard, and no ending of ours makes it count as gone.

@@ -295,3 +295,67 @@ test "a very long list is held, half ended and resumed" {
   ann.resume()
   expect ann.desired == Map.of(names[25_000..], name => (name, video))
 }
+
+test "putting a channel back doesn't use up the chance to ask again" {
+  var (ann, bob) = in_a_call()
+  ann.session.hold()
+  match each(0..3) {
+    0 => {
+      bob.session.remove("screen")
+      settle(edit ann, edit bob)
+      ann.session.remove("screen")
+    }
+    1 => {
+      ann.session.remove("screen")
+      bob.session.remove("screen")
+    }
+    else => ann.session.end("screen", "bye")
+  }
+
+  if each(false, true) { settle(edit ann, edit bob) }
+  ann.session.resume()
+  settle(edit ann, edit bob)
+  expect bob.invitations() == []
+
+  ann.session.want("screen", share)
+  settle(edit ann, edit bob)
+  expect bob.invitations() == ["screen"]
+
+  // There's only the one chance.
+  bob.session.remove("screen")
+  ann.session.want("screen", video)
+  settle(edit ann, edit bob)
+  expect bob.invitations() == []
+}
+
+test "wanting a channel that was put back is a request while our ending of it is pending" {
+  var (ann, bob) = in_a_call()
+  ann.session.hold()
+  ann.session.end("screen", "again")
+  ann.session.resume()
+  ann.session.want("screen", share)
+  settle(edit ann, edit bob)
+  expect bob.invitations() == ["screen"]
+}
+
+test "but it's no request while the peer lists the name" {
+  var (ann, bob) = in_a_call()
+  ann.session.hold()
+  ann.session.remove("screen")
+  ann.session.resume()
+  settle(edit ann, edit bob)
+  ann.session.want("screen", share)
+  expect ann.session.is_idle()
+}
+
+test "a hold gives no second chance to ask for a channel that stayed on the list" {
+  var (ann, bob) = strangers()
+  ann.session.want("video", video)
+  settle(edit ann, edit bob)
+  bob.session.remove("video")
+  ann.session.hold()
+  ann.session.resume()
+  ann.session.want("video", video)
+  settle(edit ann, edit bob)
+  expect bob.invitations() == []
+}
