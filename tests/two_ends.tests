@@ -15,6 +15,8 @@ type Action =
   | set_direction(Name, Direction)
   | remove(Name)
   | end(Name)
+  | hold
+  | resume
   | ask_to_offer
   | send
   | resend
@@ -25,9 +27,14 @@ type Action =
   | restart
   | restart_empty
 
-// A message, and what only the model knows of it: the requests that stood when it was made, and the
-// endings that were pending.
-type Letter { message: Message, requests: Map<Text, Int>, endings: List<Ending> }
+// A message, and what only the model knows of it: the requests that stood when it was made, the
+// endings that were pending, and the names that a resumption had listed without asking.
+type Letter {
+  message: Message,
+  requests: Map<Text, Int>,
+  endings: List<Ending>,
+  unasked: Set<Text>,
+}
 
 // An ending, with all the peer's requests that had arrived when it was made. No two have one
 // reason.
@@ -66,7 +73,18 @@ type End {
   notices: List<Notice> = [],
   // The names that the peer has ended and we haven't wanted anew, each with its start and reason.
   barred: Map<Text, (Int, Text)> = Map(),
-  // Only a removed name may be hidden, and only until both ends are idle without it.
+  // Our wishes when the hold began, and the names that the peer has ended and we haven't wanted
+  // since.
+  before_hold: Channels? = none,
+  taken_away: Set<Text> = Set(),
+  // Whether a hold has begun, and we haven't resumed since, or made any edit but a removal.
+  must_be_silent: Bool = false,
+  // The names that a resumption has listed again since we last wanted them, and those that it
+  // listed when the peer didn't, and that we haven't requested or removed since.
+  put_back: Set<Text> = Set(),
+  unasked: Set<Text> = Set(),
+  // Only a name that we removed or that's unasked may be hidden, and only until both ends are idle
+  // without it.
   may_hide: Set<Text> = Set(),
   // What an application that follows the reports would be running.
   devices: Map<Text, Terms> = Map(),
@@ -140,12 +158,12 @@ fn End.act(edit self, edit peer: End, action: Action) {
     :set_direction(name, direction) => if edit @wishes.get(name.name) is some(wish) {
       @session.set_direction(name.name, direction)
       wish.direction = direction
+      @must_be_silent = false
     }
-    :remove(name) => {
-      @session.remove(name.name)
-      @note_removal(name.name)
-    }
+    :remove(name) => @remove(name.name)
     :end(name) => @end(name.name, edit peer)
+    :hold => @hold()
+    :resume => @resume()
     :ask_to_offer => {
       @session.ask_to_offer()
       expect @session.has_pending_changes()
@@ -153,7 +171,7 @@ fn End.act(edit self, edit peer: End, action: Action) {
     :send => if @session.next_message() is some(message) {
       @note_sent(message)
       carried = json.decode<Message>(json.encode(message))
-      peer.inbox.push(Letter { message: carried, requests: @requests, endings: @endings })
+      peer.inbox.push(@letter(carried))
     }
     :resend => for message in @session.messages_to_resend() {
       expect message.meant_for == @paired_with
@@ -169,38 +187,68 @@ fn End.act(edit self, edit peer: End, action: Action) {
       _ = @inbox.remove(at)
       @has_lost_a_message = true
     }
-    :restart => @restart(@wishes)
-    :restart_empty => @restart(Map())
+    :restart => @restart(@wishes, @held_list())
+    :restart_empty => @restart(Map(), none)
   }
 
   expect @session.desired == @wishes
+  expect @session.is_on_hold() == (@before_hold is not none)
   expect @session.agreed() == expected_agreement(@our_half, @their_half)
   expect @session.mismatches().sorted() == expected_mismatches(@our_half, @their_half)
   @expect_invitations()
 }
 
 // Begins again as README.md says to. All that the old start had taken in is lost.
-fn End.restart(edit self, take wishes: Channels) {
+fn End.restart(edit self, take wishes: Channels, take held: Channels?) {
   session = Session.new(@session.role, @session.start + 1)
   self = End { session, inbox: @inbox, has_lost_a_message: true, consents: @consents }
+  if held is some(channels) {
+    for name, channel in channels { @want(name, channel) }
+    @hold()
+    for name, _ in channels { @remove(name) }
+  }
+
   for name, channel in wishes { @want(name, channel) }
   @session.ask_to_offer()
 }
 
+// Finds what resuming would put back, also as README.md says to.
+fn End.held_list(self) -> Channels? {
+  before = try @before_hold
+  var scratch = copy @session
+  for name, _ in @session.desired { scratch.remove(name) }
+  scratch.resume()
+  expect scratch.desired == before.filter((name, _) => not @taken_away.has(name))
+  scratch.desired
+}
+
 fn End.want(edit self, name: Text, channel: Channel) {
-  is_request = not @counts_as_listed(name) and (not @wishes.has(name) or @drops.has(name))
+  is_request = not @counts_as_listed(name)
+    and (not @wishes.has(name) or @drops.has(name) or @put_back.has(name))
   is_pending = is_request or @wishes.get(name) != channel or @session.has_pending_changes()
   @session.want(name, channel)
   expect @session.has_pending_changes() == is_pending
 
   @wishes[name] = channel
   @want_count += 1
-  if is_request { @requests[name] = @want_count }
+  if is_request {
+    @requests[name] = @want_count
+    @unasked.swap_remove(name)
+  }
+
+  @must_be_silent = false
   @drops.swap_remove(name)
+  @put_back.swap_remove(name)
+  @taken_away.swap_remove(name)
   @may_hide.swap_remove(name)
   if @barred.get(name) is some((_, reason)) and (is_request or @reasons_heard.has(reason)) {
     @barred.swap_remove(name)
   }
+}
+
+fn End.remove(edit self, name: Text) {
+  @session.remove(name)
+  @note_removal(name)
 }
 
 fn End.end(edit self, name: Text, edit peer: End) {
@@ -216,10 +264,39 @@ fn End.end(edit self, name: Text, edit peer: End) {
   if not is_on_its_way { peer.barred[name] = (@session.start, reason) }
 }
 
+fn End.hold(edit self) {
+  (before, was_pending) = (copy @wishes, @session.has_pending_changes())
+  @session.hold()
+  if @before_hold is none {
+    @before_hold = before
+    @must_be_silent = true
+    for name, _ in before { @wishes[name].direction = :paused }
+  }
+
+  expect @session.has_pending_changes() == (was_pending or @wishes != before)
+}
+
+fn End.resume(edit self) {
+  (before, was_pending) = (copy @wishes, @session.has_pending_changes())
+  @session.resume()
+  @must_be_silent = false
+  for name, channel in @before_hold.take() else Map() {
+    if @taken_away.has(name) { continue }
+    @wishes[name] = channel
+    if before.has(name) { continue }
+
+    @put_back.add(name)
+    if not @counts_as_listed(name) { @unasked.add(name) }
+  }
+
+  expect @session.has_pending_changes() == (was_pending or @wishes != before)
+}
+
 fn End.note_removal(edit self, name: Text) {
   was_wished = @wishes.swap_remove(name) is not none
   if was_wished or @heard.has(name) { @may_hide.add(name) }
   @requests.swap_remove(name)
+  @unasked.swap_remove(name)
   @asked_for.swap_remove(name)
   for request in @arrived {
     if request.0 == name { @hidden.add(request) }
@@ -230,10 +307,14 @@ fn End.position(self, pick: u8) -> Int? {
   if @inbox.is_empty() { none } else { Int(pick) % @inbox.size }
 }
 
+fn End.letter(self, message: Message) -> Letter {
+  Letter { message, requests: @requests, endings: @endings, unasked: @unasked }
+}
+
 fn End.note_sent(edit self, message: Message) {
   expect message.start == @session.start and message.meant_for == @paired_with
   expect Set.of(message.endings.keys()) == Set.of(@endings.map(ending => ending.name))
-  @sent.push(Letter { message, requests: @requests, endings: @endings })
+  @sent.push(@letter(message))
   match message.kind {
     :offer => {
       @offered = message.channels
@@ -266,7 +347,7 @@ fn End.receive(edit self, letter: Letter) {
   outcome = @session.receive(message) catch refusal {
     expect @expected_refusal(message) == refusal and @session == before
     if refusal == :peer_restarted {
-      @restart(@wishes)
+      @restart(@wishes, @held_list())
       @receive(letter)
     }
 
@@ -311,6 +392,7 @@ fn End.hear_endings(edit self, endings: [Ending]) {
     }
 
     @note_removal(name)
+    @taken_away.add(name)
   }
 }
 
@@ -328,6 +410,7 @@ fn End.hear(edit self, letter: Letter) {
     @ended.swap_remove(name)
   }
 
+  @may_hide.add_all(letter.unasked)
   @heard = letter.message.channels
 }
 
@@ -346,6 +429,7 @@ fn End.follow_reports(edit self, peer: End) {
   expect @devices == expected
   for name, terms in @devices {
     expect @wishes.has(name) and not peer.is_barred(name, self)
+    if @must_be_silent { expect terms == Terms { sends: none, receives: none } }
     if terms.receives is not none { expect receives(@wishes[name]) }
     if terms.sends is some(format) {
       start = @paired_with else panic("an end that isn't paired sends")
@@ -461,6 +545,23 @@ test "and they do when they keep ending names and wanting them again" (seed: u32
       0 if has_restarts => (role, Action.restart)
       1..=4 => (role, Action.end(name))
       5..=10 => (role, Action.want(name, :both_ways, [:new]))
+      else => (role, random_action(edit rng))
+    }
+  }))
+}
+
+test "and they do when they keep holding and resuming, with edits and endings between" (seed: u32) {
+  var rng = random.new(seed)
+  has_restarts = rng.below(4) == 0
+  play(List.filled_by(200, _ => {
+    role = Role.all[rng.below(2)]
+    name = Name.all[rng.below(2)]
+    match rng.below(60) {
+      0 if has_restarts => (role, Action.restart)
+      1..=2 => (role, Action.end(name))
+      3..=6 => (role, Action.want(name, :both_ways, [:new]))
+      7..=11 => (role, Action.hold)
+      12..=14 => (role, Action.resume)
       else => (role, random_action(edit rng))
     }
   }))
