@@ -51,7 +51,7 @@
 - Holding while I'm on hold does nothing, and nor does resuming while I'm not. Each end holds by itself, and a new session isn't on hold.
 - An ending that arrives during my hold, and doesn't spare the name, keeps resuming from putting it back. That's so even if I had already removed or ended it, and there's then no notice. If I want it again after that, resuming puts it back like any other.
 - Resuming never changes whether my next `want` of a name is a request. So a name that it puts back on my list still counts as new to the list, until I request it. Putting it back ends any invitation to it, and doesn't withdraw my ending of it.
-- An end that isn't paired yet doesn't notice a restart. So if only the peer's old start took in an impolite end's first offer, that end overrules the new start's offer, and both wait until it resends.
+- An end that isn't paired yet doesn't notice a restart. So if only the peer's old start took in an impolite end's first offer, that end overrules the new start's offer, and both wait until it resends. If the old start's answer reaches it first, it pairs with that start, and it's the new start that has to resend.
 - A resent message is meant for the start that its sender is paired with now, even if it was for any the first time.
 - A start number can be any Int, including a negative one. A restart that reuses its number isn't noticed, and one with a smaller number is refused as `old_session`.
 - Names and formats are compared exactly, byte for byte. A channel with no formats is never agreed.

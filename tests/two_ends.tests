@@ -90,6 +90,7 @@ type End {
   devices: Map<Text, Terms> = Map(),
   inbox: List<Letter> = [],
   has_lost_a_message: Bool = false,
+  overruled_starts: Set<Int> = Set(),
   sent: List<Letter> = [],
   // Each name and format that a start of this end has said it would receive, while it wished to.
   consents: Set<(Int, Text, Text)> = Set(),
@@ -355,8 +356,15 @@ fn End.receive(edit self, letter: Letter) {
   }
 
   expect @expected_refusal(message) is none
+  if outcome == :overruled { @overruled_starts.add(message.start) }
   if outcome is :stale | :overruled { return }
-  if @paired_with is none { @paired_with = message.start }
+  if @paired_with is none {
+    @paired_with = message.start
+
+    // An offer that we overruled is lost if we then pair with an earlier start than its sender.
+    if @overruled_starts.any(start => start > message.start) { @has_lost_a_message = true }
+  }
+
   if outcome == :rolled_back {
     expect @session.role == :polite and @session.has_pending_changes()
     expect @session.agreed() == before.agreed()
@@ -507,6 +515,19 @@ fn play(steps: [(Role, Action)]) {
 }
 
 test "two ends settle on what their lists allow" (steps: List<(Role, Action)>) { play(steps) }
+
+test "a new start has to resend an offer that was overruled before its old start's answer arrived" {
+  play([
+    (:impolite, :end(:audio)),
+    (:impolite, :send),
+    (:polite, :deliver(0)),
+    (:polite, :send),
+    (:polite, :restart),
+    (:polite, :send),
+    (:impolite, :deliver(1)),
+    (:impolite, :deliver_a_copy(0)),
+  ])
+}
 
 // Generated lists are short, so these runs are what reach the later rounds.
 test "and they do after a long, busy session" (seed: u32) {
