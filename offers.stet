@@ -123,9 +123,11 @@ pub type Session {
   // Only a message from the peer invites us, so no edit brings back a hidden name.
   claim every pub method except [receive] { (old @invited).has_all(@invited) }
   // Short of a message, only the user ends an invitation, or uses up the chance to ask again.
-  claim every pub method except [receive, want, remove, end] {
-    identical(@invited, old @invited) and identical(@dropped, old @dropped)
+  claim every pub method except [receive, want, remove, end, resume] {
+    identical(@invited, old @invited) and identical(@relisted, old @relisted)
   }
+  claim every pub method except [receive, want, remove, end] { identical(@dropped, old @dropped) }
+  claim every name in @relisted { @desired.has(name) }
   // Only `want` makes a request, and no number is used twice.
   claim every pub method except [want] {
     @request_count == old @request_count
@@ -141,11 +143,19 @@ pub type Session {
   claim @ending_count >= 0
   claim every _, ending in @endings { ending.number <= @ending_count }
   claim every name in @discounted { @endings.has(name) and not @invited.has(name) }
+  // No edit or message begins or ends a hold, or alters how it found the channels.
+  claim every pub method except [hold, resume] { identical(@before_hold, old @before_hold) }
+  // Only a message keeps a channel from being put back, and only a `want` undoes that.
+  claim every pub method except [receive, want, resume] {
+    identical(@ended_on_hold, old @ended_on_hold)
+  }
+  claim every name in @ended_on_hold { @is_held(name) and not @desired.has(name) }
 
 // The start number must be larger each time that this end starts again, as a clock reading is. It
 // has nothing to do with the peer's.
 pub fn Session.new(role: Role, start: Int) -> Session {
   claim never panics
+  claim not result.is_on_hold()
 
   Session { role, start }
 }
@@ -168,6 +178,12 @@ pub fn Session.want(edit self, name: Str, channel: Channel) {
 
   claim every other: Text {
     @dropped.has(other) == (other != name and (old @dropped).has(other))
+      and @ended_on_hold.has(other) == (other != name and (old @ended_on_hold).has(other))
+  }
+
+  claim every other: Text {
+    is_requested = other == name and (old self).would_request(name)
+    @relisted.has(other) == ((old @relisted).has(other) and not is_requested)
   }
 
   claim if (old self).would_request(name) {
@@ -180,12 +196,14 @@ pub fn Session.want(edit self, name: Str, channel: Channel) {
 
   is_new = not @desired.has(name) or @relisted.has(name)
   is_request = @dropped.has(name) or (is_new and not @counts_as_listed(name))
-  @put(name, channel)
   @ended_on_hold.swap_remove(name)
+  @put(name, channel)
   if is_request { @add_request(name) }
 }
 
 fn Session.put(edit self, name: Str, channel: Channel) {
+  proved require not @ended_on_hold.has(name)
+
   if @desired.get(name) == channel { return }
   @desired[name] = channel
   @invited.swap_remove(name)
@@ -232,6 +250,7 @@ pub fn Session.remove(edit self, name: Str) {
   claim every other: Text {
     @invited.has(other) == (other != name and (old @invited).has(other))
       and @dropped.has(other) == (other != name and (old @dropped).has(other))
+      and @relisted.has(other) == (other != name and (old @relisted).has(other))
       and @requests.has(other) == (other != name and (old @requests).has(other))
   }
 
@@ -250,13 +269,14 @@ pub fn Session.remove(edit self, name: Str) {
 pub fn Session.end(edit self, name: Str, reason: Str) {
   claim never panics except [Session.add_ending]
   claim not @desired.has(name) and not @requests.has(name)
-  claim not @invited.has(name) and not @dropped.has(name)
+  claim not @invited.has(name) and not @dropped.has(name) and not @relisted.has(name)
   claim every other: Text {
     other == name
       or (@desired.get(other) == (old @desired).get(other)
         and @requests.get(other) == (old @requests).get(other)
         and @invited.has(other) == (old @invited).has(other)
         and @dropped.has(other) == (old @dropped).has(other)
+        and @relisted.has(other) == (old @relisted).has(other)
         and @endings.get(other) == (old @endings).get(other))
   }
 
@@ -288,9 +308,37 @@ fn Session.add_ending(edit self, name: Str, reason: Str) {
 // Puts this end on hold, which pauses every desired channel. It does nothing if we're on hold
 // already. Edits work as usual meanwhile, and the peer sees only an edit.
 pub fn Session.hold(edit self) {
+  claim never panics
+  claim (old self).asks_for_the_same(self)
+  claim (old self).offers_just_if_edited(self)
+  claim if (old self).is_on_hold() {
+    identical(self, old self)
+  } else {
+    identical(@before_hold, some(old @desired)) and every name: Text {
+      match (old @desired).get(name) {
+        some(channel) => @desired.get(name) == Channel { ..channel, direction: :paused }
+        none => not @desired.has(name)
+      }
+    }
+  }
+
   if @is_on_hold() { return }
   before = copy @desired
-  for name, channel in before { @put(name, Channel { ..channel, direction: :paused }) }
+  for name, channel in before {
+    invariant every other: Text {
+      @desired.get(other)
+        == if before.get(other) is some(earlier) and not _rest.has(other) {
+          Channel { ..earlier, direction: :paused }
+        } else {
+          before.get(other)
+        }
+    }
+
+    invariant (old self).offers_just_if_edited(self)
+
+    @put(name, Channel { direction: :paused, formats: copy channel.formats })
+  }
+
   @before_hold = before
 }
 
@@ -299,12 +347,35 @@ pub fn Session.hold(edit self) {
 //
 // A channel that the peer has ended meanwhile stays off the list, unless we've wanted it since.
 pub fn Session.resume(edit self) {
+  claim never panics
+  claim (old self).asks_for_the_same(self)
+  claim (old self).offers_just_if_edited(self)
+  claim not @is_on_hold()
+  claim if not (old self).is_on_hold() { identical(self, old self) }
+  claim every name: Text {
+    @desired.get(name) == ((old self).channel_to_put_back(name) else (old @desired).get(name))
+  }
+
+  claim every name: Text {
+    @invited.has(name) == ((old @invited).has(name) and not @desired.has(name))
+  }
+
   before = @before_hold.take() else return
   ended = replace(edit @ended_on_hold, Set())
   for name, channel in before {
+    invariant every other: Text {
+      is_done = before.has(other) and not _rest.has(other) and not ended.has(other)
+      @desired.get(other) == (if is_done { before.get(other) } else { (old @desired).get(other) })
+        and @relisted.has(other)
+          == ((old @relisted).has(other) or (is_done and not (old @desired).has(other)))
+    }
+
+    invariant (old self).offers_just_if_edited(self)
+
     if ended.has(name) { continue }
-    if not @desired.has(name) { @relisted.add(name) }
+    was_listed = @desired.has(name)
     @put(name, channel)
+    if not was_listed { @relisted.add(name) }
   }
 }
 
@@ -382,6 +453,7 @@ fn Session.take_in(edit self, endings: Endings) {
     (old self).keeps_or_loses(name, (old self).is_ended_by(name, endings), self)
   }
 
+  claim (old self).gives_up_held_channels_for(endings, self)
   claim (old self).offers_just_if_changed(self)
   claim @needs_offer or identical(@requests, old @requests)
   claim identical(self, Session {
@@ -391,10 +463,12 @@ fn Session.take_in(edit self, endings: Endings) {
     needs_offer: @needs_offer,
     invited: @invited,
     dropped: @dropped,
+    relisted: @relisted,
+    ended_on_hold: @ended_on_hold,
     notices: @notices,
   })
 
-  @ended_on_hold.add_all(@held_and_ended_by(endings))
+  ended_on_hold = @held_and_ended_by(endings)
   notices = @notices_for(endings)
   for at, notice in notices {
     invariant every name: Text {
@@ -407,10 +481,15 @@ fn Session.take_in(edit self, endings: Endings) {
   }
 
   @notices.append(notices)
+  @ended_on_hold.add_all(ended_on_hold)
 }
 
 // It doesn't matter whether we still list the name, since resuming would list it again.
 fn Session.held_and_ended_by(self, endings: Endings) -> Set<Text> {
+  claim every name: Text {
+    result.has(name) == (@is_held(name) and @is_ended_by(name, endings))
+  }
+
   var ended = Set<Text>()
   before = @before_hold else return ended
   for name, ending in endings {
@@ -522,6 +601,9 @@ pub fn Session.receive(edit self, message: Message) -> ignorable Outcome fails R
   // Each one that takes something away leaves one notice, and no other does.
   claim (old self).gains_notices_for(@endings_heard(), @notices)
 
+  // And resuming won't undo one, whether or not we still listed the name.
+  claim (old self).gives_up_held_channels_for(@endings_heard(), self)
+
   // No message from or for another start changes the session, or passes without a word.
   claim if (old self).is_between_other_starts(message) { fails and identical(self, old self) }
 
@@ -587,6 +669,10 @@ pub fn Session.receive(edit self, message: Message) -> ignorable Outcome fails R
       == (@desired.has(name)
         and not @last_heard().has(name)
         and ((old @dropped).has(name) or (old self).takes_as_listed(name)))
+  }
+
+  claim every name: Text {
+    @relisted.has(name) == ((old @relisted).has(name) and @desired.has(name))
   }
 
   // Our requests and endings are kept until an offer that holds them is answered, though a request
@@ -1009,6 +1095,41 @@ spec fn Session.keeps_or_loses(self, name: Text, is_lost: Bool, after: Session) 
     and after.requests.get(name) == (if is_lost { none } else { @requests.get(name) })
     and after.invited.has(name) == (@invited.has(name) and not is_lost)
     and after.dropped.has(name) == (@dropped.has(name) and not is_lost)
+    and after.relisted.has(name) == (@relisted.has(name) and not is_lost)
+}
+
+// Whether we're on hold, and listed the name when the hold began.
+spec fn Session.is_held(self, name: Text) -> Bool {
+  @before_hold is some(before) and before.has(name)
+}
+
+// What resuming would list under this name, or none if it would leave the name alone.
+internal spec fn Session.channel_to_put_back(self, name: Text) -> Channel? {
+  if @ended_on_hold.has(name) { return none }
+  (try @before_hold).get(name)
+}
+
+// Whether the held names that these end, and no others, are added to those that won't be put back.
+spec fn Session.gives_up_held_channels_for(self, endings: Endings, after: Session) -> Bool {
+  every name: Text {
+    after.ended_on_hold.has(name)
+      == (@ended_on_hold.has(name) or (@is_held(name) and @is_ended_by(name, endings)))
+  }
+}
+
+// Whether no request is made or canceled, and a `want` of any name is a request just if it was.
+spec fn Session.asks_for_the_same(self, after: Session) -> Bool {
+  identical(after.requests, @requests)
+    and every name: Text { after.would_request(name) == @would_request(name) }
+}
+
+// Whether an offer is due afterward just if it was already, or some desired channel differs.
+spec fn Session.offers_just_if_edited(self, after: Session) -> Bool {
+  if every name: Text { after.desired.get(name) == @desired.get(name) } {
+    after.needs_offer == @needs_offer and identical(after.desired, @desired)
+  } else {
+    after.needs_offer
+  }
 }
 
 // Whether an offer is due afterward just if it was already, or the desired list has changed.

@@ -291,7 +291,7 @@ fn is_request(action: Action, name: Text, us: Session) -> Bool {
   :want(wanted, _) = action else return false
   wanted == name
     and (us.discounted.has(name) or not entry_heard(name, us).is_listed)
-    and (us.dropped.has(name) or not us.desired.has(name))
+    and (us.dropped.has(name) or us.relisted.has(name) or not us.desired.has(name))
 }
 
 // Whether nothing that the host has yet to hear from the guest holds a request for the name.
@@ -621,7 +621,27 @@ fn act_as_ender(
   claim bar_holds(aftermath, story, name, host, guest)
   claim sparing_holds(aftermath, story, name, host, guest)
 
+  spec before = host
   act_as_host(name, edit host, guest, edit sent, action, edit story)
+  prove if action is :receive(_) {
+    identical(entry_answered(name, host, guest), entry_answered(name, before, guest))
+  }
+
+  prove if action is :receive(_) and host.agreement.round > before.agreement.round {
+    identical(entry_heard(name, guest), entry_offered(name, before, guest))
+  }
+
+  prove if action is :receive(_) {
+    identical(entry_offered(name, host, guest), entry_offered(name, before, guest))
+      or identical(entry_offered(name, host, guest), entry_answered(name, before, guest))
+  }
+
+  prove if action is :receive(_) {
+    host.endings.get(name) == before.endings.get(name)
+      or (host.endings.get(name) is none
+        and before.endings.get(name)?.number == entry_heard(name, guest).ending)
+  }
+
   if action is :end(ended, _) and ended == name {
     aftermath.latest = host.ending_count
     aftermath.request_heard = story.arrived
