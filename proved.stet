@@ -11,6 +11,8 @@ pub type Action =
   | set_direction(Text, Direction)
   | remove(Text)
   | end(Text, Text)
+  | hold
+  | resume
   | ask_to_offer
   | send
   | resend
@@ -205,12 +207,20 @@ fn act_around(
   claim in_step(us, them, sent) and in_step(them, us, sent)
   claim is_at_rest(name, us, outset)
 
-  if action is :want(edited, _) | :set_direction(edited, _) | :remove(edited) | :end(edited, _)
-      and edited == name {
-    return
-  }
+  if not is_edit(action, name, us) { act(edit us, them, edit sent, action) }
+}
 
-  act(edit us, them, edit sent, action)
+// A hold or a resumption only counts as editing the channels that it changes.
+fn is_edit(action: Action, name: Text, us: Session) -> Bool {
+  match action {
+    :want(edited, _) | :set_direction(edited, _) | :remove(edited) | :end(edited, _) =>
+      edited == name
+    :hold => not us.is_on_hold() and us.desired.get(name) is some(now) and now.direction != :paused
+    :resume => us.before_hold?.get(name) is some(held)
+      and not us.ended_on_hold.has(name)
+      and us.desired.get(name) != held
+    else => false
+  }
 }
 
 // Whether every list that we hold says of this channel what it did at the outset, and it still
@@ -240,6 +250,7 @@ spec fn is_at_rest(name: Text, us: Session, outset: Call) -> Bool {
 // Say both ends are idle, and the host isn't invited to a channel, whoever first proposed it. If
 // the guest then makes no request for it, the host is never invited to it. Accepting an invitation
 // is no request, so two ends that accept every one can't undo a removal, however messages cross.
+// Nor is a hold or a resumption, whatever it puts back.
 pub fn is_never_invited_back(
   name: Text,
   host_role: Role,
@@ -315,6 +326,9 @@ pub data Story {
   // Whether the host has removed or declined it, or lost it to an ending, since both were last idle
   // with the guest's list lacking it.
   was_removed: Bool = false,
+  // Whether the guest's resumption listed it again while the host counted as not listing it, and
+  // the guest has neither requested it nor lost it since.
+  is_unasked: Bool = false,
 }
 
 pub data Finale { host: Session, guest: Session, story: Story }
@@ -339,9 +353,10 @@ pub fn follow_requests(
     result.story.hidden == result.story.latest
   }
 
-  // And only a removal or an ending ever leaves it out of a channel that the guest lists.
+  // And only a removal or an ending ever leaves it out of a channel that the guest lists, or a
+  // resumption that put the channel back where it would have taken a request to invite the host.
   claim if succeeds and is_left_out(name, result.host, result.guest) {
-    result.story.was_removed or not result.guest.desired.has(name)
+    result.story.was_removed or result.story.is_unasked or not result.guest.desired.has(name)
   }
 
   var host = starts.session(host_role), guest = starts.session(host_role.other())
@@ -413,6 +428,8 @@ fn act_as_guest(
   claim is_true_story(story, name, host, guest)
 
   has_asked = is_request(action, name, guest)
+  is_unknown = not guest.desired.has(name)
+    and (guest.discounted.has(name) or not entry_heard(name, guest).is_listed)
   spec before = guest
   act(edit guest, host, edit sent, action)
   prove if action is :receive(_) {
@@ -443,10 +460,11 @@ fn act_as_guest(
   }
 
   if has_asked {
-    story = Story { ..story, latest: guest.request_count, stands: true }
+    story = Story { ..story, latest: guest.request_count, stands: true, is_unasked: false }
   }
 
-  if not guest.desired.has(name) { story.stands = false }
+  if action is :resume and is_unknown { story.is_unasked = true }
+  if not guest.desired.has(name) { story = Story { ..story, stands: false, is_unasked: false } }
 }
 
 // What one list says of the name.
@@ -526,7 +544,9 @@ spec fn is_true_story(story: Story, name: Text, host: Session, guest: Session) -
       not entry_heard(name, guest).is_listed
         and not entry_answered(name, host, guest).is_listed
         and not entry_offered(name, host, guest).is_listed
-        and if desired.is_listed { story.stands and story.hidden < story.latest }
+        and if desired.is_listed {
+          story.is_unasked or (story.stands and story.hidden < story.latest)
+        }
     }
 }
 
@@ -711,8 +731,8 @@ spec fn endings_are_in_order(
     and if offered.ending == pending.ending { offered.request_heard == pending.request_heard }
 }
 
-// Whether a barred name is bound to leave the guest's list, and is in nothing that the guest has
-// said since it answered the ending.
+// Whether a barred name is bound to leave the guest's list, where no resumption will put it back,
+// and is in nothing that the guest has said since it answered the ending.
 spec fn bar_holds(
   aftermath: Aftermath,
   story: Story,
@@ -726,7 +746,7 @@ spec fn bar_holds(
     and if aftermath.is_barred {
       aftermath.latest > 0
         and (if aftermath.arrived == aftermath.latest {
-          not guest.desired.has(name)
+          not guest.desired.has(name) and guest.channel_to_put_back(name) is none
         } else {
           not guest.requests.has(name)
             or guest.requests.get(name) == host.endings.get(name)?.request_heard
@@ -847,6 +867,8 @@ fn act(edit us: Session, them: Session, edit sent: List<Message>, action: Action
     :set_direction(name, direction) => us.set_direction(name, direction) catch _ {}
     :remove(name) => us.remove(name)
     :end(name, reason) => us.end(name, reason)
+    :hold => us.hold()
+    :resume => us.resume()
     :ask_to_offer => us.ask_to_offer()
     :send => if us.next_message() is some(message) { sent.push(message) }
     :resend => sent.append(us.messages_to_resend())
