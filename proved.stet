@@ -791,6 +791,77 @@ spec fn sparing_holds(
     }
 }
 
+// From when a hold begins, our reports send and receive nothing until we resume, want a channel or
+// set its direction. That holds after any `later` steps, and so after each.
+pub fn is_silent_on_hold(
+  our_role: Role,
+  starts: Starts,
+  earlier: [(Role, Action)],
+  later: [(Role, Action)],
+) -> Bool {
+  claim succeeds and result
+
+  Call { polite, impolite, sent: so_far } = play(starts, earlier)
+  var (us, them) = if our_role == :polite { (polite, impolite) } else { (impolite, polite) }
+  var sent = copy so_far
+  if us.is_on_hold() { return true }
+
+  us.hold()
+  for (role, action) in later {
+    invariant us.role != them.role and in_step(us, them, sent) and in_step(them, us, sent)
+    invariant us.is_on_hold() and every _, channel in us.desired { channel.direction == :paused }
+
+    if role != our_role {
+      act(edit them, us, edit sent, action)
+    } else if action is not :resume | :want(_, _) | :set_direction(_, _) {
+      act(edit us, them, edit sent, action)
+    }
+  }
+
+  _ = us.take_changes()
+  us.running.all((_, terms) => terms.sends is none and terms.receives is none)
+}
+
+// Whatever either end does `during` a hold, a channel that we listed when it began is just as it
+// was once we resume, so a muted microphone never comes back live. It can only be missing if the
+// peer's ending of it has arrived meanwhile. Any other channel is left alone.
+pub fn comes_back_as_it_was(
+  name: Text,
+  our_role: Role,
+  starts: Starts,
+  earlier: [(Role, Action)],
+  during: [(Role, Action)],
+) -> Bool {
+  claim succeeds and result
+
+  Call { polite, impolite, sent: so_far } = play(starts, earlier)
+  var (us, them) = if our_role == :polite { (polite, impolite) } else { (impolite, polite) }
+  var sent = copy so_far, was_ended = false
+  if us.is_on_hold() { return true }
+
+  before = copy us.desired
+  us.hold()
+  for (role, action) in during {
+    invariant us.role != them.role and in_step(us, them, sent) and in_step(them, us, sent)
+    invariant identical(us.before_hold, some(before))
+    invariant was_ended or not us.ended_on_hold.has(name)
+
+    if role != our_role {
+      act(edit them, us, edit sent, action)
+    } else if action is not :resume {
+      heard = entry_heard(name, us).ending
+      act(edit us, them, edit sent, action)
+      ending = entry_heard(name, us).ending
+      if ending != 0 and ending != heard { was_ended = true }
+    }
+  }
+
+  meanwhile = copy us.desired
+  us.resume()
+  if not before.has(name) { return us.desired.get(name) == meanwhile.get(name) }
+  us.desired.get(name) == before.get(name) or (was_ended and not us.desired.has(name))
+}
+
 // Delivers what may have been lost, and then what's new, which is at most an answer and an offer.
 fn speak(edit us: Session, edit them: Session) {
   proved require are_a_pair(us, them)
