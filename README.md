@@ -37,6 +37,7 @@ In a real program each end has one Session. After every edit and every `receive`
 | `set_direction(name, direction)` | Pauses, resumes or turns a desired channel. |
 | `remove(name)` | Takes a channel off your list, or hides an invitation. The peer's list stays as it is. |
 | `end(name, reason)` | Does all that `remove` does, and takes the name off the peer's list too (see Ending a channel). |
+| `hold()`, `resume()`, `is_on_hold()` | Pause every channel on your list, put them back as they were, and say whether you're on hold (see Holding a call). |
 | `ask_to_offer()` | Makes an offer though nothing has changed, so that the peer notices a restart. It's pending like any edit. |
 | `receive(message)` | Takes in a message from the peer, and says what became of it. It fails with `:same_role` if both ends have the same role, with `:peer_restarted` or `:old_session` (see Restarts), and with `:out_of_step` if the message is from a round that can't have begun. |
 | `next_message()` | Returns the next offer or answer to send. A Message works with `json.encode` and `json.decode`. |
@@ -52,7 +53,7 @@ A channel is agreed when both ends list its name and share a format. Each end re
 
 A channel that the peer removes stays on your list. If you're done with it, `remove` it too.
 
-A `want` of a name that the peer, as last heard, doesn't list is a **request** if the name isn't on your list, or if it's your first `want` of it since you heard the peer drop it. A request is offered even if the channel is just as it was, and later edits to the channel don't cancel it. It invites the peer, whatever the peer removed or declined before. No other `want` is a request, and `set_direction` never is, so to ask again while it's still on your list, `remove` the channel and `want` it. Removing or declining hides the requests that have arrived, and no later ones.
+A `want` of a name that the peer, as last heard, doesn't list is a **request** if the name isn't on your list, or if it's your first `want` of it since you heard the peer drop it. A name that `resume` listed again still counts as not on your list, until you request it. A request is offered even if the channel is just as it was, and later edits to the channel don't cancel it. It invites the peer, whatever the peer removed or declined before. No other `want` is a request, and `set_direction`, `hold` and `resume` never are, so to ask again while it's still on your list, `remove` the channel and `want` it. Removing or declining hides the requests that have arrived, and no later ones.
 
 Messages may be late, repeated or out of order. There are no timers, so if one may have been lost, have both ends resend, even one that's idle.
 
@@ -104,6 +105,52 @@ When an ending arrives, the name is removed as if you had removed it, even if yo
 
 Both ends need this release for that. An earlier one takes an ending for a removal and keeps the name on its list, so the channel starts again if you want it again.
 
+## Holding a call
+`hold` pauses every channel on your list. `resume` puts each of those back with the direction and formats that it had, so a muted microphone stays muted.
+
+```stet
+import me/offers { Channel, Session }
+
+fn settle(edit ann: Session, edit bob: Session) {
+  while not (ann.is_idle() and bob.is_idle()) {
+    while ann.next_message() is some(message) { bob.receive(message) }
+    while bob.next_message() is some(message) { ann.receive(message) }
+  }
+
+  for change in ann.take_changes() {
+    if change is :change(name, terms) {
+      Console.print("{name} sends {terms.sends else "nothing"}")
+    }
+  }
+}
+
+fn main() {
+  voice = Channel { direction: :both_ways, formats: ["opus", "pcmu"] }
+  var ann = Session.new(:polite, 100), bob = Session.new(:impolite, 7)
+  ann.want("voice", voice)
+  bob.want("voice", voice)
+  settle(edit ann, edit bob)
+
+  // Ann puts Bob on hold. This prints "voice sends nothing".
+  ann.hold()
+  settle(edit ann, edit bob)
+
+  // She plays him music. This prints "voice sends pcmu".
+  ann.want("voice", Channel { direction: :send_only, formats: ["pcmu"] })
+  settle(edit ann, edit bob)
+
+  // She comes back. This prints "voice sends opus".
+  ann.resume()
+  settle(edit ann, edit bob)
+}
+```
+
+Both calls are edits like any other, so a hold is reported at once, and what resumes waits for the agreement. The peer sees only edits, and holds and resumes by itself. Neither call makes a request, cancels one or uses up your chance to ask again. Holding while you're on hold does nothing, and nor does resuming while you aren't.
+
+Edits work as usual during a hold. A channel that you didn't list when it began isn't paused, and `resume` leaves it alone. One that you did list is put back even if you've removed or ended it, so to be rid of it, `remove` it after you resume. If the peer no longer lists it, nothing starts and the peer isn't invited, until one of you wants it.
+
+**A channel that the peer ends during your hold isn't put back,** unless you've wanted it since. Otherwise resuming would undo a hang-up.
+
 ## Restarts
 A Session can't be saved, so if either end restarts, both need a new one. Make each with a **start number** that's larger than any that this end has used, as a clock reading is. The two ends' numbers are unrelated.
 
@@ -112,12 +159,27 @@ An end is **paired** with the start of the peer whose message it first accepts o
 ```stet
 import me/offers { Channels, Message, Role, Session }
 
-// Call this when your program starts, too.
-fn begin(role: Role, start: Int, desired: Channels) -> Session {
+// Call this when your program starts, too. Pass `held` to carry a hold over.
+fn begin(role: Role, start: Int, desired: Channels, held: Channels? = none) -> Session {
   var session = Session.new(role, start)
+  if held is some(channels) {
+    for name, channel in channels { session.want(name, channel) }
+    session.hold()
+    for name, _ in channels { session.remove(name) }
+  }
+
   for name, channel in desired { session.want(name, channel) }
   session.ask_to_offer()  // The peer then hears of this start, even if the list is empty.
   session
+}
+
+// The channels that `resume` would put back, or none if the session isn't on hold.
+fn held_list(session: Session) -> Channels? {
+  if not session.is_on_hold() { return none }
+  var scratch = copy session
+  for name, _ in session.desired { scratch.remove(name) }
+  scratch.resume()
+  scratch.desired
 }
 
 fn hear(edit session: Session, message: Message) {
@@ -126,7 +188,7 @@ fn hear(edit session: Session, message: Message) {
       :peer_restarted => {
         for name, _ in session.running { Console.print("{name} stops") }
         start = max(Clock.now().micros(), session.start + 1)
-        session = begin(session.role, start, session.desired)
+        session = begin(session.role, start, session.desired, held_list(session))
 
         // If the message was meant for the start that just ended, our own offer takes its place.
         _ = session.receive(message) catch :old_session { return }
@@ -140,23 +202,27 @@ fn hear(edit session: Session, message: Message) {
 }
 ```
 
+**A new session isn't on hold.** If you only list the old session's channels again, they stay paused and `resume` does nothing. To carry a hold over, do as `begin` does before you send anything or take any changes: list the channels as they were before the hold, `hold`, and then make the list what it is now. If your own program may restart during a hold, save `held_list` along with `desired`.
+
 **A restart is noticed only when a message from the new start arrives.** Until then, the other end runs its channels as before. A restart also loses what the old start had taken in, so have both ends resend when they reconnect. Otherwise an impolite end that isn't paired yet can wait for ever for the answer to its first offer.
 
 **A restart loses the endings that haven't arrived,** and any notices that you haven't taken. The peer may then still list a name that you ended, and its new session invites you to it. End it again.
 
 ## What's proved
-These hold for two ends that use this package, as long as neither is paired with some other start. They hold after any edits, however the messages are delayed, repeated, reordered or lost, and whatever arrives from or for other starts (proved.stet):
+These hold for two ends that use this package, as long as neither is paired with some other start. They hold after any edits, holds and resumptions, however the messages are delayed, repeated, reordered or lost, and whatever arrives from or for other starts (proved.stet):
 - Whenever both are idle, their agreed channels mirror each other exactly.
 - No change is lost: whenever both are idle, the agreement is just what the two current desired lists allow.
 - An end's terms let it send only if, in the latest round that it completed, the peer said it would receive that format.
-- Once both are idle, a channel that neither edits or ends keeps running as agreed, through any later offers and rollbacks.
+- Once both are idle, a channel that neither edits or ends keeps running as agreed, through any later offers and rollbacks. A hold or a resumption edits just the channels that it changes.
 - Whenever both are idle, you're invited to every channel that the peer has requested and listed ever since, unless you list it, or removed or declined it after that request arrived.
-- Whenever both are idle, you're invited to just the channels that only the peer lists, less some that you removed or declined, or that an ending took off your list, since both were last idle without it on the peer's list.
+- Whenever both are idle, you're invited to just the channels that only the peer lists, less some that you removed or declined, or that an ending took off your list, since both were last idle without it on the peer's list, and some that the peer's `resume` listed again while you counted as not listing them.
 - After you remove or decline a channel, you aren't invited to it until a request arrives that never had before. So accepting every invitation doesn't undo your removal.
-- Once both are idle and you aren't invited to a channel, you never are, unless the peer requests it. Accepting an invitation is no request.
+- Once both are idle and you aren't invited to a channel, you never are, unless the peer requests it. Accepting an invitation is no request, and nor is holding or resuming.
 - Once you end a channel, your reports don't run it until the peer has wanted it anew: after your ending arrived, or by a request that hadn't arrived when you ended it.
 - Once you're idle, the peer doesn't list a name that you ended, unless it has wanted it anew in one of those ways.
 - A message takes a name off your list only if it brings an ending of it that never arrived before, and never if you've listed it ever since a request that hadn't arrived when the peer ended it.
+- From when a hold begins until you next `want` a channel, set its direction or resume, your reports send and receive nothing.
+- Once you resume, each channel that you listed when the hold began is just as it was then, and any other is left alone. One can only be missing if the peer's ending of it arrived during the hold.
 - An idle end has no ending left to send or resend.
 - Neither refuses a message from the other. Once the edits stop and they take turns to resend and send, both become idle.
 - Only a loss needs a resend: once every message has arrived, in any order, and neither end has more to send, both are idle.
@@ -171,9 +237,11 @@ These hold for one end, whatever it receives:
 - `take_changes` reports every difference in `running` and no others, with each name once, the stops first and the starts last.
 - An invitation has the peer's formats, and sends or receives just where the peer asked to receive or send.
 - Just the calls of `want` described above make a request, each with a new number, and it's then pending.
-- You're invited to a name that you don't list when the peer's latest list comes with a request for it that the one before didn't. That lasts until you `want`, `remove` or `end` it, the peer ends it, or the peer's latest list doesn't have it.
+- You're invited to a name that you don't list when the peer's latest list comes with a request for it that the one before didn't. That lasts until you `want`, `remove` or `end` it, `resume` lists it, the peer ends it, or the peer's latest list doesn't have it.
 - An ending is pending until an offer that holds it is answered, or a later one of that name replaces it.
 - A message changes your list only by taking off a name that it ends. Each channel or invitation that's ended leaves exactly one notice, with its reason, and nothing else leaves any. A message's notices are in the order of their endings, after any earlier ones, and `take_notices` returns each once.
+- `hold` pauses every listed channel and changes nothing else in the list. `resume` puts back all of those, but for any that an ending has taken away, or would have if you'd listed it, and that you haven't wanted since. Each calls for an offer just if it changes the list. Neither makes or cancels a request, or changes whether a `want` would be one.
+- A new session isn't on hold, and only `hold` and `resume` begin or end one. Holding on hold changes nothing, and nor does resuming off it.
 - No call on a Session panics, short of its 2^63rd round, request or ending, or running out of memory.
 
 The proofs stop at the Session. They take it that messages arrive unaltered, that a restart has a larger start number, and that your application does what the reports say. Becoming idle is proved for ends that take turns, with no bound on how long that takes.
@@ -182,7 +250,7 @@ The proofs stop at the Session. They take it that messages arrive unaltered, tha
 - The JSON form: its exact words, that a message reads back as it was written, that one from before there were endings is still read, and that a damaged one isn't read.
 - The wording of the failures.
 - That notices from different messages are in the order in which their endings were made.
-- That the recovery above brings two ends back together after restarts.
-- That a list of 50,000 channels, or a channel with 100,000 formats, is negotiated, and such a list ended, within a test's time limit.
+- That the recovery above brings two ends back together after restarts, and carries a hold over.
+- That a list of 50,000 channels, or a channel with 100,000 formats, is negotiated, and such a list held, resumed and ended, within a test's time limit.
 
 tests/two_ends.tests also compares two ends that restart, on a bad network, with a plain model, after every step. The only rules that are checked at run time are the limits on rounds and on the numbers of requests and endings: a Message's are at least 1, which is checked as it's decoded or built, and a session's stay below 2^63.

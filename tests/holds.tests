@@ -359,3 +359,45 @@ test "a hold gives no second chance to ask for a channel that stayed on the list
   settle(edit ann, edit bob)
   expect bob.invitations() == []
 }
+
+// The next start of a session that's on hold, made as README.md says to.
+fn restarted(session: Session) -> Session {
+  var scratch = copy session
+  for name, _ in session.desired { scratch.remove(name) }
+  scratch.resume()
+
+  var next = Session.new(session.role, session.start + 1)
+  expect not next.is_on_hold()
+  for name, channel in scratch.desired { next.want(name, channel) }
+  next.hold()
+  for name, _ in scratch.desired { next.remove(name) }
+  for name, channel in session.desired { next.want(name, channel) }
+  next.ask_to_offer()
+  next
+}
+
+test "a hold is carried over a restart, with the edits that were made during it" {
+  var (ann, bob) = in_a_call()
+  ann.session.hold()
+  bob.session.hold()
+  ann.session.want("voice", music)
+  ann.session.remove("screen")
+  ann.session.want("video", video)
+  settle(edit ann, edit bob)
+
+  ann = Person { session: restarted(ann.session) }
+  bob = Person { session: restarted(bob.session) }
+  settle(edit ann, edit bob)
+  expect ann.session.is_on_hold() and bob.session.is_on_hold()
+  expect ann.told() == [:start("voice", silent)] and bob.invitations() == ["video"]
+
+  bob.session.resume()
+  settle(edit ann, edit bob)
+  expect ann.told() == [:change("voice", Terms { sends: "pcmu", receives: none })]
+
+  ann.session.set_direction("video", :receive_only)
+  ann.session.resume()
+  settle(edit ann, edit bob)
+  expect ann.told() == [:change("voice", talking), :start("screen", sharing)]
+  expect ann.session.desired["video"] == watch
+}
