@@ -209,42 +209,71 @@ fn hear(edit session: Session, message: Message) {
 **A restart loses the endings that haven't arrived,** and any notices that you haven't taken. The peer may then still list a name that you ended, and its new session invites you to it. End it again.
 
 ## What's proved
-These hold for two ends that use this package, as long as neither is paired with some other start. They hold after any edits, holds and resumptions, however the messages are delayed, repeated, reordered or lost, and whatever arrives from or for other starts (proved.stet):
+The proofs stop at the Session. They take it that messages aren't altered, that a restart has a larger start number, and that your application does what the reports say. A request or an ending **arrives** with the first message holding it that's accepted or rolled back for, so not with an overruled offer.
+
+### For two ends
+These hold for one Session at each end, after any edits, holds and resumptions, however the messages are delayed, repeated, reordered or lost (proved.stet). Messages from or for other starts don't affect them, unless one pairs an end with another start.
+
+**None of them carries over a restart.** The new sessions know nothing of what was removed, declined or ended, so you can be invited to it again. And a new session that pairs with the peer's old start, by a late copy of its first offer, can send what that offer allowed until the two recover.
+
+Agreement:
 - Whenever both are idle, their agreed channels mirror each other exactly.
 - No change is lost: whenever both are idle, the agreement is just what the two current desired lists allow.
-- An end's terms let it send only if, in the latest round that it completed, the peer said it would receive that format.
+- You send only if the peer said that it would receive that format, in the latest round that you completed. So the peer's pause takes effect only when you complete the next.
 - Once both are idle, a channel that neither edits or ends keeps running as agreed, through any later offers and rollbacks. A hold or a resumption edits just the channels that it changes.
+
+Invitations:
 - Whenever both are idle, you're invited to every channel that the peer has requested and listed ever since, unless you list it, or removed or declined it after that request arrived.
-- Whenever both are idle, you're invited to just the channels that only the peer lists, less some that you removed or declined, or that an ending took off your list, since both were last idle without it on the peer's list, and some that the peer's `resume` listed again while you counted as not listing them.
-- After you remove or decline a channel, you aren't invited to it until a request arrives that never had before. So accepting every invitation doesn't undo your removal.
+- Whenever both are idle, you're invited only to channels that the peer lists and you don't. If you aren't invited to such a channel, then you removed or declined it, an ending took it off your list, or the peer's `resume` listed it again.
+- After you remove or decline a channel, you aren't invited to it until a new request arrives, though the peer may have made that one earlier. So accepting every invitation doesn't otherwise undo your removal.
 - Once both are idle and you aren't invited to a channel, you never are, unless the peer requests it. Accepting an invitation is no request, and nor is holding or resuming.
+
+Endings:
 - Once you end a channel, your reports don't run it until the peer has wanted it anew: after your ending arrived, or by a request that hadn't arrived when you ended it.
 - Once you're idle, the peer doesn't list a name that you ended, unless it has wanted it anew in one of those ways.
-- A message takes a name off your list only if it brings an ending of it that never arrived before, and never if you've listed it ever since a request that hadn't arrived when the peer ended it.
-- From when a hold begins until you next `want` a channel, set its direction or resume, your reports send and receive nothing.
-- Once you resume, each channel that you listed when the hold began is just as it was then, and any other is left alone. One can only be missing if the peer's ending of it arrived during the hold.
+- A message takes a name off your list only if it brings an ending of it that never arrived before. It never does if you've listed the name ever since a request that hadn't arrived when the peer ended it.
 - An idle end has no ending left to send or resend.
-- Neither refuses a message from the other. Once the edits stop and they take turns to resend and send, both become idle.
-- Only a loss needs a resend: once every message has arrived, in any order, and neither end has more to send, both are idle.
 
-These hold for one end, whatever it receives:
+Holds:
+- From when a hold begins until you next `want` a channel, set its direction or resume, your reports send and receive nothing.
+- When you resume, each channel that you listed when the hold began is on your list just as it was then, even if you've since muted, removed or ended it. One can only be missing if the peer's ending of it arrived during the hold. Any other channel is left alone.
+
+Settling:
+- Neither end refuses a message from the other.
+- Once the edits stop, both become idle if they take turns to resend and send, and those messages get through. There's no proved bound on how long that takes.
+- Only a loss needs a resend: once every message has been received, in any order, and neither end has more to send, both are idle.
+
+### For one end
+These hold whatever it receives.
+
+Agreement and reports:
 - A channel is agreed just when both lists in the latest round have it and share a format. It runs each way that both allow, in the receiver's favorite of those formats. `mismatches` has just the names that both list with no shared format, once each.
-- Only the polite end rolls back. That leaves its agreement as it was, its desired list too but for that message's endings, and its changes pending until it has offered again and been answered.
-- It's paired with the start whose message it first accepts or rolls back for, and stays so. Each message that it sends or resends is meant for that start, or for any if there's none yet.
-- A message is refused if it's from this end's own role, else if it's from a later start than the paired one, else if it's from an earlier one or for another start of this end, and else if it's from a round that can't have begun. One that's refused, stale or overruled changes nothing.
-- A new message holds the desired list and the pending endings as they are then, and a resent one holds the list, requests and endings that it held the first time. What's resent is your unanswered offer, and your answer if it ended the latest round.
-- After `take_changes`, `running` is exactly what's agreed, less what has a pending ending, less what the desired list or an unanswered offer pauses or removes, and less any way that would have to begin in a format that's no longer on the desired list. No other call changes it.
+- After `take_changes`, `running` is exactly what's agreed, less what you're ending, and less what your list or your unanswered offer pauses or removes. Nothing begins in a format that you've dropped, but what already runs in one carries on until the agreement changes. No other call changes `running`.
 - `take_changes` reports every difference in `running` and no others, with each name once, the stops first and the starts last.
-- An invitation has the peer's formats, and sends or receives just where the peer asked to receive or send.
-- Just the calls of `want` described above make a request, each with a new number, and it's then pending.
-- You're invited to a name that you don't list when the peer's latest list comes with a request for it that the one before didn't. That lasts until you `want`, `remove` or `end` it, `resume` lists it, the peer ends it, or the peer's latest list doesn't have it.
-- An ending is pending until an offer that holds it is answered, or a later one of that name replaces it.
-- A message changes your list only by taking off a name that it ends. Each channel or invitation that's ended leaves exactly one notice, with its reason, and nothing else leaves any. A message's notices are in the order of their endings, after any earlier ones, and `take_notices` returns each once.
-- `hold` pauses every listed channel and changes nothing else in the list. `resume` puts back all of those, but for any that an ending has taken away, or would have if you'd listed it, and that you haven't wanted since. Each calls for an offer just if it changes the list. Neither makes or cancels a request, or changes whether a `want` would be one.
-- A new session isn't on hold, and only `hold` and `resume` begin or end one. Holding on hold changes nothing, and nor does resuming off it.
-- No call on a Session panics, short of its 2^63rd round, request or ending, or running out of memory.
 
-The proofs stop at the Session. They take it that messages arrive unaltered, that a restart has a larger start number, and that your application does what the reports say. Becoming idle is proved for ends that take turns, with no bound on how long that takes.
+Messages:
+- Only the polite end rolls back. Its agreement stays as it was, and so does its list, but for any names that the message ends. Its changes are pending until it has offered again and been answered.
+- An end is paired with the start whose message it first accepts or rolls back for, and stays so. Each message that it sends or resends is meant for that start, or for any if there's none yet.
+- A message is refused for the first of these that applies: it's from this end's own role, it's from a later start than the paired one, it's from an earlier one or for another start of this end, or it's from a round that can't have begun. One that's refused, stale or overruled changes nothing.
+- A new message holds your list and your pending endings as they are then. A resent one holds the list, requests and endings that it held the first time. What's resent is your unanswered offer, and your answer if it ended the latest round.
+
+Requests and invitations:
+- Just the calls of `want` described above make a request. Each has a new number, and is then pending.
+- You're invited to a name that you don't list when a new request for it comes with the peer's list. That lasts until you `want`, `remove` or `end` it, `resume` lists it, or the peer ends it or is heard to drop it.
+- An invitation has the peer's formats, and sends or receives just where the peer asked to receive or send.
+
+Endings and notices:
+- An ending is pending until an offer that holds it is answered, or a later one of that name replaces it.
+- A message changes your list only by taking off a name that it ends.
+- Each channel or invitation that's ended leaves exactly one notice, with its reason, and nothing else leaves any. A message's notices are in the order of their endings, after any earlier ones, and `take_notices` returns each once.
+
+Holds:
+- `hold` pauses every listed channel, and changes nothing else in the list.
+- `resume` puts each of those back, unless the peer's ending of it arrived during the hold without sparing it, and you haven't wanted it since.
+- Each calls for an offer just if it changes the list. Neither makes or cancels a request, or changes whether a `want` would be one.
+- A new session isn't on hold, and only `hold` and `resume` begin or end one. A second `hold` changes nothing, and nor does `resume` when you aren't on hold.
+
+No call on a Session panics, short of its 2^63rd round, request or ending, or running out of memory.
 
 ## What's only tested
 - The JSON form: its exact words, that a message reads back as it was written, that one from before there were endings is still read, and that a damaged one isn't read.
