@@ -22,6 +22,16 @@ fn strangers() -> (Person, Person) {
   (ann, bob)
 }
 
+// They only talk.
+fn in_a_voice_call() -> (Person, Person) {
+  var (ann, bob) = strangers()
+  ann.session.want("voice", voice)
+  bob.session.want("voice", voice)
+  settle(edit ann, edit bob)
+  expect ann.told() == [:start("voice", talking)] and bob.told() == [:start("voice", talking)]
+  (ann, bob)
+}
+
 // They talk, and Ann shares her screen.
 fn in_a_call() -> (Person, Person) {
   var (ann, bob) = strangers()
@@ -173,6 +183,71 @@ test "a second hold keeps nothing from the first" {
   ann.session.hold()
   ann.session.resume()
   expect ann.list() == ["voice"] and ann.session.desired["voice"] == music
+}
+
+test "resuming doesn't bring back a channel that we removed or ended during the hold" {
+  var (ann, bob) = in_a_call()
+  ann.session.hold()
+  settle(edit ann, edit bob)
+  _ = (ann.told(), bob.told())
+  if each(false, true) { ann.session.remove("screen") } else { ann.session.end("screen", "bye") }
+  settle(edit ann, edit bob)
+  ann.session.resume()
+  settle(edit ann, edit bob)
+  expect ann.list() == ["voice"]
+  expect ann.told() == [:stop("screen"), :change("voice", talking)]
+  expect bob.told() == [:stop("screen"), :change("voice", talking)]
+
+  bob.session.want("screen", watch)
+  settle(edit ann, edit bob)
+  expect ann.invitations() == ["screen"] and ann.told() == [] and bob.told() == []
+}
+
+test "resuming doesn't answer a new call, or one that we've declined" {
+  var (ann, bob) = in_a_voice_call()
+  ann.session.hold()
+  ann.session.end("voice", "bye")
+  settle(edit ann, edit bob)
+  bob.session.want("voice", voice)
+  settle(edit ann, edit bob)
+  expect ann.invitations() == ["voice"]
+
+  has_declined = each(false, true)
+  if has_declined { ann.session.remove("voice") }
+  ann.session.resume()
+  expect ann.list() == [] and ann.session.next_message() is none
+  expect ann.session.invitations().has("voice") == not has_declined
+  expect ann.told() == [:stop("voice")] and bob.told() == [:stop("voice")]
+}
+
+test "resuming leaves alone a channel that we've wanted since it left the list" {
+  var (ann, bob) = in_a_call()
+  ann.session.hold()
+  settle(edit ann, edit bob)
+  bob.session.end("voice", "bye")
+  settle(edit ann, edit bob)
+  bob.session.want("voice", Channel { ..voice, direction: :send_only })
+  settle(edit ann, edit bob)
+  listen = Channel { ..voice, direction: :receive_only }
+  ann.session.want("voice", listen)
+  settle(edit ann, edit bob)
+
+  if each(false, true) {
+    bob = Person { session: restarted(bob.session) }
+    offer = bob.say()
+    expect ann.session.receive(offer) fails :peer_restarted
+    ann = Person { session: restarted(ann.session) }
+    ann.session.receive(offer)
+    settle(edit ann, edit bob)
+  }
+
+  ann.session.resume()
+  settle(edit ann, edit bob)
+  expect ann.session.running["screen"] == sharing and ann.session.desired["voice"] == listen
+
+  bob.session.set_direction("voice", :both_ways)
+  settle(edit ann, edit bob)
+  expect ann.session.running["voice"] == Terms { sends: none, receives: "opus" }
 }
 
 test "resuming puts back a channel that we removed during the hold" {
@@ -360,7 +435,7 @@ test "a hold gives no second chance to ask for a channel that stayed on the list
   expect bob.invitations() == []
 }
 
-// The next start of a session that's on hold, made as README.md says to.
+// The next start of a session, made as README.md says to.
 fn restarted(session: Session) -> Session {
   var scratch = copy session
   for name, _ in session.desired { scratch.remove(name) }
@@ -369,7 +444,7 @@ fn restarted(session: Session) -> Session {
   var next = Session.new(session.role, session.start + 1)
   expect not next.is_on_hold()
   for name, channel in scratch.desired { next.want(name, channel) }
-  next.hold()
+  if session.is_on_hold() { next.hold() }
   for name, _ in scratch.desired { next.remove(name) }
   for name, channel in session.desired { next.want(name, channel) }
   next.ask_to_offer()
