@@ -117,16 +117,20 @@ pub type Session {
   claim every pub method except [receive] {
     if (old self).has_pending_changes() { @has_pending_changes() }
   }
+  // Nothing gets onto our list unless the user wants it by name.
+  claim every pub method except [want] { every name, _ in @desired { (old @desired).has(name) } }
   // An invitation is to a name that only the peer lists, and a dropped name is one that only we do.
   claim every name in @invited { @peer_lists(name) and not @desired.has(name) }
   claim every name in @dropped { @desired.has(name) and not @peer_lists(name) }
   // Only a message from the peer invites us, so no edit brings back a hidden name.
   claim every pub method except [receive] { (old @invited).has_all(@invited) }
   // Short of a message, only the user ends an invitation, or uses up the chance to ask again.
-  claim every pub method except [receive, want, remove, end, resume] {
-    identical(@invited, old @invited) and identical(@relisted, old @relisted)
+  claim every pub method except [receive, want, remove, end] {
+    identical(@invited, old @invited) and identical(@dropped, old @dropped)
   }
-  claim every pub method except [receive, want, remove, end] { identical(@dropped, old @dropped) }
+  claim every pub method except [receive, want, remove, end, resume] {
+    identical(@relisted, old @relisted)
+  }
   claim every name in @relisted { @desired.has(name) }
   // Only `want` makes a request, and no number is used twice.
   claim every pub method except [want] {

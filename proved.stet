@@ -326,9 +326,6 @@ pub data Story {
   // Whether the host has removed or declined it, or lost it to an ending, since both were last idle
   // with the guest's list lacking it.
   was_removed: Bool = false,
-  // Whether the guest's resumption listed it again while the host counted as not listing it, and
-  // the guest has neither requested it nor lost it since.
-  is_unasked: Bool = false,
 }
 
 pub data Finale { host: Session, guest: Session, story: Story }
@@ -353,10 +350,9 @@ pub fn follow_requests(
     result.story.hidden == result.story.latest
   }
 
-  // And only a removal or an ending ever leaves it out of a channel that the guest lists, or a
-  // resumption that put the channel back where it would have taken a request to invite the host.
+  // And only a removal or an ending ever leaves it out of a channel that the guest lists.
   claim if succeeds and is_left_out(name, result.host, result.guest) {
-    result.story.was_removed or result.story.is_unasked or not result.guest.desired.has(name)
+    result.story.was_removed or not result.guest.desired.has(name)
   }
 
   var host = starts.session(host_role), guest = starts.session(host_role.other())
@@ -428,8 +424,6 @@ fn act_as_guest(
   claim is_true_story(story, name, host, guest)
 
   has_asked = is_request(action, name, guest)
-  is_unknown = not guest.desired.has(name)
-    and (guest.discounted.has(name) or not entry_heard(name, guest).is_listed)
   spec before = guest
   act(edit guest, host, edit sent, action)
   prove if action is :receive(_) {
@@ -459,12 +453,8 @@ fn act_as_guest(
         or before.requests.get(name) == entry_heard(name, host).request)
   }
 
-  if has_asked {
-    story = Story { ..story, latest: guest.request_count, stands: true, is_unasked: false }
-  }
-
-  if action is :resume and is_unknown { story.is_unasked = true }
-  if not guest.desired.has(name) { story = Story { ..story, stands: false, is_unasked: false } }
+  if has_asked { story = Story { ..story, latest: guest.request_count, stands: true } }
+  if not guest.desired.has(name) { story.stands = false }
 }
 
 // What one list says of the name.
@@ -544,9 +534,7 @@ spec fn is_true_story(story: Story, name: Text, host: Session, guest: Session) -
       not entry_heard(name, guest).is_listed
         and not entry_answered(name, host, guest).is_listed
         and not entry_offered(name, host, guest).is_listed
-        and if desired.is_listed {
-          story.is_unasked or (story.stands and story.hidden < story.latest)
-        }
+        and if desired.is_listed { story.stands and story.hidden < story.latest }
     }
 }
 
@@ -822,9 +810,8 @@ pub fn is_silent_on_hold(
   us.running.all((_, terms) => terms.sends is none and terms.receives is none)
 }
 
-// Whatever either end does `during` a hold, a channel that we listed when it began is just as it
-// was once we resume, so a muted microphone never comes back live. It can only be missing if the
-// peer's ending of it has arrived meanwhile. Any other channel is left alone.
+// Whatever either end does `during` a hold, a channel that we list all through it is just as it was
+// once we resume, so a muted microphone never comes back live. Any other name is left alone.
 pub fn comes_back_as_it_was(
   name: Text,
   our_role: Role,
@@ -836,30 +823,27 @@ pub fn comes_back_as_it_was(
 
   Call { polite, impolite, sent: so_far } = play(starts, earlier)
   var (us, them) = if our_role == :polite { (polite, impolite) } else { (impolite, polite) }
-  var sent = copy so_far, was_ended = false
+  var sent = copy so_far, has_stayed = us.desired.has(name)
   if us.is_on_hold() { return true }
 
-  before = copy us.desired
+  before = us.desired.get(name)
   us.hold()
   for (role, action) in during {
     invariant us.role != them.role and in_step(us, them, sent) and in_step(them, us, sent)
-    invariant identical(us.before_hold, some(before))
-    invariant was_ended or not us.ended_on_hold.has(name)
+    invariant us.is_on_hold() and if has_stayed { before is not none }
+    invariant us.channel_to_put_back(name) == if has_stayed { before } else { none }
 
     if role != our_role {
       act(edit them, us, edit sent, action)
     } else if action is not :resume {
-      heard = entry_heard(name, us).ending
       act(edit us, them, edit sent, action)
-      ending = entry_heard(name, us).ending
-      if ending != 0 and ending != heard { was_ended = true }
+      if not us.desired.has(name) { has_stayed = false }
     }
   }
 
-  meanwhile = copy us.desired
+  meanwhile = us.desired.get(name)
   us.resume()
-  if not before.has(name) { return us.desired.get(name) == meanwhile.get(name) }
-  us.desired.get(name) == before.get(name) or (was_ended and not us.desired.has(name))
+  us.desired.get(name) == if has_stayed { before } else { meanwhile }
 }
 
 // Delivers what may have been lost, and then what's new, which is at most an answer and an offer.

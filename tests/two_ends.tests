@@ -27,14 +27,9 @@ type Action =
   | restart
   | restart_empty
 
-// A message, and what only the model knows of it: the requests that stood when it was made, the
-// endings that were pending, and the names that a resumption had listed without asking.
-type Letter {
-  message: Message,
-  requests: Map<Text, Int>,
-  endings: List<Ending>,
-  unasked: Set<Text>,
-}
+// A message, and what only the model knows of it: the requests that stood when it was made, and the
+// endings that were pending.
+type Letter { message: Message, requests: Map<Text, Int>, endings: List<Ending> }
 
 // An ending, with all the peer's requests that had arrived when it was made. No two have one
 // reason.
@@ -73,18 +68,11 @@ type End {
   notices: List<Notice> = [],
   // The names that the peer has ended and we haven't wanted anew, each with its start and reason.
   barred: Map<Text, (Int, Text)> = Map(),
-  // Our wishes when the hold began, and the names that the peer has ended and we haven't wanted
-  // since.
-  before_hold: Channels? = none,
-  taken_away: Set<Text> = Set(),
+  // The channels that we've listed ever since the hold began, as they were then.
+  held: Channels? = none,
   // Whether a hold has begun, and we haven't resumed since, or made any edit but a removal.
   must_be_silent: Bool = false,
-  // The names that a resumption has listed again since we last wanted them, and those that it
-  // listed when the peer didn't, and that we haven't requested or removed since.
-  put_back: Set<Text> = Set(),
-  unasked: Set<Text> = Set(),
-  // Only a name that we removed or that's unasked may be hidden, and only until both ends are idle
-  // without it.
+  // Only a removed name may be hidden, and only until both ends are idle without it.
   may_hide: Set<Text> = Set(),
   // What an application that follows the reports would be running.
   devices: Map<Text, Terms> = Map(),
@@ -193,7 +181,7 @@ fn End.act(edit self, edit peer: End, action: Action) {
   }
 
   expect @session.desired == @wishes
-  expect @session.is_on_hold() == (@before_hold is not none)
+  expect @session.is_on_hold() == (@held is not none)
   expect @session.agreed() == expected_agreement(@our_half, @their_half)
   expect @session.mismatches().sorted() == expected_mismatches(@our_half, @their_half)
   @expect_invitations()
@@ -215,32 +203,25 @@ fn End.restart(edit self, take wishes: Channels, take held: Channels?) {
 
 // Finds what resuming would put back, also as README.md says to.
 fn End.held_list(self) -> Channels? {
-  before = try @before_hold
+  held = try @held
   var scratch = copy @session
   for name, _ in @session.desired { scratch.remove(name) }
   scratch.resume()
-  expect scratch.desired == before.filter((name, _) => not @taken_away.has(name))
+  expect scratch.desired == held
   scratch.desired
 }
 
 fn End.want(edit self, name: Text, channel: Channel) {
-  is_request = not @counts_as_listed(name)
-    and (not @wishes.has(name) or @drops.has(name) or @put_back.has(name))
+  is_request = not @counts_as_listed(name) and (not @wishes.has(name) or @drops.has(name))
   is_pending = is_request or @wishes.get(name) != channel or @session.has_pending_changes()
   @session.want(name, channel)
   expect @session.has_pending_changes() == is_pending
 
   @wishes[name] = channel
   @want_count += 1
-  if is_request {
-    @requests[name] = @want_count
-    @unasked.swap_remove(name)
-  }
-
+  if is_request { @requests[name] = @want_count }
   @must_be_silent = false
   @drops.swap_remove(name)
-  @put_back.swap_remove(name)
-  @taken_away.swap_remove(name)
   @may_hide.swap_remove(name)
   if @barred.get(name) is some((_, reason)) and (is_request or @reasons_heard.has(reason)) {
     @barred.swap_remove(name)
@@ -268,8 +249,8 @@ fn End.end(edit self, name: Text, edit peer: End) {
 fn End.hold(edit self) {
   (before, was_pending) = (copy @wishes, @session.has_pending_changes())
   @session.hold()
-  if @before_hold is none {
-    @before_hold = before
+  if @held is none {
+    @held = before
     @must_be_silent = true
     for name, _ in before { @wishes[name].direction = :paused }
   }
@@ -281,15 +262,7 @@ fn End.resume(edit self) {
   (before, was_pending) = (copy @wishes, @session.has_pending_changes())
   @session.resume()
   @must_be_silent = false
-  for name, channel in @before_hold.take() else Map() {
-    if @taken_away.has(name) { continue }
-    @wishes[name] = channel
-    if before.has(name) { continue }
-
-    @put_back.add(name)
-    if not @counts_as_listed(name) { @unasked.add(name) }
-  }
-
+  for name, channel in @held.take() else Map() { @wishes[name] = channel }
   expect @session.has_pending_changes() == (was_pending or @wishes != before)
 }
 
@@ -297,7 +270,7 @@ fn End.note_removal(edit self, name: Text) {
   was_wished = @wishes.swap_remove(name) is not none
   if was_wished or @heard.has(name) { @may_hide.add(name) }
   @requests.swap_remove(name)
-  @unasked.swap_remove(name)
+  if edit @held is some(held) { held.swap_remove(name) }
   @asked_for.swap_remove(name)
   for request in @arrived {
     if request.0 == name { @hidden.add(request) }
@@ -309,7 +282,7 @@ fn End.position(self, pick: u8) -> Int? {
 }
 
 fn End.letter(self, message: Message) -> Letter {
-  Letter { message, requests: @requests, endings: @endings, unasked: @unasked }
+  Letter { message, requests: @requests, endings: @endings }
 }
 
 fn End.note_sent(edit self, message: Message) {
@@ -400,7 +373,6 @@ fn End.hear_endings(edit self, endings: [Ending]) {
     }
 
     @note_removal(name)
-    @taken_away.add(name)
   }
 }
 
@@ -418,7 +390,6 @@ fn End.hear(edit self, letter: Letter) {
     @ended.swap_remove(name)
   }
 
-  @may_hide.add_all(letter.unasked)
   @heard = letter.message.channels
 }
 
