@@ -1,8 +1,7 @@
 # Notes
 
 ## Open questions about the spec
-- **Should resuming put back a channel that the peer ended during the hold?** The hold ticket says "every channel", but resuming is no `want`, so that would break rules 11 and 12. They outrank it, and the channel stays off my list unless I've wanted it since.
-- **Should it put back one that I removed or ended myself?** The ticket says "every channel", and it does. If the peer doesn't list the name by then, it isn't invited (rule 15), yet can start the channel by wanting it. I read "still lists" in rule 9 as "has listed ever since", so a request from before the removal doesn't count.
+None.
 
 ## Rules that must always hold
 1. When both sides are idle with nothing in flight, their agreed channels mirror each other exactly.
@@ -20,6 +19,7 @@
 13. The peer changes my list only by an ending, and I get exactly one notice each time that it does.
 14. From when a hold begins until I next edit or resume, my reports send and receive nothing.
 15. Holding and resuming never make a request, so they never bring back an invitation that the peer has hidden.
+16. Resuming never adds a name to my list.
 
 ## Other rules
 - Messages may be late, repeated, reordered or lost, but they aren't altered.
@@ -47,10 +47,9 @@
 - An ending leaves a notice just if it takes away a listed channel or an invitation. Notices come in the order in which their endings were made.
 - Each ending acts once, however many messages hold it. If two of one name would first arrive together, only the later counts.
 - Once both ends are idle, later messages carry nothing of the endings made so far. A message with no `endings` field holds none.
-- Holding pauses every channel that I list. Resuming gives each of those the direction and formats that it had then, and leaves any other alone. Both are edits like `set_direction`, and neither is a `want`.
+- Holding pauses every channel that I list. Resuming gives each one that has stayed listed the direction and formats that it had then, and leaves any other name alone. Both are edits like `set_direction`, and neither is a `want`.
 - Holding while I'm on hold does nothing, and nor does resuming while I'm not. Each end holds by itself, and a new session isn't on hold.
-- An ending that arrives during my hold, and doesn't spare the name, keeps resuming from putting it back. That's so even if I had already removed or ended it, and there's then no notice. If I want it again after that, resuming puts it back like any other.
-- Resuming never changes whether my next `want` of a name is a request. So a name that it puts back on my list still counts as new to the list, until I request it. Putting it back ends any invitation to it, and doesn't withdraw my ending of it.
+- Resuming never ends an invitation, or changes whether my next `want` of a name is a request.
 - An end that isn't paired yet doesn't notice a restart. So if only the peer's old start took in an impolite end's first offer, that end overrules the new start's offer, and both wait until it resends. If the old start's answer reaches it first, it pairs with that start, and it's the new start that has to resend.
 - A resent message is meant for the start that its sender is paired with now, even if it was for any the first time.
 - A start number can be any Int, including a negative one. A restart that reuses its number isn't noticed, and one with a smaller number is refused as `old_session`.

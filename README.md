@@ -37,7 +37,7 @@ In a real program each end has one Session. After every edit and every `receive`
 | `set_direction(name, direction)` | Pauses, resumes or turns a desired channel. |
 | `remove(name)` | Takes a channel off your list, or hides an invitation. The peer's list stays as it is. |
 | `end(name, reason)` | Does all that `remove` does, and takes the name off the peer's list too (see Ending a channel). |
-| `hold()`, `resume()`, `is_on_hold()` | Pause every channel on your list, put them back as they were, and say whether you're on hold (see Holding a call). |
+| `hold()`, `resume()`, `is_on_hold()` | Pause every channel on your list, put them back as they were, and say whether you're on hold. `held` is what would be put back (see Holding a call). |
 | `ask_to_offer()` | Makes an offer though nothing has changed, so that the peer notices a restart. It's pending like any edit. |
 | `receive(message)` | Takes in a message from the peer, and says what became of it. It fails with `:same_role` if both ends have the same role, with `:peer_restarted` or `:old_session` (see Restarts), and with `:out_of_step` if the message is from a round that can't have begun. |
 | `next_message()` | Returns the next offer or answer to send. A Message works with `json.encode` and `json.decode`. |
@@ -53,7 +53,7 @@ A channel is agreed when both ends list its name and share a format. Each end re
 
 A channel that the peer removes stays on your list. If you're done with it, `remove` it too.
 
-A `want` of a name that the peer, as last heard, doesn't list is a **request** if the name isn't on your list, or if it's your first `want` of it since you heard the peer drop it. A name that `resume` listed again still counts as not on your list, until you request it. A request is offered even if the channel is just as it was, and later edits to the channel don't cancel it. It invites the peer, whatever the peer removed or declined before. No other `want` is a request, and `set_direction`, `hold` and `resume` never are, so to ask again while it's still on your list, `remove` the channel and `want` it. Removing or declining hides the requests that have arrived, and no later ones.
+A `want` of a name that the peer, as last heard, doesn't list is a **request** if the name isn't on your list, or if it's your first `want` of it since you heard the peer drop it. A request is offered even if the channel is just as it was, and later edits to the channel don't cancel it. It invites the peer, whatever the peer removed or declined before. No other `want` is a request, and `set_direction`, `hold` and `resume` never are, so to ask again while it's still on your list, `remove` the channel and `want` it. Removing or declining hides the requests that have arrived, and no later ones.
 
 Messages may be late, repeated or out of order. There are no timers, so if one may have been lost, have both ends resend, even one that's idle.
 
@@ -106,7 +106,7 @@ When an ending arrives, the name is removed as if you had removed it, even if yo
 Both ends need this release for that. An earlier one takes an ending for a removal and keeps the name on its list, so the channel starts again if you want it again.
 
 ## Holding a call
-`hold` pauses every channel on your list. `resume` puts each of those back with the direction and formats that it had, so a muted microphone stays muted.
+`hold` pauses every channel on your list. `resume` puts each one that has stayed on it back with the direction and formats that it had, so a muted microphone stays muted.
 
 ```stet
 import me/offers { Channel, Session }
@@ -147,9 +147,9 @@ fn main() {
 
 Both calls are edits like any other, so a hold is reported at once, and what resumes waits for the agreement. The peer sees only edits, and holds and resumes by itself. Neither call makes a request, cancels one or uses up your chance to ask again. Holding while you're on hold does nothing, and nor does resuming while you aren't.
 
-Edits work as usual during a hold. A channel that you didn't list when it began isn't paused, and `resume` leaves it alone. One that you did list is put back even if you've removed or ended it, so to be rid of it, `remove` it after you resume. If the peer no longer lists it, nothing starts and the peer isn't invited, until one of you wants it.
+Edits work as usual during a hold. A channel that you didn't list when it began isn't paused, and `resume` leaves it alone. One that stays listed is put back even if you've turned it or changed its formats.
 
-**A channel that the peer ends during your hold isn't put back,** unless you've wanted it since. Otherwise resuming would undo a hang-up.
+**A name that leaves your list during a hold is no longer held,** whether you removed or ended it, or the peer ended it. `resume` leaves it alone, even if you've wanted it since. So resuming never lists a name or answers a call.
 
 ## Restarts
 A Session can't be saved, so if either end restarts, both need a new one. Make each with a **start number** that's larger than any that this end has used, as a clock reading is. The two ends' numbers are unrelated.
@@ -163,23 +163,16 @@ import me/offers { Channels, Message, Role, Session }
 fn begin(role: Role, start: Int, desired: Channels, held: Channels? = none) -> Session {
   var session = Session.new(role, start)
   if held is some(channels) {
-    for name, channel in channels { session.want(name, channel) }
+    for name, channel in channels {
+      if desired.has(name) { session.want(name, channel) }
+    }
+
     session.hold()
-    for name, _ in channels { session.remove(name) }
   }
 
   for name, channel in desired { session.want(name, channel) }
   session.ask_to_offer()  // The peer then hears of this start, even if the list is empty.
   session
-}
-
-// The channels that `resume` would put back, or none if the session isn't on hold.
-fn held_list(session: Session) -> Channels? {
-  if not session.is_on_hold() { return none }
-  var scratch = copy session
-  for name, _ in session.desired { scratch.remove(name) }
-  scratch.resume()
-  scratch.desired
 }
 
 fn hear(edit session: Session, message: Message) {
@@ -188,7 +181,7 @@ fn hear(edit session: Session, message: Message) {
       :peer_restarted => {
         for name, _ in session.running { Console.print("{name} stops") }
         start = max(Clock.now().micros(), session.start + 1)
-        session = begin(session.role, start, session.desired, held_list(session))
+        session = begin(session.role, start, session.desired, session.held)
 
         // If the message was meant for the start that just ended, our own offer takes its place.
         _ = session.receive(message) catch :old_session { return }
@@ -202,7 +195,7 @@ fn hear(edit session: Session, message: Message) {
 }
 ```
 
-**A new session isn't on hold.** If you only list the old session's channels again, they stay paused and `resume` does nothing. To carry a hold over, do as `begin` does before you send anything or take any changes: list the channels as they were before the hold, `hold`, and then make the list what it is now. If your own program may restart during a hold, save `held_list` along with `desired`.
+**A new session isn't on hold.** If you only list the old session's channels again, they stay paused and `resume` does nothing. To carry a hold over, do as `begin` does before you send anything or take any changes: want the `held` channels, `hold`, and then want the `desired` ones. If your own program may restart during a hold, save `held` along with `desired`.
 
 **A restart is noticed only when a message from the new start arrives.** Until then, the other end runs its channels as before. A restart also loses what the old start had taken in, so have both ends resend when they reconnect. Otherwise an impolite end that isn't paired yet can wait for ever for the answer to its first offer.
 
@@ -224,7 +217,7 @@ Agreement:
 
 Invitations:
 - Whenever both are idle, you're invited to every channel that the peer has requested and listed ever since, unless you list it, or removed or declined it after that request arrived.
-- Whenever both are idle, you're invited only to channels that the peer lists and you don't. If you aren't invited to such a channel, then you removed or declined it, an ending took it off your list, or the peer's `resume` listed it again.
+- Whenever both are idle, you're invited only to channels that the peer lists and you don't. If you aren't invited to such a channel, then you removed or declined it, or an ending took it off your list.
 - After you remove or decline a channel, you aren't invited to it until a new request arrives, though the peer may have made that one earlier. So accepting every invitation doesn't otherwise undo your removal.
 - Once both are idle and you aren't invited to a channel, you never are, unless the peer requests it. Accepting an invitation is no request, and nor is holding or resuming.
 
@@ -236,7 +229,7 @@ Endings:
 
 Holds:
 - From when a hold begins until you next `want` a channel, set its direction or resume, your reports send and receive nothing.
-- When you resume, each channel that you listed when the hold began is on your list just as it was then, even if you've since muted, removed or ended it. One can only be missing if the peer's ending of it arrived during the hold. Any other channel is left alone.
+- When you resume, each channel that you've listed ever since the hold began is just as it was then, even if you've since muted or turned it. Any other name is left alone.
 
 Settling:
 - Neither end refuses a message from the other.
@@ -259,7 +252,7 @@ Messages:
 
 Requests and invitations:
 - Just the calls of `want` described above make a request. Each has a new number, and is then pending.
-- You're invited to a name that you don't list when a new request for it comes with the peer's list. That lasts until you `want`, `remove` or `end` it, `resume` lists it, or the peer ends it or is heard to drop it.
+- You're invited to a name that you don't list when a new request for it comes with the peer's list. That lasts until you `want`, `remove` or `end` it, or the peer ends it or is heard to drop it.
 - An invitation has the peer's formats, and sends or receives just where the peer asked to receive or send.
 
 Endings and notices:
@@ -269,7 +262,7 @@ Endings and notices:
 
 Holds:
 - `hold` pauses every listed channel, and changes nothing else in the list.
-- `resume` puts each of those back, unless the peer's ending of it arrived during the hold without sparing it, and you haven't wanted it since.
+- `resume` puts back just what's `held`, which loses a name when your list does. It never lists a name or ends an invitation, and only `want` adds a name to your list.
 - Each calls for an offer just if it changes the list. Neither makes or cancels a request, or changes whether a `want` would be one.
 - A new session isn't on hold, and only `hold` and `resume` begin or end one. A second `hold` changes nothing, and nor does `resume` when you aren't on hold.
 

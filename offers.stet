@@ -87,13 +87,9 @@ pub type Session {
   internal readonly invited: Set<Text> = Set(),
   // The desired names that we've heard the peer drop since the user last wanted them.
   internal readonly dropped: Set<Text> = Set(),
-  // The desired names that resuming put back on the list, and that we haven't requested since.
-  // They count as new to it, so that resuming doesn't use up the chance to ask for them.
-  internal readonly relisted: Set<Text> = Set(),
-  // While we're on hold, the desired list as it was when the hold began.
-  internal readonly before_hold: Channels? = none,
-  // The names in that list that the peer has ended, and that the user hasn't wanted since.
-  internal readonly ended_on_hold: Set<Text> = Set(),
+  // While we're on hold, what `resume` will put back: the channels that we've listed ever since the
+  // hold began, as they were then.
+  pub readonly held: Channels? = none,
   // The channels that the application has been told to run.
   pub readonly running: Map<Text, Terms> = Map(),
   // The notices that the application has yet to take.
@@ -118,7 +114,9 @@ pub type Session {
     if (old self).has_pending_changes() { @has_pending_changes() }
   }
   // Nothing gets onto our list unless the user wants it by name.
-  claim every pub method except [want] { every name, _ in @desired { (old @desired).has(name) } }
+  claim every pub method except [want] {
+    every name, _ in @desired { (old @desired).has(name) }
+  }
   // An invitation is to a name that only the peer lists, and a dropped name is one that only we do.
   claim every name in @invited { @peer_lists(name) and not @desired.has(name) }
   claim every name in @dropped { @desired.has(name) and not @peer_lists(name) }
@@ -128,10 +126,6 @@ pub type Session {
   claim every pub method except [receive, want, remove, end] {
     identical(@invited, old @invited) and identical(@dropped, old @dropped)
   }
-  claim every pub method except [receive, want, remove, end, resume] {
-    identical(@relisted, old @relisted)
-  }
-  claim every name in @relisted { @desired.has(name) }
   // Only `want` makes a request, and no number is used twice.
   claim every pub method except [want] {
     @request_count == old @request_count
@@ -147,13 +141,12 @@ pub type Session {
   claim @ending_count >= 0
   claim every _, ending in @endings { ending.number <= @ending_count }
   claim every name in @discounted { @endings.has(name) and not @invited.has(name) }
-  // No edit or message begins or ends a hold, or alters how it found the channels.
-  claim every pub method except [hold, resume] { identical(@before_hold, old @before_hold) }
-  // Only a message keeps a channel from being put back, and only a `want` undoes that.
-  claim every pub method except [receive, want, resume] {
-    identical(@ended_on_hold, old @ended_on_hold)
+  // No edit or message begins or ends a hold. A name is held for just as long as it stays listed,
+  // and nothing alters how the hold found it.
+  claim every pub method except [hold, resume] { (old self).holds_what_stays_listed(self) }
+  claim if @held is some(held) {
+    every name, _ in held { @desired.has(name) }
   }
-  claim every name in @ended_on_hold { @is_held(name) and not @desired.has(name) }
 
 // The start number must be larger each time that this end starts again, as a clock reading is. It
 // has nothing to do with the peer's.
@@ -169,7 +162,6 @@ pub fn Session.new(role: Role, start: Int) -> Session {
 // If the peer doesn't list the name, and it's new to our list or this is the first `want` of it
 // since the peer dropped it, that's a request. It invites the peer, whatever it declined before.
 // The peer counts as not listing a name whose ending is pending, until a request for it arrives.
-// A name that `resume` put back on our list is still new to it.
 pub fn Session.want(edit self, name: Str, channel: Channel) {
   claim never panics except [Session.add_request]
   claim @desired.get(name) == channel
@@ -182,12 +174,6 @@ pub fn Session.want(edit self, name: Str, channel: Channel) {
 
   claim every other: Text {
     @dropped.has(other) == (other != name and (old @dropped).has(other))
-      and @ended_on_hold.has(other) == (other != name and (old @ended_on_hold).has(other))
-  }
-
-  claim every other: Text {
-    is_requested = other == name and (old self).would_request(name)
-    @relisted.has(other) == ((old @relisted).has(other) and not is_requested)
   }
 
   claim if (old self).would_request(name) {
@@ -198,16 +184,12 @@ pub fn Session.want(edit self, name: Str, channel: Channel) {
     @needs_offer and @request_count == old @request_count and identical(@requests, old @requests)
   }
 
-  is_new = not @desired.has(name) or @relisted.has(name)
-  is_request = @dropped.has(name) or (is_new and not @counts_as_listed(name))
-  @ended_on_hold.swap_remove(name)
+  is_request = @dropped.has(name) or not (@desired.has(name) or @counts_as_listed(name))
   @put(name, channel)
   if is_request { @add_request(name) }
 }
 
 fn Session.put(edit self, name: Str, channel: Channel) {
-  proved require not @ended_on_hold.has(name)
-
   if @desired.get(name) == channel { return }
   @desired[name] = channel
   @invited.swap_remove(name)
@@ -221,7 +203,6 @@ fn Session.add_request(edit self, name: Str) {
     @request_count.checked_add(1) else panic("a session makes fewer than 2^63 requests")
   @requests[name] = @request_count
   @dropped.swap_remove(name)
-  @relisted.swap_remove(name)
   @needs_offer = true
 }
 
@@ -242,7 +223,7 @@ pub fn Session.set_direction(edit self, name: Str, direction: Direction) fails N
   @put(name, Channel { ..channel, direction })
 }
 
-// Takes a channel off the desired list, or declines an invitation to it.
+// Takes a channel off the desired list, or declines an invitation to it. It's then no longer held.
 pub fn Session.remove(edit self, name: Str) {
   claim never panics
   claim not @desired.has(name)
@@ -254,7 +235,6 @@ pub fn Session.remove(edit self, name: Str) {
   claim every other: Text {
     @invited.has(other) == (other != name and (old @invited).has(other))
       and @dropped.has(other) == (other != name and (old @dropped).has(other))
-      and @relisted.has(other) == (other != name and (old @relisted).has(other))
       and @requests.has(other) == (other != name and (old @requests).has(other))
   }
 
@@ -265,7 +245,7 @@ pub fn Session.remove(edit self, name: Str) {
   @requests.swap_remove(name)
   @invited.swap_remove(name)
   @dropped.swap_remove(name)
-  @relisted.swap_remove(name)
+  if edit @held is some(held) { held.swap_remove(name) }
 }
 
 // Does all that `remove` does, and tells the peer to take the name off its list too, and why. Use
@@ -273,14 +253,13 @@ pub fn Session.remove(edit self, name: Str) {
 pub fn Session.end(edit self, name: Str, reason: Str) {
   claim never panics except [Session.add_ending]
   claim not @desired.has(name) and not @requests.has(name)
-  claim not @invited.has(name) and not @dropped.has(name) and not @relisted.has(name)
+  claim not @invited.has(name) and not @dropped.has(name)
   claim every other: Text {
     other == name
       or (@desired.get(other) == (old @desired).get(other)
         and @requests.get(other) == (old @requests).get(other)
         and @invited.has(other) == (old @invited).has(other)
         and @dropped.has(other) == (old @dropped).has(other)
-        and @relisted.has(other) == (old @relisted).has(other)
         and @endings.get(other) == (old @endings).get(other))
   }
 
@@ -318,7 +297,7 @@ pub fn Session.hold(edit self) {
   claim if (old self).is_on_hold() {
     identical(self, old self)
   } else {
-    identical(@before_hold, some(old @desired)) and every name: Text {
+    identical(@held, some(old @desired)) and every name: Text {
       match (old @desired).get(name) {
         some(channel) => @desired.get(name) == Channel { ..channel, direction: :paused }
         none => not @desired.has(name)
@@ -343,13 +322,11 @@ pub fn Session.hold(edit self) {
     @put(name, Channel { direction: :paused, formats: copy channel.formats })
   }
 
-  @before_hold = before
+  @held = before
 }
 
-// Ends the hold, if there is one, and puts back the channels that we listed when it began, as they
-// were then. It leaves any others alone, and never invites the peer.
-//
-// A channel that the peer has ended meanwhile stays off the list, unless we've wanted it since.
+// Ends the hold, if there is one, and puts the channels that we've listed ever since it began back
+// as they were then. It leaves any other name alone, and never invites the peer.
 pub fn Session.resume(edit self) {
   claim never panics
   claim (old self).asks_for_the_same(self)
@@ -357,29 +334,19 @@ pub fn Session.resume(edit self) {
   claim not @is_on_hold()
   claim if not (old self).is_on_hold() { identical(self, old self) }
   claim every name: Text {
-    @desired.get(name) == ((old self).channel_to_put_back(name) else (old @desired).get(name))
+    @desired.get(name) == ((old @held)?.get(name) else (old @desired).get(name))
   }
 
-  claim every name: Text {
-    @invited.has(name) == ((old @invited).has(name) and not @desired.has(name))
-  }
-
-  before = @before_hold.take() else return
-  ended = replace(edit @ended_on_hold, Set())
-  for name, channel in before {
+  held = @held.take() else return
+  for name, channel in held {
     invariant every other: Text {
-      is_done = before.has(other) and not _rest.has(other) and not ended.has(other)
-      @desired.get(other) == (if is_done { before.get(other) } else { (old @desired).get(other) })
-        and @relisted.has(other)
-          == ((old @relisted).has(other) or (is_done and not (old @desired).has(other)))
+      is_done = held.has(other) and not _rest.has(other)
+      @desired.get(other) == if is_done { held.get(other) } else { (old @desired).get(other) }
     }
 
     invariant (old self).offers_just_if_edited(self)
 
-    if ended.has(name) { continue }
-    was_listed = @desired.has(name)
     @put(name, channel)
-    if not was_listed { @relisted.add(name) }
   }
 }
 
@@ -387,7 +354,7 @@ pub fn Session.resume(edit self) {
 pub fn Session.is_on_hold(self) -> Bool {
   claim never panics
 
-  @before_hold is not none
+  @held is not none
 }
 
 // Asks to make an offer though nothing has changed. It's pending like any edit.
@@ -457,7 +424,7 @@ fn Session.take_in(edit self, endings: Endings) {
     (old self).keeps_or_loses(name, (old self).is_ended_by(name, endings), self)
   }
 
-  claim (old self).gives_up_held_channels_for(endings, self)
+  claim @is_on_hold() == (old self).is_on_hold()
   claim (old self).offers_just_if_changed(self)
   claim @needs_offer or identical(@requests, old @requests)
   claim identical(self, Session {
@@ -467,12 +434,10 @@ fn Session.take_in(edit self, endings: Endings) {
     needs_offer: @needs_offer,
     invited: @invited,
     dropped: @dropped,
-    relisted: @relisted,
-    ended_on_hold: @ended_on_hold,
+    held: @held,
     notices: @notices,
   })
 
-  ended_on_hold = @held_and_ended_by(endings)
   notices = @notices_for(endings)
   for at, notice in notices {
     invariant every name: Text {
@@ -485,22 +450,6 @@ fn Session.take_in(edit self, endings: Endings) {
   }
 
   @notices.append(notices)
-  @ended_on_hold.add_all(ended_on_hold)
-}
-
-// It doesn't matter whether we still list the name, since resuming would list it again.
-fn Session.held_and_ended_by(self, endings: Endings) -> Set<Text> {
-  claim every name: Text {
-    result.has(name) == (@is_held(name) and @is_ended_by(name, endings))
-  }
-
-  var ended = Set<Text>()
-  before = @before_hold else return ended
-  for name, ending in endings {
-    if before.has(name) and @acts_on(name, ending) { ended.add(name) }
-  }
-
-  ended
 }
 
 fn Session.notices_for(self, endings: Endings) -> List<Notice> {
@@ -605,9 +554,6 @@ pub fn Session.receive(edit self, message: Message) -> ignorable Outcome fails R
   // Each one that takes something away leaves one notice, and no other does.
   claim (old self).gains_notices_for(@endings_heard(), @notices)
 
-  // And resuming won't undo one, whether or not we still listed the name.
-  claim (old self).gives_up_held_channels_for(@endings_heard(), self)
-
   // No message from or for another start changes the session, or passes without a word.
   claim if (old self).is_between_other_starts(message) { fails and identical(self, old self) }
 
@@ -673,10 +619,6 @@ pub fn Session.receive(edit self, message: Message) -> ignorable Outcome fails R
       == (@desired.has(name)
         and not @last_heard().has(name)
         and ((old @dropped).has(name) or (old self).takes_as_listed(name)))
-  }
-
-  claim every name: Text {
-    @relisted.has(name) == ((old @relisted).has(name) and @desired.has(name))
   }
 
   // Our requests and endings are kept until an offer that holds them is answered, though a request
@@ -1051,8 +993,7 @@ spec fn Session.agreed_and_not_given_up(self, name: Text) -> Terms? {
 
 // Whether a `want` of this name would be a request.
 internal spec fn Session.would_request(self, name: Text) -> Bool {
-  not @takes_as_listed(name)
-    and (not @desired.has(name) or @relisted.has(name) or @dropped.has(name))
+  not @takes_as_listed(name) and (not @desired.has(name) or @dropped.has(name))
 }
 
 // Whether the peer listed the name when last heard, and no ending of ours makes it count as gone.
@@ -1099,25 +1040,13 @@ spec fn Session.keeps_or_loses(self, name: Text, is_lost: Bool, after: Session) 
     and after.requests.get(name) == (if is_lost { none } else { @requests.get(name) })
     and after.invited.has(name) == (@invited.has(name) and not is_lost)
     and after.dropped.has(name) == (@dropped.has(name) and not is_lost)
-    and after.relisted.has(name) == (@relisted.has(name) and not is_lost)
+    and after.held?.get(name) == (if is_lost { none } else { @held?.get(name) })
 }
 
-// Whether we're on hold, and listed the name when the hold began.
-spec fn Session.is_held(self, name: Text) -> Bool {
-  @before_hold is some(before) and before.has(name)
-}
-
-// What resuming would list under this name, or none if it would leave the name alone.
-internal spec fn Session.channel_to_put_back(self, name: Text) -> Channel? {
-  if @ended_on_hold.has(name) { return none }
-  (try @before_hold).get(name)
-}
-
-// Whether the held names that these end, and no others, are added to those that won't be put back.
-spec fn Session.gives_up_held_channels_for(self, endings: Endings, after: Session) -> Bool {
-  every name: Text {
-    after.ended_on_hold.has(name)
-      == (@ended_on_hold.has(name) or (@is_held(name) and @is_ended_by(name, endings)))
+// Whether a hold goes on afterward just if there was one, less any names that have left the list.
+spec fn Session.holds_what_stays_listed(self, after: Session) -> Bool {
+  (after.held is none) == (@held is none) and every name: Text {
+    after.held?.get(name) == if after.desired.has(name) { @held?.get(name) } else { none }
   }
 }
 

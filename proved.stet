@@ -216,9 +216,7 @@ fn is_edit(action: Action, name: Text, us: Session) -> Bool {
     :want(edited, _) | :set_direction(edited, _) | :remove(edited) | :end(edited, _) =>
       edited == name
     :hold => not us.is_on_hold() and us.desired.get(name) is some(now) and now.direction != :paused
-    :resume => us.before_hold?.get(name) is some(held)
-      and not us.ended_on_hold.has(name)
-      and us.desired.get(name) != held
+    :resume => us.held?.get(name) is some(held) and us.desired.get(name) != held
     else => false
   }
 }
@@ -250,7 +248,7 @@ spec fn is_at_rest(name: Text, us: Session, outset: Call) -> Bool {
 // Say both ends are idle, and the host isn't invited to a channel, whoever first proposed it. If
 // the guest then makes no request for it, the host is never invited to it. Accepting an invitation
 // is no request, so two ends that accept every one can't undo a removal, however messages cross.
-// Nor is a hold or a resumption, whatever it puts back.
+// Nor is a hold or a resumption.
 pub fn is_never_invited_back(
   name: Text,
   host_role: Role,
@@ -302,7 +300,7 @@ fn is_request(action: Action, name: Text, us: Session) -> Bool {
   :want(wanted, _) = action else return false
   wanted == name
     and (us.discounted.has(name) or not entry_heard(name, us).is_listed)
-    and (us.dropped.has(name) or us.relisted.has(name) or not us.desired.has(name))
+    and (us.dropped.has(name) or not us.desired.has(name))
 }
 
 // Whether nothing that the host has yet to hear from the guest holds a request for the name.
@@ -453,7 +451,10 @@ fn act_as_guest(
         or before.requests.get(name) == entry_heard(name, host).request)
   }
 
-  if has_asked { story = Story { ..story, latest: guest.request_count, stands: true } }
+  if has_asked {
+    story = Story { ..story, latest: guest.request_count, stands: true }
+  }
+
   if not guest.desired.has(name) { story.stands = false }
 }
 
@@ -719,8 +720,8 @@ spec fn endings_are_in_order(
     and if offered.ending == pending.ending { offered.request_heard == pending.request_heard }
 }
 
-// Whether a barred name is bound to leave the guest's list, where no resumption will put it back,
-// and is in nothing that the guest has said since it answered the ending.
+// Whether a barred name is bound to leave the guest's list, and is in nothing that the guest has
+// said since it answered the ending.
 spec fn bar_holds(
   aftermath: Aftermath,
   story: Story,
@@ -734,7 +735,7 @@ spec fn bar_holds(
     and if aftermath.is_barred {
       aftermath.latest > 0
         and (if aftermath.arrived == aftermath.latest {
-          not guest.desired.has(name) and guest.channel_to_put_back(name) is none
+          not guest.desired.has(name)
         } else {
           not guest.requests.has(name)
             or guest.requests.get(name) == host.endings.get(name)?.request_heard
@@ -826,12 +827,12 @@ pub fn comes_back_as_it_was(
   var sent = copy so_far, has_stayed = us.desired.has(name)
   if us.is_on_hold() { return true }
 
-  before = us.desired.get(name)
+  before = copy us.desired
   us.hold()
   for (role, action) in during {
     invariant us.role != them.role and in_step(us, them, sent) and in_step(them, us, sent)
-    invariant us.is_on_hold() and if has_stayed { before is not none }
-    invariant us.channel_to_put_back(name) == if has_stayed { before } else { none }
+    invariant us.is_on_hold() and if has_stayed { before.has(name) }
+    invariant us.held?.get(name) == if has_stayed { before.get(name) } else { none }
 
     if role != our_role {
       act(edit them, us, edit sent, action)
@@ -841,9 +842,9 @@ pub fn comes_back_as_it_was(
     }
   }
 
-  meanwhile = us.desired.get(name)
+  meanwhile = copy us.desired
   us.resume()
-  us.desired.get(name) == if has_stayed { before } else { meanwhile }
+  us.desired.get(name) == if has_stayed { before.get(name) } else { meanwhile.get(name) }
 }
 
 // Delivers what may have been lost, and then what's new, which is at most an answer and an offer.

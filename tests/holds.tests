@@ -250,33 +250,16 @@ test "resuming leaves alone a channel that we've wanted since it left the list" 
   expect ann.session.running["voice"] == Terms { sends: none, receives: "opus" }
 }
 
-test "resuming puts back a channel that we removed during the hold" {
-  var (ann, bob) = in_a_call()
+test "nor does it put back one that we removed and wanted again" {
+  var (ann, _) = in_a_call()
   ann.session.hold()
   ann.session.remove("voice")
-  settle(edit ann, edit bob)
-  expect ann.told() == [:stop("voice"), :change("screen", silent)]
-
+  ann.session.want("voice", music)
   ann.session.resume()
-  expect ann.session.desired["voice"] == voice and ann.told() == []
-  settle(edit ann, edit bob)
-  expect ann.told() == [:change("screen", sharing), :start("voice", talking)]
+  expect ann.session.desired["voice"] == music and ann.session.desired["screen"] == share
 }
 
-test "putting a channel back ends our invitation to it" {
-  var (ann, bob) = in_a_call()
-  ann.session.hold()
-  ann.session.remove("voice")
-  settle(edit ann, edit bob)
-  bob.session.want("voice", voice)
-  settle(edit ann, edit bob)
-  expect ann.invitations() == ["voice"]
-
-  ann.session.resume()
-  expect ann.invitations() == [] and ann.session.desired["voice"] == voice
-}
-
-test "putting a channel back doesn't bring back an invitation that the peer declined" {
+test "resuming doesn't bring back an invitation that the peer declined" {
   var (ann, bob) = strangers()
   ann.session.want("video", video)
   settle(edit ann, edit bob)
@@ -286,17 +269,17 @@ test "putting a channel back doesn't bring back an invitation that the peer decl
   if each(false, true) { settle(edit ann, edit bob) }
   ann.session.resume()
   settle(edit ann, edit bob)
-  expect ann.list() == ["video"] and bob.invitations() == []
+  expect ann.list() == [] and bob.invitations() == []
 }
 
-test "a channel that we ended during the hold is listed again, but it stays ended" {
+test "a channel that we ended during the hold stays ended" {
   var (ann, bob) = in_a_call()
   ann.session.hold()
   ann.session.end("voice", "bye")
   if each(false, true) { settle(edit ann, edit bob) }
   ann.session.resume()
   settle(edit ann, edit bob)
-  expect ann.session.desired["voice"] == voice and ann.session.running.keys() == ["screen"]
+  expect ann.list() == ["screen"] and ann.session.running.keys() == ["screen"]
   expect bob.list() == ["screen"] and bob.invitations() == []
   expect bob.notices() == [("voice", "bye")]
 }
@@ -334,7 +317,7 @@ test "nor does it if we had already removed or ended that channel, or are invite
   expect ann.session.invitations().has("voice") == is_invited
 }
 
-test "it does if we've wanted the channel since that ending" {
+test "nor if we've wanted the channel since that ending" {
   var (ann, bob) = in_a_call()
   ann.session.hold()
   bob.session.end("voice", "bye")
@@ -342,10 +325,10 @@ test "it does if we've wanted the channel since that ending" {
   ann.session.want("voice", music)
   ann.hear(bob.sent)
   ann.session.resume()
-  expect ann.session.desired["voice"] == voice
+  expect ann.session.desired["voice"] == music
 }
 
-test "and it does if the ending spared the channel" {
+test "but it does if the ending spared the channel" {
   var (ann, bob) = strangers()
   ann.session.want("video", video)
   ann.session.hold()
@@ -371,7 +354,7 @@ test "a very long list is held, half ended and resumed" {
   expect ann.desired == Map.of(names[25_000..], name => (name, video))
 }
 
-test "putting a channel back doesn't use up the chance to ask again" {
+test "resuming doesn't use up the chance to ask again for a channel that left the list" {
   var (ann, bob) = in_a_call()
   ann.session.hold()
   match each(0..3) {
@@ -403,7 +386,7 @@ test "putting a channel back doesn't use up the chance to ask again" {
   expect bob.invitations() == []
 }
 
-test "wanting a channel that was put back is a request while our ending of it is pending" {
+test "wanting a channel after resuming is a request while our ending of it is pending" {
   var (ann, bob) = in_a_call()
   ann.session.hold()
   ann.session.end("screen", "again")
@@ -420,7 +403,7 @@ test "but it's no request while the peer lists the name" {
   ann.session.resume()
   settle(edit ann, edit bob)
   ann.session.want("screen", share)
-  expect ann.session.is_idle()
+  expect ann.say().requests.is_empty()
 }
 
 test "a hold gives no second chance to ask for a channel that stayed on the list" {
@@ -437,15 +420,13 @@ test "a hold gives no second chance to ask for a channel that stayed on the list
 
 // The next start of a session, made as README.md says to.
 fn restarted(session: Session) -> Session {
-  var scratch = copy session
-  for name, _ in session.desired { scratch.remove(name) }
-  scratch.resume()
-
   var next = Session.new(session.role, session.start + 1)
   expect not next.is_on_hold()
-  for name, channel in scratch.desired { next.want(name, channel) }
-  if session.is_on_hold() { next.hold() }
-  for name, _ in scratch.desired { next.remove(name) }
+  if session.held is some(channels) {
+    for name, channel in channels { next.want(name, channel) }
+    next.hold()
+  }
+
   for name, channel in session.desired { next.want(name, channel) }
   next.ask_to_offer()
   next
@@ -473,6 +454,6 @@ test "a hold is carried over a restart, with the edits that were made during it"
   ann.session.set_direction("video", :receive_only)
   ann.session.resume()
   settle(edit ann, edit bob)
-  expect ann.told() == [:change("voice", talking), :start("screen", sharing)]
+  expect ann.told() == [:change("voice", talking)] and not ann.session.desired.has("screen")
   expect ann.session.desired["video"] == watch
 }

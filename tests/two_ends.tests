@@ -176,12 +176,12 @@ fn End.act(edit self, edit peer: End, action: Action) {
       _ = @inbox.remove(at)
       @has_lost_a_message = true
     }
-    :restart => @restart(@wishes, @held_list())
+    :restart => @restart(@wishes, @held)
     :restart_empty => @restart(Map(), none)
   }
 
   expect @session.desired == @wishes
-  expect @session.is_on_hold() == (@held is not none)
+  expect @session.held == @held and @session.is_on_hold() == (@held is not none)
   expect @session.agreed() == expected_agreement(@our_half, @their_half)
   expect @session.mismatches().sorted() == expected_mismatches(@our_half, @their_half)
   @expect_invitations()
@@ -194,21 +194,10 @@ fn End.restart(edit self, take wishes: Channels, take held: Channels?) {
   if held is some(channels) {
     for name, channel in channels { @want(name, channel) }
     @hold()
-    for name, _ in channels { @remove(name) }
   }
 
   for name, channel in wishes { @want(name, channel) }
   @session.ask_to_offer()
-}
-
-// Finds what resuming would put back, also as README.md says to.
-fn End.held_list(self) -> Channels? {
-  held = try @held
-  var scratch = copy @session
-  for name, _ in @session.desired { scratch.remove(name) }
-  scratch.resume()
-  expect scratch.desired == held
-  scratch.desired
 }
 
 fn End.want(edit self, name: Text, channel: Channel) {
@@ -321,7 +310,7 @@ fn End.receive(edit self, letter: Letter) {
   outcome = @session.receive(message) catch refusal {
     expect @expected_refusal(message) == refusal and @session == before
     if refusal == :peer_restarted {
-      @restart(@wishes, @held_list())
+      @restart(@wishes, @held)
       @receive(letter)
     }
 
