@@ -246,6 +246,62 @@ test "an ending in an overtaken answer doesn't act after the later one has" {
   expect bob.notices() == [("video", "second")] and bob.list() == ["video"]
 }
 
+test "calling back after a hang-up that overtook an answer starts nothing until it's accepted" {
+  var (ann, bob) = running(["voice"])
+  bob.session.want("chat", vp8)
+  ann.hear([bob.say()])
+  answer = ann.say()
+  ann.session.end("voice", "bye")
+  bob.hear([ann.say()])
+  expect bob.told() == [:stop("voice")] and bob.notices() == [("voice", "bye")]
+
+  bob.session.want("voice", vp8)
+  expect bob.told() == []
+  bob.hear([answer])
+  expect bob.told() == []
+  _ = bob.say()
+  expect bob.told() == []
+
+  settle(edit ann, edit bob)
+  expect ann.invitations() == ["chat", "voice"]
+  expect ann.told() == [:stop("voice")] and bob.told() == []
+
+  ann.session.want("voice", vp8)
+  settle(edit ann, edit bob)
+  expect ann.told() == [:start("voice", on)] and bob.told() == [:start("voice", on)]
+}
+
+test "an ending in an offer keeps the name off until we answer, even if it spares the name" {
+  var (ann, bob) = running([])
+  ann.session.want("voice", vp8)
+  bob.session.want("voice", vp8)
+  ann.hear([bob.say()])
+  answer = ann.say()
+  ann.session.end("voice", "bye")
+  offer = ann.say()
+
+  // He asks again before he hears either message, so the ending spares the name.
+  bob.session.remove("voice")
+  bob.session.want("voice", vp8)
+  bob.hear([offer, answer])
+  expect bob.list() == ["voice"] and bob.session.terms("voice") == on and bob.told() == []
+}
+
+test "an offer that repeats an ending from an answer doesn't stop the new call" {
+  var (ann, bob) = running(["voice"])
+  bob.session.ask_to_offer()
+  ann.hear([bob.say()])
+  ann.session.end("voice", "again")
+  ann.session.want("voice", vp8)
+  bob.hear([ann.say()])
+  bob.session.want("voice", vp8)
+  expect bob.told() == [:stop("voice"), :start("voice", on)]
+
+  offer = ann.say()
+  bob.hear([offer])
+  expect offer.endings.has("voice") and bob.told() == []
+}
+
 test "finished screen shares don't pile up" {
   var (ann, bob) = running(["voice"])
   for i in 0..500 {
