@@ -1,7 +1,7 @@
 // The rules about both ends of a session, proved for every history. This file is only here for its
 // proofs, and the package's users can't import it.
 import ./channels { Channels, agree, terms_mirror }
-import ./messages { Endings, Requests }
+import ./messages { EndingNumber, Endings, Requests }
 import ./offers { Channel, Direction, Kind, Message, Refusal, Role, Session }
 
 // All that one end can do. The network may deliver any message that was ever sent, at any time and
@@ -778,6 +778,39 @@ spec fn sparing_holds(
           adds_no_ending(offered, answered) and adds_no_ending(pending, offered)
         }
     }
+}
+
+// Once the host's ending of a name has arrived, the guest's reports only run that name on a list
+// that the host sent after making it. `number` picks any one of the host's endings.
+pub fn never_runs_on_old_consent(
+  name: Text,
+  number: EndingNumber,
+  host_role: Role,
+  starts: Starts,
+  history: [(Role, Action)],
+) -> Bool {
+  claim succeeds and result
+
+  var host = starts.session(host_role), guest = starts.session(host_role.other())
+  var sent = List<Message>(), has_arrived = false
+  var first_round: Int? = none  // That of the host's first new message since the ending.
+  for (role, action) in history {
+    invariant host.role != guest.role and in_step(host, guest, sent) and in_step(guest, host, sent)
+
+    if role == host.role {
+      before = sent.size
+      act(edit host, guest, edit sent, action)
+      is_first = action is :send and host.ending_count >= number and first_round is none
+      if is_first { first_round = sent.get(before)?.round }
+    } else {
+      act(edit guest, host, edit sent, action)
+      if entry_heard(name, guest).ending >= number { has_arrived = true }
+    }
+  }
+
+  _ = guest.take_changes()
+  if not (has_arrived and guest.running.has(name)) { return true }
+  first_round is some(round) and guest.agreement.round >= round
 }
 
 // From when a hold begins, our reports send and receive nothing until we resume, want a channel or

@@ -2,7 +2,7 @@
 // and loses their messages, and compares what they do with a model that's written from the spec's
 // words.
 import json
-import offers { Channel, Channels, Direction, Message, Notice, Refusal, Role, Session, Terms }
+import offers { Channel, Channels, Direction, Kind, Message, Notice, Refusal, Role, Session, Terms }
 import random
 
 // There are few of each, so that the two ends often touch the same one.
@@ -27,13 +27,13 @@ type Action =
   | restart
   | restart_empty
 
-// A message, and what only the model knows of it: the requests that stood when it was made, and the
-// endings that were pending.
-type Letter { message: Message, requests: Map<Text, Int>, endings: List<Ending> }
+// A message, and what only the model knows of it: the requests that stood when it was made, the
+// endings that were pending, and how many its sender had ever made.
+type Letter { message: Message, requests: Map<Text, Int>, endings: List<Ending>, ending_count: Int }
 
 // An ending, with all the peer's requests that had arrived when it was made. No two have one
 // reason.
-type Ending { name: Text, reason: Text, arrived: Set<(Text, Int)> }
+type Ending { name: Text, number: Int, reason: Text, arrived: Set<(Text, Int)> }
 
 type End {
   session: Session,
@@ -66,6 +66,13 @@ type End {
   // The reasons of the peer's endings that have arrived, and the notices that we've yet to take.
   reasons_heard: Set<Text> = Set(),
   notices: List<Notice> = [],
+  // The number of the latest ending of each name to arrive, and how many endings the peer had made
+  // when it sent its latest list, and its half of the last round.
+  latest_endings: Map<Text, Int> = Map(),
+  endings_before_heard: Int = 0,
+  endings_before_half: Int = 0,
+  // The names whose ending arrived in the offer that we hold.
+  ended_in_offer: Set<Text> = Set(),
   // The names that the peer has ended and we haven't wanted anew, each with its start and reason.
   barred: Map<Text, (Int, Text)> = Map(),
   // The channels that we've listed ever since the hold began, as they were then.
@@ -119,12 +126,12 @@ fn End.counts_as_listed(self, name: Str) -> Bool {
 
 fn End.is_barred(self, name: Str, peer: End) -> Bool { @barred.get(name)?.0 == peer.session.start }
 
-// What's agreed, less what we're ending, and what our wishes or our unanswered offer do without. A
-// format that we've dropped is only used where it's in use already.
+// What's agreed, less what either end is ending, and what our wishes or our unanswered offer do
+// without. A format that we've dropped is only used where it's in use already.
 fn End.expected_devices(self) -> Map<Text, Terms> {
   var expected = Map<Text, Terms>()
   for name, agreed in expected_agreement(@our_half, @their_half) {
-    if @is_ending(name) { continue }
+    if @is_ending(name) or @ended_in_offer.has(name) { continue }
     wish = @wishes.get(name) else continue
     offer = (@offered else @wishes).get(name) else continue
     var terms = copy agreed
@@ -229,7 +236,7 @@ fn End.end(edit self, name: Text, edit peer: End) {
   expect @session.has_pending_changes()
 
   @note_removal(name)
-  @endings.push(Ending { name, reason, arrived: @arrived })
+  @endings.push(Ending { name, number: @ending_count, reason, arrived: @arrived })
   @ended.add(name)
   is_on_its_way = peer.requests.get(name) is some(request) and not @arrived.has((name, request))
   if not is_on_its_way { peer.barred[name] = (@session.start, reason) }
@@ -271,7 +278,7 @@ fn End.position(self, pick: u8) -> Int? {
 }
 
 fn End.letter(self, message: Message) -> Letter {
-  Letter { message, requests: @requests, endings: @endings }
+  Letter { message, requests: @requests, endings: @endings, ending_count: @ending_count }
 }
 
 fn End.note_sent(edit self, message: Message) {
@@ -286,7 +293,9 @@ fn End.note_sent(edit self, message: Message) {
     :answer => {
       @our_half = message.channels
       @their_half = @heard
+      @endings_before_half = @endings_before_heard
       @holds_an_offer = false
+      @ended_in_offer = Set()
     }
   }
 
@@ -333,7 +342,7 @@ fn End.receive(edit self, letter: Letter) {
     @offered = none
   }
 
-  @hear_endings(letter.endings)
+  @hear_endings(letter.endings, message.kind)
   match message.kind {
     :offer => {
       @hear(letter)
@@ -342,19 +351,22 @@ fn End.receive(edit self, letter: Letter) {
     :answer => {
       @our_half = @offered.take() else panic("an answer to no offer was accepted")
       @their_half = message.channels
+      @endings_before_half = letter.ending_count
       if not @holds_an_offer { @hear(letter) }
       @endings.remove_range(0, @offered_endings)
     }
   }
 }
 
-fn End.hear_endings(edit self, endings: [Ending]) {
+fn End.hear_endings(edit self, endings: [Ending], kind: Kind) {
   for at, ending in endings {
     if @reasons_heard.has(ending.reason) { continue }
     @reasons_heard.add(ending.reason)
 
     name = ending.name
     if endings[at + 1..].any(later => later.name == name) { continue }
+    @latest_endings[name] = ending.number
+    if kind == :offer { @ended_in_offer.add(name) }
     if @requests.get(name) is some(request) and not ending.arrived.has((name, request)) { continue }
     if @wishes.has(name) { expect @session.has_pending_changes() }
     if @wishes.has(name) or @asked_for.has(name) {
@@ -380,6 +392,7 @@ fn End.hear(edit self, letter: Letter) {
   }
 
   @heard = letter.message.channels
+  @endings_before_heard = letter.ending_count
 }
 
 fn End.follow_reports(edit self, peer: End) {
@@ -394,9 +407,9 @@ fn End.follow_reports(edit self, peer: End) {
   }
 
   expect @session.take_notices() == replace(edit @notices, [])
-  expect @devices == expected
   for name, terms in @devices {
     expect @wishes.has(name) and not peer.is_barred(name, self)
+    if @latest_endings.get(name) is some(number) { expect number <= @endings_before_half }
     if @must_be_silent { expect terms == Terms { sends: none, receives: none } }
     if terms.receives is not none { expect receives(@wishes[name]) }
     if terms.sends is some(format) {
@@ -409,6 +422,8 @@ fn End.follow_reports(edit self, peer: End) {
       if format is some(begun) and format != earlier { expect @wishes[name].formats.has(begun) }
     }
   }
+
+  expect @devices == expected
 }
 
 // Sends all that this end has to say, and has the peer take in all that's on its way.
