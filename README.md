@@ -101,7 +101,7 @@ fn main() {
 
 Your ending is **pending** until an offer that holds it is answered, and no edit withdraws it. Meanwhile your reports keep the channel off, even if you want it again. The peer also counts as not listing the name, until a request for it arrives. So wanting it again is a request, and nothing starts until the peer accepts.
 
-When an ending arrives, the name is removed as if you had removed it, even if you've just edited or accepted it. You get a **notice** if that took away a listed channel or an invitation. But an ending **spares** a name that you've listed ever since making a request that hadn't arrived when the peer ended it, and that request invites the peer as usual. If two endings of one name arrive together, only the later counts.
+When an ending arrives, the name is removed as if you had removed it, even if you've just edited or accepted it. You get a **notice** if that took away a listed channel or an invitation. But an ending **spares** a name that you've listed ever since making a request that hadn't arrived when the peer ended it, and that request invites the peer as usual. Spared or not, a name whose ending arrives in an offer stays off in your reports until you've answered that offer, so calling back starts nothing until the peer accepts. If two endings of one name arrive together, only the later counts.
 
 Both ends need this release for that. An earlier one takes an ending for a removal and keeps the name on its list, so the channel starts again if you want it again.
 
@@ -223,6 +223,7 @@ Invitations:
 
 Endings:
 - Once you end a channel, your reports don't run it until the peer has wanted it anew: after your ending arrived, or by a request that hadn't arrived when you ended it.
+- Once the peer's ending arrives, your reports only run that channel on a list that the peer sent after ending it.
 - Once you're idle, the peer doesn't list a name that you ended, unless it has wanted it anew in one of those ways.
 - A message takes a name off your list only if it brings an ending of it that never arrived before. It never does if you've listed the name ever since a request that hadn't arrived when the peer ended it.
 - An idle end has no ending left to send or resend.
@@ -241,7 +242,7 @@ These hold whatever it receives.
 
 Agreement and reports:
 - A channel is agreed just when both lists in the latest round have it and share a format. It runs each way that both allow, in the receiver's favorite of those formats. `mismatches` has just the names that both list with no shared format, once each.
-- After `take_changes`, `running` is exactly what's agreed, less what you're ending, and less what your list or your unanswered offer pauses or removes. Nothing begins in a format that you've dropped, but what already runs in one carries on until the agreement changes. No other call changes `running`.
+- After `take_changes`, `running` is exactly what's agreed, less what you're ending, less any name whose ending arrived in an offer that you have yet to answer, and less what your list or your unanswered offer pauses or removes. Nothing begins in a format that you've dropped, but what already runs in one carries on until the agreement changes. No other call changes `running`.
 - `take_changes` reports every difference in `running` and no others, with each name once, the stops first and the starts last.
 
 Messages:

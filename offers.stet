@@ -82,6 +82,8 @@ pub type Session {
   internal readonly our_offer: Listing? = none,
   // The peer's offer, until we answer it.
   internal readonly their_offer: Message? = none,
+  // The names whose ending arrived in that offer. They stay off until we've answered it.
+  internal readonly ended_in_offer: Set<Text> = Set(),
   internal readonly agreement: Agreement = Agreement {},
   // The names that the peer has requested, and that the user has yet to accept or decline.
   internal readonly invited: Set<Text> = Set(),
@@ -104,7 +106,9 @@ pub type Session {
     identical(@agreement, old @agreement)
       and identical(@our_offer, old @our_offer)
       and identical(@their_offer, old @their_offer)
+      and identical(@ended_in_offer, old @ended_in_offer)
   }
+  claim @their_offer is not none or @ended_in_offer.is_empty()
   // A session is one start of this end, and only a message pairs it with one of the peer.
   claim every pub method { @role == old @role and @start == old @start }
   claim every pub method except [receive] { @paired_with == old @paired_with }
@@ -474,17 +478,26 @@ fn Session.notices_for(self, endings: Endings) -> List<Notice> {
 
 // Whether an ending from the peer takes away a listed channel or an invitation.
 fn Session.takes_away(self, name: Str, ending: Ending) -> Bool {
-  @acts_on(name, ending) and (@invited.has(name) or @desired.has(name))
-}
-
-// Whether an ending from the peer is arriving for the first time, and doesn't spare the name.
-fn Session.acts_on(self, name: Str, ending: Ending) -> Bool {
-  // Every message holds an ending until it's answered, so one that has arrived was in the last.
-  if @peer_endings().get(name)?.number == ending.number { return false }
-
   // If our request hadn't arrived, any answer to it holds this ending. So it's still in `requests`.
   is_spared = @requests.get(name) is some(request) and ending.request_heard != request
-  not is_spared
+  @is_arriving(name, ending) and (@invited.has(name) or (@desired.has(name) and not is_spared))
+}
+
+// Every message holds an ending until it's answered, so one that has arrived was in the last.
+fn Session.is_arriving(self, name: Str, ending: Ending) -> Bool {
+  @peer_endings().get(name)?.number != ending.number
+}
+
+// The names whose ending arrives with these, whether or not it spares them.
+fn Session.newly_ended(self, endings: Endings) -> Set<Text> {
+  claim every name: Text { result.has(name) == @is_new_ending(name, endings) }
+
+  var ended = Set<Text>()
+  for name, ending in endings {
+    if @is_arriving(name, ending) { ended.add(name) }
+  }
+
+  ended
 }
 
 // The names that we're invited to once this message has replaced the peer's list.
@@ -549,6 +562,13 @@ pub fn Session.receive(edit self, message: Message) -> ignorable Outcome fails R
       } else {
         (old @desired).get(name)
       }
+  }
+
+  // One that arrives in an offer keeps the name off until we answer, even if it spares the name.
+  claim every name: Text {
+    @ended_in_offer.has(name)
+      == ((old @ended_in_offer).has(name)
+        or (message.kind == :offer and (old self).is_new_ending(name, @endings_heard())))
   }
 
   // Each one that takes something away leaves one notice, and no other does.
@@ -666,10 +686,12 @@ fn Session.receive_offer(edit self, offer: Message) -> Outcome fails Refusal {
 
   has_crossed = @our_offer is not none and not is_early
   if has_crossed and @role == :impolite { return :overruled }
+  ended = @newly_ended(offer.endings)
   @take_in(offer.endings)
   (@invited, @dropped, @discounted) =
     (@invited_after(offer), @dropped_after(offer), @discounted_after(offer))
   @their_offer = offer
+  @ended_in_offer.add_all(ended)
   @paired_with = offer.start
   if not has_crossed { return :accepted }
 
@@ -726,6 +748,8 @@ pub fn Session.next_message(edit self) -> Message? {
     }
   }
 
+  claim if result?.kind != :answer { identical(@ended_in_offer, old @ended_in_offer) }
+
   // We only keep quiet while we're idle, or waiting for an answer.
   claim (result is none) == ((old self).is_idle() or old @our_offer is not none)
 
@@ -744,6 +768,7 @@ fn Session.make_answer(edit self) -> Message? {
   round = @next_round()
   answer = @listing()
   Message { channels, requests, endings, .. } = try @their_offer.take()
+  @ended_in_offer = Set()
   offer = Listing { channels, requests, endings }
 
   // This leaves `needs_offer`, `requests` and `endings` alone. Nothing confirms an answer, so an
@@ -876,8 +901,8 @@ pub fn Session.take_changes(edit self) -> List<Change> {
   // Nothing runs that isn't agreed, or that the user has paused or removed.
   claim every name, terms in @running { @may_run(name, terms) }
 
-  // Nor does anything whose ending is pending, even if it's wanted again.
-  claim every name, _ in @running { not @endings.has(name) }
+  // Nor does anything whose ending is pending or awaits our answer, even if it's wanted again.
+  claim every name, _ in @running { not @endings.has(name) and not @ended_in_offer.has(name) }
 
   // Nothing begins to send or receive in a format that the user doesn't accept now.
   claim every name, terms in @running { (old self).begins_only_what_it_accepts(name, terms) }
@@ -911,7 +936,7 @@ pub fn Session.take_notices(edit self) -> List<Notice> {
 // off even if it's wanted again, since the peer may have answered and shut it down already.
 internal fn Session.terms_to_run(self, name: Str) -> Terms? {
   // Until an ending is answered, the agreement may rest on a consent that the ending takes away.
-  if @endings.has(name) { return none }
+  if @endings.has(name) or @ended_in_offer.has(name) { return none }
 
   wanted = try @desired.get(name)
   agreed = (try @terms(name)).limited_to(wanted.direction)
@@ -972,10 +997,10 @@ spec fn Session.begins_only_what_it_accepts(self, name: Text, terms: Terms) -> B
     }
 }
 
-// The agreed terms, less whatever we're ending or our desired list or unanswered offer does
+// The agreed terms, less whatever either end is ending or our desired list or unanswered offer does
 // without, and less any way that would have to begin in a format that we've dropped.
 spec fn Session.agreed_and_not_given_up(self, name: Text) -> Terms? {
-  if @endings.get(name) is not none { return none }
+  if @endings.get(name) is not none or @ended_in_offer.has(name) { return none }
   agreed = try @terms(name)
   wanted = try @desired.get(name)
   offered = if @our_offer is some(offer) { try offer.channels.get(name) } else { wanted }
@@ -1006,12 +1031,15 @@ spec fn Session.is_new_request(self, name: Text, requests: Requests) -> Bool {
   requests.has(name) and requests.get(name) != @requests_heard().get(name)
 }
 
-// Whether these hold an ending of the name that's not the one we last heard, and that doesn't spare
-// it for a request that the peer hadn't heard.
+// Whether these hold an ending of the name, and not the one that we last heard.
+spec fn Session.is_new_ending(self, name: Text, endings: Endings) -> Bool {
+  endings.has(name) and endings.get(name)?.number != @endings_heard().get(name)?.number
+}
+
+// Whether they do, and it doesn't spare the name for a request that the peer hadn't heard.
 spec fn Session.is_ended_by(self, name: Text, endings: Endings) -> Bool {
-  ending = endings.get(name) else return false
-  @endings_heard().get(name)?.number != ending.number
-    and (not @requests.has(name) or @requests.get(name) == ending.request_heard)
+  @is_new_ending(name, endings)
+    and (not @requests.has(name) or @requests.get(name) == endings[name].request_heard)
 }
 
 spec fn Session.gains_notices_for(self, endings: Endings, after: [Notice]) -> Bool {

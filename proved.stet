@@ -239,6 +239,7 @@ spec fn is_at_rest(name: Text, us: Session, outset: Call) -> Bool {
     and us.agreement.round >= agreed.round
     and us.running.get(name) == agreed.terms_for(us.role, name)
     and not us.endings.has(name)
+    and not us.ended_in_offer.has(name)
     and (if us.our_offer is some(offer) { not offer.endings.has(name) })
     and if us.agreement.round > agreed.round and us.agreement.offerer != us.role {
       not us.agreement.answer.endings.has(name)
@@ -792,25 +793,92 @@ pub fn never_runs_on_old_consent(
   claim succeeds and result
 
   var host = starts.session(host_role), guest = starts.session(host_role.other())
-  var sent = List<Message>(), has_arrived = false
-  var first_round: Int? = none  // That of the host's first new message since the ending.
+  var sent = List<Message>(), news = News {}
   for (role, action) in history {
     invariant host.role != guest.role and in_step(host, guest, sent) and in_step(guest, host, sent)
+    invariant is_told_in_time(news, name, number, host)
+    invariant is_heard_in_time(news, name, number, guest)
 
     if role == host.role {
-      before = sent.size
-      act(edit host, guest, edit sent, action)
-      is_first = action is :send and host.ending_count >= number and first_round is none
-      if is_first { first_round = sent.get(before)?.round }
+      act_as_teller(name, number, edit host, guest, edit sent, action, edit news)
     } else {
-      act(edit guest, host, edit sent, action)
-      if entry_heard(name, guest).ending >= number { has_arrived = true }
+      act_as_hearer(name, number, edit guest, host, edit sent, action, edit news)
     }
   }
 
   _ = guest.take_changes()
-  if not (has_arrived and guest.running.has(name)) { return true }
-  first_round is some(round) and guest.agreement.round >= round
+  if not (news.has_arrived and guest.running.has(name)) { return true }
+  news.first_round is some(round) and guest.agreement.round >= round
+}
+
+// How far the news of one ending has got.
+data News {
+  first_round: Int? = none,  // The round of the host's first new message since it made the ending.
+  has_arrived: Bool = false,
+}
+
+fn act_as_teller(
+  name: Text,
+  number: EndingNumber,
+  edit host: Session,
+  guest: Session,
+  edit sent: List<Message>,
+  action: Action,
+  edit news: News,
+) {
+  proved require host.role != guest.role
+    and in_step(host, guest, sent)
+    and in_step(guest, host, sent)
+  proved require is_told_in_time(news, name, number, host)
+  proved require is_heard_in_time(news, name, number, guest)
+  claim succeeds and host.role == old host.role
+  claim in_step(host, guest, sent) and in_step(guest, host, sent)
+  claim is_told_in_time(news, name, number, host)
+  claim is_heard_in_time(news, name, number, guest)
+
+  before = sent.size
+  act(edit host, guest, edit sent, action)
+  is_first = action is :send and host.ending_count >= number and news.first_round is none
+  if is_first { news.first_round = sent.get(before)?.round }
+}
+
+fn act_as_hearer(
+  name: Text,
+  number: EndingNumber,
+  edit guest: Session,
+  host: Session,
+  edit sent: List<Message>,
+  action: Action,
+  edit news: News,
+) {
+  proved require host.role != guest.role
+    and in_step(host, guest, sent)
+    and in_step(guest, host, sent)
+  proved require is_told_in_time(news, name, number, host)
+  proved require is_heard_in_time(news, name, number, guest)
+  claim succeeds and guest.role == old guest.role
+  claim in_step(host, guest, sent) and in_step(guest, host, sent)
+  claim is_told_in_time(news, name, number, host)
+  claim is_heard_in_time(news, name, number, guest)
+
+  act(edit guest, host, edit sent, action)
+  if entry_heard(name, guest).ending >= number { news.has_arrived = true }
+}
+
+// Whether nothing that the host has said holds the ending, unless it's from the first round on.
+spec fn is_told_in_time(news: News, name: Text, number: Int, host: Session) -> Bool {
+  said = host.agreement.said_by(host.role).endings.get(name)?.number else 0
+  offered = host.our_offer?.endings.get(name)?.number else 0
+  round = news.first_round else return said < number and offered < number
+  round <= host.agreement.round + 1 and (said < number or round <= host.agreement.round)
+}
+
+// Whether, once the ending has arrived, the guest keeps the name off until that round is complete.
+spec fn is_heard_in_time(news: News, name: Text, number: Int, guest: Session) -> Bool {
+  if not news.has_arrived { return entry_heard(name, guest).ending < number }
+  round = news.first_round else return false
+  round <= guest.agreement.round
+    or (guest.ended_in_offer.has(name) and round <= (guest.their_offer?.round else 0))
 }
 
 // From when a hold begins, our reports send and receive nothing until we resume, want a channel or
