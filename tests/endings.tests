@@ -344,6 +344,50 @@ test "a restart loses an ending that hasn't arrived, and the name can be ended a
   expect bob.list() == [] and bob.notices() == [("video", "bye")]
 }
 
+test "a hang-up just after a restart reaches the peer, in the first offer or a later one" {
+  var (ann, bob) = running(["voice"])
+  ann.restart()
+  is_in_first_offer = each(true, false)
+  if is_in_first_offer { ann.session.end("voice", "bye") }
+  offer = ann.say()
+  if not is_in_first_offer { ann.session.end("voice", "bye") }
+  bob.recover(offer)
+  ann.hear([bob.say()])
+  expect ann.invitations() == []
+
+  settle(edit ann, edit bob)
+  expect bob.notices() == [("voice", "bye")] and bob.list() == [] and ann.list() == []
+  expect ann.invitations() == [] and ann.told() == []
+}
+
+test "a hang-up and a new call just after a restart wait for the peer to accept" {
+  var (ann, bob) = running(["voice"])
+  ann.restart()
+  ann.session.end("voice", "again")
+  ann.session.want("voice", vp8)
+  bob.recover(ann.say())
+  settle(edit ann, edit bob)
+  expect bob.notices() == [("voice", "again")] and bob.list() == []
+  expect bob.invitations() == ["voice"] and ann.told() == [] and bob.told() == []
+
+  bob.session.want("voice", vp8)
+  settle(edit ann, edit bob)
+  expect ann.told() == [:start("voice", on)] and bob.told() == [:start("voice", on)]
+}
+
+test "a channel that the restarted peer neither lists nor ends is carried over as a request" {
+  var (ann, bob) = running(["voice"])
+  ann.session.remove("voice")
+  ann.restart()
+  offer = ann.say()
+
+  // So it's spared by a hang-up that comes too late for the first offer, as README.md warns.
+  if each(false, true) { ann.session.end("voice", "bye") }
+  bob.recover(offer)
+  settle(edit ann, edit bob)
+  expect bob.list() == ["voice"] and bob.notices() == [] and ann.invitations() == ["voice"]
+}
+
 // Work that grew with the square of the list would run past the test's time limit.
 test "a very long list is ended, twice over" {
   names = List.filled_by(50_000, i => "video {i}")

@@ -233,11 +233,8 @@ test "resuming leaves alone a channel that we've wanted since it left the list" 
   settle(edit ann, edit bob)
 
   if each(false, true) {
-    bob = Person { session: restarted(bob.session) }
-    offer = bob.say()
-    expect ann.session.receive(offer) fails :peer_restarted
-    ann = Person { session: restarted(ann.session) }
-    ann.session.receive(offer)
+    bob.restart()
+    ann.recover(bob.say())
     settle(edit ann, edit bob)
   }
 
@@ -418,20 +415,6 @@ test "a hold gives no second chance to ask for a channel that stayed on the list
   expect bob.invitations() == []
 }
 
-// The next start of a session, made as README.md says to.
-fn restarted(session: Session) -> Session {
-  var next = Session.new(session.role, session.start + 1)
-  expect not next.is_on_hold()
-  if session.held is some(channels) {
-    for name, channel in channels { next.want(name, channel) }
-    next.hold()
-  }
-
-  for name, channel in session.desired { next.want(name, channel) }
-  next.ask_to_offer()
-  next
-}
-
 test "a hold is carried over a restart, with the edits that were made during it" {
   var (ann, bob) = in_a_call()
   ann.session.hold()
@@ -441,8 +424,8 @@ test "a hold is carried over a restart, with the edits that were made during it"
   ann.session.want("video", video)
   settle(edit ann, edit bob)
 
-  ann = Person { session: restarted(ann.session) }
-  bob = Person { session: restarted(bob.session) }
+  ann.restart()
+  bob.restart()
   settle(edit ann, edit bob)
   expect ann.session.is_on_hold() and bob.session.is_on_hold()
   expect ann.told() == [:start("voice", silent)] and bob.invitations() == ["video"]

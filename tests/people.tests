@@ -48,3 +48,24 @@ pub fn Person.hear(edit self, messages: [Message]) {
     @report()
   }
 }
+
+// Begins the next start as README.md says to, with the same list and any hold.
+pub fn Person.restart(edit self) {
+  var session = Session.new(@session.role, @session.start + 1)
+  expect not session.is_on_hold()
+  if @session.held is some(channels) {
+    for name, channel in channels { session.want(name, channel) }
+    session.hold()
+  }
+
+  for name, channel in @session.desired { session.want(name, channel) }
+  session.ask_to_offer()
+  self = Person { session }
+}
+
+// Hears of the peer's restart from this message, and recovers as README.md says to.
+pub fn Person.recover(edit self, message: Message) {
+  expect @session.receive(message) fails :peer_restarted
+  @restart()
+  @session.receive(message)
+}
