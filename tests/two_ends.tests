@@ -2,7 +2,9 @@
 // and loses their messages, and compares what they do with a model that's written from the spec's
 // words.
 import json
-import offers { Channel, Channels, Direction, Kind, Message, Notice, Refusal, Role, Session, Terms }
+import offers {
+  Channel, Channels, Direction, Kind, Message, Notice, Outcome, Refusal, Role, Session, Terms,
+}
 import random
 
 // There are few of each, so that the two ends often touch the same one.
@@ -177,8 +179,8 @@ fn End.act(edit self, edit peer: End, action: Action) {
       peer.inbox.push(Letter { ..first, message })
     }
     :report => @follow_reports(peer)
-    :deliver(pick) => if @position(pick) is some(at) { @receive(@inbox.remove(at)) }
-    :deliver_a_copy(pick) => if @position(pick) is some(at) { @receive(@inbox[at]) }
+    :deliver(pick) => if @position(pick) is some(at) { @receive(@inbox.remove(at), peer) }
+    :deliver_a_copy(pick) => if @position(pick) is some(at) { @receive(@inbox[at], peer) }
     :lose(pick) => if @position(pick) is some(at) {
       _ = @inbox.remove(at)
       @has_lost_a_message = true
@@ -283,6 +285,7 @@ fn End.letter(self, message: Message) -> Letter {
 
 fn End.note_sent(edit self, message: Message) {
   expect message.start == @session.start and message.meant_for == @paired_with
+  expect message.requests.all((name, _) => @requests.has(name))
   expect Set.of(message.endings.keys()) == Set.of(@endings.map(ending => ending.name))
   @sent.push(@letter(message))
   match message.kind {
@@ -313,19 +316,39 @@ fn End.expected_refusal(self, message: Message) -> Refusal? {
   if message.start < peer or addressee != @session.start { :old_session } else { none }
 }
 
-fn End.receive(edit self, letter: Letter) {
-  message = letter.message
+fn End.receive(edit self, letter: Letter, peer: End) {
   before = copy @session
-  outcome = @session.receive(message) catch refusal {
-    expect @expected_refusal(message) == refusal and @session == before
-    if refusal == :peer_restarted {
-      @restart(@wishes, @held)
-      @receive(letter)
-    }
-
+  outcome = @session.receive(letter.message) catch refusal {
+    expect @expected_refusal(letter.message) == refusal and @session == before
+    if refusal == :peer_restarted { @recover(letter, peer) }
     return
   }
 
+  @note_received(letter, outcome, before)
+}
+
+fn End.recover(edit self, letter: Letter, peer: End) {
+  message = letter.message
+  @restart(@wishes, @held)
+  before = copy @session
+  outcome = @session.receive(message) catch refusal {
+    expect @expected_refusal(message) == refusal and @session == before
+    return
+  }
+
+  @requests.retain((name, _) => not message.channels.has(name) and not message.endings.has(name))
+
+  // Carrying a channel over isn't wanting it anew, so the new start's hang-ups still count.
+  for ending in peer.endings {
+    if message.start != peer.session.start or @requests.has(ending.name) { continue }
+    @barred[ending.name] = (message.start, ending.reason)
+  }
+
+  @note_received(letter, outcome, before)
+}
+
+fn End.note_received(edit self, letter: Letter, outcome: Outcome, before: Session) {
+  message = letter.message
   expect @expected_refusal(message) is none
   if outcome == :overruled { @overruled_starts.add(message.start) }
   if outcome is :stale | :overruled { return }
@@ -544,6 +567,26 @@ test "and they do when they keep ending names and wanting them again" (seed: u32
       else => (role, random_action(edit rng))
     }
   }))
+}
+
+test "and they do when one restarts in the middle of a call, and soon hangs up" (seed: u32) {
+  var rng = random.new(seed), steps = List<(Role, Action)>()
+  for role in Role.all {
+    for name in Name.all { steps.push((role, :want(name, :both_ways, [:new]))) }
+  }
+
+  for _ in 0..3 {
+    for role in Role.all { steps.extend([(role, :send), (role.other(), :deliver(0))]) }
+  }
+
+  restarter = Role.all[rng.below(2)]
+  steps.push((restarter, if rng.below(4) == 0 { :restart_empty } else { :restart }))
+  play(
+    steps + List.filled_by(rng.below(40), _ => match rng.below(4) {
+      0 => (restarter, Action.end(Name.all[rng.below(2)]))
+      else => (Role.all[rng.below(2)], random_action(edit rng))
+    })
+  )
 }
 
 test "and they do when they keep holding and resuming, with edits and endings between" (seed: u32) {
