@@ -52,6 +52,7 @@ None.
 - Holding pauses every channel that I list. Resuming gives each one that has stayed listed the direction and formats that it had then, and leaves any other name alone. Both are edits like `set_direction`, and neither is a `want`.
 - Holding while I'm on hold does nothing, and nor does resuming while I'm not. Each end holds by itself, and a new session isn't on hold.
 - Resuming never ends an invitation, or changes whether my next `want` of a name is a request.
+- `recover` withdraws the new session's requests for the names that its message lists or ends, before that message acts. If it refuses the message, they all stay requests. On a session that has sent or taken in a message, it's just `receive`.
 - An end that isn't paired yet doesn't notice a restart. So if only the peer's old start took in an impolite end's first offer, that end overrules the new start's offer, and both wait until it resends. If the old start's answer reaches it first, it pairs with that start, and it's the new start that has to resend.
 - A resent message is meant for the start that its sender is paired with now, even if it was for any the first time.
 - A start number can be any Int, including a negative one. A restart that reuses its number isn't noticed, and one with a smaller number is refused as `old_session`.

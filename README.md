@@ -40,6 +40,7 @@ In a real program each end has one Session. After every edit and every `receive`
 | `hold()`, `resume()`, `is_on_hold()` | Pause every channel on your list, put them back as they were, and say whether you're on hold. `held` is what would be put back (see Holding a call). |
 | `ask_to_offer()` | Makes an offer though nothing has changed, so that the peer notices a restart. It's pending like any edit. |
 | `receive(message)` | Takes in a message from the peer, and says what became of it. It fails with `:same_role` if both ends have the same role, with `:peer_restarted` or `:old_session` (see Restarts), and with `:out_of_step` if the message is from a round that can't have begun. |
+| `recover(message)` | Takes the place of `receive` in a new session, for the message that told of the peer's restart (see Restarts). |
 | `next_message()` | Returns the next offer or answer to send. A Message works with `json.encode` and `json.decode`. |
 | `take_changes()` | Returns the channels to stop, change and start since the last call. `running` is where they lead. |
 | `take_notices()` | Returns the `name` and `reason` of each channel or invitation that the peer has ended since the last call, in the order that it ended them. |
@@ -154,7 +155,7 @@ Edits work as usual during a hold. A channel that you didn't list when it began 
 ## Restarts
 A Session can't be saved, so if either end restarts, both need a new one. Make each with a **start number** that's larger than any that this end has used, as a clock reading is. The two ends' numbers are unrelated.
 
-An end is **paired** with the start of the peer whose message it first accepts or rolls back for. A message from a later start is refused as `:peer_restarted`. Then stop your channels, make a new Session, list them again and pass that message in. Failing that, a message from an earlier start, or meant for another start of yours, is refused as `:old_session`. Drop it.
+An end is **paired** with the start of the peer whose message it first accepts or rolls back for. A message from a later start is refused as `:peer_restarted`. Then stop your channels, make a new Session, list them again and, before you send anything, pass that message to `recover`. Failing that, a message from an earlier start, or meant for another start of yours, is refused as `:old_session`. Drop it.
 
 ```stet
 import me/offers { Channels, Message, Role, Session }
@@ -184,7 +185,7 @@ fn hear(edit session: Session, message: Message) {
         session = begin(session.role, start, session.desired, session.held)
 
         // If the message was meant for the start that just ended, our own offer takes its place.
-        _ = session.receive(message) catch :old_session { return }
+        _ = session.recover(message) catch :old_session { return }
       }
       :old_session => {}
       :same_role | :out_of_step => fail refusal
@@ -195,11 +196,17 @@ fn hear(edit session: Session, message: Message) {
 }
 ```
 
+`recover` takes the message in as `receive` does, but a channel that you carried over is no request if that message lists or ends it. So the peer's ending of it, then or later, takes it off your list and leaves a notice as usual. Your other channels are requests, and so are all of them if the message is refused.
+
 **A new session isn't on hold.** If you only list the old session's channels again, they stay paused and `resume` does nothing. To carry a hold over, do as `begin` does before you send anything or take any changes: want the `held` channels, `hold`, and then want the `desired` ones. If your own program may restart during a hold, save `held` along with `desired`.
 
 **A restart is noticed only when a message from the new start arrives.** Until then, the other end runs its channels as before. A restart also loses what the old start had taken in, so have both ends resend when they reconnect. Otherwise an impolite end that isn't paired yet can wait for ever for the answer to its first offer.
 
-**A restart loses the endings that haven't arrived,** and any notices that you haven't taken. The peer may then still list a name that you ended, and its new session invites you to it. End it again.
+**A hang-up can still be lost around a restart.** The peer then gets no notice and still lists the name. You're invited to it, or it starts if you've wanted it again. End it again. That happens in two ways:
+- Your session is replaced before the ending arrives, whichever end restarted. Even a new session is replaced if the peer restarts too, or if its messages were meant for the peer's old start.
+- The peer's new session lists the name as a request, and you end it before that request arrives. It's a request if you had restarted and your first offer neither listed nor ended it, or if the peer began that session without `recover` taking in a message, as after a restart of its own.
+
+A new session also has none of the old one's notices, so take them first.
 
 ## What's proved
 The proofs stop at the Session. They take it that messages aren't altered, that a restart has a larger start number, and that your application does what the reports say. A request or an ending **arrives** with the first message holding it that's accepted or rolled back for, so not with an overruled offer.

@@ -35,7 +35,7 @@ pub type Outcome =
 // Why a message can't have come from the other end of this session.
 pub type Refusal =
   | same_role
-  | peer_restarted  // Stop the channels, make a new Session, list them again and pass it in there.
+  | peer_restarted  // Stop the channels, make a new Session, list them again and `recover` with it.
   | old_session     // It's from an earlier start of the peer, or for another of ours. Drop it.
   | out_of_step
 
@@ -100,9 +100,11 @@ pub type Session {
   // Nothing starts or stops without being reported.
   claim every pub method except [take_changes] { identical(@running, old @running) }
   // Only a message leaves a notice, and none is lost before it's taken.
-  claim every pub method except [receive, take_notices] { identical(@notices, old @notices) }
+  claim every pub method except [receive, recover, take_notices] {
+    identical(@notices, old @notices)
+  }
   // Only a message moves the negotiation on, so an edit can't alter what was offered or agreed.
-  claim every pub method except [receive, next_message] {
+  claim every pub method except [receive, recover, next_message] {
     identical(@agreement, old @agreement)
       and identical(@our_offer, old @our_offer)
       and identical(@their_offer, old @their_offer)
@@ -111,10 +113,10 @@ pub type Session {
   claim @their_offer is not none or @ended_in_offer.is_empty()
   // A session is one start of this end, and only a message pairs it with one of the peer.
   claim every pub method { @role == old @role and @start == old @start }
-  claim every pub method except [receive] { @paired_with == old @paired_with }
+  claim every pub method except [receive, recover] { @paired_with == old @paired_with }
   // Only a message from the peer ends the wait for a change. So answering after a rollback doesn't,
   // and an offer has to follow.
-  claim every pub method except [receive] {
+  claim every pub method except [receive, recover] {
     if (old self).has_pending_changes() { @has_pending_changes() }
   }
   // Nothing gets onto our list unless the user wants it by name.
@@ -125,9 +127,9 @@ pub type Session {
   claim every name in @invited { @peer_lists(name) and not @desired.has(name) }
   claim every name in @dropped { @desired.has(name) and not @peer_lists(name) }
   // Only a message from the peer invites us, so no edit brings back a hidden name.
-  claim every pub method except [receive] { (old @invited).has_all(@invited) }
+  claim every pub method except [receive, recover] { (old @invited).has_all(@invited) }
   // Short of a message, only the user ends an invitation, or uses up the chance to ask again.
-  claim every pub method except [receive, want, remove, end] {
+  claim every pub method except [receive, recover, want, remove, end] {
     identical(@invited, old @invited) and identical(@dropped, old @dropped)
   }
   // Only `want` makes a request, and no number is used twice.
@@ -139,7 +141,7 @@ pub type Session {
   claim every name, number in @requests { @desired.has(name) and number <= @request_count }
   // Only `end` makes an ending, no edit withdraws one, and no number is used twice.
   claim every pub method except [end] { @ending_count == old @ending_count }
-  claim every pub method except [end, receive] {
+  claim every pub method except [receive, recover, end] {
     identical(@endings, old @endings) and identical(@discounted, old @discounted)
   }
   claim @ending_count >= 0
@@ -675,6 +677,50 @@ pub fn Session.receive(edit self, message: Message) -> ignorable Outcome fails R
     :offer => @receive_offer(message)
     :answer => @receive_answer(message)
   }
+}
+
+// Takes in the message that told our last session of the peer's restart. Call it in place of
+// `receive`, once this new session lists its channels again and before it sends anything. Any
+// later, it does just what `receive` does.
+//
+// A channel that the message lists or ends is then no request, since the peer knows of it already.
+// As a request it would be spared by the peer's hang-up, and would ring the peer back.
+pub fn Session.recover(edit self, message: Message) -> ignorable Outcome fails Refusal {
+  claim never panics except [Session.next_round]
+  claim if fails { identical(self, old self) }
+  claim if succeeds and (old self).is_unused() {
+    result == :accepted and every name: Text {
+      is_known = message.channels.has(name) or message.endings.has(name)
+      @requests.get(name) == if is_known { none } else { (old @requests).get(name) }
+    }
+  }
+
+  // So no ending in it spares a name, and each that takes one away leaves a notice.
+  claim if succeeds and (old self).is_unused() {
+    every name, _ in old @desired {
+      if (old self).is_new_ending(name, message.endings) {
+        not @desired.has(name) and @notices.any(notice => notice.name == name)
+      } else {
+        @desired.get(name) == (old @desired).get(name)
+      }
+    }
+  }
+
+  if not @is_unused() { return @receive(message) }
+
+  // We work on a copy, so that a message that's refused leaves every request standing.
+  var next = copy self
+  next.requests.retain(
+    (name, _) => not message.channels.has(name) and not message.endings.has(name)
+  )
+  outcome = next.receive(message)
+  self = next
+  outcome
+}
+
+// Whether this session has yet to send a message or take one in.
+internal fn Session.is_unused(self) -> Bool {
+  @agreement.round == 0 and @our_offer is none and @their_offer is none
 }
 
 fn Session.receive_offer(edit self, offer: Message) -> Outcome fails Refusal {

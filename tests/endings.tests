@@ -1,6 +1,6 @@
 // Ending a name, to hang up, to cancel a request or to decline one.
 import json
-import offers { Channel, Notice, Session, Terms }
+import offers { Channel, Message, Notice, Session, Terms }
 import ./people { Person, settle }
 
 const vp8 = Channel { direction: :both_ways, formats: ["vp8"] }
@@ -386,6 +386,34 @@ test "a channel that the restarted peer neither lists nor ends is carried over a
   bob.recover(offer)
   settle(edit ann, edit bob)
   expect bob.list() == ["voice"] and bob.notices() == [] and ann.invitations() == ["voice"]
+}
+
+test "a recovery that's refused leaves every request standing" {
+  var (ann, bob) = running(["voice"])
+  ann.restart()
+  for_old_start = Message { ..ann.say(), meant_for: bob.session.start }
+  bob.restart()
+  before = copy bob.session
+  expect bob.session.recover(for_old_start) fails :old_session
+  expect bob.session == before and bob.say().requests.has("voice")
+}
+
+test "once a session has sent or taken in a message, recovering is only receiving" {
+  var (ann, bob) = running([])
+  ann.restart()
+  bob.restart()
+  if each(false, true) {
+    _ = bob.say()
+  } else {
+    bob.hear([ann.say()])
+    ann.hear([bob.say()])
+  }
+
+  bob.session.want("voice", vp8)
+  ann.session.end("voice", "bye")
+  offer = ann.say()
+  var received = copy bob.session
+  expect bob.session.recover(offer) == received.receive(offer) and bob.session == received
 }
 
 // Work that grew with the square of the list would run past the test's time limit.

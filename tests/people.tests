@@ -67,5 +67,5 @@ pub fn Person.restart(edit self) {
 pub fn Person.recover(edit self, message: Message) {
   expect @session.receive(message) fails :peer_restarted
   @restart()
-  @session.receive(message)
+  @session.recover(message)
 }

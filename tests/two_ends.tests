@@ -331,7 +331,7 @@ fn End.recover(edit self, letter: Letter, peer: End) {
   message = letter.message
   @restart(@wishes, @held)
   before = copy @session
-  outcome = @session.receive(message) catch refusal {
+  outcome = @session.recover(message) catch refusal {
     expect @expected_refusal(message) == refusal and @session == before
     return
   }
