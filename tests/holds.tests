@@ -164,6 +164,33 @@ test "a hold doesn't cancel a request" {
   expect bob.session.invitations()["video"] == video
 }
 
+test "a call that's accepted during the caller's hold can be picked up when she resumes" {
+  var (ann, bob) = in_a_voice_call()
+  paused = Channel { ..video, direction: :paused }
+  ann.session.want("video", video)
+  ann.session.hold()
+  settle(edit ann, edit bob)
+  bob.session.want("video", bob.session.invitations()["video"])
+  settle(edit ann, edit bob)
+  expect bob.sees("video") == paused
+
+  ann.session.resume()
+  settle(edit ann, edit bob)
+  expect bob.sees("video") == video and bob.session.desired["video"] == paused
+
+  bob.session.want("video", bob.sees("video") else panic("she doesn't list it"))
+  settle(edit ann, edit bob)
+  both_ways = Terms { sends: "vp8", receives: "vp8" }
+  expect ann.session.running["video"] == both_ways and bob.session.running["video"] == both_ways
+
+  ann.session.set_direction("video", :send_only)
+  settle(edit ann, edit bob)
+  expect bob.sees("video") == watch and bob.sees("chat") is none
+
+  bob.session.end("video", "bye")
+  expect bob.sees("video") is none
+}
+
 test "a hold or a resumption that leaves the list as it was makes no offer" {
   var (ann, bob) = in_a_call()
   for name in ann.list() { ann.session.set_direction(name, :paused) }
