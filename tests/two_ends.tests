@@ -194,6 +194,18 @@ fn End.act(edit self, edit peer: End, action: Action) {
   expect @session.agreed() == expected_agreement(@our_half, @their_half)
   expect @session.mismatches().sorted() == expected_mismatches(@our_half, @their_half)
   @expect_invitations()
+  for name in Name.all { expect @sees(name.name) == @expected_view(name.name) }
+}
+
+fn End.sees(self, name: Str) -> Channel? { @session.invitations().get(name) }
+
+// The channel that would fit the peer's, as last heard, in every way that it wants to run.
+fn End.expected_view(self, name: Str) -> Channel? {
+  if not @counts_as_listed(name) { return none }
+  theirs = @heard[name]
+  Direction.all
+    .map(direction => Channel { ..theirs, direction })
+    .first_where(ours => sends(ours) == receives(theirs) and receives(ours) == sends(theirs))
 }
 
 // Begins again as README.md says to. All that the old start had taken in is lost.
@@ -468,6 +480,7 @@ fn End.expect_invitations(self) {
 
 fn End.expect_invitations_from(edit self, peer: End) {
   expect @heard == peer.wishes
+  expect peer.wishes.all((name, _) => @sees(name) is not none)
   expect @wishes.all((name, _) => not @is_barred(name, peer))
   expect @endings.is_empty() and @session.messages_to_resend().all(sent => sent.endings.is_empty())
   @may_hide.retain(name => peer.wishes.has(name))
