@@ -45,6 +45,7 @@ In a real program each end has one Session. After every edit and every `receive`
 | `take_changes()` | Returns the channels to stop, change and start since the last call. `running` is where they lead. |
 | `take_notices()` | Returns the `name` and `reason` of each channel or invitation that the peer has ended since the last call, in the order that it ended them. |
 | `invitations()` | Returns the channels that the peer has requested and you don't list. `want` one to accept it. |
+| `peer_channel(name)` | Returns the peer's channel as last heard, turned round as an invitation is, whether or not you list it. It's none if the peer doesn't list the name, or counts as not listing it (see Ending a channel). |
 | `agreed()`, `terms(name)` | Return the agreed format in each direction, which is none if the channel doesn't run that way. |
 | `mismatches()` | Returns the channels that both ends list, but with no format in common. |
 | `is_idle()`, `has_pending_changes()` | Say whether this end has anything left to negotiate, and whether its own edits are still unanswered. |
@@ -151,6 +152,29 @@ Both calls are edits like any other, so a hold is reported at once, and what res
 Edits work as usual during a hold. A channel that you didn't list when it began isn't paused, and `resume` leaves it alone. One that stays listed is put back even if you've turned it or changed its formats.
 
 **A name that leaves your list during a hold is no longer held,** whether you removed or ended it, or the peer ended it. `resume` leaves it alone, even if you've wanted it since. So resuming never lists a name or answers a call.
+
+### Picking up a call that began on hold
+If the caller is on hold, the invitation may be paused. Accepting it as it stands pauses your own channel, so it stays silent after the caller resumes, and no report tells you. Remember that you accepted it paused, and look at `peer_channel` after each `receive`:
+
+```stet
+import me/offers { Session }
+
+// `waiting` has the names that you accepted while they were paused. Take one out when your user
+// edits or removes that channel, or when you get a notice for it.
+fn pick_up(edit session: Session, edit waiting: Set<Text>) {
+  if session.is_on_hold() { return }
+  for name in waiting.keys() {
+    channel = session.peer_channel(name) else continue
+    if channel.direction == :paused or not session.desired.has(name) { continue }
+
+    // This may turn on a camera, so ask your user here, as you would for an invitation.
+    session.want(name, channel)
+    waiting.swap_remove(name)
+  }
+}
+```
+
+**Don't copy the peer's direction blindly: that would undo a mute.** If you've muted "voice", the peer still wants it both ways, and wanting what `peer_channel` gives turns your microphone back on. It would undo your own hold or removal too.
 
 ## Restarts
 A Session can't be saved, so if either end restarts, both need a new one. Make each with a **start number** that's larger than any that this end has used, as a clock reading is. The two ends' numbers are unrelated.
@@ -261,7 +285,7 @@ Messages:
 Requests and invitations:
 - Just the calls of `want` described above make a request. Each has a new number, and is then pending.
 - You're invited to a name that you don't list when a new request for it comes with the peer's list. That lasts until you `want`, `remove` or `end` it, or the peer ends it or is heard to drop it.
-- An invitation has the peer's formats, and sends or receives just where the peer asked to receive or send.
+- An invitation has the peer's formats, and sends or receives just where the peer asked to receive or send. So does what `peer_channel` returns, which is none just if the peer, as last heard, doesn't list the name or counts as not listing it.
 
 Endings and notices:
 - An ending is pending until an offer that holds it is answered, or a later one of that name replaces it.

@@ -385,19 +385,34 @@ pub fn Session.invitations(self) -> Channels {
 
   // Accepting one as it stands turns on all that the peer asked for, and nothing else.
   claim every name, invitation in result {
-    @last_heard().get(name) is some(theirs)
-      and wants_to_send(invitation) == wants_to_receive(theirs)
-      and wants_to_receive(invitation) == wants_to_send(theirs)
-      and invitation.formats == theirs.formats
+    @last_heard().get(name) is some(theirs) and fits(invitation, theirs)
   }
 
   var invitations: Channels = Map()
   for name, channel in @peer_list() {
-    if not @invited.has(name) { continue }
-    invitations[name] = Channel { ..channel, direction: channels.mirrored(channel.direction) }
+    if @invited.has(name) { invitations[name] = turned_round(channel) }
   }
 
   invitations
+}
+
+// Returns the peer's channel as last heard, turned to our point of view as an invitation is. It's
+// none if the peer doesn't list the name, or counts as not listing it since we've ended it.
+//
+// It doesn't know why our own channel differs, so wanting it blindly would undo a mute.
+pub fn Session.peer_channel(self, name: Str) -> Channel? {
+  claim never panics
+  claim (result is not none) == @takes_as_listed(name)
+  claim if result is some(ours) {
+    @last_heard().get(name) is some(theirs) and fits(ours, theirs)
+  }
+
+  if @discounted.has(name) { return none }
+  turned_round(try @peer_list().get(name))
+}
+
+fn turned_round(channel: Channel) -> Channel {
+  Channel { ..channel, direction: channels.mirrored(channel.direction) }
 }
 
 // The latest that we've heard of the peer's desired list.
@@ -1060,6 +1075,13 @@ spec fn Session.agreed_and_not_given_up(self, name: Text) -> Terms? {
     sends: if may_send and has_format_to_send { agreed.sends } else { none },
     receives: if may_receive and has_format_to_receive { agreed.receives } else { none },
   }
+}
+
+// Whether our channel has the peer's formats, and runs just the ways that it asks for.
+spec fn fits(ours: Channel, theirs: Channel) -> Bool {
+  wants_to_send(ours) == wants_to_receive(theirs)
+    and wants_to_receive(ours) == wants_to_send(theirs)
+    and ours.formats == theirs.formats
 }
 
 // Whether a `want` of this name would be a request.

@@ -172,23 +172,23 @@ test "a call that's accepted during the caller's hold can be picked up when she 
   settle(edit ann, edit bob)
   bob.session.want("video", bob.session.invitations()["video"])
   settle(edit ann, edit bob)
-  expect bob.sees("video") == paused
+  expect bob.session.peer_channel("video") == paused
 
   ann.session.resume()
   settle(edit ann, edit bob)
-  expect bob.sees("video") == video and bob.session.desired["video"] == paused
+  expect bob.session.peer_channel("video") == video and bob.session.desired["video"] == paused
 
-  bob.session.want("video", bob.sees("video") else panic("she doesn't list it"))
+  bob.session.want("video", bob.session.peer_channel("video") else panic("she doesn't list it"))
   settle(edit ann, edit bob)
   both_ways = Terms { sends: "vp8", receives: "vp8" }
   expect ann.session.running["video"] == both_ways and bob.session.running["video"] == both_ways
 
   ann.session.set_direction("video", :send_only)
   settle(edit ann, edit bob)
-  expect bob.sees("video") == watch and bob.sees("chat") is none
+  expect bob.session.peer_channel("video") == watch and bob.session.peer_channel("chat") is none
 
   bob.session.end("video", "bye")
-  expect bob.sees("video") is none
+  expect bob.session.peer_channel("video") is none
 }
 
 test "a hold or a resumption that leaves the list as it was makes no offer" {

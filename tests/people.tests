@@ -1,6 +1,6 @@
 // Helpers for the tests that act out a call between two people.
 import json
-import offers { Change, Channel, Message, Session }
+import offers { Change, Message, Session }
 
 // One end, with all that it has sent, and what it has been told since the test last looked.
 pub data Person { session: Session, sent: List<Message> = [], reports: List<Change> = [] }
@@ -17,9 +17,6 @@ pub fn Person.notices(edit self) -> List<(Text, Text)> {
 }
 
 pub fn Person.invitations(self) -> List<Text> { @session.invitations().keys() }
-
-// What this end can see of the peer's wishes for a name.
-pub fn Person.sees(self, name: Str) -> Channel? { @session.invitations().get(name) }
 
 pub fn Person.list(self) -> List<Text> { @session.desired.keys() }
 

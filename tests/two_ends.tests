@@ -194,10 +194,10 @@ fn End.act(edit self, edit peer: End, action: Action) {
   expect @session.agreed() == expected_agreement(@our_half, @their_half)
   expect @session.mismatches().sorted() == expected_mismatches(@our_half, @their_half)
   @expect_invitations()
-  for name in Name.all { expect @sees(name.name) == @expected_view(name.name) }
+  for name in Name.all {
+    expect @session.peer_channel(name.name) == @expected_view(name.name)
+  }
 }
-
-fn End.sees(self, name: Str) -> Channel? { @session.invitations().get(name) }
 
 // The channel that would fit the peer's, as last heard, in every way that it wants to run.
 fn End.expected_view(self, name: Str) -> Channel? {
@@ -480,7 +480,7 @@ fn End.expect_invitations(self) {
 
 fn End.expect_invitations_from(edit self, peer: End) {
   expect @heard == peer.wishes
-  expect peer.wishes.all((name, _) => @sees(name) is not none)
+  expect peer.wishes.all((name, _) => @session.peer_channel(name) is not none)
   expect @wishes.all((name, _) => not @is_barred(name, peer))
   expect @endings.is_empty() and @session.messages_to_resend().all(sent => sent.endings.is_empty())
   @may_hide.retain(name => peer.wishes.has(name))
