@@ -1,10 +1,11 @@
 // Ending a name, to hang up, to cancel a request or to decline one.
 import json
-import offers { Channel, Message, Notice, Session, Terms }
+import offers { Change, Channel, Message, Notice, Session, Terms }
 import ./people { Person, settle }
 
 const vp8 = Channel { direction: :both_ways, formats: ["vp8"] }
 const on = Terms { sends: "vp8", receives: "vp8" }
+const restarted: List<Change> = [:stop("voice"), :start("voice", on)]
 
 // Ann and Bob, who run these channels. A test that calls this runs twice, the second time with the
 // roles swapped.
@@ -300,6 +301,52 @@ test "an offer that repeats an ending from an answer doesn't stop the new call" 
   offer = ann.say()
   bob.hear([offer])
   expect offer.endings.has("voice") and bob.told() == []
+}
+
+test "a channel that's ended and begun again between two reports is stopped and then started" {
+  var (ann, bob) = running(["voice"])
+  ann.session.end("voice", "again")
+  ann.session.want("voice", vp8)
+  bob.session.receive(ann.say())
+  bob.session.want("voice", bob.session.invitations()["voice"])
+  is_early = each(false, true)
+  if is_early { expect bob.told() == [:stop("voice")] }
+  ann.session.receive(bob.say())
+  expect bob.told() == if is_early { [:start("voice", on)] } else { restarted }
+  expect bob.notices() == [("voice", "again")]
+
+  ann.session.receive(bob.say())
+  bob.session.receive(ann.say())
+  expect ann.session.is_idle() and bob.session.is_idle() and ann.told() == restarted
+
+  ann.hear(bob.sent)
+  bob.hear(ann.sent)
+  expect ann.told() == [] and bob.told() == [] and ann.notices() == [] and bob.notices() == []
+}
+
+test "so is one that both end and want again, though each ending spares it" {
+  var (ann, bob) = running(["voice"])
+  ann.session.end("voice", "again")
+  ann.session.want("voice", vp8)
+  bob.session.end("voice", "again")
+  bob.session.want("voice", vp8)
+  while not (ann.session.is_idle() and bob.session.is_idle()) {
+    while ann.session.next_message() is some(message) { bob.session.receive(message) }
+    while bob.session.next_message() is some(message) { ann.session.receive(message) }
+  }
+
+  expect ann.told() == restarted and bob.told() == restarted and bob.notices() == []
+}
+
+test "the new call doesn't begin in a format that was dropped since the old one" {
+  var (ann, bob) = running(["voice"])
+  bob.session.ask_to_offer()
+  ann.session.receive(bob.say())
+  ann.session.end("voice", "again")
+  ann.session.want("voice", Channel { ..vp8, formats: ["vp8", "av1"] })
+  bob.session.receive(ann.say())
+  bob.session.want("voice", Channel { ..vp8, formats: ["av1"] })
+  expect bob.told() == [:stop("voice"), :start("voice", Terms { sends: none, receives: none })]
 }
 
 test "finished screen shares don't pile up" {
