@@ -881,6 +881,53 @@ spec fn is_heard_in_time(news: News, name: Text, number: Int, guest: Session) ->
     or (guest.ended_in_offer.has(name) and round <= (guest.their_offer?.round else 0))
 }
 
+// A report stops a running channel just if it no longer runs, or if since the last report we've
+// ended it or the peer's ending of it has arrived. It does so however soon it's wanted again.
+pub fn stops_what_was_ended(
+  name: Text,
+  our_role: Role,
+  starts: Starts,
+  history: [(Role, Action)],
+) -> Bool {
+  claim succeeds and result
+
+  var us = starts.session(our_role), them = starts.session(our_role.other())
+  var sent = List<Message>(), was_ended = false
+  for (role, action) in history {
+    invariant us.role != them.role and in_step(us, them, sent) and in_step(them, us, sent)
+
+    if role == us.role {
+      was_ended = act_and_note_ending(name, edit us, them, edit sent, action, was_ended)
+    } else {
+      act(edit them, us, edit sent, action)
+    }
+  }
+
+  was_running = us.running.has(name)
+  report = us.take_changes()
+  report.has(:stop(name)) == (was_running and (was_ended or not us.running.has(name)))
+}
+
+// Returns whether either end's ending of the name has reached us since our last report.
+fn act_and_note_ending(
+  name: Text,
+  edit us: Session,
+  them: Session,
+  edit sent: List<Message>,
+  action: Action,
+  was_ended: Bool,
+) -> Bool {
+  proved require us.role != them.role and in_step(us, them, sent) and in_step(them, us, sent)
+  claim succeeds and us.role == old us.role
+  claim in_step(us, them, sent) and in_step(them, us, sent)
+
+  heard = entry_heard(name, us).ending
+  act(edit us, them, edit sent, action)
+  if action is :take_changes { return false }
+  ending = entry_heard(name, us).ending
+  was_ended or (action is :end(ended, _) and ended == name) or (ending != 0 and ending != heard)
+}
+
 // From when a hold begins, our reports send and receive nothing until we resume, want a channel or
 // set its direction. That holds after any `later` steps, and so after each.
 pub fn is_silent_on_hold(

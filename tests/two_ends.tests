@@ -85,6 +85,8 @@ type End {
   may_hide: Set<Text> = Set(),
   // What an application that follows the reports would be running.
   devices: Map<Text, Terms> = Map(),
+  // The names that we've ended, or whose ending has arrived, since the last report.
+  hung_up: Set<Text> = Set(),
   inbox: List<Letter> = [],
   has_lost_a_message: Bool = false,
   overruled_starts: Set<Int> = Set(),
@@ -139,7 +141,7 @@ fn End.expected_devices(self) -> Map<Text, Terms> {
     var terms = copy agreed
     if not (sends(wish) and sends(offer)) { terms.sends = none }
     if not (receives(wish) and receives(offer)) { terms.receives = none }
-    now = @devices.get(name)
+    now = if @hung_up.has(name) { none } else { @devices.get(name) }
     if terms.sends != now?.sends and not lists(wish, terms.sends) { terms.sends = none }
     if terms.receives != now?.receives and not lists(wish, terms.receives) { terms.receives = none }
     expected[name] = terms
@@ -252,6 +254,7 @@ fn End.end(edit self, name: Text, edit peer: End) {
   @note_removal(name)
   @endings.push(Ending { name, number: @ending_count, reason, arrived: @arrived })
   @ended.add(name)
+  @hung_up.add(name)
   is_on_its_way = peer.requests.get(name) is some(request) and not @arrived.has((name, request))
   if not is_on_its_way { peer.barred[name] = (@session.start, reason) }
 }
@@ -401,6 +404,7 @@ fn End.hear_endings(edit self, endings: [Ending], kind: Kind) {
     name = ending.name
     if endings[at + 1..].any(later => later.name == name) { continue }
     @latest_endings[name] = ending.number
+    @hung_up.add(name)
     if kind == :offer { @ended_in_offer.add(name) }
     if @requests.get(name) is some(request) and not ending.arrived.has((name, request)) { continue }
     if @wishes.has(name) { expect @session.has_pending_changes() }
@@ -431,9 +435,15 @@ fn End.hear(edit self, letter: Letter) {
 }
 
 fn End.follow_reports(edit self, peer: End) {
-  before = copy @devices
   expected = @expected_devices()
-  for change in @session.take_changes() {
+  hung_up = replace(edit @hung_up, Set())
+  report = @session.take_changes()
+  for name, _ in @devices {
+    expect report.has(:stop(name)) == (hung_up.has(name) or not expected.has(name))
+  }
+
+  before = @devices.filter((name, _) => not hung_up.has(name))
+  for change in report {
     match change {
       :start(name, terms) => expect @devices.put(name, terms) is none
       :change(name, terms) => expect @devices.put(name, terms) is some(earlier) and earlier != terms
