@@ -21,6 +21,7 @@ None.
 15. Holding and resuming never make a request, so they never bring back an invitation that the peer has hidden.
 16. Resuming never adds a name to my list.
 17. Once the peer's ending arrives, my reports never run that channel on a consent from before it.
+18. An ended channel is reported stopped before it runs again.
 
 ## Other rules
 - Messages may be late, repeated, reordered or lost, but they aren't altered.
@@ -43,6 +44,7 @@ None.
 - An ending travels and arrives as a request does, so also in an answer, and in an offer that's rolled back for.
 - While my ending is pending, my reports keep that channel off, even if I want it again. The agreement itself still changes only by offer and answer.
 - An ending that arrives in an offer keeps that name off in my reports until I've answered that offer, even if it spares the name. One that first arrived in an answer doesn't, since the list in that answer is from after it.
+- An ending that spares a name still stops its channel in my next report. A channel that starts again after an ending is a new one, so it doesn't keep a format that I've dropped.
 - While my ending is pending, and no request for the name has arrived since I made it, the peer counts as not listing the name. So wanting it again is a request, and I don't hear the peer drop it.
 - An ending that arrives removes the name as if I had, in all these rules, and wins over any edit or acceptance that crossed it. But it spares a name that I've listed ever since making a request that hadn't arrived when the peer ended it.
 - A request in the same message as an ending counts after it, so it invites me afresh.

@@ -42,7 +42,7 @@ In a real program each end has one Session. After every edit and every `receive`
 | `receive(message)` | Takes in a message from the peer, and says what became of it. It fails with `:same_role` if both ends have the same role, with `:peer_restarted` or `:old_session` (see Restarts), and with `:out_of_step` if the message is from a round that can't have begun. |
 | `recover(message)` | Takes the place of `receive` in a new session, for the message that told of the peer's restart (see Restarts). |
 | `next_message()` | Returns the next offer or answer to send. A Message works with `json.encode` and `json.decode`. |
-| `take_changes()` | Returns the channels to stop, change and start since the last call. `running` is where they lead. |
+| `take_changes()` | Returns the channels to stop, change and start since the last call, in that order. `running` is where they lead. |
 | `take_notices()` | Returns the `name` and `reason` of each channel or invitation that the peer has ended since the last call, in the order that it ended them. |
 | `invitations()` | Returns the channels that the peer has requested and you don't list. `want` one to accept it. |
 | `peer_channel(name)` | Returns the peer's channel as last heard, turned round as an invitation is, whether or not you list it. It's none if the peer doesn't list the name, or counts as not listing it (see Ending a channel). |
@@ -105,7 +105,9 @@ Your ending is **pending** until an offer that holds it is answered, and no edit
 
 When an ending arrives, the name is removed as if you had removed it, even if you've just edited or accepted it. You get a **notice** if that took away a listed channel or an invitation. But an ending **spares** a name that you've listed ever since making a request that hadn't arrived when the peer ended it, and that request invites the peer as usual. Spared or not, a name whose ending arrives in an offer stays off in your reports until you've answered that offer, so calling back starts nothing until the peer accepts. If two endings of one name arrive together, only the later counts.
 
-Both ends need this release for that. An earlier one takes an ending for a removal and keeps the name on its list, so the channel starts again if you want it again.
+**Reports alone open and close channels, and a notice only says why.** If you end a running channel, or the peer's ending of it arrives, your next `take_changes` stops it, however soon it's wanted again. If it may run again by then, the same report also starts it, and only then is a name in one report twice. So don't close a channel on a notice, which may be about the call before the one that's running.
+
+Both ends need this release to end a channel. An earlier one takes an ending for a removal and keeps the name on its list, so the channel starts again if you want it again.
 
 ## Holding a call
 `hold` pauses every channel on your list. `resume` puts each one that has stayed on it back with the direction and formats that it had, so a muted microphone stays muted.
@@ -255,6 +257,7 @@ Invitations:
 Endings:
 - Once you end a channel, your reports don't run it until the peer has wanted it anew: after your ending arrived, or by a request that hadn't arrived when you ended it.
 - Once the peer's ending arrives, your reports only run that channel on a list that the peer sent after ending it.
+- If you end a running channel, or the peer's ending of it arrives, your next report stops it. No other channel is stopped and started in one report.
 - Once you're idle, the peer doesn't list a name that you ended, unless it has wanted it anew in one of those ways.
 - A message takes a name off your list only if it brings an ending of it that never arrived before. It never does if you've listed the name ever since a request that hadn't arrived when the peer ended it.
 - An idle end has no ending left to send or resend.
@@ -273,8 +276,8 @@ These hold whatever it receives.
 
 Agreement and reports:
 - A channel is agreed just when both lists in the latest round have it and share a format. It runs each way that both allow, in the receiver's favorite of those formats. `mismatches` has just the names that both list with no shared format, once each.
-- After `take_changes`, `running` is exactly what's agreed, less what you're ending, less any name whose ending arrived in an offer that you have yet to answer, and less what your list or your unanswered offer pauses or removes. Nothing begins in a format that you've dropped, but what already runs in one carries on until the agreement changes. No other call changes `running`.
-- `take_changes` reports every difference in `running` and no others, with each name once, the stops first and the starts last.
+- After `take_changes`, `running` is exactly what's agreed, less what you're ending, less any name whose ending arrived in an offer that you have yet to answer, and less what your list or your unanswered offer pauses or removes. Nothing begins in a format that you've dropped, but what already runs in one carries on until the agreement changes or the channel is ended. No other call changes `running`.
+- `take_changes` reports every difference in `running` and no others, with the stops first and the starts last. It has each name once, except that it stops and then starts a channel that was ended and runs again.
 
 Messages:
 - Only the polite end rolls back. Its agreement stays as it was, and so does its list, but for any names that the message ends. Its changes are pending until it has offered again and been answered.

@@ -5,51 +5,72 @@ import ./channels { Terms }
 pub type Change = start(Text, Terms) | change(Text, Terms) | stop(Text)
 
 // Lists the stops first and the starts last, so that a device is let go before it's needed again.
-pub fn between(before: Map<Text, Terms>, after: Map<Text, Terms>) -> List<Change> {
-  claim are_the_differences(result, before, after)
+// A channel that was `ended` in between is stopped, and then started anew if it's to run.
+pub fn between(
+  before: Map<Text, Terms>,
+  after: Map<Text, Terms>,
+  ended: Set<Text>,
+) -> List<Change> {
+  claim are_the_differences(result, before, after, ended)
   claim are_in_order(result)
-  claim name_each_once(result)
+  claim repeat_only_to_start_anew(result)
 
   var stops = List<Change>(), updates = List<Change>(), starts = List<Change>()
   for name, _ in before {
     invariant every done, _ in before {
-      _rest.has(done) or after.has(done) or stops.has(:stop(done))
+      _rest.has(done) or (after.has(done) and not ended.has(done)) or stops.has(:stop(done))
     }
 
-    invariant name_each_once(stops)
+    invariant repeat_only_to_start_anew(stops)
     invariant every change in stops { change is :stop(done) and not _rest.has(done) }
 
-    if not after.has(name) { stops.push(:stop(name)) }
+    if ended.has(name) or not after.has(name) { stops.push(:stop(name)) }
   }
 
   for name, terms in after {
     invariant every change in updates { change is :change(done, _) and not _rest.has(done) }
     invariant every change in starts { change is :start(done, _) and not _rest.has(done) }
 
-    match before.get(name) {
-      none => starts.push(:start(name, terms))
-      some(earlier) => if earlier != terms { updates.push(:change(name, terms)) }
+    if before.get(name) is some(earlier) and not ended.has(name) {
+      if earlier != terms { updates.push(:change(name, terms)) }
+    } else {
+      starts.push(:start(name, terms))
     }
   }
 
-  prove every change in stops { is_called_for(change, before, after) }
-  prove every change in updates { is_called_for(change, before, after) }
-  prove every change in starts { is_called_for(change, before, after) }
+  prove every change in stops { is_called_for(change, before, after, ended) }
+  prove every change in updates { is_called_for(change, before, after, ended) }
+  prove every change in starts { is_called_for(change, before, after, ended) }
   stops + updates + starts
 }
 
-// Whether every change is called for, and no difference is left out.
+// Whether every change is called for, and no difference or ending is left out.
 pub spec fn are_the_differences(
   changes: [Change],
   before: Map<Text, Terms>,
   after: Map<Text, Terms>,
+  ended: Set<Text>,
 ) -> Bool {
-  (every change in changes { is_called_for(change, before, after) })
-    and (every name, _ in before { after.has(name) or changes.has(:stop(name)) })
-    and (every name, terms in after { before.has(name) or changes.has(:start(name, terms)) })
+  (every change in changes { is_called_for(change, before, after, ended) })
+    and (every name, _ in before {
+      carries_on(name, before, after, ended) or changes.has(:stop(name))
+    })
     and every name, terms in after {
-      not before.has(name) or before.get(name) == terms or changes.has(:change(name, terms))
+      if carries_on(name, before, after, ended) {
+        before.get(name) == terms or changes.has(:change(name, terms))
+      } else {
+        changes.has(:start(name, terms))
+      }
     }
+}
+
+spec fn carries_on(
+  name: Text,
+  before: Map<Text, Terms>,
+  after: Map<Text, Terms>,
+  ended: Set<Text>,
+) -> Bool {
+  before.has(name) and after.has(name) and not ended.has(name)
 }
 
 // Whether no stop follows a change or a start, and no change follows a start.
@@ -67,9 +88,13 @@ spec fn rank(change: Change) -> Int {
   }
 }
 
-pub spec fn name_each_once(changes: [Change]) -> Bool {
+// Whether a name only comes twice as a stop and then a start.
+pub spec fn repeat_only_to_start_anew(changes: [Change]) -> Bool {
   every later in 0..changes.size {
-    every earlier in 0..later { name_in(changes[earlier]) != name_in(changes[later]) }
+    every earlier in 0..later {
+      name_in(changes[earlier]) != name_in(changes[later])
+        or (changes[earlier] is :stop(_) and changes[later] is :start(_, _))
+    }
   }
 }
 
@@ -79,11 +104,16 @@ spec fn name_in(change: Change) -> Text {
   }
 }
 
-spec fn is_called_for(change: Change, before: Map<Text, Terms>, after: Map<Text, Terms>) -> Bool {
+spec fn is_called_for(
+  change: Change,
+  before: Map<Text, Terms>,
+  after: Map<Text, Terms>,
+  ended: Set<Text>,
+) -> Bool {
+  is_same_call = carries_on(name_in(change), before, after, ended)
   match change {
-    :start(name, terms) => not before.has(name) and after.get(name) == terms
-    :change(name, terms) =>
-      before.has(name) and before.get(name) != terms and after.get(name) == terms
-    :stop(name) => before.has(name) and not after.has(name)
+    :start(name, terms) => not is_same_call and after.get(name) == terms
+    :change(name, terms) => is_same_call and before.get(name) != terms and after.get(name) == terms
+    :stop(name) => not is_same_call and before.has(name)
   }
 }

@@ -2,7 +2,7 @@
 //
 // Each end keeps a Session, which does no input or output of its own. Edit its desired list, pass
 // the peer's messages to `receive`, and after either one, send whatever `next_message` returns and
-// then do what `take_changes` says. `take_notices` says what the peer has ended, and why.
+// then do what `take_changes` says. `take_notices` only says what the peer has ended, and why.
 
 pub module
 
@@ -94,11 +94,17 @@ pub type Session {
   pub readonly held: Channels? = none,
   // The channels that the application has been told to run.
   pub readonly running: Map<Text, Terms> = Map(),
+  // Those of them that either end has ended since, which the next report has to stop.
+  internal readonly to_stop: Set<Text> = Set(),
   // The notices that the application has yet to take.
   internal readonly notices: List<Notice> = [],
 }
   // Nothing starts or stops without being reported.
   claim every pub method except [take_changes] { identical(@running, old @running) }
+  // Only an ending forces a stop, and no edit calls it off.
+  claim every pub method except [receive, recover, end, take_changes] {
+    identical(@to_stop, old @to_stop)
+  }
   // Only a message leaves a notice, and none is lost before it's taken.
   claim every pub method except [receive, recover, take_notices] {
     identical(@notices, old @notices)
@@ -271,6 +277,8 @@ pub fn Session.end(edit self, name: Str, reason: Str) {
 
   claim every other: Text {
     @discounted.has(other) == (other == name or (old @discounted).has(other))
+      and @to_stop.has(other)
+        == ((other == name and @running.has(name)) or (old @to_stop).has(other))
   }
 
   claim @needs_offer and @ending_count > old @ending_count
@@ -281,6 +289,7 @@ pub fn Session.end(edit self, name: Str, reason: Str) {
 
   @remove(name)
   @add_ending(name, reason)
+  if @running.has(name) { @to_stop.add(name) }
 }
 
 // It replaces any earlier ending of the name, since of two that arrive together the later counts.
@@ -445,6 +454,7 @@ fn Session.take_in(edit self, endings: Endings) {
     (old self).keeps_or_loses(name, (old self).is_ended_by(name, endings), self)
   }
 
+  claim (old self).stops_what_is_ended_by(endings, self)
   claim @is_on_hold() == (old self).is_on_hold()
   claim (old self).offers_just_if_changed(self)
   claim @needs_offer or identical(@requests, old @requests)
@@ -456,9 +466,11 @@ fn Session.take_in(edit self, endings: Endings) {
     invited: @invited,
     dropped: @dropped,
     held: @held,
+    to_stop: @to_stop,
     notices: @notices,
   })
 
+  to_stop = @newly_ended(endings).filter(name => @running.has(name))
   notices = @notices_for(endings)
   for at, notice in notices {
     invariant every name: Text {
@@ -471,6 +483,7 @@ fn Session.take_in(edit self, endings: Endings) {
   }
 
   @notices.append(notices)
+  @to_stop.add_all(to_stop)
 }
 
 fn Session.notices_for(self, endings: Endings) -> List<Notice> {
@@ -580,6 +593,9 @@ pub fn Session.receive(edit self, message: Message) -> ignorable Outcome fails R
         (old @desired).get(name)
       }
   }
+
+  // Each one stops the channel in our next report, even if it spares the name.
+  claim (old self).stops_what_is_ended_by(@endings_heard(), self)
 
   // One that arrives in an offer keeps the name off until we answer, even if it spares the name.
   claim every name: Text {
@@ -952,12 +968,13 @@ pub fn Session.mismatches(self) -> List<Text> {
     .filter(name => @agreement.answer.channels.has(name) and @terms(name) is none)
 }
 
-// Returns the channels to stop, change and start since the last call, in that order.
+// Returns the channels to stop, change and start since the last call, in that order. One that
+// either end has ended meanwhile is stopped, and is started too if it may run again by now.
 pub fn Session.take_changes(edit self) -> List<Change> {
   claim never panics
-  claim identical(self, Session { ..old self, running: @running })
-  claim changes.are_the_differences(result, old @running, @running)
-  claim changes.are_in_order(result) and changes.name_each_once(result)
+  claim identical(self, Session { ..old self, running: @running, to_stop: Set() })
+  claim changes.are_the_differences(result, old @running, @running, old @to_stop)
+  claim changes.are_in_order(result) and changes.repeat_only_to_start_anew(result)
 
   // Nothing runs that isn't agreed, or that the user has paused or removed.
   claim every name, terms in @running { @may_run(name, terms) }
@@ -980,7 +997,8 @@ pub fn Session.take_changes(edit self) -> List<Change> {
     if @terms_to_run(name) is some(terms) { next[name] = terms }
   }
 
-  changes.between(replace(edit @running, next), @running)
+  ended = replace(edit @to_stop, Set())
+  changes.between(replace(edit @running, next), @running, ended)
 }
 
 // Returns a notice for each channel or invitation that the peer has ended since the last call, in
@@ -1001,7 +1019,7 @@ internal fn Session.terms_to_run(self, name: Str) -> Terms? {
 
   wanted = try @desired.get(name)
   agreed = (try @terms(name)).limited_to(wanted.direction)
-  running = @running.get(name)
+  running = if @to_stop.has(name) { none } else { @running.get(name) }
   terms = Terms {
     sends: format_to_run(agreed.sends, running?.sends, wanted),
     receives: format_to_run(agreed.receives, running?.receives, wanted),
@@ -1049,9 +1067,15 @@ spec fn Session.may_run(self, name: Text, terms: Terms) -> Bool {
       or (terms.receives == agreed.receives and wanted.direction is :both_ways | :receive_only))
 }
 
+// What the application runs under this name, unless that has been ended. What follows an ending
+// begins anew.
+spec fn Session.still_running(self, name: Text) -> Terms? {
+  if @to_stop.has(name) { none } else { @running.get(name) }
+}
+
 spec fn Session.begins_only_what_it_accepts(self, name: Text, terms: Terms) -> Bool {
   wanted = @desired.get(name) else return false
-  before = @running.get(name)
+  before = @still_running(name)
   (if terms.sends is some(format) and before?.sends != format { wanted.formats.has(format) })
     and if terms.receives is some(format) and before?.receives != format {
       wanted.formats.has(format)
@@ -1067,9 +1091,9 @@ spec fn Session.agreed_and_not_given_up(self, name: Text) -> Terms? {
   offered = if @our_offer is some(offer) { try offer.channels.get(name) } else { wanted }
   may_send = wants_to_send(wanted) and wants_to_send(offered)
   may_receive = wants_to_receive(wanted) and wants_to_receive(offered)
-  has_format_to_send = agreed.sends == @running.get(name)?.sends
+  has_format_to_send = agreed.sends == @still_running(name)?.sends
     or any format in wanted.formats { agreed.sends == format }
-  has_format_to_receive = agreed.receives == @running.get(name)?.receives
+  has_format_to_receive = agreed.receives == @still_running(name)?.receives
     or any format in wanted.formats { agreed.receives == format }
   Terms {
     sends: if may_send and has_format_to_send { agreed.sends } else { none },
@@ -1108,6 +1132,14 @@ spec fn Session.is_new_ending(self, name: Text, endings: Endings) -> Bool {
 spec fn Session.is_ended_by(self, name: Text, endings: Endings) -> Bool {
   @is_new_ending(name, endings)
     and (not @requests.has(name) or @requests.get(name) == endings[name].request_heard)
+}
+
+// Whether the running names whose ending is new, and no others, are added to those to stop.
+spec fn Session.stops_what_is_ended_by(self, endings: Endings, after: Session) -> Bool {
+  every name: Text {
+    after.to_stop.has(name)
+      == (@to_stop.has(name) or (@running.has(name) and @is_new_ending(name, endings)))
+  }
 }
 
 spec fn Session.gains_notices_for(self, endings: Endings, after: [Notice]) -> Bool {

@@ -190,6 +190,8 @@ pub fn is_undisturbed(
 
   polite.running.get(name) == outset.polite.terms(name)
     and impolite.running.get(name) == outset.impolite.terms(name)
+    and not polite.to_stop.has(name)
+    and not impolite.to_stop.has(name)
 }
 
 // Takes the action, unless it edits the named channel.
@@ -240,6 +242,7 @@ spec fn is_at_rest(name: Text, us: Session, outset: Call) -> Bool {
     and us.running.get(name) == agreed.terms_for(us.role, name)
     and not us.endings.has(name)
     and not us.ended_in_offer.has(name)
+    and not us.to_stop.has(name)
     and (if us.our_offer is some(offer) { not offer.endings.has(name) })
     and if us.agreement.round > agreed.round and us.agreement.offerer != us.role {
       not us.agreement.answer.endings.has(name)
@@ -895,6 +898,7 @@ pub fn stops_what_was_ended(
   var sent = List<Message>(), was_ended = false
   for (role, action) in history {
     invariant us.role != them.role and in_step(us, them, sent) and in_step(them, us, sent)
+    invariant us.to_stop.has(name) == (was_ended and us.running.has(name))
 
     if role == us.role {
       was_ended = act_and_note_ending(name, edit us, them, edit sent, action, was_ended)
@@ -918,8 +922,10 @@ fn act_and_note_ending(
   was_ended: Bool,
 ) -> Bool {
   proved require us.role != them.role and in_step(us, them, sent) and in_step(them, us, sent)
+  proved require us.to_stop.has(name) == (was_ended and us.running.has(name))
   claim succeeds and us.role == old us.role
   claim in_step(us, them, sent) and in_step(them, us, sent)
+  claim succeeds and us.to_stop.has(name) == (result and us.running.has(name))
 
   heard = entry_heard(name, us).ending
   act(edit us, them, edit sent, action)
