@@ -29,7 +29,7 @@ fn main() {
 }
 ```
 
-In a real program each end has one Session. After every edit and every `receive`, send what `next_message` returns until that's none, and then act on `take_changes` and `take_notices`. demo/main.stet does so, with messages in JSON, invitations and crossing offers. Each message holds the whole list and `take_changes` reads all of it, so if you have many edits, make them all first.
+In a real program each end has one Session. After every edit and every `receive`, send what `next_message` returns until that's none, and then act on `take_changes` and `take_notices`. demo/main.stet shows that loop for a call with no endings, with messages in JSON, invitations and crossing offers. Each message holds the whole list and `take_changes` reads all of it, so if you have many edits, make them all first.
 
 | Call | What it does |
 |-|-|
@@ -238,7 +238,7 @@ A new session also has none of the old one's notices, so take them first.
 The proofs stop at the Session. They take it that messages aren't altered, that a restart has a larger start number, and that your application does what the reports say. A request or an ending **arrives** with the first message holding it that's accepted or rolled back for, so not with an overruled offer.
 
 ### For two ends
-These hold for one Session at each end, after any edits, holds and resumptions, however the messages are delayed, repeated, reordered or lost (proved.stet). Messages from or for other starts don't affect them, unless one pairs an end with another start.
+These hold for one Session at each end, whether or not it began with `recover`, after any edits, holds and resumptions, however the messages are delayed, repeated, reordered or lost (proved.stet). Messages from or for other starts don't affect them, unless one pairs an end with another start.
 
 **None of them carries over a restart.** The new sessions know nothing of what was removed, declined or ended, so you can be invited to it again. And a new session that pairs with the peer's old start, by a late copy of its first offer, can send what that offer allowed until the two recover.
 
@@ -249,7 +249,7 @@ Agreement:
 - Once both are idle, a channel that neither edits or ends keeps running as agreed, through any later offers and rollbacks. A hold or a resumption edits just the channels that it changes.
 
 Invitations:
-- Whenever both are idle, you're invited to every channel that the peer has requested and listed ever since, unless you list it, or removed or declined it after that request arrived.
+- Whenever both are idle, you're invited to every channel that the peer has requested and listed ever since, unless its `recover` withdrew that request, or you list it, or removed or declined it after that request arrived.
 - Whenever both are idle, you're invited only to channels that the peer lists and you don't. If you aren't invited to such a channel, then you removed or declined it, or an ending took it off your list.
 - After you remove or decline a channel, you aren't invited to it until a new request arrives, though the peer may have made that one earlier. So accepting every invitation doesn't otherwise undo your removal.
 - Once both are idle and you aren't invited to a channel, you never are, unless the peer requests it. Accepting an invitation is no request, and nor is holding or resuming.
@@ -258,7 +258,7 @@ Endings:
 - Once you end a channel, your reports don't run it until the peer has wanted it anew: after your ending arrived, or by a request that hadn't arrived when you ended it.
 - Once the peer's ending arrives, your reports only run that channel on a list that the peer sent after ending it.
 - If you end a running channel, or the peer's ending of it arrives, your next report stops it. No other channel is stopped and started in one report.
-- Once you're idle, the peer doesn't list a name that you ended, unless it has wanted it anew in one of those ways.
+- Once you're idle, the peer doesn't list a name that you ended, unless it has wanted it anew in one of those ways. Carrying it over is neither, if the message that the peer recovered with lists or ends it.
 - A message takes a name off your list only if it brings an ending of it that never arrived before. It never does if you've listed the name ever since a request that hadn't arrived when the peer ended it.
 - An idle end has no ending left to send or resend.
 
@@ -287,6 +287,7 @@ Messages:
 
 Requests and invitations:
 - Just the calls of `want` described above make a request. Each has a new number, and is then pending.
+- In a session that has sent and taken in nothing, `recover` withdraws just the requests for the names that its message lists or ends. It then does just what `receive` does. If it refuses the message, it changes nothing.
 - You're invited to a name that you don't list when a new request for it comes with the peer's list. That lasts until you `want`, `remove` or `end` it, or the peer ends it or is heard to drop it.
 - An invitation has the peer's formats, and sends or receives just where the peer asked to receive or send. So does what `peer_channel` returns, which is none just if the peer, as last heard, doesn't list the name or counts as not listing it.
 

@@ -737,16 +737,25 @@ pub fn Session.recover(edit self, message: Message) -> ignorable Outcome fails R
     }
   }
 
-  if not @is_unused() { return @receive(message) }
-
   // We work on a copy, so that a message that's refused leaves every request standing.
   var next = copy self
-  next.requests.retain(
-    (name, _) => not message.channels.has(name) and not message.endings.has(name)
-  )
+  next.withdraw_requests_for(message)
   outcome = next.receive(message)
   self = next
   outcome
+}
+
+// Withdraws our requests for the names that a message lists or ends, unless it's too late.
+internal fn Session.withdraw_requests_for(edit self, message: Message) {
+  claim identical(self, Session { ..old self, requests: @requests })
+  claim if not (old self).is_unused() { identical(self, old self) }
+  claim every name: Text {
+    is_known = @is_unused() and (message.channels.has(name) or message.endings.has(name))
+    @requests.get(name) == if is_known { none } else { (old @requests).get(name) }
+  }
+
+  if not @is_unused() { return }
+  @requests.retain((name, _) => not (message.channels.has(name) or message.endings.has(name)))
 }
 
 // Whether this session has yet to send a message or take one in.

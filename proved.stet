@@ -18,6 +18,8 @@ pub type Action =
   | resend
   | receive(Int)            // The message's position among all that were sent.
   | receive_stray(Message)  // Anything at all that's from or for another start.
+  // With `receive` after it, this is `recover`.
+  | begin_to_recover(Int)
   | take_changes
 
 // The two ends' start numbers, which can be anything.
@@ -76,6 +78,22 @@ pub fn play(starts: Starts, history: [(Role, Action)]) -> Call {
   }
 
   Call { polite, impolite, sent }
+}
+
+// A call of `recover` changes nothing, or does just what two actions do. So every rule here holds
+// for a session that began by recovering.
+pub fn recovers_in_two_steps(session: Session, message: Message) -> Session {
+  claim if succeeds { identical(result, stepwise(session, message)) }
+
+  var recovered = copy session
+  recovered.recover(message)
+  recovered
+}
+
+fn stepwise(take session: Session, message: Message) -> Session {
+  session.withdraw_requests_for(message)
+  _ = session.receive(message) catch _ {}
+  session
 }
 
 // After any history, once the edits stop and the messages get through, both ends become idle.
@@ -307,6 +325,15 @@ fn is_request(action: Action, name: Text, us: Session) -> Bool {
     and (us.dropped.has(name) or not us.desired.has(name))
 }
 
+// Whether we're recovering with a message that lists or ends the name, which is then no request.
+fn is_carried_over(action: Action, name: Text, us: Session, sent: [Message]) -> Bool {
+  :begin_to_recover(at) = action else return false
+  message = sent.get(at) else return false
+  us.is_unused()
+    and message.from != us.role
+    and (message.channels.has(name) or message.endings.has(name))
+}
+
 // Whether nothing that the host has yet to hear from the guest holds a request for the name.
 spec fn is_not_asking(name: Text, guest: Session, host: Session) -> Bool {
   not guest.requests.has(name)
@@ -323,7 +350,8 @@ pub data Story {
   arrived: Int = 0,  // The latest that has ever reached the host.
   // The latest that had reached the host when it last removed or declined the name.
   hidden: Int = 0,
-  // Whether the guest has listed the name ever since its latest request.
+  // Whether the guest has listed the name ever since its latest request, and didn't withdraw that
+  // by recovering.
   stands: Bool = false,
   // Whether the host has removed or declined it, or lost it to an ending, since both were last idle
   // with the guest's list lacking it.
@@ -424,6 +452,13 @@ fn act_as_guest(
   claim succeeds and guest.role == old guest.role
   claim in_step(host, guest, sent) and in_step(guest, host, sent)
   claim is_true_story(story, name, host, guest)
+
+  if is_carried_over(action, name, guest, sent) {
+    story.stands = false
+
+    // To end a name is to remove it, even if the host's new session had never listed it.
+    if host.our_offer is some(offer) and offer.endings.has(name) { story.was_removed = true }
+  }
 
   has_asked = is_request(action, name, guest)
   spec before = guest
@@ -688,6 +723,11 @@ fn act_as_ended(
   is_wanted = action is :want(wanted, _) and wanted == name
   if is_request(action, name, guest) or (is_wanted and aftermath.arrived == aftermath.latest) {
     aftermath.is_barred = false
+  }
+
+  // Carrying a channel over isn't wanting it anew, so a hang-up that's on its way still counts.
+  if is_carried_over(action, name, guest, sent) and aftermath.latest > aftermath.arrived {
+    aftermath.is_barred = true
   }
 
   was_listed = guest.desired.has(name)
@@ -1084,6 +1124,9 @@ fn act(edit us: Session, them: Session, edit sent: List<Message>, action: Action
     :resend => sent.append(us.messages_to_resend())
     :receive(at) => if sent.get(at) is some(message) and message.from == them.role {
       us.receive(message)
+    }
+    :begin_to_recover(at) => if sent.get(at) is some(message) and message.from == them.role {
+      us.withdraw_requests_for(message)
     }
     :receive_stray(message) => receive_stray(edit us, them, message)
     :take_changes => _ = us.take_changes()
