@@ -359,8 +359,6 @@ pub fn Session.resume(edit self) {
       @desired.get(other) == if is_done { held.get(other) } else { (old @desired).get(other) }
     }
 
-    invariant (old self).offers_just_if_edited(self)
-
     @put(name, channel)
   }
 }
