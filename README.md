@@ -103,7 +103,7 @@ fn main() {
 
 Your ending is **pending** until an offer that holds it is answered, and no edit withdraws it. Meanwhile your reports keep the channel off, even if you want it again. The peer also counts as not listing the name, until a request for it arrives. So wanting it again is a request, and nothing starts until the peer accepts.
 
-When an ending arrives, the name is removed as if you had removed it, even if you've just edited or accepted it. You get a **notice** if that took away a listed channel or an invitation. But an ending **spares** a name that you've listed ever since making a request that hadn't arrived when the peer ended it, and that request invites the peer as usual. Spared or not, a name whose ending arrives in an offer stays off in your reports until you've answered that offer, so calling back starts nothing until the peer accepts. If two endings of one name arrive together, only the later counts.
+When an ending arrives, the name is removed as if you had removed it, even if you've just edited or accepted it. You get a **notice** if that took away a listed channel or an invitation. But an ending **spares** a name that you've listed ever since making a request that hadn't arrived when the peer ended it, and that request invites the peer as usual. Spared or not, a name whose ending arrives in an offer stays off in your reports until you've answered that offer, so calling back can't start it on the peer's old consent. If two endings of one name arrive together, only the later counts.
 
 **Reports alone open and close channels, and a notice only says why.** If you end a running channel, or the peer's ending of it arrives, your next `take_changes` stops it, however soon it's wanted again. If it may run again by then, the same report also starts it, and only then is a name in one report twice. So don't close a channel on a notice, which may be about the call before the one that's running.
 
@@ -156,7 +156,7 @@ Edits work as usual during a hold. A channel that you didn't list when it began 
 **A name that leaves your list during a hold is no longer held,** whether you removed or ended it, or the peer ended it. `resume` leaves it alone, even if you've wanted it since. So resuming never lists a name or answers a call.
 
 ### Picking up a call that began on hold
-If the caller is on hold, the invitation may be paused. Accepting it as it stands pauses your own channel, so it stays silent after the caller resumes, and no report tells you. Remember that you accepted it paused, and look at `peer_channel` after each `receive`:
+If the caller is on hold, the invitation may be paused. Accepting it as it stands pauses your own channel, so it stays silent after the caller resumes, and no report tells you. Remember that you accepted it paused, and look at `peer_channel` after each `receive` and `resume`:
 
 ```stet
 import me/offers { Session }
