@@ -1,30 +1,12 @@
 // Ending a name, to hang up, to cancel a request or to decline one.
 import json
-import offers { Change, Channel, Message, Notice, Session, Terms }
-import ./people { Person, settle }
+import offers { Change, Channel, Message, Notice, Session }
+import ./people { Person, in_a_call, settle, silent, strangers, video, video_on, voice, voice_on }
 
-const vp8 = Channel { direction: :both_ways, formats: ["vp8"] }
-const on = Terms { sends: "vp8", receives: "vp8" }
-const restarted: List<Change> = [:stop("voice"), :start("voice", on)]
-
-// Ann and Bob, who run these channels. A test that calls this runs twice, the second time with the
-// roles swapped.
-fn running(names: [Str]) -> (Person, Person) {
-  var ann = Person { session: Session.new(:polite, 100) }
-  var bob = Person { session: Session.new(:impolite, 7) }
-  if each(false, true) { swap(edit ann, edit bob) }
-  for name in names {
-    ann.session.want(name, vp8)
-    bob.session.want(name, vp8)
-  }
-
-  settle(edit ann, edit bob)
-  expect ann.told().size == names.size and bob.told().size == names.size
-  (ann, bob)
-}
+const stop_then_start: List<Change> = [:stop("voice"), :start("voice", voice_on)]
 
 test "an ending is pending until an offer that holds it is answered, though nobody lists its name" {
-  var (ann, bob) = running([])
+  var (ann, bob) = strangers()
   bob.session.ask_to_offer()
   ann.session.receive(bob.say())
   ann.session.end("video", "bye")
@@ -32,7 +14,7 @@ test "an ending is pending until an offer that holds it is answered, though nobo
   expect answer.kind == :answer and answer.endings["video"].reason == "bye"
 
   bob.session.receive(answer)
-  ann.session.want("video", vp8)
+  ann.session.want("video", video)
   ann.session.remove("video")
   offer = ann.say()
   expect offer.endings == answer.endings and ann.session.messages_to_resend() == [answer, offer]
@@ -46,7 +28,7 @@ test "an ending is pending until an offer that holds it is answered, though nobo
 }
 
 test "an answer doesn't settle an ending that was made after the offer" {
-  var (ann, bob) = running(["video"])
+  var (ann, bob) = in_a_call([("video", video)])
   ann.session.end("video", "first")
   bob.session.receive(ann.say())
   ann.session.end("video", "second")
@@ -55,22 +37,22 @@ test "an answer doesn't settle an ending that was made after the offer" {
 }
 
 test "an ended channel stays off though it's wanted again at once, and the agreement stands" {
-  var (ann, bob) = running(["video"])
+  var (ann, bob) = in_a_call([("video", video)])
   ann.session.end("video", "bye")
-  ann.session.want("video", vp8)
-  expect ann.told() == [:stop("video")] and ann.session.terms("video") == on
+  ann.session.want("video", video)
+  expect ann.told() == [:stop("video")] and ann.session.terms("video") == video_on
 
   bob.session.ask_to_offer()
   ann.session.receive(bob.say())
   for _ in 0..2 {
     _ = ann.say()
-    expect ann.told() == [] and ann.session.terms("video") == on
+    expect ann.told() == [] and ann.session.terms("video") == video_on
   }
 }
 
 test "a decline takes the name off the caller's list with a notice, and she can ask again" {
-  var (ann, bob) = running([])
-  ann.session.want("video", vp8)
+  var (ann, bob) = strangers()
+  ann.session.want("video", video)
   settle(edit ann, edit bob)
   bob.session.end("video", "busy")
   settle(edit ann, edit bob)
@@ -79,14 +61,14 @@ test "a decline takes the name off the caller's list with a notice, and she can 
   expect ann.notices() == [] and bob.notices() == [] and bob.invitations() == []
   expect ann.told() == [] and bob.told() == []
 
-  ann.session.want("video", vp8)
+  ann.session.want("video", video)
   settle(edit ann, edit bob)
   expect bob.invitations() == ["video"]
 }
 
 test "a decline can go in the answer to the request" {
-  var (ann, bob) = running([])
-  ann.session.want("video", vp8)
+  var (ann, bob) = strangers()
+  ann.session.want("video", video)
   bob.hear([ann.say()])
   bob.session.end("video", "busy")
   ann.hear([bob.say()])
@@ -94,28 +76,28 @@ test "a decline can go in the answer to the request" {
 }
 
 test "after a hang-up, nothing starts again until the peer accepts" {
-  var (ann, bob) = running(["voice", "video"])
+  var (ann, bob) = in_a_call([("voice", voice), ("video", video)])
   ann.session.end("video", "bye")
   expect ann.told() == [:stop("video")]
   settle(edit ann, edit bob)
   expect bob.told() == [:stop("video")] and bob.notices() == [("video", "bye")]
   expect bob.list() == ["voice"]
 
-  ann.session.want("video", vp8)
+  ann.session.want("video", video)
   settle(edit ann, edit bob)
   expect bob.invitations() == ["video"] and ann.told() == [] and bob.told() == []
 
-  bob.session.want("video", vp8)
+  bob.session.want("video", video)
   settle(edit ann, edit bob)
-  expect ann.told() == [:start("video", on)] and bob.told() == [:start("video", on)]
+  expect ann.told() == [:start("video", video_on)] and bob.told() == [:start("video", video_on)]
 }
 
 // Ann ends a running channel and wants it again, while Bob edits it.
 fn ended_and_wanted_again() -> (Person, Person) {
-  var (ann, bob) = running(["video"])
+  var (ann, bob) = in_a_call([("video", video)])
   ann.session.end("video", "again")
-  ann.session.want("video", vp8)
-  bob.session.want("video", Channel { ..vp8, formats: ["av1", "vp8"] })
+  ann.session.want("video", video)
+  bob.session.want("video", Channel { ..video, formats: ["av1", "vp8"] })
   expect ann.say().kind == :offer and bob.say().kind == :offer
   settle(edit ann, edit bob)
   expect ann.told() == [:stop("video")] and bob.told() == [:stop("video")]
@@ -128,7 +110,7 @@ test "an ending wins over an edit that crossed it, and acts only once" {
   var (ann, bob) = ended_and_wanted_again()
   bob.session.want("video", bob.session.invitations()["video"])
   settle(edit ann, edit bob)
-  expect ann.told() == [:start("video", on)] and bob.told() == [:start("video", on)]
+  expect ann.told() == [:start("video", video_on)] and bob.told() == [:start("video", video_on)]
 
   before = (copy ann.session, copy bob.session)
   ann.hear(bob.sent)
@@ -140,15 +122,15 @@ test "we don't hear the peer drop a name that we ended, so a later edit is no re
   var (ann, bob) = ended_and_wanted_again()
   bob.session.remove("video")
   settle(edit ann, edit bob)
-  ann.session.want("video", Channel { ..vp8, formats: ["av1"] })
+  ann.session.want("video", Channel { ..video, formats: ["av1"] })
   settle(edit ann, edit bob)
   expect bob.invitations() == []
 }
 
 test "accepting a request that arrives while our ending is pending is no request" {
-  var (ann, bob) = running([])
+  var (ann, bob) = strangers()
   ann.session.end("video", "busy")
-  bob.session.want("video", vp8)
+  bob.session.want("video", video)
   ann.hear([bob.say()])
   ann.session.want("video", ann.session.invitations()["video"])
   bob.session.remove("video")
@@ -157,20 +139,20 @@ test "accepting a request that arrives while our ending is pending is no request
 }
 
 test "an ending spares a request that it crossed" {
-  var (ann, bob) = running([])
-  ann.session.want("video", vp8)
+  var (ann, bob) = strangers()
+  ann.session.want("video", video)
   settle(edit ann, edit bob)
   bob.session.end("video", "busy")
   if each(false, true) { _ = bob.say() }
   ann.session.remove("video")
-  ann.session.want("video", vp8)
+  ann.session.want("video", video)
   settle(edit ann, edit bob)
   expect ann.list() == ["video"] and ann.notices() == [] and bob.invitations() == ["video"]
 }
 
 test "it does so even in the answer to that request, or in the offer that overtakes that answer" {
-  var (ann, bob) = running([])
-  ann.session.want("video", vp8)
+  var (ann, bob) = strangers()
+  ann.session.want("video", video)
   bob.session.end("video", "busy")
   bob.hear([ann.say()])
   answer = bob.say()
@@ -181,30 +163,30 @@ test "it does so even in the answer to that request, or in the offer that overta
 }
 
 test "a request that was withdrawn doesn't spare an acceptance" {
-  var (ann, bob) = running([])
-  ann.session.want("video", vp8)
-  bob.session.want("video", vp8)
+  var (ann, bob) = strangers()
+  ann.session.want("video", video)
+  bob.session.want("video", video)
   bob.hear([ann.say()])
   ann.session.end("video", "bye")
   bob.session.remove("video")
-  bob.session.want("video", vp8)
+  bob.session.want("video", video)
   settle(edit ann, edit bob)
   expect bob.list() == [] and bob.notices() == [("video", "bye")]
 }
 
 test "a request that's canceled leaves a notice, even if it was accepted meanwhile" {
-  var (ann, bob) = running([])
-  ann.session.want("video", vp8)
+  var (ann, bob) = strangers()
+  ann.session.want("video", video)
   settle(edit ann, edit bob)
   ann.session.end("video", "gave up")
-  if each(false, true) { bob.session.want("video", vp8) }
+  if each(false, true) { bob.session.want("video", video) }
   settle(edit ann, edit bob)
   expect bob.notices() == [("video", "gave up")] and bob.list() == [] and bob.invitations() == []
   expect ann.invitations() == [] and ann.told() == []
 }
 
 test "endings that cross leave no notice" {
-  var (ann, bob) = running(["video"])
+  var (ann, bob) = in_a_call([("video", video)])
   ann.session.end("video", "bye")
   bob.session.end("video", "bye")
   settle(edit ann, edit bob)
@@ -212,21 +194,21 @@ test "endings that cross leave no notice" {
 }
 
 test "a channel that both end and want again runs, with no notice" {
-  var (ann, bob) = running(["video"])
+  var (ann, bob) = in_a_call([("video", video)])
   ann.session.end("video", "again")
-  ann.session.want("video", vp8)
+  ann.session.want("video", video)
   bob.session.end("video", "again")
-  bob.session.want("video", vp8)
+  bob.session.want("video", video)
   settle(edit ann, edit bob)
-  expect ann.told() == [:stop("video"), :start("video", on)] and ann.notices() == []
-  expect bob.told() == [:stop("video"), :start("video", on)] and bob.notices() == []
+  expect ann.told() == [:stop("video"), :start("video", video_on)] and ann.notices() == []
+  expect bob.told() == [:stop("video"), :start("video", video_on)] and bob.notices() == []
 }
 
 test "notices come in the order of their endings, and only the later of a name's two counts" {
-  var (ann, bob) = running(["a", "b"])
+  var (ann, bob) = in_a_call([("a", video), ("b", video)])
   ann.session.end("a", "1")
   ann.session.end("b", "2")
-  ann.session.want("a", vp8)
+  ann.session.want("a", video)
   ann.session.end("a", "3")
   ann.session.end("c", "4")
   settle(edit ann, edit bob)
@@ -234,29 +216,29 @@ test "notices come in the order of their endings, and only the later of a name's
 }
 
 test "an ending in an overtaken answer doesn't act after the later one has" {
-  var (ann, bob) = running(["video"])
+  var (ann, bob) = in_a_call([("video", video)])
   bob.session.ask_to_offer()
   ann.hear([bob.say()])
   ann.session.end("video", "first")
   answer = ann.say()
   ann.session.end("video", "second")
   bob.hear([ann.say()])
-  bob.session.want("video", vp8)
+  bob.session.want("video", video)
   bob.hear([answer])
   settle(edit ann, edit bob)
   expect bob.notices() == [("video", "second")] and bob.list() == ["video"]
 }
 
 test "calling back after a hang-up that overtook an answer starts nothing until it's accepted" {
-  var (ann, bob) = running(["voice"])
-  bob.session.want("chat", vp8)
+  var (ann, bob) = in_a_call()
+  bob.session.want("chat", video)
   ann.hear([bob.say()])
   answer = ann.say()
   ann.session.end("voice", "bye")
   bob.hear([ann.say()])
   expect bob.told() == [:stop("voice")] and bob.notices() == [("voice", "bye")]
 
-  bob.session.want("voice", vp8)
+  bob.session.want("voice", voice)
   expect bob.told() == []
   bob.hear([answer])
   expect bob.told() == []
@@ -267,15 +249,15 @@ test "calling back after a hang-up that overtook an answer starts nothing until 
   expect ann.invitations() == ["chat", "voice"]
   expect ann.told() == [:stop("voice")] and bob.told() == []
 
-  ann.session.want("voice", vp8)
+  ann.session.want("voice", voice)
   settle(edit ann, edit bob)
-  expect ann.told() == [:start("voice", on)] and bob.told() == [:start("voice", on)]
+  expect ann.told() == [:start("voice", voice_on)] and bob.told() == [:start("voice", voice_on)]
 }
 
 test "an ending in an offer keeps the name off until we answer, even if it spares the name" {
-  var (ann, bob) = running([])
-  ann.session.want("voice", vp8)
-  bob.session.want("voice", vp8)
+  var (ann, bob) = strangers()
+  ann.session.want("voice", voice)
+  bob.session.want("voice", voice)
   ann.hear([bob.say()])
   answer = ann.say()
   ann.session.end("voice", "bye")
@@ -283,20 +265,20 @@ test "an ending in an offer keeps the name off until we answer, even if it spare
 
   // He asks again before he hears either message, so the ending spares the name.
   bob.session.remove("voice")
-  bob.session.want("voice", vp8)
+  bob.session.want("voice", voice)
   bob.hear([offer, answer])
-  expect bob.list() == ["voice"] and bob.session.terms("voice") == on and bob.told() == []
+  expect bob.list() == ["voice"] and bob.session.terms("voice") == voice_on and bob.told() == []
 }
 
 test "an offer that repeats an ending from an answer doesn't stop the new call" {
-  var (ann, bob) = running(["voice"])
+  var (ann, bob) = in_a_call()
   bob.session.ask_to_offer()
   ann.hear([bob.say()])
   ann.session.end("voice", "again")
-  ann.session.want("voice", vp8)
+  ann.session.want("voice", voice)
   bob.hear([ann.say()])
-  bob.session.want("voice", vp8)
-  expect bob.told() == [:stop("voice"), :start("voice", on)]
+  bob.session.want("voice", voice)
+  expect bob.told() == [:stop("voice"), :start("voice", voice_on)]
 
   offer = ann.say()
   bob.hear([offer])
@@ -304,20 +286,20 @@ test "an offer that repeats an ending from an answer doesn't stop the new call" 
 }
 
 test "a channel that's ended and begun again between two reports is stopped and then started" {
-  var (ann, bob) = running(["voice"])
+  var (ann, bob) = in_a_call()
   ann.session.end("voice", "again")
-  ann.session.want("voice", vp8)
+  ann.session.want("voice", voice)
   bob.session.receive(ann.say())
   bob.session.want("voice", bob.session.invitations()["voice"])
   is_early = each(false, true)
   if is_early { expect bob.told() == [:stop("voice")] }
   ann.session.receive(bob.say())
-  expect bob.told() == if is_early { [:start("voice", on)] } else { restarted }
+  expect bob.told() == if is_early { [:start("voice", voice_on)] } else { stop_then_start }
   expect bob.notices() == [("voice", "again")]
 
   ann.session.receive(bob.say())
   bob.session.receive(ann.say())
-  expect ann.session.is_idle() and bob.session.is_idle() and ann.told() == restarted
+  expect ann.session.is_idle() and bob.session.is_idle() and ann.told() == stop_then_start
 
   ann.hear(bob.sent)
   bob.hear(ann.sent)
@@ -325,35 +307,35 @@ test "a channel that's ended and begun again between two reports is stopped and 
 }
 
 test "so is one that both end and want again, though each ending spares it" {
-  var (ann, bob) = running(["voice"])
+  var (ann, bob) = in_a_call()
   ann.session.end("voice", "again")
-  ann.session.want("voice", vp8)
+  ann.session.want("voice", voice)
   bob.session.end("voice", "again")
-  bob.session.want("voice", vp8)
+  bob.session.want("voice", voice)
   while not (ann.session.is_idle() and bob.session.is_idle()) {
     while ann.session.next_message() is some(message) { bob.session.receive(message) }
     while bob.session.next_message() is some(message) { ann.session.receive(message) }
   }
 
-  expect ann.told() == restarted and bob.told() == restarted and bob.notices() == []
+  expect ann.told() == stop_then_start and bob.told() == stop_then_start and bob.notices() == []
 }
 
 test "the new call doesn't begin in a format that was dropped since the old one" {
-  var (ann, bob) = running(["voice"])
+  var (ann, bob) = in_a_call()
   bob.session.ask_to_offer()
   ann.session.receive(bob.say())
   ann.session.end("voice", "again")
-  ann.session.want("voice", Channel { ..vp8, formats: ["vp8", "av1"] })
+  ann.session.want("voice", Channel { ..voice, formats: ["opus", "pcmu"] })
   bob.session.receive(ann.say())
-  bob.session.want("voice", Channel { ..vp8, formats: ["av1"] })
-  expect bob.told() == [:stop("voice"), :start("voice", Terms { sends: none, receives: none })]
+  bob.session.want("voice", Channel { ..voice, formats: ["pcmu"] })
+  expect bob.told() == [:stop("voice"), :start("voice", silent)]
 }
 
 test "finished screen shares don't pile up" {
-  var (ann, bob) = running(["voice"])
+  var (ann, bob) = in_a_call()
   for i in 0..500 {
     name = "screen {i}"
-    ann.session.want(name, vp8)
+    ann.session.want(name, video)
     settle(edit ann, edit bob)
     bob.session.want(name, bob.session.invitations()[name])
     settle(edit ann, edit bob)
@@ -374,7 +356,7 @@ test "finished screen shares don't pile up" {
 }
 
 test "a restart loses an ending that hasn't arrived, and the name can be ended again" {
-  var (ann, bob) = running(["video"])
+  var (ann, bob) = in_a_call([("video", video)])
   ann.session.end("video", "bye")
   ann = Person { session: Session.new(ann.session.role, ann.session.start + 1) }
   ann.session.ask_to_offer()
@@ -382,7 +364,7 @@ test "a restart loses an ending that hasn't arrived, and the name can be ended a
   expect bob.list() == ["video"]
 
   bob = Person { session: Session.new(bob.session.role, bob.session.start + 1) }
-  bob.session.want("video", vp8)
+  bob.session.want("video", video)
   settle(edit ann, edit bob)
   expect ann.invitations() == ["video"] and ann.told() == [] and bob.notices() == []
 
@@ -392,7 +374,7 @@ test "a restart loses an ending that hasn't arrived, and the name can be ended a
 }
 
 test "a hang-up just after a restart reaches the peer, in the first offer or a later one" {
-  var (ann, bob) = running(["voice"])
+  var (ann, bob) = in_a_call()
   ann.restart()
   is_in_first_offer = each(true, false)
   if is_in_first_offer { ann.session.end("voice", "bye") }
@@ -408,22 +390,22 @@ test "a hang-up just after a restart reaches the peer, in the first offer or a l
 }
 
 test "a hang-up and a new call just after a restart wait for the peer to accept" {
-  var (ann, bob) = running(["voice"])
+  var (ann, bob) = in_a_call()
   ann.restart()
   ann.session.end("voice", "again")
-  ann.session.want("voice", vp8)
+  ann.session.want("voice", voice)
   bob.recover(ann.say())
   settle(edit ann, edit bob)
   expect bob.notices() == [("voice", "again")] and bob.list() == []
   expect bob.invitations() == ["voice"] and ann.told() == [] and bob.told() == []
 
-  bob.session.want("voice", vp8)
+  bob.session.want("voice", voice)
   settle(edit ann, edit bob)
-  expect ann.told() == [:start("voice", on)] and bob.told() == [:start("voice", on)]
+  expect ann.told() == [:start("voice", voice_on)] and bob.told() == [:start("voice", voice_on)]
 }
 
 test "a channel that the restarted peer neither lists nor ends is carried over as a request" {
-  var (ann, bob) = running(["voice"])
+  var (ann, bob) = in_a_call()
   ann.session.remove("voice")
   ann.restart()
   offer = ann.say()
@@ -436,7 +418,7 @@ test "a channel that the restarted peer neither lists nor ends is carried over a
 }
 
 test "a recovery that's refused leaves every request standing" {
-  var (ann, bob) = running(["voice"])
+  var (ann, bob) = in_a_call()
   ann.restart()
   for_old_start = Message { ..ann.say(), meant_for: bob.session.start }
   bob.restart()
@@ -446,7 +428,7 @@ test "a recovery that's refused leaves every request standing" {
 }
 
 test "once a session has sent or taken in a message, recovering is only receiving" {
-  var (ann, bob) = running([])
+  var (ann, bob) = strangers()
   ann.restart()
   bob.restart()
   if each(false, true) {
@@ -456,7 +438,7 @@ test "once a session has sent or taken in a message, recovering is only receivin
     ann.hear([bob.say()])
   }
 
-  bob.session.want("voice", vp8)
+  bob.session.want("voice", voice)
   ann.session.end("voice", "bye")
   offer = ann.say()
   var received = copy bob.session
@@ -467,7 +449,7 @@ test "once a session has sent or taken in a message, recovering is only receivin
 test "a very long list is ended, twice over" {
   names = List.filled_by(50_000, i => "video {i}")
   var ann = Session.new(:polite, 100), bob = Session.new(:impolite, 7)
-  for name in names { bob.want(name, vp8) }
+  for name in names { bob.want(name, video) }
   ann.receive(bob.next_message() else panic("no offer"))
   for name in names + names.reversed() { ann.end(name, "bye") }
   bob.receive(ann.next_message() else panic("no answer"))

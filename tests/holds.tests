@@ -1,52 +1,16 @@
 // Putting a call on hold, and resuming it.
 import offers { Channel, Session, Terms }
-import ./people { Person, settle }
+import ./people {
+  in_a_call, settle, share, sharing, silent, strangers, video, video_on, voice_on, watch, watching,
+}
 
-const voice = Channel { direction: :both_ways, formats: ["opus", "pcmu"] }
+// Speech runs in opus, and also accepts the format that the music is played in.
+const speech = Channel { direction: :both_ways, formats: ["opus", "pcmu"] }
 const music = Channel { direction: :send_only, formats: ["pcmu"] }
-const share = Channel { direction: :send_only, formats: ["vp8"] }
-const watch = Channel { direction: :receive_only, formats: ["vp8"] }
-const video = Channel { direction: :both_ways, formats: ["vp8"] }
-
-const silent = Terms { sends: none, receives: none }
-const talking = Terms { sends: "opus", receives: "opus" }
-const sharing = Terms { sends: "vp8", receives: none }
-const watching = Terms { sends: none, receives: "vp8" }
-
-// Ann and Bob, who list nothing. A test that calls this runs twice, the second time with the roles
-// swapped.
-fn strangers() -> (Person, Person) {
-  var ann = Person { session: Session.new(:polite, 100) }
-  var bob = Person { session: Session.new(:impolite, 7) }
-  if each(false, true) { swap(edit ann, edit bob) }
-  (ann, bob)
-}
-
-// They only talk.
-fn in_a_voice_call() -> (Person, Person) {
-  var (ann, bob) = strangers()
-  ann.session.want("voice", voice)
-  bob.session.want("voice", voice)
-  settle(edit ann, edit bob)
-  expect ann.told() == [:start("voice", talking)] and bob.told() == [:start("voice", talking)]
-  (ann, bob)
-}
-
-// They talk, and Ann shares her screen.
-fn in_a_call() -> (Person, Person) {
-  var (ann, bob) = strangers()
-  ann.session.want("voice", voice)
-  ann.session.want("screen", share)
-  bob.session.want("voice", voice)
-  bob.session.want("screen", watch)
-  settle(edit ann, edit bob)
-  expect ann.told() == [:start("voice", talking), :start("screen", sharing)]
-  expect bob.told() == [:start("voice", talking), :start("screen", watching)]
-  (ann, bob)
-}
+const voice_and_screen: [(Str, Channel)] = [("voice", speech), ("screen", share)]
 
 test "a hold is reported at once, and what resumes waits for the agreement" {
-  var (ann, bob) = in_a_call()
+  var (ann, bob) = in_a_call(voice_and_screen)
   bobs_list = copy bob.session.desired
   expect not ann.session.is_on_hold()
   ann.session.hold()
@@ -60,12 +24,12 @@ test "a hold is reported at once, and what resumes waits for the agreement" {
   ann.session.resume()
   expect not ann.session.is_on_hold() and ann.session.has_pending_changes() and ann.told() == []
   settle(edit ann, edit bob)
-  expect ann.told() == [:change("voice", talking), :change("screen", sharing)]
-  expect bob.told() == [:change("voice", talking), :change("screen", watching)]
+  expect ann.told() == [:change("voice", voice_on), :change("screen", sharing)]
+  expect bob.told() == [:change("voice", voice_on), :change("screen", watching)]
 }
 
 test "a muted microphone stays muted, and a second hold or resumption does nothing" {
-  var (ann, bob) = in_a_call()
+  var (ann, bob) = in_a_call(voice_and_screen)
   ann.session.set_direction("voice", :receive_only)
   ann.session.set_direction("screen", :paused)
   settle(edit ann, edit bob)
@@ -77,7 +41,7 @@ test "a muted microphone stays muted, and a second hold or resumption does nothi
   ann.session.resume()
   settle(edit ann, edit bob)
   expect not ann.session.is_on_hold()
-  expect ann.session.desired["voice"] == Channel { ..voice, direction: :receive_only }
+  expect ann.session.desired["voice"] == Channel { ..speech, direction: :receive_only }
   expect ann.session.desired["screen"] == Channel { ..share, direction: :paused }
 
   ann.session.resume()
@@ -85,7 +49,7 @@ test "a muted microphone stays muted, and a second hold or resumption does nothi
 }
 
 test "music can play during a hold, and resuming puts the direction and formats back" {
-  var (ann, bob) = in_a_call()
+  var (ann, bob) = in_a_call(voice_and_screen)
   ann.session.hold()
   ann.session.want("voice", music)
   settle(edit ann, edit bob)
@@ -97,7 +61,7 @@ test "music can play during a hold, and resuming puts the direction and formats 
 
   ann.session.resume()
   settle(edit ann, edit bob)
-  expect ann.session.desired["voice"] == voice and ann.session.running["voice"] == talking
+  expect ann.session.desired["voice"] == speech and ann.session.running["voice"] == voice_on
 }
 
 test "a channel that's new during a hold isn't paused, and resuming leaves it alone" {
@@ -117,7 +81,7 @@ test "a channel that's new during a hold isn't paused, and resuming leaves it al
 }
 
 test "when both ends hold, nothing runs until both have resumed" {
-  var (ann, bob) = in_a_call()
+  var (ann, bob) = in_a_call(voice_and_screen)
   ann.session.hold()
   bob.session.hold()
   settle(edit ann, edit bob)
@@ -131,12 +95,12 @@ test "when both ends hold, nothing runs until both have resumed" {
 
   if is_ann_first { bob.session.resume() } else { ann.session.resume() }
   settle(edit ann, edit bob)
-  expect ann.told() == [:change("voice", talking), :change("screen", sharing)]
-  expect bob.told() == [:change("voice", talking), :change("screen", watching)]
+  expect ann.told() == [:change("voice", voice_on), :change("screen", sharing)]
+  expect bob.told() == [:change("voice", voice_on), :change("screen", watching)]
 }
 
 test "a hold doesn't invite the peer back, or use up the chance to ask again" {
-  var (ann, bob) = in_a_call()
+  var (ann, bob) = in_a_call(voice_and_screen)
   bob.session.remove("screen")
   settle(edit ann, edit bob)
   ann.session.hold()
@@ -153,7 +117,7 @@ test "a hold doesn't invite the peer back, or use up the chance to ask again" {
 }
 
 test "a hold doesn't cancel a request" {
-  var (ann, bob) = in_a_call()
+  var (ann, bob) = in_a_call(voice_and_screen)
   ann.session.want("video", video)
   ann.session.hold()
   settle(edit ann, edit bob)
@@ -165,7 +129,7 @@ test "a hold doesn't cancel a request" {
 }
 
 test "a call that's accepted during the caller's hold can be picked up when she resumes" {
-  var (ann, bob) = in_a_voice_call()
+  var (ann, bob) = in_a_call([("voice", speech)])
   paused = Channel { ..video, direction: :paused }
   ann.session.want("video", video)
   ann.session.hold()
@@ -180,8 +144,7 @@ test "a call that's accepted during the caller's hold can be picked up when she 
 
   bob.session.want("video", bob.session.peer_channel("video") else panic("she doesn't list it"))
   settle(edit ann, edit bob)
-  both_ways = Terms { sends: "vp8", receives: "vp8" }
-  expect ann.session.running["video"] == both_ways and bob.session.running["video"] == both_ways
+  expect ann.session.running["video"] == video_on and bob.session.running["video"] == video_on
 
   ann.session.set_direction("video", :send_only)
   settle(edit ann, edit bob)
@@ -192,7 +155,7 @@ test "a call that's accepted during the caller's hold can be picked up when she 
 }
 
 test "a hold or a resumption that leaves the list as it was makes no offer" {
-  var (ann, bob) = in_a_call()
+  var (ann, bob) = in_a_call(voice_and_screen)
   for name in ann.list() { ann.session.set_direction(name, :paused) }
   settle(edit ann, edit bob)
   ann.session.hold()
@@ -202,7 +165,7 @@ test "a hold or a resumption that leaves the list as it was makes no offer" {
 }
 
 test "a second hold keeps nothing from the first" {
-  var (ann, _) = in_a_call()
+  var (ann, _) = in_a_call(voice_and_screen)
   ann.session.hold()
   ann.session.resume()
   ann.session.want("voice", music)
@@ -213,7 +176,7 @@ test "a second hold keeps nothing from the first" {
 }
 
 test "resuming doesn't bring back a channel that we removed or ended during the hold" {
-  var (ann, bob) = in_a_call()
+  var (ann, bob) = in_a_call(voice_and_screen)
   ann.session.hold()
   settle(edit ann, edit bob)
   _ = (ann.told(), bob.told())
@@ -222,8 +185,8 @@ test "resuming doesn't bring back a channel that we removed or ended during the 
   ann.session.resume()
   settle(edit ann, edit bob)
   expect ann.list() == ["voice"]
-  expect ann.told() == [:stop("screen"), :change("voice", talking)]
-  expect bob.told() == [:stop("screen"), :change("voice", talking)]
+  expect ann.told() == [:stop("screen"), :change("voice", voice_on)]
+  expect bob.told() == [:stop("screen"), :change("voice", voice_on)]
 
   bob.session.want("screen", watch)
   settle(edit ann, edit bob)
@@ -231,11 +194,11 @@ test "resuming doesn't bring back a channel that we removed or ended during the 
 }
 
 test "resuming doesn't answer a new call, or one that we've declined" {
-  var (ann, bob) = in_a_voice_call()
+  var (ann, bob) = in_a_call([("voice", speech)])
   ann.session.hold()
   ann.session.end("voice", "bye")
   settle(edit ann, edit bob)
-  bob.session.want("voice", voice)
+  bob.session.want("voice", speech)
   settle(edit ann, edit bob)
   expect ann.invitations() == ["voice"]
 
@@ -248,14 +211,14 @@ test "resuming doesn't answer a new call, or one that we've declined" {
 }
 
 test "resuming leaves alone a channel that we've wanted since it left the list" {
-  var (ann, bob) = in_a_call()
+  var (ann, bob) = in_a_call(voice_and_screen)
   ann.session.hold()
   settle(edit ann, edit bob)
   bob.session.end("voice", "bye")
   settle(edit ann, edit bob)
-  bob.session.want("voice", Channel { ..voice, direction: :send_only })
+  bob.session.want("voice", Channel { ..speech, direction: :send_only })
   settle(edit ann, edit bob)
-  listen = Channel { ..voice, direction: :receive_only }
+  listen = Channel { ..speech, direction: :receive_only }
   ann.session.want("voice", listen)
   settle(edit ann, edit bob)
 
@@ -275,7 +238,7 @@ test "resuming leaves alone a channel that we've wanted since it left the list" 
 }
 
 test "nor does it put back one that we removed and wanted again" {
-  var (ann, _) = in_a_call()
+  var (ann, _) = in_a_call(voice_and_screen)
   ann.session.hold()
   ann.session.remove("voice")
   ann.session.want("voice", music)
@@ -297,7 +260,7 @@ test "resuming doesn't bring back an invitation that the peer declined" {
 }
 
 test "a channel that we ended during the hold stays ended" {
-  var (ann, bob) = in_a_call()
+  var (ann, bob) = in_a_call(voice_and_screen)
   ann.session.hold()
   ann.session.end("voice", "bye")
   if each(false, true) { settle(edit ann, edit bob) }
@@ -309,7 +272,7 @@ test "a channel that we ended during the hold stays ended" {
 }
 
 test "resuming doesn't put back a channel that the peer ended during the hold" {
-  var (ann, bob) = in_a_call()
+  var (ann, bob) = in_a_call(voice_and_screen)
   ann.session.hold()
   settle(edit ann, edit bob)
   _ = bob.told()
@@ -320,20 +283,20 @@ test "resuming doesn't put back a channel that the peer ended during the hold" {
   expect ann.list() == ["screen"] and ann.notices() == [("voice", "bye")]
 
   // So he can't turn her microphone on without asking.
-  bob.session.want("voice", voice)
+  bob.session.want("voice", speech)
   settle(edit ann, edit bob)
   expect ann.invitations() == ["voice"]
   expect bob.told() == [:stop("voice"), :change("screen", watching)]
 }
 
 test "nor does it if we had already removed or ended that channel, or are invited to it again" {
-  var (ann, bob) = in_a_call()
+  var (ann, bob) = in_a_call(voice_and_screen)
   ann.session.hold()
   if each(false, true) { ann.session.remove("voice") } else { ann.session.end("voice", "bye") }
   settle(edit ann, edit bob)
   bob.session.end("voice", "bye")
   is_invited = each(false, true)
-  if is_invited { bob.session.want("voice", voice) }
+  if is_invited { bob.session.want("voice", speech) }
   settle(edit ann, edit bob)
   ann.session.resume()
   settle(edit ann, edit bob)
@@ -342,7 +305,7 @@ test "nor does it if we had already removed or ended that channel, or are invite
 }
 
 test "nor if we've wanted the channel since that ending" {
-  var (ann, bob) = in_a_call()
+  var (ann, bob) = in_a_call(voice_and_screen)
   ann.session.hold()
   bob.session.end("voice", "bye")
   settle(edit ann, edit bob)
@@ -379,7 +342,7 @@ test "a very long list is held, half ended and resumed" {
 }
 
 test "resuming doesn't use up the chance to ask again for a channel that left the list" {
-  var (ann, bob) = in_a_call()
+  var (ann, bob) = in_a_call(voice_and_screen)
   ann.session.hold()
   match each(0..3) {
     0 => {
@@ -411,7 +374,7 @@ test "resuming doesn't use up the chance to ask again for a channel that left th
 }
 
 test "wanting a channel after resuming is a request while our ending of it is pending" {
-  var (ann, bob) = in_a_call()
+  var (ann, bob) = in_a_call(voice_and_screen)
   ann.session.hold()
   ann.session.end("screen", "again")
   ann.session.resume()
@@ -421,7 +384,7 @@ test "wanting a channel after resuming is a request while our ending of it is pe
 }
 
 test "but it's no request while the peer lists the name" {
-  var (ann, bob) = in_a_call()
+  var (ann, bob) = in_a_call(voice_and_screen)
   ann.session.hold()
   ann.session.remove("screen")
   ann.session.resume()
@@ -443,7 +406,7 @@ test "a hold gives no second chance to ask for a channel that stayed on the list
 }
 
 test "a hold is carried over a restart, with the edits that were made during it" {
-  var (ann, bob) = in_a_call()
+  var (ann, bob) = in_a_call(voice_and_screen)
   ann.session.hold()
   bob.session.hold()
   ann.session.want("voice", music)
@@ -464,6 +427,6 @@ test "a hold is carried over a restart, with the edits that were made during it"
   ann.session.set_direction("video", :receive_only)
   ann.session.resume()
   settle(edit ann, edit bob)
-  expect ann.told() == [:change("voice", talking)] and not ann.session.desired.has("screen")
+  expect ann.told() == [:change("voice", voice_on)] and not ann.session.desired.has("screen")
   expect ann.session.desired["video"] == watch
 }

@@ -1,9 +1,50 @@
 // Helpers for the tests that act out a call between two people.
 import json
-import offers { Change, Message, Session }
+import offers { Change, Channel, Message, Role, Session, Terms }
+
+pub const voice = Channel { direction: :both_ways, formats: ["opus"] }
+pub const video = Channel { direction: :both_ways, formats: ["vp8"] }
+pub const share = Channel { direction: :send_only, formats: ["vp8"] }
+pub const watch = Channel { direction: :receive_only, formats: ["vp8"] }
+
+// The terms on which each of those runs, and the terms of a channel that runs neither way.
+pub const voice_on = Terms { sends: "opus", receives: "opus" }
+pub const video_on = Terms { sends: "vp8", receives: "vp8" }
+pub const sharing = Terms { sends: "vp8", receives: none }
+pub const watching = Terms { sends: none, receives: "vp8" }
+pub const silent = Terms { sends: none, receives: none }
 
 // One end, with all that it has sent, and what it has been told since the test last looked.
 pub data Person { session: Session, sent: List<Message> = [], reports: List<Change> = [] }
+
+// Ann and Bob, who list nothing. Her start number is 100, and his is 7. Unless it gives her role, a
+// test that calls this runs twice, once with each of them polite.
+pub fn strangers(anns_role: Role? = none) -> (Person, Person) {
+  role = anns_role else each(Role.all)
+  (Person { session: Session.new(role, 100) }, Person { session: Session.new(role.other(), 7) })
+}
+
+// The same two, once they've been told to start these channels. Each runs both ways, except that
+// Bob watches one that's given as `share`.
+pub fn in_a_call(
+  channels: [(Str, Channel)] = [("voice", voice)],
+  anns_role: Role? = none,
+) -> (Person, Person) {
+  var (ann, bob) = strangers(anns_role)
+  var anns_starts = List<Change>(), bobs_starts = List<Change>()
+  for (name, channel) in channels {
+    ann.session.want(name, channel)
+    bob.session.want(name, if channel == share { watch } else { channel })
+    format = channel.formats[0]
+    terms = Terms { sends: format, receives: if channel == share { none } else { format } }
+    anns_starts.push(:start(name, terms))
+    bobs_starts.push(:start(name, Terms { sends: terms.receives, receives: terms.sends }))
+  }
+
+  settle(edit ann, edit bob)
+  expect ann.told() == anns_starts and bob.told() == bobs_starts
+  (ann, bob)
+}
 
 pub fn Person.report(edit self) { @reports.append(@session.take_changes()) }
 
