@@ -92,6 +92,14 @@ test "after a hang-up, nothing starts again until the peer accepts" {
   expect ann.told() == [:start("video", video_on)] and bob.told() == [:start("video", video_on)]
 }
 
+test "a hang-up is read from JSON that has an unknown field" {
+  var (ann, bob) = in_a_call()
+  ann.session.end("voice", "bye")
+  text = `{"note":"hi",` + json.encode(ann.say())[1..]
+  expect bob.session.receive(json.decode<Message>(text)) == :accepted
+  expect bob.notices() == [("voice", "bye")] and bob.list() == []
+}
+
 // Ann ends a running channel and wants it again, while Bob edits it.
 fn ended_and_wanted_again() -> (Person, Person) {
   var (ann, bob) = in_a_call([("video", video)])
@@ -252,6 +260,21 @@ test "calling back after a hang-up that overtook an answer starts nothing until 
   ann.session.want("voice", voice)
   settle(edit ann, edit bob)
   expect ann.told() == [:start("voice", voice_on)] and bob.told() == [:start("voice", voice_on)]
+}
+
+test "calling back after a hang-up that we rolled back for starts nothing until it's accepted" {
+  var (ann, bob) = in_a_call(anns_role: :polite)
+  ann.session.want("chat", video)
+  bob.session.end("voice", "bye")
+  (from_ann, from_bob) = (ann.say(), bob.say())
+  expect bob.session.receive(from_ann) == :overruled
+  expect ann.session.receive(from_bob) == :rolled_back
+  expect ann.told() == [:stop("voice")] and ann.notices() == [("voice", "bye")]
+
+  ann.session.want("voice", voice)
+  expect ann.told() == []
+  settle(edit ann, edit bob)
+  expect ann.told() == [] and bob.invitations() == ["chat", "voice"]
 }
 
 test "an ending in an offer keeps the name off until we answer, even if it spares the name" {

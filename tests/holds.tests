@@ -1,7 +1,8 @@
 // Putting a call on hold, and resuming it.
 import offers { Channel, Session, Terms }
 import ./people {
-  in_a_call, settle, share, sharing, silent, strangers, video, video_on, voice_on, watch, watching,
+  in_a_call, settle, share, sharing, silent, strangers, video, video_on, voice, voice_on, watch,
+  watching,
 }
 
 // Speech runs in opus, and also accepts the format that the music is played in.
@@ -62,6 +63,19 @@ test "music can play during a hold, and resuming puts the direction and formats 
   ann.session.resume()
   settle(edit ann, edit bob)
   expect ann.session.desired["voice"] == speech and ann.session.running["voice"] == voice_on
+}
+
+test "resuming undoes a mute that was made during the hold" {
+  var (ann, bob) = in_a_call()
+  ann.session.hold()
+  ann.session.set_direction("voice", :receive_only)
+  settle(edit ann, edit bob)
+  expect ann.told() == [:change("voice", Terms { sends: none, receives: "opus" })]
+  expect ann.session.held == Map.of_pairs([("voice", voice)])
+
+  ann.session.resume()
+  settle(edit ann, edit bob)
+  expect ann.told() == [:change("voice", voice_on)] and ann.session.held is none
 }
 
 test "a channel that's new during a hold isn't paused, and resuming leaves it alone" {

@@ -90,9 +90,10 @@ pub fn Person.hear(edit self, messages: [Message]) {
   }
 }
 
-// Begins the next start as README.md says to, with the same list and any hold.
-pub fn Person.restart(edit self) {
-  var session = Session.new(@session.role, @session.start + 1)
+// Begins again as README.md says to, with the same list and any hold. The start number is the next
+// one unless it's given.
+pub fn Person.restart(edit self, start: Int? = none) {
+  var session = Session.new(@session.role, start else (@session.start + 1))
   expect not session.is_on_hold()
   if @session.held is some(channels) {
     for name, channel in channels { session.want(name, channel) }
