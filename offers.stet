@@ -60,6 +60,9 @@ NoSuchChannel is Shown {
   fn text(self) -> Text { "there's no channel named {@name} in the desired list" }
 }
 
+// An offer from the peer that we've taken in.
+internal data Offer { round: Round, listing: Listing }
+
 // One end of a session.
 pub type Session {
   pub readonly role: Role,
@@ -81,7 +84,7 @@ pub type Session {
   // Our offer for the next round, until it's answered.
   internal readonly our_offer: Listing? = none,
   // The peer's offer, until we answer it.
-  internal readonly their_offer: Message? = none,
+  internal readonly their_offer: Offer? = none,
   // The names whose ending arrived in that offer. They stay off until we've answered it.
   internal readonly ended_in_offer: Set<Text> = Set(),
   internal readonly agreement: Agreement = Agreement {},
@@ -130,8 +133,12 @@ pub type Session {
     every name, _ in @desired { (old @desired).has(name) }
   }
   // An invitation is to a name that only the peer lists, and a dropped name is one that only we do.
-  claim every name in @invited { @peer_lists(name) and not @desired.has(name) }
-  claim every name in @dropped { @desired.has(name) and not @peer_lists(name) }
+  claim every name in @invited {
+    @spec_last_heard().channels.has(name) and not @desired.has(name)
+  }
+  claim every name in @dropped {
+    @desired.has(name) and not @spec_last_heard().channels.has(name)
+  }
   // Only a message from the peer invites us, so no edit brings back a hidden name.
   claim every pub method except [receive, recover] { (old @invited).has_all(@invited) }
   // Short of a message, only the user ends an invitation, or uses up the chance to ask again.
@@ -285,7 +292,7 @@ pub fn Session.end(edit self, name: Str, reason: Str) {
   claim @endings.get(name) is some(ending)
     and ending.number == @ending_count
     and ending.reason == reason
-    and ending.request_heard == @requests_heard().get(name)
+    and ending.request_heard == @spec_last_heard().requests.get(name)
 
   @remove(name)
   @add_ending(name, reason)
@@ -297,7 +304,7 @@ fn Session.add_ending(edit self, name: Str, reason: Str) {
   proved require not @invited.has(name)
 
   @ending_count = @ending_count.checked_add(1) else panic("a session makes fewer than 2^63 endings")
-  request_heard = @peer_requests().get(name)
+  request_heard = @last_heard().requests.get(name)
   @endings[name] = Ending { number: @ending_count, reason, request_heard }
   @discounted.add(name)
   @needs_offer = true
@@ -392,11 +399,11 @@ pub fn Session.invitations(self) -> Channels {
 
   // Accepting one as it stands turns on all that the peer asked for, and nothing else.
   claim every name, invitation in result {
-    @last_heard().get(name) is some(theirs) and fits(invitation, theirs)
+    @spec_last_heard().channels.get(name) is some(theirs) and fits(invitation, theirs)
   }
 
   var invitations: Channels = Map()
-  for name, channel in @peer_list() {
+  for name, channel in @last_heard().channels {
     if @invited.has(name) { invitations[name] = turned_round(channel) }
   }
 
@@ -411,37 +418,25 @@ pub fn Session.peer_channel(self, name: Str) -> Channel? {
   claim never panics
   claim (result is not none) == @takes_as_listed(name)
   claim if result is some(ours) {
-    @last_heard().get(name) is some(theirs) and fits(ours, theirs)
+    @spec_last_heard().channels.get(name) is some(theirs) and fits(ours, theirs)
   }
 
   if @discounted.has(name) { return none }
-  turned_round(try @peer_list().get(name))
+  turned_round(try @last_heard().channels.get(name))
 }
 
 fn turned_round(channel: Channel) -> Channel {
   Channel { ..channel, direction: channels.mirrored(channel.direction) }
 }
 
-// The latest that we've heard of the peer's desired list.
-fn Session.peer_list(self) -> read Channels {
-  if @their_offer is some(offer) { return offer.channels }
-  @agreement.said_by(@role.other()).channels
+// The latest that we've heard of the peer's list, with the requests and endings that came with it.
+fn Session.last_heard(self) -> read Listing {
+  if @their_offer is some(offer) { return offer.listing }
+  @agreement.said_by(@role.other())
 }
 
 fn Session.counts_as_listed(self, name: Str) -> Bool {
-  @peer_list().has(name) and not @discounted.has(name)
-}
-
-// The requests that came with the peer's list.
-fn Session.peer_requests(self) -> read Requests {
-  if @their_offer is some(offer) { return offer.requests }
-  @agreement.said_by(@role.other()).requests
-}
-
-// The endings that came with that list.
-fn Session.peer_endings(self) -> read Endings {
-  if @their_offer is some(offer) { return offer.endings }
-  @agreement.said_by(@role.other()).endings
+  @last_heard().channels.has(name) and not @discounted.has(name)
 }
 
 // Acts on the endings of a message that's about to replace the peer's list.
@@ -513,7 +508,7 @@ fn Session.takes_away(self, name: Str, ending: Ending) -> Bool {
 
 // Every message holds an ending until it's answered, so one that has arrived was in the last.
 fn Session.is_arriving(self, name: Str, ending: Ending) -> Bool {
-  @peer_endings().get(name)?.number != ending.number
+  @last_heard().endings.get(name)?.number != ending.number
 }
 
 // The names whose ending arrives with these, whether or not it spares them.
@@ -539,7 +534,7 @@ fn Session.invited_after(self, message: Message) -> Set<Text> {
 
   var invited = @invited.filter(name => message.channels.has(name))
   for name, number in message.requests {
-    is_new = @peer_requests().get(name) != number
+    is_new = @last_heard().requests.get(name) != number
     if is_new and message.channels.has(name) and not @desired.has(name) { invited.add(name) }
   }
 
@@ -556,7 +551,7 @@ fn Session.dropped_after(self, message: Message) -> Set<Text> {
   }
 
   var dropped = @dropped.filter(name => not message.channels.has(name))
-  for name, _ in @peer_list() {
+  for name, _ in @last_heard().channels {
     if message.channels.has(name) or @discounted.has(name) { continue }
     if @desired.has(name) { dropped.add(name) }
   }
@@ -572,7 +567,7 @@ fn Session.discounted_after(self, message: Message) -> Set<Text> {
 
   @discounted.filter(name => {
     number = message.requests.get(name) else return true
-    @peer_requests().get(name) == number
+    @last_heard().requests.get(name) == number
   })
 }
 
@@ -585,7 +580,7 @@ pub fn Session.receive(edit self, message: Message) -> ignorable Outcome fails R
   // Only an ending changes our list.
   claim every name: Text {
     @desired.get(name)
-      == if (old self).is_ended_by(name, @endings_heard()) {
+      == if (old self).is_ended_by(name, @spec_last_heard().endings) {
         none
       } else {
         (old @desired).get(name)
@@ -593,17 +588,17 @@ pub fn Session.receive(edit self, message: Message) -> ignorable Outcome fails R
   }
 
   // Each one stops the channel in our next report, even if it spares the name.
-  claim (old self).stops_what_is_ended_by(@endings_heard(), self)
+  claim (old self).stops_what_is_ended_by(@spec_last_heard().endings, self)
 
   // One that arrives in an offer keeps the name off until we answer, even if it spares the name.
   claim every name: Text {
     @ended_in_offer.has(name)
       == ((old @ended_in_offer).has(name)
-        or (message.kind == :offer and (old self).is_new_ending(name, @endings_heard())))
+        or (message.kind == :offer and (old self).is_new_ending(name, @spec_last_heard().endings)))
   }
 
   // Each one that takes something away leaves one notice, and no other does.
-  claim (old self).gains_notices_for(@endings_heard(), @notices)
+  claim (old self).gains_notices_for(@spec_last_heard().endings, @notices)
 
   // No message from or for another start changes the session, or passes without a word.
   claim if (old self).is_between_other_starts(message) { fails and identical(self, old self) }
@@ -631,7 +626,10 @@ pub fn Session.receive(edit self, message: Message) -> ignorable Outcome fails R
   // An offer is only held for our answer. An answer makes an agreement with just what we offered.
   claim if succeeds and result == :accepted {
     match message.kind {
-      :offer => identical(@their_offer, some(message))
+      :offer => identical(@their_offer, some(Offer {
+        round: message.round,
+        listing: message.listing(),
+      }))
         and identical(@our_offer, old @our_offer)
         and identical(@agreement, old @agreement)
         and identical(@endings, old @endings)
@@ -659,16 +657,17 @@ pub fn Session.receive(edit self, message: Message) -> ignorable Outcome fails R
   // and doesn't end it.
   claim every name: Text {
     @invited.has(name)
-      == (@last_heard().has(name)
+      == (@spec_last_heard().channels.has(name)
         and not @desired.has(name)
-        and ((old self).is_new_request(name, @requests_heard())
-          or ((old @invited).has(name) and not (old self).is_ended_by(name, @endings_heard()))))
+        and ((old self).is_new_request(name, @spec_last_heard().requests)
+          or ((old @invited).has(name)
+            and not (old self).is_ended_by(name, @spec_last_heard().endings))))
   }
 
   claim every name: Text {
     @dropped.has(name)
       == (@desired.has(name)
-        and not @last_heard().has(name)
+        and not @spec_last_heard().channels.has(name)
         and ((old @dropped).has(name) or (old self).takes_as_listed(name)))
   }
 
@@ -691,7 +690,7 @@ pub fn Session.receive(edit self, message: Message) -> ignorable Outcome fails R
     @discounted.has(name)
       == ((old @discounted).has(name)
         and @endings.has(name)
-        and not (old self).is_new_request(name, @requests_heard()))
+        and not (old self).is_new_request(name, @spec_last_heard().requests))
   }
 
   if message.from == @role { fail :same_role }
@@ -774,7 +773,7 @@ fn Session.receive_offer(edit self, offer: Message) -> Outcome fails Refusal {
   @take_in(offer.endings)
   (@invited, @dropped, @discounted) =
     (@invited_after(offer), @dropped_after(offer), @discounted_after(offer))
-  @their_offer = offer
+  @their_offer = Offer { round: offer.round, listing: offer.listing() }
   @ended_in_offer.add_all(ended)
   @paired_with = offer.start
   if not has_crossed { return :accepted }
@@ -828,7 +827,7 @@ pub fn Session.next_message(edit self) -> Message? {
       :offer =>
         identical(@our_offer, some(message.listing())) and identical(@agreement, old @agreement)
       :answer => identical(@agreement.answer, message.listing())
-        and identical(@agreement.offer.channels, (old self).last_heard())
+        and identical(@agreement.offer.channels, (old self).spec_last_heard().channels)
     }
   }
 
@@ -851,9 +850,8 @@ fn Session.make_offer(edit self) -> Message {
 fn Session.make_answer(edit self) -> Message? {
   round = @next_round()
   answer = @listing()
-  Message { channels, requests, endings, .. } = try @their_offer.take()
+  Offer { listing: offer, .. } = try @their_offer.take()
   @ended_in_offer = Set()
-  offer = Listing { channels, requests, endings }
 
   // This leaves `needs_offer`, `requests` and `endings` alone. Nothing confirms an answer, so an
   // edit is pending until the peer has answered an offer that holds it.
@@ -1122,17 +1120,17 @@ internal spec fn Session.would_request(self, name: Text) -> Bool {
 
 // Whether the peer listed the name when last heard, and no ending of ours makes it count as gone.
 spec fn Session.takes_as_listed(self, name: Text) -> Bool {
-  @last_heard().has(name) and not @discounted.has(name)
+  @spec_last_heard().channels.has(name) and not @discounted.has(name)
 }
 
 // Whether these hold a request for the name, and not the one that we last heard.
 spec fn Session.is_new_request(self, name: Text, requests: Requests) -> Bool {
-  requests.has(name) and requests.get(name) != @requests_heard().get(name)
+  requests.has(name) and requests.get(name) != @spec_last_heard().requests.get(name)
 }
 
 // Whether these hold an ending of the name, and not the one that we last heard.
 spec fn Session.is_new_ending(self, name: Text, endings: Endings) -> Bool {
-  endings.has(name) and endings.get(name)?.number != @endings_heard().get(name)?.number
+  endings.has(name) and endings.get(name)?.number != @spec_last_heard().endings.get(name)?.number
 }
 
 // Whether they do, and it doesn't spare the name for a request that the peer hadn't heard.
@@ -1209,47 +1207,11 @@ spec fn Session.offers_just_if_changed(self, after: Session) -> Bool {
   }
 }
 
-// The peer's list in an offer that we haven't answered, or else in the latest round. It's kept
-// apart from `peer_list`, so that a slip there can't change the claims too.
-internal spec fn Session.last_heard(self) -> Channels {
+// What the peer said in an offer that we haven't answered, or else in the latest round. It's kept
+// apart from `last_heard`, so that a slip there can't change the claims too.
+internal spec fn Session.spec_last_heard(self) -> Listing {
   match @their_offer {
-    some(offer) => offer.channels
-    none => if @agreement.offerer == @role {
-      @agreement.answer.channels
-    } else {
-      @agreement.offer.channels
-    }
-  }
-}
-
-// Whether that list has the name. Session's own claims can't call `has` on a spec's result.
-spec fn Session.peer_lists(self, name: Text) -> Bool {
-  match @their_offer {
-    some(offer) => offer.channels.has(name)
-    none => @agreement.said_by(@role.other()).channels.has(name)
-  }
-}
-
-// The requests that came with that list, kept apart from `peer_requests` in the same way.
-internal spec fn Session.requests_heard(self) -> Requests {
-  match @their_offer {
-    some(offer) => offer.requests
-    none => if @agreement.offerer == @role {
-      @agreement.answer.requests
-    } else {
-      @agreement.offer.requests
-    }
-  }
-}
-
-// And the endings, kept apart from `peer_endings`.
-internal spec fn Session.endings_heard(self) -> Endings {
-  match @their_offer {
-    some(offer) => offer.endings
-    none => if @agreement.offerer == @role {
-      @agreement.answer.endings
-    } else {
-      @agreement.offer.endings
-    }
+    some(offer) => offer.listing
+    none => if @agreement.offerer == @role { @agreement.answer } else { @agreement.offer }
   }
 }

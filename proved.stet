@@ -1,7 +1,7 @@
 // The rules about both ends of a session, proved for every history. This file is only here for its
 // proofs, and the package's users can't import it.
 import ./channels { Channels, agree, terms_mirror }
-import ./messages { EndingNumber, Endings, Requests }
+import ./messages { EndingNumber, Endings, Listing, Requests }
 import ./offers { Channel, Direction, Kind, Message, Refusal, Role, Session }
 
 // All that one end can do. The network may deliver any message that was ever sent, at any time and
@@ -511,7 +511,7 @@ fn entry(name: Text, channels: Channels, requests: Requests, endings: Endings) -
 
 fn entry_heard(name: Text, us: Session) -> Entry {
   if us.their_offer is some(offer) {
-    return entry(name, offer.channels, offer.requests, offer.endings)
+    return entry(name, offer.listing.channels, offer.listing.requests, offer.listing.endings)
   }
 
   said = us.agreement.said_by(us.role.other())
@@ -1086,7 +1086,7 @@ spec fn is_done_with_endings(us: Session) -> Bool {
 
 // Whether invitations come from the peer's list as it is now.
 spec fn knows_peers_list(us: Session, them: Session) -> Bool {
-  identical(us.last_heard(), them.desired)
+  identical(us.spec_last_heard().channels, them.desired)
 }
 
 // If we send, the peer said that it would receive that format, in its half of the latest round that
@@ -1173,7 +1173,9 @@ spec fn rounds_fit(us: Session, them: Session) -> Bool {
         and identical(them.our_offer, some(us.agreement.offer))))
     // An offer that we hold is their current one, and it doesn't cross ours.
     and if us.their_offer is some(offer) {
-      is_current_offer(offer, them) and lead <= 0 and (lead < 0 or us.our_offer is none)
+      is_current_offer(offer.round, offer.listing, them)
+        and lead <= 0
+        and (lead < 0 or us.our_offer is none)
     } else {
       true
     }
@@ -1183,11 +1185,8 @@ spec fn has_no_other_peer(us: Session, them: Session) -> Bool {
   us.paired_with is none or us.paired_with == them.start
 }
 
-spec fn is_current_offer(offer: Message, sender: Session) -> Bool {
-  offer.kind == :offer
-    and offer.from == sender.role
-    and offer.round == sender.agreement.round + 1
-    and identical(sender.our_offer, some(offer.listing()))
+spec fn is_current_offer(round: Int, listing: Listing, sender: Session) -> Bool {
+  round == sender.agreement.round + 1 and identical(sender.our_offer, some(listing))
 }
 
 // Unless an offer is due, the last list that we sent is the desired one, and no request or ending
@@ -1212,7 +1211,7 @@ spec fn is_harmless(message: Message, sender: Session, receiver: Session) -> Boo
   match message.kind {
     :answer => message.round == sender.agreement.round
       and identical(message.listing(), sender.agreement.answer)
-    :offer => is_current_offer(message, sender)
+    :offer => is_current_offer(message.round, message.listing(), sender)
       or (receiver.role == :impolite
         and receiver.our_offer is not none
         and message.round == receiver.agreement.round + 1)
@@ -1226,7 +1225,12 @@ spec fn has_heard(us: Session, sent: [Message]) -> Bool {
     is_peers_half(message, us) and identical(message.channels, theirs)
   })
     and if us.their_offer is some(offer) {
-      any message in sent { identical(message, offer) }
+      any message in sent {
+        message.kind == :offer
+          and message.from != us.role
+          and message.round == offer.round
+          and identical(message.listing(), offer.listing)
+      }
     } else {
       true
     }
