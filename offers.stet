@@ -3,6 +3,9 @@
 // Each end keeps a Session, which does no input or output of its own. Edit its desired list, pass
 // the peer's messages to `receive`, and after either one, send whatever `next_message` returns and
 // then do what `take_changes` says. `take_notices` only says what the peer has ended, and why.
+//
+// A function named `spec_x` is what the claims check `x` against. The two are written separately,
+// however alike they look, so that one slip can't change both.
 
 pub module
 
@@ -195,7 +198,7 @@ pub fn Session.want(edit self, name: Str, channel: Channel) {
     @dropped.has(other) == (other != name and (old @dropped).has(other))
   }
 
-  claim if (old self).would_request(name) {
+  claim if (old self).spec_would_request(name) {
     @needs_offer and @request_count > old @request_count and @requests.get(name) == @request_count
   } else if (old @desired).get(name) == channel {
     identical(self, old self)
@@ -203,7 +206,7 @@ pub fn Session.want(edit self, name: Str, channel: Channel) {
     @needs_offer and @request_count == old @request_count and identical(@requests, old @requests)
   }
 
-  is_request = @dropped.has(name) or not (@desired.has(name) or @counts_as_listed(name))
+  is_request = @would_request(name)
   @put(name, channel)
   if is_request { @add_request(name) }
 }
@@ -213,6 +216,10 @@ fn Session.put(edit self, name: Str, channel: Channel) {
   @desired[name] = channel
   @invited.swap_remove(name)
   @needs_offer = true
+}
+
+fn Session.would_request(self, name: Str) -> Bool {
+  @dropped.has(name) or not (@desired.has(name) or @counts_as_listed(name))
 }
 
 fn Session.add_request(edit self, name: Str) {
@@ -315,7 +322,7 @@ fn Session.add_ending(edit self, name: Str, reason: Str) {
 pub fn Session.hold(edit self) {
   claim never panics
   claim (old self).asks_for_the_same(self)
-  claim (old self).offers_just_if_edited(self)
+  claim (old self).offers_just_if_a_channel_differs(self)
   claim if (old self).is_on_hold() {
     identical(self, old self)
   } else {
@@ -339,7 +346,7 @@ pub fn Session.hold(edit self) {
         }
     }
 
-    invariant (old self).offers_just_if_edited(self)
+    invariant (old self).offers_just_if_a_channel_differs(self)
 
     @put(name, Channel { direction: :paused, formats: copy channel.formats })
   }
@@ -352,7 +359,7 @@ pub fn Session.hold(edit self) {
 pub fn Session.resume(edit self) {
   claim never panics
   claim (old self).asks_for_the_same(self)
-  claim (old self).offers_just_if_edited(self)
+  claim (old self).offers_just_if_a_channel_differs(self)
   claim not @is_on_hold()
   claim if not (old self).is_on_hold() { identical(self, old self) }
   claim every name: Text {
@@ -416,7 +423,7 @@ pub fn Session.invitations(self) -> Channels {
 // It doesn't know why our own channel differs, so wanting it blindly would undo a mute.
 pub fn Session.peer_channel(self, name: Str) -> Channel? {
   claim never panics
-  claim (result is not none) == @takes_as_listed(name)
+  claim (result is not none) == @spec_counts_as_listed(name)
   claim if result is some(ours) {
     @spec_last_heard().channels.get(name) is some(theirs) and fits(ours, theirs)
   }
@@ -440,7 +447,7 @@ fn Session.counts_as_listed(self, name: Str) -> Bool {
 }
 
 // Acts on the endings of a message that's about to replace the peer's list.
-fn Session.take_in(edit self, endings: Endings) {
+fn Session.apply_endings(edit self, endings: Endings) {
   claim never panics
   claim (old self).gains_notices_for(endings, @notices)
   claim every name: Text {
@@ -449,7 +456,7 @@ fn Session.take_in(edit self, endings: Endings) {
 
   claim (old self).stops_what_is_ended_by(endings, self)
   claim @is_on_hold() == (old self).is_on_hold()
-  claim (old self).offers_just_if_changed(self)
+  claim (old self).offers_just_if_the_list_shrinks(self)
   claim @needs_offer or identical(@requests, old @requests)
   claim identical(self, Session {
     ..old self,
@@ -503,24 +510,29 @@ fn Session.notices_for(self, endings: Endings) -> List<Notice> {
 fn Session.takes_away(self, name: Str, ending: Ending) -> Bool {
   // If our request hadn't arrived, any answer to it holds this ending. So it's still in `requests`.
   is_spared = @requests.get(name) is some(request) and ending.request_heard != request
-  @is_arriving(name, ending) and (@invited.has(name) or (@desired.has(name) and not is_spared))
+  @is_new_ending(name, ending) and (@invited.has(name) or (@desired.has(name) and not is_spared))
 }
 
 // Every message holds an ending until it's answered, so one that has arrived was in the last.
-fn Session.is_arriving(self, name: Str, ending: Ending) -> Bool {
+fn Session.is_new_ending(self, name: Str, ending: Ending) -> Bool {
   @last_heard().endings.get(name)?.number != ending.number
 }
 
 // The names whose ending arrives with these, whether or not it spares them.
 fn Session.newly_ended(self, endings: Endings) -> Set<Text> {
-  claim every name: Text { result.has(name) == @is_new_ending(name, endings) }
+  claim every name: Text { result.has(name) == @spec_is_new_ending(name, endings) }
 
   var ended = Set<Text>()
   for name, ending in endings {
-    if @is_arriving(name, ending) { ended.add(name) }
+    if @is_new_ending(name, ending) { ended.add(name) }
   }
 
   ended
+}
+
+// Every message holds a request until it's answered, so one that has arrived was in the last.
+fn Session.is_new_request(self, name: Str, number: RequestNumber) -> Bool {
+  @last_heard().requests.get(name) != number
 }
 
 // The names that we're invited to once this message has replaced the peer's list.
@@ -529,12 +541,12 @@ fn Session.invited_after(self, message: Message) -> Set<Text> {
     result.has(name)
       == (message.channels.has(name)
         and not @desired.has(name)
-        and (@invited.has(name) or @is_new_request(name, message.requests)))
+        and (@invited.has(name) or @spec_is_new_request(name, message.requests)))
   }
 
   var invited = @invited.filter(name => message.channels.has(name))
   for name, number in message.requests {
-    is_new = @last_heard().requests.get(name) != number
+    is_new = @is_new_request(name, number)
     if is_new and message.channels.has(name) and not @desired.has(name) { invited.add(name) }
   }
 
@@ -547,7 +559,7 @@ fn Session.dropped_after(self, message: Message) -> Set<Text> {
     result.has(name)
       == (@desired.has(name)
         and not message.channels.has(name)
-        and (@dropped.has(name) or @takes_as_listed(name)))
+        and (@dropped.has(name) or @spec_counts_as_listed(name)))
   }
 
   var dropped = @dropped.filter(name => not message.channels.has(name))
@@ -562,12 +574,12 @@ fn Session.dropped_after(self, message: Message) -> Set<Text> {
 // The names that the peer still counts as not listing once this message has replaced its list.
 fn Session.discounted_after(self, message: Message) -> Set<Text> {
   claim every name: Text {
-    result.has(name) == (@discounted.has(name) and not @is_new_request(name, message.requests))
+    result.has(name) == (@discounted.has(name) and not @spec_is_new_request(name, message.requests))
   }
 
   @discounted.filter(name => {
     number = message.requests.get(name) else return true
-    @last_heard().requests.get(name) == number
+    not @is_new_request(name, number)
   })
 }
 
@@ -594,7 +606,8 @@ pub fn Session.receive(edit self, message: Message) -> ignorable Outcome fails R
   claim every name: Text {
     @ended_in_offer.has(name)
       == ((old @ended_in_offer).has(name)
-        or (message.kind == :offer and (old self).is_new_ending(name, @spec_last_heard().endings)))
+        or (message.kind == :offer
+          and (old self).spec_is_new_ending(name, @spec_last_heard().endings)))
   }
 
   // Each one that takes something away leaves one notice, and no other does.
@@ -617,7 +630,7 @@ pub fn Session.receive(edit self, message: Message) -> ignorable Outcome fails R
     fails :peer_restarted
   } else if (old self).is_between_other_starts(message) {
     fails :old_session
-  } else if (old self).outcome_for(message) is some(outcome) {
+  } else if (old self).spec_outcome_for(message) is some(outcome) {
     succeeds and result == outcome
   } else {
     fails :out_of_step
@@ -639,7 +652,7 @@ pub fn Session.receive(edit self, message: Message) -> ignorable Outcome fails R
   }
 
   // Neither calls for an offer of ours, unless an ending took a channel off our list.
-  claim if succeeds and result == :accepted { (old self).offers_just_if_changed(self) }
+  claim if succeeds and result == :accepted { (old self).offers_just_if_the_list_shrinks(self) }
 
   // Only the polite end rolls back. It keeps the agreement, and its changes are still to be
   // offered.
@@ -659,7 +672,7 @@ pub fn Session.receive(edit self, message: Message) -> ignorable Outcome fails R
     @invited.has(name)
       == (@spec_last_heard().channels.has(name)
         and not @desired.has(name)
-        and ((old self).is_new_request(name, @spec_last_heard().requests)
+        and ((old self).spec_is_new_request(name, @spec_last_heard().requests)
           or ((old @invited).has(name)
             and not (old self).is_ended_by(name, @spec_last_heard().endings))))
   }
@@ -668,7 +681,7 @@ pub fn Session.receive(edit self, message: Message) -> ignorable Outcome fails R
     @dropped.has(name)
       == (@desired.has(name)
         and not @spec_last_heard().channels.has(name)
-        and ((old @dropped).has(name) or (old self).takes_as_listed(name)))
+        and ((old @dropped).has(name) or (old self).spec_counts_as_listed(name)))
   }
 
   // Our requests and endings are kept until an offer that holds them is answered, though a request
@@ -690,7 +703,7 @@ pub fn Session.receive(edit self, message: Message) -> ignorable Outcome fails R
     @discounted.has(name)
       == ((old @discounted).has(name)
         and @endings.has(name)
-        and not (old self).is_new_request(name, @spec_last_heard().requests))
+        and not (old self).spec_is_new_request(name, @spec_last_heard().requests))
   }
 
   if message.from == @role { fail :same_role }
@@ -726,7 +739,7 @@ pub fn Session.recover(edit self, message: Message) -> ignorable Outcome fails R
   // So no ending in it spares a name, and each that takes one away leaves a notice.
   claim if succeeds and (old self).is_unused() {
     every name, _ in old @desired {
-      if (old self).is_new_ending(name, message.endings) {
+      if (old self).spec_is_new_ending(name, message.endings) {
         not @desired.has(name) and @notices.any(notice => notice.name == name)
       } else {
         @desired.get(name) == (old @desired).get(name)
@@ -770,7 +783,7 @@ fn Session.receive_offer(edit self, offer: Message) -> Outcome fails Refusal {
   has_crossed = @our_offer is not none and not is_early
   if has_crossed and @role == :impolite { return :overruled }
   ended = @newly_ended(offer.endings)
-  @take_in(offer.endings)
+  @apply_endings(offer.endings)
   (@invited, @dropped, @discounted) =
     (@invited_after(offer), @dropped_after(offer), @discounted_after(offer))
   @their_offer = Offer { round: offer.round, listing: offer.listing() }
@@ -790,7 +803,7 @@ fn Session.receive_answer(edit self, answer: Message) -> Outcome fails Refusal {
 
   // An offer that overtook this answer has later news of the peer's list, and of its endings.
   if @their_offer is none {
-    @take_in(answer.endings)
+    @apply_endings(answer.endings)
     (@invited, @dropped, @discounted) =
       (@invited_after(answer), @dropped_after(answer), @discounted_after(answer))
   }
@@ -991,11 +1004,7 @@ pub fn Session.take_changes(edit self) -> List<Change> {
   claim every name, terms in @running { (old self).begins_only_what_it_accepts(name, terms) }
 
   // And all the rest runs, whatever is being negotiated.
-  claim every name: Text {
-    @running.get(name) == (old self).agreed_and_not_given_up(name)
-  }
-
-  claim every name: Text { @running.get(name) == (old self).terms_to_run(name) }
+  claim every name: Text { @running.get(name) == (old self).spec_terms_to_run(name) }
 
   var next = Map<Text, Terms>()
   for name, _ in @agreement.offer.channels {
@@ -1018,7 +1027,9 @@ pub fn Session.take_notices(edit self) -> List<Notice> {
 // Starting takes the peer's consent, but stopping doesn't. So a pause or a removal takes effect at
 // once, and a microphone doesn't stay open while an answer is slow. What our offer gives up stays
 // off even if it's wanted again, since the peer may have answered and shut it down already.
-internal fn Session.terms_to_run(self, name: Str) -> Terms? {
+fn Session.terms_to_run(self, name: Str) -> Terms? {
+  claim result == @spec_terms_to_run(name)
+
   // Until an ending is answered, the agreement may rest on a consent that the ending takes away.
   if @endings.has(name) or @ended_in_offer.has(name) { return none }
 
@@ -1042,7 +1053,7 @@ fn format_to_run(agreed: Text?, running: Text?, wanted: Channel) -> Text? {
 }
 
 // What becomes of a message between these two starts, or none if its round can't have begun.
-spec fn Session.outcome_for(self, message: Message) -> Outcome? {
+spec fn Session.spec_outcome_for(self, message: Message) -> Outcome? {
   ahead = message.round - @agreement.round
   is_repeat = message.kind == :offer and @their_offer?.round == message.round
   if ahead <= 0 or is_repeat { return :stale }
@@ -1089,7 +1100,7 @@ spec fn Session.begins_only_what_it_accepts(self, name: Text, terms: Terms) -> B
 
 // The agreed terms, less whatever either end is ending or our desired list or unanswered offer does
 // without, and less any way that would have to begin in a format that we've dropped.
-spec fn Session.agreed_and_not_given_up(self, name: Text) -> Terms? {
+internal spec fn Session.spec_terms_to_run(self, name: Text) -> Terms? {
   if @endings.get(name) is not none or @ended_in_offer.has(name) { return none }
   agreed = try @terms(name)
   wanted = try @desired.get(name)
@@ -1114,28 +1125,28 @@ spec fn fits(ours: Channel, theirs: Channel) -> Bool {
 }
 
 // Whether a `want` of this name would be a request.
-internal spec fn Session.would_request(self, name: Text) -> Bool {
-  not @takes_as_listed(name) and (not @desired.has(name) or @dropped.has(name))
+internal spec fn Session.spec_would_request(self, name: Text) -> Bool {
+  not @spec_counts_as_listed(name) and (not @desired.has(name) or @dropped.has(name))
 }
 
 // Whether the peer listed the name when last heard, and no ending of ours makes it count as gone.
-spec fn Session.takes_as_listed(self, name: Text) -> Bool {
+spec fn Session.spec_counts_as_listed(self, name: Text) -> Bool {
   @spec_last_heard().channels.has(name) and not @discounted.has(name)
 }
 
 // Whether these hold a request for the name, and not the one that we last heard.
-spec fn Session.is_new_request(self, name: Text, requests: Requests) -> Bool {
+spec fn Session.spec_is_new_request(self, name: Text, requests: Requests) -> Bool {
   requests.has(name) and requests.get(name) != @spec_last_heard().requests.get(name)
 }
 
 // Whether these hold an ending of the name, and not the one that we last heard.
-spec fn Session.is_new_ending(self, name: Text, endings: Endings) -> Bool {
+spec fn Session.spec_is_new_ending(self, name: Text, endings: Endings) -> Bool {
   endings.has(name) and endings.get(name)?.number != @spec_last_heard().endings.get(name)?.number
 }
 
 // Whether they do, and it doesn't spare the name for a request that the peer hadn't heard.
 spec fn Session.is_ended_by(self, name: Text, endings: Endings) -> Bool {
-  @is_new_ending(name, endings)
+  @spec_is_new_ending(name, endings)
     and (not @requests.has(name) or @requests.get(name) == endings[name].request_heard)
 }
 
@@ -1143,7 +1154,7 @@ spec fn Session.is_ended_by(self, name: Text, endings: Endings) -> Bool {
 spec fn Session.stops_what_is_ended_by(self, endings: Endings, after: Session) -> Bool {
   every name: Text {
     after.to_stop.has(name)
-      == (@to_stop.has(name) or (@running.has(name) and @is_new_ending(name, endings)))
+      == (@to_stop.has(name) or (@running.has(name) and @spec_is_new_ending(name, endings)))
   }
 }
 
@@ -1186,11 +1197,11 @@ spec fn Session.holds_what_stays_listed(self, after: Session) -> Bool {
 // Whether no request is made or canceled, and a `want` of any name is a request just if it was.
 spec fn Session.asks_for_the_same(self, after: Session) -> Bool {
   identical(after.requests, @requests)
-    and every name: Text { after.would_request(name) == @would_request(name) }
+    and every name: Text { after.spec_would_request(name) == @spec_would_request(name) }
 }
 
 // Whether an offer is due afterward just if it was already, or some desired channel differs.
-spec fn Session.offers_just_if_edited(self, after: Session) -> Bool {
+spec fn Session.offers_just_if_a_channel_differs(self, after: Session) -> Bool {
   if every name: Text { after.desired.get(name) == @desired.get(name) } {
     after.needs_offer == @needs_offer and identical(after.desired, @desired)
   } else {
@@ -1198,8 +1209,8 @@ spec fn Session.offers_just_if_edited(self, after: Session) -> Bool {
   }
 }
 
-// Whether an offer is due afterward just if it was already, or the desired list has changed.
-spec fn Session.offers_just_if_changed(self, after: Session) -> Bool {
+// Whether an offer is due afterward just if it was already, or names have left the desired list.
+spec fn Session.offers_just_if_the_list_shrinks(self, after: Session) -> Bool {
   if after.desired.size == @desired.size {
     after.needs_offer == @needs_offer and identical(after.desired, @desired)
   } else {
@@ -1207,8 +1218,7 @@ spec fn Session.offers_just_if_changed(self, after: Session) -> Bool {
   }
 }
 
-// What the peer said in an offer that we haven't answered, or else in the latest round. It's kept
-// apart from `last_heard`, so that a slip there can't change the claims too.
+// What the peer said in an offer that we haven't answered, or else in the latest round.
 internal spec fn Session.spec_last_heard(self) -> Listing {
   match @their_offer {
     some(offer) => offer.listing

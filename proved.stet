@@ -317,7 +317,7 @@ fn stays_uninvited(
 }
 
 fn is_request(action: Action, name: Text, us: Session) -> Bool {
-  claim result == (action is :want(wanted, _) and wanted == name and us.would_request(name))
+  claim result == (action is :want(wanted, _) and wanted == name and us.spec_would_request(name))
 
   :want(wanted, _) = action else return false
   wanted == name
@@ -1075,7 +1075,7 @@ spec fn reflects_both_lists(us: Session, them: Session, name: Text) -> Bool {
 }
 
 spec fn runs_in_full(us: Session, name: Text) -> Bool {
-  not us.is_idle() or us.terms_to_run(name) == us.terms(name)
+  not us.is_idle() or us.spec_terms_to_run(name) == us.terms(name)
 }
 
 spec fn is_done_with_endings(us: Session) -> Bool {
