@@ -446,9 +446,14 @@ fn Session.counts_as_listed(self, name: Str) -> Bool {
   @last_heard().channels.has(name) and not @discounted.has(name)
 }
 
-// Acts on the endings of a message that's about to replace the peer's list.
-fn Session.apply_endings(edit self, endings: Endings) {
+// Acts on the endings of a message that's about to replace the peer's list. Returns the names
+// whose ending is new, whether or not it spares them.
+fn Session.apply_endings(edit self, endings: Endings) -> Set<Text> {
   claim never panics
+  claim every name: Text {
+    result.has(name) == (old self).spec_is_new_ending(name, endings)
+  }
+
   claim (old self).gains_notices_for(endings, @notices)
   claim every name: Text {
     (old self).keeps_or_loses(name, (old self).is_ended_by(name, endings), self)
@@ -470,7 +475,8 @@ fn Session.apply_endings(edit self, endings: Endings) {
     notices: @notices,
   })
 
-  to_stop = @newly_ended(endings).filter(name => @running.has(name))
+  ended = @newly_ended(endings)
+  to_stop = ended.filter(name => @running.has(name))
   notices = @notices_for(endings)
   for at, notice in notices {
     invariant every name: Text {
@@ -484,6 +490,7 @@ fn Session.apply_endings(edit self, endings: Endings) {
 
   @notices.append(notices)
   @to_stop.add_all(to_stop)
+  ended
 }
 
 fn Session.notices_for(self, endings: Endings) -> List<Notice> {
@@ -518,7 +525,6 @@ fn Session.is_new_ending(self, name: Str, ending: Ending) -> Bool {
   @last_heard().endings.get(name)?.number != ending.number
 }
 
-// The names whose ending arrives with these, whether or not it spares them.
 fn Session.newly_ended(self, endings: Endings) -> Set<Text> {
   claim every name: Text { result.has(name) == @spec_is_new_ending(name, endings) }
 
@@ -706,18 +712,11 @@ pub fn Session.receive(edit self, message: Message) -> ignorable Outcome fails R
         and not (old self).spec_is_new_request(name, @spec_last_heard().requests))
   }
 
-  if message.from == @role { fail :same_role }
-  if @paired_with is some(peer) and message.start != peer {
-    if message.start > peer { fail :peer_restarted }
-    fail :old_session
-  }
-
-  if message.meant_for is some(start) and start != @start { fail :old_session }
-  if message.round <= @agreement.round { return :stale }
-  match message.kind {
-    :offer => @receive_offer(message)
-    :answer => @receive_answer(message)
-  }
+  if @refusal_for(message) is some(refusal) { fail refusal }
+  outcome = @outcome_for(message) else fail :out_of_step
+  if outcome is :accepted | :rolled_back { @take_in(message) }
+  if outcome == :rolled_back { @roll_back() }
+  outcome
 }
 
 // Takes in the message that told our last session of the peer's restart. Call it in place of
@@ -773,49 +772,72 @@ internal fn Session.is_unused(self) -> Bool {
   @agreement.round == 0 and @our_offer is none and @their_offer is none
 }
 
-fn Session.receive_offer(edit self, offer: Message) -> Outcome fails Refusal {
-  if @their_offer?.round == offer.round { return :stale }
-
-  // The peer's next offer can overtake its answer to ours, and then waits here for that answer.
-  is_early = @our_offer is not none and offer.round - 1 == @next_round()
-  if offer.round != @next_round() and not is_early { fail :out_of_step }
-
-  has_crossed = @our_offer is not none and not is_early
-  if has_crossed and @role == :impolite { return :overruled }
-  ended = @newly_ended(offer.endings)
-  @apply_endings(offer.endings)
-  (@invited, @dropped, @discounted) =
-    (@invited_after(offer), @dropped_after(offer), @discounted_after(offer))
-  @their_offer = Offer { round: offer.round, listing: offer.listing() }
-  @ended_in_offer.add_all(ended)
-  @paired_with = offer.start
-  if not has_crossed { return :accepted }
-
-  // An offer doesn't touch the agreement until it's answered, so there's nothing else to undo.
-  @our_offer = none
-  @needs_offer = true
-  :rolled_back
-}
-
-fn Session.receive_answer(edit self, answer: Message) -> Outcome fails Refusal {
-  if answer.round != @next_round() { fail :out_of_step }
-  offer = @our_offer.take() else fail :out_of_step
-
-  // An offer that overtook this answer has later news of the peer's list, and of its endings.
-  if @their_offer is none {
-    @apply_endings(answer.endings)
-    (@invited, @dropped, @discounted) =
-      (@invited_after(answer), @dropped_after(answer), @discounted_after(answer))
+// Why a message can't be from our peer and meant for us, or none if it can.
+fn Session.refusal_for(self, message: Message) -> Refusal? {
+  if message.from == @role { return :same_role }
+  if @paired_with is some(peer) and message.start != peer {
+    return if message.start > peer { :peer_restarted } else { :old_session }
   }
 
-  @agreement = Agreement { round: answer.round, offerer: @role, offer, answer: answer.listing() }
-  @paired_with = answer.start
+  if message.meant_for is some(start) and start != @start { :old_session } else { none }
+}
 
-  // The requests and endings that we offered have arrived, so they needn't be sent again.
+// What becomes of a message from our peer, or none if its round can't have begun.
+fn Session.outcome_for(self, message: Message) -> Outcome? {
+  if message.round <= @agreement.round { return :stale }
+  has_offered = @our_offer is not none
+  is_next = message.round == @next_round()
+  if message.kind == :answer {
+    return if is_next and has_offered { :accepted } else { none }
+  }
+
+  if @their_offer?.round == message.round { return :stale }
+
+  // The peer's next offer can overtake its answer to ours, and then waits here for that answer.
+  if has_offered and message.round - 1 == @next_round() { return :accepted }
+  if not is_next { return none }
+  if not has_offered { return :accepted }
+  if @role == :polite { :rolled_back } else { :overruled }
+}
+
+// Acts on a message that we accept or roll back for. Its list replaces the one that we last heard.
+fn Session.take_in(edit self, message: Message) {
+  proved require message.kind == :offer or @our_offer is not none
+
+  // An offer that overtook an answer has later news than that answer does.
+  var ended = Set<Text>()
+  if message.kind == :offer or @their_offer is none {
+    ended = @apply_endings(message.endings)
+    (@invited, @dropped, @discounted) =
+      (@invited_after(message), @dropped_after(message), @discounted_after(message))
+  }
+
+  @paired_with = message.start
+  match message.kind {
+    :offer => {
+      @their_offer = Offer { round: message.round, listing: message.listing() }
+      @ended_in_offer.add_all(ended)
+    }
+    :answer => {
+      offer = @our_offer.take() else never
+      answer = message.listing()
+      @agreement = Agreement { round: message.round, offerer: @role, offer, answer }
+      @forget_what_was_answered()
+    }
+  }
+}
+
+// The requests and endings that we offered have arrived, so they needn't be sent again.
+fn Session.forget_what_was_answered(edit self) {
   @requests.retain((name, number) => @agreement.offer.requests.get(name) != number)
   @endings.retain((name, ending) => @agreement.offer.endings.get(name)?.number != ending.number)
   @discounted.retain(name => @endings.has(name))
-  :accepted
+}
+
+// An offer doesn't touch the agreement until it's answered, so there's nothing else to undo.
+fn Session.roll_back(edit self) {
+  @our_offer = none
+  @needs_offer = true
 }
 
 // Returns the next message to send to the peer. Call it until it returns none.
