@@ -15,6 +15,10 @@ import ./changes
 import ./channels { wants_to_receive, wants_to_send }
 import ./messages { Agreement, Endings, Listing, Requests }
 
+part session/reports   // What's agreed, and what the application should run.
+part session/holds     // Holding and resuming.
+part session/recovery  // Beginning again after the peer's restart.
+
 pub type Direction = channels.Direction
 pub type Channel = channels.Channel
 pub type Channels = channels.Channels
@@ -315,73 +319,6 @@ fn Session.add_ending(edit self, name: Str, reason: Str) {
   @endings[name] = Ending { number: @ending_count, reason, request_heard }
   @discounted.add(name)
   @needs_offer = true
-}
-
-// Puts this end on hold, which pauses every desired channel. It does nothing if we're on hold
-// already. Edits work as usual meanwhile, and the peer sees only an edit.
-pub fn Session.hold(edit self) {
-  claim never panics
-  claim (old self).asks_for_the_same(self)
-  claim (old self).offers_just_if_a_channel_differs(self)
-  claim if (old self).is_on_hold() {
-    identical(self, old self)
-  } else {
-    identical(@held, some(old @desired)) and every name: Text {
-      match (old @desired).get(name) {
-        some(channel) => @desired.get(name) == Channel { ..channel, direction: :paused }
-        none => not @desired.has(name)
-      }
-    }
-  }
-
-  if @is_on_hold() { return }
-  before = copy @desired
-  for name, channel in before {
-    invariant every other: Text {
-      @desired.get(other)
-        == if before.get(other) is some(earlier) and not _rest.has(other) {
-          Channel { ..earlier, direction: :paused }
-        } else {
-          before.get(other)
-        }
-    }
-
-    invariant (old self).offers_just_if_a_channel_differs(self)
-
-    @put(name, Channel { direction: :paused, formats: copy channel.formats })
-  }
-
-  @held = before
-}
-
-// Ends the hold, if there is one, and puts the channels that we've listed ever since it began back
-// as they were then. It leaves any other name alone, and never invites the peer.
-pub fn Session.resume(edit self) {
-  claim never panics
-  claim (old self).asks_for_the_same(self)
-  claim (old self).offers_just_if_a_channel_differs(self)
-  claim not @is_on_hold()
-  claim if not (old self).is_on_hold() { identical(self, old self) }
-  claim every name: Text {
-    @desired.get(name) == ((old @held)?.get(name) else (old @desired).get(name))
-  }
-
-  held = @held.take() else return
-  for name, channel in held {
-    invariant every other: Text {
-      is_done = held.has(other) and not _rest.has(other)
-      @desired.get(other) == if is_done { held.get(other) } else { (old @desired).get(other) }
-    }
-
-    @put(name, channel)
-  }
-}
-
-// Whether this end is on hold. The peer's hold looks like any other pause.
-pub fn Session.is_on_hold(self) -> Bool {
-  claim never panics
-
-  @held is not none
 }
 
 // Asks to make an offer though nothing has changed. It's pending like any edit.
@@ -719,59 +656,6 @@ pub fn Session.receive(edit self, message: Message) -> ignorable Outcome fails R
   outcome
 }
 
-// Takes in the message that told our last session of the peer's restart. Call it in place of
-// `receive`, once this new session lists its channels again and before it sends anything. Any
-// later, it does just what `receive` does.
-//
-// A channel that the message lists or ends is then no request, since the peer knows of it already.
-// As a request it would be spared by the peer's hang-up, and would ring the peer back.
-pub fn Session.recover(edit self, message: Message) -> ignorable Outcome fails Refusal {
-  claim never panics except [Session.next_round]
-  claim if fails { identical(self, old self) }
-  claim if succeeds and (old self).is_unused() {
-    result == :accepted and every name: Text {
-      is_known = message.channels.has(name) or message.endings.has(name)
-      @requests.get(name) == if is_known { none } else { (old @requests).get(name) }
-    }
-  }
-
-  // So no ending in it spares a name, and each that takes one away leaves a notice.
-  claim if succeeds and (old self).is_unused() {
-    every name, _ in old @desired {
-      if (old self).spec_is_new_ending(name, message.endings) {
-        not @desired.has(name) and @notices.any(notice => notice.name == name)
-      } else {
-        @desired.get(name) == (old @desired).get(name)
-      }
-    }
-  }
-
-  // We work on a copy, so that a message that's refused leaves every request standing.
-  var next = copy self
-  next.withdraw_requests_for(message)
-  outcome = next.receive(message)
-  self = next
-  outcome
-}
-
-// Withdraws our requests for the names that a message lists or ends, unless it's too late.
-internal fn Session.withdraw_requests_for(edit self, message: Message) {
-  claim identical(self, Session { ..old self, requests: @requests })
-  claim if not (old self).is_unused() { identical(self, old self) }
-  claim every name: Text {
-    is_known = @is_unused() and (message.channels.has(name) or message.endings.has(name))
-    @requests.get(name) == if is_known { none } else { (old @requests).get(name) }
-  }
-
-  if not @is_unused() { return }
-  @requests.retain((name, _) => not (message.channels.has(name) or message.endings.has(name)))
-}
-
-// Whether this session has yet to send a message or take one in.
-internal fn Session.is_unused(self) -> Bool {
-  @agreement.round == 0 and @our_offer is none and @their_offer is none
-}
-
 // Why a message can't be from our peer and meant for us, or none if it can.
 fn Session.refusal_for(self, message: Message) -> Refusal? {
   if message.from == @role { return :same_role }
@@ -962,81 +846,6 @@ pub fn Session.is_idle(self) -> Bool {
   not @has_pending_changes() and @their_offer is none
 }
 
-// Returns the agreed terms of one channel, or none if it isn't agreed.
-pub fn Session.terms(self, name: Str) -> Terms? {
-  claim never panics
-
-  // They follow from the two lists of the latest round, whatever has been edited or offered since.
-  claim match (@agreement.offer.channels.get(name), @agreement.answer.channels.get(name)) {
-    (some(offered), some(answered)) => if @agreement.offerer == @role {
-      result == channels.agree(offered, answered)
-    } else {
-      result == channels.agree(answered, offered)
-    }
-    else => result is none
-  }
-
-  @agreement.terms_for(@role, name)
-}
-
-// Returns every agreed channel, including those that are paused.
-pub fn Session.agreed(self) -> Map<Text, Terms> {
-  claim never panics
-  claim every name: Text { result.get(name) == @terms(name) }
-
-  var agreed = Map<Text, Terms>()
-  for name, _ in @agreement.offer.channels {
-    if @terms(name) is some(terms) { agreed[name] = terms }
-  }
-
-  agreed
-}
-
-// Returns the names that both ends listed in the latest round, but with no format in common.
-pub fn Session.mismatches(self) -> List<Text> {
-  claim never panics
-  claim every name: Text {
-    result.has(name)
-      == (@agreement.offer.channels.get(name) is some(offered)
-        and @agreement.answer.channels.get(name) is some(answered)
-        and every format in offered.formats { not answered.formats.has(format) })
-  }
-
-  claim result.all_distinct(name => name)
-
-  @agreement.offer.channels.keys()
-    .filter(name => @agreement.answer.channels.has(name) and @terms(name) is none)
-}
-
-// Returns the channels to stop, change and start since the last call, in that order. One that
-// either end has ended meanwhile is stopped, and is started too if it may run again by now.
-pub fn Session.take_changes(edit self) -> List<Change> {
-  claim never panics
-  claim identical(self, Session { ..old self, running: @running, to_stop: Set() })
-  claim changes.are_the_differences(result, old @running, @running, old @to_stop)
-  claim changes.are_in_order(result) and changes.repeat_only_to_start_anew(result)
-
-  // Nothing runs that isn't agreed, or that the user has paused or removed.
-  claim every name, terms in @running { @may_run(name, terms) }
-
-  // Nor does anything whose ending is pending or awaits our answer, even if it's wanted again.
-  claim every name, _ in @running { not @endings.has(name) and not @ended_in_offer.has(name) }
-
-  // Nothing begins to send or receive in a format that the user doesn't accept now.
-  claim every name, terms in @running { (old self).begins_only_what_it_accepts(name, terms) }
-
-  // And all the rest runs, whatever is being negotiated.
-  claim every name: Text { @running.get(name) == (old self).spec_terms_to_run(name) }
-
-  var next = Map<Text, Terms>()
-  for name, _ in @agreement.offer.channels {
-    if @terms_to_run(name) is some(terms) { next[name] = terms }
-  }
-
-  ended = replace(edit @to_stop, Set())
-  changes.between(replace(edit @running, next), @running, ended)
-}
-
 // Returns a notice for each channel or invitation that the peer has ended since the last call, in
 // the order in which it ended them.
 pub fn Session.take_notices(edit self) -> List<Notice> {
@@ -1044,34 +853,6 @@ pub fn Session.take_notices(edit self) -> List<Notice> {
   claim identical(result, old @notices) and identical(self, Session { ..old self, notices: [] })
 
   replace(edit @notices, [])
-}
-
-// Starting takes the peer's consent, but stopping doesn't. So a pause or a removal takes effect at
-// once, and a microphone doesn't stay open while an answer is slow. What our offer gives up stays
-// off even if it's wanted again, since the peer may have answered and shut it down already.
-fn Session.terms_to_run(self, name: Str) -> Terms? {
-  claim result == @spec_terms_to_run(name)
-
-  // Until an ending is answered, the agreement may rest on a consent that the ending takes away.
-  if @endings.has(name) or @ended_in_offer.has(name) { return none }
-
-  wanted = try @desired.get(name)
-  agreed = (try @terms(name)).limited_to(wanted.direction)
-  running = if @to_stop.has(name) { none } else { @running.get(name) }
-  terms = Terms {
-    sends: format_to_run(agreed.sends, running?.sends, wanted),
-    receives: format_to_run(agreed.receives, running?.receives, wanted),
-  }
-
-  offer = @our_offer else return terms
-  terms.limited_to((try offer.channels.get(name)).direction)
-}
-
-// The agreement may hold a format that the user has since dropped. What already runs in it carries
-// on, so that a change of format leaves no gap, but nothing begins in it.
-fn format_to_run(agreed: Text?, running: Text?, wanted: Channel) -> Text? {
-  format = try agreed
-  if running == format or wanted.formats.has(format) { format } else { none }
 }
 
 // What becomes of a message between these two starts, or none if its round can't have begun.
@@ -1094,49 +875,6 @@ spec fn Session.is_between_other_starts(self, message: Message) -> Bool {
 // Whether a message says that it's from this start, and is for the one that we're paired with.
 spec fn Session.is_addressed(self, message: Message) -> Bool {
   message.from == @role and message.start == @start and message.meant_for == @paired_with
-}
-
-spec fn Session.may_run(self, name: Text, terms: Terms) -> Bool {
-  @terms(name) is some(agreed)
-    and @desired.get(name) is some(wanted)
-    and (terms.sends is none
-      or (terms.sends == agreed.sends and wanted.direction is :both_ways | :send_only))
-    and (terms.receives is none
-      or (terms.receives == agreed.receives and wanted.direction is :both_ways | :receive_only))
-}
-
-// What the application runs under this name, unless that has been ended. What follows an ending
-// begins anew.
-spec fn Session.still_running(self, name: Text) -> Terms? {
-  if @to_stop.has(name) { none } else { @running.get(name) }
-}
-
-spec fn Session.begins_only_what_it_accepts(self, name: Text, terms: Terms) -> Bool {
-  wanted = @desired.get(name) else return false
-  before = @still_running(name)
-  (if terms.sends is some(format) and before?.sends != format { wanted.formats.has(format) })
-    and if terms.receives is some(format) and before?.receives != format {
-      wanted.formats.has(format)
-    }
-}
-
-// The agreed terms, less whatever either end is ending or our desired list or unanswered offer does
-// without, and less any way that would have to begin in a format that we've dropped.
-internal spec fn Session.spec_terms_to_run(self, name: Text) -> Terms? {
-  if @endings.get(name) is not none or @ended_in_offer.has(name) { return none }
-  agreed = try @terms(name)
-  wanted = try @desired.get(name)
-  offered = if @our_offer is some(offer) { try offer.channels.get(name) } else { wanted }
-  may_send = wants_to_send(wanted) and wants_to_send(offered)
-  may_receive = wants_to_receive(wanted) and wants_to_receive(offered)
-  has_format_to_send = agreed.sends == @still_running(name)?.sends
-    or any format in wanted.formats { agreed.sends == format }
-  has_format_to_receive = agreed.receives == @still_running(name)?.receives
-    or any format in wanted.formats { agreed.receives == format }
-  Terms {
-    sends: if may_send and has_format_to_send { agreed.sends } else { none },
-    receives: if may_receive and has_format_to_receive { agreed.receives } else { none },
-  }
 }
 
 // Whether our channel has the peer's formats, and runs just the ways that it asks for.
@@ -1207,28 +945,6 @@ spec fn Session.keeps_or_loses(self, name: Text, is_lost: Bool, after: Session) 
     and after.invited.has(name) == (@invited.has(name) and not is_lost)
     and after.dropped.has(name) == (@dropped.has(name) and not is_lost)
     and after.held?.get(name) == (if is_lost { none } else { @held?.get(name) })
-}
-
-// Whether a hold goes on afterward just if there was one, less any names that have left the list.
-spec fn Session.holds_what_stays_listed(self, after: Session) -> Bool {
-  (after.held is none) == (@held is none) and every name: Text {
-    after.held?.get(name) == if after.desired.has(name) { @held?.get(name) } else { none }
-  }
-}
-
-// Whether no request is made or canceled, and a `want` of any name is a request just if it was.
-spec fn Session.asks_for_the_same(self, after: Session) -> Bool {
-  identical(after.requests, @requests)
-    and every name: Text { after.spec_would_request(name) == @spec_would_request(name) }
-}
-
-// Whether an offer is due afterward just if it was already, or some desired channel differs.
-spec fn Session.offers_just_if_a_channel_differs(self, after: Session) -> Bool {
-  if every name: Text { after.desired.get(name) == @desired.get(name) } {
-    after.needs_offer == @needs_offer and identical(after.desired, @desired)
-  } else {
-    after.needs_offer
-  }
 }
 
 // Whether an offer is due afterward just if it was already, or names have left the desired list.
