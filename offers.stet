@@ -16,6 +16,8 @@ import ./channels { wants_to_receive, wants_to_send }
 import ./messages { Agreement, Endings, Listing, Requests }
 
 part session/reports   // What's agreed, and what the application should run.
+part session/peer      // What we last heard of the peer's list.
+part session/requests  // Our requests, and the invitations that the peer's make.
 part session/holds     // Holding and resuming.
 part session/recovery  // Beginning again after the peer's restart.
 
@@ -222,20 +224,6 @@ fn Session.put(edit self, name: Str, channel: Channel) {
   @needs_offer = true
 }
 
-fn Session.would_request(self, name: Str) -> Bool {
-  @dropped.has(name) or not (@desired.has(name) or @counts_as_listed(name))
-}
-
-fn Session.add_request(edit self, name: Str) {
-  proved require @desired.has(name)
-
-  @request_count =
-    @request_count.checked_add(1) else panic("a session makes fewer than 2^63 requests")
-  @requests[name] = @request_count
-  @dropped.swap_remove(name)
-  @needs_offer = true
-}
-
 // Changes which ways a desired channel runs. Use it to pause one, and to resume it. It never
 // invites the peer.
 pub fn Session.set_direction(edit self, name: Str, direction: Direction) fails NoSuchChannel {
@@ -332,57 +320,6 @@ pub fn Session.ask_to_offer(edit self) {
   @needs_offer = true
 }
 
-// Returns the channels that the peer has requested and we don't list, with their directions turned
-// to our point of view. To accept one, `want` it, and to decline it, `remove` it.
-//
-// A channel that we removed or declined is left out until a new request for it arrives, so
-// accepting every invitation doesn't undo a removal.
-pub fn Session.invitations(self) -> Channels {
-  claim never panics
-  claim every name: Text { result.has(name) == @invited.has(name) }
-
-  // Accepting one as it stands turns on all that the peer asked for, and nothing else.
-  claim every name, invitation in result {
-    @spec_last_heard().channels.get(name) is some(theirs) and fits(invitation, theirs)
-  }
-
-  var invitations: Channels = Map()
-  for name, channel in @last_heard().channels {
-    if @invited.has(name) { invitations[name] = turned_round(channel) }
-  }
-
-  invitations
-}
-
-// Returns the peer's channel as last heard, turned to our point of view as an invitation is. It's
-// none if the peer doesn't list the name, or counts as not listing it since we've ended it.
-//
-// It doesn't know why our own channel differs, so wanting it blindly would undo a mute.
-pub fn Session.peer_channel(self, name: Str) -> Channel? {
-  claim never panics
-  claim (result is not none) == @spec_counts_as_listed(name)
-  claim if result is some(ours) {
-    @spec_last_heard().channels.get(name) is some(theirs) and fits(ours, theirs)
-  }
-
-  if @discounted.has(name) { return none }
-  turned_round(try @last_heard().channels.get(name))
-}
-
-fn turned_round(channel: Channel) -> Channel {
-  Channel { ..channel, direction: channels.mirrored(channel.direction) }
-}
-
-// The latest that we've heard of the peer's list, with the requests and endings that came with it.
-fn Session.last_heard(self) -> read Listing {
-  if @their_offer is some(offer) { return offer.listing }
-  @agreement.said_by(@role.other())
-}
-
-fn Session.counts_as_listed(self, name: Str) -> Bool {
-  @last_heard().channels.has(name) and not @discounted.has(name)
-}
-
 // Acts on the endings of a message that's about to replace the peer's list. Returns the names
 // whose ending is new, whether or not it spares them.
 fn Session.apply_endings(edit self, endings: Endings) -> Set<Text> {
@@ -471,47 +408,6 @@ fn Session.newly_ended(self, endings: Endings) -> Set<Text> {
   }
 
   ended
-}
-
-// Every message holds a request until it's answered, so one that has arrived was in the last.
-fn Session.is_new_request(self, name: Str, number: RequestNumber) -> Bool {
-  @last_heard().requests.get(name) != number
-}
-
-// The names that we're invited to once this message has replaced the peer's list.
-fn Session.invited_after(self, message: Message) -> Set<Text> {
-  claim every name: Text {
-    result.has(name)
-      == (message.channels.has(name)
-        and not @desired.has(name)
-        and (@invited.has(name) or @spec_is_new_request(name, message.requests)))
-  }
-
-  var invited = @invited.filter(name => message.channels.has(name))
-  for name, number in message.requests {
-    is_new = @is_new_request(name, number)
-    if is_new and message.channels.has(name) and not @desired.has(name) { invited.add(name) }
-  }
-
-  invited
-}
-
-// The desired names that the peer has dropped once this message has replaced its list.
-fn Session.dropped_after(self, message: Message) -> Set<Text> {
-  claim every name: Text {
-    result.has(name)
-      == (@desired.has(name)
-        and not message.channels.has(name)
-        and (@dropped.has(name) or @spec_counts_as_listed(name)))
-  }
-
-  var dropped = @dropped.filter(name => not message.channels.has(name))
-  for name, _ in @last_heard().channels {
-    if message.channels.has(name) or @discounted.has(name) { continue }
-    if @desired.has(name) { dropped.add(name) }
-  }
-
-  dropped
 }
 
 // The names that the peer still counts as not listing once this message has replaced its list.
@@ -877,28 +773,6 @@ spec fn Session.is_addressed(self, message: Message) -> Bool {
   message.from == @role and message.start == @start and message.meant_for == @paired_with
 }
 
-// Whether our channel has the peer's formats, and runs just the ways that it asks for.
-spec fn fits(ours: Channel, theirs: Channel) -> Bool {
-  wants_to_send(ours) == wants_to_receive(theirs)
-    and wants_to_receive(ours) == wants_to_send(theirs)
-    and ours.formats == theirs.formats
-}
-
-// Whether a `want` of this name would be a request.
-internal spec fn Session.spec_would_request(self, name: Text) -> Bool {
-  not @spec_counts_as_listed(name) and (not @desired.has(name) or @dropped.has(name))
-}
-
-// Whether the peer listed the name when last heard, and no ending of ours makes it count as gone.
-spec fn Session.spec_counts_as_listed(self, name: Text) -> Bool {
-  @spec_last_heard().channels.has(name) and not @discounted.has(name)
-}
-
-// Whether these hold a request for the name, and not the one that we last heard.
-spec fn Session.spec_is_new_request(self, name: Text, requests: Requests) -> Bool {
-  requests.has(name) and requests.get(name) != @spec_last_heard().requests.get(name)
-}
-
 // Whether these hold an ending of the name, and not the one that we last heard.
 spec fn Session.spec_is_new_ending(self, name: Text, endings: Endings) -> Bool {
   endings.has(name) and endings.get(name)?.number != @spec_last_heard().endings.get(name)?.number
@@ -953,13 +827,5 @@ spec fn Session.offers_just_if_the_list_shrinks(self, after: Session) -> Bool {
     after.needs_offer == @needs_offer and identical(after.desired, @desired)
   } else {
     after.needs_offer and after.desired.size < @desired.size
-  }
-}
-
-// What the peer said in an offer that we haven't answered, or else in the latest round.
-internal spec fn Session.spec_last_heard(self) -> Listing {
-  match @their_offer {
-    some(offer) => offer.listing
-    none => if @agreement.offerer == @role { @agreement.answer } else { @agreement.offer }
   }
 }
