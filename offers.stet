@@ -15,9 +15,11 @@ import ./changes
 import ./channels { wants_to_receive, wants_to_send }
 import ./messages { Agreement, Endings, Listing, Requests }
 
+part session/edits     // Wanting, turning and removing our own channels.
 part session/reports   // What's agreed, and what the application should run.
 part session/peer      // What we last heard of the peer's list.
 part session/requests  // Our requests, and the invitations that the peer's make.
+part session/endings   // Ending a name at both ends, and notices.
 part session/holds     // Holding and resuming.
 part session/recovery  // Beginning again after the peer's restart.
 
@@ -58,15 +60,6 @@ Refusal is Shown {
       :out_of_step => "the message is from a round that this session hasn't reached"
     }
   }
-}
-
-// Says that the peer ended a channel that we listed or were invited to.
-pub data Notice { name: Text, reason: Text }
-
-pub data NoSuchChannel { name: Text }
-
-NoSuchChannel is Shown {
-  fn text(self) -> Text { "there's no channel named {@name} in the desired list" }
 }
 
 // An offer from the peer that we've taken in.
@@ -185,130 +178,6 @@ pub fn Session.new(role: Role, start: Int) -> Session {
   Session { role, start }
 }
 
-// Adds a channel to the desired list, or replaces the one with that name.
-//
-// If the peer doesn't list the name, and it's new to our list or this is the first `want` of it
-// since the peer dropped it, that's a request. It invites the peer, whatever it declined before.
-// The peer counts as not listing a name whose ending is pending, until a request for it arrives.
-pub fn Session.want(edit self, name: Str, channel: Channel) {
-  claim never panics except [Session.add_request]
-  claim @desired.get(name) == channel
-  claim every other: Text {
-    other == name
-      or (@desired.get(other) == (old @desired).get(other)
-        and @requests.get(other) == (old @requests).get(other)
-        and @invited.has(other) == (old @invited).has(other))
-  }
-
-  claim every other: Text {
-    @dropped.has(other) == (other != name and (old @dropped).has(other))
-  }
-
-  claim if (old self).spec_would_request(name) {
-    @needs_offer and @request_count > old @request_count and @requests.get(name) == @request_count
-  } else if (old @desired).get(name) == channel {
-    identical(self, old self)
-  } else {
-    @needs_offer and @request_count == old @request_count and identical(@requests, old @requests)
-  }
-
-  is_request = @would_request(name)
-  @put(name, channel)
-  if is_request { @add_request(name) }
-}
-
-fn Session.put(edit self, name: Str, channel: Channel) {
-  if @desired.get(name) == channel { return }
-  @desired[name] = channel
-  @invited.swap_remove(name)
-  @needs_offer = true
-}
-
-// Changes which ways a desired channel runs. Use it to pause one, and to resume it. It never
-// invites the peer.
-pub fn Session.set_direction(edit self, name: Str, direction: Direction) fails NoSuchChannel {
-  claim never panics
-  claim match (old @desired).get(name) {
-    some(channel) => succeeds and @desired.get(name) == Channel { ..channel, direction }
-    none => fails and identical(self, old self)
-  }
-
-  claim every other: Text {
-    other == name or @desired.get(other) == (old @desired).get(other)
-  }
-
-  channel = @desired.get(name) else fail NoSuchChannel { name }
-  @put(name, Channel { ..channel, direction })
-}
-
-// Takes a channel off the desired list, or declines an invitation to it. It's then no longer held.
-pub fn Session.remove(edit self, name: Str) {
-  claim never panics
-  claim not @desired.has(name)
-  claim every other: Text {
-    other == name or @desired.get(other) == (old @desired).get(other)
-  }
-
-  // It hides the requests for this name that have arrived, and withdraws our own.
-  claim every other: Text {
-    @invited.has(other) == (other != name and (old @invited).has(other))
-      and @dropped.has(other) == (other != name and (old @dropped).has(other))
-      and @requests.has(other) == (other != name and (old @requests).has(other))
-  }
-
-  // Declining changes nothing that the peer needs to hear.
-  claim @needs_offer == (old @needs_offer or (old @desired).has(name))
-
-  if @desired.swap_remove(name) is not none { @needs_offer = true }
-  @requests.swap_remove(name)
-  @invited.swap_remove(name)
-  @dropped.swap_remove(name)
-  if edit @held is some(held) { held.swap_remove(name) }
-}
-
-// Does all that `remove` does, and tells the peer to take the name off its list too, and why. Use
-// it to hang up, to cancel a request or to decline one. Any name can be ended, listed or not.
-pub fn Session.end(edit self, name: Str, reason: Str) {
-  claim never panics except [Session.add_ending]
-  claim not @desired.has(name) and not @requests.has(name)
-  claim not @invited.has(name) and not @dropped.has(name)
-  claim every other: Text {
-    other == name
-      or (@desired.get(other) == (old @desired).get(other)
-        and @requests.get(other) == (old @requests).get(other)
-        and @invited.has(other) == (old @invited).has(other)
-        and @dropped.has(other) == (old @dropped).has(other)
-        and @endings.get(other) == (old @endings).get(other))
-  }
-
-  claim every other: Text {
-    @discounted.has(other) == (other == name or (old @discounted).has(other))
-      and @to_stop.has(other)
-        == ((other == name and @running.has(name)) or (old @to_stop).has(other))
-  }
-
-  claim @needs_offer and @ending_count > old @ending_count
-  claim @endings.get(name) is some(ending)
-    and ending.number == @ending_count
-    and ending.reason == reason
-    and ending.request_heard == @spec_last_heard().requests.get(name)
-
-  @remove(name)
-  @add_ending(name, reason)
-  if @running.has(name) { @to_stop.add(name) }
-}
-
-// It replaces any earlier ending of the name, since of two that arrive together the later counts.
-fn Session.add_ending(edit self, name: Str, reason: Str) {
-  proved require not @invited.has(name)
-
-  @ending_count = @ending_count.checked_add(1) else panic("a session makes fewer than 2^63 endings")
-  request_heard = @last_heard().requests.get(name)
-  @endings[name] = Ending { number: @ending_count, reason, request_heard }
-  @discounted.add(name)
-  @needs_offer = true
-}
-
 // Asks to make an offer though nothing has changed. It's pending like any edit.
 //
 // The peer only notices a restart when a message from the new start arrives, so call this on a new
@@ -318,108 +187,6 @@ pub fn Session.ask_to_offer(edit self) {
   claim identical(self, Session { ..old self, needs_offer: true })
 
   @needs_offer = true
-}
-
-// Acts on the endings of a message that's about to replace the peer's list. Returns the names
-// whose ending is new, whether or not it spares them.
-fn Session.apply_endings(edit self, endings: Endings) -> Set<Text> {
-  claim never panics
-  claim every name: Text {
-    result.has(name) == (old self).spec_is_new_ending(name, endings)
-  }
-
-  claim (old self).gains_notices_for(endings, @notices)
-  claim every name: Text {
-    (old self).keeps_or_loses(name, (old self).is_ended_by(name, endings), self)
-  }
-
-  claim (old self).stops_what_is_ended_by(endings, self)
-  claim @is_on_hold() == (old self).is_on_hold()
-  claim (old self).offers_just_if_the_list_shrinks(self)
-  claim @needs_offer or identical(@requests, old @requests)
-  claim identical(self, Session {
-    ..old self,
-    desired: @desired,
-    requests: @requests,
-    needs_offer: @needs_offer,
-    invited: @invited,
-    dropped: @dropped,
-    held: @held,
-    to_stop: @to_stop,
-    notices: @notices,
-  })
-
-  ended = @newly_ended(endings)
-  to_stop = ended.filter(name => @running.has(name))
-  notices = @notices_for(endings)
-  for at, notice in notices {
-    invariant every name: Text {
-      (old self).keeps_or_loses(name, notices[..at].any(done => done.name == name), self)
-    }
-
-    invariant @needs_offer or identical(@requests, old @requests)
-
-    @remove(notice.name)
-  }
-
-  @notices.append(notices)
-  @to_stop.add_all(to_stop)
-  ended
-}
-
-fn Session.notices_for(self, endings: Endings) -> List<Notice> {
-  claim never panics
-  claim @are_notices_for(endings, result)
-
-  var acting = endings.entry_list().filter(entry => @takes_away(entry.key, entry.value))
-  prove acting.all_distinct(entry => entry.key)
-
-  acting.sort_by_int(entry => entry.value.number)
-  prove every entry in acting {
-    endings.get(entry.key) == entry.value and @takes_away(entry.key, entry.value)
-  }
-
-  notices = acting.map(entry => Notice { name: entry.key, reason: entry.value.reason })
-  prove every name, ending in endings {
-    if @takes_away(name, ending) { notices.any(notice => notice.name == name) }
-  }
-
-  notices
-}
-
-// Whether an ending from the peer takes away a listed channel or an invitation.
-fn Session.takes_away(self, name: Str, ending: Ending) -> Bool {
-  // If our request hadn't arrived, any answer to it holds this ending. So it's still in `requests`.
-  is_spared = @requests.get(name) is some(request) and ending.request_heard != request
-  @is_new_ending(name, ending) and (@invited.has(name) or (@desired.has(name) and not is_spared))
-}
-
-// Every message holds an ending until it's answered, so one that has arrived was in the last.
-fn Session.is_new_ending(self, name: Str, ending: Ending) -> Bool {
-  @last_heard().endings.get(name)?.number != ending.number
-}
-
-fn Session.newly_ended(self, endings: Endings) -> Set<Text> {
-  claim every name: Text { result.has(name) == @spec_is_new_ending(name, endings) }
-
-  var ended = Set<Text>()
-  for name, ending in endings {
-    if @is_new_ending(name, ending) { ended.add(name) }
-  }
-
-  ended
-}
-
-// The names that the peer still counts as not listing once this message has replaced its list.
-fn Session.discounted_after(self, message: Message) -> Set<Text> {
-  claim every name: Text {
-    result.has(name) == (@discounted.has(name) and not @spec_is_new_request(name, message.requests))
-  }
-
-  @discounted.filter(name => {
-    number = message.requests.get(name) else return true
-    not @is_new_request(name, number)
-  })
 }
 
 // Takes in a message from the peer. They may come in any order, and more than once. One that's
@@ -742,15 +509,6 @@ pub fn Session.is_idle(self) -> Bool {
   not @has_pending_changes() and @their_offer is none
 }
 
-// Returns a notice for each channel or invitation that the peer has ended since the last call, in
-// the order in which it ended them.
-pub fn Session.take_notices(edit self) -> List<Notice> {
-  claim never panics
-  claim identical(result, old @notices) and identical(self, Session { ..old self, notices: [] })
-
-  replace(edit @notices, [])
-}
-
 // What becomes of a message between these two starts, or none if its round can't have begun.
 spec fn Session.spec_outcome_for(self, message: Message) -> Outcome? {
   ahead = message.round - @agreement.round
@@ -771,61 +529,4 @@ spec fn Session.is_between_other_starts(self, message: Message) -> Bool {
 // Whether a message says that it's from this start, and is for the one that we're paired with.
 spec fn Session.is_addressed(self, message: Message) -> Bool {
   message.from == @role and message.start == @start and message.meant_for == @paired_with
-}
-
-// Whether these hold an ending of the name, and not the one that we last heard.
-spec fn Session.spec_is_new_ending(self, name: Text, endings: Endings) -> Bool {
-  endings.has(name) and endings.get(name)?.number != @spec_last_heard().endings.get(name)?.number
-}
-
-// Whether they do, and it doesn't spare the name for a request that the peer hadn't heard.
-spec fn Session.is_ended_by(self, name: Text, endings: Endings) -> Bool {
-  @spec_is_new_ending(name, endings)
-    and (not @requests.has(name) or @requests.get(name) == endings[name].request_heard)
-}
-
-// Whether the running names whose ending is new, and no others, are added to those to stop.
-spec fn Session.stops_what_is_ended_by(self, endings: Endings, after: Session) -> Bool {
-  every name: Text {
-    after.to_stop.has(name)
-      == (@to_stop.has(name) or (@running.has(name) and @spec_is_new_ending(name, endings)))
-  }
-}
-
-spec fn Session.gains_notices_for(self, endings: Endings, after: [Notice]) -> Bool {
-  after.size >= @notices.size
-    and identical(after[..@notices.size], @notices)
-    and @are_notices_for(endings, after[@notices.size..])
-}
-
-// Whether there's one for each channel or invitation that's ended, with its reason, in the order in
-// which those endings were made, and no others.
-spec fn Session.are_notices_for(self, endings: Endings, notices: [Notice]) -> Bool {
-  (every name: Text {
-    notices.any(notice => notice.name == name)
-      == (@is_ended_by(name, endings) and (@desired.has(name) or @invited.has(name)))
-  })
-    and notices.all_distinct(notice => notice.name)
-    and (every notice in notices { endings.get(notice.name)?.reason == notice.reason })
-    and every later in 1..notices.size {
-      endings[notices[later - 1].name].number <= endings[notices[later].name].number
-    }
-}
-
-// Whether the name is afterward as if the user had removed it, or else just as it was.
-spec fn Session.keeps_or_loses(self, name: Text, is_lost: Bool, after: Session) -> Bool {
-  after.desired.get(name) == (if is_lost { none } else { @desired.get(name) })
-    and after.requests.get(name) == (if is_lost { none } else { @requests.get(name) })
-    and after.invited.has(name) == (@invited.has(name) and not is_lost)
-    and after.dropped.has(name) == (@dropped.has(name) and not is_lost)
-    and after.held?.get(name) == (if is_lost { none } else { @held?.get(name) })
-}
-
-// Whether an offer is due afterward just if it was already, or names have left the desired list.
-spec fn Session.offers_just_if_the_list_shrinks(self, after: Session) -> Bool {
-  if after.desired.size == @desired.size {
-    after.needs_offer == @needs_offer and identical(after.desired, @desired)
-  } else {
-    after.needs_offer and after.desired.size < @desired.size
-  }
 }
