@@ -170,6 +170,42 @@ spec fn Session.is_ended_by(self, name: Text, endings: Endings) -> Bool {
     and (not @requests.has(name) or @requests.get(name) == endings[name].request_heard)
 }
 
+// Whether each of our endings is kept until an offer that holds it is answered.
+spec fn Session.keeps_endings_until_answered(self, after: Session) -> Bool {
+  every name: Text {
+    is_answered = after.agreement.round > @agreement.round
+      and after.agreement.offer.endings.get(name)?.number == @endings.get(name)?.number
+    after.endings.get(name) == if is_answered { none } else { @endings.get(name) }
+  }
+}
+
+// Whether a name stays discounted until our ending is answered, or a request for it arrives.
+spec fn Session.discounts_until_requested(self, after: Session) -> Bool {
+  every name: Text {
+    after.discounted.has(name)
+      == (@discounted.has(name)
+        and after.endings.has(name)
+        and not @spec_is_new_request(name, after.spec_last_heard().requests))
+  }
+}
+
+// Whether our list loses the names that the peer has just ended, and is otherwise as it was.
+spec fn Session.loses_just_what_is_ended(self, after: Session) -> Bool {
+  every name: Text {
+    after.desired.get(name)
+      == if @is_ended_by(name, after.spec_last_heard().endings) { none } else { @desired.get(name) }
+  }
+}
+
+// Whether an ending that arrives in an offer keeps the name off, even if it spares the name.
+spec fn Session.keeps_off_what_an_offer_ends(self, message: Message, after: Session) -> Bool {
+  every name: Text {
+    after.ended_in_offer.has(name)
+      == (@ended_in_offer.has(name)
+        or (message.kind == :offer and @spec_is_new_ending(name, after.spec_last_heard().endings)))
+  }
+}
+
 // Whether the running names whose ending is new, and no others, are added to those to stop.
 spec fn Session.stops_what_is_ended_by(self, endings: Endings, after: Session) -> Bool {
   every name: Text {
@@ -178,6 +214,7 @@ spec fn Session.stops_what_is_ended_by(self, endings: Endings, after: Session) -
   }
 }
 
+// Whether the notices for these endings follow those that we had.
 spec fn Session.gains_notices_for(self, endings: Endings, after: [Notice]) -> Bool {
   after.size >= @notices.size
     and identical(after[..@notices.size], @notices)

@@ -30,125 +30,37 @@ Refusal is Shown {
 // Takes in a message from the peer. They may come in any order, and more than once. One that's
 // refused changes nothing.
 pub fn Session.receive(edit self, message: Message) -> ignorable Outcome fails Refusal {
+  spec before = old self
+
   claim never panics except [Session.next_round]
-  claim if fails or result == :stale or result == :overruled { identical(self, old self) }
-
-  // Only an ending changes our list.
-  claim every name: Text {
-    @desired.get(name)
-      == if (old self).is_ended_by(name, @spec_last_heard().endings) {
-        none
-      } else {
-        (old @desired).get(name)
-      }
+  claim match (before.spec_refusal_for(message), before.spec_outcome_for(message)) {
+    (some(refusal), _) => fails failure and failure == refusal
+    (none, some(outcome)) => succeeds and result == outcome
+    (none, none) => fails :out_of_step
   }
 
-  // Each one stops the channel in our next report, even if it spares the name.
-  claim (old self).stops_what_is_ended_by(@spec_last_heard().endings, self)
-
-  // One that arrives in an offer keeps the name off until we answer, even if it spares the name.
-  claim every name: Text {
-    @ended_in_offer.has(name)
-      == ((old @ended_in_offer).has(name)
-        or (message.kind == :offer
-          and (old self).spec_is_new_ending(name, @spec_last_heard().endings)))
-  }
-
-  // Each one that takes something away leaves one notice, and no other does.
-  claim (old self).gains_notices_for(@spec_last_heard().endings, @notices)
-
-  // No message from or for another start changes the session, or passes without a word.
-  claim if (old self).is_between_other_starts(message) { fails and identical(self, old self) }
-
-  // The first message that we take in pairs us with its sender.
-  claim @paired_with
-    == if old @paired_with is none and succeeds and result is :accepted | :rolled_back {
-      message.start
-    } else {
-      old @paired_with
-    }
-
-  claim if message.from == @role {
-    fails :same_role
-  } else if old @paired_with is some(peer) and message.start > peer {
-    fails :peer_restarted
-  } else if (old self).is_between_other_starts(message) {
-    fails :old_session
-  } else if (old self).spec_outcome_for(message) is some(outcome) {
-    succeeds and result == outcome
-  } else {
-    fails :out_of_step
-  }
-
-  // An offer is only held for our answer. An answer makes an agreement with just what we offered.
-  claim if succeeds and result == :accepted {
-    match message.kind {
-      :offer => identical(@their_offer, some(Offer {
-        round: message.round,
-        listing: message.listing(),
-      }))
-        and identical(@our_offer, old @our_offer)
-        and identical(@agreement, old @agreement)
-        and identical(@endings, old @endings)
-      :answer => identical(some(@agreement.offer), old @our_offer)
-        and identical(@agreement.answer, message.listing())
-    }
-  }
-
-  // Neither calls for an offer of ours, unless an ending took a channel off our list.
-  claim if succeeds and result == :accepted { (old self).offers_just_if_the_list_shrinks(self) }
-
-  // Only the polite end rolls back. It keeps the agreement, and its changes are still to be
-  // offered.
-  claim if succeeds and result == :rolled_back {
-    @role == :polite
-      and identical(@agreement, old @agreement)
-      and @needs_offer
-      and @our_offer is none
-  }
+  claim if fails or result == :stale or result == :overruled { identical(self, before) }
+  claim if before.is_between_other_starts(message) { fails and identical(self, before) }
+  claim before.pairs_just_once(message, succeeds and result is :accepted | :rolled_back, self)
+  claim if succeeds and result == :accepted { before.accepts(message, self) }
+  claim if succeeds and result == :accepted { before.offers_just_if_the_list_shrinks(self) }
+  claim if succeeds and result == :rolled_back { before.gives_way(self) }
 
   // Nothing but the answer to an offer ends the wait for its changes.
-  claim if message.kind == :offer and (old self).has_pending_changes() { @has_pending_changes() }
+  claim if message.kind == :offer and before.has_pending_changes() { @has_pending_changes() }
 
-  // A new request invites us, and nothing else does. An invitation lasts while the peer lists it,
-  // and doesn't end it.
-  claim every name: Text {
-    @invited.has(name)
-      == (@spec_last_heard().channels.has(name)
-        and not @desired.has(name)
-        and ((old self).spec_is_new_request(name, @spec_last_heard().requests)
-          or ((old @invited).has(name)
-            and not (old self).is_ended_by(name, @spec_last_heard().endings))))
-  }
+  // These rules are spelled out in requests.stet.
+  claim before.keeps_requests_until_answered(self)
+  claim before.is_invited_just_by_requests(self)
+  claim before.notes_what_the_peer_drops(self)
 
-  claim every name: Text {
-    @dropped.has(name)
-      == (@desired.has(name)
-        and not @spec_last_heard().channels.has(name)
-        and ((old @dropped).has(name) or (old self).spec_counts_as_listed(name)))
-  }
-
-  // Our requests and endings are kept until an offer that holds them is answered, though a request
-  // goes with its channel.
-  claim every name: Text {
-    is_answered = @agreement.round > old @agreement.round
-      and @agreement.offer.requests.get(name) == (old @requests).get(name)
-    @requests.get(name)
-      == if is_answered or not @desired.has(name) { none } else { (old @requests).get(name) }
-  }
-
-  claim every name: Text {
-    is_answered = @agreement.round > old @agreement.round
-      and @agreement.offer.endings.get(name)?.number == (old @endings).get(name)?.number
-    @endings.get(name) == if is_answered { none } else { (old @endings).get(name) }
-  }
-
-  claim every name: Text {
-    @discounted.has(name)
-      == ((old @discounted).has(name)
-        and @endings.has(name)
-        and not (old self).spec_is_new_request(name, @spec_last_heard().requests))
-  }
+  // And these in endings.stet.
+  claim before.keeps_endings_until_answered(self)
+  claim before.discounts_until_requested(self)
+  claim before.loses_just_what_is_ended(self)
+  claim before.keeps_off_what_an_offer_ends(message, self)
+  claim before.stops_what_is_ended_by(@spec_last_heard().endings, self)
+  claim before.gains_notices_for(@spec_last_heard().endings, @notices)
 
   if @refusal_for(message) is some(refusal) { fail refusal }
   outcome = @outcome_for(message) else fail :out_of_step
@@ -225,6 +137,13 @@ fn Session.roll_back(edit self) {
   @needs_offer = true
 }
 
+// The first of these reasons that applies.
+spec fn Session.spec_refusal_for(self, message: Message) -> Refusal? {
+  if message.from == @role { return :same_role }
+  if @paired_with is some(peer) and message.start > peer { return :peer_restarted }
+  if @is_between_other_starts(message) { :old_session } else { none }
+}
+
 // What becomes of a message between these two starts, or none if its round can't have begun.
 spec fn Session.spec_outcome_for(self, message: Message) -> Outcome? {
   ahead = message.round - @agreement.round
@@ -240,4 +159,33 @@ spec fn Session.spec_outcome_for(self, message: Message) -> Outcome? {
 spec fn Session.is_between_other_starts(self, message: Message) -> Bool {
   (@paired_with is some(peer) and message.start != peer)
     or (message.meant_for is some(start) and start != @start)
+}
+
+// Whether the first message that we take in pairs us with its sender, and no other changes that.
+spec fn Session.pairs_just_once(self, message: Message, is_taken_in: Bool, after: Session) -> Bool {
+  after.paired_with
+    == if @paired_with is none and is_taken_in { message.start } else { @paired_with }
+}
+
+// Whether an offer is only kept for our answer, and an answer makes an agreement with just what we
+// offered.
+spec fn Session.accepts(self, message: Message, after: Session) -> Bool {
+  match message.kind {
+    :offer => after.their_offer is some(offer)
+      and offer.round == message.round
+      and identical(offer.listing, message.listing())
+      and identical(after.our_offer, @our_offer)
+      and identical(after.agreement, @agreement)
+      and identical(after.endings, @endings)
+    :answer => identical(some(after.agreement.offer), @our_offer)
+      and identical(after.agreement.answer, message.listing())
+  }
+}
+
+// Whether we're the polite end, and give up our offer but neither the agreement nor our changes.
+spec fn Session.gives_way(self, after: Session) -> Bool {
+  after.role == :polite
+    and identical(after.agreement, @agreement)
+    and after.needs_offer
+    and after.our_offer is none
 }

@@ -88,3 +88,36 @@ internal spec fn Session.spec_would_request(self, name: Text) -> Bool {
 spec fn Session.spec_is_new_request(self, name: Text, requests: Requests) -> Bool {
   requests.has(name) and requests.get(name) != @spec_last_heard().requests.get(name)
 }
+
+// Whether each request is kept until an offer that holds it is answered, or its channel goes.
+spec fn Session.keeps_requests_until_answered(self, after: Session) -> Bool {
+  every name: Text {
+    is_answered = after.agreement.round > @agreement.round
+      and after.agreement.offer.requests.get(name) == @requests.get(name)
+    after.requests.get(name)
+      == if is_answered or not after.desired.has(name) { none } else { @requests.get(name) }
+  }
+}
+
+// Whether a new request invites us, and nothing else does. An invitation lasts while the peer lists
+// the name, and doesn't end it.
+spec fn Session.is_invited_just_by_requests(self, after: Session) -> Bool {
+  heard = after.spec_last_heard()
+  every name: Text {
+    after.invited.has(name)
+      == (heard.channels.has(name)
+        and not after.desired.has(name)
+        and (@spec_is_new_request(name, heard.requests)
+          or (@invited.has(name) and not @is_ended_by(name, heard.endings))))
+  }
+}
+
+// Whether a name is dropped from when the peer stops listing it, for as long as only we do.
+spec fn Session.notes_what_the_peer_drops(self, after: Session) -> Bool {
+  every name: Text {
+    after.dropped.has(name)
+      == (after.desired.has(name)
+        and not after.spec_last_heard().channels.has(name)
+        and (@dropped.has(name) or @spec_counts_as_listed(name)))
+  }
+}
