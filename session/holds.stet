@@ -68,13 +68,6 @@ pub fn Session.is_on_hold(self) -> Bool {
   @held is not none
 }
 
-// Whether a hold goes on afterward just if there was one, less any names that have left the list.
-spec fn Session.holds_what_stays_listed(self, after: Session) -> Bool {
-  (after.held is none) == (@held is none) and every name: Text {
-    after.held?.get(name) == if after.desired.has(name) { @held?.get(name) } else { none }
-  }
-}
-
 // Whether no request is made or canceled, and a `want` of any name is a request just if it was.
 spec fn Session.asks_for_the_same(self, after: Session) -> Bool {
   identical(after.requests, @requests)

@@ -38,6 +38,15 @@ internal spec fn Session.spec_last_heard(self) -> Listing {
   }
 }
 
+// This is `@spec_last_heard().channels.has(name)`, for the claims below Session. The prover can't
+// follow `has` on a spec function's result there.
+spec fn Session.is_in_last_heard(self, name: Text) -> Bool {
+  match @their_offer {
+    some(offer) => offer.listing.channels.has(name)
+    none => @agreement.said_by(@role.other()).channels.has(name)
+  }
+}
+
 // Whether the peer listed the name when last heard, and no ending of ours makes it count as gone.
 spec fn Session.spec_counts_as_listed(self, name: Text) -> Bool {
   @spec_last_heard().channels.has(name) and not @discounted.has(name)
