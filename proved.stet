@@ -29,6 +29,155 @@ fn Starts.session(self, role: Role) -> Session {
   Session.new(role, if role == :polite { @polite } else { @impolite })
 }
 
+// Has our end take one action. The other's turn is the same call with the two swapped.
+fn act(edit us: Session, them: Session, edit sent: List<Message>, action: Action) {
+  proved require in_step(us, them, sent)
+  claim succeeds and us.role == old us.role
+  claim in_step(us, them, sent)
+
+  match action {
+    :want(name, channel) => us.want(name, channel)
+    :set_direction(name, direction) => us.set_direction(name, direction) catch _ {}
+    :remove(name) => us.remove(name)
+    :end(name, reason) => us.end(name, reason)
+    :hold => us.hold()
+    :resume => us.resume()
+    :ask_to_offer => us.ask_to_offer()
+    :send => if us.next_message() is some(message) { sent.push(message) }
+    :resend => sent.append(us.messages_to_resend())
+    :receive(at) => if sent.get(at) is some(message) and message.from == them.role {
+      us.receive(message)
+    }
+    :begin_to_recover(at) => if sent.get(at) is some(message) and message.from == them.role {
+      us.withdraw_requests_for(message)
+    }
+    :receive_stray(message) => receive_stray(edit us, them, message)
+    :take_changes => _ = us.take_changes()
+  }
+}
+
+// A stray that would pair us with another start is left out. Pairing is for good, so these two
+// could then never be paired with each other.
+fn receive_stray(edit us: Session, them: Session, message: Message) {
+  claim identical(us, old us)
+
+  is_for_us = message.meant_for is none or message.meant_for == us.start
+  if message.start == them.start and is_for_us { return }
+
+  var after = copy us
+  _ = after.receive(message) catch _ {}
+  if after.paired_with is none or after.paired_with == them.start { us = after }
+}
+
+// A call of `recover` changes nothing, or does just what two actions do. So every rule here holds
+// for a session that began by recovering.
+pub fn recovers_in_two_steps(session: Session, message: Message) -> Session {
+  claim if succeeds { identical(result, stepwise(session, message)) }
+
+  var recovered = copy session
+  recovered.recover(message)
+  recovered
+}
+
+fn stepwise(take session: Session, message: Message) -> Session {
+  session.withdraw_requests_for(message)
+  _ = session.receive(message) catch _ {}
+  session
+}
+
+// What every action preserves, and so what each proof may assume of the two ends.
+spec fn in_step(us: Session, them: Session, sent: [Message]) -> Bool {
+  us.role != them.role and keeps_our_side(us, them, sent) and keeps_our_side(them, us, sent)
+}
+
+spec fn keeps_our_side(us: Session, them: Session, sent: [Message]) -> Bool {
+  rounds_fit(us, them)
+    and has_no_other_peer(us, them)
+    and edits_are_tracked(us)
+    and (every message in sent { message.from != us.role or is_harmless(message, us, them) })
+    and has_heard(us, sent)
+}
+
+spec fn rounds_fit(us: Session, them: Session) -> Bool {
+  lead = us.agreement.round - them.agreement.round
+
+  // We can only be ahead by answering their offer, which they then still hold.
+  lead <= 1
+    and (lead != 0 or identical(us.agreement, them.agreement))
+    and (lead != 1
+      or (us.agreement.offerer == them.role
+        and identical(them.our_offer, some(us.agreement.offer))))
+    // An offer that we hold is their current one, and it doesn't cross ours.
+    and if us.their_offer is some(offer) {
+      is_current_offer(offer.round, offer.listing, them)
+        and lead <= 0
+        and (lead < 0 or us.our_offer is none)
+    } else {
+      true
+    }
+}
+
+spec fn has_no_other_peer(us: Session, them: Session) -> Bool {
+  us.paired_with is none or us.paired_with == them.start
+}
+
+spec fn is_current_offer(round: Int, listing: Listing, sender: Session) -> Bool {
+  round == sender.agreement.round + 1 and identical(sender.our_offer, some(listing))
+}
+
+// Unless an offer is due, the last list that we sent is the desired one, and no request or ending
+// is unsent.
+spec fn edits_are_tracked(us: Session) -> Bool {
+  us.needs_offer or match us.our_offer {
+    some(offer) => identical(offer.channels, us.desired)
+      and identical(offer.requests, us.requests)
+      and identical(offer.endings, us.endings)
+    none => identical(us.agreement.said_by(us.role).channels, us.desired)
+      and us.requests.is_empty()
+      and us.endings.is_empty()
+      and (us.agreement.offerer == us.role or us.agreement.answer.endings.is_empty())
+  }
+}
+
+// A message is either still true of its sender, or will be ignored.
+spec fn is_harmless(message: Message, sender: Session, receiver: Session) -> Bool {
+  if message.start != sender.start { return false }
+  if message.meant_for is not none and message.meant_for != receiver.start { return false }
+  if message.round <= receiver.agreement.round { return true }
+  match message.kind {
+    :answer => message.round == sender.agreement.round
+      and identical(message.listing(), sender.agreement.answer)
+    :offer => is_current_offer(message.round, message.listing(), sender)
+      or (receiver.role == :impolite
+        and receiver.our_offer is not none
+        and message.round == receiver.agreement.round + 1)
+  }
+}
+
+// All that we know of the peer came in a message that it sent.
+spec fn has_heard(us: Session, sent: [Message]) -> Bool {
+  theirs = us.agreement.said_by(us.role.other()).channels
+  (theirs.is_empty() or any message in sent {
+    is_peers_half(message, us) and identical(message.channels, theirs)
+  })
+    and if us.their_offer is some(offer) {
+      any message in sent {
+        message.kind == :offer
+          and message.from != us.role
+          and message.round == offer.round
+          and identical(message.listing(), offer.listing)
+      }
+    } else {
+      true
+    }
+}
+
+spec fn is_peers_half(message: Message, us: Session) -> Bool {
+  message.from != us.role
+    and message.round == us.agreement.round
+    and (message.kind == :answer) == (us.agreement.offerer == us.role)
+}
+
 pub data Call { polite: Session, impolite: Session, sent: List<Message> }
 
 pub fn play(starts: Starts, history: [(Role, Action)]) -> Call {
@@ -65,11 +214,13 @@ pub fn play(starts: Starts, history: [(Role, Action)]) -> Call {
   claim succeeds and is_done_with_endings(result.polite) and is_done_with_endings(result.impolite)
 
   claim succeeds and are_a_pair(result.polite, result.impolite)
-  claim succeeds and are_in_step(result.polite, result.impolite, result.sent)
+  claim succeeds
+    and result.polite.role == :polite
+    and in_step(result.polite, result.impolite, result.sent)
 
   var polite = starts.session(:polite), impolite = starts.session(:impolite), sent = List<Message>()
   for (role, action) in history {
-    invariant are_in_step(polite, impolite, sent)
+    invariant polite.role == :polite and in_step(polite, impolite, sent)
 
     match role {
       :polite => act(edit polite, impolite, edit sent, action)
@@ -78,22 +229,6 @@ pub fn play(starts: Starts, history: [(Role, Action)]) -> Call {
   }
 
   Call { polite, impolite, sent }
-}
-
-// A call of `recover` changes nothing, or does just what two actions do. So every rule here holds
-// for a session that began by recovering.
-pub fn recovers_in_two_steps(session: Session, message: Message) -> Session {
-  claim if succeeds { identical(result, stepwise(session, message)) }
-
-  var recovered = copy session
-  recovered.recover(message)
-  recovered
-}
-
-fn stepwise(take session: Session, message: Message) -> Session {
-  session.withdraw_requests_for(message)
-  _ = session.receive(message) catch _ {}
-  session
 }
 
 // After any history, once the edits stop and the messages get through, both ends become idle.
@@ -138,11 +273,11 @@ fn act_and_note_arrival(
   edit arrived: List<Message>,
   action: Action,
 ) {
-  proved require us.role != them.role and in_step(us, them, sent) and in_step(them, us, sent)
+  proved require in_step(us, them, sent)
   proved require has_spoken(us, sent) and has_spoken(them, sent)
   proved require has_taken_in(us, arrived) and has_taken_in(them, arrived)
   claim succeeds and us.role == old us.role
-  claim in_step(us, them, sent) and in_step(them, us, sent)
+  claim in_step(us, them, sent)
   claim has_spoken(us, sent) and has_spoken(them, sent)
   claim has_taken_in(us, arrived) and has_taken_in(them, arrived)
 
@@ -197,7 +332,7 @@ pub fn is_undisturbed(
   _ = polite.take_changes()
   _ = impolite.take_changes()
   for (role, action) in later {
-    invariant are_in_step(polite, impolite, sent)
+    invariant polite.role == :polite and in_step(polite, impolite, sent)
     invariant is_at_rest(name, polite, outset) and is_at_rest(name, impolite, outset)
 
     match role {
@@ -221,10 +356,10 @@ fn act_around(
   action: Action,
   outset: Call,
 ) {
-  proved require us.role != them.role and in_step(us, them, sent) and in_step(them, us, sent)
+  proved require in_step(us, them, sent)
   proved require is_at_rest(name, us, outset) and is_at_rest(name, them, outset)
   claim succeeds and us.role == old us.role
-  claim in_step(us, them, sent) and in_step(them, us, sent)
+  claim in_step(us, them, sent)
   claim is_at_rest(name, us, outset)
 
   if not is_edit(action, name, us) { act(edit us, them, edit sent, action) }
@@ -295,15 +430,13 @@ fn stays_uninvited(
   take sent: List<Message>,
   history: [(Role, Action)],
 ) -> Bool {
-  proved require host.role != guest.role
-    and in_step(host, guest, sent)
-    and in_step(guest, host, sent)
+  proved require in_step(host, guest, sent)
   proved require host.is_idle() and guest.is_idle()
   claim succeeds and result
 
   if host.invitations().has(name) { return true }
   for (role, action) in history {
-    invariant host.role != guest.role and in_step(host, guest, sent) and in_step(guest, host, sent)
+    invariant in_step(host, guest, sent)
     invariant not host.invited.has(name) and is_not_asking(name, guest, host)
 
     if role == host.role {
@@ -388,7 +521,7 @@ pub fn follow_requests(
   var host = starts.session(host_role), guest = starts.session(host_role.other())
   var sent = List<Message>(), story = Story {}
   for (role, action) in history {
-    invariant host.role != guest.role and in_step(host, guest, sent) and in_step(guest, host, sent)
+    invariant in_step(host, guest, sent)
     invariant is_true_story(story, name, host, guest)
 
     if role == host.role {
@@ -418,12 +551,10 @@ fn act_as_host(
   action: Action,
   edit story: Story,
 ) {
-  proved require host.role != guest.role
-    and in_step(host, guest, sent)
-    and in_step(guest, host, sent)
+  proved require in_step(host, guest, sent)
   proved require is_true_story(story, name, host, guest)
   claim succeeds and host.role == old host.role
-  claim in_step(host, guest, sent) and in_step(guest, host, sent)
+  claim in_step(host, guest, sent)
   claim is_true_story(story, name, host, guest)
 
   if action is :remove(removed) | :end(removed, _) and removed == name {
@@ -445,12 +576,10 @@ fn act_as_guest(
   action: Action,
   edit story: Story,
 ) {
-  proved require host.role != guest.role
-    and in_step(host, guest, sent)
-    and in_step(guest, host, sent)
+  proved require in_step(host, guest, sent)
   proved require is_true_story(story, name, host, guest)
   claim succeeds and guest.role == old guest.role
-  claim in_step(host, guest, sent) and in_step(guest, host, sent)
+  claim in_step(host, guest, sent)
   claim is_true_story(story, name, host, guest)
 
   if is_carried_over(action, name, guest, sent) {
@@ -629,7 +758,7 @@ pub fn follow_endings(
   var host = starts.session(host_role), guest = starts.session(host_role.other())
   var sent = List<Message>(), story = Story {}, aftermath = Aftermath {}
   for (role, action) in history {
-    invariant host.role != guest.role and in_step(host, guest, sent) and in_step(guest, host, sent)
+    invariant in_step(host, guest, sent)
     invariant is_true_story(story, name, host, guest)
     invariant endings_are_in_order(aftermath, name, host, guest)
     invariant bar_holds(aftermath, story, name, host, guest)
@@ -655,15 +784,13 @@ fn act_as_ender(
   edit story: Story,
   edit aftermath: Aftermath,
 ) {
-  proved require host.role != guest.role
-    and in_step(host, guest, sent)
-    and in_step(guest, host, sent)
+  proved require in_step(host, guest, sent)
   proved require is_true_story(story, name, host, guest)
   proved require endings_are_in_order(aftermath, name, host, guest)
   proved require bar_holds(aftermath, story, name, host, guest)
   proved require sparing_holds(aftermath, story, name, host, guest)
   claim succeeds and host.role == old host.role
-  claim in_step(host, guest, sent) and in_step(guest, host, sent)
+  claim in_step(host, guest, sent)
   claim is_true_story(story, name, host, guest)
   claim endings_are_in_order(aftermath, name, host, guest)
   claim bar_holds(aftermath, story, name, host, guest)
@@ -706,15 +833,13 @@ fn act_as_ended(
   edit story: Story,
   edit aftermath: Aftermath,
 ) {
-  proved require host.role != guest.role
-    and in_step(host, guest, sent)
-    and in_step(guest, host, sent)
+  proved require in_step(host, guest, sent)
   proved require is_true_story(story, name, host, guest)
   proved require endings_are_in_order(aftermath, name, host, guest)
   proved require bar_holds(aftermath, story, name, host, guest)
   proved require sparing_holds(aftermath, story, name, host, guest)
   claim succeeds and guest.role == old guest.role
-  claim in_step(host, guest, sent) and in_step(guest, host, sent)
+  claim in_step(host, guest, sent)
   claim is_true_story(story, name, host, guest)
   claim endings_are_in_order(aftermath, name, host, guest)
   claim bar_holds(aftermath, story, name, host, guest)
@@ -838,7 +963,7 @@ pub fn never_runs_on_old_consent(
   var host = starts.session(host_role), guest = starts.session(host_role.other())
   var sent = List<Message>(), news = News {}
   for (role, action) in history {
-    invariant host.role != guest.role and in_step(host, guest, sent) and in_step(guest, host, sent)
+    invariant in_step(host, guest, sent)
     invariant is_told_in_time(news, name, number, host)
     invariant is_heard_in_time(news, name, number, guest)
 
@@ -869,13 +994,11 @@ fn act_as_teller(
   action: Action,
   edit news: News,
 ) {
-  proved require host.role != guest.role
-    and in_step(host, guest, sent)
-    and in_step(guest, host, sent)
+  proved require in_step(host, guest, sent)
   proved require is_told_in_time(news, name, number, host)
   proved require is_heard_in_time(news, name, number, guest)
   claim succeeds and host.role == old host.role
-  claim in_step(host, guest, sent) and in_step(guest, host, sent)
+  claim in_step(host, guest, sent)
   claim is_told_in_time(news, name, number, host)
   claim is_heard_in_time(news, name, number, guest)
 
@@ -894,13 +1017,11 @@ fn act_as_hearer(
   action: Action,
   edit news: News,
 ) {
-  proved require host.role != guest.role
-    and in_step(host, guest, sent)
-    and in_step(guest, host, sent)
+  proved require in_step(host, guest, sent)
   proved require is_told_in_time(news, name, number, host)
   proved require is_heard_in_time(news, name, number, guest)
   claim succeeds and guest.role == old guest.role
-  claim in_step(host, guest, sent) and in_step(guest, host, sent)
+  claim in_step(host, guest, sent)
   claim is_told_in_time(news, name, number, host)
   claim is_heard_in_time(news, name, number, guest)
 
@@ -937,7 +1058,7 @@ pub fn stops_what_was_ended(
   var us = starts.session(our_role), them = starts.session(our_role.other())
   var sent = List<Message>(), was_ended = false
   for (role, action) in history {
-    invariant us.role != them.role and in_step(us, them, sent) and in_step(them, us, sent)
+    invariant in_step(us, them, sent)
     invariant us.to_stop.has(name) == (was_ended and us.running.has(name))
 
     if role == us.role {
@@ -961,10 +1082,10 @@ fn act_and_note_ending(
   action: Action,
   was_ended: Bool,
 ) -> Bool {
-  proved require us.role != them.role and in_step(us, them, sent) and in_step(them, us, sent)
+  proved require in_step(us, them, sent)
   proved require us.to_stop.has(name) == (was_ended and us.running.has(name))
   claim succeeds and us.role == old us.role
-  claim in_step(us, them, sent) and in_step(them, us, sent)
+  claim in_step(us, them, sent)
   claim succeeds and us.to_stop.has(name) == (result and us.running.has(name))
 
   heard = entry_heard(name, us).ending
@@ -991,7 +1112,7 @@ pub fn is_silent_on_hold(
 
   us.hold()
   for (role, action) in later {
-    invariant us.role != them.role and in_step(us, them, sent) and in_step(them, us, sent)
+    invariant in_step(us, them, sent)
     invariant us.is_on_hold() and every _, channel in us.desired { channel.direction == :paused }
 
     if role != our_role {
@@ -1024,7 +1145,7 @@ pub fn comes_back_as_it_was(
   before = copy us.desired
   us.hold()
   for (role, action) in during {
-    invariant us.role != them.role and in_step(us, them, sent) and in_step(them, us, sent)
+    invariant in_step(us, them, sent)
     invariant us.is_on_hold() and if has_stayed { before.has(name) }
     invariant us.held?.get(name) == if has_stayed { before.get(name) } else { none }
 
@@ -1099,141 +1220,6 @@ spec fn sends_by_consent(us: Session, name: Text, sent: [Message]) -> Bool {
       and channel.direction is :both_ways | :receive_only
       and channel.formats.has(format)
   }
-}
-
-spec fn is_peers_half(message: Message, us: Session) -> Bool {
-  message.from != us.role
-    and message.round == us.agreement.round
-    and (message.kind == :answer) == (us.agreement.offerer == us.role)
-}
-
-fn act(edit us: Session, them: Session, edit sent: List<Message>, action: Action) {
-  proved require us.role != them.role and in_step(us, them, sent) and in_step(them, us, sent)
-  claim succeeds and us.role == old us.role
-  claim in_step(us, them, sent) and in_step(them, us, sent)
-
-  match action {
-    :want(name, channel) => us.want(name, channel)
-    :set_direction(name, direction) => us.set_direction(name, direction) catch _ {}
-    :remove(name) => us.remove(name)
-    :end(name, reason) => us.end(name, reason)
-    :hold => us.hold()
-    :resume => us.resume()
-    :ask_to_offer => us.ask_to_offer()
-    :send => if us.next_message() is some(message) { sent.push(message) }
-    :resend => sent.append(us.messages_to_resend())
-    :receive(at) => if sent.get(at) is some(message) and message.from == them.role {
-      us.receive(message)
-    }
-    :begin_to_recover(at) => if sent.get(at) is some(message) and message.from == them.role {
-      us.withdraw_requests_for(message)
-    }
-    :receive_stray(message) => receive_stray(edit us, them, message)
-    :take_changes => _ = us.take_changes()
-  }
-}
-
-// A stray that would pair us with another start is left out. Pairing is for good, so these two
-// could then never be paired with each other.
-fn receive_stray(edit us: Session, them: Session, message: Message) {
-  claim identical(us, old us)
-
-  is_for_us = message.meant_for is none or message.meant_for == us.start
-  if message.start == them.start and is_for_us { return }
-
-  var after = copy us
-  _ = after.receive(message) catch _ {}
-  if after.paired_with is none or after.paired_with == them.start { us = after }
-}
-
-spec fn are_in_step(polite: Session, impolite: Session, sent: [Message]) -> Bool {
-  polite.role == :polite
-    and impolite.role == :impolite
-    and in_step(polite, impolite, sent)
-    and in_step(impolite, polite, sent)
-}
-
-// What every action preserves, from one end's point of view.
-spec fn in_step(us: Session, them: Session, sent: [Message]) -> Bool {
-  rounds_fit(us, them)
-    and has_no_other_peer(us, them)
-    and edits_are_tracked(us)
-    and (every message in sent { message.from != us.role or is_harmless(message, us, them) })
-    and has_heard(us, sent)
-}
-
-spec fn rounds_fit(us: Session, them: Session) -> Bool {
-  lead = us.agreement.round - them.agreement.round
-
-  // We can only be ahead by answering their offer, which they then still hold.
-  lead <= 1
-    and (lead != 0 or identical(us.agreement, them.agreement))
-    and (lead != 1
-      or (us.agreement.offerer == them.role
-        and identical(them.our_offer, some(us.agreement.offer))))
-    // An offer that we hold is their current one, and it doesn't cross ours.
-    and if us.their_offer is some(offer) {
-      is_current_offer(offer.round, offer.listing, them)
-        and lead <= 0
-        and (lead < 0 or us.our_offer is none)
-    } else {
-      true
-    }
-}
-
-spec fn has_no_other_peer(us: Session, them: Session) -> Bool {
-  us.paired_with is none or us.paired_with == them.start
-}
-
-spec fn is_current_offer(round: Int, listing: Listing, sender: Session) -> Bool {
-  round == sender.agreement.round + 1 and identical(sender.our_offer, some(listing))
-}
-
-// Unless an offer is due, the last list that we sent is the desired one, and no request or ending
-// is unsent.
-spec fn edits_are_tracked(us: Session) -> Bool {
-  us.needs_offer or match us.our_offer {
-    some(offer) => identical(offer.channels, us.desired)
-      and identical(offer.requests, us.requests)
-      and identical(offer.endings, us.endings)
-    none => identical(us.agreement.said_by(us.role).channels, us.desired)
-      and us.requests.is_empty()
-      and us.endings.is_empty()
-      and (us.agreement.offerer == us.role or us.agreement.answer.endings.is_empty())
-  }
-}
-
-// A message is either still true of its sender, or will be ignored.
-spec fn is_harmless(message: Message, sender: Session, receiver: Session) -> Bool {
-  if message.start != sender.start { return false }
-  if message.meant_for is not none and message.meant_for != receiver.start { return false }
-  if message.round <= receiver.agreement.round { return true }
-  match message.kind {
-    :answer => message.round == sender.agreement.round
-      and identical(message.listing(), sender.agreement.answer)
-    :offer => is_current_offer(message.round, message.listing(), sender)
-      or (receiver.role == :impolite
-        and receiver.our_offer is not none
-        and message.round == receiver.agreement.round + 1)
-  }
-}
-
-// All that we know of the peer came in a message that it sent.
-spec fn has_heard(us: Session, sent: [Message]) -> Bool {
-  theirs = us.agreement.said_by(us.role.other()).channels
-  (theirs.is_empty() or any message in sent {
-    is_peers_half(message, us) and identical(message.channels, theirs)
-  })
-    and if us.their_offer is some(offer) {
-      any message in sent {
-        message.kind == :offer
-          and message.from != us.role
-          and message.round == offer.round
-          and identical(message.listing(), offer.listing)
-      }
-    } else {
-      true
-    }
 }
 
 spec fn are_a_pair(us: Session, them: Session) -> Bool {
