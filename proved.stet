@@ -1,5 +1,8 @@
 // The rules about both ends of a session, proved for every history. This file is only here for its
 // proofs, and the package's users can't import it.
+//
+// The two ends are always `us` and `them`. Either can be the polite one, so each rule holds of
+// both.
 import ./channels { Channels, agree, terms_mirror }
 import ./messages { EndingNumber, Endings, Listing, Requests }
 import ./offers { Channel, Direction, Kind, Message, Refusal, Role, Session }
@@ -121,8 +124,8 @@ spec fn has_no_other_peer(us: Session, them: Session) -> Bool {
   us.paired_with is none or us.paired_with == them.start
 }
 
-spec fn is_current_offer(round: Int, listing: Listing, sender: Session) -> Bool {
-  round == sender.agreement.round + 1 and identical(sender.our_offer, some(listing))
+spec fn is_current_offer(round: Int, listing: Listing, us: Session) -> Bool {
+  round == us.agreement.round + 1 and identical(us.our_offer, some(listing))
 }
 
 // Unless an offer is due, the last list that we sent is the desired one, and no request or ending
@@ -139,18 +142,18 @@ spec fn edits_are_tracked(us: Session) -> Bool {
   }
 }
 
-// A message is either still true of its sender, or will be ignored.
-spec fn is_harmless(message: Message, sender: Session, receiver: Session) -> Bool {
-  if message.start != sender.start { return false }
-  if message.meant_for is not none and message.meant_for != receiver.start { return false }
-  if message.round <= receiver.agreement.round { return true }
+// A message of ours is either still true of us, or one that they'll ignore.
+spec fn is_harmless(message: Message, us: Session, them: Session) -> Bool {
+  if message.start != us.start { return false }
+  if message.meant_for is not none and message.meant_for != them.start { return false }
+  if message.round <= them.agreement.round { return true }
   match message.kind {
-    :answer => message.round == sender.agreement.round
-      and identical(message.listing(), sender.agreement.answer)
-    :offer => is_current_offer(message.round, message.listing(), sender)
-      or (receiver.role == :impolite
-        and receiver.our_offer is not none
-        and message.round == receiver.agreement.round + 1)
+    :answer =>
+      message.round == us.agreement.round and identical(message.listing(), us.agreement.answer)
+    :offer => is_current_offer(message.round, message.listing(), us)
+      or (them.role == :impolite
+        and them.our_offer is not none
+        and message.round == them.agreement.round + 1)
   }
 }
 
@@ -232,7 +235,7 @@ pub fn play(starts: Starts, history: [(Role, Action)]) -> Call {
 }
 
 // After any history, once the edits stop and the messages get through, both ends become idle.
-pub fn play_and_recover(starts: Starts, history: [(Role, Action)]) -> Call {
+pub fn play_until_idle(starts: Starts, history: [(Role, Action)]) -> Call {
   claim terminates
   claim succeeds and result.polite.is_idle() and result.impolite.is_idle()
 
@@ -402,13 +405,13 @@ spec fn is_at_rest(name: Text, us: Session, outset: Call) -> Bool {
     }
 }
 
-// Say both ends are idle, and the host isn't invited to a channel, whoever first proposed it. If
-// the guest then makes no request for it, the host is never invited to it. Accepting an invitation
-// is no request, so two ends that accept every one can't undo a removal, however messages cross.
-// Nor is a hold or a resumption.
+// Say both ends are idle, and we aren't invited to a channel, whoever first proposed it. If they
+// then make no request for it, we're never invited to it. Accepting an invitation is no request, so
+// two ends that accept every one can't undo a removal, however messages cross. Nor is a hold or a
+// resumption.
 pub fn is_never_invited_back(
   name: Text,
-  host_role: Role,
+  our_role: Role,
   starts: Starts,
   earlier: [(Role, Action)],
   later: [(Role, Action)],
@@ -417,7 +420,7 @@ pub fn is_never_invited_back(
 
   outset = play(starts, earlier)
   if not (outset.polite.is_idle() and outset.impolite.is_idle()) { return true }
-  match host_role {
+  match our_role {
     :polite => stays_uninvited(name, outset.polite, outset.impolite, outset.sent, later)
     :impolite => stays_uninvited(name, outset.impolite, outset.polite, outset.sent, later)
   }
@@ -425,205 +428,204 @@ pub fn is_never_invited_back(
 
 fn stays_uninvited(
   name: Text,
-  take host: Session,
-  take guest: Session,
+  take us: Session,
+  take them: Session,
   take sent: List<Message>,
   history: [(Role, Action)],
 ) -> Bool {
-  proved require in_step(host, guest, sent)
-  proved require host.is_idle() and guest.is_idle()
+  proved require in_step(us, them, sent)
+  proved require us.is_idle() and them.is_idle()
   claim succeeds and result
 
-  if host.invitations().has(name) { return true }
+  if us.invitations().has(name) { return true }
   for (role, action) in history {
-    invariant in_step(host, guest, sent)
-    invariant not host.invited.has(name) and is_not_asking(name, guest, host)
+    invariant in_step(us, them, sent)
+    invariant not us.invited.has(name) and is_not_asking(name, them, us)
 
-    if role == host.role {
-      act(edit host, guest, edit sent, action)
-    } else if not is_request(action, name, guest) {
-      act(edit guest, host, edit sent, action)
+    if role == us.role {
+      act(edit us, them, edit sent, action)
+    } else if not is_request(action, name, them) {
+      act(edit them, us, edit sent, action)
     }
   }
 
-  not host.invitations().has(name)
+  not us.invitations().has(name)
 }
 
-fn is_request(action: Action, name: Text, us: Session) -> Bool {
-  claim result == (action is :want(wanted, _) and wanted == name and us.spec_would_request(name))
+fn is_request(action: Action, name: Text, them: Session) -> Bool {
+  claim result == (action is :want(wanted, _) and wanted == name and them.spec_would_request(name))
 
   :want(wanted, _) = action else return false
   wanted == name
-    and (us.discounted.has(name) or not entry_heard(name, us).is_listed)
-    and (us.dropped.has(name) or not us.desired.has(name))
+    and (them.discounted.has(name) or not entry_heard(name, them).is_listed)
+    and (them.dropped.has(name) or not them.desired.has(name))
 }
 
-// Whether we're recovering with a message that lists or ends the name, which is then no request.
-fn is_carried_over(action: Action, name: Text, us: Session, sent: [Message]) -> Bool {
+// Whether they're recovering with a message that lists or ends the name, which is then no request.
+fn is_carried_over(action: Action, name: Text, them: Session, sent: [Message]) -> Bool {
   :begin_to_recover(at) = action else return false
   message = sent.get(at) else return false
-  us.is_unused()
-    and message.from != us.role
+  them.is_unused()
+    and message.from != them.role
     and (message.channels.has(name) or message.endings.has(name))
 }
 
-// Whether nothing that the host has yet to hear from the guest holds a request for the name.
-spec fn is_not_asking(name: Text, guest: Session, host: Session) -> Bool {
-  not guest.requests.has(name)
-    and (if guest.our_offer is some(offer) { not offer.requests.has(name) })
-    and if guest.agreement.round > host.agreement.round {
-      not guest.agreement.answer.requests.has(name)
+// Whether nothing that we have yet to hear from them holds a request for the name.
+spec fn is_not_asking(name: Text, them: Session, us: Session) -> Bool {
+  not them.requests.has(name)
+    and (if them.our_offer is some(offer) { not offer.requests.has(name) })
+    and if them.agreement.round > us.agreement.round {
+      not them.agreement.answer.requests.has(name)
     }
 }
 
-// What has happened to one name, which the guest may ask the host for. Requests go by their
-// numbers, and 0 is none.
-pub data Story {
-  latest: Int = 0,   // The guest's latest request.
-  arrived: Int = 0,  // The latest that has ever reached the host.
-  // The latest that had reached the host when it last removed or declined the name.
+// What has become of their requests for one name. Requests go by their numbers, and 0 is none.
+pub data RequestLog {
+  latest: Int = 0,   // Their latest request.
+  arrived: Int = 0,  // The latest that has ever reached us.
+  // The latest that had reached us when we last removed or declined the name.
   hidden: Int = 0,
-  // Whether the guest has listed the name ever since its latest request, and didn't withdraw that
-  // by recovering.
+  // Whether they've listed the name ever since their latest request, and didn't withdraw that by
+  // recovering.
   stands: Bool = false,
-  // Whether the host has removed or declined it, or lost it to an ending, since both were last idle
-  // with the guest's list lacking it.
+  // Whether we've removed or declined it, or lost it to an ending, since both were last idle with
+  // their list lacking it.
   was_removed: Bool = false,
 }
 
-pub data Finale { host: Session, guest: Session, story: Story }
+pub data CallWithRequestLog { us: Session, them: Session, request_log: RequestLog }
 
-// Follows one name through any history, to say just when the host is invited to it.
+// Follows one name through any history, to say just when we're invited to it.
 pub fn follow_requests(
   name: Text,
-  host_role: Role,
+  our_role: Role,
   starts: Starts,
   history: [(Role, Action)],
-) -> Finale {
+) -> CallWithRequestLog {
   claim succeeds
 
   // At no time is a removal undone by an invitation, unless a request has arrived after it.
-  claim if succeeds and result.host.invitations().has(name) {
-    result.story.arrived > result.story.hidden
+  claim if succeeds and result.us.invitations().has(name) {
+    result.request_log.arrived > result.request_log.hidden
   }
 
-  // No request goes unseen. One that stands is an invitation, unless the host lists the name, or
+  // No request goes unseen. One that stands is an invitation, unless we list the name, or
   // removed or declined it after that request arrived.
-  claim if succeeds and is_left_out(name, result.host, result.guest) and result.story.stands {
-    result.story.hidden == result.story.latest
+  claim if succeeds and is_left_out(name, result.us, result.them) and result.request_log.stands {
+    result.request_log.hidden == result.request_log.latest
   }
 
-  // And only a removal or an ending ever leaves it out of a channel that the guest lists.
-  claim if succeeds and is_left_out(name, result.host, result.guest) {
-    result.story.was_removed or not result.guest.desired.has(name)
+  // And only a removal or an ending ever leaves us out of a channel that they list.
+  claim if succeeds and is_left_out(name, result.us, result.them) {
+    result.request_log.was_removed or not result.them.desired.has(name)
   }
 
-  var host = starts.session(host_role), guest = starts.session(host_role.other())
-  var sent = List<Message>(), story = Story {}
+  var us = starts.session(our_role), them = starts.session(our_role.other())
+  var sent = List<Message>(), request_log = RequestLog {}
   for (role, action) in history {
-    invariant in_step(host, guest, sent)
-    invariant is_true_story(story, name, host, guest)
+    invariant in_step(us, them, sent)
+    invariant requests_are_logged(request_log, name, us, them)
 
-    if role == host.role {
-      act_as_host(name, edit host, guest, edit sent, action, edit story)
+    if role == us.role {
+      we_act_and_log_requests(name, edit us, them, edit sent, action, edit request_log)
     } else {
-      act_as_guest(name, edit guest, host, edit sent, action, edit story)
+      they_act_and_log_requests(name, edit them, us, edit sent, action, edit request_log)
     }
 
-    if host.is_idle() and guest.is_idle() and not guest.desired.has(name) {
-      story.was_removed = false
+    if us.is_idle() and them.is_idle() and not them.desired.has(name) {
+      request_log.was_removed = false
     }
   }
 
-  Finale { host, guest, story }
+  CallWithRequestLog { us, them, request_log }
 }
 
-// Whether both ends are idle, and the host neither lists the name nor is invited to it.
-spec fn is_left_out(name: Text, host: Session, guest: Session) -> Bool {
-  host.is_idle() and guest.is_idle() and not host.desired.has(name) and not host.invited.has(name)
+// Whether both ends are idle, and we neither list the name nor are invited to it.
+spec fn is_left_out(name: Text, us: Session, them: Session) -> Bool {
+  us.is_idle() and them.is_idle() and not us.desired.has(name) and not us.invited.has(name)
 }
 
-fn act_as_host(
+fn we_act_and_log_requests(
   name: Text,
-  edit host: Session,
-  guest: Session,
+  edit us: Session,
+  them: Session,
   edit sent: List<Message>,
   action: Action,
-  edit story: Story,
+  edit request_log: RequestLog,
 ) {
-  proved require in_step(host, guest, sent)
-  proved require is_true_story(story, name, host, guest)
-  claim succeeds and host.role == old host.role
-  claim in_step(host, guest, sent)
-  claim is_true_story(story, name, host, guest)
+  proved require in_step(us, them, sent)
+  proved require requests_are_logged(request_log, name, us, them)
+  claim succeeds and us.role == old us.role
+  claim in_step(us, them, sent)
+  claim requests_are_logged(request_log, name, us, them)
 
   if action is :remove(removed) | :end(removed, _) and removed == name {
-    story.hidden = story.arrived
-    if host.desired.has(name) or host.invited.has(name) { story.was_removed = true }
+    request_log.hidden = request_log.arrived
+    if us.desired.has(name) or us.invited.has(name) { request_log.was_removed = true }
   }
 
-  was_listed = host.desired.has(name)
-  act(edit host, guest, edit sent, action)
-  if was_listed and not host.desired.has(name) { story.was_removed = true }
-  story.arrived = max(story.arrived, entry_heard(name, host).request)
+  was_listed = us.desired.has(name)
+  act(edit us, them, edit sent, action)
+  if was_listed and not us.desired.has(name) { request_log.was_removed = true }
+  request_log.arrived = max(request_log.arrived, entry_heard(name, us).request)
 }
 
-fn act_as_guest(
+fn they_act_and_log_requests(
   name: Text,
-  edit guest: Session,
-  host: Session,
+  edit them: Session,
+  us: Session,
   edit sent: List<Message>,
   action: Action,
-  edit story: Story,
+  edit request_log: RequestLog,
 ) {
-  proved require in_step(host, guest, sent)
-  proved require is_true_story(story, name, host, guest)
-  claim succeeds and guest.role == old guest.role
-  claim in_step(host, guest, sent)
-  claim is_true_story(story, name, host, guest)
+  proved require in_step(us, them, sent)
+  proved require requests_are_logged(request_log, name, us, them)
+  claim succeeds and them.role == old them.role
+  claim in_step(us, them, sent)
+  claim requests_are_logged(request_log, name, us, them)
 
-  if is_carried_over(action, name, guest, sent) {
-    story.stands = false
+  if is_carried_over(action, name, them, sent) {
+    request_log.stands = false
 
-    // To end a name is to remove it, even if the host's new session had never listed it.
-    if host.our_offer is some(offer) and offer.endings.has(name) { story.was_removed = true }
+    // To end a name is to remove it, even if our new session had never listed it.
+    if us.our_offer is some(offer) and offer.endings.has(name) { request_log.was_removed = true }
   }
 
-  has_asked = is_request(action, name, guest)
-  spec before = guest
-  act(edit guest, host, edit sent, action)
+  has_asked = is_request(action, name, them)
+  spec before = them
+  act(edit them, us, edit sent, action)
   prove if action is :receive(_) {
-    identical(entry_answered(name, guest, host), entry_answered(name, before, host))
-  }
-
-  prove if action is :receive(_) {
-    identical(entry_offered(name, guest, host), entry_offered(name, before, host))
-      or identical(entry_offered(name, guest, host), entry_answered(name, before, host))
+    identical(entry_answered(name, them, us), entry_answered(name, before, us))
   }
 
   prove if action is :receive(_) {
-    guest.endings.get(name) is none or guest.endings.get(name) == before.endings.get(name)
+    identical(entry_offered(name, them, us), entry_offered(name, before, us))
+      or identical(entry_offered(name, them, us), entry_answered(name, before, us))
   }
 
   prove if action is :receive(_) {
-    guest.requests.get(name) is none or guest.requests.get(name) == before.requests.get(name)
+    them.endings.get(name) is none or them.endings.get(name) == before.endings.get(name)
   }
 
-  prove if guest.agreement.round > before.agreement.round and action is :receive(_) {
-    entry_heard(name, host).request == (guest.agreement.offer.requests.get(name) else 0)
+  prove if action is :receive(_) {
+    them.requests.get(name) is none or them.requests.get(name) == before.requests.get(name)
   }
 
-  prove if action is :receive(_) and guest.desired.has(name) {
+  prove if them.agreement.round > before.agreement.round and action is :receive(_) {
+    entry_heard(name, us).request == (them.agreement.offer.requests.get(name) else 0)
+  }
+
+  prove if action is :receive(_) and them.desired.has(name) {
     before.desired.has(name)
-      and (guest.requests.get(name) == before.requests.get(name)
-        or before.requests.get(name) == entry_heard(name, host).request)
+      and (them.requests.get(name) == before.requests.get(name)
+        or before.requests.get(name) == entry_heard(name, us).request)
   }
 
   if has_asked {
-    story = Story { ..story, latest: guest.request_count, stands: true }
+    request_log = RequestLog { ..request_log, latest: them.request_count, stands: true }
   }
 
-  if not guest.desired.has(name) { story.stands = false }
+  if not them.desired.has(name) { request_log.stands = false }
 }
 
 // What one list says of the name.
@@ -647,7 +649,7 @@ fn entry_heard(name: Text, us: Session) -> Entry {
   entry(name, said.channels, said.requests, said.endings)
 }
 
-// The peer hears an end's lists in this order, though it may skip some: an answer that's on its
+// They hear our lists in this order, though it may skip some: an answer that's on its
 // way, an offer that's out, and the desired list. One that isn't there counts as the one before it.
 spec fn entry_answered(name: Text, us: Session, them: Session) -> Entry {
   if us.agreement.round <= them.agreement.round or them.their_offer is not none {
@@ -663,31 +665,36 @@ spec fn entry_offered(name: Text, us: Session, them: Session) -> Entry {
   entry(name, offer.channels, offer.requests, offer.endings)
 }
 
-// What every action preserves of a story.
-spec fn is_true_story(story: Story, name: Text, host: Session, guest: Session) -> Bool {
-  heard = entry_heard(name, host)
-  answered = entry_answered(name, guest, host)
-  offered = entry_offered(name, guest, host)
-  desired = entry(name, guest.desired, guest.requests, guest.endings)
-  0 <= story.hidden <= story.arrived <= story.latest <= guest.request_count
-    and heard.request <= story.arrived
-    and can_follow(answered, heard, story.arrived, story)
-    and can_follow(offered, answered, max(story.arrived, answered.request), story)
+// What every action preserves of their requests.
+spec fn requests_are_logged(
+  request_log: RequestLog,
+  name: Text,
+  us: Session,
+  them: Session,
+) -> Bool {
+  heard = entry_heard(name, us)
+  answered = entry_answered(name, them, us)
+  offered = entry_offered(name, them, us)
+  desired = entry(name, them.desired, them.requests, them.endings)
+  0 <= request_log.hidden <= request_log.arrived <= request_log.latest <= them.request_count
+    and heard.request <= request_log.arrived
+    and can_follow(answered, heard, request_log.arrived, request_log)
+    and can_follow(offered, answered, max(request_log.arrived, answered.request), request_log)
     and can_follow(
       desired,
       offered,
-      max(story.arrived, max(answered.request, offered.request)),
-      story,
+      max(request_log.arrived, max(answered.request, offered.request)),
+      request_log,
     )
-    and (if host.invited.has(name) { story.arrived > story.hidden })
-    and (if story.stands {
+    and (if us.invited.has(name) { request_log.arrived > request_log.hidden })
+    and (if request_log.stands {
       desired.is_listed
-        and story.latest > 0
-        and if story.arrived < story.latest {
-          desired.request == story.latest
-            and (if offered.request == story.latest { adds_no_ending(desired, offered) })
-            and if answered.request == story.latest {
-              offered.request == story.latest and adds_no_ending(offered, answered)
+        and request_log.latest > 0
+        and if request_log.arrived < request_log.latest {
+          desired.request == request_log.latest
+            and (if offered.request == request_log.latest { adds_no_ending(desired, offered) })
+            and if answered.request == request_log.latest {
+              offered.request == request_log.latest and adds_no_ending(offered, answered)
             }
         } else {
           heard.is_listed
@@ -696,22 +703,26 @@ spec fn is_true_story(story: Story, name: Text, host: Session, guest: Session) -
             and adds_no_ending(answered, heard)
             and adds_no_ending(offered, answered)
             and adds_no_ending(desired, offered)
-            and (host.desired.has(name) or host.invited.has(name) or story.hidden == story.latest)
+            and (us.desired.has(name)
+              or us.invited.has(name)
+              or request_log.hidden == request_log.latest)
         }
     })
-    and if not story.was_removed and not host.desired.has(name) {
-      not entry_heard(name, guest).is_listed
-        and not entry_answered(name, host, guest).is_listed
-        and not entry_offered(name, host, guest).is_listed
-        and if desired.is_listed { story.stands and story.hidden < story.latest }
+    and if not request_log.was_removed and not us.desired.has(name) {
+      not entry_heard(name, them).is_listed
+        and not entry_answered(name, us, them).is_listed
+        and not entry_offered(name, us, them).is_listed
+        and if desired.is_listed {
+          request_log.stands and request_log.hidden < request_log.latest
+        }
     }
 }
 
 // Whether any request in a list is the one in the list before it, or is newer than all before.
-spec fn can_follow(later: Entry, earlier: Entry, newest: Int, story: Story) -> Bool {
+spec fn can_follow(later: Entry, earlier: Entry, newest: Int, request_log: RequestLog) -> Bool {
   later.request == 0
     or (later.is_listed
-      and later.request <= story.latest
+      and later.request <= request_log.latest
       and (later.request == earlier.request or later.request > newest))
 }
 
@@ -719,165 +730,181 @@ spec fn adds_no_ending(later: Entry, earlier: Entry) -> Bool {
   later.ending == 0 or later.ending == earlier.ending
 }
 
-// What has become of the host's endings of one name. They go by their numbers, and 0 is none.
-pub data Aftermath {
-  latest: Int = 0,   // The host's latest ending.
-  arrived: Int = 0,  // The latest that has ever reached the guest.
-  // Whether the host has ended the name, and the guest hasn't wanted it anew: after that ending
-  // arrived, or by a request that hadn't arrived when it was made.
+// What has become of our endings of one name. Endings go by their numbers, and 0 is none.
+pub data EndingLog {
+  latest: Int = 0,   // Our latest ending.
+  arrived: Int = 0,  // The latest that has ever reached them.
+  // Whether we've ended the name, and they haven't wanted it anew: after that ending arrived, or by
+  // a request that hadn't arrived when we made it.
   is_barred: Bool = false,
-  // The guest's latest request that had reached the host when it made its latest ending.
+  // Their latest request that had reached us when we made our latest ending.
   request_heard: Int = 0,
-  // Whether a message has ever taken the name off the guest's list, though it brought no ending
-  // that was arriving for the first time, or though the guest's request should have spared it.
+  // Whether a message has ever taken the name off their list, though it brought no ending that was
+  // arriving for the first time, or though their request should have spared it.
   is_wronged: Bool = false,
 }
 
-pub data Sequel { host: Session, guest: Session, aftermath: Aftermath }
+pub data CallWithEndingLog { us: Session, them: Session, ending_log: EndingLog }
 
-// Follows one name that the host may end through any history, and then takes the host's reports.
+// Follows one name that we may end through any history, and then takes our reports.
 pub fn follow_endings(
   name: Text,
-  host_role: Role,
+  our_role: Role,
   starts: Starts,
   history: [(Role, Action)],
-) -> Sequel {
+) -> CallWithEndingLog {
   claim succeeds
 
   // At no time does an ended channel run on a consent from before its ending.
-  claim if succeeds and result.aftermath.is_barred { not result.host.running.has(name) }
+  claim if succeeds and result.ending_log.is_barred { not result.us.running.has(name) }
 
-  // And it doesn't stay on the guest's list.
-  claim if succeeds and result.aftermath.is_barred and result.host.is_idle() {
-    not result.guest.desired.has(name)
+  // And it doesn't stay on their list.
+  claim if succeeds and result.ending_log.is_barred and result.us.is_idle() {
+    not result.them.desired.has(name)
   }
 
-  // Each ending acts once, and never undoes a request that the host hadn't heard.
-  claim if succeeds { not result.aftermath.is_wronged }
+  // Each ending acts once, and never undoes a request that we hadn't heard.
+  claim if succeeds { not result.ending_log.is_wronged }
 
-  var host = starts.session(host_role), guest = starts.session(host_role.other())
-  var sent = List<Message>(), story = Story {}, aftermath = Aftermath {}
+  var us = starts.session(our_role), them = starts.session(our_role.other())
+  var sent = List<Message>(), request_log = RequestLog {}, ending_log = EndingLog {}
   for (role, action) in history {
-    invariant in_step(host, guest, sent)
-    invariant is_true_story(story, name, host, guest)
-    invariant endings_are_in_order(aftermath, name, host, guest)
-    invariant bar_holds(aftermath, story, name, host, guest)
-    invariant sparing_holds(aftermath, story, name, host, guest)
+    invariant in_step(us, them, sent)
+    invariant requests_are_logged(request_log, name, us, them)
+    invariant endings_are_in_order(ending_log, name, us, them)
+    invariant bar_holds(ending_log, request_log, name, us, them)
+    invariant sparing_holds(ending_log, request_log, name, us, them)
 
-    if role == host.role {
-      act_as_ender(name, edit host, guest, edit sent, action, edit story, edit aftermath)
+    if role == us.role {
+      we_act_and_log_endings(
+        name,
+        edit us,
+        them,
+        edit sent,
+        action,
+        edit request_log,
+        edit ending_log,
+      )
     } else {
-      act_as_ended(name, edit guest, host, edit sent, action, edit story, edit aftermath)
+      they_act_and_log_endings(
+        name,
+        edit them,
+        us,
+        edit sent,
+        action,
+        edit request_log,
+        edit ending_log,
+      )
     }
   }
 
-  _ = host.take_changes()
-  Sequel { host, guest, aftermath }
+  _ = us.take_changes()
+  CallWithEndingLog { us, them, ending_log }
 }
 
-fn act_as_ender(
+fn we_act_and_log_endings(
   name: Text,
-  edit host: Session,
-  guest: Session,
+  edit us: Session,
+  them: Session,
   edit sent: List<Message>,
   action: Action,
-  edit story: Story,
-  edit aftermath: Aftermath,
+  edit request_log: RequestLog,
+  edit ending_log: EndingLog,
 ) {
-  proved require in_step(host, guest, sent)
-  proved require is_true_story(story, name, host, guest)
-  proved require endings_are_in_order(aftermath, name, host, guest)
-  proved require bar_holds(aftermath, story, name, host, guest)
-  proved require sparing_holds(aftermath, story, name, host, guest)
-  claim succeeds and host.role == old host.role
-  claim in_step(host, guest, sent)
-  claim is_true_story(story, name, host, guest)
-  claim endings_are_in_order(aftermath, name, host, guest)
-  claim bar_holds(aftermath, story, name, host, guest)
-  claim sparing_holds(aftermath, story, name, host, guest)
+  proved require in_step(us, them, sent)
+  proved require requests_are_logged(request_log, name, us, them)
+  proved require endings_are_in_order(ending_log, name, us, them)
+  proved require bar_holds(ending_log, request_log, name, us, them)
+  proved require sparing_holds(ending_log, request_log, name, us, them)
+  claim succeeds and us.role == old us.role
+  claim in_step(us, them, sent)
+  claim requests_are_logged(request_log, name, us, them)
+  claim endings_are_in_order(ending_log, name, us, them)
+  claim bar_holds(ending_log, request_log, name, us, them)
+  claim sparing_holds(ending_log, request_log, name, us, them)
 
-  spec before = host
-  act_as_host(name, edit host, guest, edit sent, action, edit story)
+  spec before = us
+  we_act_and_log_requests(name, edit us, them, edit sent, action, edit request_log)
   prove if action is :receive(_) {
-    identical(entry_answered(name, host, guest), entry_answered(name, before, guest))
+    identical(entry_answered(name, us, them), entry_answered(name, before, them))
   }
 
-  prove if action is :receive(_) and host.agreement.round > before.agreement.round {
-    identical(entry_heard(name, guest), entry_offered(name, before, guest))
-  }
-
-  prove if action is :receive(_) {
-    identical(entry_offered(name, host, guest), entry_offered(name, before, guest))
-      or identical(entry_offered(name, host, guest), entry_answered(name, before, guest))
+  prove if action is :receive(_) and us.agreement.round > before.agreement.round {
+    identical(entry_heard(name, them), entry_offered(name, before, them))
   }
 
   prove if action is :receive(_) {
-    host.endings.get(name) == before.endings.get(name)
-      or (host.endings.get(name) is none
-        and before.endings.get(name)?.number == entry_heard(name, guest).ending)
+    identical(entry_offered(name, us, them), entry_offered(name, before, them))
+      or identical(entry_offered(name, us, them), entry_answered(name, before, them))
+  }
+
+  prove if action is :receive(_) {
+    us.endings.get(name) == before.endings.get(name)
+      or (us.endings.get(name) is none
+        and before.endings.get(name)?.number == entry_heard(name, them).ending)
   }
 
   if action is :end(ended, _) and ended == name {
-    aftermath.latest = host.ending_count
-    aftermath.request_heard = story.arrived
-    aftermath.is_barred = not (story.stands and story.arrived < story.latest)
+    ending_log.latest = us.ending_count
+    ending_log.request_heard = request_log.arrived
+    ending_log.is_barred = not (request_log.stands and request_log.arrived < request_log.latest)
   }
 }
 
-fn act_as_ended(
+fn they_act_and_log_endings(
   name: Text,
-  edit guest: Session,
-  host: Session,
+  edit them: Session,
+  us: Session,
   edit sent: List<Message>,
   action: Action,
-  edit story: Story,
-  edit aftermath: Aftermath,
+  edit request_log: RequestLog,
+  edit ending_log: EndingLog,
 ) {
-  proved require in_step(host, guest, sent)
-  proved require is_true_story(story, name, host, guest)
-  proved require endings_are_in_order(aftermath, name, host, guest)
-  proved require bar_holds(aftermath, story, name, host, guest)
-  proved require sparing_holds(aftermath, story, name, host, guest)
-  claim succeeds and guest.role == old guest.role
-  claim in_step(host, guest, sent)
-  claim is_true_story(story, name, host, guest)
-  claim endings_are_in_order(aftermath, name, host, guest)
-  claim bar_holds(aftermath, story, name, host, guest)
-  claim sparing_holds(aftermath, story, name, host, guest)
+  proved require in_step(us, them, sent)
+  proved require requests_are_logged(request_log, name, us, them)
+  proved require endings_are_in_order(ending_log, name, us, them)
+  proved require bar_holds(ending_log, request_log, name, us, them)
+  proved require sparing_holds(ending_log, request_log, name, us, them)
+  claim succeeds and them.role == old them.role
+  claim in_step(us, them, sent)
+  claim requests_are_logged(request_log, name, us, them)
+  claim endings_are_in_order(ending_log, name, us, them)
+  claim bar_holds(ending_log, request_log, name, us, them)
+  claim sparing_holds(ending_log, request_log, name, us, them)
 
   is_wanted = action is :want(wanted, _) and wanted == name
-  if is_request(action, name, guest) or (is_wanted and aftermath.arrived == aftermath.latest) {
-    aftermath.is_barred = false
+  if is_request(action, name, them) or (is_wanted and ending_log.arrived == ending_log.latest) {
+    ending_log.is_barred = false
   }
 
   // Carrying a channel over isn't wanting it anew, so a hang-up that's on its way still counts.
-  if is_carried_over(action, name, guest, sent) and aftermath.latest > aftermath.arrived {
-    aftermath.is_barred = true
+  if is_carried_over(action, name, them, sent) and ending_log.latest > ending_log.arrived {
+    ending_log.is_barred = true
   }
 
-  was_listed = guest.desired.has(name)
-  is_spared = story.stands and story.latest > aftermath.request_heard
-  act_as_guest(name, edit guest, host, edit sent, action, edit story)
+  was_listed = them.desired.has(name)
+  is_spared = request_log.stands and request_log.latest > ending_log.request_heard
+  they_act_and_log_requests(name, edit them, us, edit sent, action, edit request_log)
 
-  ending = entry_heard(name, guest).ending
-  is_lost = action is :receive(_) and was_listed and not guest.desired.has(name)
-  if is_lost and (is_spared or ending <= aftermath.arrived) { aftermath.is_wronged = true }
-  aftermath.arrived = max(aftermath.arrived, ending)
+  ending = entry_heard(name, them).ending
+  is_lost = action is :receive(_) and was_listed and not them.desired.has(name)
+  if is_lost and (is_spared or ending <= ending_log.arrived) { ending_log.is_wronged = true }
+  ending_log.arrived = max(ending_log.arrived, ending)
 }
 
-// Whether the guest will hear the host's endings in order, and can't miss the latest.
+// Whether they will hear our endings in order, and can't miss the latest.
 spec fn endings_are_in_order(
-  aftermath: Aftermath,
+  ending_log: EndingLog,
   name: Text,
-  host: Session,
-  guest: Session,
+  us: Session,
+  them: Session,
 ) -> Bool {
-  Aftermath { latest, arrived, .. } = aftermath
-  heard = entry_heard(name, guest)
-  answered = entry_answered(name, host, guest)
-  offered = entry_offered(name, host, guest)
-  pending = entry(name, host.desired, host.requests, host.endings)
-  0 <= heard.ending <= arrived <= latest <= host.ending_count
+  EndingLog { latest, arrived, .. } = ending_log
+  heard = entry_heard(name, them)
+  answered = entry_answered(name, us, them)
+  offered = entry_offered(name, us, them)
+  pending = entry(name, us.desired, us.requests, us.endings)
+  0 <= heard.ending <= arrived <= latest <= us.ending_count
     and answered.ending <= latest
     and offered.ending <= latest
     and (adds_no_ending(answered, heard) or answered.ending > arrived)
@@ -889,59 +916,57 @@ spec fn endings_are_in_order(
     and if offered.ending == pending.ending { offered.request_heard == pending.request_heard }
 }
 
-// Whether a barred name is bound to leave the guest's list, and is in nothing that the guest has
-// said since it answered the ending.
+// Whether a barred name is bound to leave their list, and is in nothing that they've said since
+// they answered the ending.
 spec fn bar_holds(
-  aftermath: Aftermath,
-  story: Story,
+  ending_log: EndingLog,
+  request_log: RequestLog,
   name: Text,
-  host: Session,
-  guest: Session,
+  us: Session,
+  them: Session,
 ) -> Bool {
-  is_answered = guest.agreement.round > host.agreement.round
-    and entry_offered(name, host, guest).ending == aftermath.latest
-  (if guest.requests.has(name) { story.stands })
-    and if aftermath.is_barred {
-      aftermath.latest > 0
-        and (if aftermath.arrived == aftermath.latest {
-          not guest.desired.has(name)
+  is_answered = them.agreement.round > us.agreement.round
+    and entry_offered(name, us, them).ending == ending_log.latest
+  (if them.requests.has(name) { request_log.stands })
+    and if ending_log.is_barred {
+      ending_log.latest > 0
+        and (if ending_log.arrived == ending_log.latest {
+          not them.desired.has(name)
         } else {
-          not guest.requests.has(name)
-            or guest.requests.get(name) == host.endings.get(name)?.request_heard
+          not them.requests.has(name)
+            or them.requests.get(name) == us.endings.get(name)?.request_heard
         })
-        and (if is_answered or not host.endings.has(name) {
-          not guest.agreement.said_by(guest.role).channels.has(name)
-            and if guest.our_offer is some(offer) { not offer.channels.has(name) }
+        and (if is_answered or not us.endings.has(name) {
+          not them.agreement.said_by(them.role).channels.has(name)
+            and if them.our_offer is some(offer) { not offer.channels.has(name) }
         })
-        and if not host.endings.has(name) {
-          not host.agreement.said_by(guest.role).channels.has(name)
-        }
+        and if not us.endings.has(name) { not us.agreement.said_by(them.role).channels.has(name) }
     }
 }
 
-// Whether a request that the host hadn't heard stays in the guest's `requests` for as long as an
-// ending from before it is on its way.
+// Whether a request that we hadn't heard stays in their `requests` for as long as an ending
+// from before it is on its way.
 spec fn sparing_holds(
-  aftermath: Aftermath,
-  story: Story,
+  ending_log: EndingLog,
+  request_log: RequestLog,
   name: Text,
-  host: Session,
-  guest: Session,
+  us: Session,
+  them: Session,
 ) -> Bool {
-  heard = entry_heard(name, guest)
-  answered = entry_answered(name, host, guest)
-  offered = entry_offered(name, host, guest)
-  pending = entry(name, host.desired, host.requests, host.endings)
-  is_kept = guest.requests.get(name) == story.latest
-  is_answered = host.agreement.round > guest.agreement.round
-    and entry_offered(name, guest, host).request == story.latest
-  not aftermath.is_wronged
-    and 0 <= aftermath.request_heard <= story.arrived
-    and answered.request_heard <= aftermath.request_heard
-    and offered.request_heard <= aftermath.request_heard
-    and pending.request_heard <= aftermath.request_heard
-    and heard.request_heard <= aftermath.request_heard
-    and if story.stands and story.latest > aftermath.request_heard {
+  heard = entry_heard(name, them)
+  answered = entry_answered(name, us, them)
+  offered = entry_offered(name, us, them)
+  pending = entry(name, us.desired, us.requests, us.endings)
+  is_kept = them.requests.get(name) == request_log.latest
+  is_answered = us.agreement.round > them.agreement.round
+    and entry_offered(name, them, us).request == request_log.latest
+  not ending_log.is_wronged
+    and 0 <= ending_log.request_heard <= request_log.arrived
+    and answered.request_heard <= ending_log.request_heard
+    and offered.request_heard <= ending_log.request_heard
+    and pending.request_heard <= ending_log.request_heard
+    and heard.request_heard <= ending_log.request_heard
+    and if request_log.stands and request_log.latest > ending_log.request_heard {
       (is_kept or adds_no_ending(answered, heard))
         and if is_answered or not is_kept {
           adds_no_ending(offered, answered) and adds_no_ending(pending, offered)
@@ -949,100 +974,100 @@ spec fn sparing_holds(
     }
 }
 
-// Once the host's ending of a name has arrived, the guest's reports only run that name on a list
-// that the host sent after making it. `number` picks any one of the host's endings.
+// Once our ending of a name has arrived, their reports only run that name on a list that we sent
+// after making it. `number` picks any one of our endings.
 pub fn never_runs_on_old_consent(
   name: Text,
   number: EndingNumber,
-  host_role: Role,
+  our_role: Role,
   starts: Starts,
   history: [(Role, Action)],
 ) -> Bool {
   claim succeeds and result
 
-  var host = starts.session(host_role), guest = starts.session(host_role.other())
-  var sent = List<Message>(), news = News {}
+  var us = starts.session(our_role), them = starts.session(our_role.other())
+  var sent = List<Message>(), progress = EndingProgress {}
   for (role, action) in history {
-    invariant in_step(host, guest, sent)
-    invariant is_told_in_time(news, name, number, host)
-    invariant is_heard_in_time(news, name, number, guest)
+    invariant in_step(us, them, sent)
+    invariant is_sent_in_time(progress, name, number, us)
+    invariant is_heard_in_time(progress, name, number, them)
 
-    if role == host.role {
-      act_as_teller(name, number, edit host, guest, edit sent, action, edit news)
+    if role == us.role {
+      we_act_and_note_progress(name, number, edit us, them, edit sent, action, edit progress)
     } else {
-      act_as_hearer(name, number, edit guest, host, edit sent, action, edit news)
+      they_act_and_note_progress(name, number, edit them, us, edit sent, action, edit progress)
     }
   }
 
-  _ = guest.take_changes()
-  if not (news.has_arrived and guest.running.has(name)) { return true }
-  news.first_round is some(round) and guest.agreement.round >= round
+  _ = them.take_changes()
+  if not (progress.has_arrived and them.running.has(name)) { return true }
+  progress.first_round is some(round) and them.agreement.round >= round
 }
 
-// How far the news of one ending has got.
-data News {
-  first_round: Int? = none,  // The round of the host's first new message since it made the ending.
+// How far one of our endings has got.
+data EndingProgress {
+  first_round: Int? = none,  // The round of our first new message since we made the ending.
   has_arrived: Bool = false,
 }
 
-fn act_as_teller(
+fn we_act_and_note_progress(
   name: Text,
   number: EndingNumber,
-  edit host: Session,
-  guest: Session,
+  edit us: Session,
+  them: Session,
   edit sent: List<Message>,
   action: Action,
-  edit news: News,
+  edit progress: EndingProgress,
 ) {
-  proved require in_step(host, guest, sent)
-  proved require is_told_in_time(news, name, number, host)
-  proved require is_heard_in_time(news, name, number, guest)
-  claim succeeds and host.role == old host.role
-  claim in_step(host, guest, sent)
-  claim is_told_in_time(news, name, number, host)
-  claim is_heard_in_time(news, name, number, guest)
+  proved require in_step(us, them, sent)
+  proved require is_sent_in_time(progress, name, number, us)
+  proved require is_heard_in_time(progress, name, number, them)
+  claim succeeds and us.role == old us.role
+  claim in_step(us, them, sent)
+  claim is_sent_in_time(progress, name, number, us)
+  claim is_heard_in_time(progress, name, number, them)
 
   before = sent.size
-  act(edit host, guest, edit sent, action)
-  is_first = action is :send and host.ending_count >= number and news.first_round is none
-  if is_first { news.first_round = sent.get(before)?.round }
+  act(edit us, them, edit sent, action)
+  is_first = action is :send and us.ending_count >= number and progress.first_round is none
+  if is_first { progress.first_round = sent.get(before)?.round }
 }
 
-fn act_as_hearer(
+fn they_act_and_note_progress(
   name: Text,
   number: EndingNumber,
-  edit guest: Session,
-  host: Session,
+  edit them: Session,
+  us: Session,
   edit sent: List<Message>,
   action: Action,
-  edit news: News,
+  edit progress: EndingProgress,
 ) {
-  proved require in_step(host, guest, sent)
-  proved require is_told_in_time(news, name, number, host)
-  proved require is_heard_in_time(news, name, number, guest)
-  claim succeeds and guest.role == old guest.role
-  claim in_step(host, guest, sent)
-  claim is_told_in_time(news, name, number, host)
-  claim is_heard_in_time(news, name, number, guest)
+  proved require in_step(us, them, sent)
+  proved require is_sent_in_time(progress, name, number, us)
+  proved require is_heard_in_time(progress, name, number, them)
+  claim succeeds and them.role == old them.role
+  claim in_step(us, them, sent)
+  claim is_sent_in_time(progress, name, number, us)
+  claim is_heard_in_time(progress, name, number, them)
 
-  act(edit guest, host, edit sent, action)
-  if entry_heard(name, guest).ending >= number { news.has_arrived = true }
+  act(edit them, us, edit sent, action)
+  if entry_heard(name, them).ending >= number { progress.has_arrived = true }
 }
 
-// Whether nothing that the host has said holds the ending, unless it's from the first round on.
-spec fn is_told_in_time(news: News, name: Text, number: Int, host: Session) -> Bool {
-  said = host.agreement.said_by(host.role).endings.get(name)?.number else 0
-  offered = host.our_offer?.endings.get(name)?.number else 0
-  round = news.first_round else return said < number and offered < number
-  round <= host.agreement.round + 1 and (said < number or round <= host.agreement.round)
+// Whether nothing that we've said holds the ending, unless it's from the first round on.
+spec fn is_sent_in_time(progress: EndingProgress, name: Text, number: Int, us: Session) -> Bool {
+  said = us.agreement.said_by(us.role).endings.get(name)?.number else 0
+  offered = us.our_offer?.endings.get(name)?.number else 0
+  round = progress.first_round else return said < number and offered < number
+  round <= us.agreement.round + 1 and (said < number or round <= us.agreement.round)
 }
 
-// Whether, once the ending has arrived, the guest keeps the name off until that round is complete.
-spec fn is_heard_in_time(news: News, name: Text, number: Int, guest: Session) -> Bool {
-  if not news.has_arrived { return entry_heard(name, guest).ending < number }
-  round = news.first_round else return false
-  round <= guest.agreement.round
-    or (guest.ended_in_offer.has(name) and round <= (guest.their_offer?.round else 0))
+// Whether, once the ending has arrived, they keep the name off until that round is complete.
+spec fn is_heard_in_time(progress: EndingProgress, name: Text, number: Int, them: Session) -> Bool {
+  if not progress.has_arrived { return entry_heard(name, them).ending < number }
+  round = progress.first_round else return false
+  round <= them.agreement.round
+    or (them.ended_in_offer.has(name) and round <= (them.their_offer?.round else 0))
 }
 
 // A report stops a running channel just if it no longer runs, or if since the last report we've
