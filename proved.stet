@@ -7,6 +7,10 @@ import ./channels { Channels, agree, terms_mirror }
 import ./messages { EndingNumber, Endings, Listing, Requests }
 import ./offers { Channel, Direction, Kind, Message, Refusal, Role, Session }
 
+part proved/agreement
+part proved/settling
+part proved/holds
+
 // All that one end can do. The network may deliver any message that was ever sent, at any time and
 // any number of times, or never, which covers delay, reordering, repeats and loss.
 pub type Action =
@@ -179,230 +183,6 @@ spec fn is_peers_half(message: Message, us: Session) -> Bool {
   message.from != us.role
     and message.round == us.agreement.round
     and (message.kind == :answer) == (us.agreement.offerer == us.role)
-}
-
-pub data Call { polite: Session, impolite: Session, sent: List<Message> }
-
-pub fn play(starts: Starts, history: [(Role, Action)]) -> Call {
-  // Neither end ever refuses a message from the other.
-  claim succeeds
-
-  claim if succeeds and result.polite.is_idle() and result.impolite.is_idle() {
-    every name: Text { mirror_each_other(result.polite, result.impolite, name) }
-  }
-
-  claim if succeeds and result.polite.is_idle() and result.impolite.is_idle() {
-    every name: Text {
-      reflects_both_lists(result.polite, result.impolite, name)
-        and reflects_both_lists(result.impolite, result.polite, name)
-    }
-  }
-
-  claim succeeds and every name: Text {
-    sends_by_consent(result.polite, name, result.sent)
-      and sends_by_consent(result.impolite, name, result.sent)
-  }
-
-  // Once an end is idle, its reports hold nothing back from what's agreed.
-  claim succeeds and every name: Text {
-    runs_in_full(result.polite, name) and runs_in_full(result.impolite, name)
-  }
-
-  claim if succeeds and result.polite.is_idle() and result.impolite.is_idle() {
-    knows_peers_list(result.polite, result.impolite)
-      and knows_peers_list(result.impolite, result.polite)
-  }
-
-  // Once an end is idle, neither a new message nor a resent one has an ending to hold.
-  claim succeeds and is_done_with_endings(result.polite) and is_done_with_endings(result.impolite)
-
-  claim succeeds and are_a_pair(result.polite, result.impolite)
-  claim succeeds
-    and result.polite.role == :polite
-    and in_step(result.polite, result.impolite, result.sent)
-
-  var polite = starts.session(:polite), impolite = starts.session(:impolite), sent = List<Message>()
-  for (role, action) in history {
-    invariant polite.role == :polite and in_step(polite, impolite, sent)
-
-    match role {
-      :polite => act(edit polite, impolite, edit sent, action)
-      :impolite => act(edit impolite, polite, edit sent, action)
-    }
-  }
-
-  Call { polite, impolite, sent }
-}
-
-// After any history, once the edits stop and the messages get through, both ends become idle.
-pub fn play_until_idle(starts: Starts, history: [(Role, Action)]) -> Call {
-  claim terminates
-  claim succeeds and result.polite.is_idle() and result.impolite.is_idle()
-
-  var call = play(starts, history)
-  while not (call.polite.is_idle() and call.impolite.is_idle()) {
-    decreases work_left(call.polite, call.impolite)
-
-    speak(edit call.polite, edit call.impolite)
-    speak(edit call.impolite, edit call.polite)
-  }
-
-  call
-}
-
-// Only a lost message needs resending. Once each has arrived, in whatever order, and neither end
-// has more to say, both are idle.
-pub fn is_never_stuck(starts: Starts, history: [(Role, Action)]) -> Bool {
-  claim succeeds and result
-
-  var polite = starts.session(:polite), impolite = starts.session(:impolite), sent = List<Message>()
-  var arrived = List<Message>()
-  for (role, action) in history {
-    match role {
-      :polite => act_and_note_arrival(edit polite, impolite, edit sent, edit arrived, action)
-      :impolite => act_and_note_arrival(edit impolite, polite, edit sent, edit arrived, action)
-    }
-  }
-
-  if sent.any(message => not arrived.has(message)) { return true }
-  are_idle = polite.is_idle() and impolite.is_idle()
-  are_idle or polite.next_message() is not none or impolite.next_message() is not none
-}
-
-fn act_and_note_arrival(
-  edit us: Session,
-  them: Session,
-  edit sent: List<Message>,
-  edit arrived: List<Message>,
-  action: Action,
-) {
-  proved require in_step(us, them, sent)
-  proved require has_spoken(us, sent) and has_spoken(them, sent)
-  proved require has_taken_in(us, arrived) and has_taken_in(them, arrived)
-  claim succeeds and us.role == old us.role
-  claim in_step(us, them, sent)
-  claim has_spoken(us, sent) and has_spoken(them, sent)
-  claim has_taken_in(us, arrived) and has_taken_in(them, arrived)
-
-  if action is :receive(at) and sent.get(at) is some(message) and message.from == them.role {
-    arrived.push(message)
-  }
-
-  act(edit us, them, edit sent, action)
-}
-
-// Whether we've sent our half of the latest round, if that was an answer, and any offer that's out.
-spec fn has_spoken(us: Session, sent: [Message]) -> Bool {
-  round = us.agreement.round
-  (round == 0 or us.agreement.offerer == us.role or has_sent(us.role, :answer, round, sent))
-    and (us.our_offer is none or has_sent(us.role, :offer, round + 1, sent))
-}
-
-spec fn has_sent(role: Role, kind: Kind, round: Int, sent: [Message]) -> Bool {
-  any message in sent {
-    message.from == role and message.kind == kind and message.round == round
-  }
-}
-
-// Whether nothing that has reached us is forgotten: its round is over, or it's an offer that we
-// hold, or one that ours overruled.
-spec fn has_taken_in(us: Session, arrived: [Message]) -> Bool {
-  every message in arrived {
-    message.from == us.role
-      or message.round <= us.agreement.round
-      or (message.kind == :offer and us.their_offer?.round == message.round)
-      or (message.kind == :offer
-        and us.role == :impolite
-        and us.our_offer is not none
-        and message.round == us.agreement.round + 1)
-  }
-}
-
-// Once both ends are idle, a channel that neither edits runs on just as it was agreed, whatever
-// else is offered, crossed or rolled back. That holds after any `later` steps, and so after each.
-pub fn is_undisturbed(
-  name: Text,
-  starts: Starts,
-  earlier: [(Role, Action)],
-  later: [(Role, Action)],
-) -> Bool {
-  claim succeeds and result
-
-  outset = play(starts, earlier)
-  if not (outset.polite.is_idle() and outset.impolite.is_idle()) { return true }
-
-  var polite = copy outset.polite, impolite = copy outset.impolite, sent = copy outset.sent
-  _ = polite.take_changes()
-  _ = impolite.take_changes()
-  for (role, action) in later {
-    invariant polite.role == :polite and in_step(polite, impolite, sent)
-    invariant is_at_rest(name, polite, outset) and is_at_rest(name, impolite, outset)
-
-    match role {
-      :polite => act_around(name, edit polite, impolite, edit sent, action, outset)
-      :impolite => act_around(name, edit impolite, polite, edit sent, action, outset)
-    }
-  }
-
-  polite.running.get(name) == outset.polite.terms(name)
-    and impolite.running.get(name) == outset.impolite.terms(name)
-    and not polite.to_stop.has(name)
-    and not impolite.to_stop.has(name)
-}
-
-// Takes the action, unless it edits the named channel.
-fn act_around(
-  name: Text,
-  edit us: Session,
-  them: Session,
-  edit sent: List<Message>,
-  action: Action,
-  outset: Call,
-) {
-  proved require in_step(us, them, sent)
-  proved require is_at_rest(name, us, outset) and is_at_rest(name, them, outset)
-  claim succeeds and us.role == old us.role
-  claim in_step(us, them, sent)
-  claim is_at_rest(name, us, outset)
-
-  if not is_edit(action, name, us) { act(edit us, them, edit sent, action) }
-}
-
-// A hold or a resumption only counts as editing the channels that it changes.
-fn is_edit(action: Action, name: Text, us: Session) -> Bool {
-  match action {
-    :want(edited, _) | :set_direction(edited, _) | :remove(edited) | :end(edited, _) =>
-      edited == name
-    :hold => not us.is_on_hold() and us.desired.get(name) is some(now) and now.direction != :paused
-    :resume => us.held?.get(name) is some(held) and us.desired.get(name) != held
-    else => false
-  }
-}
-
-// Whether every list that we hold says of this channel what it did at the outset, and it still
-// runs.
-spec fn is_at_rest(name: Text, us: Session, outset: Call) -> Bool {
-  agreed = outset.polite.agreement
-  ours = agreed.said_by(us.role).channels.get(name)
-  identical(
-    us.agreement.said_by(:polite).channels.get(name),
-    agreed.said_by(:polite).channels.get(name),
-  )
-    and identical(
-      us.agreement.said_by(:impolite).channels.get(name),
-      agreed.said_by(:impolite).channels.get(name),
-    )
-    and identical(us.desired.get(name), ours)
-    and (if us.our_offer is some(offer) { identical(offer.channels.get(name), ours) } else { true })
-    and us.agreement.round >= agreed.round
-    and us.running.get(name) == agreed.terms_for(us.role, name)
-    and not us.endings.has(name)
-    and not us.ended_in_offer.has(name)
-    and not us.to_stop.has(name)
-    and (if us.our_offer is some(offer) { not offer.endings.has(name) })
-    and if us.agreement.round > agreed.round and us.agreement.offerer != us.role {
-      not us.agreement.answer.endings.has(name)
-    }
 }
 
 // Say both ends are idle, and we aren't invited to a channel, whoever first proposed it. If they
@@ -1118,163 +898,4 @@ fn act_and_note_ending(
   if action is :take_changes { return false }
   ending = entry_heard(name, us).ending
   was_ended or (action is :end(ended, _) and ended == name) or (ending != 0 and ending != heard)
-}
-
-// From when a hold begins, our reports send and receive nothing until we resume, want a channel or
-// set its direction. That holds after any `later` steps, and so after each.
-pub fn is_silent_on_hold(
-  our_role: Role,
-  starts: Starts,
-  earlier: [(Role, Action)],
-  later: [(Role, Action)],
-) -> Bool {
-  claim succeeds and result
-
-  Call { polite, impolite, sent: so_far } = play(starts, earlier)
-  var (us, them) = if our_role == :polite { (polite, impolite) } else { (impolite, polite) }
-  var sent = copy so_far
-  if us.is_on_hold() { return true }
-
-  us.hold()
-  for (role, action) in later {
-    invariant in_step(us, them, sent)
-    invariant us.is_on_hold() and every _, channel in us.desired { channel.direction == :paused }
-
-    if role != our_role {
-      act(edit them, us, edit sent, action)
-    } else if action is not :resume | :want(_, _) | :set_direction(_, _) {
-      act(edit us, them, edit sent, action)
-    }
-  }
-
-  _ = us.take_changes()
-  us.running.all((_, terms) => terms.sends is none and terms.receives is none)
-}
-
-// Whatever either end does `during` a hold, a channel that we list all through it is just as it was
-// once we resume, so a muted microphone never comes back live. Any other name is left alone.
-pub fn comes_back_as_it_was(
-  name: Text,
-  our_role: Role,
-  starts: Starts,
-  earlier: [(Role, Action)],
-  during: [(Role, Action)],
-) -> Bool {
-  claim succeeds and result
-
-  Call { polite, impolite, sent: so_far } = play(starts, earlier)
-  var (us, them) = if our_role == :polite { (polite, impolite) } else { (impolite, polite) }
-  var sent = copy so_far, has_stayed = us.desired.has(name)
-  if us.is_on_hold() { return true }
-
-  before = copy us.desired
-  us.hold()
-  for (role, action) in during {
-    invariant in_step(us, them, sent)
-    invariant us.is_on_hold() and if has_stayed { before.has(name) }
-    invariant us.held?.get(name) == if has_stayed { before.get(name) } else { none }
-
-    if role != our_role {
-      act(edit them, us, edit sent, action)
-    } else if action is not :resume {
-      act(edit us, them, edit sent, action)
-      if not us.desired.has(name) { has_stayed = false }
-    }
-  }
-
-  meanwhile = copy us.desired
-  us.resume()
-  us.desired.get(name) == if has_stayed { before.get(name) } else { meanwhile.get(name) }
-}
-
-// Delivers what may have been lost, and then what's new, which is at most an answer and an offer.
-fn speak(edit us: Session, edit them: Session) {
-  proved require are_a_pair(us, them)
-  claim succeeds and are_a_pair(us, them)
-  claim if has_a_move(old us, old them) {
-    work_left(us, them) < work_left(old us, old them)
-  } else {
-    identical(us, old us) and identical(them, old them)
-  }
-
-  again = us.messages_to_resend()
-  if again.get(0) is some(message) { them.receive(message) }
-  if again.get(1) is some(message) { them.receive(message) }
-  if us.next_message() is some(message) { them.receive(message) }
-  if us.next_message() is some(message) { them.receive(message) }
-}
-
-spec fn mirror_each_other(us: Session, them: Session, name: Text) -> Bool {
-  match (us.terms(name), them.terms(name)) {
-    (some(ours), some(theirs)) => ours.sends == theirs.receives and ours.receives == theirs.sends
-    (none, none) => true
-    else => false
-  }
-}
-
-// Whether our terms follow from the two desired lists as they are now, so that no edit was lost.
-spec fn reflects_both_lists(us: Session, them: Session, name: Text) -> Bool {
-  match (us.desired.get(name), them.desired.get(name)) {
-    (some(ours), some(theirs)) => us.terms(name) == agree(ours, theirs)
-    else => us.terms(name) is none
-  }
-}
-
-spec fn runs_in_full(us: Session, name: Text) -> Bool {
-  not us.is_idle() or us.spec_terms_to_run(name) == us.terms(name)
-}
-
-spec fn is_done_with_endings(us: Session) -> Bool {
-  not us.is_idle()
-    or (us.endings.is_empty()
-      and (us.agreement.offerer == us.role or us.agreement.answer.endings.is_empty()))
-}
-
-// Whether invitations come from the peer's list as it is now.
-spec fn knows_peers_list(us: Session, them: Session) -> Bool {
-  identical(us.spec_last_heard().channels, them.desired)
-}
-
-// If we send, the peer said that it would receive that format, in its half of the latest round that
-// we completed. An offer that was rolled back is no such half.
-spec fn sends_by_consent(us: Session, name: Text, sent: [Message]) -> Bool {
-  format = us.terms(name)?.sends else return true
-  any message in sent {
-    is_peers_half(message, us)
-      and message.channels.get(name) is some(channel)
-      and channel.direction is :both_ways | :receive_only
-      and channel.formats.has(format)
-  }
-}
-
-spec fn are_a_pair(us: Session, them: Session) -> Bool {
-  us.role != them.role
-    and rounds_fit(us, them)
-    and rounds_fit(them, us)
-    and has_no_other_peer(us, them)
-    and has_no_other_peer(them, us)
-}
-
-// Whether we have something to say that the peer will act on.
-spec fn has_a_move(us: Session, them: Session) -> Bool {
-  if us.agreement.round > them.agreement.round { return true }
-  if us.our_offer is none { return us.needs_offer or us.their_offer is not none }
-  us.agreement.round == them.agreement.round
-    and them.their_offer is none
-    and (us.role == :impolite or them.our_offer is none)
-}
-
-// The impolite end counts double, so that the step that causes a rollback outweighs it.
-spec fn work_left(us: Session, them: Session) -> Int {
-  impolite_steps = if us.role == :impolite { steps_left(us, them) } else { steps_left(them, us) }
-  steps_left(us, them) + steps_left(them, us) + impolite_steps
-}
-
-// An offer takes four steps: it's made, received and answered, and the answer is received. Each
-// desired channel may call for one more offer, if an ending takes it away.
-spec fn steps_left(us: Session, them: Session) -> Int {
-  for_next = 4 * us.desired.size + if us.needs_offer { 4 } else { 0 }
-  if us.our_offer is none { return for_next }
-  if them.agreement.round > us.agreement.round { return for_next + 1 }
-  for_next + if them.their_offer is none { 3 } else { 2 }
 }
