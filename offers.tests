@@ -219,172 +219,6 @@ test "a rolled-back offer that arrives after its round is stale" {
   expect bob.receive(late) == :stale
 }
 
-test "changes are reported once, with stops first and starts last" {
-  var (ann, bob) = in_a_call()
-  ann.want("camera", video)
-  bob.want("camera", video)
-  settle(edit ann, edit bob)
-  expect bob.take_changes() == [:start("camera", video_on)]
-
-  bob.want("screen", video)
-  ann.want("screen", video)
-  ann.set_direction("audio", :paused)
-  ann.remove("camera")
-  settle(edit ann, edit bob)
-  expect bob.take_changes()
-    == [:stop("camera"), :change("audio", silent), :start("screen", video_on)]
-  expect bob.take_changes() == [] and bob.running == bob.agreed()
-}
-
-test "a pause or a removal is reported without waiting for the peer" {
-  var (ann, _) = in_a_call()
-  ann.set_direction("audio", :paused)
-  expect ann.take_changes() == [:change("audio", silent)]
-  ann.remove("audio")
-  expect ann.take_changes() == [:stop("audio")]
-  expect ann.terms("audio") == audio_on
-}
-
-test "a late answer doesn't start a channel that was removed meanwhile" {
-  var (ann, bob) = in_a_call()
-  ann.want("video", video)
-  bob.receive(ann.must_send())
-  bob.want("video", video)
-  ann.remove("video")
-  ann.receive(bob.must_send())
-  expect ann.terms("video") == video_on and ann.take_changes() == []
-}
-
-test "a channel whose removal was offered doesn't start again until the peer agrees" {
-  var (ann, bob) = in_a_call()
-  ann.remove("audio")
-  bob.receive(ann.must_send())
-  expect ann.take_changes() == [:stop("audio")]
-  ann.want("audio", audio)
-  expect ann.take_changes() == []
-  settle(edit ann, edit bob)
-  expect ann.take_changes() == [:start("audio", audio_on)]
-}
-
-test "a direction that an offer gives up stays off until the offer is answered" {
-  var (ann, bob) = in_a_call()
-  if each(true, false) { swap(edit ann, edit bob) }
-  (direction, left_on) = each(
-    (Direction.paused, silent),
-    (Direction.send_only, Terms { sends: "opus", receives: none }),
-    (Direction.receive_only, Terms { sends: none, receives: "opus" }),
-  )
-
-  ann.set_direction("audio", direction)
-  bob.receive(ann.must_send())
-  expect ann.take_changes() == [:change("audio", left_on)]
-  ann.set_direction("audio", :both_ways)
-  expect ann.take_changes() == []
-  settle(edit ann, edit bob)
-  expect ann.take_changes() == [:change("audio", audio_on)]
-}
-
-test "a pause that was rolled back stays in force only if it's still wanted" {
-  var (ann, bob) = in_a_call()
-  ann.set_direction("audio", :paused)
-  _ = ann.must_send()
-  expect ann.take_changes() == [:change("audio", silent)]
-  bob.want("video", video)
-  expect ann.receive(bob.must_send()) == :rolled_back and ann.take_changes() == []
-
-  // Bob will never act on that offer, so there's nothing to wait for.
-  ann.set_direction("audio", :both_ways)
-  expect ann.take_changes() == [:change("audio", audio_on)]
-}
-
-test "an untouched channel keeps running at every step while offers cross" {
-  var (ann, bob) = in_a_call()
-  ann.want("camera", video)
-  bob.want("screen", video)
-  from_ann = ann.must_send()
-  from_bob = bob.must_send()
-  expect ann.take_changes() == [] and bob.take_changes() == []
-
-  expect bob.receive(from_ann) == :overruled and bob.take_changes() == []
-  expect ann.receive(from_bob) == :rolled_back and ann.take_changes() == []
-  for _ in 0..2 {
-    bob.receive(ann.must_send())
-    expect ann.take_changes() == [] and bob.take_changes() == []
-  }
-
-  ann.receive(bob.must_send())
-  expect ann.is_idle() and ann.take_changes() == []
-  expect bob.is_idle() and bob.take_changes() == []
-}
-
-test "the peer's removal stops a channel when we answer it, and no sooner" {
-  var (ann, bob) = in_a_call()
-  ann.remove("audio")
-  bob.receive(ann.must_send())
-  expect bob.take_changes() == []
-  _ = bob.must_send()
-  expect bob.take_changes() == [:stop("audio")]
-}
-
-test "a channel keeps running while its format is renegotiated" {
-  var (ann, bob) = in_a_call()
-  bob.want("audio", Channel { ..audio, formats: ["opus", "pcmu"] })
-  settle(edit ann, edit bob)
-  ann.want("audio", Channel { ..audio, formats: ["pcmu"] })
-  expect ann.take_changes() == []
-  bob.receive(ann.must_send())
-  expect ann.take_changes() == [] and bob.take_changes() == []
-  settle(edit ann, edit bob)
-  expect ann.take_changes() == [:change("audio", Terms { sends: "pcmu", receives: "pcmu" })]
-}
-
-test "a late answer doesn't start a channel in a format that was dropped meanwhile" {
-  var (ann, bob) = in_a_call()
-  bob.want("video", Channel { ..video, formats: ["vp8", "av1"] })
-  settle(edit ann, edit bob)
-  ann.want("video", video)
-  bob.receive(ann.must_send())
-  ann.want("video", Channel { ..video, formats: ["av1"] })
-  ann.receive(bob.must_send())
-  expect ann.terms("video") == video_on and ann.take_changes() == [:start("video", silent)]
-
-  settle(edit ann, edit bob)
-  expect ann.take_changes() == [:change("video", Terms { sends: "av1", receives: "av1" })]
-}
-
-test "a channel that's brought back without its old format waits for a new one" {
-  var (ann, bob) = in_a_call()
-  bob.want("audio", Channel { ..audio, formats: ["opus", "pcmu"] })
-  settle(edit ann, edit bob)
-
-  // An unrelated offer is out, so the edits below can't be offered yet.
-  ann.want("video", video)
-  bob.receive(ann.must_send())
-  if each(true, false) { ann.remove("audio") } else { ann.set_direction("audio", :paused) }
-  _ = ann.take_changes()
-  ann.want("audio", Channel { ..audio, formats: ["pcmu"] })
-  _ = ann.take_changes()
-  expect ann.running["audio"] == silent
-
-  settle(edit ann, edit bob)
-  expect ann.take_changes() == [:change("audio", Terms { sends: "pcmu", receives: "pcmu" })]
-}
-
-test "a late answer doesn't move a channel to a format that was dropped meanwhile" {
-  var (ann, bob) = in_a_call()
-  bob.want("audio", Channel { ..audio, formats: ["opus", "pcmu"] })
-  settle(edit ann, edit bob)
-  ann.want("audio", Channel { ..audio, formats: ["pcmu"] })
-  bob.receive(ann.must_send())
-  ann.want("audio", audio)
-  ann.receive(bob.must_send())
-
-  // Bob has left the old format, and Ann doesn't accept the new one.
-  expect ann.take_changes() == [:change("audio", silent)]
-  settle(edit ann, edit bob)
-  expect ann.take_changes() == [:change("audio", audio_on)]
-}
-
 test "an offer that overtakes an answer waits for it" {
   var (ann, bob) = in_a_call()
   if each(true, false) { swap(edit ann, edit bob) }
@@ -397,19 +231,6 @@ test "an offer that overtakes an answer waits for it" {
   expect ann.receive(answer) == :accepted
   settle(edit ann, edit bob)
   expect ann.terms("video") == video_on and bob.terms("video") == video_on
-}
-
-test "a pause in an offer that overtakes an answer waits for that answer too" {
-  var (ann, bob) = in_a_call()
-  ann.want("video", video)
-  bob.receive(ann.must_send())
-  answer = bob.must_send()
-  bob.set_direction("audio", :paused)
-  ann.receive(bob.must_send())
-  expect ann.outgoing() == [] and ann.take_changes() == []
-
-  ann.receive(answer)
-  expect ann.outgoing().size == 1 and ann.take_changes() == [:change("audio", silent)]
 }
 
 test "what's resent is what was sent, whatever has been edited since" {

@@ -14,8 +14,12 @@ pub const sharing = Terms { sends: "vp8", receives: none }
 pub const watching = Terms { sends: none, receives: "vp8" }
 pub const silent = Terms { sends: none, receives: none }
 
-// One end, with all that it has sent, and what it has been told since the test last looked.
-pub data Person { session: Session, sent: List<Message> = [], reports: List<Change> = [] }
+pub data Person {
+  session: Session,
+  sent: List<Message> = [],
+  heard: List<Message> = [],   // The messages that were given to `hear`.
+  reports: List<Change> = [],  // What it has been told since the test last looked.
+}
 
 // Ann and Bob, who list nothing. Her start number is 100, and his is 7. Unless it gives her role, a
 // test that calls this runs twice, once with each of them polite.
@@ -68,12 +72,18 @@ pub fn Person.say(edit self) -> Message {
   json.decode<Message>(json.encode(message))
 }
 
+pub fn Person.say_all(edit self) -> List<Message> {
+  var messages = List<Message>()
+  while @session.next_message() is some(message) { messages.push(message) }
+  @sent.extend(messages)
+  messages
+}
+
 // Has each end take in what the other has yet to hear, until both are idle. They speak at once, so
 // any offers cross, and they take their reports after every message.
 pub fn settle(edit ann: Person, edit bob: Person) {
   for _ in 0..8 {
-    while ann.session.next_message() is some(message) { ann.sent.push(message) }
-    while bob.session.next_message() is some(message) { bob.sent.push(message) }
+    _ = (ann.say_all(), bob.say_all())
     ann.hear(bob.sent.last_items(2))
     bob.hear(ann.sent.last_items(2))
     if ann.session.is_idle() and bob.session.is_idle() { return }
@@ -82,11 +92,30 @@ pub fn settle(edit ann: Person, edit bob: Person) {
   panic("they didn't settle")
 }
 
+// Passes on only new messages, and takes no reports, so that the next report covers all of them.
+pub fn settle_without_reports(edit ann: Person, edit bob: Person) {
+  loop {
+    (from_ann, from_bob) = (ann.say_all(), bob.say_all())
+    if from_ann.is_empty() and from_bob.is_empty() { break }
+    for message in from_ann { bob.session.receive(message) }
+    for message in from_bob { ann.session.receive(message) }
+  }
+
+  expect ann.session.is_idle() and bob.session.is_idle()
+}
+
 pub fn Person.hear(edit self, messages: [Message]) {
   @report()
   for message in messages {
-    @session.receive(json.decode<Message>(json.encode(message)))
+    outcome = @session.receive(json.decode<Message>(json.encode(message)))
     @report()
+
+    // `settle` repeats the last two messages, and mustn't pass only because it does.
+    if @heard.last_items(2).has(message) {
+      expect outcome is :stale | :overruled
+    } else {
+      @heard.push(message)
+    }
   }
 }
 
