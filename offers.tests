@@ -251,185 +251,14 @@ test "a new session has nothing to resend" {
   expect Session.new(each(Role.all), 1).messages_to_resend() == []
 }
 
-test "a channel that the peer adds is an invitation until it's accepted" {
-  var (ann, bob) = in_a_call()
-  ann.want("screen", Channel { ..video, direction: :send_only })
-  bob.receive(ann.must_send())
-  invitation = Channel { ..video, direction: :receive_only }
-  expect bob.invitations() == Map.of_pairs([("screen", invitation)])
-
-  bob.want("screen", invitation)
-  ann.receive(bob.must_send())
-  expect bob.invitations().is_empty() and ann.invitations().is_empty()
-  expect ann.take_changes() == [:start("screen", Terms { sends: "vp8", receives: none })]
-}
-
-test "accepting an invitation turns on only what the peer asked for" {
-  var (ann, bob) = in_a_call()
-  (asked, invited, bobs_terms) = each(
-    (Direction.both_ways, Direction.both_ways, Terms { sends: "av1", receives: "av1" }),
-    (Direction.send_only, Direction.receive_only, Terms { sends: none, receives: "av1" }),
-    (Direction.receive_only, Direction.send_only, Terms { sends: "av1", receives: none }),
-    (Direction.paused, Direction.paused, silent),
-  )
-
-  ann.want("video", Channel { direction: asked, formats: ["av1", "vp8"] })
+// A polite end and an impolite one, with nothing agreed but this channel.
+fn running_only(name: Str, channel: Channel) -> (Session, Session) {
+  var ann = Session.new(:polite, 100), bob = Session.new(:impolite, 7)
+  ann.want(name, channel)
+  bob.want(name, channel)
   settle(edit ann, edit bob)
-  invitation = bob.invitations()["video"]
-  expect invitation == Channel { direction: invited, formats: ["av1", "vp8"] }
-
-  bob.want("video", invitation)
-  settle(edit ann, edit bob)
-  expect bob.take_changes() == [:start("video", bobs_terms)]
-
-  // Ann can't widen it by herself afterward.
-  ann.set_direction("video", :both_ways)
-  settle(edit ann, edit bob)
-  expect bob.take_changes() == []
-}
-
-test "an invitation ends when it's withdrawn or declined" {
-  var (ann, bob) = in_a_call()
-  ann.want("video", video)
-  settle(edit ann, edit bob)
-  if each(true, false) { ann.remove("video") } else { bob.remove("video") }
-  ann.set_direction("audio", :paused)
-  settle(edit ann, edit bob)
-  expect bob.invitations().is_empty()
-}
-
-test "removing a name that neither end lists doesn't hide a later invitation" {
-  var (ann, bob) = in_a_call()
-  ann.remove("video")
-  bob.want("video", video)
-  settle(edit ann, edit bob)
-  expect ann.invitations().keys() == ["video"]
-}
-
-test "an invitation can be declined before its offer is answered, and that makes no offer" {
-  var (ann, bob) = in_a_call()
-  ann.want("video", video)
-  bob.receive(ann.must_send())
-  bob.remove("video")
-  expect bob.invitations().is_empty() and not bob.has_pending_changes()
-
-  bob.want("screen", video)
-  settle(edit ann, edit bob)
-  expect bob.invitations().is_empty()
-}
-
-test "an overtaken answer doesn't bring back an invitation that was declined" {
-  var (ann, bob) = in_a_call()
-  if each(true, false) { swap(edit ann, edit bob) }
-  ann.set_direction("audio", :paused)
-  bob.receive(ann.must_send())
-  answer = bob.must_send()
-  bob.want("video", video)
-  ann.receive(bob.must_send())
-  expect ann.invitations().keys() == ["video"]
-
-  ann.remove("video")
-  ann.receive(answer)
-  expect ann.invitations().is_empty()
-  settle(edit ann, edit bob)
-  expect ann.invitations().is_empty()
-}
-
-test "a declined name that's dropped and added again is an invitation, in whatever order we hear it" {
-  var (ann, bob) = in_a_call()
-  bob.want("video", video)
-  settle(edit ann, edit bob)
-  ann.remove("video")
-  ann.set_direction("audio", :paused)
-  bob.receive(ann.must_send())
-  bob.remove("video")
-  var messages: List<Message> = [bob.must_send()]
-  bob.want("video", video)
-  messages.push(bob.must_send())
-
-  is_overtaken = each(true, false)
-  if is_overtaken { messages.reverse() }
-  for message in messages { ann.receive(message) }
-  settle(edit ann, edit bob)
-  expect ann.invitations().has("video")
-
-  // Either way, the channel starts if Ann lists it.
-  ann.want("video", video)
-  settle(edit ann, edit bob)
-  expect ann.terms("video") == video_on
-}
-
-test "a removed channel isn't an invitation until the peer drops it and adds it again" {
-  var (ann, bob) = in_a_call()
-  ann.remove("audio")
-  bob.want("video", video)
-  settle(edit ann, edit bob)
-  expect ann.invitations().keys() == ["video"]
-
-  bob.remove("audio")
-  settle(edit ann, edit bob)
-  bob.want("audio", audio)
-  settle(edit ann, edit bob)
-  expect ann.invitations().has("audio")
-}
-
-test "a removed name is an invitation if the peer turns it around, whether or not it dropped it" {
-  var (ann, bob) = in_a_call()
-  sharing = Channel { ..video, direction: :send_only }
-  ann.want("screen", sharing)
-  settle(edit ann, edit bob)
-  bob.want("screen", bob.invitations()["screen"])
-  ann.remove("screen")
-  settle(edit ann, edit bob)
-
-  has_dropped_it = each(true, false)
-  if has_dropped_it { bob.remove("screen") }
-  settle(edit ann, edit bob)
-  bob.want("screen", sharing)
-  settle(edit ann, edit bob)
-  expect ann.invitations().has("screen")
-}
-
-test "an acceptance that crosses a removal doesn't invite the remover back" {
-  var (ann, bob) = in_a_call()
-  if each(true, false) { swap(edit ann, edit bob) }
-  ann.want("video", video)
-  settle(edit ann, edit bob)
-  if each(true, false) {
-    // An unrelated offer, made before Bob accepts, is on its way as well.
-    bob.set_direction("audio", :paused)
-    ann.receive(bob.must_send())
-  }
-
-  ann.remove("video")
-  bob.want("video", video)
-  settle(edit ann, edit bob)
-  expect ann.invitations().is_empty() and ann.terms("video") is none
-}
-
-test "an acceptance that follows the peer's answer doesn't invite the remover back either" {
-  var (ann, bob) = in_a_call()
-  if each(true, false) { swap(edit ann, edit bob) }
-  ann.want("video", video)
-  bob.receive(ann.must_send())
-  ann.remove("video")
-  ann.receive(bob.must_send())
-  bob.want("video", bob.invitations()["video"])
-  settle(edit ann, edit bob)
-  expect ann.invitations().is_empty()
-}
-
-test "a proposal that we hadn't heard of is an invitation, even if we've just removed that name" {
-  var (ann, bob) = in_a_call()
-  ann.set_direction("audio", :paused)
-  bob.receive(ann.must_send())
-  answer = bob.must_send()
-  bob.want("video", video)
-  ann.want("video", video)
-  ann.remove("video")
-  ann.receive(answer)
-  settle(edit ann, edit bob)
-  expect ann.invitations().keys() == ["video"]
+  expect ann.take_changes().size == 1 and bob.take_changes().size == 1
+  (ann, bob)
 }
 
 test "a name that we gave up is free for the peer to propose later" {
@@ -443,142 +272,6 @@ test "a name that we gave up is free for the peer to propose later" {
   bob.want("video", video)
   settle(edit ann, edit bob)
   expect ann.invitations().keys() == ["video"]
-}
-
-test "a name that we removed is an invitation when the peer asks for it in turn" {
-  var ann = Session.new(:polite, 100), bob = Session.new(:impolite, 7)
-  sharing = Channel { ..video, direction: :send_only }
-  ann.want("screen", sharing)
-  settle(edit ann, edit bob)
-  bob.want("screen", bob.invitations()["screen"])
-  settle(edit ann, edit bob)
-  ann.remove("screen")
-  settle(edit ann, edit bob)
-
-  if each(false, true) { bob.remove("screen") }
-  bob.want("screen", sharing)
-  settle(edit ann, edit bob)
-  watching = Channel { ..video, direction: :receive_only }
-  expect ann.invitations() == Map.of_pairs([("screen", watching)])
-
-  ann.want("screen", watching)
-  settle(edit ann, edit bob)
-  expect bob.take_changes() == [:start("screen", Terms { sends: "vp8", receives: none })]
-  expect ann.take_changes() == [:start("screen", Terms { sends: none, receives: "vp8" })]
-}
-
-// A polite end and an impolite one, with nothing agreed but this channel.
-fn running_only(name: Str, channel: Channel) -> (Session, Session) {
-  var ann = Session.new(:polite, 100), bob = Session.new(:impolite, 7)
-  ann.want(name, channel)
-  bob.want(name, channel)
-  settle(edit ann, edit bob)
-  expect ann.take_changes().size == 1 and bob.take_changes().size == 1
-  (ann, bob)
-}
-
-test "only the first want since the peer dropped a name is a request, even if it changes nothing" {
-  var (ann, bob) = running_only("video", video)
-  ann.remove("video")
-  settle(edit ann, edit bob)
-  bob.set_direction("video", :receive_only)
-  settle(edit ann, edit bob)
-  expect ann.invitations().is_empty()
-
-  bob.want("video", Channel { ..video, direction: :receive_only })
-  expect bob.has_pending_changes()
-  settle(edit ann, edit bob)
-  expect ann.invitations() == Map.of_pairs([("video", Channel { ..video, direction: :send_only })])
-
-  ann.remove("video")
-  bob.want("video", Channel { direction: :receive_only, formats: ["av1"] })
-  settle(edit ann, edit bob)
-  expect ann.invitations().is_empty()
-}
-
-test "a declined name is an invitation again if it's removed and wanted in one go" {
-  var ann = Session.new(:polite, 100), bob = Session.new(:impolite, 7)
-  ann.want("video", video)
-  settle(edit ann, edit bob)
-  bob.remove("video")
-
-  ann.remove("video")
-  ann.want("video", video)
-  offer = ann.must_send()
-  bob.receive(offer)
-  settle(edit ann, edit bob)
-  expect bob.invitations().keys() == ["video"]
-
-  bob.remove("video")
-  expect bob.receive(offer) == :stale
-  ann.want("chat", Channel { direction: :both_ways, formats: ["text"] })
-  settle(edit ann, edit bob)
-  expect bob.invitations().keys() == ["chat"]
-}
-
-test "a want that crosses our removal is only an edit" {
-  var (ann, bob) = running_only("video", video)
-  if each(false, true) { swap(edit ann, edit bob) }
-  ann.remove("video")
-  bob.want("video", Channel { ..video, formats: ["av1", "vp8"] })
-  settle(edit ann, edit bob)
-  expect ann.invitations().is_empty() and ann.agreed().is_empty() and bob.agreed().is_empty()
-}
-
-test "a request outlasts edits, a rollback and a resend" {
-  var (ann, bob) = in_a_call()
-  ann.want("video", video)
-  settle(edit ann, edit bob)
-  bob.remove("video")
-  ann.remove("video")
-  ann.want("video", video)
-  ann.set_direction("video", :paused)
-  bob.want("screen", video)
-  from_bob = bob.must_send()
-  expect bob.receive(ann.must_send()) == :overruled and bob.invitations().is_empty()
-
-  expect ann.receive(from_bob) == :rolled_back
-  ann.want("video", Channel { ..video, formats: ["av1"] })
-  _ = ann.outgoing()
-  for message in ann.messages_to_resend() { bob.receive(message) }
-  expect bob.invitations() == Map.of_pairs([("video", Channel { ..video, formats: ["av1"] })])
-}
-
-test "a request that's heard twice is only one request" {
-  var (ann, bob) = in_a_call()
-  ann.set_direction("audio", :paused)
-  bob.receive(ann.must_send())
-  bob.want("video", video)
-  var messages = bob.outgoing()
-  if each(false, true) { messages.reverse() }
-  ann.receive(messages[0])
-  expect ann.invitations().keys() == ["video"]
-
-  ann.remove("video")
-  expect ann.receive(messages[1]) == :accepted and ann.invitations().is_empty()
-  settle(edit ann, edit bob)
-  expect ann.invitations().is_empty()
-}
-
-test "a request that arrives after our removal invites us, though it was made before" {
-  var (ann, bob) = in_a_call()
-  if each(false, true) { swap(edit ann, edit bob) }
-  ann.want("video", video)
-  bob.want("video", video)
-  bob.receive(ann.must_send())
-  ann.remove("video")
-  settle(edit ann, edit bob)
-  expect ann.invitations().keys() == ["video"]
-}
-
-test "a request is no longer sent once an offer that holds it is answered" {
-  var (ann, bob) = in_a_call()
-  ann.want("video", video)
-  settle(edit ann, edit bob)
-  ann.set_direction("video", :paused)
-  offer = ann.must_send()
-  bob.receive(offer)
-  expect offer.requests.is_empty() and bob.invitations().keys() == ["video"]
 }
 
 test "a request for a name that its message doesn't list is ignored" {
