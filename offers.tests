@@ -375,80 +375,6 @@ test "no call takes time that grows with the square of a list, however it's laid
   expect ann.mismatches().size == channel_count - started
 }
 
-test "a message is meant for any start of the peer until its sender is paired with one" {
-  var ann = Session.new(:polite, 100), bob = Session.new(:impolite, 7)
-  ann.want("voice", audio)
-  bob.want("voice", audio)
-  from_ann = ann.must_send()
-  from_bob = bob.must_send()
-  expect from_ann.start == 100 and from_ann.meant_for is none
-
-  expect bob.receive(from_ann) == :overruled and bob.messages_to_resend() == [from_bob]
-  expect ann.receive(from_bob) == :rolled_back
-  [answer, offer] = ann.outgoing() else panic("not two messages")
-  expect answer.meant_for == 7 and offer.meant_for == 7
-
-  // Her next offer overtakes her answer, and pairs Bob while his own offer is still out.
-  expect bob.receive(offer) == :accepted
-  expect bob.messages_to_resend() == [Message { ..from_bob, meant_for: 100 }]
-}
-
-test "an offer from a peer that has restarted isn't taken as stale" {
-  var (ann, _) = running_only("voice", audio)
-  var bob = Session.new(:impolite, 8)
-  bob.want("voice", audio)
-  expect ann.receive(bob.must_send()) fails :peer_restarted
-}
-
-test "an answer to an offer from before our restart isn't taken for an answer to ours" {
-  var ann = Session.new(:polite, 100), bob = Session.new(:impolite, 7)
-  bob.want("voice", audio)
-  ann.receive(bob.must_send())
-  _ = ann.must_send()
-
-  bob = Session.new(:impolite, 8)
-  bob.want("video", video)
-  offer = bob.must_send()
-  [answer] = ann.messages_to_resend() else panic("not one message")
-  expect bob.receive(answer) fails :old_session
-  expect bob.has_pending_changes()
-  expect ann.receive(offer) fails :peer_restarted
-}
-
-test "a channel starts again after a restart, and the old sessions' messages can't disturb it" {
-  var ann = Session.new(:polite, 100), bob = Session.new(:impolite, 7)
-  ann.want("voice", audio)
-  bob.want("voice", audio)
-  var from_100 = List<Message>(), from_7 = List<Message>()
-  while not (ann.is_idle() and bob.is_idle()) {
-    from_100.append(ann.outgoing())
-    from_7.append(bob.outgoing())
-    for message in from_100 { bob.receive(message) }
-    for message in from_7 { ann.receive(message) }
-  }
-
-  expect ann.take_changes() == [:start("voice", audio_on)]
-
-  bob = Session.new(:impolite, 8)
-  bob.want("voice", audio)
-  offer = bob.must_send()
-  before = copy ann
-  expect ann.receive(offer) fails :peer_restarted
-  expect ann == before
-
-  ann = Session.new(:polite, 101)
-  ann.want("voice", audio)
-  expect ann.receive(offer) == :accepted
-  settle(edit ann, edit bob)
-  expect ann.take_changes() == [:start("voice", audio_on)]
-  expect bob.take_changes() == [:start("voice", audio_on)]
-
-  for message in from_7 { expect ann.receive(message) fails :old_session }
-  for message in from_100 { expect bob.receive(message) fails :old_session }
-  expect ann.is_idle() and ann.take_changes() == [] and ann.running["voice"] == audio_on
-  expect bob.is_idle() and bob.take_changes() == [] and bob.running["voice"] == audio_on
-}
-
 test "a message's role is checked first, then a later start, then other starts, and its round last" {
   var (ann, _) = in_a_call()
   (from, start, meant_for, refusal): (Role, Int, Int?, Refusal) = each(
@@ -470,34 +396,6 @@ test "a message's role is checked first, then a later start, then other starts, 
   panic("it wasn't refused")
 }
 
-test "a message that's overruled or refused doesn't pair us with its sender" {
-  var ann = Session.new(:polite, 100), bob = Session.new(:impolite, 7)
-  ann.want("voice", audio)
-  bob.want("voice", audio)
-  offer = bob.must_send()
-  from_100 = ann.must_send()
-  expect bob.receive(from_100) == :overruled
-  expect bob.receive(Message { ..from_100, round: 9 }) fails :out_of_step
-
-  ann = Session.new(:polite, 101)
-  ann.receive(offer)
-  expect bob.receive(ann.must_send()) == :accepted
-}
-
-test "an end that restarts with an empty list is noticed if it asks to make an offer" {
-  var (ann, _) = running_only("voice", audio)
-  var bob = Session.new(:impolite, 8)
-  bob.ask_to_offer()
-  offer = bob.must_send()
-  expect ann.receive(offer) fails :peer_restarted
-
-  ann = Session.new(:polite, 101)
-  ann.want("voice", audio)
-  ann.receive(offer)
-  settle(edit ann, edit bob)
-  expect bob.invitations().keys() == ["voice"]
-}
-
 test "an offer that was asked for is pending until it's answered, even through a rollback" {
   var (ann, bob) = in_a_call()
   ann.ask_to_offer()
@@ -509,43 +407,4 @@ test "an offer that was asked for is pending until it's answered, even through a
 
   ann.receive(bob.must_send())
   expect ann.is_idle() and ann.take_changes() == [] and bob.take_changes() == []
-}
-
-test "an offer that only the peer's old start took in is lost, and has to be resent" {
-  var ann = Session.new(:polite, 100), bob = Session.new(:impolite, 7)
-  bob.want("voice", audio)
-  ann.receive(bob.must_send())
-
-  ann = Session.new(:polite, 101)
-  ann.ask_to_offer()
-  expect bob.receive(ann.must_send()) == :overruled
-  expect ann.outgoing() == [] and bob.outgoing() == []
-
-  for message in bob.messages_to_resend() { ann.receive(message) }
-  settle(edit ann, edit bob)
-  expect ann.invitations().keys() == ["voice"]
-}
-
-test "a message that tells of a restart may be for our old start, and our offer then recovers" {
-  var ann = Session.new(:polite, 100), bob = Session.new(:impolite, 7)
-  ann.want("voice", audio)
-  late = ann.must_send()
-  bob.receive(late)
-  ann.receive(bob.must_send())
-
-  bob = Session.new(:impolite, 8)
-  bob.receive(late)
-  answer = bob.must_send()
-  expect ann.receive(answer) fails :peer_restarted
-  ann = Session.new(:polite, 101)
-  ann.ask_to_offer()
-  expect ann.receive(answer) fails :old_session
-
-  offer = ann.must_send()
-  expect bob.receive(offer) fails :peer_restarted
-  bob = Session.new(:impolite, 9)
-  bob.want("voice", audio)
-  bob.receive(offer)
-  settle(edit ann, edit bob)
-  expect ann.invitations().keys() == ["voice"]
 }

@@ -378,96 +378,6 @@ test "finished screen shares don't pile up" {
   }
 }
 
-test "a restart loses an ending that hasn't arrived, and the name can be ended again" {
-  var (ann, bob) = in_a_call([("video", video)])
-  ann.session.end("video", "bye")
-  ann = Person { session: Session.new(ann.session.role, ann.session.start + 1) }
-  ann.session.ask_to_offer()
-  expect bob.session.receive(ann.say()) fails :peer_restarted
-  expect bob.list() == ["video"]
-
-  bob = Person { session: Session.new(bob.session.role, bob.session.start + 1) }
-  bob.session.want("video", video)
-  settle(edit ann, edit bob)
-  expect ann.invitations() == ["video"] and ann.told() == [] and bob.notices() == []
-
-  ann.session.end("video", "bye")
-  settle(edit ann, edit bob)
-  expect bob.list() == [] and bob.notices() == [("video", "bye")]
-}
-
-test "a hang-up just after a restart reaches the peer, in the first offer or a later one" {
-  var (ann, bob) = in_a_call()
-  ann.restart()
-  is_in_first_offer = each(true, false)
-  if is_in_first_offer { ann.session.end("voice", "bye") }
-  offer = ann.say()
-  if not is_in_first_offer { ann.session.end("voice", "bye") }
-  bob.recover(offer)
-  ann.hear([bob.say()])
-  expect ann.invitations() == []
-
-  settle(edit ann, edit bob)
-  expect bob.notices() == [("voice", "bye")] and bob.list() == [] and ann.list() == []
-  expect ann.invitations() == [] and ann.told() == []
-}
-
-test "a hang-up and a new call just after a restart wait for the peer to accept" {
-  var (ann, bob) = in_a_call()
-  ann.restart()
-  ann.session.end("voice", "again")
-  ann.session.want("voice", voice)
-  bob.recover(ann.say())
-  settle(edit ann, edit bob)
-  expect bob.notices() == [("voice", "again")] and bob.list() == []
-  expect bob.invitations() == ["voice"] and ann.told() == [] and bob.told() == []
-
-  bob.session.want("voice", voice)
-  settle(edit ann, edit bob)
-  expect ann.told() == [:start("voice", voice_on)] and bob.told() == [:start("voice", voice_on)]
-}
-
-test "a channel that the restarted peer neither lists nor ends is carried over as a request" {
-  var (ann, bob) = in_a_call()
-  ann.session.remove("voice")
-  ann.restart()
-  offer = ann.say()
-
-  // So it's spared by a hang-up that comes too late for the first offer, as README.md warns.
-  if each(false, true) { ann.session.end("voice", "bye") }
-  bob.recover(offer)
-  settle(edit ann, edit bob)
-  expect bob.list() == ["voice"] and bob.notices() == [] and ann.invitations() == ["voice"]
-}
-
-test "a recovery that's refused leaves every request standing" {
-  var (ann, bob) = in_a_call()
-  ann.restart()
-  for_old_start = Message { ..ann.say(), meant_for: bob.session.start }
-  bob.restart()
-  before = copy bob.session
-  expect bob.session.recover(for_old_start) fails :old_session
-  expect bob.session == before and bob.say().requests.has("voice")
-}
-
-test "once a session has sent or taken in a message, recovering is only receiving" {
-  var (ann, bob) = strangers()
-  ann.restart()
-  bob.restart()
-  if each(false, true) {
-    _ = bob.say()
-  } else {
-    bob.hear([ann.say()])
-    ann.hear([bob.say()])
-  }
-
-  bob.session.want("voice", voice)
-  ann.session.end("voice", "bye")
-  offer = ann.say()
-  var received = copy bob.session
-  expect bob.session.recover(offer) == received.receive(offer) and bob.session == received
-}
-
 // Work that grew with the square of the list would run past the test's time limit.
 test "a very long list is ended, twice over" {
   names = List.filled_by(50_000, i => "video {i}")

@@ -1,14 +1,9 @@
 // Putting a call on hold, and resuming it.
 import offers { Channel, Session, Terms }
 import ./people {
-  in_a_call, settle, share, sharing, silent, strangers, video, video_on, voice, voice_on, watch,
-  watching,
+  in_a_call, music, settle, share, sharing, silent, speech, strangers, video, video_on, voice,
+  voice_and_screen, voice_on, watch, watching,
 }
-
-// Speech runs in opus, and also accepts the format that the music is played in.
-const speech = Channel { direction: :both_ways, formats: ["opus", "pcmu"] }
-const music = Channel { direction: :send_only, formats: ["pcmu"] }
-const voice_and_screen: [(Str, Channel)] = [("voice", speech), ("screen", share)]
 
 test "a hold is reported at once, and what resumes waits for the agreement" {
   var (ann, bob) = in_a_call(voice_and_screen)
@@ -236,12 +231,6 @@ test "resuming leaves alone a channel that we've wanted since it left the list" 
   ann.session.want("voice", listen)
   settle(edit ann, edit bob)
 
-  if each(false, true) {
-    bob.restart()
-    ann.recover(bob.say())
-    settle(edit ann, edit bob)
-  }
-
   ann.session.resume()
   settle(edit ann, edit bob)
   expect ann.session.running["screen"] == sharing and ann.session.desired["voice"] == listen
@@ -417,30 +406,4 @@ test "a hold gives no second chance to ask for a channel that stayed on the list
   ann.session.want("video", video)
   settle(edit ann, edit bob)
   expect bob.invitations() == []
-}
-
-test "a hold is carried over a restart, with the edits that were made during it" {
-  var (ann, bob) = in_a_call(voice_and_screen)
-  ann.session.hold()
-  bob.session.hold()
-  ann.session.want("voice", music)
-  ann.session.remove("screen")
-  ann.session.want("video", video)
-  settle(edit ann, edit bob)
-
-  ann.restart()
-  bob.restart()
-  settle(edit ann, edit bob)
-  expect ann.session.is_on_hold() and bob.session.is_on_hold()
-  expect ann.told() == [:start("voice", silent)] and bob.invitations() == ["video"]
-
-  bob.session.resume()
-  settle(edit ann, edit bob)
-  expect ann.told() == [:change("voice", Terms { sends: "pcmu", receives: none })]
-
-  ann.session.set_direction("video", :receive_only)
-  ann.session.resume()
-  settle(edit ann, edit bob)
-  expect ann.told() == [:change("voice", voice_on)] and not ann.session.desired.has("screen")
-  expect ann.session.desired["video"] == watch
 }

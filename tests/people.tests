@@ -7,7 +7,12 @@ pub const video = Channel { direction: :both_ways, formats: ["vp8"] }
 pub const share = Channel { direction: :send_only, formats: ["vp8"] }
 pub const watch = Channel { direction: :receive_only, formats: ["vp8"] }
 
-// The terms on which each of those runs, and the terms of a channel that runs neither way.
+// Voice that also accepts the format that music is played in, during a hold.
+pub const speech = Channel { direction: :both_ways, formats: ["opus", "pcmu"] }
+pub const music = Channel { direction: :send_only, formats: ["pcmu"] }
+pub const voice_and_screen: [(Str, Channel)] = [("voice", speech), ("screen", share)]
+
+// The terms on which the first four run, and those of a channel that runs neither way.
 pub const voice_on = Terms { sends: "opus", receives: "opus" }
 pub const video_on = Terms { sends: "vp8", receives: "vp8" }
 pub const sharing = Terms { sends: "vp8", receives: none }
@@ -132,6 +137,12 @@ pub fn Person.restart(edit self, start: Int? = none) {
   for name, channel in @session.desired { session.want(name, channel) }
   session.ask_to_offer()
   self = Person { session }
+}
+
+// Begins the next start with nothing on its list.
+pub fn Person.restart_empty(edit self) {
+  self = Person { session: Session.new(@session.role, @session.start + 1) }
+  @session.ask_to_offer()
 }
 
 // Hears of the peer's restart from this message, and recovers as README.md says to.
