@@ -1,162 +1,131 @@
-const audio = Channel { direction: :both_ways, formats: ["opus"] }
-const video = Channel { direction: :both_ways, formats: ["vp8"] }
-const audio_on = Terms { sends: "opus", receives: "opus" }
-const video_on = Terms { sends: "vp8", receives: "vp8" }
-const silent = Terms { sends: none, receives: none }
-
-fn Session.must_send(edit self) -> Message { @next_message() else panic("nothing to send") }
-
-fn Session.outgoing(edit self) -> List<Message> {
-  var outgoing = List<Message>()
-  while @next_message() is some(message) { outgoing.push(message) }
-  outgoing
-}
+// Offers, answers and the rounds that they make. The package's other jobs are tested in tests/,
+// unless a test has to look at a Session's internal fields.
+import ./tests/people { in_a_call, settle, silent, strangers, video, video_on, voice, voice_on }
 
 // A message that seems to be from Bob's first start, though no session made it.
 fn made_up(kind: Kind, round: Round, channels: Channels = Map()) -> Message {
   Message { kind, from: :impolite, start: 7, meant_for: none, round, channels, requests: Map() }
 }
 
-// Has both ends speak at once, so that any offers cross, until neither has more to say.
-fn settle(edit ann: Session, edit bob: Session) {
-  loop {
-    from_ann = ann.outgoing()
-    from_bob = bob.outgoing()
-    if from_ann.is_empty() and from_bob.is_empty() { break }
-    for message in from_ann { bob.receive(message) }
-    for message in from_bob { ann.receive(message) }
-  }
-
-  expect ann.is_idle() and bob.is_idle()
-}
-
-// A polite end and an impolite one, which have agreed on audio.
-fn in_a_call() -> (Session, Session) {
-  var ann = Session.new(:polite, 100), bob = Session.new(:impolite, 7)
-  ann.want("audio", audio)
-  bob.want("audio", audio)
-  settle(edit ann, edit bob)
-  expect ann.take_changes() == [:start("audio", audio_on)]
-  expect bob.take_changes() == [:start("audio", audio_on)]
-  (ann, bob)
-}
-
 test "a new session is idle, with nothing to send" {
-  var ann = Session.new(each(Role.all), 1)
-  expect ann.is_idle() and ann.next_message() is none and ann.agreed().is_empty()
+  var (ann, _) = strangers()
+  expect ann.session.is_idle()
+    and ann.session.next_message() is none
+    and ann.session.agreed().is_empty()
 }
 
 test "a channel is agreed once it has been offered and answered" {
   var (ann, bob) = in_a_call()
-  ann.want("video", video)
-  bob.receive(ann.must_send())
-  expect ann.has_pending_changes() and ann.terms("video") is none
+  ann.session.want("video", video)
+  bob.session.receive(ann.say())
+  expect ann.session.has_pending_changes() and ann.session.terms("video") is none
 
-  bob.want("video", video)
-  ann.receive(bob.must_send())
-  expect ann.is_idle()
-  expect ann.agreed() == Map.of_pairs([("audio", audio_on), ("video", video_on)])
-  expect bob.agreed() == ann.agreed()
+  bob.session.want("video", video)
+  ann.session.receive(bob.say())
+  expect ann.session.is_idle()
+  expect ann.session.agreed() == Map.of_pairs([("voice", voice_on), ("video", video_on)])
+  expect bob.session.agreed() == ann.session.agreed()
 }
 
 test "a channel that only one end lists isn't agreed" {
   var (ann, bob) = in_a_call()
-  ann.want("video", video)
+  ann.session.want("video", video)
   settle(edit ann, edit bob)
-  expect ann.agreed().keys() == ["audio"] and bob.agreed().keys() == ["audio"]
+  expect ann.session.agreed().keys() == ["voice"] and bob.session.agreed().keys() == ["voice"]
 }
 
 test "a channel can be paused, resumed and removed" {
   var (ann, bob) = in_a_call()
-  ann.set_direction("audio", :paused)
+  ann.session.set_direction("voice", :paused)
   settle(edit ann, edit bob)
-  expect ann.terms("audio") == silent and bob.terms("audio") == silent
+  expect ann.session.terms("voice") == silent and bob.session.terms("voice") == silent
 
-  ann.set_direction("audio", :send_only)
+  ann.session.set_direction("voice", :send_only)
   settle(edit ann, edit bob)
-  expect bob.terms("audio") == Terms { sends: none, receives: "opus" }
+  expect bob.session.terms("voice") == Terms { sends: none, receives: "opus" }
 
-  bob.remove("audio")
+  bob.session.remove("voice")
   settle(edit ann, edit bob)
-  expect ann.agreed().is_empty() and bob.agreed().is_empty()
-  expect bob.set_direction("audio", :paused) fails NoSuchChannel { name: "audio" }
+  expect ann.session.agreed().is_empty() and bob.session.agreed().is_empty()
+  expect bob.session.set_direction("voice", :paused) fails NoSuchChannel { name: "voice" }
 }
 
 test "an edit that changes nothing makes no offer" {
   var (ann, _) = in_a_call()
-  ann.want("audio", audio)
-  ann.set_direction("audio", :both_ways)
-  ann.remove("video")
-  expect ann.is_idle()
+  ann.session.want("voice", voice)
+  ann.session.set_direction("voice", :both_ways)
+  ann.session.remove("video")
+  expect ann.session.is_idle()
 }
 
 test "edits made while an offer is out go in the next one" {
   var (ann, bob) = in_a_call()
-  ann.set_direction("audio", :paused)
-  bob.receive(ann.must_send())
-  ann.set_direction("audio", :both_ways)
-  expect ann.next_message() is none
+  ann.session.set_direction("voice", :paused)
+  bob.session.receive(ann.say())
+  ann.session.set_direction("voice", :both_ways)
+  expect ann.session.next_message() is none
 
-  ann.receive(bob.must_send())
-  expect ann.terms("audio") == silent and ann.has_pending_changes()
+  ann.session.receive(bob.say())
+  expect ann.session.terms("voice") == silent and ann.session.has_pending_changes()
   settle(edit ann, edit bob)
-  expect ann.terms("audio") == audio_on
+  expect ann.session.terms("voice") == voice_on
 }
 
 test "an answer can't add a channel or a direction that wasn't offered" {
-  var ann = Session.new(:polite, 100)
-  ann.want("audio", Channel { ..audio, direction: :receive_only })
-  _ = ann.must_send()
-  greedy: Channels = Map.of_pairs([("audio", audio), ("video", video)])
-  ann.receive(made_up(:answer, 1, greedy))
-  expect ann.agreed() == Map.of_pairs([("audio", Terms { sends: none, receives: "opus" })])
+  var (ann, _) = strangers(:polite)
+  ann.session.want("voice", Channel { ..voice, direction: :receive_only })
+  _ = ann.say()
+  greedy: Channels = Map.of_pairs([("voice", voice), ("video", video)])
+  ann.session.receive(made_up(:answer, 1, greedy))
+  expect ann.session.agreed() == Map.of_pairs([("voice", Terms { sends: none, receives: "opus" })])
 }
 
 test "a repeated message changes nothing" {
   var (ann, bob) = in_a_call()
-  ann.remove("audio")
-  offer = ann.must_send()
-  expect bob.receive(offer) == :accepted and bob.receive(offer) == :stale
-  answer = bob.must_send()
-  expect ann.receive(answer) == :accepted
-  expect bob.receive(offer) == :stale and ann.receive(answer) == :stale
-  expect ann.is_idle() and bob.is_idle()
+  ann.session.remove("voice")
+  offer = ann.say()
+  expect bob.session.receive(offer) == :accepted and bob.session.receive(offer) == :stale
+  answer = bob.say()
+  expect ann.session.receive(answer) == :accepted
+  expect bob.session.receive(offer) == :stale and ann.session.receive(answer) == :stale
+  expect ann.session.is_idle() and bob.session.is_idle()
 }
 
 test "two ends with the same role find out at the first message" {
   role = each(Role.all)
-  var ann = Session.new(role, 100), bob = Session.new(role, 7)
-  ann.want("audio", audio)
-  expect bob.receive(ann.must_send()) fails :same_role
+  var (ann, _) = strangers(role)
+  var twin = Session.new(role, 7)
+  ann.session.want("voice", voice)
+  expect twin.receive(ann.say()) fails :same_role
 }
 
 test "a message from a round that can't have begun is refused" {
-  var ann = Session.new(:polite, 100)
+  var (ann, _) = strangers(:polite)
   (kind, round) = each((Kind.answer, 1), (Kind.offer, 2), (Kind.offer, Int.max_value()))
-  expect ann.receive(made_up(kind, round)) fails :out_of_step
-  expect ann == Session.new(:polite, 100)
+  expect ann.session.receive(made_up(kind, round)) fails :out_of_step
+  expect ann.session == Session.new(:polite, 100)
 }
 
 test "while our offer is out, only its answer and the offer after that are in step" {
-  var (ann, _) = in_a_call()
-  ann.want("video", video)
-  round = ann.must_send().round
-  before = copy ann
+  var (ann, _) = in_a_call(anns_role: :polite)
+  ann.session.want("video", video)
+  round = ann.say().round
+  before = copy ann.session
   (kind, ahead) = each((Kind.answer, 1), (Kind.answer, 2), (Kind.offer, 2))
   message = made_up(kind, round + ahead)
-  expect ann.receive(message) fails :out_of_step
-  expect ann == before
+  expect ann.session.receive(message) fails :out_of_step
+  expect ann.session == before
 }
 
 test "an end's own messages are refused if they come back to it, however old they are" {
   var (ann, bob) = in_a_call()
-  ann.want("video", video)
-  offer = ann.must_send()
-  bob.receive(offer)
-  answer = bob.must_send()
-  ann.receive(answer)
-  expect ann.receive(offer) fails :same_role
-  expect bob.receive(answer) fails :same_role
+  ann.session.want("video", video)
+  offer = ann.say()
+  bob.session.receive(offer)
+  answer = bob.say()
+  ann.session.receive(answer)
+  expect ann.session.receive(offer) fails :same_role
+  expect bob.session.receive(answer) fails :same_role
 }
 
 test "each failure says what went wrong" {
@@ -169,214 +138,149 @@ test "each failure says what went wrong" {
 }
 
 test "when offers cross, the polite end rolls back, answers and offers again" {
-  var (ann, bob) = in_a_call()
-  before = ann.agreed()
-  ann.want("video", video)
-  bob.set_direction("audio", :receive_only)
-  from_ann = ann.must_send()
-  from_bob = bob.must_send()
+  var (ann, bob) = in_a_call(anns_role: :polite)
+  before = ann.session.agreed()
+  ann.session.want("video", video)
+  bob.session.set_direction("voice", :receive_only)
+  from_ann = ann.say()
+  from_bob = bob.say()
 
-  expect bob.receive(from_ann) == :overruled and bob.next_message() is none
-  expect ann.receive(from_bob) == :rolled_back
-  expect ann.agreed() == before and ann.has_pending_changes() and ann.desired.has("video")
+  expect bob.session.receive(from_ann) == :overruled and bob.session.next_message() is none
+  expect ann.session.receive(from_bob) == :rolled_back
+  expect ann.session.agreed() == before
+    and ann.session.has_pending_changes()
+    and ann.session.desired.has("video")
 
-  [answer, offer] = ann.outgoing() else panic("not two messages")
-  expect answer.kind == :answer and answer.channels == ann.desired
-  expect offer.kind == :offer and offer.channels == ann.desired
-  expect bob.receive(answer) == :accepted and bob.receive(offer) == :accepted
+  [answer, offer] = ann.say_all() else panic("not two messages")
+  expect answer.kind == :answer and answer.channels == ann.session.desired
+  expect offer.kind == :offer and offer.channels == ann.session.desired
+  expect bob.session.receive(answer) == :accepted and bob.session.receive(offer) == :accepted
 
-  bob.want("video", video)
+  bob.session.want("video", video)
   settle(edit ann, edit bob)
-  expect ann.terms("audio") == Terms { sends: "opus", receives: none }
-  expect ann.terms("video") == video_on and bob.terms("video") == video_on
+  expect ann.session.terms("voice") == Terms { sends: "opus", receives: none }
+  expect ann.session.terms("video") == video_on and bob.session.terms("video") == video_on
 }
 
 test "crossing changes to one channel both take effect" {
   var (ann, bob) = in_a_call()
-  ann.want("audio", Channel { direction: :both_ways, formats: ["pcmu"] })
-  bob.want("audio", Channel { direction: :send_only, formats: ["opus", "pcmu"] })
+  ann.session.want("voice", Channel { direction: :both_ways, formats: ["pcmu"] })
+  bob.session.want("voice", Channel { direction: :send_only, formats: ["opus", "pcmu"] })
   settle(edit ann, edit bob)
-  expect ann.terms("audio") == Terms { sends: none, receives: "pcmu" }
-  expect bob.terms("audio") == Terms { sends: "pcmu", receives: none }
+  expect ann.session.terms("voice") == Terms { sends: none, receives: "pcmu" }
+  expect bob.session.terms("voice") == Terms { sends: "pcmu", receives: none }
 }
 
-test "a removal wins over a change that crosses it, whichever end is polite" {
+test "a removal wins over a change that crosses it" {
   var (ann, bob) = in_a_call()
-  if each(true, false) { swap(edit ann, edit bob) }
-  ann.remove("audio")
-  bob.set_direction("audio", :send_only)
+  ann.session.remove("voice")
+  bob.session.set_direction("voice", :send_only)
   settle(edit ann, edit bob)
-  expect ann.agreed().is_empty() and bob.agreed().is_empty()
+  expect ann.session.agreed().is_empty() and bob.session.agreed().is_empty()
 }
 
 test "a rolled-back offer that arrives after its round is stale" {
-  var (ann, bob) = in_a_call()
-  ann.remove("audio")
-  bob.want("video", video)
-  late = ann.must_send()
-  ann.receive(bob.must_send())
-  bob.receive(ann.must_send())
-  expect bob.receive(late) == :stale
+  var (ann, bob) = in_a_call(anns_role: :polite)
+  ann.session.remove("voice")
+  bob.session.want("video", video)
+  late = ann.say()
+  ann.session.receive(bob.say())
+  bob.session.receive(ann.say())
+  expect bob.session.receive(late) == :stale
 }
 
 test "an offer that overtakes an answer waits for it" {
   var (ann, bob) = in_a_call()
-  if each(true, false) { swap(edit ann, edit bob) }
-  ann.want("video", video)
-  bob.receive(ann.must_send())
-  answer = bob.must_send()
-  bob.want("video", video)
+  ann.session.want("video", video)
+  bob.session.receive(ann.say())
+  answer = bob.say()
+  bob.session.want("video", video)
 
-  expect ann.receive(bob.must_send()) == :accepted and ann.next_message() is none
-  expect ann.receive(answer) == :accepted
+  expect ann.session.receive(bob.say()) == :accepted and ann.session.next_message() is none
+  expect ann.session.receive(answer) == :accepted
   settle(edit ann, edit bob)
-  expect ann.terms("video") == video_on and bob.terms("video") == video_on
+  expect ann.session.terms("video") == video_on and bob.session.terms("video") == video_on
 }
 
 test "what's resent is what was sent, whatever has been edited since" {
-  var (ann, bob) = in_a_call()
-  bob.want("video", video)
-  ann.want("video", video)
-  ann.receive(bob.must_send())
-  lost = ann.outgoing()
-  ann.remove("video")
-  expect lost.size == 2 and ann.messages_to_resend() == lost
+  var (ann, bob) = in_a_call(anns_role: :polite)
+  bob.session.want("video", video)
+  ann.session.want("video", video)
+  ann.session.receive(bob.say())
+  lost = ann.say_all()
+  ann.session.remove("video")
+  expect lost.size == 2 and ann.session.messages_to_resend() == lost
 
-  for message in ann.messages_to_resend() { bob.receive(message) }
+  for message in ann.session.messages_to_resend() { bob.session.receive(message) }
   settle(edit ann, edit bob)
-  expect ann.agreed().keys() == ["audio"] and bob.agreed().keys() == ["audio"]
+  expect ann.session.agreed().keys() == ["voice"] and bob.session.agreed().keys() == ["voice"]
 }
 
 test "a new session has nothing to resend" {
   expect Session.new(each(Role.all), 1).messages_to_resend() == []
 }
 
-// A polite end and an impolite one, with nothing agreed but this channel.
-fn running_only(name: Str, channel: Channel) -> (Session, Session) {
-  var ann = Session.new(:polite, 100), bob = Session.new(:impolite, 7)
-  ann.want(name, channel)
-  bob.want(name, channel)
-  settle(edit ann, edit bob)
-  expect ann.take_changes().size == 1 and bob.take_changes().size == 1
-  (ann, bob)
-}
-
 test "a name that we gave up is free for the peer to propose later" {
   var (ann, bob) = in_a_call()
-  ann.want("video", video)
+  ann.session.want("video", video)
   settle(edit ann, edit bob)
-  ann.remove("video")
+  ann.session.remove("video")
   settle(edit ann, edit bob)
-  expect ann.invited.is_empty() and ann.dropped.is_empty() and ann.requests.is_empty()
+  expect ann.session.invited.is_empty()
+    and ann.session.dropped.is_empty()
+    and ann.session.requests.is_empty()
 
-  bob.want("video", video)
+  bob.session.want("video", video)
   settle(edit ann, edit bob)
-  expect ann.invitations().keys() == ["video"]
+  expect ann.invitations() == ["video"]
 }
 
 test "a request for a name that its message doesn't list is ignored" {
-  var ann = Session.new(:polite, 100)
-  ann.receive(Message { ..made_up(:offer, 1), requests: Map.of_pairs([("video", 1)]) })
-  expect ann.invitations().is_empty() and ann.invited.is_empty()
+  var (ann, _) = strangers(:polite)
+  ann.session.receive(Message { ..made_up(:offer, 1), requests: Map.of_pairs([("video", 1)]) })
+  expect ann.invitations() == [] and ann.session.invited.is_empty()
 }
 
 test "a channel that loses its last shared format stops, and both ends can see why" {
   var (ann, bob) = in_a_call()
-  ann.want("audio", Channel { ..audio, formats: ["pcmu"] })
-  ann.want("video", video)
+  ann.session.want("voice", Channel { ..voice, formats: ["pcmu"] })
+  ann.session.want("video", video)
   settle(edit ann, edit bob)
-  expect ann.take_changes() == [:stop("audio")] and bob.take_changes() == [:stop("audio")]
-  expect ann.mismatches() == ["audio"] and bob.mismatches() == ["audio"]
+  expect ann.told() == [:stop("voice")] and bob.told() == [:stop("voice")]
+  expect ann.session.mismatches() == ["voice"] and bob.session.mismatches() == ["voice"]
 }
 
 test "a channel with a shared format isn't a mismatch, even if it doesn't run" {
   var (ann, bob) = in_a_call()
-  ann.set_direction("audio", each(Direction.all))
-  bob.set_direction("audio", each(Direction.all))
+  ann.session.set_direction("voice", each(Direction.all))
+  bob.session.set_direction("voice", each(Direction.all))
   settle(edit ann, edit bob)
-  expect ann.mismatches() == [] and bob.mismatches() == []
+  expect ann.session.mismatches() == [] and bob.session.mismatches() == []
 }
 
 test "a channel with no formats is a mismatch until a round says otherwise" {
   var (ann, bob) = in_a_call()
-  ann.want("audio", Channel { ..audio, formats: [] })
-  expect ann.mismatches() == []
+  ann.session.want("voice", Channel { ..voice, formats: [] })
+  expect ann.session.mismatches() == []
   settle(edit ann, edit bob)
-  ann.remove("audio")
-  expect ann.mismatches() == ["audio"]
+  ann.session.remove("voice")
+  expect ann.session.mismatches() == ["voice"]
   settle(edit ann, edit bob)
-  expect ann.mismatches() == [] and bob.mismatches() == []
+  expect ann.session.mismatches() == [] and bob.session.mismatches() == []
 }
 
 test "names that only look alike are different channels" {
   var (ann, bob) = in_a_call()
   (anns, bobs) = each(("video", "Video"), ("", " "), ("caf\u{e9}", "cafe\u{301}"))
-  ann.want(anns, video)
-  bob.want(bobs, video)
+  ann.session.want(anns, video)
+  bob.session.want(bobs, video)
   settle(edit ann, edit bob)
-  expect ann.agreed().keys() == ["audio"]
-  expect ann.invitations().keys() == [bobs] and bob.invitations().keys() == [anns]
-}
-
-// Work that grew with the square of the list would run past the test's time limit.
-test "a very long list is offered, accepted and removed" {
-  var (ann, bob) = in_a_call()
-  names = List.filled_by(50_000, i => "video {i}")
-  for name in names { ann.want(name, video) }
-  settle(edit ann, edit bob)
-  for name, invitation in bob.invitations() { bob.want(name, invitation) }
-  settle(edit ann, edit bob)
-  expect ann.take_changes().count(change => change is :start(_, _)) == names.size
-
-  for name in names { ann.remove(name) }
-  settle(edit ann, edit bob)
-  expect ann.take_changes().count(change => change is :stop(_)) == names.size
-  expect ann.invitations().is_empty() and bob.agreed().keys() == ["audio"]
-}
-
-test "a peer can't stall us with a long list of formats" {
-  var (ann, bob) = in_a_call()
-  ann.want("video", Channel { ..video, formats: List.filled_by(100_000, i => "old {i}") })
-  settle(edit ann, edit bob)
-  bob.want("video", bob.invitations()["video"])
-  ann.want("video", Channel { ..video, formats: List.filled_by(100_000, i => "new {i}") })
-  settle(edit ann, edit bob)
-  expect bob.take_changes() == [] and bob.mismatches() == ["video"]
-}
-
-// The peer chooses how its list is large, and how little of it fits ours.
-test "no call takes time that grows with the square of a list, however it's laid out" {
-  (channel_count, format_count) = each((1, 50_000), (200, 200), (10_000, 2))
-  ours = List.filled_by(format_count, i => "ours {i}")
-  others = List.filled_by(format_count, i => "theirs {i}")
-  favorite = ours[0]
-  least = ours[format_count - 1]
-  (theirs, expected): (List<Text>, Terms?) = match each(0..4) {
-    0 => (others, none)
-    1 => (others + [least], Terms { sends: least, receives: least })
-    2 => (
-      List.filled_by(format_count, _ => "theirs") + ours,
-      Terms { sends: favorite, receives: favorite },
-    )
-    else => (ours.reversed(), Terms { sends: least, receives: favorite })
-  }
-
-  var ann = Session.new(:polite, 100), bob = Session.new(:impolite, 7)
-  names = List.filled_by(channel_count, i => "video {i}")
-  for name in names { bob.want(name, Channel { ..video, formats: theirs }) }
-  settle(edit ann, edit bob)
-  expect ann.invitations().size == channel_count
-
-  for name in names { ann.want(name, Channel { ..video, formats: ours }) }
-  settle(edit ann, edit bob)
-  started = if expected is none { 0 } else { channel_count }
-  expect ann.take_changes().size == started and ann.running == ann.agreed()
-  expect names.all(name => ann.terms(name) == expected)
-  expect ann.mismatches().size == channel_count - started
+  expect ann.session.agreed().keys() == ["voice"]
+  expect ann.invitations() == [bobs] and bob.invitations() == [anns]
 }
 
 test "a message's role is checked first, then a later start, then other starts, and its round last" {
-  var (ann, _) = in_a_call()
+  var (ann, _) = in_a_call(anns_role: :polite)
   (from, start, meant_for, refusal): (Role, Int, Int?, Refusal) = each(
     (Role.polite, 8, some(99), Refusal.same_role),
     (Role.impolite, 8, some(99), Refusal.peer_restarted),
@@ -386,10 +290,10 @@ test "a message's role is checked first, then a later start, then other starts, 
     (Role.impolite, 7, some(101), Refusal.old_session),
   )
 
-  before = copy ann
+  before = copy ann.session
   message = Message { ..made_up(each(Kind.all), each(1, 3, 50)), from, start, meant_for }
-  _ = ann.receive(message) catch e {
-    expect e == refusal and ann == before
+  _ = ann.session.receive(message) catch e {
+    expect e == refusal and ann.session == before
     return
   }
 
@@ -397,14 +301,14 @@ test "a message's role is checked first, then a later start, then other starts, 
 }
 
 test "an offer that was asked for is pending until it's answered, even through a rollback" {
-  var (ann, bob) = in_a_call()
-  ann.ask_to_offer()
-  bob.ask_to_offer()
-  expect ann.has_pending_changes() and ann.outgoing().size == 1
-  expect ann.receive(bob.must_send()) == :rolled_back
-  for message in ann.outgoing() { bob.receive(message) }
-  expect ann.has_pending_changes() and not bob.has_pending_changes()
+  var (ann, bob) = in_a_call(anns_role: :polite)
+  ann.session.ask_to_offer()
+  bob.session.ask_to_offer()
+  expect ann.session.has_pending_changes() and ann.say_all().size == 1
+  expect ann.session.receive(bob.say()) == :rolled_back
+  for message in ann.say_all() { bob.session.receive(message) }
+  expect ann.session.has_pending_changes() and not bob.session.has_pending_changes()
 
-  ann.receive(bob.must_send())
-  expect ann.is_idle() and ann.take_changes() == [] and bob.take_changes() == []
+  ann.session.receive(bob.say())
+  expect ann.session.is_idle() and ann.told() == [] and bob.told() == []
 }

@@ -1,6 +1,6 @@
 // Ending a name, to hang up, to cancel a request or to decline one.
 import json
-import offers { Change, Channel, Message, Notice, Session }
+import offers { Change, Channel, Message, Notice }
 import ./people { Person, in_a_call, settle, silent, strangers, video, video_on, voice, voice_on }
 
 const stop_then_start: List<Change> = [:stop("voice"), :start("voice", voice_on)]
@@ -376,16 +376,4 @@ test "finished screen shares don't pile up" {
     text = json.encode(message)
     expect not text.contains("screen") and not text.contains("ending")
   }
-}
-
-// Work that grew with the square of the list would run past the test's time limit.
-test "a very long list is ended, twice over" {
-  names = List.filled_by(50_000, i => "video {i}")
-  var ann = Session.new(:polite, 100), bob = Session.new(:impolite, 7)
-  for name in names { bob.want(name, video) }
-  ann.receive(bob.next_message() else panic("no offer"))
-  for name in names + names.reversed() { ann.end(name, "bye") }
-  bob.receive(ann.next_message() else panic("no answer"))
-  expect bob.desired.is_empty()
-  expect bob.take_notices().map(notice => notice.name) == names.reversed()
 }

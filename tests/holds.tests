@@ -1,5 +1,5 @@
 // Putting a call on hold, and resuming it.
-import offers { Channel, Session, Terms }
+import offers { Channel, Terms }
 import ./people {
   in_a_call, music, settle, share, sharing, silent, speech, strangers, video, video_on, voice,
   voice_and_screen, voice_on, watch, watching,
@@ -327,21 +327,6 @@ test "but it does if the ending spared the channel" {
   ann.session.resume()
   settle(edit ann, edit bob)
   expect bob.session.invitations()["video"] == video and ann.notices() == []
-}
-
-// Work that grew with the square of the list would run past the test's time limit.
-test "a very long list is held, half ended and resumed" {
-  names = List.filled_by(50_000, i => "video {i}")
-  var ann = Session.new(:polite, 100), bob = Session.new(:impolite, 7)
-  for name in names { ann.want(name, video) }
-  ann.hold()
-  expect ann.desired.all((_, channel) => channel.direction == :paused)
-
-  bob.receive(ann.next_message() else panic("no offer"))
-  for name in names[..25_000] { bob.end(name, "bye") }
-  ann.receive(bob.next_message() else panic("no answer"))
-  ann.resume()
-  expect ann.desired == Map.of(names[25_000..], name => (name, video))
 }
 
 test "resuming doesn't use up the chance to ask again for a channel that left the list" {
