@@ -1,7 +1,10 @@
 // Ending a name, to hang up, to cancel a request or to decline one.
 import json
 import offers { Change, Channel, Message, Notice }
-import ./people { Person, in_a_call, settle, silent, strangers, video, video_on, voice, voice_on }
+import ./people {
+  Person, in_a_call, settle, settle_without_reports, silent, strangers, video, video_on, voice,
+  voice_on,
+}
 
 const stop_then_start: List<Change> = [:stop("voice"), :start("voice", voice_on)]
 
@@ -158,7 +161,7 @@ test "an ending spares a request that it crossed" {
   expect ann.list() == ["video"] and ann.notices() == [] and bob.invitations() == ["video"]
 }
 
-test "it does so even in the answer to that request, or in the offer that overtakes that answer" {
+test "an ending spares a request even in the answer to it, or in an offer that overtakes that" {
   var (ann, bob) = strangers()
   ann.session.want("video", video)
   bob.session.end("video", "busy")
@@ -329,21 +332,18 @@ test "a channel that's ended and begun again between two reports is stopped and 
   expect ann.told() == [] and bob.told() == [] and ann.notices() == [] and bob.notices() == []
 }
 
-test "so is one that both end and want again, though each ending spares it" {
+test "a channel that both end and want again is stopped and then started, though it's spared" {
   var (ann, bob) = in_a_call()
   ann.session.end("voice", "again")
   ann.session.want("voice", voice)
   bob.session.end("voice", "again")
   bob.session.want("voice", voice)
-  while not (ann.session.is_idle() and bob.session.is_idle()) {
-    while ann.session.next_message() is some(message) { bob.session.receive(message) }
-    while bob.session.next_message() is some(message) { ann.session.receive(message) }
-  }
-
+  bob.session.receive(ann.say())
+  settle_without_reports(edit ann, edit bob)
   expect ann.told() == stop_then_start and bob.told() == stop_then_start and bob.notices() == []
 }
 
-test "the new call doesn't begin in a format that was dropped since the old one" {
+test "a call that follows a hang-up doesn't begin in a format that was dropped meanwhile" {
   var (ann, bob) = in_a_call()
   bob.session.ask_to_offer()
   ann.session.receive(bob.say())

@@ -187,15 +187,28 @@ test "a second hold keeps nothing from the first" {
 test "resuming doesn't bring back a channel that we removed or ended during the hold" {
   var (ann, bob) = in_a_call(voice_and_screen)
   ann.session.hold()
-  settle(edit ann, edit bob)
-  _ = (ann.told(), bob.told())
-  if each(false, true) { ann.session.remove("screen") } else { ann.session.end("screen", "bye") }
-  settle(edit ann, edit bob)
+  is_hold_heard = each(true, false)
+  if is_hold_heard {
+    settle(edit ann, edit bob)
+    _ = (ann.told(), bob.told())
+  }
+
+  has_ended = each(false, true)
+  if has_ended { ann.session.end("screen", "bye") } else { ann.session.remove("screen") }
+  if each(true, false) { settle(edit ann, edit bob) }
   ann.session.resume()
   settle(edit ann, edit bob)
-  expect ann.list() == ["voice"]
-  expect ann.told() == [:stop("screen"), :change("voice", voice_on)]
-  expect bob.told() == [:stop("screen"), :change("voice", voice_on)]
+  expect ann.list() == ["voice"] and ann.session.running.keys() == ["voice"]
+  expect bob.invitations() == []
+  if has_ended {
+    expect bob.list() == ["voice"] and bob.notices() == [("screen", "bye")]
+  }
+
+  for report in [ann.told(), bob.told()] {
+    if is_hold_heard {
+      expect report == [:stop("screen"), :change("voice", voice_on)]
+    }
+  }
 
   bob.session.want("screen", watch)
   settle(edit ann, edit bob)
@@ -219,7 +232,7 @@ test "resuming doesn't answer a new call, or one that we've declined" {
   expect ann.told() == [:stop("voice")] and bob.told() == [:stop("voice")]
 }
 
-test "resuming leaves alone a channel that we've wanted since it left the list" {
+test "resuming doesn't widen a one-way call that we accepted after the peer hung up" {
   var (ann, bob) = in_a_call(voice_and_screen)
   ann.session.hold()
   settle(edit ann, edit bob)
@@ -240,11 +253,18 @@ test "resuming leaves alone a channel that we've wanted since it left the list" 
   expect ann.session.running["voice"] == Terms { sends: none, receives: "opus" }
 }
 
-test "nor does it put back one that we removed and wanted again" {
-  var (ann, _) = in_a_call(voice_and_screen)
+test "resuming leaves alone a channel that left the list and that we've wanted again" {
+  var (ann, bob) = in_a_call(voice_and_screen)
   ann.session.hold()
-  ann.session.remove("voice")
+  if each(false, true) {
+    ann.session.remove("voice")
+  } else {
+    bob.session.end("voice", "bye")
+    settle(edit ann, edit bob)
+  }
+
   ann.session.want("voice", music)
+  ann.hear(bob.sent)
   ann.session.resume()
   expect ann.session.desired["voice"] == music and ann.session.desired["screen"] == share
 }
@@ -260,18 +280,6 @@ test "resuming doesn't bring back an invitation that the peer declined" {
   ann.session.resume()
   settle(edit ann, edit bob)
   expect ann.list() == [] and bob.invitations() == []
-}
-
-test "a channel that we ended during the hold stays ended" {
-  var (ann, bob) = in_a_call(voice_and_screen)
-  ann.session.hold()
-  ann.session.end("voice", "bye")
-  if each(false, true) { settle(edit ann, edit bob) }
-  ann.session.resume()
-  settle(edit ann, edit bob)
-  expect ann.list() == ["screen"] and ann.session.running.keys() == ["screen"]
-  expect bob.list() == ["screen"] and bob.invitations() == []
-  expect bob.notices() == [("voice", "bye")]
 }
 
 test "resuming doesn't put back a channel that the peer ended during the hold" {
@@ -292,7 +300,7 @@ test "resuming doesn't put back a channel that the peer ended during the hold" {
   expect bob.told() == [:stop("voice"), :change("screen", watching)]
 }
 
-test "nor does it if we had already removed or ended that channel, or are invited to it again" {
+test "resuming doesn't list a channel that both ends gave up, even if we're invited to it again" {
   var (ann, bob) = in_a_call(voice_and_screen)
   ann.session.hold()
   if each(false, true) { ann.session.remove("voice") } else { ann.session.end("voice", "bye") }
@@ -307,18 +315,7 @@ test "nor does it if we had already removed or ended that channel, or are invite
   expect ann.session.invitations().has("voice") == is_invited
 }
 
-test "nor if we've wanted the channel since that ending" {
-  var (ann, bob) = in_a_call(voice_and_screen)
-  ann.session.hold()
-  bob.session.end("voice", "bye")
-  settle(edit ann, edit bob)
-  ann.session.want("voice", music)
-  ann.hear(bob.sent)
-  ann.session.resume()
-  expect ann.session.desired["voice"] == music
-}
-
-test "but it does if the ending spared the channel" {
+test "resuming puts back a channel that the peer's ending spared" {
   var (ann, bob) = strangers()
   ann.session.want("video", video)
   ann.session.hold()
@@ -361,24 +358,18 @@ test "resuming doesn't use up the chance to ask again for a channel that left th
   expect bob.invitations() == []
 }
 
-test "wanting a channel after resuming is a request while our ending of it is pending" {
+test "a want after resuming is a request if our ending is pending, but not if the peer lists it" {
   var (ann, bob) = in_a_call(voice_and_screen)
   ann.session.hold()
-  ann.session.end("screen", "again")
+  has_ended = each(true, false)
+  if has_ended { ann.session.end("screen", "again") } else { ann.session.remove("screen") }
   ann.session.resume()
+  if not has_ended { settle(edit ann, edit bob) }
   ann.session.want("screen", share)
-  settle(edit ann, edit bob)
-  expect bob.invitations() == ["screen"]
-}
+  expect ann.say().requests.keys() == if has_ended { ["screen"] } else { [] }
 
-test "but it's no request while the peer lists the name" {
-  var (ann, bob) = in_a_call(voice_and_screen)
-  ann.session.hold()
-  ann.session.remove("screen")
-  ann.session.resume()
   settle(edit ann, edit bob)
-  ann.session.want("screen", share)
-  expect ann.say().requests.is_empty()
+  expect bob.invitations() == if has_ended { ["screen"] } else { [] }
 }
 
 test "a hold gives no second chance to ask for a channel that stayed on the list" {

@@ -157,7 +157,7 @@ test "an acceptance that crosses a removal doesn't invite the remover back" {
   expect ann.invitations() == [] and ann.session.terms("video") is none
 }
 
-test "an acceptance that follows the peer's answer doesn't invite the remover back either" {
+test "an acceptance that follows the peer's answer doesn't invite the remover back" {
   var (ann, bob) = in_a_call()
   ann.session.want("video", video)
   bob.session.receive(ann.say())
