@@ -551,48 +551,39 @@ test "a new start has to resend an offer that was overruled before its old start
 }
 
 // Generated lists are short, so these runs are what reach the later rounds.
-test "and they do after a long, busy session" (seed: u32) {
+test "two ends settle after a long, busy session" (seed: u32) {
   var rng = random.new(seed)
-  play(List.filled_by(200, _ => (Role.all[rng.below(2)], random_action(edit rng))))
+  play(long_run(edit rng, Mix {}))
 }
 
-test "and they never need to resend if nothing is lost" (seed: u32) {
+test "two ends never need to resend if nothing is lost" (seed: u32) {
   var rng = random.new(seed)
-  steps = List.filled_by(200, _ => (Role.all[rng.below(2)], random_action(edit rng)))
-  play(steps.filter(((_, action)) => action is not :lose(_) | :resend))
+  play(long_run(edit rng, Mix {}).filter(((_, action)) => action is not :lose(_) | :resend))
 }
 
-test "and they recover from restarts, with the old starts' messages still on their way" (
+test "two ends recover from restarts, with the old starts' messages still on their way" (
   seed: u32,
 ) {
   var rng = random.new(seed)
-  play(List.filled_by(200, _ => {
-    role = Role.all[rng.below(2)]
-    match rng.below(60) {
-      0 => (role, Action.restart)
-      1 => (role, Action.restart_empty)
-      else => (role, random_action(edit rng))
-    }
-  }))
+  play(long_run(edit rng, Mix { restarts: 1, empty_restarts: 1 }))
 }
 
 // Endings would take most channels away from the runs above before much else happened to them.
-test "and they do when they keep ending names and wanting them again" (seed: u32) {
+test "two ends settle when they keep ending names and wanting them again" (seed: u32) {
   var rng = random.new(seed)
-  has_restarts = rng.below(4) == 0
-  play(List.filled_by(200, _ => {
-    role = Role.all[rng.below(2)]
-    name = Name.all[rng.below(2)]
-    match rng.below(60) {
-      0 if has_restarts => (role, Action.restart)
-      1..=4 => (role, Action.end(name))
-      5..=10 => (role, Action.want(name, :both_ways, [:new]))
-      else => (role, random_action(edit rng))
-    }
-  }))
+  restarts = if rng.below(4) == 0 { 1 } else { 0 }
+  play(long_run(edit rng, Mix { restarts, endings: 4, wants: 6 }))
 }
 
-test "and they do when one restarts in the middle of a call, and soon hangs up" (seed: u32) {
+test "two ends settle when they keep holding and resuming, with edits and endings between" (
+  seed: u32,
+) {
+  var rng = random.new(seed)
+  restarts = if rng.below(4) == 0 { 1 } else { 0 }
+  play(long_run(edit rng, Mix { restarts, endings: 2, wants: 4, holds: 5, resumptions: 3 }))
+}
+
+test "two ends settle when one restarts in the middle of a call, and soon hangs up" (seed: u32) {
   var rng = random.new(seed), steps = List<(Role, Action)>()
   for role in Role.all {
     for name in Name.all { steps.push((role, :want(name, :both_ways, [:new]))) }
@@ -607,29 +598,36 @@ test "and they do when one restarts in the middle of a call, and soon hangs up" 
   play(
     steps + List.filled_by(rng.below(40), _ => match rng.below(4) {
       0 => (restarter, Action.end(Name.all[rng.below(2)]))
-      else => (Role.all[rng.below(2)], random_action(edit rng))
+      else => (Role.all[rng.below(2)], everyday_action(edit rng))
     })
   )
 }
 
-test "and they do when they keep holding and resuming, with edits and endings between" (seed: u32) {
-  var rng = random.new(seed)
-  has_restarts = rng.below(4) == 0
-  play(List.filled_by(200, _ => {
-    role = Role.all[rng.below(2)]
-    name = Name.all[rng.below(2)]
-    match rng.below(60) {
-      0 if has_restarts => (role, Action.restart)
-      1..=2 => (role, Action.end(name))
-      3..=6 => (role, Action.want(name, :both_ways, [:new]))
-      7..=11 => (role, Action.hold)
-      12..=14 => (role, Action.resume)
-      else => (role, random_action(edit rng))
-    }
-  }))
+// How many steps in 60 are of each of these kinds, on average. The rest are everyday actions.
+type Mix {
+  restarts: Size = 0,
+  empty_restarts: Size = 0,
+  endings: Size = 0,
+  wants: Size = 0,
+  holds: Size = 0,
+  resumptions: Size = 0,
 }
 
-fn random_action(edit rng: random.Rng) -> Action {
+fn long_run(edit rng: random.Rng, mix: Mix) -> List<(Role, Action)> {
+  List.filled_by(200, _ => {
+    role = Role.all[rng.below(2)]
+    name = Name.all[rng.below(2)]
+    choices = List.filled_by(mix.restarts, _ => Action.restart)
+      + List.filled_by(mix.empty_restarts, _ => Action.restart_empty)
+      + List.filled_by(mix.endings, _ => Action.end(name))
+      + List.filled_by(mix.wants, _ => Action.want(name, :both_ways, [:new]))
+      + List.filled_by(mix.holds, _ => Action.hold)
+      + List.filled_by(mix.resumptions, _ => Action.resume)
+    (role, choices.get(rng.below(60)) else everyday_action(edit rng))
+  })
+}
+
+fn everyday_action(edit rng: random.Rng) -> Action {
   name = Name.all[rng.below(2)]
   pick = u8(rng.below(256))
   match rng.below(20) {
