@@ -80,6 +80,12 @@ fn act(edit us: Session, them: Session, edit sent: List<Message>, action: Action
     :receive_stray(message) => receive_stray(edit us, them, message)
     :take_changes => _ = us.take_changes()
   }
+
+  prove rounds_fit(us, them) and rounds_fit(them, us)
+  prove edits_are_tracked(us)
+  prove has_heard(us, sent) and has_heard(them, sent)
+  prove every message in sent { message.from != us.role or is_harmless(message, us, them) }
+  prove every message in sent { message.from != them.role or is_harmless(message, them, us) }
 }
 
 // A stray that would pair us with another start is left out. Pairing is for good, so these two

@@ -105,6 +105,10 @@ fn we_act_and_log_endings(
   }
 
   prove if action is :receive(_) {
+    us.our_offer is none or identical(us.our_offer, before.our_offer)
+  }
+
+  prove if action is :receive(_) {
     identical(entry_offered(name, us, them), entry_offered(name, before, them))
       or identical(entry_offered(name, us, them), entry_answered(name, before, them))
   }
@@ -115,6 +119,13 @@ fn we_act_and_log_endings(
         and before.endings.get(name)?.number == entry_heard(name, them).ending)
   }
 
+  prove if action is :receive(_) and us.agreement.round > them.agreement.round {
+    before.agreement.round > them.agreement.round
+      and identical(entry_offered(name, them, us), entry_offered(name, them, before))
+      and identical(entry_offered(name, us, them), entry_offered(name, before, them))
+  }
+
+  prove if action is :receive(_) { sparing_holds(ending_log, request_log, name, us, them) }
   if action is :end(ended, _) and ended == name {
     ending_log.latest = us.ending_count
     ending_log.request_heard = request_log.arrived
@@ -155,12 +166,28 @@ fn they_act_and_log_endings(
 
   was_listed = them.desired.has(name)
   is_spared = request_log.stands and request_log.latest > ending_log.request_heard
+  spec before = them
   they_act_and_log_requests(name, edit them, us, edit sent, action, edit request_log)
+  prove if action is :receive(_) {
+    them.our_offer is none or identical(them.our_offer, before.our_offer)
+  }
+
+  prove if action is :receive(_) and them.desired.has(name) { before.desired.has(name) }
+  prove if action is :receive(_) {
+    them.requests.get(name) is none or them.requests.get(name) == before.requests.get(name)
+  }
+
+  prove if action is :receive(_) {
+    identical(them.agreement, before.agreement)
+      or (identical(them.agreement, us.agreement)
+        and identical(some(them.agreement.offer), before.our_offer))
+  }
 
   ending = entry_heard(name, them).ending
   is_lost = action is :receive(_) and was_listed and not them.desired.has(name)
   if is_lost and (is_spared or ending <= ending_log.arrived) { ending_log.is_wronged = true }
   ending_log.arrived = max(ending_log.arrived, ending)
+  prove if action is :receive(_) { bar_holds(ending_log, request_log, name, us, them) }
 }
 
 // Whether they will hear our endings in order, and can't miss the latest.
@@ -322,6 +349,11 @@ fn they_act_and_note_progress(
   claim is_heard_in_time(progress, name, number, them)
 
   act(edit them, us, edit sent, action)
+  prove if them.their_offer is some(offer) { is_current_offer(offer.round, offer.listing, us) }
+  prove if entry_heard(name, them).ending >= number {
+    progress.has_arrived or progress.first_round is not none
+  }
+
   if entry_heard(name, them).ending >= number { progress.has_arrived = true }
 }
 
