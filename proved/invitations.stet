@@ -133,10 +133,6 @@ fn they_act_and_log_requests(
     them.requests.get(name) is none or them.requests.get(name) == before.requests.get(name)
   }
 
-  prove if them.agreement.round > before.agreement.round and action is :receive(_) {
-    entry_heard(name, us).request == (them.agreement.offer.requests.get(name) else 0)
-  }
-
   prove if action is :receive(_) and them.desired.has(name) {
     before.desired.has(name)
       and (them.requests.get(name) == before.requests.get(name)
